@@ -1,0 +1,26 @@
+// The stored data, and the rules that every change to it has to pass.
+import server/saved_state { Tx }
+import server/store
+import ./access { Role }
+import ./roads { Roads }
+
+pub type State { pub roads: Roads = store.Table() }
+pub State is store.Tables
+
+pub const database = saved_state.Database<State>.new()
+
+pub State is saved_state.Stored {
+  keeps_members = true
+
+  // If a rule is broken, nothing is saved. Routes refuse such a request themselves, so these are
+  // for the day that one has a bug.
+  fn rules(before: State, after: State, edit tx: Tx) {
+    State { roads } = after  // A new table won't compile until it's listed here.
+    is_dispatcher = access.is_dispatcher(tx)
+
+    tx.guard_rule(
+      "only a dispatcher changes roads",
+      roads.all_changes(before.roads, (_, _, _) => is_dispatcher),
+    )
+  }
+}
