@@ -15,6 +15,19 @@ fn log_in(name: Str) -> TestClient {
     .with_login(anonymous().post("/login", "name={name}&password={name}+password", :form))
 }
 
+// Returns a new member whom the admin has given this role, and their id.
+fn hire_with_id(name: Str, role: Role) -> (TestClient, Text) {
+  joined = anonymous().post("/join", "name={name}&password={name}+password", :form)
+  expect set_role(log_in("boss"), joined.text_at("id"), role) == 204
+  (as_user(name).with_login(joined), joined.text_at("id"))
+}
+
+fn hire(name: Str, role: Role) -> TestClient { hire_with_id(name, role).0 }
+
+fn set_role(client: TestClient, id: Str, role: Role) -> Int {
+  client.put("/members/{id}/role", json.object().put("role", role.name).finish()).status()
+}
+
 fn state_road(client: TestClient, from: Str, to: Str, miles: Int, minutes: Int) -> Reply {
   road = json.object().put("from", from).put("to", to).put("miles", miles).put("minutes", minutes)
   client.post("/roads", "\{\"roads\":[{road.finish()}]}")
@@ -31,5 +44,41 @@ test "only a dispatcher states a road, and it has to make sense" with scenarios 
     expect state_road(boss, "reno", "reno", 420, 400).status() == 400
     expect state_road(boss, "reno", "boise", 420, 0).status() == 400
     expect state_road(boss, "reno", "boise", -1, 400).status() == 400
+  })
+}
+
+test "a dispatcher lets drivers in and shuts them out" with scenarios {
+  with_server(() => {
+    (dee, dee_id) = hire_with_id("dee", :dispatcher)
+    (ann, ann_id) = hire_with_id("ann", :applicant)
+    expect ann.get("/roads").status() == 403
+
+    expect set_role(dee, ann_id, :driver) == 204
+    expect ann.get("/roads").status() == 200
+    expect state_road(ann, "reno", "boise", 420, 1).status() == 403
+    expect set_role(ann, ann_id, :dispatcher) == 403
+    expect set_role(dee, ann_id, :admin) == 403 and set_role(dee, dee_id, :admin) == 403
+    expect set_role(dee, "nobody", :driver) == 404
+
+    expect set_role(dee, ann_id, :applicant) == 204
+    expect ann.get("/roads").status() == 403
+  })
+}
+
+test "a road is replaced, outlasts a crash, and is removed" with scenarios {
+  with_server(() => {
+    dee = hire("dee", :dispatcher)
+    for minutes in [400, 450] {
+      expect state_road(dee, "reno", "boise", 420, minutes).status() == 204
+    }
+
+    kill()
+    start([])
+    expect dee.get("/roads").json_at("roads")
+      == `[{"from":"reno","to":"boise","miles":420,"minutes":450}]`
+
+    expect dee.delete("/roads/boise/reno").status() == 404
+    expect dee.delete("/roads/reno/boise").status() == 204
+    expect dee.get("/roads").int_at("roads.size") == 0
   })
 }

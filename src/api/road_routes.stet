@@ -1,13 +1,17 @@
 // The routes for road times.
+import error
 import json { Json }
 import server/http { Request, Response }
 import server/verbs { Verbs }
-import /src/access { Dispatcher }
+import /src/access { Dispatcher, Driver }
 import /src/roads { Miles, Place, Road, RoadMinutes }
 import /src/state { database }
+import ./paging { PageQuery }
 
 pub fn add_routes(edit router: http.Router<Text>) {
   router.with(http.Options { max_body: 1 << 20 }, group => group.write("POST /roads", save))
+  router.read("GET /roads", list)
+  router.write("DELETE /roads/:from/:to", remove)
 }
 
 data StatedRoad is Json { from: Place, to: Place, miles: Miles, minutes: RoadMinutes }
@@ -23,6 +27,27 @@ fn save(caller: Dispatcher, request: Request, new: NewRoads) -> Response {
       state.roads.put((road.from, road.to), Road { miles: road.miles, minutes: road.minutes })
     }
 
+    http.empty(204)
+  })
+}
+
+data RoadPage { roads: List<StatedRoad>, next: Text? }
+RoadPage is Json { writes_null = true }
+
+fn list(_: Driver, request: Request, query: PageQuery) -> RoadPage {
+  database.read(request, state => {
+    page = state.roads.all().page(query.from, query.limit, ((from, to), road) => {
+      StatedRoad { from, to, miles: road.miles, minutes: road.minutes }
+    })
+
+    RoadPage { roads: page.items, next: page.next }
+  })
+}
+
+fn remove(caller: Dispatcher, request: Request, from: Place, to: Place) -> Response {
+  database.write(request, caller, (state, _) => {
+    if not state.roads.has((from, to)) { fail error.not_found() }
+    state.roads.remove((from, to))
     http.empty(204)
   })
 }
