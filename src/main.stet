@@ -11,11 +11,13 @@ import server/saved_state
 import ./access { Role }
 import ./api/accounts
 import ./api/road_routes
+import ./api/rule_routes
 import ./state { database }
 
 fn add_routes(edit router: http.Router<Text>) {
   accounts.add_routes(edit router)
   road_routes.add_routes(edit router)
+  rule_routes.add_routes(edit router)
   router.health("/healthz", () => true)
 }
 

@@ -1,6 +1,7 @@
 // These tests run the real server on a simulated network, disk and clock.
 import json
 import server/scenarios { Reply, TestClient, anonymous, as_user, kill, start }
+import ./samples { us_rules }
 
 fn with_server(scene: fn()) {
   scenarios.run(main, settings: ["ADMIN_NAME=boss", "ADMIN_PASSWORD=boss password"], scene)
@@ -80,5 +81,18 @@ test "a road is replaced, outlasts a crash, and is removed" with scenarios {
     expect dee.delete("/roads/boise/reno").status() == 404
     expect dee.delete("/roads/reno/boise").status() == 204
     expect dee.get("/roads").int_at("roads.size") == 0
+  })
+}
+
+test "a dispatcher supplies the rest rules, and drivers read them" with scenarios {
+  with_server(() => {
+    (dee, ann) = (hire("dee", :dispatcher), hire("ann", :driver))
+    rules = json.encode(us_rules)
+    expect ann.get("/rest-rules").status() == 404
+    expect ann.put("/rest-rules", rules).status() == 403
+    expect dee.put("/rest-rules", rules.replace("2040", "599")).status() == 400
+    expect dee.put("/rest-rules", rules.replace("660", "0")).status() == 400
+    expect dee.put("/rest-rules", rules).status() == 204
+    expect ann.get("/rest-rules").body == rules
   })
 }

@@ -2,9 +2,14 @@
 import server/saved_state { Tx }
 import server/store
 import ./access { Role }
+import ./hours { RestRules }
 import ./roads { Roads }
 
-pub type State { pub roads: Roads = store.Table() }
+pub type State {
+  pub roads: Roads = store.Table(),
+  pub rest_rules: RestRules? = none,  // Nothing is offered until a dispatcher has supplied them.
+}
+
 pub State is store.Tables
 
 pub const database = saved_state.Database<State>.new()
@@ -15,12 +20,17 @@ pub State is saved_state.Stored {
   // If a rule is broken, nothing is saved. Routes refuse such a request themselves, so these are
   // for the day that one has a bug.
   fn rules(before: State, after: State, edit tx: Tx) {
-    State { roads } = after  // A new table won't compile until it's listed here.
+    State { roads, rest_rules } = after  // A new table won't compile until it's listed here.
     is_dispatcher = access.is_dispatcher(tx)
 
     tx.guard_rule(
       "only a dispatcher changes roads",
       roads.all_changes(before.roads, (_, _, _) => is_dispatcher),
+    )
+
+    tx.guard_rule(
+      "only a dispatcher changes the rest rules",
+      is_dispatcher or rest_rules == before.rest_rules,
     )
   }
 }

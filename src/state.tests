@@ -2,6 +2,7 @@
 // would notice if a rule were weakened.
 import ./access { Role }
 import ./roads { Road }
+import ./samples { us_rules }
 
 fn is_allowed(before: State, member: Str, role: Role, make_edit: fn(edit State)) -> Bool {
   var after = copy before, tx = saved_state.fake_tx(member, Moment.epoch(), role.rank)
@@ -14,5 +15,11 @@ test "only a dispatcher changes roads" {
   role = each(Role.all)
   road = Road { miles: 1, minutes: 1 }
   expect is_allowed(State {}, "ann", role, state => state.roads.put(("a", "b"), road))
+    == (role is :dispatcher | :admin)
+}
+
+test "only a dispatcher changes the rest rules" {
+  role = each(Role.all)
+  expect is_allowed(State {}, "ann", role, state => state.rest_rules = us_rules)
     == (role is :dispatcher | :admin)
 }

@@ -1,0 +1,13 @@
+// Values that several test files use.
+import ./hours { RestRules }
+
+// A break of 30 minutes after 8 hours, 11 hours of driving in a shift of 14, and 70 in a cycle.
+pub const us_rules = RestRules {
+  max_driving_between_breaks: 480,
+  break_minutes: 30,
+  max_driving_in_shift: 660,
+  max_shift: 840,
+  rest_minutes: 600,
+  max_work_in_cycle: 4_200,
+  restart_minutes: 2_040,
+}
