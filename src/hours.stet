@@ -1,4 +1,4 @@
-// The company's rest rules. All lengths of time are in minutes.
+// The company's rest rules, and the hours that they count. All lengths of time are in minutes.
 import json { Json }
 
 // A limit is at least an hour, which keeps the number of stops on a road small.
@@ -25,3 +25,43 @@ pub data RestRules {
     "a rest must be at least as long as a break, and a restart as long as a rest"
 
 pub RestRules is Json
+
+// How much of each limit a driver has used.
+pub data Hours {
+  driving_since_break: Size,
+  driving_in_shift: Size,
+  shift: Size,
+  work_in_cycle: Size,
+}
+
+pub const fresh = Hours { driving_since_break: 0, driving_in_shift: 0, shift: 0, work_in_cycle: 0 }
+
+// How long the driver may go on driving. It's negative for one who is already over a limit.
+pub fn RestRules.driving_allowed(self, hours: Hours) -> Int {
+  min(
+    min(@max_driving_between_breaks - hours.driving_since_break, @max_driving_in_shift - hours.driving_in_shift),
+    min(@max_shift - hours.shift, @max_work_in_cycle - hours.work_in_cycle),
+  )
+}
+
+pub fn Hours.after_driving(self, minutes: Size) -> Hours {
+  Hours {
+    ..@after_other_work(minutes),
+    driving_since_break: @driving_since_break + minutes,
+    driving_in_shift: @driving_in_shift + minutes,
+  }
+}
+
+pub fn Hours.after_other_work(self, minutes: Size) -> Hours {
+  Hours { ..self, shift: @shift + minutes, work_in_cycle: @work_in_cycle + minutes }
+}
+
+pub fn Hours.after_time_off(self, rules: RestRules, minutes: Size) -> Hours {
+  if minutes >= rules.restart_minutes { return fresh }
+  if minutes >= rules.rest_minutes { return Hours { ..fresh, work_in_cycle: @work_in_cycle } }
+  Hours {
+    ..self,
+    driving_since_break: if minutes >= rules.break_minutes { 0 } else { @driving_since_break },
+    shift: if @shift == 0 { 0 } else { @shift + minutes },
+  }
+}

@@ -1,0 +1,170 @@
+// A driver's log, which puts in the time off that the rest rules call for.
+import ./clock { Minute }
+import ./hours { Hours, RestRules }
+
+pub type Activity = driving | loading | unloading | waiting | short_break | rest | restart
+
+pub table Activity.is_work(self) -> Bool {
+  :driving or :loading or :unloading            => true
+  :waiting or :short_break or :rest or :restart => false
+}
+
+pub data Step { activity: Activity, minutes: Size }
+
+// A time, and the hours that the driver has used by then.
+pub data Standing { time: Minute, hours: Hours }
+
+// The steps follow one another without a gap.
+pub data Log { start: Standing, steps: List<Step>, end: Standing }
+
+pub fn Log.new(start: Standing) -> Log { Log { start, steps: [], end: start } }
+
+// Adds a step that the rules always allow.
+pub fn Log.stop(edit self, rules: RestRules, activity: Activity, minutes: Size) {
+  require activity is not :driving
+
+  if minutes > 0 { @add(rules, Step { activity, minutes }) }
+}
+
+// Drives as far as the rules allow, takes the time off that they then call for, and so on.
+pub fn Log.drive(edit self, rules: RestRules, minutes: Size) {
+  claim if is_lawful(old self, rules) { is_lawful(self, rules) }
+  claim @start == old @start
+  claim minutes_driven(@steps) == minutes_driven(old @steps) + minutes
+
+  var left = minutes
+  while left > 0 {
+    invariant minutes_driven(@steps) + left == minutes_driven(old @steps) + minutes
+
+    stint = min(rules.driving_allowed(@end.hours), left)
+    if stint > 0 {
+      @add(rules, Step { activity: :driving, minutes: stint })
+      left -= stint
+    } else {
+      @add(rules, time_off_needed(rules, @end.hours, left))
+    }
+  }
+}
+
+fn Log.add(edit self, rules: RestRules, step: Step) {
+  claim @start == old @start and @steps == old @steps + [step]
+  claim @end.time == old @end.time + step.minutes
+  claim if is_lawful(old self, rules) {
+    step.activity is :driving and step.minutes > rules.driving_allowed(old @end.hours)
+      or is_lawful(self, rules)
+  }
+
+  hours = if step.activity is :driving {
+    @end.hours.after_driving(step.minutes)
+  } else if step.activity.is_work() {
+    @end.hours.after_other_work(step.minutes)
+  } else {
+    @end.hours.after_time_off(rules, step.minutes)
+  }
+
+  @steps.push(step)
+  @end = Standing { time: @end.time + step.minutes, hours }
+}
+
+// Chooses the time off for a driver who has to stop with `left` minutes still to drive.
+fn time_off_needed(rules: RestRules, hours: Hours, left: Size) -> Step {
+  claim result.activity is not :driving
+
+  if rules.driving_allowed(hours.after_time_off(rules, rules.break_minutes)) > 0 {
+    return Step { activity: :short_break, minutes: rules.break_minutes }
+  }
+
+  // A rest would be wasted if the cycle ran out during the next shift.
+  if hours.work_in_cycle + min(left, rules.max_driving_in_shift) <= rules.max_work_in_cycle {
+    return Step { activity: :rest, minutes: rules.rest_minutes }
+  }
+
+  Step { activity: :restart, minutes: rules.restart_minutes }
+}
+
+// What it means for a log to follow the rules. This reads the steps afresh, and shares nothing with
+// the running totals in hours.stet.
+
+// The log's end is what its steps lead to, and it has no driving that the rules forbid.
+pub spec fn is_lawful(log: Log, rules: RestRules) -> Bool {
+  (before, after, steps) = (log.start.hours, log.end.hours, log.steps)
+  log.end.time == log.start.time + steps.sum(step => step.minutes)
+    and after.driving_since_break
+      == driven_since(before.driving_since_break, steps, rules.break_minutes)
+    and after.driving_in_shift == driven_since(before.driving_in_shift, steps, rules.rest_minutes)
+    and after.shift == shift_length(before.shift, steps, rules.rest_minutes)
+    and after.work_in_cycle == worked_since(before.work_in_cycle, steps, rules.restart_minutes)
+    and drives_within_limits(before, steps, rules)
+}
+
+pub spec fn minutes_driven(steps: [Step]) -> Int {
+  steps.sum(step => if step.activity is :driving { step.minutes } else { 0 })
+}
+
+// No limit has been passed when any stretch of driving ends.
+spec fn drives_within_limits(before: Hours, steps: [Step], rules: RestRules) -> Bool {
+  last = steps.last() else return true
+  drives_within_limits(before, steps[..steps.size - 1], rules)
+    and if last.activity is :driving {
+      driven_since(before.driving_since_break, steps, rules.break_minutes)
+          <= rules.max_driving_between_breaks
+        and driven_since(before.driving_in_shift, steps, rules.rest_minutes)
+          <= rules.max_driving_in_shift
+        and shift_length(before.shift, steps, rules.rest_minutes) <= rules.max_shift
+        and worked_since(before.work_in_cycle, steps, rules.restart_minutes)
+          <= rules.max_work_in_cycle
+    }
+}
+
+spec fn is_off_for(step: Step, minutes: Int) -> Bool {
+  step.activity is not :driving | :loading | :unloading and step.minutes >= minutes
+}
+
+// The driving since the last time off that was at least `off` minutes long.
+spec fn driven_since(before: Int, steps: [Step], off: Int) -> Int {
+  claim if before >= 0 { result >= 0 }
+
+  last = steps.last() else return before
+  if is_off_for(last, off) { return 0 }
+  earlier = driven_since(before, steps[..steps.size - 1], off)
+  if last.activity is :driving { earlier + last.minutes } else { earlier }
+}
+
+spec fn worked_since(before: Int, steps: [Step], off: Int) -> Int {
+  last = steps.last() else return before
+  if is_off_for(last, off) { return 0 }
+  earlier = worked_since(before, steps[..steps.size - 1], off)
+  if is_off_for(last, 0) { earlier } else { earlier + last.minutes }
+}
+
+// The time since the first work after the last rest.
+spec fn shift_length(before: Int, steps: [Step], rest: Int) -> Int {
+  last = steps.last() else return before
+  if is_off_for(last, rest) { return 0 }
+  earlier = shift_length(before, steps[..steps.size - 1], rest)
+  if earlier == 0 and is_off_for(last, 0) { 0 } else { earlier + last.minutes }
+}
+
+// The harm that the rules are there to prevent, said without their counting: pick any part of a log
+// that has no rest in it, and it has no more driving than one shift allows.
+pub proof fn never_drives_on_without_a_rest(log: Log, rules: RestRules, from: Size, to: Size) {
+  require is_lawful(log, rules), from <= to <= log.steps.size
+  require every i in from..to { not is_off_for(log.steps[i], rules.rest_minutes) }
+  claim minutes_driven(log.steps[from..to]) <= rules.max_driving_in_shift
+
+  part_is_within_limit(log.start.hours, log.steps, rules, from, to)
+}
+
+proof fn part_is_within_limit(before: Hours, steps: [Step], rules: RestRules, from: Int, to: Int) {
+  require drives_within_limits(before, steps, rules), 0 <= from <= to <= steps.size
+  require every i in from..to { not is_off_for(steps[i], rules.rest_minutes) }
+  claim minutes_driven(steps[from..to]) <= rules.max_driving_in_shift
+  claim if to == steps.size {
+    minutes_driven(steps[from..to])
+      <= driven_since(before.driving_in_shift, steps, rules.rest_minutes)
+  }
+
+  if from < to {
+    part_is_within_limit(before, steps[..steps.size - 1], rules, from, min(to, steps.size - 1))
+  }
+}

@@ -1,0 +1,68 @@
+import ./hours { fresh }
+import ./samples { us_rules }
+
+fn drive_from(hours: Hours, minutes: Size) -> Text {
+  var log = Log(Standing { time: 0, hours })
+  log.drive(us_rules, minutes)
+  log.steps.map(step => "{step.activity.name} {step.minutes}").join(", ")
+}
+
+test "a drive that ends just at a limit needs no time off" {
+  expect drive_from(fresh, 0) == ""
+  expect drive_from(fresh, 480) == "driving 480"
+  expect drive_from(fresh, 660) == "driving 480, short_break 30, driving 180"
+}
+
+test "a minute more needs a break or a rest" {
+  expect drive_from(fresh, 481) == "driving 480, short_break 30, driving 1"
+  expect drive_from(fresh, 661) == "driving 480, short_break 30, driving 180, rest 600, driving 1"
+}
+
+test "a long shift ends the driving, and no break is taken that would use up the rest of it" {
+  expect drive_from(Hours { ..fresh, shift: 800 }, 60) == "driving 40, rest 600, driving 20"
+  hours = Hours { driving_since_break: 480, driving_in_shift: 480, shift: 810, work_in_cycle: 810 }
+  expect drive_from(hours, 60) == "rest 600, driving 60"
+}
+
+test "a full cycle needs a restart, which replaces a rest that would be wasted" {
+  expect drive_from(Hours { ..fresh, work_in_cycle: 4_190 }, 60)
+    == "driving 10, restart 2040, driving 50"
+
+  tired = Hours { ..fresh, shift: 840, work_in_cycle: 4_140 }
+  expect drive_from(tired, 60) == "rest 600, driving 60"
+  expect drive_from(tired, 61) == "restart 2040, driving 61"
+}
+
+test "a driver who is already over a limit rests first" {
+  hours = Hours { driving_since_break: 0, driving_in_shift: 700, shift: 900, work_in_cycle: 900 }
+  expect drive_from(hours, 5) == "rest 600, driving 5"
+}
+
+test "a wait counts as whatever time off it's long enough for" {
+  hours = Hours { driving_since_break: 60, driving_in_shift: 90, shift: 120, work_in_cycle: 150 }
+  expect hours.after_time_off(us_rules, 29) == Hours { ..hours, shift: 149 }
+  expect hours.after_time_off(us_rules, 599)
+    == Hours { ..hours, driving_since_break: 0, shift: 719 }
+  expect hours.after_time_off(us_rules, 600) == Hours { ..fresh, work_in_cycle: 150 }
+  expect hours.after_time_off(us_rules, 2_040) == fresh
+  expect fresh.after_time_off(us_rules, 100) == fresh
+}
+
+test "under any rules a drive ends, and never takes time off twice in a row" (
+  rules: RestRules,
+  used: [u16; 4],
+  minutes: u16,
+) {
+  hours = Hours {
+    driving_since_break: used[0],
+    driving_in_shift: used[1],
+    shift: used[2],
+    work_in_cycle: used[3],
+  }
+
+  var log = Log(Standing { time: 0, hours })
+  log.drive(rules, minutes)
+  for i in 1..log.steps.size {
+    expect (log.steps[i].activity is :driving) != (log.steps[i - 1].activity is :driving)
+  }
+}
