@@ -22,3 +22,5 @@ pub type Driver = verbs.HasRole<Text, driver_rank>
 pub type Dispatcher = http.Staff<Text>
 
 pub fn is_dispatcher(tx: Tx) -> Bool { tx.role >= Role.dispatcher.rank }
+
+pub fn sees_who_has_loads(driver: Driver) -> Bool { driver.caller.role >= Role.dispatcher.rank }

@@ -39,7 +39,10 @@ pub const fresh = Hours { driving_since_break: 0, driving_in_shift: 0, shift: 0,
 // How long the driver may go on driving. It's negative for one who is already over a limit.
 pub fn RestRules.driving_allowed(self, hours: Hours) -> Int {
   min(
-    min(@max_driving_between_breaks - hours.driving_since_break, @max_driving_in_shift - hours.driving_in_shift),
+    min(
+      @max_driving_between_breaks - hours.driving_since_break,
+      @max_driving_in_shift - hours.driving_in_shift,
+    ),
     min(@max_shift - hours.shift, @max_work_in_cycle - hours.work_in_cycle),
   )
 }

@@ -10,6 +10,7 @@ import server/members
 import server/saved_state
 import ./access { Role }
 import ./api/accounts
+import ./api/load_routes
 import ./api/road_routes
 import ./api/rule_routes
 import ./state { database }
@@ -18,6 +19,7 @@ fn add_routes(edit router: http.Router<Text>) {
   accounts.add_routes(edit router)
   road_routes.add_routes(edit router)
   rule_routes.add_routes(edit router)
+  load_routes.add_routes(edit router)
   router.health("/healthz", () => true)
 }
 

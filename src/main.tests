@@ -96,3 +96,62 @@ test "a dispatcher supplies the rest rules, and drivers read them" with scenario
     expect ann.get("/rest-rules").body == rules
   })
 }
+
+// Scenes begin just after 09:00 on March 1st. `at("02T08:00")` is the next morning.
+fn at(day_and_time: Str) -> Text { "2027-03-{day_and_time}:00Z" }
+
+fn post_load(
+  client: TestClient,
+  origin: Str,
+  destination: Str,
+  opens: Str,
+  closes: Str,
+  pay_cents: Int,
+) -> Reply {
+  load = json.object()
+    .put("origin", origin)
+    .put("destination", destination)
+    .put("pickup_opens", opens)
+    .put("pickup_closes", closes)
+    .put("pay_cents", pay_cents)
+    .put("loading_minutes", 60)
+    .put("unloading_minutes", 60)
+  client.post("/loads", load.finish())
+}
+
+test "a load is posted, listed and removed" with scenarios {
+  with_server(() => {
+    (dee, ann) = (hire("dee", :dispatcher), hire("ann", :driver))
+    _ = state_road(dee, "reno", "boise", 420, 400)
+    posted =
+      post_load(dee, "reno", "boise", "2027-03-02T08:00:01-08:00", "2027-03-02T18:00:59Z", 900)
+    expect posted.status() == 201
+    expect posted.text_at("pickup_opens") == at("02T16:01")
+    expect posted.text_at("pickup_closes") == at("02T18:00")
+
+    path = "/loads/{posted.text_at("id")}"
+    expect ann.get(path).body == posted.body
+    expect ann.get("/loads").json_at("loads") == "[{posted.body}]"
+    expect ann.get("/loads?status=held").int_at("loads.size") == 0
+
+    expect ann.delete(path).status() == 403
+    expect dee.delete(path).status() == 204
+    expect ann.get(path).status() == 404 and dee.delete(path).status() == 404
+  })
+}
+
+test "a load that nobody could haul is refused" with scenarios {
+  with_server(() => {
+    dee = hire("dee", :dispatcher)
+    _ = state_road(dee, "reno", "boise", 420, 400)
+    (early, late) = (at("02T08:00"), at("02T10:00"))
+    expect post_load(dee, "boise", "reno", early, late, 900).text_at("error") == "no_road"
+    expect post_load(dee, "reno", "boise", late, early, 900).text_at("error") == "empty_window"
+    expect post_load(dee, "reno", "boise", at("01T07:00"), at("01T08:00"), 900).text_at("error")
+      == "window_closed"
+    expect post_load(dee, "reno", "boise", early, late, 0).status() == 400
+    expect post_load(dee, "reno", "boise", early, "9999-12-31T23:59:59-23:00", 900).status() == 400
+    expect post_load(dee, "reno", "boise", "0000-01-01T00:00:00+23:00", late, 900).status() == 400
+    expect dee.get("/loads").int_at("loads.size") == 0
+  })
+}

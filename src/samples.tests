@@ -1,5 +1,7 @@
 // Values that several test files use.
 import ./hours { RestRules }
+import ./loads { Pay, Terms }
+import ./roads { Place }
 
 // A break of 30 minutes after 8 hours, 11 hours of driving in a shift of 14, and 70 in a cycle.
 pub const us_rules = RestRules {
@@ -10,4 +12,23 @@ pub const us_rules = RestRules {
   rest_minutes: 600,
   max_work_in_cycle: 4_200,
   restart_minutes: 2_040,
+}
+
+// A load that takes no time at the dock.
+pub fn terms(
+  origin: Place,
+  destination: Place,
+  opens: Int,
+  closes: Int,
+  pay_cents: Pay = 100,
+) -> Terms {
+  Terms {
+    origin,
+    destination,
+    pickup_opens: opens,
+    pickup_closes: closes,
+    loading_minutes: 0,
+    unloading_minutes: 0,
+    pay_cents,
+  }
 }

@@ -3,11 +3,13 @@ import server/saved_state { Tx }
 import server/store
 import ./access { Role }
 import ./hours { RestRules }
+import ./loads { Postings }
 import ./roads { Roads }
 
 pub type State {
   pub roads: Roads = store.Table(),
   pub rest_rules: RestRules? = none,  // Nothing is offered until a dispatcher has supplied them.
+  pub loads: Postings = store.Table(),
 }
 
 pub State is store.Tables
@@ -20,7 +22,7 @@ pub State is saved_state.Stored {
   // If a rule is broken, nothing is saved. Routes refuse such a request themselves, so these are
   // for the day that one has a bug.
   fn rules(before: State, after: State, edit tx: Tx) {
-    State { roads, rest_rules } = after  // A new table won't compile until it's listed here.
+    State { roads, rest_rules, loads } = after  // A new table won't compile until it's listed here.
     is_dispatcher = access.is_dispatcher(tx)
 
     tx.guard_rule(
@@ -31,6 +33,14 @@ pub State is saved_state.Stored {
     tx.guard_rule(
       "only a dispatcher changes the rest rules",
       is_dispatcher or rest_rules == before.rest_rules,
+    )
+
+    tx.guard_rule(
+      "only a dispatcher posts or removes a load, and its terms never change",
+      loads.all_changes(before.loads, (_, was, now) => match (was, now) {
+        (some(earlier), some(later)) => earlier.terms == later.terms
+        else => is_dispatcher
+      }),
     )
   }
 }

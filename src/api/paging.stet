@@ -1,7 +1,7 @@
 // What every list reads from its query string.
 import server/http
 
-type PageSize = Int where 1 <= it <= 200
+pub type PageSize = Int where 1 <= it <= 200
 
 // `from` is the `next` of the page before.
 pub data PageQuery { from: Text = "", limit: PageSize = 50 }

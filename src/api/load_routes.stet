@@ -1,0 +1,119 @@
+// The routes for posting loads, and for looking at the board.
+import error
+import json { Json }
+import time
+import server/http { Created, Reply, Request, Response }
+import server/verbs { Verbs }
+import /src/access { Dispatcher, Driver }
+import /src/clock { SentTime }
+import /src/loads { DockMinutes, Pay, Posting, Stage, Terms }
+import /src/roads { Place }
+import /src/state { database }
+import ./paging { PageSize }
+
+pub fn add_routes(edit router: http.Router<Text>) {
+  router.write("POST /loads", post)
+  router.read("GET /loads", list)
+  router.read("GET /loads/:id", show)
+  router.write("DELETE /loads/:id", remove)
+}
+
+data NewLoad is Json {
+  origin: Place,
+  destination: Place,
+  pickup_opens: SentTime,
+  pickup_closes: SentTime,
+  loading_minutes: DockMinutes = 0,
+  unloading_minutes: DockMinutes = 0,
+  pay_cents: Pay,
+}
+
+fn NewLoad.terms(self) -> Terms {
+  pickup_opens = clock.round_up(@pickup_opens.moment())
+  pickup_closes = clock.round_down(@pickup_closes.moment())
+  error.check(pickup_opens <= pickup_closes, "the pickup window is empty", code: "empty_window")
+  Terms {
+    origin: @origin,
+    destination: @destination,
+    pickup_opens,
+    pickup_closes,
+    loading_minutes: @loading_minutes,
+    unloading_minutes: @unloading_minutes,
+    pay_cents: @pay_cents,
+  }
+}
+
+data LoadView is Json {
+  id: Text,
+  status: Stage,
+  driver: Text?,
+  origin: Place,
+  destination: Place,
+  pickup_opens: time.Timestamp,
+  pickup_closes: time.Timestamp,
+  loading_minutes: Int,
+  unloading_minutes: Int,
+  pay_cents: Int,
+}
+
+fn view(id: Str, posting: Posting, shows_driver: Bool) -> LoadView {
+  terms = posting.terms
+  LoadView {
+    id,
+    status: posting.status.stage(),
+    driver: if shows_driver { posting.status.driver() } else { none },
+    origin: terms.origin,
+    destination: terms.destination,
+    pickup_opens: clock.timestamp(terms.pickup_opens),
+    pickup_closes: clock.timestamp(terms.pickup_closes),
+    loading_minutes: terms.loading_minutes,
+    unloading_minutes: terms.unloading_minutes,
+    pay_cents: terms.pay_cents,
+  }
+}
+
+fn post(caller: Dispatcher, request: Request, new: NewLoad) -> Response {
+  posting = Posting { terms: new.terms(), status: :open }
+  database.write(request, caller, (state, tx) => {
+    if posting.terms.pickup_closes < clock.round_up(tx.now) {
+      fail error.conflict("the pickup window has already closed", code: "window_closed")
+    }
+
+    if not state.roads.has((new.origin, new.destination)) {
+      fail error.conflict("no road is stated from the origin to the destination", code: "no_road")
+    }
+
+    id = tx.new_id()
+    state.loads.insert(id, posting)
+    Created(view(id, posting, shows_driver: true)).respond()
+  })
+}
+
+data LoadQuery is http.Query { status: Stage = :open, from: Text = "", limit: PageSize = 50 }
+
+data LoadPage { loads: List<LoadView>, next: Text? }
+LoadPage is Json { writes_null = true }
+
+fn list(driver: Driver, request: Request, query: LoadQuery) -> LoadPage {
+  shows_driver = access.sees_who_has_loads(driver)
+  database.read(request, state => {
+    rows = state.loads.all_by(it => it.stage).under(query.status.name)
+    page = rows.page(query.from, query.limit, (id, posting) => view(id, posting, shows_driver))
+    LoadPage { loads: page.items, next: page.next }
+  })
+}
+
+fn show(driver: Driver, id: Str) -> LoadView {
+  view(id, error.found(database.state().loads.get(id)), access.sees_who_has_loads(driver))
+}
+
+fn remove(caller: Dispatcher, request: Request, id: Str) -> Response {
+  database.write(request, caller, (state, _) => {
+    if error.found(state.loads.get(id)).status is :held(_) {
+      fail error.conflict("a driver holds this load", code: "load_held")
+    }
+
+    state.loads.remove(id)
+    http.empty(204)
+  })
+}

@@ -1,0 +1,50 @@
+// Loads, and how they're kept on the board.
+import server/store
+import ./clock { Minute }
+import ./roads { Place }
+
+pub type Pay = Int where 1 <= it <= 100_000_000  // in cents
+pub type DockMinutes = Int where 0 <= it <= 1_440
+
+// What a dispatcher asks for. Loading has to begin in the pickup window, which includes both ends.
+pub data Terms {
+  origin: Place,
+  destination: Place,
+  pickup_opens: Minute,
+  pickup_closes: Minute,
+  loading_minutes: DockMinutes,
+  unloading_minutes: DockMinutes,
+  pay_cents: Pay,
+}
+
+// The last two have the id of the driver.
+pub type Status = open | held(Text) | picked_up(Text)
+
+// A status without its driver.
+pub type Stage = open | held | picked_up
+
+pub table Status.stage(self) -> Stage {
+  :open         => :open
+  :held(_)      => :held
+  :picked_up(_) => :picked_up
+}
+
+pub fn Status.driver(self) -> Text? {
+  match self {
+    :open => none
+    :held(driver) | :picked_up(driver) => driver
+  }
+}
+
+pub data Posting { terms: Terms, status: Status }
+
+// By the name of the stage, and then by when the pickup window closes.
+pub data PostingIndexes { stage: store.Index<(Text, Minute)> }
+
+pub PostingIndexes is store.Indexes<Text, Posting> {
+  fn add_keys(edit self, _id: Text, posting: Posting) {
+    @stage.add((posting.status.stage().name, posting.terms.pickup_closes))
+  }
+}
+
+pub type Postings = store.Table<Text, Posting, store.InMemory, PostingIndexes>
