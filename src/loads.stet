@@ -17,6 +17,8 @@ pub data Terms {
   pay_cents: Pay,
 }
 
+pub data Load { id: Text, terms: Terms }
+
 // The last two have the id of the driver.
 pub type Status = open | held(Text) | picked_up(Text)
 

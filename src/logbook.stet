@@ -26,10 +26,24 @@ pub fn Log.stop(edit self, rules: RestRules, activity: Activity, minutes: Size) 
   if minutes > 0 { @add(rules, Step { activity, minutes }) }
 }
 
+// Adds time off of any length, under the name of the most that it counts as.
+pub fn Log.wait(edit self, rules: RestRules, minutes: Size) {
+  activity: Activity = if minutes >= rules.restart_minutes {
+    :restart
+  } else if minutes >= rules.rest_minutes {
+    :rest
+  } else {
+    :waiting
+  }
+
+  @stop(rules, activity, minutes)
+}
+
 // Drives as far as the rules allow, takes the time off that they then call for, and so on.
 pub fn Log.drive(edit self, rules: RestRules, minutes: Size) {
   claim if is_lawful(old self, rules) { is_lawful(self, rules) }
   claim @start == old @start
+  claim if (old @steps).size > 0 { @steps.first() == (old @steps).first() }
   claim minutes_driven(@steps) == minutes_driven(old @steps) + minutes
 
   var left = minutes

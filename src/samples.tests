@@ -1,7 +1,8 @@
 // Values that several test files use.
+import server/store
 import ./hours { RestRules }
 import ./loads { Pay, Terms }
-import ./roads { Place }
+import ./roads { Place, Road, Roads }
 
 // A break of 30 minutes after 8 hours, 11 hours of driving in a shift of 14, and 70 in a cycle.
 pub const us_rules = RestRules {
@@ -31,4 +32,11 @@ pub fn terms(
     unloading_minutes: 0,
     pay_cents,
   }
+}
+
+// Each road is a mile long for every minute that it takes.
+pub fn roads_of(stated: [(Place, Place, Int)]) -> Roads {
+  var roads: Roads = store.Table()
+  for (from, to, minutes) in stated { roads.put((from, to), Road { miles: minutes, minutes }) }
+  roads
 }

@@ -1,0 +1,160 @@
+// Schedules a driver through loads, on the stated roads and under the rest rules.
+import ./hours { RestRules }
+import ./loads { Load, Terms }
+import ./logbook { Log, Standing, Step, is_lawful, minutes_driven }
+import ./roads { Miles, Place, Road, Roads }
+
+// Where and when a driver has an empty truck.
+pub data Position { place: Place, standing: Standing }
+
+// One road, with the stops on it and at its ends.
+pub data Leg { from: Place, to: Place, miles: Miles, log: Log }
+
+pub fn Leg.end(self) -> Position { Position { place: @to, standing: @log.end } }
+
+// The empty drive to a load with any wait there, and then the loading, driving and unloading.
+pub data Haul { load: Load, approach: Leg, carry: Leg }
+
+pub data Trip { start: Position, hauls: List<Haul> = [] }
+
+pub fn Trip.end(self) -> Position { @hauls.last()?.carry.end() else @start }
+
+pub data Planner { roads: read Roads, rules: RestRules }
+
+// Staying in one place needs no stated road.
+pub fn Planner.road(self, from: Place, to: Place) -> Road? {
+  if from == to { Road { miles: 0, minutes: 0 } } else { @roads.get((from, to)) }
+}
+
+// Drives empty and without delay. Returns none if no road is stated.
+pub fn Planner.drive(self, from: Position, to: Place) -> Leg? {
+  claim (result is none) == (@road(from.place, to) is none)
+  claim if result is some(leg) { @is_leg(leg, from, to) }
+
+  @drive_after(from, to, time_off: 0)
+}
+
+fn Planner.drive_after(self, from: Position, to: Place, time_off: Size) -> Leg? {
+  claim (result is none) == (@road(from.place, to) is none)
+  claim if result is some(leg) { @is_leg(leg, from, to) }
+
+  road = try @road(from.place, to)
+  var log = Log(from.standing)
+  log.wait(@rules, time_off)
+  log.drive(@rules, road.minutes)
+  Leg { from: from.place, to, miles: road.miles, log }
+}
+
+// Returns the ways to be at a load's origin while its window is open. A driver who would be early
+// has a choice, and which is best depends on what comes later.
+fn Planner.approaches(self, from: Position, terms: Terms) -> List<Leg> {
+  claim every leg in result {
+    @is_leg(leg, from, terms.origin)
+      and terms.pickup_opens <= leg.log.end.time <= terms.pickup_closes
+  }
+
+  direct = @drive(from, terms.origin) else return []
+  early = terms.pickup_opens - direct.log.end.time
+  var legs: List<Leg> = [@then_wait(direct, max(early, 0))]
+
+  // Stay on until the wait is long enough to be a rest, or a restart.
+  if 0 < early < @rules.restart_minutes {
+    longer = if early < @rules.rest_minutes { @rules.rest_minutes } else { @rules.restart_minutes }
+    legs.push(@then_wait(direct, longer))
+  }
+
+  // Leave later, so that the shift doesn't run during the wait.
+  if 0 < early < @rules.rest_minutes and from.standing.hours.shift == 0 {
+    if @drive_after(from, terms.origin, time_off: early) is some(later) { legs.push(later) }
+  }
+
+  legs.filter(leg => terms.pickup_opens <= leg.log.end.time <= terms.pickup_closes)
+}
+
+fn Planner.then_wait(self, take leg: Leg, minutes: Size) -> Leg {
+  leg.log.wait(@rules, minutes)
+  leg
+}
+
+fn Planner.carry(self, standing: Standing, terms: Terms) -> Leg? {
+  claim (result is none) == (@road(terms.origin, terms.destination) is none)
+  claim if result is some(leg) {
+    @is_leg(leg, Position { place: terms.origin, standing }, terms.destination)
+      and has_dock_time(leg.log.steps, terms)
+  }
+
+  road = try @road(terms.origin, terms.destination)
+  var log = Log(standing)
+  log.stop(@rules, :loading, terms.loading_minutes)
+  log.drive(@rules, road.minutes)
+  log.stop(@rules, :unloading, terms.unloading_minutes)
+  Leg { from: terms.origin, to: terms.destination, miles: road.miles, log }
+}
+
+// Returns each way to haul one more load after any of these trips. There are none if the load can't
+// be reached.
+pub fn Planner.extend(self, trips: [Trip], load: Load) -> List<Trip> {
+  claim every longer in result {
+    any trip in trips { @adds_haul(trip, longer, load) }
+  }
+
+  var extended = List<Trip>()
+  for trip in trips {
+    for approach in @approaches(trip.end(), load.terms) {
+      carry = @carry(approach.log.end, load.terms) else continue
+      extended.push(Trip { ..trip, hauls: trip.hauls + [Haul { load, approach, carry }] })
+    }
+  }
+
+  extended
+}
+
+// What it means for a schedule to be one that a driver can follow.
+
+// The leg goes on from `from` to `to`, lawfully, with just the miles and driving that are stated.
+pub spec fn Planner.is_leg(self, leg: Leg, from: Position, to: Place) -> Bool {
+  driven = minutes_driven(leg.log.steps)
+  is_as_stated = if from.place == to {
+    leg.miles == 0 and driven == 0
+  } else {
+    @roads.row((from.place, to)) is some(road)
+      and leg.miles == road.miles
+      and driven == road.minutes
+  }
+
+  leg.from == from.place
+    and leg.to == to
+    and leg.log.start == from.standing
+    and is_as_stated
+    and is_lawful(leg.log, @rules)
+}
+
+spec fn has_dock_time(steps: [Step], terms: Terms) -> Bool {
+  (terms.loading_minutes == 0
+      or steps.first() == Step { activity: :loading, minutes: terms.loading_minutes })
+    and (terms.unloading_minutes == 0
+      or steps.last() == Step { activity: :unloading, minutes: terms.unloading_minutes })
+}
+
+pub spec fn Planner.is_haul(self, haul: Haul, from: Position) -> Bool {
+  terms = haul.load.terms
+  @is_leg(haul.approach, from, terms.origin)
+    and @is_leg(haul.carry, haul.approach.end(), terms.destination)
+    and terms.pickup_opens <= haul.carry.log.start.time <= terms.pickup_closes
+    and has_dock_time(haul.carry.log.steps, terms)
+}
+
+// Each haul begins where and when the one before it ends, and with the hours that it left.
+pub spec fn Planner.is_trip(self, trip: Trip) -> Bool {
+  every i, haul in trip.hauls {
+    @is_haul(haul, if i == 0 { trip.start } else { trip.hauls[i - 1].carry.end() })
+  }
+}
+
+spec fn Planner.adds_haul(self, trip: Trip, longer: Trip, load: Load) -> Bool {
+  longer.start == trip.start
+    and longer.hauls.last() is some(haul)
+    and longer.hauls == trip.hauls + [haul]
+    and haul.load == load
+    and @is_haul(haul, trip.end())
+}

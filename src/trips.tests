@@ -1,0 +1,52 @@
+import ./hours { Hours, fresh }
+import ./samples { roads_of, terms, us_rules }
+
+// Describes each way for a driver in a, at minute 0, to haul this load.
+fn ways(hours: Hours, load_terms: Terms) -> List<Text> {
+  roads = roads_of([("a", "b", 60), ("b", "c", 100)])
+  start = Position { place: "a", standing: Standing { time: 0, hours } }
+  planner = Planner { roads, rules: us_rules }
+  planner.extend([Trip { start }], Load { id: "1", terms: load_terms }).map(trip => {
+    steps = trip.hauls[0].approach.log.steps + trip.hauls[0].carry.log.steps
+    steps.map(step => "{step.activity.name} {step.minutes}").join(", ")
+  })
+}
+
+const on_shift = Hours { ..fresh, shift: 100, work_in_cycle: 100 }
+
+test "a load is reached in the last minute of its window, and no later" {
+  expect ways(fresh, terms("b", "c", 0, 60)) == ["driving 60, driving 100"]
+  expect ways(fresh, terms("b", "c", 0, 59)) == []
+}
+
+test "a rest on the way can put a load out of reach" {
+  tired = Hours { ..fresh, shift: 800 }
+  expect ways(tired, terms("b", "c", 0, 659)) == []
+  expect ways(tired, terms("b", "c", 0, 660)) == ["driving 40, rest 600, driving 20, driving 100"]
+}
+
+test "only stated roads are driven, and only in their own direction" {
+  expect ways(fresh, terms("c", "b", 0, 9_000)) == []
+  expect ways(fresh, terms("b", "a", 0, 9_000)) == []
+}
+
+test "a load in the driver's own town needs no road to it, and takes its time at each dock" {
+  load = Terms { ..terms("a", "b", 0, 0), loading_minutes: 45, unloading_minutes: 20 }
+  expect ways(fresh, load) == ["loading 45, driving 60, unloading 20"]
+}
+
+test "an early driver waits, or makes a rest of the wait if the window allows" {
+  waiting = "driving 60, waiting 590, driving 90, rest 600, driving 10"
+  expect ways(on_shift, terms("b", "c", 650, 659)) == [waiting]
+  expect ways(on_shift, terms("b", "c", 650, 660)) == [waiting, "driving 60, rest 600, driving 100"]
+}
+
+test "a long wait is a rest already, and may become a restart" {
+  expect ways(on_shift, terms("b", "c", 1_060, 9_000))
+    == ["driving 60, rest 1000, driving 100", "driving 60, restart 2040, driving 100"]
+}
+
+test "a driver whose shift hasn't begun may leave later" {
+  expect ways(fresh, terms("b", "c", 500, 500))
+    == ["driving 60, waiting 440, driving 100", "waiting 440, driving 60, driving 100"]
+}
