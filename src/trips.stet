@@ -19,6 +19,8 @@ pub data Trip { start: Position, hauls: List<Haul> = [] }
 
 pub fn Trip.end(self) -> Position { @hauls.last()?.carry.end() else @start }
 
+pub fn Trip.loads(self) -> List<Load> { @hauls.map(haul => haul.load) }
+
 pub data Planner { roads: read Roads, rules: RestRules }
 
 // Staying in one place needs no stated road.
