@@ -11,6 +11,7 @@ import server/saved_state
 import ./access { Role }
 import ./api/accounts
 import ./api/load_routes
+import ./api/offer_routes
 import ./api/road_routes
 import ./api/rule_routes
 import ./state { database }
@@ -20,6 +21,7 @@ fn add_routes(edit router: http.Router<Text>) {
   road_routes.add_routes(edit router)
   rule_routes.add_routes(edit router)
   load_routes.add_routes(edit router)
+  offer_routes.add_routes(edit router)
   router.health("/healthz", () => true)
 }
 

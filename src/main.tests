@@ -1,6 +1,6 @@
 // These tests run the real server on a simulated network, disk and clock.
 import json
-import server/scenarios { Reply, TestClient, anonymous, as_user, kill, start }
+import server/scenarios { Reply, TestClient, anonymous, as_user, kill, start, wait }
 import ./samples { us_rules }
 
 fn with_server(scene: fn()) {
@@ -153,5 +153,133 @@ test "a load that nobody could haul is refused" with scenarios {
     expect post_load(dee, "reno", "boise", early, "9999-12-31T23:59:59-23:00", 900).status() == 400
     expect post_load(dee, "reno", "boise", "0000-01-01T00:00:00+23:00", late, 900).status() == 400
     expect dee.get("/loads").int_at("loads.size") == 0
+  })
+}
+
+// Three loads that lead from Reno to Boise, on to Ogden, and back.
+type Board { dee: TestClient, to_boise: Text, to_ogden: Text, to_reno: Text }
+
+fn set_up_board(name: Str = "dee") -> Board {
+  dee = hire(name, :dispatcher)
+  expect dee.put("/rest-rules", json.encode(us_rules)).status() == 204
+  for (a, b, miles, minutes) in [
+    ("reno", "boise", 420, 400),
+    ("boise", "ogden", 300, 280),
+    ("ogden", "reno", 550, 500),
+  ] {
+    expect state_road(dee, a, b, miles, minutes).status() == 204
+    expect state_road(dee, b, a, miles, minutes).status() == 204
+  }
+
+  Board {
+    to_boise: post_load(dee, "reno", "boise", at("02T08:00"), at("02T10:00"), 100_000)
+      .text_at("id"),
+    to_ogden: post_load(dee, "boise", "ogden", at("02T16:00"), at("02T20:00"), 80_000)
+      .text_at("id"),
+    to_reno: post_load(dee, "ogden", "reno", at("03T08:00"), at("03T16:00"), 130_000).text_at("id"),
+    dee,
+  }
+}
+
+fn used(driving: Int, shift: Int) -> json.Writer {
+  json.object()
+    .put("driving_since_break", 0)
+    .put("driving_in_shift", driving)
+    .put("shift", shift)
+    .put("work_in_cycle", shift)
+}
+
+// A driver who lives in Reno, and is there.
+fn wish(
+  home_by: Str = at("05T00:00"),
+  ready_at: Str = at("02T08:00"),
+  shift: Int = 0,
+) -> json.Writer {
+  json.object()
+    .put("place", "reno")
+    .put("ready_at", ready_at)
+    .object("used_minutes", used(0, shift))
+    .put("home", "reno")
+    .put("home_by", home_by)
+}
+
+fn offered(driver: TestClient, take sent: json.Writer) -> List<List<Text>> {
+  reply = driver.post("/offers", sent.finish())
+  List.filled_by(
+    reply.int_at("offers.size"),
+    i => json.decode<List<Text>>(reply.json_at("offers.{i}.loads")),
+  )
+}
+
+// A line for each leg, with the day and time at which each step ends.
+fn schedule(legs: Str) -> List<Text> {
+  var lines = List<Text>()
+  document = json.parse(legs)
+  for leg in document.root().items() {
+    var line = "{leg.at("from").text()}>{leg.at("to").text()} {leg.at("miles").int()}"
+    for step in leg.at("steps").items() {
+      line.add(", {step.at("activity").text()} {step.at("ends").text()[8..16]}")
+    }
+
+    lines.push(line)
+  }
+
+  lines
+}
+
+test "the best offer is the round trip, with its rests" with scenarios {
+  with_server(() => {
+    (board, ann) = (set_up_board(), hire("ann", :driver))
+    reply = ann.post("/offers?limit=1", wish().finish())
+    expect reply.int_at("offers.size") == 1
+    expect reply.json_at("offers.0.loads")
+      == json.encode([board.to_boise, board.to_ogden, board.to_reno])
+    expect schedule(reply.json_at("offers.0.legs")) == [
+      "reno>boise 420, loading 02T09:00, driving 02T15:40, unloading 02T16:40",
+      "boise>ogden 300, loading 02T17:40, driving 02T19:00, short_break 02T19:30, driving 02T22:00, rest 03T08:00, driving 03T08:50, unloading 03T09:50",
+      "ogden>reno 550, loading 03T10:50, driving 03T18:00, short_break 03T18:30, driving 03T19:40, unloading 03T20:40",
+    ]
+
+    expect reply.text_at("offers.0.home_at") == at("03T20:40")
+    expect reply.json_at("offers.0.miles") == `{"loaded":1270,"empty":0,"total":1270}`
+    expect reply.int_at("offers.0.pay_cents") == 310_000
+    expect reply.int_at("offers.0.cents_per_day") == 202_909
+  })
+}
+
+test "only chains that keep the promise are offered" with scenarios {
+  with_server(() => {
+    (board, ann) = (set_up_board(), hire("ann", :driver))
+    round_trip: List<Text> = [board.to_boise, board.to_ogden, board.to_reno]
+    expect offered(ann, wish(home_by: "2027-03-03T12:40:00-08:00")).has(round_trip)
+    expect not offered(ann, wish(home_by: "2027-03-03T12:39:59-08:00")).has(round_trip)
+    expect offered(ann, wish(home_by: at("03T10:00"))) == [[board.to_boise]]
+    expect offered(ann, wish(home_by: at("01T00:00"))) == []
+  })
+}
+
+test "a trip starts no earlier than now, and a shift runs on meanwhile" with scenarios {
+  with_server(() => {
+    (board, ann) = (set_up_board(), hire("ann", :driver))
+    wait(23h + 59m)  // It's now almost 09:00, an hour after `ready_at`.
+    sent = wish(home_by: at("03T04:00"), shift: 600).finish()
+    reply = ann.post("/offers", sent.replace(`"home":"reno"`, `"home":"boise"`))
+    expect schedule(reply.json_at("offers.0.legs"))[0]
+      == "reno>boise 420, loading 02T10:00, driving 02T12:00, rest 02T22:00, driving 03T02:40, unloading 03T03:40"
+
+    wait(61m)
+    expect offered(ann, wish()).all(chain => not chain.has(board.to_boise))
+  })
+}
+
+test "a search needs rest rules, and the driver's hours" with scenarios {
+  with_server(() => {
+    ann = hire("ann", :driver)
+    sent = wish().finish()
+    expect ann.post("/offers", sent).text_at("error") == "no_rest_rules"
+    expect ann.post("/offers", sent.replace(`"shift":0,`, "")).status() == 400
+    expect ann.post("/offers", sent.replace(`"driving_in_shift":0`, `"driving_in_shift":1`))
+        .status()
+      == 400
   })
 }

@@ -1,10 +1,13 @@
 // The stored data, and the rules that every change to it has to pass.
+import error
 import server/saved_state { Tx }
 import server/store
 import ./access { Role }
+import ./clock { Minute }
 import ./hours { RestRules }
-import ./loads { Postings }
+import ./loads { Load, Postings, Stage }
 import ./roads { Roads }
+import ./trips { Planner }
 
 pub type State {
   pub roads: Roads = store.Table(),
@@ -15,6 +18,23 @@ pub type State {
 pub State is store.Tables
 
 pub const database = saved_state.Database<State>.new()
+
+pub fn State.planner(self) -> Planner {
+  rules = @rest_rules
+    else fail error.conflict("a dispatcher has to supply the rest rules", code: "no_rest_rules")
+  Planner { roads: @roads, rules }
+}
+
+// The loads that nobody holds, and whose windows haven't closed before `earliest`.
+pub fn State.open_loads(self, earliest: Minute) -> List<Load> {
+  open = Stage.open.name
+  var found = List<Load>()
+  for row in @loads.all_by(it => it.stage).under(open).from((open, earliest)) {
+    found.push(Load { id: row.key(), terms: row.value().terms })
+  }
+
+  found
+}
 
 pub State is saved_state.Stored {
   keeps_members = true

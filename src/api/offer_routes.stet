@@ -1,0 +1,24 @@
+// The route by which a driver asks for work.
+import json { Json }
+import server/http { Request }
+import server/verbs { Verbs }
+import /src/access { Driver }
+import /src/search
+import /src/state { database }
+import ./inputs { SentWish }
+import ./views { OfferView }
+
+pub fn add_routes(edit router: http.Router<Text>) { router.read("POST /offers", find) }
+
+type OfferCount = Int where 1 <= it <= 50
+data OfferQuery is http.Query { limit: OfferCount = 10 }
+data OfferList is Json { offers: List<OfferView> }
+
+fn find(_: Driver, request: Request, query: OfferQuery, sent: SentWish) -> OfferList {
+  wish = sent.wish(Clock.now())
+  database.read(request, state => {
+    loads = state.open_loads(wish.start.standing.time)
+    found = search.best_offers(state.planner(), wish, loads, query.limit)
+    OfferList { offers: found.map(offer => views.offer_view(offer)) }
+  })
+}
