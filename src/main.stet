@@ -10,6 +10,7 @@ import server/members
 import server/saved_state
 import ./access { Role }
 import ./api/accounts
+import ./api/chain_routes
 import ./api/load_routes
 import ./api/offer_routes
 import ./api/road_routes
@@ -22,6 +23,7 @@ fn add_routes(edit router: http.Router<Text>) {
   rule_routes.add_routes(edit router)
   load_routes.add_routes(edit router)
   offer_routes.add_routes(edit router)
+  chain_routes.add_routes(edit router)
   router.health("/healthz", () => true)
 }
 

@@ -1,5 +1,6 @@
 // These tests run the real server on a simulated network, disk and clock.
 import json
+import tasks
 import server/scenarios { Reply, TestClient, anonymous, as_user, kill, start, wait }
 import ./samples { us_rules }
 
@@ -281,5 +282,84 @@ test "a search needs rest rules, and the driver's hours" with scenarios {
     expect ann.post("/offers", sent.replace(`"driving_in_shift":0`, `"driving_in_shift":1`))
         .status()
       == 400
+  })
+}
+
+fn Board.round_trip(self) -> List<Text> { [@to_boise, @to_ogden, @to_reno] }
+
+fn Board.statuses(self) -> List<Text> {
+  @round_trip().map(id => @dee.get("/loads/{id}").text_at("status"))
+}
+
+fn claim_loads(driver: TestClient, ids: [Text], home_by: Str = at("05T00:00")) -> Reply {
+  driver.post("/chain", wish(home_by).put("loads", copy ids).finish())
+}
+
+test "a claimed chain is the one that was offered, and its loads leave the board" with scenarios {
+  with_server(() => {
+    (board, bo) = (set_up_board(), hire("bo", :driver))
+    (ann, ann_id) = hire_with_id("ann", :driver)
+    offer = ann.post("/offers", wish().finish())
+    claimed = claim_loads(ann, board.round_trip())
+    expect claimed.status() == 201
+    for field in ["loads", "legs", "miles", "pay_cents", "home_at"] {
+      expect claimed.json_at(field) == offer.json_at("offers.0.{field}")
+    }
+
+    expect ann.get("/chain").body == claimed.body and bo.get("/chain").status() == 404
+    expect board.statuses() == ["held", "held", "held"] and offered(bo, wish()) == []
+    expect board.dee.get("/loads/{board.to_reno}").text_at("driver") == ann_id
+    expect not bo.get("/loads/{board.to_reno}").contains(ann_id)
+    expect not bo.get("/loads?status=held").contains(ann_id)
+    expect board.dee.delete("/loads/{board.to_reno}").text_at("error") == "load_held"
+  })
+}
+
+test "a claim that's refused holds nothing" with scenarios {
+  with_server(() => {
+    (board, ann, bo) = (set_up_board(), hire("ann", :driver), hire("bo", :driver))
+    (first, second, third) = (board.to_boise, board.to_ogden, board.to_reno)
+    expect claim_loads(ann, []).status() == 400
+    expect claim_loads(ann, [first, second, third, "fourth"]).status() == 400
+    expect claim_loads(ann, [first, first]).text_at("error") == "load_repeated"
+    expect claim_loads(ann, [first, "gone"]).text_at("error") == "load_missing"
+    expect claim_loads(ann, [second, first]).text_at("error") == "out_of_reach"
+    expect claim_loads(ann, board.round_trip(), at("03T20:39")).text_at("error") == "home_too_late"
+    expect board.statuses() == ["open", "open", "open"]
+
+    expect claim_loads(bo, [third]).status() == 201
+    expect claim_loads(bo, [first]).text_at("error") == "has_chain"
+    expect claim_loads(ann, board.round_trip()).text_at("error") == "load_taken"
+    expect board.statuses() == ["open", "open", "held"] and ann.get("/chain").status() == 404
+  })
+}
+
+test "a claim is checked against the roads as they are now" with scenarios {
+  with_server(() => {
+    (board, ann) = (set_up_board(), hire("ann", :driver))
+    expect offered(ann, wish()).has(board.round_trip())
+    _ = state_road(board.dee, "reno", "boise", 420, 700)
+    expect claim_loads(ann, board.round_trip()).text_at("error") == "out_of_reach"
+    _ = board.dee.delete("/roads/boise/reno")
+    expect claim_loads(ann, [board.to_boise]).text_at("error") == "no_road_home"
+  })
+}
+
+// `simulate` runs this in many orders, with a crash, a power loss or a disk fault at each write.
+test "of drivers who race for a load one gets a whole chain, whatever fails" with scenarios {
+  set_time_limit(2m)
+  with_server(() => {
+    board = set_up_board()
+    drivers = [hire("ann", :driver), hire("bo", :driver)]
+    wanted: List<List<Text>> = [[board.to_boise, board.to_ogden], [board.to_ogden, board.to_reno]]
+    replies = simulate(() => tasks.map_index(2, i => claim_loads(drivers[i], wanted[i])))
+
+    // A driver who got no reply tries again. That changes nothing for one who was answered.
+    _ = tasks.map_index(2, i => claim_loads(drivers[i], wanted[i]))
+    winner = if drivers[0].get("/chain").status() == 200 { 0 } else { 1 }
+    expect drivers[winner].get("/chain").json_at("loads") == json.encode(wanted[winner])
+    expect drivers[1 - winner].get("/chain").status() == 404
+    expect replies[1 - winner].end is not :status(201)
+    expect board.statuses().join(" ") == ["held held open", "open held held"][winner]
   })
 }

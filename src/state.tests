@@ -1,9 +1,14 @@
 // These tests break each rule in `State.rules` on purpose. The routes never do, so nothing else
 // would notice if a rule were weakened.
 import ./access { Role }
+import ./holding
+import ./hours { fresh }
 import ./loads { Posting }
+import ./logbook { Standing }
+import ./offers { Wish }
 import ./roads { Road }
-import ./samples { terms, us_rules }
+import ./samples { roads_of, terms, us_rules }
+import ./trips { Position }
 
 fn is_allowed(before: State, member: Str, role: Role, make_edit: fn(edit State)) -> Bool {
   var after = copy before, tx = saved_state.fake_tx(member, Moment.epoch(), role.rank)
@@ -36,5 +41,43 @@ test "only a dispatcher posts or removes a load, and its terms never change" {
   expect is_allowed(board, "ann", role, state => state.loads.remove("1")) == is_dispatcher
   expect not is_allowed(board, "ann", role, state => {
     _ = state.loads.update("1", row => { row.terms.pay_cents = 1 })
+  })
+}
+
+// Ann holds load 1, and load 2 is open.
+fn board_with_chain() -> State {
+  var state = State { roads: roads_of([("a", "b", 10)]), rest_rules: us_rules }
+  for id in ["1", "2"] {
+    state.loads.put(id, Posting { terms: terms("a", "b", 0, 60), status: :open })
+  }
+
+  start = Position { place: "a", standing: Standing { time: 0, hours: fresh } }
+  _ = holding.claim_chain(edit state, "ann", Wish { start, home: "b", home_by: 60 }, ["1"])
+  state
+}
+
+fn mark(edit state: State, id: Str, status: loads.Status) {
+  expect state.loads.update(id, posting => { posting.status = status })
+}
+
+fn release_ann(edit state: State) {
+  state.chains.remove("ann")
+  mark(edit state, "1", :open)
+}
+
+test "only its driver or a dispatcher changes a chain" {
+  expect is_allowed(board_with_chain(), "ann", :driver, release_ann)
+  expect is_allowed(board_with_chain(), "dee", :dispatcher, release_ann)
+  expect not is_allowed(board_with_chain(), "bo", :driver, release_ann)
+}
+
+test "a load is held just when it's in its driver's chain" {
+  expect not is_allowed(board_with_chain(), "dee", :dispatcher, state => match each(0..6) {
+    0 => state.chains.remove("ann")
+    1 => state.chains.put("bo", state.chains.get("ann") else panic("Ann has a chain"))
+    2 => state.loads.remove("1")
+    3 => mark(edit state, "1", :open)
+    4 => mark(edit state, "1", :held("bo"))
+    else => mark(edit state, "2", :held("ann"))
   })
 }

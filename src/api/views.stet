@@ -1,6 +1,7 @@
 // How a schedule is shown to a driver.
 import json { Json }
 import time
+import /src/chains { Chain }
 import /src/clock
 import /src/logbook { Activity }
 import /src/offers { Mileage, Offer }
@@ -24,7 +25,7 @@ fn leg_view(leg: Leg, take load: Text?) -> LegView {
 }
 
 // Leaves out the legs in which nothing happens, as when a load starts where the last one ended.
-pub fn leg_views(hauls: [Haul], homeward: Leg?) -> List<LegView> {
+fn leg_views(hauls: [Haul], homeward: Leg?) -> List<LegView> {
   var legs = List<LegView>()
   for haul in hauls {
     legs.push(leg_view(haul.approach, none))
@@ -57,5 +58,34 @@ pub fn offer_view(offer: Offer) -> OfferView {
     miles: offers.mileage(hauls, offer.homeward),
     home_at: clock.timestamp(offer.home_at()),
     legs: leg_views(hauls, offer.homeward),
+  }
+}
+
+pub data ChainView {
+  driver: Text,
+  loads: List<Text>,
+  pay_cents: Int,
+  miles: Mileage,
+  home: Place,
+  home_by: time.Timestamp,
+  home_at: time.Timestamp,
+  legs: List<LegView>,
+}
+
+pub ChainView is Json
+
+pub fn chain_view(driver: Str, chain: Chain) -> ChainView {
+  claim result.miles.loaded + result.miles.empty == result.miles.total
+
+  hauls = chain.trip.hauls
+  ChainView {
+    driver,
+    loads: hauls.map(haul => haul.load.id),
+    pay_cents: offers.pay_cents(hauls),
+    miles: offers.mileage(hauls, chain.homeward),
+    home: chain.home,
+    home_by: clock.timestamp(chain.home_by),
+    home_at: clock.timestamp(chain.homeward.log.end.time),
+    legs: leg_views(hauls, chain.homeward),
   }
 }

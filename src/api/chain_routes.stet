@@ -1,0 +1,52 @@
+// The routes for the chain that a driver holds.
+import error
+import format
+import json { Json }
+import server/http { Created, Reply, Request, Response }
+import server/verbs { Verbs }
+import /src/access { Driver }
+import /src/holding { ClaimRefusal }
+import /src/offers { Refusal, max_loads }
+import /src/state { database }
+import ./inputs { SentWish }
+import ./views { ChainView, chain_view }
+
+pub fn add_routes(edit router: http.Router<Text>) {
+  router.write("POST /chain", claim_chain)
+  router.read("GET /chain", show)
+}
+
+type LoadIds = List<Text> where 1 <= it.size <= max_loads, "must have 1 to 3 loads"
+data NewChain is Json { wish: format.Flat<SentWish>, loads: LoadIds }
+
+fn claim_chain(driver: Driver, request: Request, new: NewChain) -> Response {
+  database.write(request, driver.caller, (state, tx) => {
+    wish = new.wish.value.wish(tx.now)
+    chain = holding.claim_chain(edit state, tx.user_id, wish, new.loads) catch e {
+      match e {
+        ClaimRefusal(reason) => fail claim_error(reason)
+        Refusal(reason) => fail plan_error(reason)
+        error.Error(other) => fail other
+      }
+    }
+
+    Created(chain_view(tx.user_id, chain)).respond()
+  })
+}
+
+table claim_error(reason: ClaimRefusal) -> error.Error {
+  :has_chain     => error.conflict("you already hold a chain", code: "has_chain")
+  :load_repeated => error.bad_request("a load is listed twice", code: "load_repeated")
+  :load_missing  => error.conflict("a load isn't on the board", code: "load_missing")
+  :load_taken    => error.conflict("a load has been taken", code: "load_taken")
+}
+
+table plan_error(reason: Refusal) -> error.Error {
+  :out_of_reach  => error.conflict("a load can't be reached in its window", code: "out_of_reach")
+  :no_road_home  => error.conflict("no road home is stated", code: "no_road_home")
+  :home_too_late => error.conflict("you wouldn't be home in time", code: "home_too_late")
+}
+
+fn show(driver: Driver) -> ChainView {
+  chain_view(driver.caller.id, error.found(database.state().chains.get(driver.caller.id)))
+}

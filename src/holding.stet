@@ -1,0 +1,77 @@
+// The changes that move loads between the board and drivers' chains.
+import ./chains { Chain }
+import ./loads { Load, Postings, Status }
+import ./offers { Offer, Wish, keeps_promise, max_loads }
+import ./state { State }
+
+pub type ClaimRefusal = has_chain | load_repeated | load_missing | load_taken
+
+// Holds these loads for the driver. They're scheduled afresh, since roads, rules and the time may
+// have moved on since they were offered.
+pub fn claim_chain(edit state: State, driver: Str, wish: Wish, ids: [Text]) -> Chain {
+  require 1 <= ids.size <= max_loads
+
+  // The chain is claimed whole or not at all, and only from loads that nobody had.
+  claim if fails { identical(state, old state) }
+  claim if succeeds {
+    every id in ids {
+      status(old state.loads, id) == :open and is_held_for(state.loads, id, driver)
+    }
+  }
+
+  claim every id: Text {
+    if not ids.has(id) { state.loads.row(id) == (old state.loads).row(id) }
+  }
+
+  claim if succeeds {
+    result.held() == ids
+      and state.chains.row(driver) == result
+      and (old state.chains).row(driver) is none
+  }
+
+  offer = offer_of(state, driver, wish, ids)
+  chain = Chain(wish, offer)
+  set_status(edit state.loads, ids, :held(driver))
+  state.chains.insert(driver, chain)
+  chain
+}
+
+fn offer_of(state: State, driver: Str, wish: Wish, ids: [Text]) -> Offer {
+  require 1 <= ids.size <= max_loads
+  claim if succeeds { keeps_promise(state.planner(), wish, result) }
+  claim if succeeds { result.trip.hauls.map(haul => haul.load.id) == ids }
+  claim if succeeds {
+    state.chains.row(driver) is none and every id in ids { status(state.loads, id) == :open }
+  }
+
+  if state.chains.has(driver) { fail ClaimRefusal.has_chain }
+
+  var wanted = List<Load>()
+  for i, id in ids {
+    if ids[..i].has(id) { fail ClaimRefusal.load_repeated }
+    posting = state.loads.get(id) else fail ClaimRefusal.load_missing
+    if posting.status is not :open { fail ClaimRefusal.load_taken }
+    wanted.push(Load { id, terms: posting.terms })
+  }
+
+  offers.plan(state.planner(), wish, wanted)
+}
+
+fn set_status(edit postings: Postings, ids: [Text], new_status: Status) {
+  claim every id in ids { status(postings, id) == new_status }
+  claim every id: Text {
+    if not ids.has(id) { postings.row(id) == (old postings).row(id) }
+  }
+
+  for id in ids {
+    if not postings.update(id, posting => { posting.status = new_status }) {
+      panic("a load can't be removed while it's held")
+    }
+  }
+}
+
+spec fn status(postings: Postings, id: Str) -> Status? { postings.row(id)?.status }
+
+spec fn is_held_for(postings: Postings, id: Str, driver: Str) -> Bool {
+  status(postings, id) is some(:held(holder)) and holder == driver
+}
