@@ -63,12 +63,14 @@ pub fn offer_view(offer: Offer) -> OfferView {
 
 pub data ChainView {
   driver: Text,
-  loads: List<Text>,
+  picked_up: List<Text>,
+  loads: List<Text>,  // those that are still to be picked up
   pay_cents: Int,
   miles: Mileage,
   home: Place,
   home_by: time.Timestamp,
-  home_at: time.Timestamp,
+  home_at: time.Timestamp?,  // This and the next are left out if no road home is stated.
+  minutes_late: Int?,
   legs: List<LegView>,
 }
 
@@ -77,15 +79,21 @@ pub ChainView is Json
 pub fn chain_view(driver: Str, chain: Chain) -> ChainView {
   claim result.miles.loaded + result.miles.empty == result.miles.total
 
-  hauls = chain.trip.hauls
+  home_at = chain.homeward?.log.end.time
+  past = chain.past.map(leg => {
+    LegView { from: leg.from, to: leg.to, miles: leg.miles, load: leg.load?.id, steps: [] }
+  })
+
   ChainView {
     driver,
-    loads: hauls.map(haul => haul.load.id),
-    pay_cents: offers.pay_cents(hauls),
-    miles: offers.mileage(hauls, chain.homeward),
+    picked_up: chain.picked_up(),
+    loads: chain.held(),
+    pay_cents: chain.pay_cents(),
+    miles: chain.mileage(),
     home: chain.home,
     home_by: clock.timestamp(chain.home_by),
-    home_at: clock.timestamp(chain.homeward.log.end.time),
-    legs: leg_views(hauls, chain.homeward),
+    home_at: home_at.map(minute => clock.timestamp(minute)),
+    minutes_late: home_at.map(minute => max(minute - chain.home_by, 0)),
+    legs: past + leg_views(chain.trip.hauls, chain.homeward),
   }
 }

@@ -1,0 +1,85 @@
+import ./hours { Hours, fresh }
+import ./logbook { Standing }
+import ./roads { Roads }
+import ./samples { roads_of, terms, us_rules }
+
+// A ring of four places, with a short cut from b to c's neighbor d. Only d leads home to a.
+fn ring() -> Roads {
+  roads_of([("a", "b", 100), ("b", "c", 100), ("c", "d", 100), ("d", "a", 100), ("b", "d", 50)])
+}
+
+fn position(place: Place, time: Minute, hours: Hours = fresh) -> Position {
+  Position { place, standing: Standing { time, hours } }
+}
+
+// Hauls a to b, then c to d with 30 minutes to spare, and then d to a with 60.
+fn claimed() -> Chain {
+  wish = Wish { start: position("a", 0), home: "a", home_by: 400 }
+  loads = [
+    Load { id: "ab", terms: terms("a", "b", 0, 10) },
+    Load { id: "cd", terms: terms("c", "d", 200, 230) },
+    Load { id: "da", terms: terms("d", "a", 300, 360) },
+  ]
+
+  Chain(wish, offers.plan(Planner { roads: ring(), rules: us_rules }, wish, loads))
+}
+
+fn report(chain: Chain, count: Size, from: Position) -> Chain {
+  chain.after_report(Planner { roads: ring(), rules: us_rules }, count, from)
+}
+
+test "a report that's on schedule changes neither the loads nor the miles" {
+  (count, from) = each(
+    (0, position("a", 0)),
+    (1, position("b", 100)),
+    (1, position("c", 200)),
+    (3, position("a", 400)),
+  )
+  chain = report(claimed(), count, from)
+  expect chain.picked_up() + chain.held() == ["ab", "cd", "da"]
+  expect chain.mileage() == Mileage { loaded: 300, empty: 100, total: 400 }
+  expect chain.pay_cents() == 300 and chain.homeward?.log.end.time == 400
+}
+
+test "a load is kept until the last minute at which it can be reached, even if home is then late" {
+  chain = report(claimed(), 1, position("b", 130))
+  expect chain.held() == ["cd", "da"] and chain.homeward?.log.end.time == 430
+}
+
+test "a load after one that's missed is kept if it can be reached without it" {
+  chain = report(claimed(), 1, position("b", each(131, 310)))
+  expect chain.held() == ["da"] and chain.pay_cents() == 200
+  expect chain.mileage() == Mileage { loaded: 200, empty: 50, total: 250 }
+}
+
+test "the empty miles to a load that was missed still count" {
+  chain = report(claimed(), 1, position("c", 231))
+  expect chain.held() == ["da"]
+  expect chain.mileage() == Mileage { loaded: 200, empty: 200, total: 400 }
+}
+
+test "hours that the delay used up can put loads out of reach" {
+  expect report(claimed(), 1, position("b", 100, Hours { ..fresh, shift: 840 })).held() == []
+}
+
+test "loads are released even if no road home is then stated" {
+  chain = report(claimed(), 1, position("b", 311))
+  expect chain.held() == [] and chain.homeward is none
+  expect report(chain, 0, position("a", 500)) fails :not_next_stop
+}
+
+test "a report names the place where the truck is empty, or the next stop" {
+  expect report(claimed(), 1, position(each("a", "d", "nowhere"), 100)) fails :not_next_stop
+}
+
+test "a pickup can't be reported before its window opens, or taken back" {
+  expect claimed().count_picked_up(none, 0) == 0
+  expect claimed().count_picked_up("cd", 200) == 2
+  expect claimed().count_picked_up("cd", 199) fails :not_yet_open
+  expect claimed().count_picked_up("other", 200) fails :not_last_load
+
+  later = report(claimed(), 2, position("d", 300))
+  expect later.count_picked_up("cd", 300) == 0 and later.count_picked_up("da", 300) == 1
+  expect later.count_picked_up("ab", 300) fails :not_last_load
+  expect later.count_picked_up(none, 300) fails :not_last_load
+}
