@@ -1,8 +1,10 @@
 // The changes that move loads between the board and drivers' chains.
 import ./chains { Chain }
+import ./clock { Minute }
 import ./loads { Load, Postings, Status }
 import ./offers { Offer, Wish, keeps_promise, max_loads }
 import ./state { State }
+import ./trips { Position }
 
 pub type ClaimRefusal = has_chain | load_repeated | load_missing | load_taken
 
@@ -55,6 +57,50 @@ fn offer_of(state: State, driver: Str, wish: Wish, ids: [Text]) -> Offer {
   }
 
   offers.plan(state.planner(), wish, wanted)
+}
+
+pub data NoChain {}
+
+// A driver's chain after a report, and the loads that went back on the board.
+pub data Reported { chain: Chain, released: List<Text> }
+
+// Records what the driver has picked up, and reschedules their other loads from `from`.
+pub fn report_delay(
+  edit state: State,
+  driver: Str,
+  last_picked_up: Text?,
+  from: Position,
+  now: Minute,
+) -> Reported {
+  claim if fails { identical(state, old state) }
+
+  // Only the driver's own later loads are released, and none that's still in their chain.
+  claim if succeeds {
+    (old state.chains).row(driver) is some(before)
+      and state.chains.row(driver) == result.chain
+      and every id in result.released {
+        before.held().has(id)
+          and not result.chain.held().has(id)
+          and status(state.loads, id) == :open
+      }
+  }
+
+  claim if (old state.chains).row(driver) is some(before) {
+    every id: Text {
+      if not before.held().has(id) { state.loads.row(id) == (old state.loads).row(id) }
+    }
+  }
+
+  chain = state.chains.get(driver) else fail NoChain {}
+  count = chain.count_picked_up(last_picked_up, now)
+  later = chain.after_report(state.planner(), count, from)
+
+  held = chain.held()
+  released = held[count..].filter(id => not later.held().has(id))
+  set_status(edit state.loads, held[..count], :picked_up(driver))
+  set_status(edit state.loads, released, :open)
+  state.chains.put(driver, later)
+  Reported { chain: later, released }
 }
 
 fn set_status(edit postings: Postings, ids: [Text], new_status: Status) {

@@ -363,3 +363,88 @@ test "of drivers who race for a load one gets a whole chain, whatever fails" wit
     expect board.statuses().join(" ") == ["held held open", "open held held"][winner]
   })
 }
+
+fn report(
+  driver: TestClient,
+  last_picked_up: Text?,
+  place: Str,
+  ready_at: Str,
+  driving: Int = 0,
+) -> Reply {
+  sent = json.object()
+    .put("last_picked_up", last_picked_up)
+    .put("place", place)
+    .put("ready_at", ready_at)
+  driver.post("/chain/delays", sent.object("used_minutes", used(driving, driving)).finish())
+}
+
+test "a delay releases the load that's out of reach, and another driver takes it" with scenarios {
+  with_server(() => {
+    (board, ann, bo) = (set_up_board(), hire("ann", :driver), hire("bo", :driver))
+    _ = claim_loads(ann, board.round_trip())
+    wait(24h)
+
+    // The second report is the first sent again.
+    for released in [json.encode([board.to_ogden]), "[]"] {
+      reply = report(ann, board.to_boise, "boise", at("02T20:01"), driving: 660)
+      expect reply.json_at("released") == released
+      expect board.statuses() == ["picked_up", "open", "held"]
+    }
+
+    kill()
+    start([])
+    chain = ann.get("/chain")
+    expect chain.json_at("picked_up") == json.encode([board.to_boise])
+    expect chain.json_at("loads") == json.encode([board.to_reno])
+    expect chain.json_at("miles") == `{"loaded":970,"empty":300,"total":1270}`
+    expect chain.int_at("pay_cents") == 230_000 and chain.int_at("minutes_late") == 0
+    expect schedule(chain.json_at("legs"))[..2]
+      == ["reno>boise 420", "boise>ogden 300, rest 03T06:01, driving 03T10:41"]
+
+    expect claim_loads(bo, [board.to_ogden]).status() == 201
+  })
+}
+
+test "a driver who will be late home is told so, and keeps what they can reach" with scenarios {
+  with_server(() => {
+    (board, ann) = (set_up_board(), hire("ann", :driver))
+    _ = claim_loads(ann, board.round_trip(), home_by: at("03T20:40"))
+    reply = report(ann, none, "reno", at("02T08:45"))
+    expect reply.json_at("released") == "[]" and reply.int_at("chain.minutes_late") == 45
+  })
+}
+
+test "a report that's refused changes nothing" with scenarios {
+  with_server(() => {
+    (board, ann) = (set_up_board(), hire("ann", :driver))
+    late = at("09T00:00")
+    expect report(ann, none, "reno", late).status() == 404
+
+    chain = claim_loads(ann, board.round_trip())
+    expect report(ann, board.to_boise, "boise", late).text_at("error") == "not_yet_open"
+    expect report(ann, "other", "boise", late).text_at("error") == "not_last_load"
+    expect report(ann, none, "ogden", late).text_at("error") == "not_next_stop"
+    silent = json.object().put("place", "reno").object("used_minutes", used(0, 0))
+    expect ann.post("/chain/delays", silent.finish()).text_at("field") == "last_picked_up"
+    expect ann.get("/chain").body == chain.body and board.statuses() == ["held", "held", "held"]
+  })
+}
+
+test "a load that's released while another driver claims it ends in at most one chain"
+    with scenarios {
+  with_server(() => {
+    (board, ann, bo) = (set_up_board(), hire("ann", :driver), hire("bo", :driver))
+    _ = claim_loads(ann, [board.to_boise])
+    replies = simulate(only: [], () => tasks.map_index(2, i => {
+      if i == 0 {
+        report(ann, none, "reno", at("02T10:01"))
+      } else {
+        claim_loads(bo, [board.to_boise])
+      }
+    }))
+
+    expect replies[0].json_at("chain.loads") == "[]"
+    expect board.statuses()[0] == if replies[1].status() == 201 { "held" } else { "open" }
+    expect (bo.get("/chain").status() == 200) == (replies[1].status() == 201)
+  })
+}

@@ -85,6 +85,15 @@ pub State is saved_state.Stored {
       "a load is held just when it's in its driver's chain",
       chains_agree and loads_agree,
     )
+
+    tx.guard_rule(
+      "a load is picked up only by its holder, and then stays theirs",
+      loads.all_changes(before.loads, (_, was, now) => match (was?.status, now?.status) {
+        (some(:picked_up(_)), some(_)) => was == now
+        (earlier, some(:picked_up(driver))) => earlier == :held(driver)
+        else => true
+      }),
+    )
   }
 }
 

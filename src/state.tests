@@ -81,3 +81,16 @@ test "a load is held just when it's in its driver's chain" {
     else => mark(edit state, "2", :held("ann"))
   })
 }
+
+test "a load is picked up only by its holder, and then stays theirs" {
+  (id, driver) = each(("1", "ann"), ("1", "bo"), ("2", "ann"))
+  expect (id == "1" and driver == "ann")
+    == is_allowed(board_with_chain(), "ann", :driver, state => {
+      release_ann(edit state)
+      mark(edit state, id, :picked_up(driver))
+    })
+
+  var board = board_with_chain()
+  mark(edit board, "2", :picked_up("ann"))
+  expect not is_allowed(board, "dee", :dispatcher, state => mark(edit state, "2", :open))
+}

@@ -5,15 +5,18 @@ import json { Json }
 import server/http { Created, Reply, Request, Response }
 import server/verbs { Verbs }
 import /src/access { Driver }
-import /src/holding { ClaimRefusal }
+import /src/chains { ReportRefusal }
+import /src/clock
+import /src/holding { ClaimRefusal, NoChain }
 import /src/offers { Refusal, max_loads }
 import /src/state { database }
-import ./inputs { SentWish }
+import ./inputs { SentPosition, SentWish }
 import ./views { ChainView, chain_view }
 
 pub fn add_routes(edit router: http.Router<Text>) {
   router.write("POST /chain", claim_chain)
   router.read("GET /chain", show)
+  router.write("POST /chain/delays", report_delay)
 }
 
 type LoadIds = List<Text> where 1 <= it.size <= max_loads, "must have 1 to 3 loads"
@@ -49,4 +52,42 @@ table plan_error(reason: Refusal) -> error.Error {
 
 fn show(driver: Driver) -> ChainView {
   chain_view(driver.caller.id, error.found(database.state().chains.get(driver.caller.id)))
+}
+
+// A null says that nothing has been picked up. It can't be left out, because forgetting it would
+// release a load that's on the truck.
+fn required(last_picked_up: Text??) -> Text? {
+  error.check_field("last_picked_up", last_picked_up, "is needed")
+}
+
+data Delay is Json { last_picked_up: Text??, position: format.Flat<SentPosition> }
+data DelayReply is Json { released: List<Text>, chain: ChainView }
+
+fn report_delay(driver: Driver, request: Request, delay: Delay) -> Response {
+  last = required(delay.last_picked_up)
+  database.write(request, driver.caller, (state, tx) => {
+    from = delay.position.value.position(tx.now)
+    reported = holding.report_delay(
+      edit state,
+      tx.user_id,
+      last,
+      from,
+      clock.round_down(tx.now),
+    ) catch e {
+      match e {
+        NoChain(_) => fail error.not_found()
+        ReportRefusal(reason) => fail report_error(reason)
+        error.Error(other) => fail other
+      }
+    }
+
+    chain = chain_view(tx.user_id, reported.chain)
+    http.json_of(200, DelayReply { released: reported.released, chain })
+  })
+}
+
+table report_error(reason: ReportRefusal) -> error.Error {
+  :not_last_load => error.conflict("that load isn't in the chain, or a later one was picked up", code: "not_last_load")
+  :not_yet_open  => error.conflict("a load's pickup window hasn't opened", code: "not_yet_open")
+  :not_next_stop => error.conflict("the place isn't where the truck is empty, or the next stop", code: "not_next_stop")
 }
