@@ -103,6 +103,24 @@ pub fn report_delay(
   Reported { chain: later, released }
 }
 
+// Closes a chain, whether it's finished or given up. Returns the loads that went back on the board,
+// which are those after the last that was picked up.
+pub fn end_chain(edit state: State, driver: Str, last_picked_up: Text?, now: Minute) -> List<Text> {
+  claim if fails { identical(state, old state) }
+  claim if succeeds {
+    state.chains.row(driver) is none and every id in result { status(state.loads, id) == :open }
+  }
+
+  chain = state.chains.get(driver) else fail NoChain {}
+  count = chain.count_picked_up(last_picked_up, now)
+
+  held = chain.held()
+  set_status(edit state.loads, held[..count], :picked_up(driver))
+  set_status(edit state.loads, held[count..], :open)
+  state.chains.remove(driver)
+  copy held[count..]
+}
+
 fn set_status(edit postings: Postings, ids: [Text], new_status: Status) {
   claim every id in ids { status(postings, id) == new_status }
   claim every id: Text {

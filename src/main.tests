@@ -448,3 +448,52 @@ test "a load that's released while another driver claims it ends in at most one 
     expect (bo.get("/chain").status() == 200) == (replies[1].status() == 201)
   })
 }
+
+fn ending(last_picked_up: Text?) -> Text {
+  json.object().put("last_picked_up", last_picked_up).finish()
+}
+
+test "ending a chain hands back what wasn't picked up, and frees the driver" with scenarios {
+  with_server(() => {
+    (board, ann) = (set_up_board(), hire("ann", :driver))
+    _ = claim_loads(ann, board.round_trip())
+    wait(23h + 30m)
+    expect ann.post("/chain/end", "\{}").status() == 400
+    expect ann.post("/chain/end", ending(board.to_reno)).text_at("error") == "not_yet_open"
+    expect ann.post("/chain/end", ending(board.to_boise)).json_at("released")
+      == json.encode([board.to_ogden, board.to_reno])
+
+    expect board.statuses() == ["picked_up", "open", "open"]
+    expect ann.get("/chain").status() == 404
+      and ann.post("/chain/end", ending(none)).status() == 404
+    expect claim_loads(ann, [board.to_boise]).text_at("error") == "load_taken"
+    expect claim_loads(ann, [board.to_reno]).status() == 201
+  })
+}
+
+test "a chain goes on after a dispatcher removes a load that was picked up" with scenarios {
+  with_server(() => {
+    (board, ann) = (set_up_board(), hire("ann", :driver))
+    _ = claim_loads(ann, board.round_trip())
+    wait(24h)
+    _ = report(ann, board.to_boise, "boise", at("02T17:00"))
+    expect board.dee.delete("/loads/{board.to_boise}").status() == 204
+    expect report(ann, board.to_boise, "boise", at("02T17:30")).int_at("chain.pay_cents") == 310_000
+    expect ann.post("/chain/end", ending(board.to_boise)).int_at("released.size") == 2
+  })
+}
+
+test "only a dispatcher sees every chain, and ends another driver's" with scenarios {
+  with_server(() => {
+    (board, bo) = (set_up_board(), hire("bo", :driver))
+    (ann, ann_id) = hire_with_id("ann", :driver)
+    chain = claim_loads(ann, board.round_trip())
+    expect bo.get("/chains").status() == 403
+    expect bo.post("/chains/{ann_id}/end", ending(none)).status() == 403
+    expect board.dee.get("/chains").json_at("chains") == "[{chain.body}]"
+
+    expect set_role(board.dee, ann_id, :applicant) == 204
+    expect board.dee.post("/chains/{ann_id}/end", ending(none)).int_at("released.size") == 3
+    expect board.statuses() == ["open", "open", "open"]
+  })
+}

@@ -3,20 +3,25 @@ import error
 import format
 import json { Json }
 import server/http { Created, Reply, Request, Response }
+import server/saved_state { Tx }
 import server/verbs { Verbs }
-import /src/access { Driver }
+import /src/access { Dispatcher, Driver }
 import /src/chains { ReportRefusal }
 import /src/clock
 import /src/holding { ClaimRefusal, NoChain }
 import /src/offers { Refusal, max_loads }
-import /src/state { database }
+import /src/state { State, database }
 import ./inputs { SentPosition, SentWish }
+import ./paging { PageQuery }
 import ./views { ChainView, chain_view }
 
 pub fn add_routes(edit router: http.Router<Text>) {
   router.write("POST /chain", claim_chain)
   router.read("GET /chain", show)
   router.write("POST /chain/delays", report_delay)
+  router.write("POST /chain/end", end_own)
+  router.read("GET /chains", list)
+  router.write("POST /chains/:id/end", end_for_driver)
 }
 
 type LoadIds = List<Text> where 1 <= it.size <= max_loads, "must have 1 to 3 loads"
@@ -90,4 +95,39 @@ table report_error(reason: ReportRefusal) -> error.Error {
   :not_last_load => error.conflict("that load isn't in the chain, or a later one was picked up", code: "not_last_load")
   :not_yet_open  => error.conflict("a load's pickup window hasn't opened", code: "not_yet_open")
   :not_next_stop => error.conflict("the place isn't where the truck is empty, or the next stop", code: "not_next_stop")
+}
+
+data Ending is Json { last_picked_up: Text?? }
+data EndingReply is Json { released: List<Text> }
+
+fn end_own(driver: Driver, request: Request, ending: Ending) -> Response {
+  database.write(request, driver.caller, (state, tx) => end(edit state, tx, tx.user_id, ending))
+}
+
+// `id` is the driver's.
+fn end_for_driver(caller: Dispatcher, request: Request, id: Str, ending: Ending) -> Response {
+  database.write(request, caller, (state, tx) => end(edit state, tx, id, ending))
+}
+
+fn end(edit state: State, tx: Tx, driver: Str, ending: Ending) -> Response {
+  last = required(ending.last_picked_up)
+  released = holding.end_chain(edit state, driver, last, clock.round_down(tx.now)) catch e {
+    match e {
+      NoChain(_) => fail error.not_found()
+      ReportRefusal(reason) => fail report_error(reason)
+    }
+  }
+
+  http.json_of(200, EndingReply { released })
+}
+
+data ChainPage { chains: List<ChainView>, next: Text? }
+ChainPage is Json { writes_null = true }
+
+fn list(_: Dispatcher, request: Request, query: PageQuery) -> ChainPage {
+  database.read(request, state => {
+    page =
+      state.chains.all().page(query.from, query.limit, (driver, chain) => chain_view(driver, chain))
+    ChainPage { chains: page.items, next: page.next }
+  })
 }
