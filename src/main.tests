@@ -1,6 +1,8 @@
 // These tests run the real server on a simulated network, disk and clock.
 import json
 import tasks
+import server/access_test { Customer }
+import server/request_search
 import server/scenarios { Reply, TestClient, anonymous, as_user, kill, start, wait }
 import ./samples { us_rules }
 
@@ -496,4 +498,50 @@ test "only a dispatcher sees every chain, and ends another driver's" with scenar
     expect board.dee.post("/chains/{ann_id}/end", ending(none)).int_at("released.size") == 3
     expect board.statuses() == ["open", "open", "open"]
   })
+}
+
+// One driver with a chain, and a dispatcher. The next two tests find each route by themselves. If
+// one of them can't make a request work, send that route one here.
+fn set_up_customer(name: Str) -> Customer {
+  (board, driver) = (set_up_board("{name}-dispatcher"), hire(name, :driver))
+  _ = driver.post("/offers", wish().finish())
+  _ = claim_loads(driver, board.round_trip())
+  _ = report(driver, none, "reno", at("02T10:01"))
+  _ = driver.post("/chain/end", ending(none))
+  _ = claim_loads(driver, [board.to_boise, board.to_ogden])
+
+  _ = state_road(board.dee, name, "reno", 10, 10)
+  _ = board.dee.delete("/roads/{name}/reno")
+  _ = state_road(board.dee, name, "reno", 10, 10)
+
+  spare = log_in(name)
+  Customer {
+    people: [driver],
+    leavers: [(spare, spare.new_request("POST", "/logout", ""))],
+    staff: [board.dee],
+    staff_only: [
+      "/chains/*", "/members/*", "POST /loads", "DELETE /loads/*", "POST /roads", "DELETE /roads/*",
+      "PUT /rest-rules",
+    ],
+  }
+}
+
+test "each route keeps drivers apart" with scenarios {
+  set_time_limit(5m)
+
+  // Every driver sees the one board, and may claim any open load on it.
+  access_test.run(with_server, set_up_customer, [
+    :shared("GET /loads/*"),
+    :shared("GET /roads"),
+    :shared("GET /rest-rules"),
+    :shared_reply("POST /offers"),
+    :shared("POST /chain"),
+    :shared_table("loads"),
+  ])
+}
+
+// This sends thousands of generated requests, and fails if one breaks a rule in state.stet, causes
+// a panic or gets a 500.
+test "no sequence of requests breaks a rule" (seed: request_search.Seed) with scenarios {
+  request_search.run(with_server, seed, set_up_customer)
 }
