@@ -1,9 +1,11 @@
-import ./hours { fresh }
+import random
+import ./chains { Chain }
+import ./hours { Hours, RestRules, fresh }
 import ./loads { Terms }
 import ./logbook { Standing }
-import ./roads { Roads }
+import ./roads { Place, Roads }
 import ./samples { roads_of, terms, us_rules }
-import ./trips { Position }
+import ./trips { Leg, Position }
 
 // Names each chain that a fresh driver in a is offered by the positions of its loads.
 fn chains(roads: Roads, home_by: Minute, all_terms: [Terms]) -> List<Text> {
@@ -40,4 +42,163 @@ test "a chain has at most three loads, and none twice" {
   for chain in chains(roads_of([("a", "b", 10), ("b", "a", 1)]), 9_000, board) {
     expect chain.size <= 3 and Set.of(chain.bytes).size == chain.size
   }
+}
+
+// A small board on which most loads could follow one another. Some roads are missing, and a detour
+// may be quicker than the direct road.
+type Sample { roads: Roads, rules: RestRules, wish: Wish, loads: List<Load> }
+
+fn sample(seed: u32) -> Sample {
+  var rng = random.new(seed), stated = List<(Place, Place, Int)>(), loads = List<Load>()
+  places: List<Place> = ["a", "b", "c", "d"]
+  scale = [5, 200, 900][rng.below(3)]
+  for from in places {
+    for to in places {
+      if from != to and rng.below(6) > 0 { stated.push((from, to, 1 + rng.below(scale))) }
+    }
+  }
+
+  for id in 0..rng.below(9) {
+    (origin, opens) = (rng.below(4), rng.below(4 * scale))
+    destination = (origin + 1 + rng.below(3)) % 4
+    pay = 1 + rng.below([2, 100_000][rng.below(2)])
+    plain = terms(places[origin], places[destination], opens, opens + rng.below(6 * scale), pay)
+    at_docks = Terms { ..plain, loading_minutes: rng.below(scale), unloading_minutes: rng.below(3) }
+    loads.push(Load { id: "{id}", terms: at_docks })
+  }
+
+  rest = 1 + rng.below(700)
+  rules = RestRules {
+    max_driving_between_breaks: 60 + rng.below(500),
+    break_minutes: 1 + rng.below(min(rest, 60)),
+    max_driving_in_shift: 60 + rng.below(700),
+    max_shift: 60 + rng.below(1_000),
+    rest_minutes: rest,
+    max_work_in_cycle: 60 + rng.below(4_000),
+    restart_minutes: rest + rng.below(1_500),
+  }
+
+  driven = rng.below(2) * rng.below(900)
+  hours = Hours {
+    driving_since_break: driven / 2,
+    driving_in_shift: driven,
+    shift: driven,
+    work_in_cycle: driven + rng.below(2_000),
+  }
+
+  start = Position { place: places[rng.below(4)], standing: Standing { time: 0, hours } }
+  wish = Wish { start, home: places[rng.below(4)], home_by: rng.below(30 * scale) }
+  Sample { roads: roads_of(stated), rules, wish, loads }
+}
+
+// Plans every list of one, two or three different loads, and sorts them.
+fn plain_search(planner: Planner, wish: Wish, loads: [Load]) -> List<Offer> {
+  var orders = List<List<Load>>(), found = List<Offer>()
+  for a in loads {
+    orders.push([a])
+    for b in loads {
+      if b == a { continue }
+      orders.push([a, b])
+      for c in loads {
+        if c != a and c != b { orders.push([a, b, c]) }
+      }
+    }
+  }
+
+  for order in orders {
+    found.push(offers.plan(planner, wish, order) catch offers.Refusal(_) { continue })
+  }
+
+  found.sorted_by(offer => (-offer.cents_per_day(), offer.home_at()))
+}
+
+test "the search finds just what trying every chain does" (seed: u32) {
+  board = sample(seed)
+  planner = Planner { roads: board.roads, rules: board.rules }
+  every_offer = plain_search(planner, board.wish, board.loads)
+  for count in [1, 3, 50] {
+    expect best_offers(planner, board.wish, board.loads, count) == every_offer.first_items(count)
+  }
+}
+
+// Follows an offer a minute at a time, as an inspector would, with nothing from the code.
+fn inspect(board: Sample, offer: Offer) {
+  (rules, start) = (board.rules, board.wish.start)
+  Hours { driving_since_break, driving_in_shift, shift, work_in_cycle } = start.standing.hours
+  var since_break = driving_since_break, driven = driving_in_shift, on_shift = shift
+  var worked = work_in_cycle, off = 0, now = start.standing.time, place = start.place
+
+  var legs = List<(Leg, Terms?)>()
+  for haul in offer.trip.hauls {
+    legs += [(haul.approach, none), (haul.carry, haul.load.terms)]
+  }
+
+  for (leg, load) in legs + [(offer.homeward, none)] {
+    if load is some(it) {
+      expect it.pickup_opens <= now <= it.pickup_closes
+      expect place == it.origin and leg.to == it.destination
+    }
+
+    var road_left = if place == leg.to {
+      0
+    } else {
+      board.roads.get((place, leg.to))?.minutes else panic("no road")
+    }
+
+    expect leg.miles == road_left
+    for step in leg.log.steps {
+      for _ in 0..step.minutes {
+        now += 1
+        if step.activity is :driving | :loading | :unloading {
+          (off, on_shift, worked) = (0, on_shift + 1, worked + 1)
+        } else {
+          off += 1
+          if on_shift > 0 { on_shift += 1 }
+          if off >= rules.break_minutes { since_break = 0 }
+          if off >= rules.rest_minutes { (driven, on_shift) = (0, 0) }
+          if off >= rules.restart_minutes { worked = 0 }
+        }
+
+        if step.activity is :driving {
+          (since_break, driven, road_left) = (since_break + 1, driven + 1, road_left - 1)
+          expect since_break <= rules.max_driving_between_breaks
+            and driven <= rules.max_driving_in_shift
+          expect on_shift <= rules.max_shift and worked <= rules.max_work_in_cycle
+        }
+      }
+    }
+
+    expect road_left == 0
+    place = leg.to
+  }
+
+  expect place == board.wish.home and now == offer.home_at() and now <= board.wish.home_by
+}
+
+test "an inspector finds no fault in any offer" (seed: u32) {
+  board = sample(seed)
+  planner = Planner { roads: board.roads, rules: board.rules }
+  for offer in best_offers(planner, board.wish, board.loads, 10) { inspect(board, offer) }
+}
+
+test "a driver who reports that they're on schedule loses no load" (seed: u32) {
+  board = sample(seed)
+  planner = Planner { roads: board.roads, rules: board.rules }
+  for offer in best_offers(planner, board.wish, board.loads, 10) {
+    chain = Chain(board.wish, offer)
+    for done, haul in offer.trip.hauls {
+      later = chain.after_report(planner, done + 1, haul.carry.end())
+      expect later.held() == chain.held()[done + 1..] and later.mileage() == chain.mileage()
+      expect later.homeward?.log.end.time == offer.home_at()
+    }
+  }
+}
+
+test "the samples often have chains of three to compare" {
+  with_three = List.filled_by(100, seed => sample(u32(seed))).count(board => {
+    planner = Planner { roads: board.roads, rules: board.rules }
+    plain_search(planner, board.wish, board.loads).any(offer => offer.trip.hauls.size == 3)
+  })
+
+  expect with_three >= 15
 }
