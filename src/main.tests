@@ -234,7 +234,7 @@ test "the best offer is the round trip, with its rests" with scenarios {
   with_server(() => {
     (board, ann) = (set_up_board(), hire("ann", :driver))
     reply = ann.post("/offers?limit=1", wish().finish())
-    expect reply.int_at("offers.size") == 1
+    expect reply.int_at("offers.size") == 1 and reply.json_at("is_complete") == "true"
     expect reply.json_at("offers.0.loads")
       == json.encode([board.to_boise, board.to_ogden, board.to_reno])
     expect schedule(reply.json_at("offers.0.legs")) == [

@@ -1,20 +1,37 @@
-// Finds the chains that pay the most per day.
+// Finds the chains that pay the most per day. It schedules a chain only if a bound on its time says
+// that it might be home on time, and might pay enough to rank.
 import ./clock { Minute }
 import ./loads { Load }
-import ./offers { Offer, Wish, keeps_promise, max_loads }
+import ./network { Least, Town, least_time, plus }
+import ./offers { Offer, Wish, keeps_promise, max_loads, minutes_in_day }
+import ./outlook { Outlook, Prices }
 import ./trips { Planner, Trip }
+
+// Work is counted in glances at a load or a road. This many take a second or less.
+pub const usual_budget = 500_000_000
+const work_per_lead = 50
+const work_per_schedule = 500
+
+// If `is_complete` is false, the budget ran out, and there may be better chains than these.
+pub data Found { offers: List<Offer>, is_complete: Bool }
 
 // Returns up to `count` offers, best first. Of two that pay the same per day, the one that's home
 // sooner comes first, and then the one whose loads come first in `loads`.
-pub fn best_offers(planner: Planner, wish: Wish, loads: [Load], count: Size) -> List<Offer> {
-  claim every offer in result { keeps_promise(planner, wish, offer) }
+pub fn best_offers(
+  planner: Planner,
+  wish: Wish,
+  loads: [Load],
+  count: Size,
+  budget: Int = usual_budget,
+) -> Found {
+  require count > 0
+  claim every offer in result.offers { keeps_promise(planner, wish, offer) }
 
-  var search = Search { planner, wish, loads, count }
-  search.add_to([], [Trip { start: wish.start }])
+  (chains, is_complete) = best_chains(planner, wish, loads, count, budget)
 
   // The search only proposes chains, so no slip in it can lead to an offer that breaks a rule.
   var found = List<Offer>()
-  for chain in search.best {
+  for chain in chains {
     offer = offers.plan(planner, wish, chain.picks.map(pick => loads[pick])) catch _ {
       panic("the search proposed a chain that doesn't fit")
     }
@@ -22,38 +39,146 @@ pub fn best_offers(planner: Planner, wish: Wish, loads: [Load], count: Size) -> 
     found.push(offer)
   }
 
-  found
+  Found { offers: found, is_complete }
 }
 
 // `picks` are positions in the list of loads.
 type Ranked { cents_per_day: Int, home_at: Minute, picks: List<Size> }
+
+fn best_chains(
+  planner: Planner,
+  wish: Wish,
+  loads: [Load],
+  count: Size,
+  budget: Int,
+) -> (List<Ranked>, Bool) {
+  towns = network.towns(planner, wish, loads)
+  var search = Search {
+    planner,
+    wish,
+    loads,
+    count,
+    budget,
+    towns,
+    quickest: Outlook(towns, Prices { per_cent: 0, per_minute: 1 }),
+    richest: Outlook(towns, prices_at(0)),
+    work_per_outlook: max_loads * towns.sum(town => town.links.size + town.jobs.size),
+  }
+
+  // Short chains go first. They're few, and they raise the bar for the long ones.
+  start = Partial { picks: [], town: 0, pay_cents: 0, trips: [Trip { start: wish.start }] }
+  for length in 1..=max_loads { search.complete(start, length) }
+  (search.best, not search.is_cut_short)
+}
+
+// At these prices, a chain scores at least 0 just when it pays at least this much per day.
+fn prices_at(cents_per_day: Int) -> Prices {
+  Prices { per_cent: minutes_in_day, per_minute: cents_per_day }
+}
 
 type Search {
   planner: read Planner,
   wish: read Wish,
   loads: [Load],
   count: Size,
+  budget: Int,
+  towns: [Town],
+  quickest: Outlook,
+  richest: Outlook,  // at a rate that's no more than a chain needs to rank
+  work_per_outlook: Int,
+  work: Int = 0,
+  next_outlook: Int = 0,
+  is_cut_short: Bool = false,
   best: List<Ranked> = [],
 }
 
-// Tries each load after `picks`, which can be hauled in any of the ways in `trips`.
-fn Search.add_to(edit self, picks: [Size], trips: [Trip]) {
-  for pick in 0..@loads.size {
-    if picks.has(pick) { continue }
-    longer = @planner.extend(trips, @loads[pick])
-    if longer.is_empty() { continue }
+// The first loads of a chain, and each way to haul them.
+type Partial { picks: List<Size>, town: Size, pay_cents: Int, trips: List<Trip> }
 
-    chain = picks + [pick]
-    @rank(chain, longer)
-    if chain.size < max_loads { @add_to(chain, longer) }
+// A load that might come next, with the chain's pay and time once it's delivered in `town`.
+type Lead { pick: Size, town: Size, pay_cents: Int, taken: Least }
+
+// Ranks the chains that add just `more` loads to this one.
+fn Search.complete(edit self, partial: Partial, more: Size) {
+  // allow(may-not-terminate): each call has one load fewer to add.
+  if more == 0 { return @rank(partial) }
+
+  for (_, lead) in @leads(partial, more - 1) {
+    if @promise(lead, more - 1) is none { continue }  // The bar has risen meanwhile.
+    if @work > @budget {
+      @is_cut_short = true
+      return
+    }
+
+    trips = @planner.extend(partial.trips, @loads[lead.pick])
+    @work += work_per_schedule * (partial.trips.size + trips.size)
+    if trips.is_empty() { continue }
+
+    picks = partial.picks + [lead.pick]
+    @complete(Partial { picks, town: lead.town, pay_cents: lead.pay_cents, trips }, more - 1)
+    @raise_bar()
   }
 }
 
-fn Search.rank(edit self, picks: [Size], trips: [Trip]) {
-  offer = offers.soonest_home(@planner, trips, @wish.home) else return
+// Returns the loads that are worth trying next, with the most promising first.
+fn Search.leads(edit self, partial: Partial, more: Size) -> List<(i128, Lead)> {
+  var now: Least = [Int.max_value(), Int.max_value()]
+  for trip in partial.trips {
+    least = least_time(@planner.rules, trip.end().standing)
+    now = [min(now[0], least[0]), min(now[1], least[1])]
+  }
+
+  start = @wish.start.standing.time
+  var found = List<(i128, Lead)>()
+  for link in @towns[partial.town].links {
+    arrival = plus(now, link.takes)
+    jobs = @towns[link.to].jobs[..]
+    @work += 1 + jobs.size
+    for job in jobs {
+      if max(arrival[0], arrival[1]) > job.closes or partial.picks.has(job.pick) { continue }
+      waited = [max(arrival[0], job.opens[0]) - start, max(arrival[1], job.opens[1]) - start]
+      pay_cents = partial.pay_cents + job.pay_cents
+      lead = Lead { pick: job.pick, town: job.to, pay_cents, taken: plus(waited, job.takes) }
+      if @promise(lead, more) is some(score) { found.push((score, lead)) }
+    }
+  }
+
+  @work += work_per_lead * found.size
+  found.sort_by(((score, _)) => -score)
+  found
+}
+
+// Says how far a chain with this lead could pass the bar. Returns none if it couldn't reach the
+// bar, or be home on time.
+fn Search.promise(self, lead: Lead, more: Size) -> i128? {
+  score = try @richest.highest(lead.pay_cents, lead.taken, lead.town, more)
+  if score < 0 { return none }
+  minutes = -(try @quickest.highest(0, lead.taken, lead.town, more))
+  if @wish.start.standing.time + minutes > @wish.home_by { none } else { score }
+}
+
+fn Search.rank(edit self, chain: Partial) {
+  offer = offers.soonest_home(@planner, chain.trips, @wish.home) else return
   if offer.home_at() > @wish.home_by { return }
 
-  @best.push(Ranked { cents_per_day: offer.cents_per_day(), home_at: offer.home_at(), picks })
-  @best.sort_by(chain => (-chain.cents_per_day, chain.home_at, chain.picks[..]))
+  @best.push(Ranked {
+    cents_per_day: offer.cents_per_day(),
+    home_at: offer.home_at(),
+    picks: chain.picks,
+  })
+
+  @best.sort_by(ranked => (-ranked.cents_per_day, ranked.home_at, ranked.picks[..]))
   @best.truncate(@count)
+}
+
+// Once the list is full, a chain has to pay as much as the last one. A new outlook visits every
+// road and load, so these are spaced to take at most half of the work.
+fn Search.raise_bar(edit self) {
+  if @best.size < @count or @work < @next_outlook { return }
+  prices = prices_at(@best[@count - 1].cents_per_day)
+  if prices == @richest.prices { return }
+
+  @richest = Outlook(@towns, prices)
+  @work += @work_per_outlook
+  @next_outlook = @work + @work_per_outlook
 }

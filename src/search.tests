@@ -11,8 +11,12 @@ import ./trips { Leg, Position }
 fn chains(roads: Roads, home_by: Minute, all_terms: [Terms]) -> List<Text> {
   start = Position { place: "a", standing: Standing { time: 0, hours: fresh } }
   loads = List.filled_by(all_terms.size, i => Load { id: "{i}", terms: all_terms[i] })
-  best_offers(Planner { roads, rules: us_rules }, Wish { start, home: "a", home_by }, loads, 10)
-    .map(offer => offer.trip.loads().map(load => load.id).join(""))
+  best_offers(
+    Planner { roads, rules: us_rules },
+    Wish { start, home: "a", home_by },
+    loads,
+    10,
+  ).offers.map(offer => offer.trip.loads().map(load => load.id).join(""))
 }
 
 fn there_and_back() -> Roads { roads_of([("a", "b", 100), ("b", "a", 100)]) }
@@ -117,7 +121,8 @@ test "the search finds just what trying every chain does" (seed: u32) {
   planner = Planner { roads: board.roads, rules: board.rules }
   every_offer = plain_search(planner, board.wish, board.loads)
   for count in [1, 3, 50] {
-    expect best_offers(planner, board.wish, board.loads, count) == every_offer.first_items(count)
+    expect best_offers(planner, board.wish, board.loads, count)
+      == Found { offers: every_offer.first_items(count), is_complete: true }
   }
 }
 
@@ -178,13 +183,13 @@ fn inspect(board: Sample, offer: Offer) {
 test "an inspector finds no fault in any offer" (seed: u32) {
   board = sample(seed)
   planner = Planner { roads: board.roads, rules: board.rules }
-  for offer in best_offers(planner, board.wish, board.loads, 10) { inspect(board, offer) }
+  for offer in best_offers(planner, board.wish, board.loads, 10).offers { inspect(board, offer) }
 }
 
 test "a driver who reports that they're on schedule loses no load" (seed: u32) {
   board = sample(seed)
   planner = Planner { roads: board.roads, rules: board.rules }
-  for offer in best_offers(planner, board.wish, board.loads, 10) {
+  for offer in best_offers(planner, board.wish, board.loads, 10).offers {
     chain = Chain(board.wish, offer)
     for done, haul in offer.trip.hauls {
       later = chain.after_report(planner, done + 1, haul.carry.end())
@@ -201,4 +206,25 @@ test "the samples often have chains of three to compare" {
   })
 
   expect with_three >= 15
+}
+
+test "a search that runs out of budget says so, and offers what it has found" (
+  seed: u32,
+  budget: u16,
+) {
+  board = sample(seed)
+  planner = Planner { roads: board.roads, rules: board.rules }
+  every_offer = plain_search(planner, board.wish, board.loads)
+  found = best_offers(planner, board.wish, board.loads, 3, budget)
+  expect found.offers.all(offer => every_offer.has(offer))
+  if found.is_complete { expect found.offers == every_offer.first_items(3) }
+}
+
+test "loads that all tie can't be told apart by a bound, so the budget ends the search" {
+  start = Position { place: "a", standing: Standing { time: 0, hours: fresh } }
+  loads = List.filled_by(100, i => Load { id: "{i}", terms: terms("a", "b", 0, 9_000) })
+  planner = Planner { roads: there_and_back(), rules: us_rules }
+  found =
+    best_offers(planner, Wish { start, home: "a", home_by: 9_000 }, loads, 10, budget: 500_000)
+  expect not found.is_complete and found.offers.size == 10
 }

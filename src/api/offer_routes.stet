@@ -12,13 +12,16 @@ pub fn add_routes(edit router: http.Router<Text>) { router.read("POST /offers", 
 
 type OfferCount = Int where 1 <= it <= 50
 data OfferQuery is http.Query { limit: OfferCount = 10 }
-data OfferList is Json { offers: List<OfferView> }
+data OfferList is Json { offers: List<OfferView>, is_complete: Bool }
 
 fn find(_: Driver, request: Request, query: OfferQuery, sent: SentWish) -> OfferList {
   wish = sent.wish(Clock.now())
   database.read(request, state => {
     loads = state.open_loads(wish.start.standing.time)
     found = search.best_offers(state.planner(), wish, loads, query.limit)
-    OfferList { offers: found.map(offer => views.offer_view(offer)) }
+    OfferList {
+      offers: found.offers.map(offer => views.offer_view(offer)),
+      is_complete: found.is_complete,
+    }
   })
 }

@@ -1,0 +1,76 @@
+// The roads and loads that one search can use, with places numbered and with the least time that
+// each can take.
+import ./clock { Minute }
+import ./hours { RestRules }
+import ./loads { Load }
+import ./logbook { Standing }
+import ./offers { Wish }
+import ./roads { Place }
+import ./trips { Planner }
+
+// Two lower bounds on a time, since neither is close for every trip. The first leaves out rests,
+// which suits a short trip. The second charges each minute of driving its share of a rest, and is
+// a whole rest behind the clock at the start of a shift, because the last shift needs none after
+// it.
+pub type Least = [Int; 2]
+
+pub fn plus(a: Least, b: Least) -> Least { [a[0] + b[0], a[1] + b[1]] }
+
+fn least_to_drive(rules: RestRules, minutes: Int) -> Least {
+  [minutes, minutes + minutes * rules.rest_minutes / rules.max_driving_in_shift]
+}
+
+pub fn least_time(rules: RestRules, standing: Standing) -> Least {
+  driven = min(standing.hours.driving_in_shift, rules.max_driving_in_shift)
+  rest_earned = driven * rules.rest_minutes / rules.max_driving_in_shift
+  [standing.time, standing.time + rest_earned - rules.rest_minutes]
+}
+
+pub data Link { to: Size, takes: Least }
+
+// `pick` is the load's position in the search's list.
+pub data Job { pick: Size, to: Size, opens: Least, closes: Minute, takes: Least, pay_cents: Int }
+
+// `links` lead to the places that have jobs, which may include this one.
+pub data Town { links: List<Link> = [], jobs: List<Job> = [], way_home: Least? = none }
+
+// The driver starts in the first town.
+pub fn towns(planner: Planner, wish: Wish, loads: [Load]) -> List<Town> {
+  var numbers = Map<Place, Size>.of_pairs([(wish.start.place, 0)])
+  for load in loads {
+    for place in [load.terms.origin, load.terms.destination] {
+      if not numbers.has(place) { numbers[place] = numbers.size }
+    }
+  }
+
+  rules = planner.rules
+  var all = List.filled(numbers.size, Town {})
+  for pick, load in loads {
+    terms = load.terms
+    road = planner.road(terms.origin, terms.destination) else continue
+    at_docks = terms.loading_minutes + terms.unloading_minutes
+    all[numbers[terms.origin]].jobs.push(Job {
+      pick,
+      to: numbers[terms.destination],
+      opens: [terms.pickup_opens, terms.pickup_opens - rules.rest_minutes],
+      closes: terms.pickup_closes,
+      takes: plus(least_to_drive(rules, road.minutes), [at_docks, at_docks]),
+      pay_cents: terms.pay_cents,
+    })
+  }
+
+  for place, from in numbers {
+    var links: List<Link> = [Link { to: from, takes: [0, 0] }]
+    for row in planner.roads.all().under(place) {
+      to = numbers.get(row.key().1) else continue
+      links.push(Link { to, takes: least_to_drive(rules, row.value().minutes) })
+    }
+
+    links.retain(link => not all[link.to].jobs.is_empty())
+    all[from].links = links
+    all[from].way_home =
+      planner.road(place, wish.home).map(road => least_to_drive(rules, road.minutes))
+  }
+
+  all
+}

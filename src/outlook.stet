@@ -1,0 +1,64 @@
+// The best that the rest of a chain could do, which lets a search skip the chains that can't rank.
+// It leaves out pickup windows and lets a load be hauled twice, so it's never too gloomy.
+import arrays
+import ./network { Least, Town }
+import ./offers { max_loads }
+
+// Scores a stretch of a trip as its pay times `per_cent`, less its minutes times `per_minute`.
+pub data Prices { per_cent: Int, per_minute: Int }
+
+// A score for each of the two bounds on time.
+type Scores = [i128; 2]
+
+fn Prices.score(self, pay_cents: Int, takes: Least) -> Scores {
+  arrays.map(takes, minutes => i128(pay_cents) * @per_cent - i128(minutes) * @per_minute)
+}
+
+// `best[more][town]` is the highest score of any way home from that town with just that many more
+// loads, or none if there's no such way.
+pub type Outlook { pub readonly prices: Prices, best: List<List<Scores?>> }
+
+pub fn Outlook.new(towns: [Town], prices: Prices) -> Outlook {
+  var best: List<List<Scores?>> = [
+    towns.map(town => town.way_home.map(takes => prices.score(0, takes))),
+  ]
+  for more in 1..max_loads {
+    with_job = towns.map(town => {
+      var highest: Scores? = none
+      for job in town.jobs {
+        consider(edit highest, prices.score(job.pay_cents, job.takes), best[more - 1][job.to])
+      }
+
+      highest
+    })
+
+    best.push(towns.map(town => {
+      var highest: Scores? = none
+      for link in town.links {
+        consider(edit highest, prices.score(0, link.takes), with_job[link.to])
+      }
+
+      highest
+    }))
+  }
+
+  Outlook { prices, best }
+}
+
+fn consider(edit highest: Scores?, first: Scores, rest: Scores?) {
+  after = rest else return
+  total = [first[0] + after[0], first[1] + after[1]]
+  highest = if highest is some(other) {
+    [max(other[0], total[0]), max(other[1], total[1])]
+  } else {
+    total
+  }
+}
+
+// The highest score of a whole chain that has earned and taken this much by `town`, and has `more`
+// loads to go.
+pub fn Outlook.highest(self, pay_cents: Int, taken: Least, town: Size, more: Size) -> i128? {
+  rest = try @best[more][town]
+  so_far = @prices.score(pay_cents, taken)
+  min(so_far[0] + rest[0], so_far[1] + rest[1])
+}
