@@ -1,0 +1,157 @@
+#!/usr/bin/env python3
+"""Runs the built server with a large board: searches, drivers who race to claim, and a kill."""
+import http.client
+import json
+import math
+import os
+import random
+import subprocess
+import time
+from concurrent.futures import ThreadPoolExecutor
+from datetime import datetime, timedelta, timezone
+
+PLACES, LOADS, DRIVERS = 300, 10_000, 8
+PASSWORD = "a long password"
+START = datetime.now(timezone.utc).replace(second=0, microsecond=0) + timedelta(days=1)
+RULES = {
+    "max_driving_between_breaks": 480, "break_minutes": 30,
+    "max_driving_in_shift": 660, "max_shift": 840, "rest_minutes": 600,
+    "max_work_in_cycle": 4200, "restart_minutes": 2040,
+}
+FRESH = {"driving_since_break": 0, "driving_in_shift": 0, "shift": 0, "work_in_cycle": 0}
+rng = random.Random(1)
+
+
+def start_server():
+    settings = dict(os.environ, ADMIN_NAME="boss", ADMIN_PASSWORD=PASSWORD)
+    with open("server.log", "a") as log:
+        server = subprocess.Popen(
+            [os.environ["PROGRAM"]], env=settings, stdout=subprocess.PIPE, stderr=log)
+    assert server.stdout.readline(), "the server didn't start"
+    return server
+
+
+def call(token, method, path, body=None, allowed=(200, 201, 204)):
+    connection = http.client.HTTPConnection("127.0.0.1", int(os.environ["PORT"]), timeout=60)
+    headers = {"content-type": "application/json"}
+    if token:
+        headers["authorization"] = f"Bearer {token}"
+    connection.request(method, path, None if body is None else json.dumps(body), headers)
+    reply = connection.getresponse()
+    text = reply.read()
+    connection.close()
+    assert reply.status in allowed, (method, path, reply.status, text)
+    return json.loads(text) if text else None
+
+
+def after(minutes):
+    return (START + timedelta(minutes=minutes)).strftime("%Y-%m-%dT%H:%M:%SZ")
+
+
+def fill_board(boss):
+    """States a road between every two places, and posts a week of loads. Returns the roads."""
+    spots = {f"p{i}": (rng.uniform(0, 2500), rng.uniform(0, 1200)) for i in range(PLACES)}
+    roads = {}
+    for a in spots:
+        for b in spots:
+            if a != b:
+                miles = 1 + int(1.2 * math.dist(spots[a], spots[b]))
+                roads[a, b] = {"from": a, "to": b, "miles": miles, "minutes": miles * 60 // 55}
+
+    rows = list(roads.values())
+    for first in range(0, len(rows), 5000):
+        call(boss, "POST", "/roads", {"roads": rows[first:first + 5000]})
+    call(boss, "PUT", "/rest-rules", RULES)
+
+    loads = []
+    for road in rng.choices([row for row in rows if 100 < row["miles"] < 1500], k=LOADS):
+        opens = rng.randrange(7 * 1440)
+        loads.append({
+            "origin": road["from"], "destination": road["to"],
+            "pickup_opens": after(opens), "pickup_closes": after(opens + rng.randrange(120, 1440)),
+            "loading_minutes": 60, "unloading_minutes": 60,
+            "pay_cents": int(road["miles"] * rng.uniform(180, 300)),
+        })
+    with ThreadPoolExecutor(16) as pool:
+        list(pool.map(lambda load: call(boss, "POST", "/loads", load), loads))
+    return roads
+
+
+def wish(place, home, days):
+    return {"place": place, "ready_at": after(0), "used_minutes": FRESH,
+            "home": home, "home_by": after(days * 1440)}
+
+
+def check_offer(offer, sent, roads):
+    """Checks the reply itself against the roads that were stated."""
+    place, clock, miles = sent["place"], sent["ready_at"], {"loaded": 0, "empty": 0}
+    for leg in offer["legs"]:
+        assert leg["from"] == place
+        road = {"miles": 0, "minutes": 0} if leg["to"] == place else roads[place, leg["to"]]
+        driven = timedelta()
+        for step in leg["steps"]:
+            assert step["starts"] == clock
+            clock = step["ends"]
+            if step["activity"] == "driving":
+                starts, ends = (datetime.fromisoformat(step[key][:-1]) for key in ("starts", "ends"))
+                driven += ends - starts
+        assert driven == timedelta(minutes=road["minutes"]) and leg["miles"] == road["miles"]
+        miles["loaded" if "load" in leg else "empty"] += road["miles"]
+        place = leg["to"]
+    assert place == sent["home"] and clock == offer["home_at"] <= sent["home_by"]
+    assert offer["miles"] == dict(miles, total=miles["loaded"] + miles["empty"])
+
+
+def search(token, sent, roads):
+    began = time.monotonic()
+    found = call(token, "POST", "/offers?limit=50", sent)
+    print(f"{sent['place']} to {sent['home']} by {sent['home_by']}: {len(found['offers'])} offers",
+          f"in {time.monotonic() - began:.2f} s, complete: {found['is_complete']}")
+    for offer in found["offers"]:
+        check_offer(offer, sent, roads)
+    rates = [offer["cents_per_day"] for offer in found["offers"]]
+    assert rates and rates == sorted(rates, reverse=True) and found["is_complete"]
+    return found["offers"]
+
+
+def hire(boss, name):
+    member = call(None, "POST", "/join", {"name": name, "password": PASSWORD})
+    call(boss, "PUT", f"/members/{member['id']}/role", {"role": "driver"})
+    return member["token"]
+
+
+def claim_first_free(token, sent, offers):
+    for offer in offers:
+        reply = call(token, "POST", "/chain", dict(sent, loads=offer["loads"]), (201, 409))
+        if "error" not in reply:
+            return reply
+        assert reply["error"] == "load_taken"
+    return None
+
+
+server = start_server()
+try:
+    boss = call(None, "POST", "/login", {"name": "boss", "password": PASSWORD})["token"]
+    roads = fill_board(boss)
+    drivers = [hire(boss, f"driver{i}") for i in range(DRIVERS)]
+    for place, home, days in [("p0", "p0", 2), ("p1", "p1", 5), ("p2", "p3", 7), ("p4", "p5", 300)]:
+        search(drivers[0], wish(place, home, days), roads)
+
+    sent = wish("p6", "p6", 7)
+    offers = search(drivers[0], sent, roads)
+    with ThreadPoolExecutor(DRIVERS) as pool:
+        chains = list(filter(None, pool.map(lambda d: claim_first_free(d, sent, offers), drivers)))
+    held = {load: chain["driver"] for chain in chains for load in chain["loads"]}
+    assert chains and len(held) == sum(len(chain["loads"]) for chain in chains)
+
+    server.kill()
+    server.wait()
+    server = start_server()
+    on_board = call(boss, "GET", "/loads?status=held")["loads"]
+    assert {load["id"]: load["driver"] for load in on_board} == held
+    assert call(boss, "GET", "/chains")["chains"] == sorted(chains, key=lambda c: c["driver"])
+
+    server.terminate()
+    assert server.wait(10) == 0
+finally:
+    server.kill()
