@@ -69,6 +69,19 @@ test "a dispatcher lets drivers in and shuts them out" with scenarios {
   })
 }
 
+test "a dispatcher pages through the members" with scenarios {
+  with_server(() => {
+    (ann, ann_id) = hire_with_id("ann", :driver)
+    boss = log_in("boss")
+    first = boss.get("/members?limit=1")
+    second = boss.get("/members?limit=1&from={first.text_at("next")}")
+    expect first.text_at("members.0.role") == "admin"
+    expect second.json_at("members")
+      == "[\{\"id\":\"{ann_id}\",\"name\":\"ann\",\"role\":\"driver\"}]"
+    expect ann.get("/members").status() == 403
+  })
+}
+
 test "a road is replaced, outlasts a crash, and is removed" with scenarios {
   with_server(() => {
     dee = hire("dee", :dispatcher)

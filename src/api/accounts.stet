@@ -5,9 +5,11 @@ import server/members
 import server/verbs { Verbs }
 import /src/access { Dispatcher, Role }
 import /src/state { database }
+import ./paging { PageQuery }
 
 pub fn add_routes(edit router: http.Router<Text>) {
   router.write("POST /logout", log_out)
+  router.read("GET /members", list)
   router.write("PUT /members/:id/role", set_role)
 
   // These hash a password, so they get a longer time limit.
@@ -28,6 +30,20 @@ fn log_in(_: Anyone<NoLimit>, request: Request) -> Response {
 
 fn log_out(caller: SignedIn<Text>, request: Request) -> Response {
   members.log_out(request, caller, database)
+}
+
+data MemberView { id: Text, name: Text, role: Role }
+data MemberPage { members: List<MemberView>, next: Text? }
+MemberPage is Json { writes_null = true }
+
+fn list(_: Dispatcher, query: PageQuery) -> MemberPage {
+  page = database.members().list(query.from, query.limit)
+  views = page.items.map(member => {
+    role = Role.all.first_where(it => it.rank == member.role) else panic("every rank has a role")
+    MemberView { id: member.id, name: member.name, role }
+  })
+
+  MemberPage { members: views, next: page.next }
 }
 
 data NewRole is Json { role: Role }
