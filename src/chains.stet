@@ -110,6 +110,13 @@ fn keep_reachable(planner: Planner, from: Position, loads: [Load]) -> List<Trip>
       and every haul in trip.hauls { loads.has(haul.load) }
   }
 
+  // The next load is kept if the driver can get there in time.
+  claim if loads.first() is some(next)
+      and planner.arrives_in_time(from, next.terms)
+      and planner.road(next.terms.origin, next.terms.destination) is not none {
+    every trip in result { trip.hauls.first()?.load == next }
+  }
+
   var trips: List<Trip> = [Trip { start: from }]
   for load in loads {
     longer = planner.extend(trips, load)

@@ -31,6 +31,11 @@ pub fn claim_chain(edit state: State, driver: Str, wish: Wish, ids: [Text]) -> C
       and (old state.chains).row(driver) is none
   }
 
+  claim if succeeds {
+    result.homeward is some(homeward)
+      and keeps_promise((old state).planner(), wish, Offer { trip: result.trip, homeward })
+  }
+
   offer = offer_of(state, driver, wish, ids)
   chain = Chain(wish, offer)
   set_status(edit state.loads, ids, :held(driver))

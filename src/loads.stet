@@ -15,7 +15,7 @@ pub data Terms {
   loading_minutes: DockMinutes,
   unloading_minutes: DockMinutes,
   pay_cents: Pay,
-}
+} where pickup_opens <= pickup_closes
 
 pub data Load { id: Text, terms: Terms }
 

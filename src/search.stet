@@ -100,7 +100,6 @@ type Lead { pick: Size, town: Size, pay_cents: Int, taken: Least }
 
 // Ranks the chains that add just `more` loads to this one.
 fn Search.complete(edit self, partial: Partial, more: Size) {
-  // allow(may-not-terminate): each call has one load fewer to add.
   if more == 0 { return @rank(partial) }
 
   for (_, lead) in @leads(partial, more - 1) {
@@ -115,6 +114,8 @@ fn Search.complete(edit self, partial: Partial, more: Size) {
     if trips.is_empty() { continue }
 
     picks = partial.picks + [lead.pick]
+
+    // allow(may-not-terminate): each call has one load fewer to add.
     @complete(Partial { picks, town: lead.town, pay_cents: lead.pay_cents, trips }, more - 1)
     @raise_bar()
   }

@@ -10,14 +10,22 @@ pub data Position { place: Place, standing: Standing }
 // One road, with the stops on it and at its ends.
 pub data Leg { from: Place, to: Place, miles: Miles, log: Log }
 
-pub fn Leg.end(self) -> Position { Position { place: @to, standing: @log.end } }
+pub fn Leg.end(self) -> Position {
+  claim result.place == @to and result.standing == @log.end
+
+  Position { place: @to, standing: @log.end }
+}
 
 // The empty drive to a load with any wait there, and then the loading, driving and unloading.
 pub data Haul { load: Load, approach: Leg, carry: Leg }
 
 pub data Trip { start: Position, hauls: List<Haul> = [] }
 
-pub fn Trip.end(self) -> Position { @hauls.last()?.carry.end() else @start }
+pub fn Trip.end(self) -> Position {
+  claim result == if @hauls.size == 0 { @start } else { @hauls[@hauls.size - 1].carry.end() }
+
+  @hauls.last()?.carry.end() else @start
+}
 
 pub fn Trip.loads(self) -> List<Load> { @hauls.map(haul => haul.load) }
 
@@ -47,6 +55,11 @@ fn Planner.drive_after(self, from: Position, to: Place, time_off: Size) -> Leg? 
   Leg { from: from.place, to, miles: road.miles, log }
 }
 
+// Whether driving straight to the load, with the time off that's due, beats the end of its window.
+pub fn Planner.arrives_in_time(self, from: Position, terms: Terms) -> Bool {
+  @drive(from, terms.origin) is some(leg) and leg.log.end.time <= terms.pickup_closes
+}
+
 // Returns the ways to be at a load's origin while its window is open. A driver who would be early
 // has a choice, and which is best depends on what comes later.
 fn Planner.approaches(self, from: Position, terms: Terms) -> List<Leg> {
@@ -54,6 +67,8 @@ fn Planner.approaches(self, from: Position, terms: Terms) -> List<Leg> {
     @is_leg(leg, from, terms.origin)
       and terms.pickup_opens <= leg.log.end.time <= terms.pickup_closes
   }
+
+  claim result.is_empty() != @arrives_in_time(from, terms)
 
   direct = @drive(from, terms.origin) else return []
   early = terms.pickup_opens - direct.log.end.time
@@ -100,9 +115,20 @@ pub fn Planner.extend(self, trips: [Trip], load: Load) -> List<Trip> {
     any trip in trips { @adds_haul(trip, longer, load) }
   }
 
+  claim result.is_empty()
+    != (@road(load.terms.origin, load.terms.destination) is not none
+      and any trip in trips { @arrives_in_time(trip.end(), load.terms) })
+
   var extended = List<Trip>()
-  for trip in trips {
-    for approach in @approaches(trip.end(), load.terms) {
+  spec has_road = @road(load.terms.origin, load.terms.destination) is not none
+  for done, trip in trips {
+    invariant extended.is_empty()
+      != (has_road and any i in 0..done { @arrives_in_time(trips[i].end(), load.terms) })
+
+    spec size_before = extended.size
+    for tried, approach in @approaches(trip.end(), load.terms) {
+      invariant extended.size == size_before + if has_road { tried } else { 0 }
+
       carry = @carry(approach.log.end, load.terms) else continue
       extended.push(Trip { ..trip, hauls: trip.hauls + [Haul { load, approach, carry }] })
     }
