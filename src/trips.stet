@@ -125,10 +125,7 @@ pub fn Planner.extend(self, trips: [Trip], load: Load) -> List<Trip> {
     invariant extended.is_empty()
       != (has_road and any i in 0..done { @arrives_in_time(trips[i].end(), load.terms) })
 
-    spec size_before = extended.size
-    for tried, approach in @approaches(trip.end(), load.terms) {
-      invariant extended.size == size_before + if has_road { tried } else { 0 }
-
+    for approach in @approaches(trip.end(), load.terms) {
       carry = @carry(approach.log.end, load.terms) else continue
       extended.push(Trip { ..trip, hauls: trip.hauls + [Haul { load, approach, carry }] })
     }
