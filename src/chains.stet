@@ -69,6 +69,12 @@ pub fn Chain.after_report(self, planner: Planner, count: Size, from: Position) -
   }
 
   claim if succeeds { result.home == @home and result.home_by == @home_by }
+  claim if succeeds
+      and @trip.hauls.get(count)?.load is some(next)
+      and planner.arrives_in_time(from, next.terms)
+      and planner.road(next.terms.origin, next.terms.destination) is not none {
+    result.trip.hauls.first()?.load == next
+  }
 
   past = @past + @legs_up_to(count, from.place)
   trips = keep_reachable(planner, from, @trip.hauls[count..].map(haul => haul.load))

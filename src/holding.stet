@@ -36,6 +36,12 @@ pub fn claim_chain(edit state: State, driver: Str, wish: Wish, ids: [Text]) -> C
       and keeps_promise((old state).planner(), wish, Offer { trip: result.trip, homeward })
   }
 
+  claim if succeeds {
+    every haul in result.trip.hauls {
+      (old state.loads).row(haul.load.id)?.terms == haul.load.terms
+    }
+  }
+
   offer = offer_of(state, driver, wish, ids)
   chain = Chain(wish, offer)
   set_status(edit state.loads, ids, :held(driver))
@@ -49,6 +55,10 @@ fn offer_of(state: State, driver: Str, wish: Wish, ids: [Text]) -> Offer {
   claim if succeeds { result.trip.hauls.map(haul => haul.load.id) == ids }
   claim if succeeds {
     state.chains.row(driver) is none and every id in ids { status(state.loads, id) == :open }
+  }
+
+  claim if succeeds {
+    every haul in result.trip.hauls { state.loads.row(haul.load.id)?.terms == haul.load.terms }
   }
 
   if state.chains.has(driver) { fail ClaimRefusal.has_chain }
