@@ -19,3 +19,30 @@
 5. My loaded and empty miles add up exactly to the trip's total.
 6. When I report a delay, the later loads that I can't reach go back on the board, and I keep the rest.
 7. Only dispatchers change loads, roads and rest rules, and no other driver sees or changes my chain.
+
+## Other rules
+- Only a road that's stated directly between two places is driven. Roads aren't joined into routes.
+- Times are rounded to whole minutes, whichever way leaves the driver less time. Replies are in UTC.
+- Pay per day is pay over the time from `ready_at` until home, in days of 24 hours, rounded down to a
+  cent. Ties go to the chain that's home sooner, and then to the loads whose windows close first.
+- A `ready_at` that's missing or past means now. The time since then lengthens a shift that has
+  begun, and doesn't count as time off.
+- Loading has to begin within the window, and may end after it. A delivery has no window.
+- Loading and unloading count toward the shift and the cycle, never as a break, and are allowed past a limit.
+- Waiting is time off, and counts as a break, a rest or a restart if it's long enough.
+- Time off comes when a limit is reached. A driver who is early may also stretch the wait into a rest
+  or a restart, or leave later if the shift hasn't begun. "Can't be reached" means by none of these.
+- An offer reserves nothing. A claim is scheduled afresh, and is refused if it no longer fits.
+- A driver holds one chain at a time. It doesn't expire, so they or a dispatcher have to end it.
+- A change to roads or rest rules reaches a held chain at its next delay report.
+- A delay report goes through the later loads in order, and keeps each that can be reached after the
+  ones already kept. If no road home is then stated, the chain has no `home_at`.
+- The service learns of a pickup only from a report or the end of a chain. It can't be reported
+  before its window opens, or taken back.
+- A load's terms can't be edited: remove it and post it again. One whose window has closed isn't
+  offered, but stays listed until it's removed.
+- A load can only be posted while its window hasn't closed and its own road is stated.
+- Only dispatchers see which driver has a load.
+- A place is 1 to 64 of a-z, 0-9 and -. A road is at most 10,000 miles and ten days, a dock takes at
+  most a day, and a load pays at most $1,000,000. A rest rule is at most ten days, and a limit is at
+  least an hour.
