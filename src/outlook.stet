@@ -1,6 +1,5 @@
 // The best that the rest of a chain could do, which lets a search skip the chains that can't rank.
 // It leaves out pickup windows and lets a load be hauled twice, so it's never too gloomy.
-import arrays
 import ./network { Least, Town }
 import ./offers { max_loads }
 
@@ -11,7 +10,8 @@ pub data Prices { per_cent: Int, per_minute: Int }
 type Scores = [i128; 2]
 
 fn Prices.score(self, pay_cents: Int, takes: Least) -> Scores {
-  arrays.map(takes, minutes => i128(pay_cents) * @per_cent - i128(minutes) * @per_minute)
+  earned = i128(pay_cents) * @per_cent
+  [earned - i128(takes[0]) * @per_minute, earned - i128(takes[1]) * @per_minute]
 }
 
 // `best[more][town]` is the highest score of any way home from that town with just that many more
