@@ -3,7 +3,7 @@ import json
 import tasks
 import server/access_test { Customer }
 import server/request_search
-import server/scenarios { Reply, TestClient, anonymous, as_user, kill, start, wait }
+import server/scenarios { Reply, TestClient, anonymous, as_user, kill, power_loss, start, wait }
 import ./samples { us_rules }
 
 fn with_server(scene: fn()) {
@@ -66,6 +66,37 @@ test "a dispatcher lets drivers in and shuts them out" with scenarios {
 
     expect set_role(dee, ann_id, :applicant) == 204
     expect ann.get("/roads").status() == 403
+  })
+}
+
+test "logging out ends just that session, for good, and the chain stays held" with scenarios {
+  with_server(() => {
+    (board, phone) = (set_up_board(), hire("ann", :driver))
+    tablet = log_in("ann")
+    chain = claim_loads(phone, board.round_trip())
+    expect anonymous().post("/logout", "").status() == 401
+    expect phone.post("/logout", "").status() == 204
+
+    if each(false, true) {
+      power_loss()
+      start([])
+    }
+
+    expect phone.get("/chain").status() == 401
+    expect phone.post("/chain/end", ending(none)).status() == 401
+    expect phone.post("/logout", "").status() == 401
+    expect tablet.get("/chain").body == chain.body
+      and log_in("ann").get("/chain").body == chain.body
+    expect board.statuses() == ["held", "held", "held"]
+  })
+}
+
+test "an applicant can log out too" with scenarios {
+  with_server(() => {
+    ann = sign_up("ann")
+    expect ann.get("/roads").status() == 403
+    expect ann.post("/logout", "").status() == 204
+    expect ann.get("/roads").status() == 401
   })
 }
 
