@@ -29,17 +29,24 @@ data NewChain is Json { wish: format.Flat<SentWish>, loads: LoadIds }
 
 fn claim_chain(driver: Driver, request: Request, new: NewChain) -> Response {
   database.write(request, driver.caller, (state, tx) => {
-    wish = new.wish.value.wish(tx.now)
-    chain = holding.claim_chain(edit state, tx.user_id, wish, new.loads) catch e {
-      match e {
-        ClaimRefusal(reason) => fail claim_error(reason)
-        Refusal(reason) => fail plan_error(reason)
-        error.Error(other) => fail other
-      }
-    }
-
-    Created(chain_view(tx.user_id, chain)).respond()
+    Created(answer_claim(edit state, tx.user_id, new, tx.now)).respond()
   })
+}
+
+fn answer_claim(edit state: State, driver: Str, new: NewChain, now: Moment) -> ChainView {
+  claim before holding.claim_chain(_, claimer, wish, ids) {
+    claimer == driver and new.wish.value.is_read_as(wish, now) and ids == new.loads
+  }
+
+  chain = holding.claim_chain(edit state, driver, new.wish.value.wish(now), new.loads) catch e {
+    match e {
+      ClaimRefusal(reason) => fail claim_error(reason)
+      Refusal(reason) => fail plan_error(reason)
+      error.Error(other) => fail other
+    }
+  }
+
+  chain_view(driver, chain)
 }
 
 table claim_error(reason: ClaimRefusal) -> error.Error {
@@ -69,26 +76,30 @@ data Delay is Json { last_picked_up: Text??, position: format.Flat<SentPosition>
 data DelayReply is Json { released: List<Text>, chain: ChainView }
 
 fn report_delay(driver: Driver, request: Request, delay: Delay) -> Response {
-  last = required(delay.last_picked_up)
   database.write(request, driver.caller, (state, tx) => {
-    from = delay.position.value.position(tx.now)
-    reported = holding.report_delay(
-      edit state,
-      tx.user_id,
-      last,
-      from,
-      clock.round_down(tx.now),
-    ) catch e {
-      match e {
-        NoChain(_) => fail error.not_found()
-        ReportRefusal(reason) => fail report_error(reason)
-        error.Error(other) => fail other
-      }
-    }
-
-    chain = chain_view(tx.user_id, reported.chain)
-    http.json_of(200, DelayReply { released: reported.released, chain })
+    http.json_of(200, answer_delay(edit state, tx.user_id, delay, tx.now))
   })
+}
+
+fn answer_delay(edit state: State, driver: Str, delay: Delay, now: Moment) -> DelayReply {
+  claim before holding.report_delay(_, reporter, last, from, minute) {
+    reporter == driver
+      and delay.last_picked_up == some(last)
+      and delay.position.value.is_read_as(from, now)
+      and minute * 60_000_000 <= now.micros() < (minute + 1) * 60_000_000
+  }
+
+  last = required(delay.last_picked_up)
+  from = delay.position.value.position(now)
+  reported = holding.report_delay(edit state, driver, last, from, clock.round_down(now)) catch e {
+    match e {
+      NoChain(_) => fail error.not_found()
+      ReportRefusal(reason) => fail report_error(reason)
+      error.Error(other) => fail other
+    }
+  }
+
+  DelayReply { released: reported.released, chain: chain_view(driver, reported.chain) }
 }
 
 table report_error(reason: ReportRefusal) -> error.Error {

@@ -38,8 +38,7 @@ pub SentPosition is Json
 // A trip can't begin in the past. Time that has gone by since `ready_at` lengthens a shift that has
 // begun, and never counts as time off, since nobody has said how it was spent.
 pub fn SentPosition.position(self, now: Moment) -> Position {
-  claim result.place == @place and result.standing.time * 60_000_000 >= now.micros()
-  claim if @ready_at is some(sent) { result.standing.time * 60_000_000 >= sent.moment().micros() }
+  claim @is_read_as(result, now)
 
   ready = clock.round_up(@ready_at?.moment() else now)
   time = max(ready, clock.round_up(now))
@@ -48,15 +47,37 @@ pub fn SentPosition.position(self, now: Moment) -> Position {
   Position { place: @place, standing: Standing { time, hours: used } }
 }
 
+// The position has the place and the hours that were sent. Its time is the first whole minute that
+// is neither past nor before `ready_at`.
+pub spec fn SentPosition.is_read_as(self, position: Position, now: Moment) -> Bool {
+  ready = (@ready_at?.moment() else now).micros()
+  earliest = max(ready, now.micros())
+  (time, hours, sent) = (position.standing.time, position.standing.hours, @used_minutes)
+  position.place == @place
+    and (time - 1) * 60_000_000 < earliest <= time * 60_000_000
+    and hours.driving_since_break == sent.driving_since_break
+    and hours.driving_in_shift == sent.driving_in_shift
+    and hours.work_in_cycle == sent.work_in_cycle
+    and hours.shift
+      == if sent.shift == 0 { 0 } else { sent.shift + time - ready.ceil_div(60_000_000) }
+}
+
 pub data SentWish { start: format.Flat<SentPosition>, home: Place, home_by: SentTime }
 pub SentWish is Json
 
 pub fn SentWish.wish(self, now: Moment) -> Wish {
-  claim result.home == @home and result.home_by * 60_000_000 <= @home_by.moment().micros()
+  claim @is_read_as(result, now)
 
   Wish {
     start: @start.value.position(now),
     home: @home,
     home_by: clock.round_down(@home_by.moment()),
   }
+}
+
+// The promise is the last whole minute that isn't after the one that was sent.
+pub spec fn SentWish.is_read_as(self, wish: Wish, now: Moment) -> Bool {
+  @start.value.is_read_as(wish.start, now)
+    and wish.home == @home
+    and wish.home_by * 60_000_000 <= @home_by.moment().micros() < (wish.home_by + 1) * 60_000_000
 }

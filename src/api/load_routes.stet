@@ -5,10 +5,10 @@ import time
 import server/http { Created, Reply, Request, Response }
 import server/verbs { Verbs }
 import /src/access { Dispatcher, Driver }
-import /src/clock { SentTime }
+import /src/clock { Minute, SentTime }
 import /src/loads { DockMinutes, Pay, Posting, Stage, Terms }
 import /src/roads { Place }
-import /src/state { database }
+import /src/state { State, database }
 import ./paging { PageSize }
 
 pub fn add_routes(edit router: http.Router<Text>) {
@@ -28,7 +28,28 @@ data NewLoad is Json {
   pay_cents: Pay,
 }
 
+spec fn NewLoad.is_open_at(self, minute: Int) -> Bool {
+  @pickup_opens.moment().micros() <= minute * 60_000_000 <= @pickup_closes.moment().micros()
+}
+
+// The terms are as they were posted, and their window has just the whole minutes of the posted one.
+spec fn NewLoad.is_read_as(self, terms: Terms) -> Bool {
+  terms.origin == @origin
+    and terms.destination == @destination
+    and terms.loading_minutes == @loading_minutes
+    and terms.unloading_minutes == @unloading_minutes
+    and terms.pay_cents == @pay_cents
+    and every minute: Int {
+      (terms.pickup_opens <= minute <= terms.pickup_closes) == @is_open_at(minute)
+    }
+}
+
 fn NewLoad.terms(self) -> Terms {
+  claim if succeeds { @is_read_as(result) }
+  claim if fails {
+    every minute: Int { not @is_open_at(minute) }
+  }
+
   pickup_opens = clock.round_up(@pickup_opens.moment())
   pickup_closes = clock.round_down(@pickup_closes.moment())
   error.check(pickup_opens <= pickup_closes, "the pickup window is empty", code: "empty_window")
@@ -73,20 +94,35 @@ fn view(id: Str, posting: Posting, shows_driver: Bool) -> LoadView {
 }
 
 fn post(caller: Dispatcher, request: Request, new: NewLoad) -> Response {
-  posting = Posting { terms: new.terms(), status: :open }
+  claim before add_load(terms: saved) { new.is_read_as(saved) }
+
+  terms = new.terms()
   database.write(request, caller, (state, tx) => {
-    if posting.terms.pickup_closes < clock.round_up(tx.now) {
-      fail error.conflict("the pickup window has already closed", code: "window_closed")
-    }
-
-    if not state.roads.has((new.origin, new.destination)) {
-      fail error.conflict("no road is stated from the origin to the destination", code: "no_road")
-    }
-
     id = tx.new_id()
-    state.loads.insert(id, posting)
+    posting = add_load(edit state, id, terms, clock.round_up(tx.now))
     Created(view(id, posting, shows_driver: true)).respond()
   })
+}
+
+fn add_load(edit state: State, id: Str, terms: Terms, now: Minute) -> Posting {
+  claim succeeds
+    == (now <= terms.pickup_closes
+      and (old state.roads).row((terms.origin, terms.destination)) is not none)
+  claim if succeeds {
+    state.loads.row(id) == result and result == Posting { terms, status: :open }
+  }
+
+  if terms.pickup_closes < now {
+    fail error.conflict("the pickup window has already closed", code: "window_closed")
+  }
+
+  if not state.roads.has((terms.origin, terms.destination)) {
+    fail error.conflict("no road is stated from the origin to the destination", code: "no_road")
+  }
+
+  posting = Posting { terms, status: :open }
+  state.loads.insert(id, posting)
+  posting
 }
 
 data LoadQuery is http.Query { status: Stage = :open, from: Text = "", limit: PageSize = 50 }

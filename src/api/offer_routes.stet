@@ -15,6 +15,10 @@ data OfferQuery is http.Query { limit: OfferCount = 10 }
 data OfferList is Json { offers: List<OfferView>, is_complete: Bool }
 
 fn find(_: Driver, request: Request, query: OfferQuery, sent: SentWish) -> OfferList {
+  claim before search.best_offers(wish: asked) {
+    last Clock.now returned now and sent.is_read_as(asked, now)
+  }
+
   wish = sent.wish(Clock.now())
   database.read(request, state => {
     loads = state.open_loads(wish.start.standing.time)
