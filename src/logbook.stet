@@ -46,6 +46,13 @@ pub fn Log.drive(edit self, rules: RestRules, minutes: Size) {
   claim if (old @steps).size > 0 { @steps.first() == (old @steps).first() }
   claim minutes_driven(@steps) == minutes_driven(old @steps) + minutes
 
+  // The driver stops only at a limit, so a drive that fits the hours takes just its own time.
+  claim before Log.add(log, _, step) {
+    step.activity is :driving or not may_drive(rules, log.end.hours, 1)
+  }
+
+  claim if may_drive(rules, old @end.hours, minutes) { @end.time == old @end.time + minutes }
+
   var left = minutes
   while left > 0 {
     invariant minutes_driven(@steps) + left == minutes_driven(old @steps) + minutes
@@ -109,6 +116,13 @@ pub spec fn is_lawful(log: Log, rules: RestRules) -> Bool {
     and after.shift == shift_length(before.shift, steps, rules.rest_minutes)
     and after.work_in_cycle == worked_since(before.work_in_cycle, steps, rules.restart_minutes)
     and drives_within_limits(before, steps, rules)
+}
+
+pub spec fn may_drive(rules: RestRules, used: Hours, minutes: Int) -> Bool {
+  used.driving_since_break + minutes <= rules.max_driving_between_breaks
+    and used.driving_in_shift + minutes <= rules.max_driving_in_shift
+    and used.shift + minutes <= rules.max_shift
+    and used.work_in_cycle + minutes <= rules.max_work_in_cycle
 }
 
 pub spec fn minutes_driven(steps: [Step]) -> Int {

@@ -2,7 +2,7 @@
 import ./clock { Minute }
 import ./loads { Load }
 import ./roads { Place }
-import ./trips { Haul, Leg, Planner, Position, Trip }
+import ./trips { Haul, Leg, Planner, Position, Trip, extend_misses_no_way }
 
 pub const max_loads = 3
 pub const minutes_in_day = 1_440
@@ -32,13 +32,28 @@ pub fn plan(planner: Planner, wish: Wish, loads: [Load]) -> Offer {
     keeps_promise(planner, wish, result) and result.trip.loads() == loads
   }
 
+  // The loads are refused only if no way to haul them is home in time, and no way is home sooner.
+  claim if succeeds { planner.is_way(result.trip, wish.start, loads) }
+  claim every trip: Trip {
+    if planner.is_way(trip, wish.start, loads)
+        and planner.drive(trip.end(), wish.home) is some(homeward)
+        and homeward.log.end.time <= wish.home_by {
+      succeeds and result.home_at() <= homeward.log.end.time
+    }
+  }
+
+  claim (fails :out_of_reach) != planner.can_haul(wish.start, loads)
+
   var trips: List<Trip> = [Trip { start: wish.start }]
   for done, load in loads {
+    invariant planner.are_all_ways(trips, wish.start, loads[..done])
     invariant every trip in trips {
       trip.start == wish.start and planner.is_trip(trip) and trip.loads() == loads[..done]
     }
 
-    trips = planner.extend(trips, load)
+    longer = planner.extend(trips, load)
+    proof extend_misses_no_way(planner, trips, wish.start, loads[..done], load, longer)
+    trips = longer
   }
 
   if trips.is_empty() { fail Refusal.out_of_reach }
@@ -51,6 +66,12 @@ pub fn plan(planner: Planner, wish: Wish, loads: [Load]) -> Offer {
 pub fn soonest_home(planner: Planner, trips: [Trip], home: Place) -> Offer? {
   claim if result is some(offer) {
     trips.has(offer.trip) and planner.is_leg(offer.homeward, offer.trip.end(), home)
+  }
+
+  claim every trip in trips {
+    if planner.drive(trip.end(), home) is some(homeward) {
+      result is some(offer) and offer.home_at() <= homeward.log.end.time
+    }
   }
 
   trips

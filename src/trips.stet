@@ -1,7 +1,7 @@
 // Schedules a driver through loads, on the stated roads and under the rest rules.
 import ./hours { RestRules }
 import ./loads { Load, Terms }
-import ./logbook { Log, Standing, Step, is_lawful, minutes_driven }
+import ./logbook { Log, Standing, Step, is_lawful, may_drive, minutes_driven }
 import ./roads { Miles, Place, Road, Roads }
 
 // Where and when a driver has an empty truck.
@@ -57,6 +57,13 @@ fn Planner.drive_after(self, from: Position, to: Place, time_off: Size) -> Leg? 
 
 // Whether driving straight to the load, with the time off that's due, beats the end of its window.
 pub fn Planner.arrives_in_time(self, from: Position, terms: Terms) -> Bool {
+  claim if from.place == terms.origin {
+    result == (from.standing.time <= terms.pickup_closes)
+  } else if @roads.row((from.place, terms.origin)) is some(road)
+      and may_drive(@rules, from.standing.hours, road.minutes) {
+    result == (from.standing.time + road.minutes <= terms.pickup_closes)
+  }
+
   @drive(from, terms.origin) is some(leg) and leg.log.end.time <= terms.pickup_closes
 }
 
@@ -119,19 +126,35 @@ pub fn Planner.extend(self, trips: [Trip], load: Load) -> List<Trip> {
     != (@road(load.terms.origin, load.terms.destination) is not none
       and any trip in trips { @arrives_in_time(trip.end(), load.terms) })
 
+  claim every trip in trips { @has_every_choice(result, trip, load) }
+
   var extended = List<Trip>()
   spec has_road = @road(load.terms.origin, load.terms.destination) is not none
   for done, trip in trips {
     invariant extended.is_empty()
       != (has_road and any i in 0..done { @arrives_in_time(trips[i].end(), load.terms) })
-
-    for approach in @approaches(trip.end(), load.terms) {
-      carry = @carry(approach.log.end, load.terms) else continue
-      extended.push(Trip { ..trip, hauls: trip.hauls + [Haul { load, approach, carry }] })
+    invariant every i in 0..done { @has_every_choice(extended, trips[i], load) }
+    invariant every longer in extended {
+      any i in 0..done { @adds_haul(trips[i], longer, load) }
     }
+
+    extended.append(@extend_one(trip, load))
   }
 
   extended
+}
+
+fn Planner.extend_one(self, trip: Trip, load: Load) -> List<Trip> {
+  claim every longer in result { @adds_haul(trip, longer, load) }
+  claim @has_every_choice(result, trip, load)
+  claim result.is_empty()
+    != (@road(load.terms.origin, load.terms.destination) is not none
+      and @arrives_in_time(trip.end(), load.terms))
+
+  @approaches(trip.end(), load.terms).filter_map(approach => {
+    carry = try @carry(approach.log.end, load.terms)
+    Trip { ..trip, hauls: trip.hauls + [Haul { load, approach, carry }] }
+  })
 }
 
 // What it means for a schedule to be one that a driver can follow.
@@ -182,4 +205,70 @@ spec fn Planner.adds_haul(self, trip: Trip, longer: Trip, load: Load) -> Bool {
     and longer.hauls == trip.hauls + [haul]
     and haul.load == load
     and @is_haul(haul, trip.end())
+    and @is_choice(haul, trip.end())
+}
+
+// What it means for loads to be in reach: some choice of how to wait for each gets to all in time.
+
+pub spec fn Planner.can_haul(self, from: Position, loads: [Load]) -> Bool {
+  any trip: Trip { @is_way(trip, from, loads) }
+}
+
+// The trip hauls just these loads, and waits for each in one of the ways that `approaches` has.
+pub spec fn Planner.is_way(self, trip: Trip, from: Position, loads: [Load]) -> Bool {
+  trip.start == from and trip.hauls.size == loads.size and every i, haul in trip.hauls {
+    haul.load == loads[i] and @is_choice(haul, trip.position_after(i))
+  }
+}
+
+pub spec fn Planner.are_all_ways(self, trips: [Trip], from: Position, loads: [Load]) -> Bool {
+  (every trip in trips { @is_way(trip, from, loads) }) and every trip: Trip {
+    if @is_way(trip, from, loads) { trips.has(trip) }
+  }
+}
+
+spec fn Planner.is_choice(self, haul: Haul, from: Position) -> Bool {
+  opaque
+
+  @approaches(from, haul.load.terms) returns _
+    and @approaches(from, haul.load.terms).has(haul.approach)
+    and @carry(haul.approach.log.end, haul.load.terms) == haul.carry
+}
+
+spec fn Planner.has_every_choice(self, extended: [Trip], trip: Trip, load: Load) -> Bool {
+  every haul: Haul {
+    if haul.load == load and @is_choice(haul, trip.end()) {
+      any longer in extended {
+        longer.start == trip.start and longer.hauls == trip.hauls + [haul]
+      }
+    }
+  }
+}
+
+// Where the truck is empty once `count` loads have been hauled.
+pub spec fn Trip.position_after(self, count: Int) -> Position {
+  if 0 < count <= @hauls.size { @hauls[count - 1].carry.end() } else { @start }
+}
+
+pub proof fn extend_misses_no_way(
+  planner: Planner,
+  trips: [Trip],
+  from: Position,
+  loads: [Load],
+  load: Load,
+  longer: [Trip],
+) {
+  require planner.are_all_ways(trips, from, loads)
+  require planner.extend(trips, load) returns _, planner.extend(trips, load) == longer
+  claim planner.are_all_ways(longer, from, loads + [load])
+
+  prove every trip: Trip {
+    if planner.is_way(trip, from, loads + [load]) { longer.has(trip) }
+  } by {
+    shorter = Trip { start: from, hauls: trip.hauls[..loads.size] }
+    prove planner.is_way(shorter, from, loads)
+    prove trips.has(shorter)
+    prove planner.is_choice(trip.hauls[loads.size], shorter.end())
+    prove trip.hauls == shorter.hauls + [trip.hauls[loads.size]]
+  }
 }
