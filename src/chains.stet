@@ -2,6 +2,7 @@
 import ./clock { Minute }
 import ./loads { Load }
 import ./offers { Mileage, Offer, Wish }
+import ./reach { keep_reachable, keeps_all_in_reach }
 import ./roads { Miles, Place }
 import ./trips { Leg, Planner, Position, Trip }
 
@@ -58,26 +59,14 @@ pub fn Chain.count_picked_up(self, last: Text?, now: Minute) -> Size {
 // empty at `from`. That's where the last of them ends, or else the stop after it.
 pub fn Chain.after_report(self, planner: Planner, count: Size, from: Position) -> Chain {
   require count <= @trip.hauls.size
-  claim if succeeds {
-    result.trip.start == from and planner.is_trip(result.trip) and every haul in result.trip.hauls {
-      any later in @trip.hauls[count..] { later.load == haul.load }
-    }
-  }
-
-  claim if succeeds and result.homeward is some(leg) {
-    planner.is_leg(leg, result.trip.end(), @home)
-  }
-
+  claim if succeeds { result.is_scheduled_from(planner, from) }
   claim if succeeds { result.home == @home and result.home_by == @home_by }
-  claim if succeeds
-      and @trip.hauls.get(count)?.load is some(next)
-      and planner.arrives_in_time(from, next.terms)
-      and planner.road(next.terms.origin, next.terms.destination) is not none {
-    result.trip.hauls.first()?.load == next
+  claim if succeeds {
+    keeps_all_in_reach(planner, result.trip, @trip.loads()[count..])
   }
 
   past = @past + @legs_up_to(count, from.place)
-  trips = keep_reachable(planner, from, @trip.hauls[count..].map(haul => haul.load))
+  trips = keep_reachable(planner, from, @trip.loads()[count..])
   if offers.soonest_home(planner, trips, @home) is some(way) {
     return Chain { ..self, past, trip: way.trip, homeward: way.homeward }
   }
@@ -106,28 +95,15 @@ fn past_leg(leg: Leg, take load: Load?) -> PastLeg {
   PastLeg { from: leg.from, to: leg.to, miles: leg.miles, load }
 }
 
-// Goes through the loads in order, and skips each that can't be reached after the ones that were
-// kept. Returns the ways to haul those.
-fn keep_reachable(planner: Planner, from: Position, loads: [Load]) -> List<Trip> {
-  claim not result.is_empty()
-  claim every trip in result {
-    trip.start == from
-      and planner.is_trip(trip)
-      and every haul in trip.hauls { loads.has(haul.load) }
-  }
-
-  // The next load is kept if the driver can get there in time.
-  claim if loads.first() is some(next)
-      and planner.arrives_in_time(from, next.terms)
-      and planner.road(next.terms.origin, next.terms.destination) is not none {
-    every trip in result { trip.hauls.first()?.load == next }
-  }
-
-  var trips: List<Trip> = [Trip { start: from }]
-  for load in loads {
-    longer = planner.extend(trips, load)
-    if not longer.is_empty() { trips = longer }
-  }
-
-  trips
+// What's left of the chain starts at `from`, can be driven as it's written, and goes home unless no
+// road there is stated.
+pub spec fn Chain.is_scheduled_from(self, planner: Planner, from: Position) -> Bool {
+  end = @trip.end()
+  @trip.start == from
+    and planner.is_trip(@trip)
+    and if @homeward is some(leg) {
+      planner.is_leg(leg, end, @home)
+    } else {
+      end.place != @home and planner.roads.row((end.place, @home)) is none
+    }
 }
