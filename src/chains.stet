@@ -4,7 +4,7 @@ import ./loads { Load }
 import ./offers { Mileage, Offer, Wish }
 import ./reach { keep_reachable, keeps_all_in_reach }
 import ./roads { Miles, Place }
-import ./trips { Leg, Planner, Position, Trip }
+import ./trips { Haul, Leg, Planner, Position, Trip }
 
 // A leg that comes before the driver's last report. Its schedule no longer applies.
 pub data PastLeg { from: Place, to: Place, miles: Miles, load: Load? }
@@ -33,6 +33,9 @@ pub fn Chain.pay_cents(self) -> Int {
 pub fn Chain.mileage(self) -> Mileage {
   claim result.loaded + result.empty == result.total
   claim result.total == @past.sum(leg => leg.miles) + offers.mileage(@trip.hauls, @homeward).total
+  claim result.loaded
+    == @past.filter(leg => leg.load is not none).sum(leg => leg.miles)
+      + @trip.hauls.sum(haul => haul.carry.miles)
 
   ahead = offers.mileage(@trip.hauls, @homeward)
   loaded = ahead.loaded + @past.sum(leg => if leg.load is none { 0 } else { leg.miles })
@@ -44,7 +47,10 @@ pub type ReportRefusal = not_last_load | not_yet_open | not_next_stop
 
 // Returns how many of the held loads the driver has picked up, if `last` is the last of them.
 pub fn Chain.count_picked_up(self, last: Text?, now: Minute) -> Size {
-  claim if succeeds { result <= @trip.hauls.size }
+  claim if succeeds { @has_picked_up(result, last, now) }
+  claim every count in 0..=@trip.hauls.size {
+    if @has_picked_up(count, last, now) { succeeds and result <= count }
+  }
 
   if last == @picked_up().last() { return 0 }
   at = @trip.hauls.find_where(haul => last == haul.load.id) else fail ReportRefusal.not_last_load
@@ -53,6 +59,17 @@ pub fn Chain.count_picked_up(self, last: Text?, now: Minute) -> Size {
   }
 
   at + 1
+}
+
+// With `count` more loads picked up, `last` would be the latest, and each one's window has opened.
+pub spec fn Chain.has_picked_up(self, count: Int, last: Text?, now: Minute) -> Bool {
+  0 <= count <= @trip.hauls.size
+    and (if count == 0 {
+      last == @picked_up().last()
+    } else {
+      last == @trip.hauls[count - 1].load.id
+    })
+    and every haul in @trip.hauls[..count] { haul.load.terms.pickup_opens <= now }
 }
 
 // Returns the chain of a driver who has picked up `count` more loads, and whose truck will next be
@@ -65,6 +82,14 @@ pub fn Chain.after_report(self, planner: Planner, count: Size, from: Position) -
     keeps_all_in_reach(planner, result.trip, @trip.loads()[count..])
   }
 
+  claim if succeeds { result.past == @past + @driven(count, from.place) }
+  claim if succeeds { result.picked_up() == @picked_up() + @held()[..count] }
+  claim if succeeds and @is_unbroken() {
+    result.is_unbroken() and result.first_place() == @first_place()
+  }
+
+  claim succeeds == @may_report_from(count, from.place)
+
   past = @past + @legs_up_to(count, from.place)
   trips = keep_reachable(planner, from, @trip.loads()[count..])
   if offers.soonest_home(planner, trips, @home) is some(way) {
@@ -76,9 +101,22 @@ pub fn Chain.after_report(self, planner: Planner, count: Size, from: Position) -
 }
 
 fn Chain.legs_up_to(self, count: Size, place: Place) -> List<PastLeg> {
+  require count <= @trip.hauls.size
+  claim succeeds == @may_report_from(count, place)
+  claim if succeeds { result == @driven(count, place) }
+  claim if succeeds { result.filter_map(leg => leg.load?.id) == @held()[..count] }
+  claim if succeeds and @is_unbroken() { leads(result, @trip.start.place, place) }
+
   var legs = List<PastLeg>()
-  for haul in @trip.hauls[..count] {
-    legs.push(past_leg(haul.approach, none))
+  for done, haul in @trip.hauls[..count] {
+    invariant legs == @trip.hauls[..done].flat_map(each_haul => hauled(each_haul))
+    invariant legs.filter_map(leg => leg.load?.id) == @held()[..done]
+    invariant (legs.last()?.to else @trip.start.place) == @trip.position_after(done).place
+    invariant if @is_unbroken() {
+      leads(legs, @trip.start.place, @trip.position_after(done).place)
+    }
+
+    if haul.approach.from != haul.approach.to { legs.push(past_leg(haul.approach, none)) }
     legs.push(past_leg(haul.carry, haul.load))
   }
 
@@ -88,7 +126,7 @@ fn Chain.legs_up_to(self, count: Size, place: Place) -> List<PastLeg> {
     legs.push(past_leg(next, none))
   }
 
-  legs.filter(leg => leg.from != leg.to)
+  legs
 }
 
 fn past_leg(leg: Leg, take load: Load?) -> PastLeg {
@@ -106,4 +144,49 @@ pub spec fn Chain.is_scheduled_from(self, planner: Planner, from: Position) -> B
     } else {
       end.place != @home and planner.roads.row((end.place, @home)) is none
     }
+}
+
+// The empty leg that follows `count` hauls.
+spec fn Chain.leg_after(self, count: Int) -> Leg? {
+  @trip.hauls.get(count)?.approach else @homeward
+}
+
+pub spec fn Chain.may_report_from(self, count: Int, place: Place) -> Bool {
+  place == @trip.position_after(count).place or @leg_after(count)?.to == place
+}
+
+// The scheduled legs that take a driver through `count` hauls and on to `place`.
+pub spec fn Chain.driven(self, count: Size, place: Place) -> [PastLeg] {
+  legs = @trip.hauls.first_items(count).flat_map(haul => hauled(haul))
+  if place != @trip.position_after(count).place and @leg_after(count) is some(next) {
+    legs + [PastLeg { from: next.from, to: next.to, miles: next.miles, load: none }]
+  } else {
+    legs
+  }
+}
+
+// The way to a load is empty, and only the way from its origin to its destination is loaded.
+spec fn hauled(haul: Haul) -> [PastLeg] {
+  Haul { load, approach, carry } = haul
+  empty = PastLeg { from: approach.from, to: approach.to, miles: approach.miles, load: none }
+  loaded = PastLeg { from: carry.from, to: carry.to, miles: carry.miles, load }
+  if approach.from == approach.to { [loaded] } else { [empty, loaded] }
+}
+
+// No stretch of road is missing from the chain or counted twice: each leg, past or to come, starts
+// where the one before it ends.
+pub spec fn Chain.is_unbroken(self) -> Bool {
+  leads(@past, @first_place(), @trip.start.place)
+    and (every haul in @trip.hauls { haul.carry.from == haul.approach.to })
+    and every count in 0..=@trip.hauls.size {
+      if @leg_after(count) is some(leg) { leg.from == @trip.position_after(count).place }
+    }
+}
+
+pub spec fn Chain.first_place(self) -> Place { @past.first()?.from else @trip.start.place }
+
+spec fn leads(legs: [PastLeg], from: Place, to: Place) -> Bool {
+  (legs.last()?.to else from) == to and every i, leg in legs {
+    leg.from == if i == 0 { from } else { legs[i - 1].to }
+  }
 }
