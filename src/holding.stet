@@ -3,8 +3,9 @@ import ./chains { Chain }
 import ./clock { Minute }
 import ./loads { Load, Postings, Status }
 import ./offers { Offer, Wish, keeps_promise, max_loads }
+import ./reach { keeps_all_in_reach }
 import ./state { State }
-import ./trips { Position }
+import ./trips { Planner, Position }
 
 pub type ClaimRefusal = has_chain | load_repeated | load_missing | load_taken
 
@@ -41,6 +42,8 @@ pub fn claim_chain(edit state: State, driver: Str, wish: Wish, ids: [Text]) -> C
       (old state.loads).row(haul.load.id)?.terms == haul.load.terms
     }
   }
+
+  claim leaves_the_rest(old state, state, driver)
 
   offer = offer_of(state, driver, wish, ids)
   chain = Chain(wish, offer)
@@ -89,20 +92,41 @@ pub fn report_delay(
 ) -> Reported {
   claim if fails { identical(state, old state) }
 
-  // Only the driver's own later loads are released, and none that's still in their chain.
   claim if succeeds {
     (old state.chains).row(driver) is some(before)
       and state.chains.row(driver) == result.chain
-      and every id in result.released {
-        before.held().has(id)
-          and not result.chain.held().has(id)
-          and status(state.loads, id) == :open
-      }
+      and is_rescheduled(
+        result,
+        before,
+        (old state).planner(),
+        before.count_picked_up(last_picked_up, now),
+        from,
+      )
   }
 
-  claim if (old state.chains).row(driver) is some(before) {
-    every id: Text {
-      if not before.held().has(id) { state.loads.row(id) == (old state.loads).row(id) }
+  // Each load that was held is now picked up, still in the chain or listed as released.
+  claim if succeeds and (old state.chains).row(driver) is some(before) {
+    every id in before.held() {
+      result.chain.picked_up().has(id) or result.chain.held().has(id) or result.released.has(id)
+    }
+  }
+
+  // Only the driver's own later loads are released, and none that's still in their chain.
+  claim if succeeds and (old state.chains).row(driver) is some(before) {
+    every id in result.released { before.held().has(id) and not result.chain.held().has(id) }
+  }
+
+  claim if succeeds and (old state.chains).row(driver) is some(before) {
+    picked_up = before.held()[..before.count_picked_up(last_picked_up, now)]
+    moves_just(old state.loads, state.loads, driver, picked_up, result.released)
+  }
+
+  claim leaves_the_rest(old state, state, driver)
+
+  // However late the driver is, a report that makes sense is accepted.
+  claim if (old state.chains).row(driver) is some(before) and old state.rest_rules is not none {
+    if before.count_picked_up(last_picked_up, now) returns count {
+      succeeds == before.may_report_from(count, from.place)
     }
   }
 
@@ -118,13 +142,40 @@ pub fn report_delay(
   Reported { chain: later, released }
 }
 
+// What a report makes of the chain `before`, when `count` more of its loads have been picked up.
+spec fn is_rescheduled(
+  reported: Reported,
+  before: Chain,
+  planner: Planner,
+  count: Size,
+  from: Position,
+) -> Bool {
+  Reported { chain, released } = reported
+  count <= before.trip.hauls.size
+    and chain.is_scheduled_from(planner, from)
+    and chain.home == before.home
+    and chain.home_by == before.home_by
+    and chain.past == before.past + before.driven(count, from.place)
+    and chain.picked_up() == before.picked_up() + before.held()[..count]
+    and keeps_all_in_reach(planner, chain.trip, before.trip.loads()[count..])
+    and released == before.held()[count..].filter(id => not chain.held().has(id))
+}
+
 // Closes a chain, whether it's finished or given up. Returns the loads that went back on the board,
 // which are those after the last that was picked up.
 pub fn end_chain(edit state: State, driver: Str, last_picked_up: Text?, now: Minute) -> List<Text> {
   claim if fails { identical(state, old state) }
-  claim if succeeds {
-    state.chains.row(driver) is none and every id in result { status(state.loads, id) == :open }
+  claim succeeds
+    == ((old state.chains).row(driver) is some(before)
+      and before.count_picked_up(last_picked_up, now) succeeds)
+  claim if succeeds and (old state.chains).row(driver) is some(before) {
+    count = before.count_picked_up(last_picked_up, now)
+    state.chains.row(driver) is none
+      and result == before.held()[count..]
+      and moves_just(old state.loads, state.loads, driver, before.held()[..count], result)
   }
+
+  claim leaves_the_rest(old state, state, driver)
 
   chain = state.chains.get(driver) else fail NoChain {}
   count = chain.count_picked_up(last_picked_up, now)
@@ -138,6 +189,7 @@ pub fn end_chain(edit state: State, driver: Str, last_picked_up: Text?, now: Min
 
 fn set_status(edit postings: Postings, ids: [Text], new_status: Status) {
   claim every id in ids { status(postings, id) == new_status }
+  claim every id: Text { postings.row(id)?.terms == (old postings).row(id)?.terms }
   claim every id: Text {
     if not ids.has(id) { postings.row(id) == (old postings).row(id) }
   }
@@ -153,4 +205,31 @@ spec fn status(postings: Postings, id: Str) -> Status? { postings.row(id)?.statu
 
 spec fn is_held_for(postings: Postings, id: Str, driver: Str) -> Bool {
   status(postings, id) is some(:held(holder)) and holder == driver
+}
+
+spec fn moves_just(
+  before: Postings,
+  after: Postings,
+  driver: Str,
+  picked_up: [Text],
+  released: [Text],
+) -> Bool {
+  every id: Text {
+    if released.has(id) {
+      status(after, id) == :open
+    } else if picked_up.has(id) {
+      status(after, id) is some(:picked_up(carrier)) and carrier == driver
+    } else {
+      after.row(id) == before.row(id)
+    }
+  }
+}
+
+// Roads, rest rules, the loads' terms and other drivers' chains are as they were.
+spec fn leaves_the_rest(before: State, after: State, driver: Str) -> Bool {
+  identical(after, State { ..before, loads: after.loads, chains: after.chains })
+    and (every id: Text { after.loads.row(id)?.terms == before.loads.row(id)?.terms })
+    and every other: Text {
+      other == driver or after.chains.row(other) == before.chains.row(other)
+    }
 }
