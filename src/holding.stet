@@ -1,7 +1,7 @@
 // The changes that move loads between the board and drivers' chains.
 import ./chains { Chain }
 import ./clock { Minute }
-import ./loads { Load, Postings, Status }
+import ./loads { Load, Postings, Status, are_distinct }
 import ./offers { Offer, Wish, keeps_promise, max_loads }
 import ./reach { keeps_all_in_reach }
 import ./state { State }
@@ -44,6 +44,7 @@ pub fn claim_chain(edit state: State, driver: Str, wish: Wish, ids: [Text]) -> C
   }
 
   claim leaves_the_rest(old state, state, driver)
+  claim if (old state).is_valid() { state.is_valid() }
 
   offer = offer_of(state, driver, wish, ids)
   chain = Chain(wish, offer)
@@ -56,6 +57,7 @@ fn offer_of(state: State, driver: Str, wish: Wish, ids: [Text]) -> Offer {
   require 1 <= ids.size <= max_loads
   claim if succeeds { keeps_promise(state.planner(), wish, result) }
   claim if succeeds { result.trip.hauls.map(haul => haul.load.id) == ids }
+  claim if succeeds { are_distinct(result.trip.loads()) }
   claim if succeeds {
     state.chains.row(driver) is none and every id in ids { status(state.loads, id) == :open }
   }
@@ -68,6 +70,8 @@ fn offer_of(state: State, driver: Str, wish: Wish, ids: [Text]) -> Offer {
 
   var wanted = List<Load>()
   for i, id in ids {
+    invariant wanted.map(load => load.id) == ids[..i] and are_distinct(wanted)
+
     if ids[..i].has(id) { fail ClaimRefusal.load_repeated }
     posting = state.loads.get(id) else fail ClaimRefusal.load_missing
     if posting.status is not :open { fail ClaimRefusal.load_taken }
@@ -122,6 +126,7 @@ pub fn report_delay(
   }
 
   claim leaves_the_rest(old state, state, driver)
+  claim if (old state).is_valid() { state.is_valid() }
 
   // However late the driver is, a report that makes sense is accepted.
   claim if (old state.chains).row(driver) is some(before) and old state.rest_rules is not none {
@@ -139,6 +144,16 @@ pub fn report_delay(
   set_status(edit state.loads, held[..count], :picked_up(driver))
   set_status(edit state.loads, released, :open)
   state.chains.put(driver, later)
+  prove if are_distinct(chain.trip.loads()) { are_distinct(later.trip.loads()) }
+  prove every haul in later.trip.hauls {
+    (any i in count..held.size { chain.trip.hauls[i].load == haul.load })
+      and not released.has(haul.load.id)
+  }
+
+  prove if are_distinct(chain.trip.loads()) {
+    every haul in later.trip.hauls { not held[..count].has(haul.load.id) }
+  }
+
   Reported { chain: later, released }
 }
 
@@ -176,6 +191,7 @@ pub fn end_chain(edit state: State, driver: Str, last_picked_up: Text?, now: Min
   }
 
   claim leaves_the_rest(old state, state, driver)
+  claim if (old state).is_valid() { state.is_valid() }
 
   chain = state.chains.get(driver) else fail NoChain {}
   count = chain.count_picked_up(last_picked_up, now)

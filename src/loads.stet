@@ -19,6 +19,12 @@ pub data Terms {
 
 pub data Load { id: Text, terms: Terms }
 
+pub spec fn are_distinct(loads: [Load]) -> Bool {
+  every j in 0..loads.size {
+    every i in 0..j { loads[i].id != loads[j].id }
+  }
+}
+
 // The last two have the id of the driver.
 pub type Status = open | held(Text) | picked_up(Text)
 

@@ -1,5 +1,5 @@
 // Which of a driver's later loads they keep after a delay.
-import ./loads { Load }
+import ./loads { Load, are_distinct }
 import ./trips { Planner, Position, Trip, extend_misses_no_way }
 
 // Goes through the loads in order, and skips each that can't be reached after the ones that were
@@ -48,6 +48,7 @@ pub spec fn keeps_all_in_reach(planner: Planner, trip: Trip, loads: [Load]) -> B
 
 pub spec fn in_reach(planner: Planner, from: Position, loads: [Load]) -> [Load] {
   claim result.size <= loads.size and every load in result { loads.has(load) }
+  claim if are_distinct(loads) { are_distinct(result) }
 
   last = loads.last() else return []
   kept = in_reach(planner, from, loads[..loads.size - 1])

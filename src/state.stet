@@ -6,7 +6,7 @@ import ./access { Role }
 import ./chains { Chain }
 import ./clock { Minute }
 import ./hours { RestRules }
-import ./loads { Load, Posting, Postings, Stage }
+import ./loads { Load, Posting, Postings, Stage, are_distinct }
 import ./roads { Roads }
 import ./trips { Planner }
 
@@ -66,10 +66,12 @@ pub State is saved_state.Stored {
       }),
     )
 
-    tx.guard_rule(
+    is_own_chain = tx.keeps_rule(
       "only its driver or a dispatcher changes a chain",
       chains.all_changes(before.chains, (driver, _, _) => is_dispatcher or driver == tx.user_id),
     )
+
+    proved require is_own_chain
 
     // A load names one driver, so no two chains can hold it. An edit of either table could break
     // this.
@@ -86,15 +88,51 @@ pub State is saved_state.Stored {
       chains_agree and loads_agree,
     )
 
-    tx.guard_rule(
-      "a load is picked up only by its holder, and then stays theirs",
-      loads.all_changes(before.loads, (_, was, now) => match (was?.status, now?.status) {
+    pickups_stand = loads.all_changes(
+      before.loads,
+      (_, was, now) => match (was?.status, now?.status) {
         (some(:picked_up(_)), some(_)) => was == now
         (earlier, some(:picked_up(driver))) => earlier == :held(driver)
         else => true
-      }),
+      },
     )
+
+    tx.guard_rule("a load is picked up only by its holder, and then stays theirs", pickups_stand)
+
+    // No route can break those two rules, starting from any state that the routes can lead to.
+    if not tx.skips_proof {
+      proved require if before.is_valid() { after.is_valid() }
+      proved require if before.is_valid() { chains_agree and loads_agree }
+      proved require if before.is_valid() { pickups_stand }
+    }
   }
+}
+
+// The board and the chains say the same about who holds each load, and on what terms.
+pub spec fn State.is_valid(self) -> Bool {
+  (every driver: Text {
+    if @chains.row(driver) is some(chain) { @is_valid_chain(driver, chain) }
+  })
+    and every id: Text {
+      if @loads.row(id)?.status is some(:held(driver)) {
+        @chains.row(driver) is some(chain) and chain.held().has(id)
+      }
+    }
+}
+
+spec fn State.is_valid_chain(self, driver: Text, chain: Chain) -> Bool {
+  chain.is_unbroken() and are_distinct(chain.trip.loads()) and every haul in chain.trip.hauls {
+    @loads.row(haul.load.id) == Posting { terms: haul.load.terms, status: :held(driver) }
+  }
+}
+
+pub proof fn new_state_is_valid() { claim State {}.is_valid() }
+
+pub proof fn no_load_is_held_for_two_drivers(state: State, id: Text, one: Text, other: Text) {
+  require state.is_valid()
+  require state.chains.row(one) is some(chain) and chain.held().has(id)
+  require state.chains.row(other) is some(rival) and rival.held().has(id)
+  claim one == other
 }
 
 fn State.agrees_with_chain(self, driver: Str, chain: Chain?) -> Bool {

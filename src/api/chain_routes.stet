@@ -117,7 +117,11 @@ fn end_own(driver: Driver, request: Request, ending: Ending) -> Response {
 
 // `id` is the driver's.
 fn end_for_driver(caller: Dispatcher, request: Request, id: Str, ending: Ending) -> Response {
-  database.write(request, caller, (state, tx) => end(edit state, tx, id, ending))
+  database.write(request, caller, (state, tx) => {
+    // The router has checked this, but the proof of who changes a chain can't see that.
+    if not access.is_dispatcher(tx) { fail error.forbidden() }
+    end(edit state, tx, id, ending)
+  })
 }
 
 fn end(edit state: State, tx: Tx, driver: Str, ending: Ending) -> Response {
