@@ -22,7 +22,7 @@ pub fn Chain.new(wish: Wish, take offer: Offer) -> Chain {
 }
 
 // The ids of the loads that are held for the driver, and that they haven't picked up yet.
-pub fn Chain.held(self) -> List<Text> { @trip.hauls.map(haul => haul.load.id) }
+pub fn Chain.held(self) -> List<Text> { @trip.ids() }
 
 pub fn Chain.picked_up(self) -> List<Text> { @past.filter_map(leg => leg.load?.id) }
 

@@ -4,8 +4,33 @@ import ./clock { Minute }
 import ./loads { Load, Postings, Status, are_distinct }
 import ./offers { Offer, Wish, keeps_promise, max_loads }
 import ./reach { keeps_all_in_reach }
+import ./search { Found }
 import ./state { State }
 import ./trips { Planner, Position }
+
+// The best chains of the loads that are on the board.
+pub fn find_offers(state: State, wish: Wish, count: Size) -> Found {
+  require count > 0
+  claim succeeds == (state.rest_rules is not none)
+  claim if succeeds {
+    every offer in result.offers {
+      is_on_offer(state, wish, offer) and keeps_promise(state.planner(), wish, offer)
+    }
+  }
+
+  search.best_offers(state.planner(), wish, state.open_loads(wish.start.standing.time), count)
+}
+
+// The offer has different open loads, on their posted terms, and is what `plan` makes of them.
+pub spec fn is_on_offer(state: State, wish: Wish, offer: Offer) -> Bool {
+  hauled = offer.trip.loads()
+  1 <= hauled.size <= max_loads
+    and are_distinct(hauled)
+    and (every load in hauled { state.is_open(load) })
+    and state.planner() returns planner
+    and offers.plan(planner, wish, hauled) returns planned
+    and planned == offer
+}
 
 pub type ClaimRefusal = has_chain | load_repeated | load_missing | load_taken
 
@@ -35,6 +60,9 @@ pub fn claim_chain(edit state: State, driver: Str, wish: Wish, ids: [Text]) -> C
   claim if succeeds {
     result.homeward is some(homeward)
       and keeps_promise((old state).planner(), wish, Offer { trip: result.trip, homeward })
+      and result.past.is_empty()
+      and result.home == wish.home
+      and result.home_by == wish.home_by
   }
 
   claim if succeeds {
@@ -46,6 +74,15 @@ pub fn claim_chain(edit state: State, driver: Str, wish: Wish, ids: [Text]) -> C
   claim leaves_the_rest(old state, state, driver)
   claim if (old state).is_valid() { state.is_valid() }
 
+  // An offer is accepted for as long as its loads are open and it still fits.
+  claim every offered: Offer {
+    if (old state.chains).row(driver) is none
+        and is_on_offer(old state, wish, offered)
+        and offered.trip.ids() == ids {
+      succeeds and result == Chain(wish, offered)
+    }
+  }
+
   offer = offer_of(state, driver, wish, ids)
   chain = Chain(wish, offer)
   set_status(edit state.loads, ids, :held(driver))
@@ -56,7 +93,7 @@ pub fn claim_chain(edit state: State, driver: Str, wish: Wish, ids: [Text]) -> C
 fn offer_of(state: State, driver: Str, wish: Wish, ids: [Text]) -> Offer {
   require 1 <= ids.size <= max_loads
   claim if succeeds { keeps_promise(state.planner(), wish, result) }
-  claim if succeeds { result.trip.hauls.map(haul => haul.load.id) == ids }
+  claim if succeeds { result.trip.ids() == ids }
   claim if succeeds { are_distinct(result.trip.loads()) }
   claim if succeeds {
     state.chains.row(driver) is none and every id in ids { status(state.loads, id) == :open }
@@ -64,6 +101,14 @@ fn offer_of(state: State, driver: Str, wish: Wish, ids: [Text]) -> Offer {
 
   claim if succeeds {
     every haul in result.trip.hauls { state.loads.row(haul.load.id)?.terms == haul.load.terms }
+  }
+
+  claim every offered: Offer {
+    if state.chains.row(driver) is none
+        and is_on_offer(state, wish, offered)
+        and offered.trip.ids() == ids {
+      succeeds and result == offered
+    }
   }
 
   if state.chains.has(driver) { fail ClaimRefusal.has_chain }
@@ -79,6 +124,24 @@ fn offer_of(state: State, driver: Str, wish: Wish, ids: [Text]) -> Offer {
   }
 
   offers.plan(state.planner(), wish, wanted)
+}
+
+// Nothing calls this. It proves that a driver without a chain gets just the one that they were
+// offered, if nothing has changed since the search.
+pub fn offer_is_accepted(
+  edit state: State,
+  driver: Str,
+  wish: Wish,
+  count: Size,
+  choice: Size,
+) -> Bool fails nothing {
+  claim result
+
+  if count == 0 or state.chains.has(driver) { return true }
+  found = find_offers(state, wish, count) catch _ { return true }
+  offer = found.offers.get(choice) else return true
+  chain = claim_chain(edit state, driver, wish, offer.trip.ids()) catch _ { return false }
+  chain.trip == offer.trip and chain.homeward == offer.homeward
 }
 
 pub data NoChain {}

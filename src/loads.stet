@@ -25,6 +25,24 @@ pub spec fn are_distinct(loads: [Load]) -> Bool {
   }
 }
 
+// The board's order, which also breaks ties between offers.
+pub fn Load.comes_before(self, other: Load) -> Bool {
+  (closes, other_closes) = (@terms.pickup_closes, other.terms.pickup_closes)
+  closes < other_closes or (closes == other_closes and @id < other.id)
+}
+
+pub spec fn are_in_order(loads: [Load]) -> Bool {
+  loads.strictly_sorted((a, b) => a.comes_before(b))
+}
+
+pub fn check_order(loads: [Load]) {
+  claim are_in_order(loads)
+
+  for i in 1..loads.size {
+    if not loads[i - 1].comes_before(loads[i]) { panic("the board's loads are out of order") }
+  }
+}
+
 // The last two have the id of the driver.
 pub type Status = open | held(Text) | picked_up(Text)
 

@@ -1,7 +1,7 @@
 // Finds the chains that pay the most per day. It schedules a chain only if a bound on its time says
 // that it might be home on time, and might pay enough to rank.
 import ./clock { Minute }
-import ./loads { Load }
+import ./loads { Load, are_distinct }
 import ./network { Least, Town, least_time, plus }
 import ./offers { Offer, Wish, keeps_promise, max_loads, minutes_in_day }
 import ./outlook { Outlook, Prices }
@@ -26,6 +26,13 @@ pub fn best_offers(
 ) -> Found {
   require count > 0
   claim every offer in result.offers { keeps_promise(planner, wish, offer) }
+  claim every offer in result.offers {
+    hauled = offer.trip.loads()
+    (every load in hauled { loads.has(load) }) and if are_distinct(loads) { are_distinct(hauled) }
+  }
+
+  // A claim schedules an offer's loads again, and this says that it gets the same offer.
+  claim every offer in result.offers { offers.plan(planner, wish, offer.trip.loads()) == offer }
 
   (chains, is_complete) = best_chains(planner, wish, loads, count, budget)
 
@@ -44,6 +51,13 @@ pub fn best_offers(
 
 // `picks` are positions in the list of loads.
 type Ranked { cents_per_day: Int, home_at: Minute, picks: List<Size> }
+  claim has_no_repeat(@picks)
+
+spec fn has_no_repeat(picks: [Size]) -> Bool {
+  every j in 0..picks.size {
+    every i in 0..j { picks[i] != picks[j] }
+  }
+}
 
 fn best_chains(
   planner: Planner,
@@ -94,6 +108,7 @@ type Search {
 
 // The first loads of a chain, and each way to haul them.
 type Partial { picks: List<Size>, town: Size, pay_cents: Int, trips: List<Trip> }
+  claim has_no_repeat(@picks)
 
 // A load that might come next, with the chain's pay and time once it's delivered in `town`.
 type Lead { pick: Size, town: Size, pay_cents: Int, taken: Least }
@@ -123,6 +138,8 @@ fn Search.complete(edit self, partial: Partial, more: Size) {
 
 // Returns the loads that are worth trying next, with the most promising first.
 fn Search.leads(edit self, partial: Partial, more: Size) -> List<(i128, Lead)> {
+  claim every (_, lead) in result { not partial.picks.has(lead.pick) }
+
   var now: Least = [Int.max_value(), Int.max_value()]
   for trip in partial.trips {
     least = least_time(@planner.rules, trip.end().standing)

@@ -6,7 +6,7 @@ import ./access { Role }
 import ./chains { Chain }
 import ./clock { Minute }
 import ./hours { RestRules }
-import ./loads { Load, Posting, Postings, Stage, are_distinct }
+import ./loads { Load, Posting, Postings, Stage, are_distinct, are_in_order }
 import ./roads { Roads }
 import ./trips { Planner }
 
@@ -29,13 +29,32 @@ pub fn State.planner(self) -> Planner {
 
 // The loads that nobody holds, and whose windows haven't closed before `earliest`.
 pub fn State.open_loads(self, earliest: Minute) -> List<Load> {
-  open = Stage.open.name
-  var found = List<Load>()
-  for row in @loads.all_by(it => it.stage).under(open).from((open, earliest)) {
-    found.push(Load { id: row.key(), terms: row.value().terms })
+  claim are_in_order(result) and are_distinct(result)
+  claim every load: Load {
+    result.has(load) == (@is_open(load) and load.terms.pickup_closes >= earliest)
   }
 
+  open = Stage.open.name
+  rows = @loads.all_by(it => it.stage).under(open).from((open, earliest)).to_list()
+  spec ids = rows.map(row => row.0)
+  prove every (id, posting) in rows { @loads.row(id) == posting }
+  prove every (_, posting) in rows { posting.status is :open }
+  prove every (_, posting) in rows { posting.terms.pickup_closes >= earliest }
+  prove every id: Text {
+    if @loads.row(id) is some(p) and p.status is :open and p.terms.pickup_closes >= earliest {
+      ids.has(id)
+    }
+  }
+
+  found = rows.map(((id, posting)) => Load { id, terms: posting.terms })
+
+  // The store promises this order, but its claims don't say that no row comes twice.
+  loads.check_order(found)
   found
+}
+
+pub spec fn State.is_open(self, load: Load) -> Bool {
+  @loads.row(load.id) == Posting { terms: load.terms, status: :open }
 }
 
 pub State is saved_state.Stored {

@@ -94,3 +94,12 @@ test "a load is picked up only by its holder, and then stays theirs" {
   mark(edit board, "2", :picked_up("ann"))
   expect not is_allowed(board, "dee", :dispatcher, state => mark(edit state, "2", :open))
 }
+
+test "open loads come by when their windows close, and then by id" {
+  var state = board_with_chain()
+  for (id, closes) in [("b", 70), ("a", 70), ("ab", 70), ("z", 59), ("y", 58)] {
+    state.loads.put(id, Posting { terms: terms("a", "b", 0, closes), status: :open })
+  }
+
+  expect state.open_loads(59).map(load => load.id) == ["z", "2", "a", "ab", "b"]
+}

@@ -29,6 +29,8 @@ pub fn Trip.end(self) -> Position {
 
 pub fn Trip.loads(self) -> List<Load> { @hauls.map(haul => haul.load) }
 
+pub fn Trip.ids(self) -> List<Text> { @hauls.map(haul => haul.load.id) }
+
 pub data Planner { roads: read Roads, rules: RestRules }
 
 // Staying in one place needs no stated road.

@@ -3,7 +3,7 @@ import json { Json }
 import server/http { Request }
 import server/verbs { Verbs }
 import /src/access { Driver }
-import /src/search
+import /src/holding
 import /src/state { database }
 import ./inputs { SentWish }
 import ./views { OfferView }
@@ -15,14 +15,13 @@ data OfferQuery is http.Query { limit: OfferCount = 10 }
 data OfferList is Json { offers: List<OfferView>, is_complete: Bool }
 
 fn find(_: Driver, request: Request, query: OfferQuery, sent: SentWish) -> OfferList {
-  claim before search.best_offers(wish: asked) {
+  claim before holding.find_offers(wish: asked) {
     last Clock.now returned now and sent.is_read_as(asked, now)
   }
 
   wish = sent.wish(Clock.now())
   database.read(request, state => {
-    loads = state.open_loads(wish.start.standing.time)
-    found = search.best_offers(state.planner(), wish, loads, query.limit)
+    found = holding.find_offers(state, wish, query.limit)
     OfferList {
       offers: found.offers.map(offer => views.offer_view(offer)),
       is_complete: found.is_complete,
