@@ -23,5 +23,13 @@ pub fn round_up(moment: Moment) -> Minute {
 }
 
 pub fn timestamp(minute: Minute) -> time.Timestamp {
+  claim shows(result, minute)
+
   time.Timestamp.of(Moment.from_seconds(minute * 60))
+}
+
+// A timestamp ends at the years 0 and 9999, so a minute outside those is shown as the nearest time.
+pub spec fn shows(stamp: time.Timestamp, minute: Int) -> Bool {
+  (year_0, year_10_000) = (-62_167_219_200_000_000, 253_402_300_800_000_000)
+  stamp.moment().micros() == max(year_0, min(minute * 60_000_000, year_10_000 - 1))
 }

@@ -3,7 +3,7 @@ import json { Json }
 import time
 import /src/chains { Chain }
 import /src/clock
-import /src/logbook { Activity }
+import /src/logbook { Activity, Log }
 import /src/offers { Mileage, Offer }
 import /src/roads { Place }
 import /src/trips { Haul, Leg }
@@ -14,8 +14,12 @@ data StepView { activity: Activity, starts: time.Timestamp, ends: time.Timestamp
 pub data LegView { from: Place, to: Place, miles: Int, load: Text?, steps: List<StepView> }
 
 fn leg_view(leg: Leg, take load: Text?) -> LegView {
+  claim result.shows(leg) and result.load == old load
+
   var steps = List<StepView>(), minute = leg.log.start.time
-  for step in leg.log.steps {
+  for done, step in leg.log.steps {
+    invariant minute == time_after(leg.log, done)
+
     starts = clock.timestamp(minute)
     minute += step.minutes
     steps.push(StepView { activity: step.activity, starts, ends: clock.timestamp(minute) })
@@ -26,14 +30,25 @@ fn leg_view(leg: Leg, take load: Text?) -> LegView {
 
 // Leaves out the legs in which nothing happens, as when a load starts where the last one ended.
 fn leg_views(hauls: [Haul], homeward: Leg?) -> List<LegView> {
+  claim show_schedule(result, hauls, homeward)
+  claim adds_up(offers.mileage(hauls, homeward), result)
+
   var legs = List<LegView>()
-  for haul in hauls {
-    legs.push(leg_view(haul.approach, none))
+  for done, haul in hauls {
+    invariant show_legs(legs, hauls[..done].flat_map(each_haul => legs_of(each_haul)))
+    invariant loaded_miles(legs) == hauls[..done].sum(each_haul => each_haul.carry.miles)
+    invariant empty_miles(legs) == hauls[..done].sum(each_haul => each_haul.approach.miles)
+
+    if not is_idle(haul.approach) { legs.push(leg_view(haul.approach, none)) }
     legs.push(leg_view(haul.carry, haul.load.id))
   }
 
-  if homeward is some(leg) { legs.push(leg_view(leg, none)) }
-  legs.filter(leg => leg.from != leg.to or not leg.steps.is_empty())
+  if homeward is some(leg) and not is_idle(leg) { legs.push(leg_view(leg, none)) }
+  legs
+}
+
+fn is_idle(leg: Leg) -> Bool {
+  leg.from == leg.to and leg.miles == 0 and leg.log.steps.is_empty()
 }
 
 pub data OfferView {
@@ -48,7 +63,7 @@ pub data OfferView {
 pub OfferView is Json
 
 pub fn offer_view(offer: Offer) -> OfferView {
-  claim result.miles.loaded + result.miles.empty == result.miles.total
+  claim result.shows(offer)
 
   hauls = offer.trip.hauls
   OfferView {
@@ -77,7 +92,7 @@ pub data ChainView {
 pub ChainView is Json
 
 pub fn chain_view(driver: Str, chain: Chain) -> ChainView {
-  claim result.miles.loaded + result.miles.empty == result.miles.total
+  claim result.driver == driver and result.shows(chain)
 
   home_at = chain.homeward?.log.end.time
   past = chain.past.map(leg => {
@@ -96,4 +111,93 @@ pub fn chain_view(driver: Str, chain: Chain) -> ChainView {
     minutes_late: home_at.map(minute => max(minute - chain.home_by, 0)),
     legs: past + leg_views(chain.trip.hauls, chain.homeward),
   }
+}
+
+// What it means for a reply to show a schedule truly.
+
+pub spec fn OfferView.shows(self, offer: Offer) -> Bool {
+  hauls = offer.trip.hauls
+  @loads == hauls.map(haul => haul.load.id)
+    and @pay_cents == hauls.sum(haul => haul.load.terms.pay_cents)
+    and clock.shows(@home_at, offer.homeward.log.end.time)
+    and show_schedule(@legs, hauls, offer.homeward)
+    and adds_up(@miles, @legs)
+}
+
+pub spec fn ChainView.shows(self, chain: Chain) -> Bool {
+  shows_past = chain.past.size <= @legs.size and every i, leg in chain.past {
+    @legs[i]
+      == LegView { from: leg.from, to: leg.to, miles: leg.miles, load: leg.load?.id, steps: [] }
+  }
+
+  shows_arrival = if chain.homeward?.log.end.time is some(arrival) {
+    @home_at is some(shown)
+      and clock.shows(shown, arrival)
+      and @minutes_late is some(late)
+      and late == max(arrival - chain.home_by, 0)
+  } else {
+    @home_at is none and @minutes_late is none
+  }
+
+  @picked_up == chain.picked_up()
+    and @loads == chain.trip.hauls.map(haul => haul.load.id)
+    and @home == chain.home
+    and clock.shows(@home_by, chain.home_by)
+    and shows_arrival
+    and shows_past
+    and show_schedule(@legs[chain.past.size..], chain.trip.hauls, chain.homeward)
+    and adds_up(@miles, @legs)
+}
+
+// A driver who adds up the legs that they're shown gets the miles that they're shown.
+spec fn adds_up(miles: Mileage, legs: [LegView]) -> Bool {
+  miles.loaded == loaded_miles(legs)
+    and miles.empty == empty_miles(legs)
+    and miles.total == legs.sum(leg => leg.miles)
+    and miles.total == miles.loaded + miles.empty
+}
+
+spec fn loaded_miles(legs: [LegView]) -> Int {
+  legs.sum(leg => if leg.load is none { 0 } else { leg.miles })
+}
+
+spec fn empty_miles(legs: [LegView]) -> Int {
+  legs.sum(leg => if leg.load is none { leg.miles } else { 0 })
+}
+
+spec fn show_schedule(views: [LegView], hauls: [Haul], homeward: Leg?) -> Bool {
+  show_legs(views, hauls.flat_map(haul => legs_of(haul)) + empty_legs(homeward))
+}
+
+// Each leg comes with the id of the load that's on the truck.
+spec fn legs_of(haul: Haul) -> [(Leg, Text?)] {
+  empty_legs(haul.approach) + [(haul.carry, some(haul.load.id))]
+}
+
+spec fn empty_legs(way: Leg?) -> [(Leg, Text?)] {
+  leg = way else return []
+  if leg.from != leg.to or leg.miles > 0 or leg.log.steps.size > 0 { [(leg, none)] } else { [] }
+}
+
+spec fn show_legs(views: [LegView], legs: [(Leg, Text?)]) -> Bool {
+  views.size == legs.size
+    and every i, view in views { view.shows(legs[i].0) and view.load == legs[i].1 }
+}
+
+spec fn LegView.shows(self, leg: Leg) -> Bool {
+  opaque
+
+  @from == leg.from
+    and @to == leg.to
+    and @miles == leg.miles
+    and @steps.size == leg.log.steps.size
+    and every i, step in @steps {
+      step.activity == leg.log.steps[i].activity
+        and clock.shows(step.starts, time_after(leg.log, i))
+        and clock.shows(step.ends, time_after(leg.log, i + 1))
+    }
+}
+
+spec fn time_after(log: Log, count: Int) -> Int {
+  log.start.time + log.steps[..max(0, min(count, log.steps.size))].sum(step => step.minutes)
 }
