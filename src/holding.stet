@@ -5,7 +5,7 @@ import ./loads { Load, Postings, Status, are_distinct }
 import ./offers { Offer, Wish, keeps_promise, max_loads }
 import ./reach { keeps_all_in_reach }
 import ./search { Found }
-import ./state { State }
+import ./state { State, stays_valid }
 import ./trips { Planner, Position }
 
 // The best chains of the loads that are on the board.
@@ -72,7 +72,7 @@ pub fn claim_chain(edit state: State, driver: Str, wish: Wish, ids: [Text]) -> C
   }
 
   claim leaves_the_rest(old state, state, driver)
-  claim if (old state).is_valid() { state.is_valid() }
+  claim stays_valid(old state, state)
 
   // An offer is accepted for as long as its loads are open and it still fits.
   claim every offered: Offer {
@@ -189,7 +189,7 @@ pub fn report_delay(
   }
 
   claim leaves_the_rest(old state, state, driver)
-  claim if (old state).is_valid() { state.is_valid() }
+  claim stays_valid(old state, state)
 
   // However late the driver is, a report that makes sense is accepted.
   claim if (old state.chains).row(driver) is some(before) and old state.rest_rules is not none {
@@ -254,7 +254,7 @@ pub fn end_chain(edit state: State, driver: Str, last_picked_up: Text?, now: Min
   }
 
   claim leaves_the_rest(old state, state, driver)
-  claim if (old state).is_valid() { state.is_valid() }
+  claim stays_valid(old state, state)
 
   chain = state.chains.get(driver) else fail NoChain {}
   count = chain.count_picked_up(last_picked_up, now)

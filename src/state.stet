@@ -107,15 +107,7 @@ pub State is saved_state.Stored {
       chains_agree and loads_agree,
     )
 
-    pickups_stand = loads.all_changes(
-      before.loads,
-      (_, was, now) => match (was?.status, now?.status) {
-        (some(:picked_up(_)), some(_)) => was == now
-        (earlier, some(:picked_up(driver))) => earlier == :held(driver)
-        else => true
-      },
-    )
-
+    pickups_stand = loads.all_changes(before.loads, (_, was, now) => pickup_stands(was, now))
     tx.guard_rule("a load is picked up only by its holder, and then stays theirs", pickups_stand)
 
     // No route can break those two rules, starting from any state that the routes can lead to.
@@ -124,6 +116,21 @@ pub State is saved_state.Stored {
       proved require if before.is_valid() { chains_agree and loads_agree }
       proved require if before.is_valid() { pickups_stand }
     }
+  }
+}
+
+fn pickup_stands(was: Posting?, now: Posting?) -> Bool {
+  match (was?.status, now?.status) {
+    (some(:picked_up(_)), some(_)) => was == now
+    (earlier, some(:picked_up(driver))) => earlier == :held(driver)
+    else => true
+  }
+}
+
+// What a change to the chains has to claim, for the rules above to be proved.
+pub spec fn stays_valid(before: State, after: State) -> Bool {
+  if before.is_valid() {
+    after.is_valid() and every id: Text { pickup_stands(before.loads.row(id), after.loads.row(id)) }
   }
 }
 

@@ -3,14 +3,13 @@ import error
 import format
 import json { Json }
 import server/http { Created, Reply, Request, Response }
-import server/saved_state { Tx }
 import server/verbs { Verbs }
 import /src/access { Dispatcher, Driver }
 import /src/chains { ReportRefusal }
 import /src/clock
 import /src/holding { ClaimRefusal, NoChain }
 import /src/offers { Refusal, max_loads }
-import /src/state { State, database }
+import /src/state { State, database, stays_valid }
 import ./inputs { SentPosition, SentWish }
 import ./paging { PageQuery }
 import ./views { ChainView, chain_view }
@@ -36,6 +35,19 @@ fn claim_chain(driver: Driver, request: Request, new: NewChain) -> Response {
 fn answer_claim(edit state: State, driver: Str, new: NewChain, now: Moment) -> ChainView {
   claim before holding.claim_chain(_, claimer, wish, ids) {
     claimer == driver and new.wish.value.is_read_as(wish, now) and ids == new.loads
+  }
+
+  claim stays_valid(old state, state)
+  claim succeeds == holding.claim_chain returned _
+  claim if succeeds {
+    state.chains.row(driver) is some(saved) and result.shows(saved)
+  }
+
+  claim if succeeds {
+    result.loads == new.loads
+      and result.minutes_late == 0
+      and result.home_at is some(home_at)
+      and home_at.moment() <= new.wish.value.home_by.moment()
   }
 
   chain = holding.claim_chain(edit state, driver, new.wish.value.wish(now), new.loads) catch e {
@@ -86,7 +98,17 @@ fn answer_delay(edit state: State, driver: Str, delay: Delay, now: Moment) -> De
     reporter == driver
       and delay.last_picked_up == some(last)
       and delay.position.value.is_read_as(from, now)
-      and minute * 60_000_000 <= now.micros() < (minute + 1) * 60_000_000
+      and minute == clock.round_down(now)
+  }
+
+  claim stays_valid(old state, state)
+  claim succeeds == holding.report_delay returned _
+  claim if succeeds {
+    state.chains.row(driver) is some(saved) and result.chain.shows(saved)
+  }
+
+  claim if succeeds {
+    last holding.report_delay returned done and result.released == done.released
   }
 
   last = required(delay.last_picked_up)
@@ -112,7 +134,9 @@ data Ending is Json { last_picked_up: Text?? }
 data EndingReply is Json { released: List<Text> }
 
 fn end_own(driver: Driver, request: Request, ending: Ending) -> Response {
-  database.write(request, driver.caller, (state, tx) => end(edit state, tx, tx.user_id, ending))
+  database.write(request, driver.caller, (state, tx) => {
+    http.json_of(200, answer_ending(edit state, tx.user_id, ending, tx.now))
+  })
 }
 
 // `id` is the driver's.
@@ -120,20 +144,30 @@ fn end_for_driver(caller: Dispatcher, request: Request, id: Str, ending: Ending)
   database.write(request, caller, (state, tx) => {
     // The router has checked this, but the proof of who changes a chain can't see that.
     if not access.is_dispatcher(tx) { fail error.forbidden() }
-    end(edit state, tx, id, ending)
+    http.json_of(200, answer_ending(edit state, id, ending, tx.now))
   })
 }
 
-fn end(edit state: State, tx: Tx, driver: Str, ending: Ending) -> Response {
+fn answer_ending(edit state: State, driver: Str, ending: Ending, now: Moment) -> EndingReply {
+  claim before holding.end_chain(_, holder, last, minute) {
+    holder == driver and ending.last_picked_up == some(last) and minute == clock.round_down(now)
+  }
+
+  claim stays_valid(old state, state)
+  claim succeeds == holding.end_chain returned _
+  claim if succeeds {
+    last holding.end_chain returned ids and result.released == ids
+  }
+
   last = required(ending.last_picked_up)
-  released = holding.end_chain(edit state, driver, last, clock.round_down(tx.now)) catch e {
+  released = holding.end_chain(edit state, driver, last, clock.round_down(now)) catch e {
     match e {
       NoChain(_) => fail error.not_found()
       ReportRefusal(reason) => fail report_error(reason)
     }
   }
 
-  http.json_of(200, EndingReply { released })
+  EndingReply { released }
 }
 
 data ChainPage { chains: List<ChainView>, next: Text? }
