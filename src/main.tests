@@ -4,6 +4,7 @@ import tasks
 import server/access_test { Customer }
 import server/request_search
 import server/scenarios { Reply, TestClient, anonymous, as_user, kill, power_loss, start, wait }
+import server/two_worlds
 import ./samples { us_rules }
 
 fn with_server(scene: fn()) {
@@ -541,6 +542,61 @@ test "only a dispatcher sees every chain, and ends another driver's" with scenar
     expect set_role(board.dee, ann_id, :applicant) == 204
     expect board.dee.post("/chains/{ann_id}/end", ending(none)).int_at("released.size") == 3
     expect board.statuses() == ["open", "open", "open"]
+  })
+}
+
+// Cy holds nothing at first, so that her claims get as far as the loads.
+fn probe(cy: TestClient, board: Board, rival_id: Str) {
+  expect offered(cy, wish()) == [[board.to_reno]]
+  expect claim_loads(cy, [board.to_boise]).text_at("error") == "load_taken"
+  expect claim_loads(cy, [board.to_ogden, board.to_reno]).text_at("error") == "load_taken"
+  expect claim_loads(cy, [board.to_reno]).status() == 201
+  expect report(cy, board.to_boise, "boise", at("02T17:00")).text_at("error") == "not_last_load"
+  expect cy.post("/chain/end", ending(board.to_ogden)).text_at("error") == "not_last_load"
+  expect cy.post("/chains/{rival_id}/end", ending(none)).status() == 403
+}
+
+test "a driver can't tell who holds a load, or which loads are in one chain" with scenarios {
+  set_time_limit(5m)
+  two_worlds.run(with_server, worlds => {
+    (board, bo, cy) = (set_up_board(), hire("bo", :driver), hire("cy", :driver))
+    (ann, ann_id) = hire_with_id("ann", :driver)
+    _ = worlds.secretly_either(
+      owner: board.dee,
+      outsiders: [cy, anonymous()],
+      () => claim_loads(ann, [board.to_boise, board.to_ogden]),
+      () => {
+        _ = claim_loads(bo, [board.to_boise])
+        claim_loads(ann, [board.to_ogden], home_by: at("09T00:00"))
+      },
+    )
+
+    probe(cy, board, ann_id)
+    worlds.also_get(["/loads?status=held", "/loads?status=held&limit=1"])
+  })
+}
+
+test "a driver can't tell who picked a load up, or how late they are" with scenarios {
+  set_time_limit(5m)
+  two_worlds.run(with_server, worlds => {
+    (board, bo, cy) = (set_up_board(), hire("bo", :driver), hire("cy", :driver))
+    (ann, ann_id) = hire_with_id("ann", :driver)
+    wait(23h + 30m)
+    _ = worlds.secretly_either(
+      owner: board.dee,
+      outsiders: [cy, anonymous()],
+      () => {
+        _ = claim_loads(ann, [board.to_boise, board.to_ogden])
+        report(ann, board.to_boise, "boise", at("02T17:00"))
+      },
+      () => {
+        _ = claim_loads(bo, [board.to_boise, board.to_ogden])
+        report(bo, board.to_boise, "boise", at("02T20:00"), driving: 660)
+      },
+    )
+
+    probe(cy, board, ann_id)
+    worlds.also_get(["/loads?status=picked_up", "/loads?status=held&limit=1"])
   })
 }
 
