@@ -1,7 +1,7 @@
 // The changes that move loads between the board and drivers' chains.
 import ./chains { Chain }
 import ./clock { Minute }
-import ./loads { Load, Postings, Status, are_distinct }
+import ./loads { Listing, Load, Postings, Status, are_distinct }
 import ./offers { Offer, Wish, keeps_promise, max_loads }
 import ./reach { keeps_all_in_reach }
 import ./search { Found }
@@ -112,18 +112,25 @@ fn offer_of(state: State, driver: Str, wish: Wish, ids: [Text]) -> Offer {
   }
 
   if state.chains.has(driver) { fail ClaimRefusal.has_chain }
+  wanted = wanted_loads(ids, ids.map(id => state.listing(id)))
+  offers.plan(state.planner(), wish, wanted)
+}
+
+// This isn't told who has a load, so its refusals can't give that away.
+fn wanted_loads(ids: [Text], listings: [Listing?]) -> List<Load> {
+  require listings.size == ids.size
 
   var wanted = List<Load>()
   for i, id in ids {
     invariant wanted.map(load => load.id) == ids[..i] and are_distinct(wanted)
 
     if ids[..i].has(id) { fail ClaimRefusal.load_repeated }
-    posting = state.loads.get(id) else fail ClaimRefusal.load_missing
-    if posting.status is not :open { fail ClaimRefusal.load_taken }
-    wanted.push(Load { id, terms: posting.terms })
+    listing = listings[i] else fail ClaimRefusal.load_missing
+    if listing.stage is not :open { fail ClaimRefusal.load_taken }
+    wanted.push(Load { id, terms: listing.terms })
   }
 
-  offers.plan(state.planner(), wish, wanted)
+  wanted
 }
 
 // Nothing calls this. It proves that a driver without a chain gets just the one that they were

@@ -64,6 +64,9 @@ pub fn Status.driver(self) -> Text? {
 
 pub data Posting { terms: Terms, status: Status }
 
+// What any driver may know of a posting.
+pub data Listing { terms: Terms, stage: Stage }
+
 // By the name of the stage, and then by when the pickup window closes.
 pub data PostingIndexes { stage: store.Index<(Text, Minute)> }
 

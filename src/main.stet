@@ -13,6 +13,7 @@ import ./api/accounts
 import ./api/chain_routes
 import ./api/load_routes
 import ./api/offer_routes
+import ./api/privacy
 import ./api/road_routes
 import ./api/rule_routes
 import ./state { database }

@@ -6,7 +6,7 @@ import ./access { Role }
 import ./chains { Chain }
 import ./clock { Minute }
 import ./hours { RestRules }
-import ./loads { Load, Posting, Postings, Stage, are_distinct, are_in_order }
+import ./loads { Listing, Load, Posting, Postings, Stage, are_distinct, are_in_order }
 import ./roads { Roads }
 import ./trips { Planner }
 
@@ -25,6 +25,11 @@ pub fn State.planner(self) -> Planner {
   rules = @rest_rules
     else fail error.conflict("a dispatcher has to supply the rest rules", code: "no_rest_rules")
   Planner { roads: @roads, rules }
+}
+
+pub fn State.listing(self, id: Str) -> Listing? {
+  posting = try @loads.get(id)
+  Listing { terms: posting.terms, stage: posting.status.stage() }
 }
 
 // The loads that nobody holds, and whose windows haven't closed before `earliest`.

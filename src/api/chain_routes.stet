@@ -23,8 +23,8 @@ pub fn add_routes(edit router: http.Router<Text>) {
   router.write("POST /chains/:id/end", end_for_driver)
 }
 
-type LoadIds = List<Text> where 1 <= it.size <= max_loads, "must have 1 to 3 loads"
-data NewChain is Json { wish: format.Flat<SentWish>, loads: LoadIds }
+pub type LoadIds = List<Text> where 1 <= it.size <= max_loads, "must have 1 to 3 loads"
+pub data NewChain is Json { wish: format.Flat<SentWish>, loads: LoadIds }
 
 fn claim_chain(driver: Driver, request: Request, new: NewChain) -> Response {
   database.write(request, driver.caller, (state, tx) => {
@@ -32,7 +32,7 @@ fn claim_chain(driver: Driver, request: Request, new: NewChain) -> Response {
   })
 }
 
-fn answer_claim(edit state: State, driver: Str, new: NewChain, now: Moment) -> ChainView {
+pub fn answer_claim(edit state: State, driver: Str, new: NewChain, now: Moment) -> ChainView {
   claim before holding.claim_chain(_, claimer, wish, ids) {
     claimer == driver and new.wish.value.is_read_as(wish, now) and ids == new.loads
   }
@@ -74,8 +74,16 @@ table plan_error(reason: Refusal) -> error.Error {
   :home_too_late => error.conflict("you wouldn't be home in time", code: "home_too_late")
 }
 
-fn show(driver: Driver) -> ChainView {
-  chain_view(driver.caller.id, error.found(database.state().chains.get(driver.caller.id)))
+fn show(driver: Driver) -> ChainView { answer_show(database.state(), driver.caller.id) }
+
+pub fn answer_show(state: State, driver: Str) -> ChainView {
+  claim if state.chains.row(driver) is some(saved) {
+    succeeds and result.shows(saved)
+  } else {
+    fails
+  }
+
+  chain_view(driver, error.found(state.chains.get(driver)))
 }
 
 // A null says that nothing has been picked up. It can't be left out, because forgetting it would
@@ -84,8 +92,8 @@ fn required(last_picked_up: Text??) -> Text? {
   error.check_field("last_picked_up", last_picked_up, "is needed")
 }
 
-data Delay is Json { last_picked_up: Text??, position: format.Flat<SentPosition> }
-data DelayReply is Json { released: List<Text>, chain: ChainView }
+pub data Delay is Json { last_picked_up: Text??, position: format.Flat<SentPosition> }
+pub data DelayReply is Json { released: List<Text>, chain: ChainView }
 
 fn report_delay(driver: Driver, request: Request, delay: Delay) -> Response {
   database.write(request, driver.caller, (state, tx) => {
@@ -93,7 +101,7 @@ fn report_delay(driver: Driver, request: Request, delay: Delay) -> Response {
   })
 }
 
-fn answer_delay(edit state: State, driver: Str, delay: Delay, now: Moment) -> DelayReply {
+pub fn answer_delay(edit state: State, driver: Str, delay: Delay, now: Moment) -> DelayReply {
   claim before holding.report_delay(_, reporter, last, from, minute) {
     reporter == driver
       and delay.last_picked_up == some(last)
@@ -130,8 +138,8 @@ table report_error(reason: ReportRefusal) -> error.Error {
   :not_next_stop => error.conflict("the place isn't where the truck is empty, or the next stop", code: "not_next_stop")
 }
 
-data Ending is Json { last_picked_up: Text?? }
-data EndingReply is Json { released: List<Text> }
+pub data Ending is Json { last_picked_up: Text?? }
+pub data EndingReply is Json { released: List<Text> }
 
 fn end_own(driver: Driver, request: Request, ending: Ending) -> Response {
   database.write(request, driver.caller, (state, tx) => {
@@ -148,7 +156,7 @@ fn end_for_driver(caller: Dispatcher, request: Request, id: Str, ending: Ending)
   })
 }
 
-fn answer_ending(edit state: State, driver: Str, ending: Ending, now: Moment) -> EndingReply {
+pub fn answer_ending(edit state: State, driver: Str, ending: Ending, now: Moment) -> EndingReply {
   claim before holding.end_chain(_, holder, last, minute) {
     holder == driver and ending.last_picked_up == some(last) and minute == clock.round_down(now)
   }

@@ -64,7 +64,7 @@ fn NewLoad.terms(self) -> Terms {
   }
 }
 
-data LoadView is Json {
+pub data LoadView is Json {
   id: Text,
   status: Stage,
   driver: Text?,
@@ -78,6 +78,8 @@ data LoadView is Json {
 }
 
 fn view(id: Str, posting: Posting, shows_driver: Bool) -> LoadView {
+  claim result.id == id and result.shows(posting, shows_driver)
+
   terms = posting.terms
   LoadView {
     id,
@@ -91,6 +93,33 @@ fn view(id: Str, posting: Posting, shows_driver: Bool) -> LoadView {
     unloading_minutes: terms.unloading_minutes,
     pay_cents: terms.pay_cents,
   }
+}
+
+// A new field won't compile until this says what it shows.
+pub spec fn LoadView.shows(self, posting: Posting, shows_driver: Bool) -> Bool {
+  LoadView {
+    id: _,
+    status,
+    driver,
+    origin,
+    destination,
+    pickup_opens,
+    pickup_closes,
+    loading_minutes,
+    unloading_minutes,
+    pay_cents,
+  } = self
+
+  terms = posting.terms
+  status == posting.status.stage()
+    and (if shows_driver { driver == posting.status.driver() } else { driver is none })
+    and origin == terms.origin
+    and destination == terms.destination
+    and clock.shows(pickup_opens, terms.pickup_opens)
+    and clock.shows(pickup_closes, terms.pickup_closes)
+    and loading_minutes == terms.loading_minutes
+    and unloading_minutes == terms.unloading_minutes
+    and pay_cents == terms.pay_cents
 }
 
 fn post(caller: Dispatcher, request: Request, new: NewLoad) -> Response {
@@ -132,15 +161,26 @@ LoadPage is Json { writes_null = true }
 
 fn list(driver: Driver, request: Request, query: LoadQuery) -> LoadPage {
   shows_driver = access.sees_who_has_loads(driver)
-  database.read(request, state => {
-    rows = state.loads.all_by(it => it.stage).under(query.status.name)
-    page = rows.page(query.from, query.limit, (id, posting) => view(id, posting, shows_driver))
-    LoadPage { loads: page.items, next: page.next }
-  })
+  database.read(request, state => answer_list(state, query, shows_driver))
+}
+
+fn answer_list(state: State, query: LoadQuery, shows_driver: Bool) -> LoadPage {
+  claim every listed in result.loads {
+    state.loads.row(listed.id) is some(posting) and listed.shows(posting, shows_driver)
+  }
+
+  rows = state.loads.all_by(it => it.stage).under(query.status.name)
+  page = rows.page(query.from, query.limit, (id, posting) => (id, posting))
+  views = page.items.map(((id, posting)) => view(id, posting, shows_driver))
+  LoadPage { loads: views, next: page.next }
 }
 
 fn show(driver: Driver, id: Str) -> LoadView {
-  view(id, error.found(database.state().loads.get(id)), access.sees_who_has_loads(driver))
+  answer_show(database.state(), id, access.sees_who_has_loads(driver))
+}
+
+pub fn answer_show(state: State, id: Str, shows_driver: Bool) -> LoadView {
+  view(id, error.found(state.loads.get(id)), shows_driver)
 }
 
 fn remove(caller: Dispatcher, request: Request, id: Str) -> Response {

@@ -10,16 +10,16 @@ import ./views { OfferView }
 
 pub fn add_routes(edit router: http.Router<Text>) { router.read("POST /offers", find) }
 
-type OfferCount = Int where 1 <= it <= 50
+pub type OfferCount = Int where 1 <= it <= 50
 data OfferQuery is http.Query { limit: OfferCount = 10 }
-data OfferList is Json { offers: List<OfferView>, is_complete: Bool }
+pub data OfferList is Json { offers: List<OfferView>, is_complete: Bool }
 
 fn find(_: Driver, request: Request, query: OfferQuery, sent: SentWish) -> OfferList {
   now = Clock.now()
   database.read(request, state => answer_search(state, sent, query.limit, now))
 }
 
-fn answer_search(state: State, sent: SentWish, limit: OfferCount, now: Moment) -> OfferList {
+pub fn answer_search(state: State, sent: SentWish, limit: OfferCount, now: Moment) -> OfferList {
   claim before holding.find_offers(wish: asked) { sent.is_read_as(asked, now) }
   claim if succeeds {
     found = holding.find_offers(state, sent.wish(now), limit).offers
