@@ -52,6 +52,12 @@ test "a load after one that's missed is kept if it can be reached without it" {
   expect chain.mileage() == Mileage { loaded: 200, empty: 50, total: 250 }
 }
 
+test "the third load is kept or released on its own merits" {
+  expect report(claimed(), 0, position("a", 10)).held() == ["ab", "cd", "da"]
+  expect report(claimed(), 0, position("a", 10, Hours { ..fresh, shift: 600 })).held()
+    == ["ab", "cd"]
+}
+
 test "the empty miles to a load that was missed still count" {
   chain = report(claimed(), 1, position("c", 231))
   expect chain.held() == ["da"]

@@ -496,6 +496,65 @@ test "a load that's released while another driver claims it ends in at most one 
   })
 }
 
+test "each of the hours that are sent counts, in a search, a claim and a report" with scenarios {
+  // Each driver has ten minutes of driving left once the truck is loaded.
+  (since_break, in_shift, shift, cycle, stop) = each(
+    (470, 470, 470, 470, "short_break 02T09:40"),
+    (0, 650, 650, 650, "rest 02T19:10"),
+    (0, 0, 770, 0, "rest 02T19:10"),
+    (0, 0, 0, 4_130, "restart 03T19:10"),
+  )
+
+  hours = json.object()
+    .put("driving_since_break", since_break)
+    .put("driving_in_shift", in_shift)
+    .put("shift", shift)
+    .put("work_in_cycle", cycle)
+    .finish()
+  position = "\"place\":\"reno\",\"ready_at\":\"{at("02T08:00")}\",\"used_minutes\":{hours}"
+  sent = "{position},\"home\":\"boise\",\"home_by\":\"{at("04T03:00")}\""
+  with_server(() => {
+    (board, ann) = (set_up_board(), hire("ann", :driver))
+    for id in [board.to_ogden, board.to_reno] { _ = board.dee.delete("/loads/{id}") }
+    for legs in [
+      ann.post("/offers", "\{{sent}}").json_at("offers.0.legs"),
+      ann.post("/chain", "\{{sent},\"loads\":[\"{board.to_boise}\"]}").json_at("legs"),
+      ann.post("/chain/delays", "\{{position},\"last_picked_up\":null}").json_at("chain.legs"),
+    ] {
+      expect schedule(legs)[0]
+        .starts_with("reno>boise 420, loading 02T09:00, driving 02T09:10, {stop},")
+    }
+  })
+}
+
+// Follows the pages of a list of loads, one load at a time.
+fn listed(client: TestClient, status: Str) -> List<Text> {
+  var ids = List<Text>(), from = ""
+  loop {
+    page = client.get("/loads?status={status}&limit=1&from={from}")
+    for i in 0..page.int_at("loads.size") { ids.push(page.text_at("loads.{i}.id")) }
+    if page.json_at("next") == "null" { return ids }
+    from = page.text_at("next")
+  }
+}
+
+test "each load is listed under just its status, in the order that windows close" with scenarios {
+  with_server(() => {
+    (board, ann) = (set_up_board(), hire("ann", :driver))
+    urgent =
+      post_load(board.dee, "reno", "boise", at("02T06:00"), at("02T07:00"), 900).text_at("id")
+    expect listed(ann, "open") == [urgent, board.to_boise, board.to_ogden, board.to_reno]
+
+    _ = claim_loads(ann, board.round_trip())
+    expect listed(ann, "open") == [urgent] and listed(ann, "held") == board.round_trip()
+
+    wait(24h)
+    _ = report(ann, board.to_boise, "boise", at("02T20:01"), driving: 660)
+    expect listed(ann, "open") == [urgent, board.to_ogden]
+    expect listed(ann, "held") == [board.to_reno] and listed(ann, "picked_up") == [board.to_boise]
+  })
+}
+
 fn ending(last_picked_up: Text?) -> Text {
   json.object().put("last_picked_up", last_picked_up).finish()
 }
@@ -515,6 +574,30 @@ test "ending a chain hands back what wasn't picked up, and frees the driver" wit
       and ann.post("/chain/end", ending(none)).status() == 404
     expect claim_loads(ann, [board.to_boise]).text_at("error") == "load_taken"
     expect claim_loads(ann, [board.to_reno]).status() == 201
+  })
+}
+
+test "a report that races with the end of its chain strands no load, whatever fails"
+    with scenarios {
+  set_time_limit(2m)
+  with_server(() => {
+    board = set_up_board()
+    (ann, ann_id) = hire_with_id("ann", :driver)
+    _ = claim_loads(ann, board.round_trip())
+    wait(24h)
+    replies = simulate(() => tasks.map_index(2, i => {
+      if i == 0 {
+        report(ann, board.to_boise, "boise", at("02T20:01"), driving: 660)
+      } else {
+        board.dee.post("/chains/{ann_id}/end", ending(none))
+      }
+    }))
+
+    // At most one can work, since the ending says that nothing was picked up.
+    found = (board.statuses().join(" "), ann.get("/chain").status())
+    expect found is ("held held held", 200) | ("picked_up open held", 200) | ("open open open", 404)
+    if replies[0].end is :status(200) { expect found.0 == "picked_up open held" }
+    if replies[1].end is :status(200) { expect found.0 == "open open open" }
   })
 }
 
