@@ -697,10 +697,15 @@ fn set_up_customer(name: Str) -> Customer {
   _ = board.dee.delete("/roads/{name}/reno")
   _ = state_road(board.dee, name, "reno", 10, 10)
 
-  spare = log_in(name)
+  (spare, logged_out) = (log_in(name), log_in(name))
+  expect logged_out.post("/logout", "").status() == 204
   Customer {
     people: [driver],
     leavers: [(spare, spare.new_request("POST", "/logout", ""))],
+    refused: [
+      (logged_out, "/* except /join /login /healthz"),
+      (sign_up("{name}-applicant"), "/* except /join /login /logout /healthz"),
+    ],
     staff: [board.dee],
     staff_only: [
       "/chains/*", "/members/*", "POST /loads", "DELETE /loads/*", "POST /roads", "DELETE /roads/*",
