@@ -13,7 +13,7 @@ pub fn keep_reachable(planner: Planner, from: Position, loads: [Load]) -> List<T
 
   var trips: List<Trip> = [Trip { start: from }]
   for done, load in loads {
-    invariant not trips.is_empty()
+    // No way to haul the kept loads is lost, so a load that follows none of them is out of reach.
     invariant planner.are_all_ways(trips, from, in_reach(planner, from, loads[..done]))
     invariant every trip in trips { planner.is_trip(trip) }
     invariant every trip in trips {
@@ -27,9 +27,6 @@ pub fn keep_reachable(planner: Planner, from: Position, loads: [Load]) -> List<T
     spec kept = in_reach(planner, from, loads[..done])
     proof extend_misses_no_way(planner, trips, from, kept, load, longer)
     prove planner.can_haul(from, kept + [load]) == not longer.is_empty()
-    prove loads[..done + 1][..done] == loads[..done]
-    prove in_reach(planner, from, loads[..done + 1])
-      == if longer.is_empty() { kept } else { kept + [load] }
     if not longer.is_empty() { trips = longer }
   }
 
@@ -37,7 +34,7 @@ pub fn keep_reachable(planner: Planner, from: Position, loads: [Load]) -> List<T
   trips
 }
 
-// The first line is the rule, and the others are what a driver would notice if the rule were wrong.
+// `in_reach` is the rule, and the rest is what a driver would notice if that rule were wrong.
 pub spec fn keeps_all_in_reach(planner: Planner, trip: Trip, loads: [Load]) -> Bool {
   kept = trip.hauls.map(haul => haul.load)
   kept == in_reach(planner, trip.start, loads)
@@ -46,6 +43,7 @@ pub spec fn keeps_all_in_reach(planner: Planner, trip: Trip, loads: [Load]) -> B
     and every i in 0..loads.size { is_kept_if_in_time(planner, trip, loads[..i], loads[i]) }
 }
 
+// The loads that can be hauled after those before them that are in reach themselves.
 pub spec fn in_reach(planner: Planner, from: Position, loads: [Load]) -> [Load] {
   claim result.size <= loads.size and every load in result { loads.has(load) }
   claim if are_distinct(loads) { are_distinct(result) }

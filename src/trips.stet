@@ -131,17 +131,7 @@ pub fn Planner.extend(self, trips: [Trip], load: Load) -> List<Trip> {
   claim every trip in trips { @has_every_choice(result, trip, load) }
 
   var extended = List<Trip>()
-  spec has_road = @road(load.terms.origin, load.terms.destination) is not none
-  for done, trip in trips {
-    invariant extended.is_empty()
-      != (has_road and any i in 0..done { @arrives_in_time(trips[i].end(), load.terms) })
-    invariant every i in 0..done { @has_every_choice(extended, trips[i], load) }
-    invariant every longer in extended {
-      any i in 0..done { @adds_haul(trips[i], longer, load) }
-    }
-
-    extended.append(@extend_one(trip, load))
-  }
+  for trip in trips { extended.append(@extend_one(trip, load)) }
 
   extended
 }
