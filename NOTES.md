@@ -42,6 +42,7 @@
 - A load's terms can't be edited: remove it and post it again. One whose window has closed isn't
   offered, but stays listed until it's removed.
 - A load can only be posted while its window hasn't closed and its own road is stated.
+- Logging out ends only that session, and leaves the driver's chain held.
 - Only dispatchers see which driver has a load.
 - A place is 1 to 64 of a-z, 0-9 and -. A road is at most 10,000 miles and ten days, a dock takes at
   most a day, and a load pays at most $1,000,000. A rest rule is at most ten days, and a limit is at

@@ -68,27 +68,69 @@ first reply.
 
 ## What's proved
 
-- Every offer, and every chain as it's claimed, starts where the driver is, has one to three loads,
-  and ends at home by the promised time. Each leg has just the stated miles and driving time.
-- In those, and in a chain after a delay, loading begins within each pickup window, and no driving
-  passes a limit of the rest rules, counting from the hours that the driver gave.
-- A claim holds all of its loads, each of which was open, and changes no other load. One that's
+The proofs run from a request that has been parsed to the record that's sent back as JSON. They take
+the store's word for what its tables do, and say nothing of a call that panics.
+
+**Schedules**
+- Every offer, and every chain as it's claimed, starts where the driver is, has one to three
+  different open loads on their posted terms, and ends at home by the time that the driver sent.
+- In those, and in the chain that a delay report saves, each leg has just the stated miles and driving
+  time, loading begins within each pickup window, and no driving passes a limit of the rest rules.
+- Each of those counts from the `place`, `ready_at` and `used_minutes` that were sent, allowing for a
+  `ready_at` that has passed as NOTES.md says. A load's window is the whole minutes of the posted one.
+
+**Claims**
+- A claim holds all of its loads, and changes no other load. A claim, a report or an ending that's
   refused changes nothing.
-- Loaded and empty miles add up to the total, which is the sum over all legs, also after a delay.
-- A delay report changes only loads that were held in that driver's chain, and those that it lists as
-  released are open and out of the chain. When a chain is rescheduled, its next load is kept if
-  driving straight there is in time and the load's own road is still stated.
+- A driver without a chain gets just the one that they were offered, if nothing has changed since the
+  search, the time included.
+- No route can leave a load held for two drivers, have the board and the chains disagree about who
+  holds it, or put a picked-up load back on the board. This is for data that began as an empty store,
+  and that only these routes have changed.
+
+**Delays and endings**
+- A report goes through the later loads in order, and keeps just those that can be reached after the
+  ones already kept. So if all can still be hauled, all are kept. A load can be reached if its own
+  road is stated, and driving straight to it is in time after any of the planner's ways to haul the
+  earlier ones. On a drive, time off comes only at a limit. How long it then is, and which ways to wait
+  the planner has, are only tested.
+- `released` lists just the loads that left the chain without being picked up, and they're open again.
+- Ending a chain releases all the loads after the last that was picked up.
+- Both mark the loads that were picked up, and change no other load or chain. Neither is refused if
+  the driver has a chain and the last load fits it. A report also needs rest rules, and a place that
+  fits.
+
+**Miles and replies**
+- A report adds just the scheduled legs up to the reported place to the chain's past, with their
+  miles. Only a leg that carried a load is loaded. In every saved chain, each leg starts where the one
+  before it ends.
+- In an offer or a driver's chain, loaded and empty miles are the sums of the legs that are shown with
+  and without a load, and the total is the sum of all of them. The legs, their steps and `home_at` are
+  those of the proved schedule, and so is a chain's `minutes_late`.
+
+**Privacy** (src/api/privacy.stet)
+- Another driver's chain, and who holds or picked up a load, make no difference to a driver's reply or
+  refusal from `POST /offers`, `GET /loads/:id` or any route under `/chain`, over any series of those
+  requests. Whether a load is open, held or picked up is no secret. A load in `GET /loads` shows only
+  that, its id and its terms. The proof trusts each handler to pass the real caller and role, and says
+  nothing of how long a reply takes.
 
 ## What's checked at run time
 
-The store refuses any change after which a load's holder and the chains disagree, so no load is held
-for two drivers. It also refuses one that gives a picked-up load back, and one by the wrong role or
-driver.
+- The store refuses a change to roads or rest rules, or a load that's posted or removed, by anyone but
+  a dispatcher. It also refuses a change to a load's terms, and one to a chain by another driver, and
+  checks the proved rules about who holds a load again.
+- Each search checks that the store gave it the open loads in order and once each, and that each chain
+  that it picked fits when it's scheduled afresh. If not, the request fails.
 
 ## What's only tested
 
-- That the search offers only open loads, finds the best chains and ranks them. It's compared with
-  trying every chain on small boards, and run on one of 10,000 loads and 300 places.
-- Just which loads a delay releases, beyond the next one.
-- Who may see what, how requests are read and replies written, and that racing claims, crashes and
-  disk faults leave one whole chain.
+- That the search finds the best chains, or any, and ranks them. It's compared with trying every chain
+  on small boards, and run on one of 10,000 loads and 300 places.
+- Whether a stop is a break, a rest or a restart, and the ways that an early driver may wait.
+- The pay per day in an offer's reply, and the pay in a chain's.
+- Logging in and out, who may call which route, and how JSON is read and written.
+- Which rows are on which page of a list. That this gives no driver away is tested by playing a scene
+  with different holders, and comparing all that another driver is sent.
+- That racing claims, or a report that races with an ending, leave whole chains despite crashes and
+  disk faults.
