@@ -40,7 +40,9 @@ pub fn answer_claim(edit state: State, driver: Str, new: NewChain, now: Moment) 
   claim stays_valid(old state, state)
   claim succeeds == holding.claim_chain returned _
   claim if succeeds {
-    state.chains.row(driver) is some(saved) and result.shows(saved)
+    last holding.claim_chain returned saved
+      and state.chains.row(driver) == saved
+      and result.shows(saved)
   }
 
   claim if succeeds {
@@ -112,11 +114,10 @@ pub fn answer_delay(edit state: State, driver: Str, delay: Delay, now: Moment) -
   claim stays_valid(old state, state)
   claim succeeds == holding.report_delay returned _
   claim if succeeds {
-    state.chains.row(driver) is some(saved) and result.chain.shows(saved)
-  }
-
-  claim if succeeds {
-    last holding.report_delay returned done and result.released == done.released
+    last holding.report_delay returned done
+      and state.chains.row(driver) == done.chain
+      and result.chain.shows(done.chain)
+      and result.released == done.released
   }
 
   last = required(delay.last_picked_up)
