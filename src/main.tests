@@ -320,6 +320,17 @@ test "a trip starts no earlier than now, and a shift runs on meanwhile" with sce
   })
 }
 
+test "the seconds before a trip's first minute count toward the shift" with scenarios {
+  with_server(() => {
+    (board, ann) = (set_up_board(), hire("ann", :driver))
+
+    // This shift ends at 09:10:01.
+    sent = wish(ready_at: "2027-03-02T08:00:01Z", shift: 770).put("loads", [board.to_boise])
+    expect schedule(ann.post("/chain", sent.finish()).json_at("legs"))[0]
+      .starts_with("reno>boise 420, loading 02T09:01, driving 02T09:10, rest")
+  })
+}
+
 test "a search needs rest rules, and the driver's hours" with scenarios {
   with_server(() => {
     ann = hire("ann", :driver)
