@@ -40,6 +40,12 @@ pub SentPosition is Json
 pub fn SentPosition.position(self, now: Moment) -> Position {
   claim @is_read_as(result, now)
 
+  // However the times are rounded, a shift that has begun never ends later than it really does.
+  claim if @used_minutes.shift > 0 {
+    began = (@ready_at?.moment() else now).micros() - @used_minutes.shift * 60_000_000
+    (result.standing.time - result.standing.hours.shift) * 60_000_000 <= began
+  }
+
   ready = clock.round_up(@ready_at?.moment() else now)
   time = max(ready, clock.round_up(now))
   var used = @used_minutes.hours()
