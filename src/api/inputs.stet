@@ -46,10 +46,10 @@ pub fn SentPosition.position(self, now: Moment) -> Position {
     (result.standing.time - result.standing.hours.shift) * 60_000_000 <= began
   }
 
-  ready = clock.round_up(@ready_at?.moment() else now)
-  time = max(ready, clock.round_up(now))
+  ready = @ready_at?.moment() else now
+  time = max(clock.round_up(ready), clock.round_up(now))
   var used = @used_minutes.hours()
-  if used.shift > 0 { used.shift += time - ready }
+  if used.shift > 0 { used.shift += time - clock.round_down(ready) }
   Position { place: @place, standing: Standing { time, hours: used } }
 }
 
@@ -65,7 +65,7 @@ pub spec fn SentPosition.is_read_as(self, position: Position, now: Moment) -> Bo
     and hours.driving_in_shift == sent.driving_in_shift
     and hours.work_in_cycle == sent.work_in_cycle
     and hours.shift
-      == if sent.shift == 0 { 0 } else { sent.shift + time - ready.ceil_div(60_000_000) }
+      == if sent.shift == 0 { 0 } else { sent.shift + time - ready.floor_div(60_000_000) }
 }
 
 pub data SentWish { start: format.Flat<SentPosition>, home: Place, home_by: SentTime }
