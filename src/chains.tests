@@ -12,16 +12,18 @@ fn position(place: Place, time: Minute, hours: Hours = fresh) -> Position {
   Position { place, standing: Standing { time, hours } }
 }
 
+fn chain_of(loads: [Load]) -> Chain {
+  wish = Wish { start: position("a", 0), home: "a", home_by: 400 }
+  Chain(wish, offers.plan(Planner { roads: ring(), rules: us_rules }, wish, loads))
+}
+
 // Hauls a to b, then c to d with 30 minutes to spare, and then d to a with 60.
 fn claimed() -> Chain {
-  wish = Wish { start: position("a", 0), home: "a", home_by: 400 }
-  loads = [
+  chain_of([
     Load { id: "ab", terms: terms("a", "b", 0, 10) },
     Load { id: "cd", terms: terms("c", "d", 200, 230) },
     Load { id: "da", terms: terms("d", "a", 300, 360) },
-  ]
-
-  Chain(wish, offers.plan(Planner { roads: ring(), rules: us_rules }, wish, loads))
+  ])
 }
 
 fn report(chain: Chain, count: Size, from: Position) -> Chain {
@@ -66,6 +68,21 @@ test "the empty miles to a load that was missed still count" {
 
 test "hours that the delay used up can put loads out of reach" {
   expect report(claimed(), 1, position("b", 100, Hours { ..fresh, shift: 840 })).held() == []
+}
+
+test "a load is kept if a wait that's stretched into a break or a restart reaches it" {
+  // The driver is 20 minutes early, and has 30 minutes of driving left.
+  (hours, time_off) = each(
+    (Hours { driving_since_break: 450, driving_in_shift: 450, shift: 450, work_in_cycle: 450 }, 30),
+    (Hours { ..fresh, work_in_cycle: 4_170 }, 2_040),
+  )
+
+  chain = chain_of([
+    Load { id: "ab", terms: terms("a", "b", 20, 9_000) },
+    Load { id: "bd", terms: terms("b", "d", 0, time_off + 100) },
+  ])
+
+  expect report(chain, 0, position("a", 0, hours)).held() == ["ab", "bd"]
 }
 
 test "loads are released even if no road home is then stated" {
