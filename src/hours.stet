@@ -36,6 +36,13 @@ pub data Hours {
 
 pub const fresh = Hours { driving_since_break: 0, driving_in_shift: 0, shift: 0, work_in_cycle: 0 }
 
+pub spec fn Hours.is_within(self, other: Hours) -> Bool {
+  @driving_since_break <= other.driving_since_break
+    and @driving_in_shift <= other.driving_in_shift
+    and @shift <= other.shift
+    and @work_in_cycle <= other.work_in_cycle
+}
+
 // How long the driver may go on driving. It's negative for one who is already over a limit.
 pub fn RestRules.driving_allowed(self, hours: Hours) -> Int {
   min(

@@ -78,6 +78,7 @@ fn Planner.approaches(self, from: Position, terms: Terms) -> List<Leg> {
   }
 
   claim result.is_empty() != @arrives_in_time(from, terms)
+  claim if @drive(from, terms.origin) is some(way) { @covers_every_wait(result, way, terms) }
 
   direct = @drive(from, terms.origin) else return []
   early = terms.pickup_opens - direct.log.end.time
@@ -210,6 +211,20 @@ pub spec fn Planner.can_haul(self, from: Position, loads: [Load]) -> Bool {
 pub spec fn Planner.is_way(self, trip: Trip, from: Position, loads: [Load]) -> Bool {
   trip.start == from and trip.hauls.size == loads.size and every i, haul in trip.hauls {
     haul.load == loads[i] and @is_choice(haul, trip.position_after(i))
+  }
+}
+
+// However long an early driver might wait after `direct`, one of these legs is ready to load no
+// later, and with no more of any limit used.
+spec fn Planner.covers_every_wait(self, legs: [Leg], direct: Leg, terms: Terms) -> Bool {
+  Standing { time, hours } = direct.log.end
+  every wait: Size {
+    if time < terms.pickup_opens <= time + wait <= terms.pickup_closes
+        and hours.after_time_off(@rules, wait) returns rested {
+      any leg in legs {
+        leg.log.end.time <= time + wait and leg.log.end.hours.is_within(rested)
+      }
+    }
   }
 }
 
