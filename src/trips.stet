@@ -84,10 +84,9 @@ fn Planner.approaches(self, from: Position, terms: Terms) -> List<Leg> {
   early = terms.pickup_opens - direct.log.end.time
   var legs: List<Leg> = [@then_wait(direct, max(early, 0))]
 
-  // Stay on until the wait is long enough to be a rest, or a restart.
-  if 0 < early < @rules.restart_minutes {
-    longer = if early < @rules.rest_minutes { @rules.rest_minutes } else { @rules.restart_minutes }
-    legs.push(@then_wait(direct, longer))
+  // Stay on until the wait is long enough to be a break, a rest or a restart.
+  for longer in [@rules.break_minutes, @rules.rest_minutes, @rules.restart_minutes] {
+    if 0 < early < longer { legs.push(@then_wait(direct, longer)) }
   }
 
   // Leave later, so that the shift doesn't run during the wait.
