@@ -85,6 +85,14 @@ test "a load is kept if a wait that's stretched into a break or a restart reache
   expect report(chain, 0, position("a", 0, hours)).held() == ["ab", "bd"]
 }
 
+test "a load is kept if a rest in place of a break reaches it" {
+  // With 800 minutes of the shift gone, a break leaves time for just 10 more of driving.
+  shift = each(810, 800)
+  hours = Hours { driving_since_break: 480, driving_in_shift: 480, shift, work_in_cycle: shift }
+  chain = chain_of([Load { id: "bd", terms: terms("b", "d", 0, 700) }])
+  expect report(chain, 0, position("a", 0, hours)).held() == ["bd"]
+}
+
 test "loads are released even if no road home is then stated" {
   chain = report(claimed(), 1, position("b", 311))
   expect chain.held() == [] and chain.homeward is none
