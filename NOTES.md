@@ -30,8 +30,9 @@
 - Loading has to begin within the window, and may end after it. A delivery has no window.
 - Loading and unloading count toward the shift and the cycle, never as a break, and are allowed past a limit.
 - Waiting is time off, and counts as a break, a rest or a restart if it's long enough.
-- Time off comes when a limit is reached. A driver who is early may also stretch the wait into a
-  break, a rest or a restart, or leave later if the shift hasn't begun. "Can't be reached" means by none of these.
+- Time off comes when a limit is reached. It's the shortest that lets the driver go on, or a longer one
+  if that's due on the same road anyway. A driver who is early may also stretch the wait into a break,
+  a rest or a restart, or leave later if the shift hasn't begun. "Can't be reached" means by none of these.
 - An offer reserves nothing. A claim is scheduled afresh, and is refused if it no longer fits.
 - A driver holds one chain at a time. It doesn't expire, so they or a dispatcher have to end it.
 - A change to roads or rest rules reaches a held chain at its next delay report.

@@ -54,6 +54,15 @@ pub fn RestRules.driving_allowed(self, hours: Hours) -> Int {
   )
 }
 
+// A driver who has to wait may stay on until that's long enough to be a break, a rest or a restart.
+pub fn RestRules.waits_worth_trying(self, least: Size) -> List<Size> {
+  var waits: List<Size> = [least]
+  if 0 < least < @break_minutes { waits.push(@break_minutes) }
+  if 0 < least < @rest_minutes { waits.push(@rest_minutes) }
+  if 0 < least < @restart_minutes { waits.push(@restart_minutes) }
+  waits
+}
+
 pub fn Hours.after_driving(self, minutes: Size) -> Hours {
   Hours {
     ..@after_other_work(minutes),

@@ -39,8 +39,39 @@ pub fn Log.wait(edit self, rules: RestRules, minutes: Size) {
   @stop(rules, activity, minutes)
 }
 
-// Drives as far as the rules allow, takes the time off that they then call for, and so on.
-pub fn Log.drive(edit self, rules: RestRules, minutes: Size) {
+// Usual rest rules gain nothing from more. Under odd ones, each further try would redo a long
+// drive.
+const max_skipped_breaks = 4
+
+// Returns the usual way to go on with a drive, and then a quicker one, if resting in place of its
+// first breaks adds no rest. That one leaves fewer hours, so which is best depends on what follows.
+pub fn Log.ways_to_drive(self, rules: RestRules, minutes: Size) -> List<Log> {
+  claim not result.is_empty()
+  claim every way in result { adds_drive(self, way, rules, minutes) }
+
+  var ways: List<Log> = [@after_drive(rules, minutes, skipped_breaks: 0)]
+  breaks = ways[0].steps.count(step => step.activity is :short_break)
+  for skipped_breaks in 1..=min(breaks, max_skipped_breaks) {
+    quicker = @after_drive(rules, minutes, skipped_breaks)
+    if ways.any(way => way.end.time <= quicker.end.time) { break }
+    ways.truncate(1)
+    ways.push(quicker)
+  }
+
+  ways
+}
+
+fn Log.after_drive(self, rules: RestRules, minutes: Size, skipped_breaks: Size) -> Log {
+  claim adds_drive(self, result, rules, minutes)
+
+  var log = self
+  log.drive(rules, minutes, skipped_breaks)
+  log
+}
+
+// Drives as far as the rules allow, takes the time off that they then call for, and so on. The
+// driver takes longer time off in place of the first `skipped_breaks` breaks.
+fn Log.drive(edit self, rules: RestRules, minutes: Size, skipped_breaks: Size = 0) {
   claim if is_lawful(old self, rules) { is_lawful(self, rules) }
   claim @start == old @start
   claim if (old @steps).size > 0 { @steps.first() == (old @steps).first() }
@@ -53,7 +84,7 @@ pub fn Log.drive(edit self, rules: RestRules, minutes: Size) {
 
   claim if may_drive(rules, old @end.hours, minutes) { @end.time == old @end.time + minutes }
 
-  var left = minutes
+  var left = minutes, skips_left = skipped_breaks
   while left > 0 {
     invariant minutes_driven(@steps) + left == minutes_driven(old @steps) + minutes
 
@@ -61,8 +92,13 @@ pub fn Log.drive(edit self, rules: RestRules, minutes: Size) {
     if stint > 0 {
       @add(rules, Step { activity: :driving, minutes: stint })
       left -= stint
+    } else if not break_is_enough(rules, @end.hours) {
+      @add(rules, rest_or_restart(rules, @end.hours, left))
+    } else if skips_left > 0 {
+      @add(rules, rest_or_restart(rules, @end.hours, left))
+      skips_left -= 1
     } else {
-      @add(rules, time_off_needed(rules, @end.hours, left))
+      @add(rules, Step { activity: :short_break, minutes: rules.break_minutes })
     }
   }
 }
@@ -87,13 +123,13 @@ fn Log.add(edit self, rules: RestRules, step: Step) {
   @end = Standing { time: @end.time + step.minutes, hours }
 }
 
-// Chooses the time off for a driver who has to stop with `left` minutes still to drive.
-fn time_off_needed(rules: RestRules, hours: Hours, left: Size) -> Step {
-  claim result.activity is not :driving
+fn break_is_enough(rules: RestRules, hours: Hours) -> Bool {
+  rules.driving_allowed(hours.after_time_off(rules, rules.break_minutes)) > 0
+}
 
-  if rules.driving_allowed(hours.after_time_off(rules, rules.break_minutes)) > 0 {
-    return Step { activity: :short_break, minutes: rules.break_minutes }
-  }
+// Chooses the time off for a driver who ends their shift with `left` minutes still to drive.
+fn rest_or_restart(rules: RestRules, hours: Hours, left: Size) -> Step {
+  claim result.activity is not :driving
 
   // A rest would be wasted if the cycle ran out during the next shift.
   if hours.work_in_cycle + min(left, rules.max_driving_in_shift) <= rules.max_work_in_cycle {
@@ -116,6 +152,16 @@ pub spec fn is_lawful(log: Log, rules: RestRules) -> Bool {
     and after.shift == shift_length(before.shift, steps, rules.rest_minutes)
     and after.work_in_cycle == worked_since(before.work_in_cycle, steps, rules.restart_minutes)
     and drives_within_limits(before, steps, rules)
+}
+
+spec fn adds_drive(log: Log, longer: Log, rules: RestRules, minutes: Int) -> Bool {
+  longer.start == log.start
+    and minutes_driven(longer.steps) == minutes_driven(log.steps) + minutes
+    and (if log.steps.size > 0 { longer.steps.first() == log.steps.first() })
+    and (if minutes == 0 or may_drive(rules, log.end.hours, minutes) {
+      longer.end.time == log.end.time + minutes
+    })
+    and if is_lawful(log, rules) { is_lawful(longer, rules) }
 }
 
 pub spec fn may_drive(rules: RestRules, used: Hours, minutes: Int) -> Bool {

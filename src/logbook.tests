@@ -18,6 +18,12 @@ test "a minute more needs a break or a rest" {
   expect drive_from(fresh, 661) == "driving 480, short_break 30, driving 180, rest 600, driving 1"
 }
 
+test "a drive has a second way only if resting in place of a break is quicker" {
+  (minutes, ends) = each((660, "690"), (960, "1590 1560"), (961, "1591"), (1_440, "2700 2640"))
+  ways = Log(Standing { time: 0, hours: fresh }).ways_to_drive(us_rules, minutes)
+  expect ways.map(way => "{way.end.time}").join(" ") == ends
+}
+
 test "a long shift ends the driving, and no break is taken that would use up the rest of it" {
   expect drive_from(Hours { ..fresh, shift: 800 }, 60) == "driving 40, rest 600, driving 20"
   hours = Hours { driving_since_break: 480, driving_in_shift: 480, shift: 810, work_in_cycle: 810 }
@@ -52,6 +58,7 @@ test "under any rules a drive ends, and never takes time off twice in a row" (
   rules: RestRules,
   used: [u16; 4],
   minutes: u16,
+  skipped_breaks: u8,
 ) {
   hours = Hours {
     driving_since_break: used[0],
@@ -61,7 +68,7 @@ test "under any rules a drive ends, and never takes time off twice in a row" (
   }
 
   var log = Log(Standing { time: 0, hours })
-  log.drive(rules, minutes)
+  log.drive(rules, minutes, skipped_breaks)
   for i in 1..log.steps.size {
     expect (log.steps[i].activity is :driving) != (log.steps[i - 1].activity is :driving)
   }

@@ -510,7 +510,7 @@ test "a load that's released while another driver claims it ends in at most one 
 test "each of the hours that are sent counts, in a search, a claim and a report" with scenarios {
   // Each driver has ten minutes of driving left once the truck is loaded.
   (since_break, in_shift, shift, cycle, stop) = each(
-    (470, 470, 470, 470, "short_break 02T09:40"),
+    (470, 470, 470, 470, "rest 02T19:10"),
     (0, 650, 650, 650, "rest 02T19:10"),
     (0, 0, 770, 0, "rest 02T19:10"),
     (0, 0, 0, 4_130, "restart 03T19:10"),

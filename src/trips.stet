@@ -38,23 +38,23 @@ pub fn Planner.road(self, from: Place, to: Place) -> Road? {
   if from == to { Road { miles: 0, minutes: 0 } } else { @roads.get((from, to)) }
 }
 
-// Drives empty and without delay. Returns none if no road is stated.
+// Drives empty, in the quickest way. Returns none if no road is stated.
 pub fn Planner.drive(self, from: Position, to: Place) -> Leg? {
   claim (result is none) == (@road(from.place, to) is none)
   claim if result is some(leg) { @is_leg(leg, from, to) }
 
-  @drive_after(from, to, time_off: 0)
+  @drives_after(from, to, time_off: 0).min_by(leg => leg.log.end.time)
 }
 
-fn Planner.drive_after(self, from: Position, to: Place, time_off: Size) -> Leg? {
-  claim (result is none) == (@road(from.place, to) is none)
-  claim if result is some(leg) { @is_leg(leg, from, to) }
+fn Planner.drives_after(self, from: Position, to: Place, time_off: Size) -> List<Leg> {
+  claim result.is_empty() == (@road(from.place, to) is none)
+  claim every leg in result { @is_leg(leg, from, to) }
 
-  road = try @road(from.place, to)
-  var log = Log(from.standing)
-  log.wait(@rules, time_off)
-  log.drive(@rules, road.minutes)
-  Leg { from: from.place, to, miles: road.miles, log }
+  road = @road(from.place, to) else return []
+  var start = Log(from.standing)
+  start.wait(@rules, time_off)
+  start.ways_to_drive(@rules, road.minutes)
+    .map(log => Leg { from: from.place, to, miles: road.miles, log })
 }
 
 // Whether driving straight to the load, with the time off that's due, beats the end of its window.
@@ -72,49 +72,56 @@ pub fn Planner.arrives_in_time(self, from: Position, terms: Terms) -> Bool {
 // Returns the ways to be at a load's origin while its window is open. A driver who would be early
 // has a choice, and which is best depends on what comes later.
 fn Planner.approaches(self, from: Position, terms: Terms) -> List<Leg> {
-  claim every leg in result {
-    @is_leg(leg, from, terms.origin)
-      and terms.pickup_opens <= leg.log.end.time <= terms.pickup_closes
-  }
-
+  claim every leg in result { @is_approach(leg, from, terms) }
   claim result.is_empty() != @arrives_in_time(from, terms)
   claim if @drive(from, terms.origin) is some(way) { @covers_every_wait(result, way, terms) }
 
-  direct = @drive(from, terms.origin) else return []
-  early = terms.pickup_opens - direct.log.end.time
-  var legs: List<Leg> = [@then_wait(direct, max(early, 0))]
+  @drives_after(from, terms.origin, time_off: 0)
+    .flat_map(direct => @ways_to_wait(from, direct, terms))
+}
 
-  // Stay on until the wait is long enough to be a break, a rest or a restart.
-  for longer in [@rules.break_minutes, @rules.rest_minutes, @rules.restart_minutes] {
-    if 0 < early < longer { legs.push(@then_wait(direct, longer)) }
-  }
+fn Planner.ways_to_wait(self, from: Position, direct: Leg, terms: Terms) -> List<Leg> {
+  proved require @is_leg(direct, from, terms.origin)
+  claim every leg in result { @is_approach(leg, from, terms) }
+  claim result.is_empty() == (direct.log.end.time > terms.pickup_closes)
+  claim @covers_every_wait(result, direct, terms)
+
+  early = terms.pickup_opens - direct.log.end.time
+  var legs = @rules.waits_worth_trying(max(early, 0)).map(wait => @then_wait(direct, wait))
 
   // Leave later, so that the shift doesn't run during the wait.
   if 0 < early < @rules.rest_minutes and from.standing.hours.shift == 0 {
-    if @drive_after(from, terms.origin, time_off: early) is some(later) { legs.push(later) }
+    legs.append(@drives_after(from, terms.origin, time_off: early))
   }
 
   legs.filter(leg => terms.pickup_opens <= leg.log.end.time <= terms.pickup_closes)
 }
 
 fn Planner.then_wait(self, take leg: Leg, minutes: Size) -> Leg {
+  claim result.log.end.time == (old leg).log.end.time + minutes
+  claim if minutes > 0 {
+    result.log.end.hours == (old leg).log.end.hours.after_time_off(@rules, minutes)
+  }
+
   leg.log.wait(@rules, minutes)
   leg
 }
 
-fn Planner.carry(self, standing: Standing, terms: Terms) -> Leg? {
-  claim (result is none) == (@road(terms.origin, terms.destination) is none)
-  claim if result is some(leg) {
+fn Planner.carries(self, standing: Standing, terms: Terms) -> List<Leg> {
+  claim result.is_empty() == (@road(terms.origin, terms.destination) is none)
+  claim every leg in result {
     @is_leg(leg, Position { place: terms.origin, standing }, terms.destination)
       and has_dock_time(leg.log.steps, terms)
   }
 
-  road = try @road(terms.origin, terms.destination)
-  var log = Log(standing)
-  log.stop(@rules, :loading, terms.loading_minutes)
-  log.drive(@rules, road.minutes)
-  log.stop(@rules, :unloading, terms.unloading_minutes)
-  Leg { from: terms.origin, to: terms.destination, miles: road.miles, log }
+  road = @road(terms.origin, terms.destination) else return []
+  var loaded = Log(standing)
+  loaded.stop(@rules, :loading, terms.loading_minutes)
+  loaded.ways_to_drive(@rules, road.minutes).map(driven => {
+    var log = driven
+    log.stop(@rules, :unloading, terms.unloading_minutes)
+    Leg { from: terms.origin, to: terms.destination, miles: road.miles, log }
+  })
 }
 
 // Returns each way to haul one more load after any of these trips. There are none if the load can't
@@ -143,10 +150,36 @@ fn Planner.extend_one(self, trip: Trip, load: Load) -> List<Trip> {
     != (@road(load.terms.origin, load.terms.destination) is not none
       and @arrives_in_time(trip.end(), load.terms))
 
-  @approaches(trip.end(), load.terms).filter_map(approach => {
-    carry = try @carry(approach.log.end, load.terms)
-    Trip { ..trip, hauls: trip.hauls + [Haul { load, approach, carry }] }
-  })
+  @ways_to_haul(trip.end(), load).map(haul => Trip { ..trip, hauls: trip.hauls + [haul] })
+}
+
+fn Planner.ways_to_haul(self, from: Position, load: Load) -> List<Haul> {
+  claim every haul in result {
+    haul.load == load and @is_haul(haul, from) and @is_choice(haul, from)
+  }
+
+  claim every haul: Haul {
+    if haul.load == load and @is_choice(haul, from) { result.has(haul) }
+  }
+
+  claim result.is_empty()
+    != (@road(load.terms.origin, load.terms.destination) is not none
+      and @arrives_in_time(from, load.terms))
+
+  var hauls = List<Haul>()
+  approaches = @approaches(from, load.terms)
+  for done, approach in approaches {
+    invariant every haul: Haul {
+      if haul.load == load and @is_choice(haul, from) and approaches[..done].has(haul.approach) {
+        hauls.has(haul)
+      }
+    }
+
+    carries = @carries(approach.log.end, load.terms)
+    hauls.append(carries.map(carry => Haul { load, approach, carry }))
+  }
+
+  hauls
 }
 
 // What it means for a schedule to be one that a driver can follow.
@@ -167,6 +200,10 @@ pub spec fn Planner.is_leg(self, leg: Leg, from: Position, to: Place) -> Bool {
     and leg.log.start == from.standing
     and is_as_stated
     and is_lawful(leg.log, @rules)
+}
+
+spec fn Planner.is_approach(self, leg: Leg, from: Position, terms: Terms) -> Bool {
+  @is_leg(leg, from, terms.origin) and terms.pickup_opens <= leg.log.end.time <= terms.pickup_closes
 }
 
 spec fn has_dock_time(steps: [Step], terms: Terms) -> Bool {
@@ -200,13 +237,13 @@ spec fn Planner.adds_haul(self, trip: Trip, longer: Trip, load: Load) -> Bool {
     and @is_choice(haul, trip.end())
 }
 
-// What it means for loads to be in reach: some choice of how to wait for each gets to all in time.
+// What it means for loads to be in reach: some choice of how to drive and wait is in time for all.
 
 pub spec fn Planner.can_haul(self, from: Position, loads: [Load]) -> Bool {
   any trip: Trip { @is_way(trip, from, loads) }
 }
 
-// The trip hauls just these loads, and waits for each in one of the ways that `approaches` has.
+// The trip hauls just these loads, each in one of the ways that `approaches` and `carries` have.
 pub spec fn Planner.is_way(self, trip: Trip, from: Position, loads: [Load]) -> Bool {
   trip.start == from and trip.hauls.size == loads.size and every i, haul in trip.hauls {
     haul.load == loads[i] and @is_choice(haul, trip.position_after(i))
@@ -238,7 +275,8 @@ spec fn Planner.is_choice(self, haul: Haul, from: Position) -> Bool {
 
   @approaches(from, haul.load.terms) returns _
     and @approaches(from, haul.load.terms).has(haul.approach)
-    and @carry(haul.approach.log.end, haul.load.terms) == haul.carry
+    and @carries(haul.approach.log.end, haul.load.terms) returns _
+    and @carries(haul.approach.log.end, haul.load.terms).has(haul.carry)
 }
 
 spec fn Planner.has_every_choice(self, extended: [Trip], trip: Trip, load: Load) -> Bool {
