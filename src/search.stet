@@ -11,6 +11,7 @@ import ./trips { Planner, Trip }
 pub const usual_budget = 500_000_000
 const work_per_lead = 50
 const work_per_schedule = 500
+const work_per_step = 4
 
 // If `is_complete` is false, the budget ran out, and there may be better chains than these.
 pub data Found { offers: List<Offer>, is_complete: Bool }
@@ -124,8 +125,10 @@ fn Search.complete(edit self, partial: Partial, more: Size) {
       return
     }
 
-    trips = @planner.extend(partial.trips, @loads[lead.pick])
+    var trips = @planner.extend(partial.trips, @loads[lead.pick])
     @work += work_per_schedule * (partial.trips.size + trips.size)
+    @work += work_per_step * trips.sum(trip => trip.step_count())
+    trips.retain(trip => @could_rank(lead, trip, more - 1))
     if trips.is_empty() { continue }
 
     picks = partial.picks + [lead.pick]
@@ -173,6 +176,13 @@ fn Search.promise(self, lead: Lead, more: Size) -> i128? {
   if score < 0 { return none }
   minutes = -(try @quickest.highest(0, lead.taken, lead.town, more))
   if @wish.start.standing.time + minutes > @wish.home_by { none } else { score }
+}
+
+// Asks the same of one way to haul the lead, whose time is now known.
+fn Search.could_rank(self, lead: Lead, trip: Trip, more: Size) -> Bool {
+  start = @wish.start.standing.time
+  taken = plus(least_time(@planner.rules, trip.end().standing), [-start, -start])
+  @promise(Lead { ..lead, taken }, more) is not none
 }
 
 fn Search.rank(edit self, chain: Partial) {

@@ -228,3 +228,20 @@ test "loads that all tie can't be told apart by a bound, so the budget ends the 
     best_offers(planner, Wish { start, home: "a", home_by: 9_000 }, loads, 10, budget: 500_000)
   expect not found.is_complete and found.offers.size == 10
 }
+
+// Ten loads that tie, so that each of their 820 chains is scheduled.
+fn search_ties(rules: RestRules, minutes: Int, opens: Minute, budget: Int) -> Found {
+  start = Position { place: "a", standing: Standing { time: 0, hours: fresh } }
+  loads = List.filled_by(10, i => Load { id: "{i}", terms: terms("a", "b", opens, 900_000) })
+  planner = Planner { roads: roads_of([("a", "b", minutes), ("b", "a", minutes)]), rules }
+  best_offers(planner, Wish { start, home: "a", home_by: 900_000 }, loads, 1, budget)
+}
+
+test "the ways to wait that are too long to rank don't use up the budget" {
+  expect search_ties(us_rules, 50, opens: each(0, 500), budget: 1_200_000).is_complete
+}
+
+test "a schedule with many stops uses more of the budget" {
+  hourly_rests = RestRules { ..us_rules, max_driving_in_shift: 60 }
+  expect not search_ties(hourly_rests, 10_000, opens: 0, budget: 2_400_000).is_complete
+}

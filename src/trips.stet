@@ -31,6 +31,10 @@ pub fn Trip.loads(self) -> List<Load> { @hauls.map(haul => haul.load) }
 
 pub fn Trip.ids(self) -> List<Text> { @hauls.map(haul => haul.load.id) }
 
+pub fn Trip.step_count(self) -> Int {
+  @hauls.sum(haul => haul.approach.log.steps.size + haul.carry.log.steps.size)
+}
+
 pub data Planner { roads: read Roads, rules: RestRules }
 
 // Staying in one place needs no stated road.
@@ -90,7 +94,9 @@ fn Planner.ways_to_wait(self, from: Position, direct: Leg, terms: Terms) -> List
   var legs = @rules.waits_worth_trying(max(early, 0)).map(wait => @then_wait(direct, wait))
 
   // Leave later, so that the shift doesn't run during the wait.
-  if 0 < early < @rules.rest_minutes and from.standing.hours.shift == 0 {
+  if 0 < early < @rules.rest_minutes
+      and from.standing.hours.shift == 0
+      and from.place != terms.origin {
     legs.append(@drives_after(from, terms.origin, time_off: early))
   }
 
