@@ -117,8 +117,12 @@ pub fn chain_view(driver: Str, chain: Chain) -> ChainView {
 
 pub spec fn OfferView.shows(self, offer: Offer) -> Bool {
   hauls = offer.trip.hauls
+  away = offer.homeward.log.end.time - offer.trip.start.standing.time
   @loads == hauls.map(haul => haul.load.id)
     and @pay_cents == hauls.sum(haul => haul.load.terms.pay_cents)
+    and (if away > 0 {
+      @cents_per_day * away <= @pay_cents * 24 * 60 < (@cents_per_day + 1) * away
+    })
     and clock.shows(@home_at, offer.homeward.log.end.time)
     and show_schedule(@legs, hauls, offer.homeward)
     and adds_up(@miles, @legs)
@@ -141,6 +145,9 @@ pub spec fn ChainView.shows(self, chain: Chain) -> Bool {
 
   @picked_up == chain.picked_up()
     and @loads == chain.trip.hauls.map(haul => haul.load.id)
+    and @pay_cents
+      == chain.past.sum(leg => leg.load?.terms.pay_cents else 0)
+        + chain.trip.hauls.sum(haul => haul.load.terms.pay_cents)
     and @home == chain.home
     and clock.shows(@home_by, chain.home_by)
     and shows_arrival
