@@ -70,6 +70,19 @@ test "a dispatcher lets drivers in and shuts them out" with scenarios {
   })
 }
 
+test "nobody changes the role of an equal or a superior" with scenarios {
+  with_server(() => {
+    (dee, dee_id) = hire_with_id("dee", :dispatcher)
+    (_, eve_id) = hire_with_id("eve", :dispatcher)
+    (al, al_id) = hire_with_id("al", :admin)
+    expect set_role(dee, eve_id, :driver) == 403 and set_role(dee, al_id, :driver) == 403
+    expect set_role(log_in("boss"), al_id, :driver) == 403
+
+    expect set_role(al, dee_id, :driver) == 204
+    expect state_road(dee, "reno", "boise", 420, 400).status() == 403
+  })
+}
+
 test "logging out ends just that session, for good, and the chain stays held" with scenarios {
   with_server(() => {
     (board, phone) = (set_up_board(), hire("ann", :driver))
