@@ -1,9 +1,19 @@
 # Notes
 
 ## Open questions
+- **Should time off be planned across a whole chain?** It's chosen a road at a time, so a schedule is
+  lawful but not always the quickest, and a report can release a load that a cleverer one would reach.
+  A driver whose shift is over, with an hour left in their cycle and an hour to the pickup, is given a
+  rest and then a restart. Restarting at once would save ten hours. Planning ahead needs a wider search.
 - **Should a delay also release a load that can still be reached, but now makes the driver late
   home?** The spec releases only what can't be reached, so such a load is kept, and the chain shows
-  `minutes_late`. The driver can then end the chain early, which hands the later loads back.
+  `minutes_late`. The driver can then end the chain early, which hands the later loads back. A load
+  is also kept if the one that led home from it is released, even if no road home is then stated.
+- **Should a change to a road or a rest rule reschedule the chains that are held?** Each keeps its old
+  schedule, and may show that it's on time, until its driver next reports.
+- **May a driver skip a load without reporting it?** Naming the second load as `last_picked_up` marks
+  the first as picked up too, for good. Having drivers list each load would tell the two apart.
+- **Should an admin be removable?** An admin can make another, and nobody can then take that role away.
 - **Which rest rules does the company have?** The spec doesn't say. The service has the four limits
   that are usual for trucks in the US, with every number set by a dispatcher. It has no split rests,
   and hours never roll off the cycle: only a restart clears it.
@@ -18,6 +28,7 @@
 4. I get the whole chain that I claim or none of it, and no load is held for two drivers.
 5. My loaded and empty miles add up exactly to the trip's total.
 6. When I report a delay, the later loads that I can't reach go back on the board, and I keep the rest.
+   The rule on time off, below, says what "can't reach" means.
 7. Only dispatchers change loads, roads and rest rules, and no other driver sees or changes my chain.
 
 ## Other rules
@@ -35,7 +46,6 @@
   a rest or a restart, or leave later if the shift hasn't begun. "Can't be reached" means by none of these.
 - An offer reserves nothing. A claim is scheduled afresh, and is refused if it no longer fits.
 - A driver holds one chain at a time. It doesn't expire, so they or a dispatcher have to end it.
-- A change to roads or rest rules reaches a held chain at its next delay report.
 - A delay report goes through the later loads in order, and keeps each that can be reached after the
   ones already kept. If no road home is then stated, the chain has no `home_at`.
 - The service learns of a pickup only from a report or the end of a chain. It can't be reported

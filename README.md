@@ -77,7 +77,8 @@ the store's word for what its tables do, and say nothing of a call that panics.
 - In those, and in the chain that a delay report saves, each leg has just the stated miles and driving
   time, loading begins within each pickup window, and no driving passes a limit of the rest rules.
 - Each of those counts from the `place`, `ready_at` and `used_minutes` that were sent, allowing for a
-  `ready_at` that has passed as NOTES.md says. A load's window is the whole minutes of the posted one.
+  `ready_at` that has passed as NOTES.md says. A load's window is the whole minutes of the posted one,
+  and rounding never makes a shift that has begun end later.
 
 **Claims**
 - A claim holds all of its loads, and changes no other load. A claim, a report or an ending that's
@@ -92,8 +93,9 @@ the store's word for what its tables do, and say nothing of a call that panics.
 - A report goes through the later loads in order, and keeps just those that can be reached after the
   ones already kept. So if all can still be hauled, all are kept. A load can be reached if its own
   road is stated, and driving straight to it is in time after any of the planner's ways to haul the
-  earlier ones. On a drive, time off comes only at a limit. How long it then is, and which ways to wait
-  the planner has, are only tested.
+  earlier ones. On a drive, time off comes only at a limit, and its length is only tested.
+  No length of wait at a pickup that the driver reaches early beats all of those that are tried. Other
+  lawful schedules can be quicker: see the first question in NOTES.md.
 - `released` lists just the loads that left the chain without being picked up, and they're open again.
 - Ending a chain releases all the loads after the last that was picked up.
 - Both mark the loads that were picked up, and change no other load or chain. Neither is refused if
@@ -107,6 +109,8 @@ the store's word for what its tables do, and say nothing of a call that panics.
 - In an offer or a driver's chain, loaded and empty miles are the sums of the legs that are shown with
   and without a load, and the total is the sum of all of them. The legs, their steps and `home_at` are
   those of the proved schedule, and so is a chain's `minutes_late`.
+- The pay that's shown is the sum of the loads' pay, and an offer's pay per day is that over the time
+  until home, rounded down.
 
 **Privacy** (src/api/privacy.stet)
 - Another driver's chain, and who holds or picked up a load, make no difference to a driver's reply or
@@ -127,8 +131,9 @@ the store's word for what its tables do, and say nothing of a call that panics.
 
 - That the search finds the best chains, or any, and ranks them. It's compared with trying every chain
   on small boards, and run on one of 10,000 loads and 300 places.
-- Whether a stop is a break, a rest or a restart, and the ways that an early driver may wait.
-- The pay per day in an offer's reply, and the pay in a chain's.
+- Whether a stop is a break, a rest or a restart. Under the US rules above, a road of up to 60 hours is
+  compared with every choice of those. Under other rules, a quicker choice may be missed.
+- That a driver whose shift hasn't begun may leave later.
 - Logging in and out, who may call which route, and how JSON is read and written.
 - Which rows are on which page of a list. That this gives no driver away is tested by playing a scene
   with different holders, and comparing all that another driver is sent.
