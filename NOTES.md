@@ -5,21 +5,6 @@
   lawful but not always the quickest, and a report can release a load that a cleverer one would reach.
   A driver whose shift is over, with an hour left in their cycle and an hour to the pickup, is given a
   rest and then a restart. Restarting at once would save ten hours. Planning ahead needs a wider search.
-- **Should a delay also release a load that can still be reached, but now makes the driver late
-  home?** The spec releases only what can't be reached, so such a load is kept, and the chain shows
-  `minutes_late`. The driver can then end the chain early, which hands the later loads back. A load
-  is also kept if the one that led home from it is released, even if no road home is then stated.
-- **Should a change to a road or a rest rule reschedule the chains that are held?** Each keeps its old
-  schedule, and may show that it's on time, until its driver next reports.
-- **May a driver skip a load without reporting it?** Naming the second load as `last_picked_up` marks
-  the first as picked up too, for good. Having drivers list each load would tell the two apart.
-- **Should an admin be removable?** An admin can make another, and nobody can then take that role away.
-- **Which rest rules does the company have?** The spec doesn't say. The service has the four limits
-  that are usual for trucks in the US, with every number set by a dispatcher. It has no split rests,
-  and hours never roll off the cycle: only a restart clears it.
-- **When does a promised day end?** That depends on the driver's time zone, so the driver gives a
-  time with its offset, and not a date.
-- **May anyone drive?** The rest rules are one company's, so a dispatcher has to let a new member in.
 
 ## Rules that must always hold
 1. A chain that I'm offered gets me home by the promised time, on the stated road times.
@@ -34,11 +19,14 @@
 ## Other rules
 - Only a road that's stated directly between two places is driven. Roads aren't joined into routes.
 - Times are rounded to whole minutes, whichever way leaves the driver less time. Replies are in UTC.
+- A promise is a time with an offset, and not a date.
 - Pay per day is pay over the time from `ready_at` until home, in days of 24 hours, rounded down to a
   cent. Ties go to the chain that's home sooner, and then to the loads whose windows close first.
 - A `ready_at` that's missing or past means now. The time since then lengthens a shift that has
   begun, and doesn't count as time off.
 - Loading has to begin within the window, and may end after it. A delivery has no window.
+- The four limits are the company's rules. There are no split rests, and hours never roll off the
+  cycle: only a restart clears it.
 - Loading and unloading count toward the shift and the cycle, never as a break, and are allowed past a limit.
 - Waiting is time off, and counts as a break, a rest or a restart if it's long enough.
 - Time off comes when a limit is reached. It's the shortest that lets the driver go on, or a longer one
@@ -47,12 +35,19 @@
 - An offer reserves nothing. A claim is scheduled afresh, and is refused if it no longer fits.
 - A driver holds one chain at a time. It doesn't expire, so they or a dispatcher have to end it.
 - A delay report goes through the later loads in order, and keeps each that can be reached after the
-  ones already kept. If no road home is then stated, the chain has no `home_at`.
+  ones already kept.
+- A load that can be reached is never taken from a driver, even if they'll be late home, which shows
+  in `minutes_late`, or no road home is stated, which leaves no `home_at`. Giving it up is their choice.
+- Changing a road or a rest rule doesn't reschedule a held chain, since we don't know where the truck
+  is. The driver's next report does.
+- Loads are hauled in order, so naming one as picked up marks all before it.
 - The service learns of a pickup only from a report or the end of a chain. It can't be reported
   before its window opens, or taken back.
 - A load's terms can't be edited: remove it and post it again. One whose window has closed isn't
   offered, but stays listed until it's removed.
 - A load can only be posted while its window hasn't closed and its own road is stated.
+- A dispatcher lets each new driver in.
+- An admin can't be demoted.
 - Logging out ends only that session, and leaves the driver's chain held.
 - Only dispatchers see which driver has a load.
 - A place is 1 to 64 of a-z, 0-9 and -. A road is at most 10,000 miles and ten days, a dock takes at

@@ -66,6 +66,14 @@ A list takes `limit`, and `from`, which is the `next` of the page before. A refu
 `{"error": "load_taken", "message": "…"}`. A write that repeats an `idempotency-key` header gets the
 first reply.
 
+## Take care
+
+- **Changing a road or a rest rule doesn't reschedule a held chain.** It keeps its old schedule, and
+  may show that it's on time, until its driver's next report.
+- **Naming a load as `last_picked_up` marks all before it as picked up too,** for good. Loads are
+  hauled in order.
+- **An admin can't be demoted,** even by the admin who made them one.
+
 ## What's proved
 
 The proofs run from a request that has been parsed to the record that's sent back as JSON. They take
