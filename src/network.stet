@@ -16,8 +16,15 @@ pub type Least = [Int; 2]
 
 pub fn plus(a: Least, b: Least) -> Least { [a[0] + b[0], a[1] + b[1]] }
 
+pub fn later(a: Least, b: Least) -> Least { [max(a[0], b[0]), max(a[1], b[1])] }
+
 fn least_to_drive(rules: RestRules, minutes: Int) -> Least {
   [minutes, minutes + minutes * rules.rest_minutes / rules.max_driving_in_shift]
+}
+
+// A restart takes the place of a rest, which the second bound has charged for already.
+pub fn least_to_restart(rules: RestRules) -> Least {
+  [rules.restart_minutes, rules.restart_minutes - rules.rest_minutes]
 }
 
 pub fn least_time(rules: RestRules, standing: Standing) -> Least {

@@ -6,6 +6,8 @@ import ./offers { max_loads }
 // Scores a stretch of a trip as its pay times `per_cent`, less its minutes times `per_minute`.
 pub data Prices { per_cent: Int, per_minute: Int }
 
+pub const time_alone = Prices { per_cent: 0, per_minute: 1 }
+
 // A score for each of the two bounds on time.
 type Scores = [i128; 2]
 
@@ -61,4 +63,11 @@ pub fn Outlook.highest(self, pay_cents: Int, taken: Least, town: Size, more: Siz
   rest = try @best[more][town]
   so_far = @prices.score(pay_cents, taken)
   min(so_far[0] + rest[0], so_far[1] + rest[1])
+}
+
+// The fewest minutes of driving and dock time from `town` to home, with `more` loads on the way.
+pub fn Outlook.least_work(self, town: Size, more: Size) -> i128? {
+  require @prices == time_alone
+
+  @best[more][town].map(scores => -scores[0])
 }

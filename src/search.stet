@@ -2,9 +2,10 @@
 // that it might be home on time, and might pay enough to rank.
 import ./clock { Minute }
 import ./loads { Load, are_distinct }
-import ./network { Least, Town, least_time, plus }
+import ./logbook { Standing }
+import ./network { Job, Least, Town, later, least_time, least_to_restart, plus }
 import ./offers { Offer, Wish, keeps_promise, max_loads, minutes_in_day }
-import ./outlook { Outlook, Prices }
+import ./outlook { Outlook, Prices, time_alone }
 import ./trips { Planner, Trip }
 
 // Work is counted in glances at a load or a road. This many take a second or less.
@@ -68,6 +69,10 @@ fn best_chains(
   budget: Int,
 ) -> (List<Ranked>, Bool) {
   towns = network.towns(planner, wish, loads)
+  unloadings_at_home = loads.filter_map(load => {
+    if load.terms.destination == wish.home { load.terms.unloading_minutes } else { none }
+  })
+
   var search = Search {
     planner,
     wish,
@@ -75,8 +80,9 @@ fn best_chains(
     count,
     budget,
     towns,
-    quickest: Outlook(towns, Prices { per_cent: 0, per_minute: 1 }),
+    quickest: Outlook(towns, time_alone),
     richest: Outlook(towns, prices_at(0)),
+    last_unloading: unloadings_at_home.max() else 0,
     work_per_outlook: max_loads * towns.sum(town => town.links.size + town.jobs.size),
   }
 
@@ -99,7 +105,8 @@ type Search {
   budget: Int,
   towns: [Town],
   quickest: Outlook,
-  richest: Outlook,  // at a rate that's no more than a chain needs to rank
+  richest: Outlook,     // at a rate that's no more than a chain needs to rank
+  last_unloading: Int,  // the longest that a chain could end with
   work_per_outlook: Int,
   work: Int = 0,
   next_outlook: Int = 0,
@@ -111,37 +118,43 @@ type Search {
 type Partial { picks: List<Size>, town: Size, pay_cents: Int, trips: List<Trip> }
   claim has_no_repeat(@picks)
 
-// A load that might come next, with the chain's pay and time once it's delivered in `town`.
-type Lead { pick: Size, town: Size, pay_cents: Int, taken: Least }
+// A load that might come next, with the empty drive to it, and the chain's pay once it's delivered.
+type Lead { approach: Least, job: Job, pay_cents: Int }
+
+fn Lead.delivered(self, leaving: Least) -> Least {
+  plus(later(plus(leaving, @approach), @job.opens), @job.takes)
+}
 
 // Ranks the chains that add just `more` loads to this one.
 fn Search.complete(edit self, partial: Partial, more: Size) {
   if more == 0 { return @rank(partial) }
 
   for (_, lead) in @leads(partial, more - 1) {
-    if @promise(lead, more - 1) is none { continue }  // The bar has risen meanwhile.
+    hopeful = partial.trips.filter(trip => @could_rank_before(lead, trip, more - 1))
+    @work += work_per_lead * partial.trips.size
+    if hopeful.is_empty() { continue }
     if @work > @budget {
       @is_cut_short = true
       return
     }
 
-    var trips = @planner.extend(partial.trips, @loads[lead.pick])
-    @work += work_per_schedule * (partial.trips.size + trips.size)
+    var trips = @planner.extend(hopeful, @loads[lead.job.pick])
+    @work += work_per_schedule * (hopeful.size + trips.size)
     @work += work_per_step * trips.sum(trip => trip.step_count())
-    trips.retain(trip => @could_rank(lead, trip, more - 1))
+    trips.retain(trip => @could_rank_after(lead, trip, more - 1))
     if trips.is_empty() { continue }
 
-    picks = partial.picks + [lead.pick]
+    picks = partial.picks + [lead.job.pick]
 
     // allow(may-not-terminate): each call has one load fewer to add.
-    @complete(Partial { picks, town: lead.town, pay_cents: lead.pay_cents, trips }, more - 1)
+    @complete(Partial { picks, town: lead.job.to, pay_cents: lead.pay_cents, trips }, more - 1)
     @raise_bar()
   }
 }
 
 // Returns the loads that are worth trying next, with the most promising first.
 fn Search.leads(edit self, partial: Partial, more: Size) -> List<(i128, Lead)> {
-  claim every (_, lead) in result { not partial.picks.has(lead.pick) }
+  claim every (_, lead) in result { not partial.picks.has(lead.job.pick) }
 
   var now: Least = [Int.max_value(), Int.max_value()]
   for trip in partial.trips {
@@ -149,7 +162,6 @@ fn Search.leads(edit self, partial: Partial, more: Size) -> List<(i128, Lead)> {
     now = [min(now[0], least[0]), min(now[1], least[1])]
   }
 
-  start = @wish.start.standing.time
   var found = List<(i128, Lead)>()
   for link in @towns[partial.town].links {
     arrival = plus(now, link.takes)
@@ -157,10 +169,8 @@ fn Search.leads(edit self, partial: Partial, more: Size) -> List<(i128, Lead)> {
     @work += 1 + jobs.size
     for job in jobs {
       if max(arrival[0], arrival[1]) > job.closes or partial.picks.has(job.pick) { continue }
-      waited = [max(arrival[0], job.opens[0]) - start, max(arrival[1], job.opens[1]) - start]
-      pay_cents = partial.pay_cents + job.pay_cents
-      lead = Lead { pick: job.pick, town: job.to, pay_cents, taken: plus(waited, job.takes) }
-      if @promise(lead, more) is some(score) { found.push((score, lead)) }
+      lead = Lead { approach: link.takes, job, pay_cents: partial.pay_cents + job.pay_cents }
+      if @promise(lead, lead.delivered(now), more) is some(score) { found.push((score, lead)) }
     }
   }
 
@@ -171,18 +181,35 @@ fn Search.leads(edit self, partial: Partial, more: Size) -> List<(i128, Lead)> {
 
 // Says how far a chain with this lead could pass the bar. Returns none if it couldn't reach the
 // bar, or be home on time.
-fn Search.promise(self, lead: Lead, more: Size) -> i128? {
-  score = try @richest.highest(lead.pay_cents, lead.taken, lead.town, more)
+fn Search.promise(self, lead: Lead, delivered: Least, more: Size) -> i128? {
+  start = @wish.start.standing.time
+  taken = plus(delivered, [-start, -start])
+  score = try @richest.highest(lead.pay_cents, taken, lead.job.to, more)
   if score < 0 { return none }
-  minutes = -(try @quickest.highest(0, lead.taken, lead.town, more))
-  if @wish.start.standing.time + minutes > @wish.home_by { none } else { score }
+  minutes = -(try @quickest.highest(0, taken, lead.job.to, more))
+  if start + minutes > @wish.home_by { none } else { score }
+}
+
+// Asks the same of one way to haul the loads before the lead.
+fn Search.could_rank_before(self, lead: Lead, trip: Trip, more: Size) -> Bool {
+  to_home = @quickest.least_work(lead.job.to, more) else return false
+  leaving = @with_due_restart(trip.end().standing, to_home + lead.approach[0] + lead.job.takes[0])
+  @promise(lead, lead.delivered(leaving), more) is not none
 }
 
 // Asks the same of one way to haul the lead, whose time is now known.
-fn Search.could_rank(self, lead: Lead, trip: Trip, more: Size) -> Bool {
-  start = @wish.start.standing.time
-  taken = plus(least_time(@planner.rules, trip.end().standing), [-start, -start])
-  @promise(Lead { ..lead, taken }, more) is not none
+fn Search.could_rank_after(self, lead: Lead, trip: Trip, more: Size) -> Bool {
+  to_home = @quickest.least_work(lead.job.to, more) else return false
+  @promise(lead, @with_due_restart(trip.end().standing, to_home), more) is not none
+}
+
+// The time so far, with a restart added if the work ahead can't fit in the cycle. An unloading that
+// ends the chain may pass the limit, since no driving follows it.
+fn Search.with_due_restart(self, standing: Standing, work_ahead: i128) -> Least {
+  rules = @planner.rules
+  now = least_time(rules, standing)
+  fits = standing.hours.work_in_cycle + work_ahead - @last_unloading <= rules.max_work_in_cycle
+  if fits { now } else { plus(now, least_to_restart(rules)) }
 }
 
 fn Search.rank(edit self, chain: Partial) {

@@ -48,6 +48,15 @@ test "a chain has at most three loads, and none twice" {
   }
 }
 
+test "a chain whose last unloading passes the cycle's limit is offered with no restart" {
+  hours = Hours { ..fresh, work_in_cycle: 4_100 }
+  start = Position { place: "a", standing: Standing { time: 0, hours } }
+  load = Load { id: "ab", terms: Terms { ..terms("a", "b", 0, 0), unloading_minutes: 60 } }
+  planner = Planner { roads: there_and_back(), rules: us_rules }
+  found = best_offers(planner, Wish { start, home: "b", home_by: 160 }, [load], 1)
+  expect found.offers.map(offer => offer.home_at()) == [160]
+}
+
 // A small board on which most loads could follow one another. Some roads are missing, and a detour
 // may be quicker than the direct road.
 type Sample { roads: Roads, rules: RestRules, wish: Wish, loads: List<Load> }

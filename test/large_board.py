@@ -77,8 +77,8 @@ def fill_board(boss):
     return roads
 
 
-def wish(place, home, days):
-    return {"place": place, "ready_at": after(0), "used_minutes": FRESH,
+def wish(place, home, days, worked=0):
+    return {"place": place, "ready_at": after(0), "used_minutes": dict(FRESH, work_in_cycle=worked),
             "home": home, "home_by": after(days * 1440)}
 
 
@@ -136,6 +136,8 @@ try:
     drivers = [hire(boss, f"driver{i}") for i in range(DRIVERS)]
     for place, home, days in [("p0", "p0", 2), ("p1", "p1", 5), ("p2", "p3", 7), ("p4", "p5", 300)]:
         search(drivers[0], wish(place, home, days), roads)
+    for worked in [1500, 2000, 3000, 4140]:
+        search(drivers[0], wish("p2", "p3", 7, worked), roads)
 
     sent = wish("p6", "p6", 7)
     offers = search(drivers[0], sent, roads)
