@@ -551,6 +551,118 @@ test "each of the hours that are sent counts, in a search, a claim and a report"
   })
 }
 
+fn in_may(day_and_time: Str) -> Text { "2040-05-{day_and_time}:00Z" }
+
+// Load P goes from b to c, and load Q from c to a. Ann lives in a, which is an hour from b.
+type Triangle { ann: TestClient, p: Text, q: Text }
+
+fn set_up_triangle(p_closes: Str = "03T02:00") -> Triangle {
+  dee = log_in("boss")
+  expect dee.put("/rest-rules", json.encode(us_rules)).status() == 204
+  for (a, b, minutes) in [("a", "b", 60), ("b", "c", 300), ("c", "a", 300)] {
+    expect state_road(dee, a, b, minutes, minutes).status() == 204
+    expect state_road(dee, b, a, minutes, minutes).status() == 204
+  }
+
+  Triangle {
+    ann: hire("ann", :driver),
+    p: post_load(dee, "b", "c", in_may("01T00:00"), in_may(p_closes), 90_000).text_at("id"),
+    q: post_load(dee, "c", "a", in_may("01T00:00"), in_may("02T21:00"), 90_000).text_at("id"),
+  }
+}
+
+fn ready_in_a(minutes: [Int; 4]) -> json.Writer {
+  hours = json.object()
+    .put("driving_since_break", minutes[0])
+    .put("driving_in_shift", minutes[1])
+    .put("shift", minutes[2])
+    .put("work_in_cycle", minutes[3])
+  json.object().put("place", "a").put("ready_at", in_may("01T00:00")).object("used_minutes", hours)
+}
+
+fn back_in_a(minutes: [Int; 4], home_by: Str = "04T00:00") -> json.Writer {
+  ready_in_a(minutes).put("home", "a").put("home_by", in_may(home_by))
+}
+
+fn Triangle.claim_both(self, take sent: json.Writer) -> Reply {
+  @ann.post("/chain", sent.put("loads", [@p, @q]).finish())
+}
+
+// Ann claims both loads while she's fresh, and then reports that her shift is over.
+fn Triangle.report_tired(self, work_in_cycle: Int) -> Reply {
+  expect @claim_both(back_in_a([0, 0, 0, 0])).status() == 201
+  nothing: Text? = none
+  sent = ready_in_a([0, 600, 840, work_in_cycle]).put("last_picked_up", nothing)
+  @ann.post("/chain/delays", sent.finish())
+}
+
+test "a report keeps a load that restarting at once reaches" with scenarios {
+  work_in_cycle = each(4_140, 4_141)
+  with_server(() => {
+    reply = set_up_triangle().report_tired(work_in_cycle)
+    expect reply.json_at("released") == "[]"
+    expect reply.text_at("chain.legs.0.steps.0.activity") == "restart"
+    expect reply.text_at("chain.home_at") == in_may("03T11:00")
+  })
+}
+
+test "a report keeps an earlier load, even if its time off costs a later one" with scenarios {
+  (p_closes, keeps_p, home_at) =
+    each(("01T11:00", true, "03T09:30"), ("01T10:59", false, "02T22:30"))
+  with_server(() => {
+    board = set_up_triangle(p_closes)
+    reply = board.report_tired(4_140)
+    expect reply.json_at("released") == json.encode([if keeps_p { board.q } else { board.p }])
+    expect reply.text_at("chain.legs.0.steps.0.activity")
+      == if keeps_p { "rest" } else { "restart" }
+    expect reply.text_at("chain.home_at") == in_may(home_at)
+  })
+}
+
+test "each chain is offered and ranked with the time off that's home soonest" with scenarios {
+  with_server(() => {
+    Triangle { ann, p, q } = set_up_triangle()
+    reply = ann.post("/offers", back_in_a([0, 600, 840, 4_140]).finish())
+    expect reply.int_at("offers.size") == 4
+    for i, (ids, home_at, cents_per_day) in [
+      (json.encode([p, q]), "03T11:00", 73_220),
+      (json.encode([q, p]), "03T22:00", 61_714),
+      (json.encode([q]), "02T22:30", 46_451),
+      (json.encode([p]), "02T23:30", 45_473),
+    ] {
+      expect reply.json_at("offers.{i}.loads") == ids
+      expect reply.text_at("offers.{i}.home_at") == in_may(home_at)
+      expect reply.int_at("offers.{i}.cents_per_day") == cents_per_day
+    }
+  })
+}
+
+test "a chain can be claimed just if some time off keeps the promise" with scenarios {
+  with_server(() => {
+    board = set_up_triangle()
+    refusal = board.claim_both(back_in_a([0, 600, 840, 4_140], "03T10:59"))
+    expect refusal.text_at("error") == "home_too_late"
+    for id in [board.p, board.q] {
+      expect board.ann.get("/loads/{id}").text_at("status") == "open"
+    }
+
+    chain = board.claim_both(back_in_a([0, 600, 840, 4_140], "03T11:00"))
+    expect chain.status() == 201 and chain.text_at("home_at") == in_may("03T11:00")
+  })
+}
+
+test "a rest replaces a break that would only do for the first road" with scenarios {
+  with_server(() => {
+    Triangle { ann, p, .. } = set_up_triangle()
+    reply = ann.post("/offers", back_in_a([480, 600, 700, 700]).finish())
+    chains = List.filled_by(reply.int_at("offers.size"), i => reply.json_at("offers.{i}.loads"))
+    rank = chains.find(json.encode([p])) else panic("P isn't offered alone")
+    expect reply.text_at("offers.{rank}.legs.0.steps.0.activity") == "rest"
+    expect reply.text_at("offers.{rank}.home_at") == in_may("01T23:30")
+    expect reply.int_at("offers.{rank}.cents_per_day") == 91_914
+  })
+}
+
 // Follows the pages of a list of loads, one load at a time.
 fn listed(client: TestClient, status: Str) -> List<Text> {
   var ids = List<Text>(), from = ""
