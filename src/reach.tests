@@ -1,10 +1,12 @@
 // The proofs take "in reach" to mean by one of the planner's ways. This compares those ways with
-// every choice of time off on a road.
+// every choice of time off, on one road and on a whole chain.
 import random
-import ./hours { Hours, RestRules }
+import ./hours { Hours, RestRules, fresh }
+import ./loads { Terms }
 import ./logbook { Standing }
-import ./offers
-import ./samples { roads_of, terms, us_rules }
+import ./offers { Wish }
+import ./roads { Place }
+import ./samples { any_rules, roads_of, terms, us_rules }
 
 // Tries a break, a rest and a restart at each limit, and returns the least time that a drive takes.
 fn least_minutes(rules: RestRules, used: Hours, minutes: Size, to_beat: Int = 1_000_000) -> Int {
@@ -50,4 +52,146 @@ test "no time off is wasted on the way to a load, with one, or home" (seed: u32)
   }
 
   expect offers.soonest_home(planner, [Trip { start }], "b")?.home_at() == soonest
+}
+
+// How one schedule stands at some point of a chain. The planner needn't weigh it once it's beaten,
+// which is when another has been at the same point no later, and with no more of any limit used.
+type Way { standing: Standing, is_beaten: Bool = false }
+
+fn Way.after(self, minutes: Size, hours: Hours) -> Way {
+  Way { ..self, standing: Standing { time: @standing.time + minutes, hours } }
+}
+
+fn Way.after_time_off(self, rules: RestRules, minutes: Size) -> Way {
+  @after(minutes, @standing.hours.after_time_off(rules, minutes))
+}
+
+fn Way.after_dock(self, minutes: Size) -> Way {
+  @after(minutes, @standing.hours.after_other_work(minutes))
+}
+
+fn Way.measures(self) -> List<Int> {
+  Hours { driving_since_break, driving_in_shift, shift, work_in_cycle } = @standing.hours
+  [@standing.time, driving_since_break, driving_in_shift, shift, work_in_cycle]
+}
+
+// Takes ways to one point, and marks the beaten ones. It only leaves out repeats.
+fn compared(ways: [Way]) -> List<Way> {
+  var distinct = List<Way>(), best = List<List<Int>>()
+  for way in ways.sorted_by(each_way => (each_way.measures(), each_way.is_beaten)) {
+    if distinct.last()?.standing == way.standing { continue }
+    mine = way.measures()
+    has_better = best.any(other => every i in 0..5 { other[i] <= mine[i] })
+    distinct.push(Way { ..way, is_beaten: way.is_beaten or has_better })
+    if not has_better { best.push(mine) }
+  }
+
+  distinct
+}
+
+// At each limit, tries every length of time off that lets the driver go on.
+fn every_drive(rules: RestRules, ways: [Way], minutes: Size) -> List<Way> {
+  var leaving = copy ways, left = minutes, stopped = Map<Size, List<Way>>()
+  loop {
+    for way in leaving {
+      stint = rules.driving_allowed(way.standing.hours).clamp(0, left)
+      driven = way.after(stint, way.standing.hours.after_driving(stint))
+      stopped.get_or_insert(left - stint, []).push(driven)
+    }
+
+    left = stopped.keys().max() else return []
+    here = compared(stopped.swap_remove(left) else panic("it's one of the keys"))
+    if left == 0 { return here }
+    leaving = [rules.break_minutes, rules.rest_minutes, rules.restart_minutes]
+      .flat_map(off => here.map(way => way.after_time_off(rules, off)))
+      .filter(way => rules.driving_allowed(way.standing.hours) > 0)
+  }
+}
+
+// Every way to be ready for a load whose window never closes.
+fn every_approach(rules: RestRules, ways: [Way], minutes: Size, opens: Int) -> List<Way> {
+  var ready = List<Way>()
+  for way in ways {
+    for arrived in every_drive(rules, [way], minutes) {
+      early = max(opens - arrived.standing.time, 0)
+      ready.push(arrived.after_time_off(rules, early))
+      for off in [rules.break_minutes, rules.rest_minutes, rules.restart_minutes] {
+        if 0 < early < off { ready.push(arrived.after_time_off(rules, off)) }
+      }
+
+      if 0 < early < rules.rest_minutes and way.standing.hours.shift == 0 {
+        later = Way { ..way.after_time_off(rules, early), is_beaten: arrived.is_beaten }
+        ready.append(every_drive(rules, [later], minutes))
+      }
+    }
+  }
+
+  compared(ready.filter(way => way.standing.time >= opens))
+}
+
+fn every_carry(rules: RestRules, ready: [Way], minutes: Size, load: Terms) -> List<Way> {
+  loaded = ready
+    .filter(way => way.standing.time <= load.pickup_closes)
+    .map(way => way.after_dock(load.loading_minutes))
+  every_drive(rules, loaded, minutes).map(way => way.after_dock(load.unloading_minutes))
+}
+
+// Draws three loads whose windows some choices of time off only just meet or miss. The road to each
+// of the seven stops takes the same time from anywhere.
+fn expect_best_time_off(edit rng: random.Rng, rules: RestRules, minutes: [Size]) {
+  places: List<Place> = ["a", "b", "c", "d", "e", "f", "g", "h"]
+  roads = roads_of(
+    places.flat_map(from => List.filled_by(7, i => (from, places[i + 1], Int(minutes[i]))))
+  )
+  planner = Planner { roads, rules }
+  hours = if rng.below(4) == 0 { fresh } else { any_hours(edit rng) }
+  start = Position { place: "a", standing: Standing { time: 0, hours } }
+
+  var ways: List<Way> = [Way { standing: start.standing }], held = List<Load>()
+  for i in [0, 2, 4] {
+    arrivals = every_drive(rules, ways[..1], minutes[i])
+    opens = arrivals[rng.below(arrivals.size)].standing.time + rng.below(1_400) - 600
+    ready = every_approach(rules, ways, minutes[i], opens)
+    closes = max(opens, ready[rng.below(ready.size)].standing.time - rng.below(2))
+    load = Terms {
+      ..terms(places[i + 1], places[i + 2], opens, closes),
+      loading_minutes: rng.below(120),
+      unloading_minutes: rng.below(120),
+    }
+
+    held.push(Load { id: "{i}", terms: load })
+    delivered = every_carry(rules, ready, minutes[i + 1], load)
+    if keep_reachable(planner, start, held)[0].ids().has("{i}") {
+      expect not delivered.is_empty()
+      ways = delivered
+    } else {
+      expect delivered.all(way => way.is_beaten)
+    }
+  }
+
+  shown = offers.soonest_home(planner, keep_reachable(planner, start, held), "h")
+    else panic("every place has a road home")
+  at_home = every_drive(rules, ways, minutes[6])
+  expect at_home.any(way => way.standing.time == shown.home_at())
+  expect at_home.all(way => way.is_beaten or shown.home_at() <= way.standing.time)
+
+  if not shown.trip.hauls.is_empty() {
+    wish = Wish { start, home: "h", home_by: shown.home_at() }
+    expect offers.plan(planner, wish, shown.trip.loads()) == shown
+  }
+}
+
+test "no choice of time off keeps more loads, or is home sooner" (seed: u32) {
+  var rng = random.new(seed), minutes = List<Size>()
+  for _ in 0..7 { minutes.push(1 + rng.below([100, 900][rng.below(2)])) }
+  minutes[rng.below(7)] = [1 + rng.below(3_600), 3_600][rng.below(8) / 7]
+  expect_best_time_off(edit rng, us_rules, minutes)
+}
+
+test "nor does any under other rest rules" (seed: u32) {
+  var rng = random.new(seed), minutes = List<Size>()
+  rules = any_rules(edit rng)
+  longest = min(3 * rules.driving_allowed(fresh), rules.max_work_in_cycle)
+  for _ in 0..7 { minutes.push(1 + rng.below(longest)) }
+  expect_best_time_off(edit rng, rules, minutes)
 }

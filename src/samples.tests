@@ -1,4 +1,5 @@
 // Values that several test files use.
+import random
 import server/store
 import ./hours { RestRules }
 import ./loads { Pay, Terms }
@@ -13,6 +14,19 @@ pub const us_rules = RestRules {
   rest_minutes: 600,
   max_work_in_cycle: 4_200,
   restart_minutes: 2_040,
+}
+
+pub fn any_rules(edit rng: random.Rng) -> RestRules {
+  rest = 1 + rng.below(700)
+  RestRules {
+    max_driving_between_breaks: 60 + rng.below(500),
+    break_minutes: 1 + rng.below(min(rest, 60)),
+    max_driving_in_shift: 60 + rng.below(700),
+    max_shift: 60 + rng.below(1_000),
+    rest_minutes: rest,
+    max_work_in_cycle: 60 + rng.below(4_000),
+    restart_minutes: rest + rng.below(1_500),
+  }
 }
 
 // A load that takes no time at the dock.

@@ -4,7 +4,7 @@ import ./hours { Hours, RestRules, fresh }
 import ./loads { Terms }
 import ./logbook { Standing }
 import ./roads { Place, Roads }
-import ./samples { roads_of, terms, us_rules }
+import ./samples { any_rules, roads_of, terms, us_rules }
 import ./trips { Leg, Position }
 
 // Names each chain that a fresh driver in a is offered by the positions of its loads.
@@ -80,17 +80,7 @@ fn sample(seed: u32) -> Sample {
     loads.push(Load { id: "{id}", terms: at_docks })
   }
 
-  rest = 1 + rng.below(700)
-  rules = RestRules {
-    max_driving_between_breaks: 60 + rng.below(500),
-    break_minutes: 1 + rng.below(min(rest, 60)),
-    max_driving_in_shift: 60 + rng.below(700),
-    max_shift: 60 + rng.below(1_000),
-    rest_minutes: rest,
-    max_work_in_cycle: 60 + rng.below(4_000),
-    restart_minutes: rest + rng.below(1_500),
-  }
-
+  rules = any_rules(edit rng)
   driven = rng.below(2) * rng.below(900)
   hours = Hours {
     driving_since_break: driven / 2,
