@@ -1,10 +1,7 @@
 # Notes
 
 ## Open questions
-- **Should time off be planned across a whole chain?** It's chosen a road at a time, so a schedule is
-  lawful but not always the quickest, and a report can release a load that a cleverer one would reach.
-  A driver whose shift is over, with an hour left in their cycle and an hour to the pickup, is given a
-  rest and then a restart. Restarting at once would save ten hours. Planning ahead needs a wider search.
+None.
 
 ## Rules that must always hold
 1. A chain that I'm offered gets me home by the promised time, on the stated road times.
@@ -15,6 +12,10 @@
 6. When I report a delay, the later loads that I can't reach go back on the board, and I keep the rest.
    The rule on time off, below, says what "can't reach" means.
 7. Only dispatchers change loads, roads and rest rules, and no other driver sees or changes my chain.
+8. Within README.md's limit, I never lose a load, miss an offer or get home later because I was given
+   the wrong length of time off.
+9. However my time off is chosen, I never drive past a limit or load outside a window, and an offered
+   chain gets me home by my promise.
 
 ## Other rules
 - Only a road that's stated directly between two places is driven. Roads aren't joined into routes.
@@ -29,13 +30,17 @@
   cycle: only a restart clears it.
 - Loading and unloading count toward the shift and the cycle, never as a break, and are allowed past a limit.
 - Waiting is time off, and counts as a break, a rest or a restart if it's long enough.
-- Time off comes when a limit is reached. It's the shortest that lets the driver go on, or a longer one
-  if that's due on the same road anyway. A driver who is early may also stretch the wait into a break,
-  a rest or a restart, or leave later if the shift hasn't begun. "Can't be reached" means by none of these.
+- Time off on a road comes when a limit is reached. It may be a break, a rest or a restart: any that
+  lets the driver go on. A driver who is early may also stretch the wait into a break, a rest or a
+  restart, or leave later if the shift hasn't begun. "Can't be reached" means by none of these choices.
+- A chain fits if some such choices meet every window and the promise. It's offered, ranked and claimed
+  with those that get home soonest. Any schedule that ties may be shown, and a claim gets that same one.
+- A schedule needn't be weighed if it gets to the same point no sooner than another, and with no more
+  of any limit left.
 - An offer reserves nothing. A claim is scheduled afresh, and is refused if it no longer fits.
 - A driver holds one chain at a time. It doesn't expire, so they or a dispatcher have to end it.
-- A delay report goes through the later loads in order, and keeps each that can be reached after the
-  ones already kept.
+- A delay report goes through the later loads in order, and keeps each if some such choices haul both
+  it and those already kept. The chain then shows the soonest way home with the kept loads.
 - A load that can be reached is never taken from a driver, even if they'll be late home, which shows
   in `minutes_late`, or no road home is stated, which leaves no `home_at`. Giving it up is their choice.
 - Changing a road or a rest rule doesn't reschedule a held chain, since we don't know where the truck

@@ -66,6 +66,16 @@ A list takes `limit`, and `from`, which is the `next` of the page before. A refu
 `{"error": "load_taken", "message": "…"}`. A write that repeats an `idempotency-key` header gets the
 first reply.
 
+## How time off is chosen
+
+At each limit the planner weighs a break, a rest and a restart, and picks those that serve the whole
+chain, through to home. NOTES.md has the rule.
+
+**The limit:** under the rest rules above, that's done on roads of up to 64 hours. Under any rules, it's
+done on a road that takes at most eight times the shortest of the four limits, and at most
+`max_work_in_cycle`. A longer road gets the shortest time off that lets the driver go on, or a longer
+one if that's due on the same road anyway. Such a schedule is lawful, but a quicker one may be missed.
+
 ## Take care
 
 - **Changing a road or a rest rule doesn't reschedule a held chain.** It keeps its old schedule, and

@@ -36,7 +36,7 @@ pub data Hours {
 
 pub const fresh = Hours { driving_since_break: 0, driving_in_shift: 0, shift: 0, work_in_cycle: 0 }
 
-pub spec fn Hours.is_within(self, other: Hours) -> Bool {
+pub fn Hours.is_within(self, other: Hours) -> Bool {
   @driving_since_break <= other.driving_since_break
     and @driving_in_shift <= other.driving_in_shift
     and @shift <= other.shift

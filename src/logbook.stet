@@ -1,6 +1,7 @@
 // A driver's log, which puts in the time off that the rest rules call for.
 import ./clock { Minute }
-import ./hours { Hours, RestRules }
+import ./hours { Hours, RestRules, fresh }
+import ./weighing { Choice, weigh }
 
 pub type Activity = driving | loading | unloading | waiting | short_break | rest | restart
 
@@ -39,13 +40,81 @@ pub fn Log.wait(edit self, rules: RestRules, minutes: Size) {
   @stop(rules, activity, minutes)
 }
 
+// The longest road on which every choice of time off is weighed. Their number grows steeply with
+// the stops and the restarts that a road needs.
+pub fn longest_weighed_drive(rules: RestRules) -> Int {
+  min(8 * rules.driving_allowed(fresh), rules.max_work_in_cycle)
+}
+
+// Returns the ways to go on with a drive. Which is best depends on what follows it.
+pub fn Log.ways_to_drive(self, rules: RestRules, minutes: Size) -> List<Log> {
+  claim not result.is_empty()
+  claim every way in result { adds_drive(self, way, rules, minutes) }
+
+  // The driver stops only at a limit.
+  claim before Log.add(log, _, step) {
+    step.activity is :driving or not may_drive(rules, log.end.hours, 1)
+  }
+
+  if minutes > longest_weighed_drive(rules) { return @usual_ways_to_drive(rules, minutes) }
+
+  var arrived = List<Log>(), drives: List<Drive> = [Drive { log: self, left: minutes }]
+  while not drives.is_empty() {
+    var stopped = List<Drive>()
+    for drive in take drives {
+      further = drive.until_limit(rules)
+      if further.left == 0 { arrived.push(further.log) } else { stopped.push(further) }
+    }
+
+    drives = ways_to_go_on(rules, stopped)
+  }
+
+  arrived
+}
+
+// A drive with `left` minutes to go.
+type Drive { log: Log, left: Size }
+
+fn Drive.until_limit(take self, rules: RestRules) -> Drive {
+  stint = min(rules.driving_allowed(@log.end.hours), @left)
+  if stint > 0 {
+    @log.add(rules, Step { activity: :driving, minutes: stint })
+    @left -= stint
+  }
+
+  self
+}
+
+// Gives these drives each kind of time off that lets them go on, and is worth weighing.
+fn ways_to_go_on(rules: RestRules, stopped: [Drive]) -> List<Drive> {
+  var choices = List<Choice<Step>>()
+  for follows, drive in stopped {
+    for step in [
+      Step { activity: :short_break, minutes: rules.break_minutes },
+      Step { activity: :rest, minutes: rules.rest_minutes },
+      Step { activity: :restart, minutes: rules.restart_minutes },
+    ] {
+      end = drive.log.end.after(rules, step)
+      if rules.driving_allowed(end.hours) > 0 {
+        weigh(rules, edit choices, Choice { follows, next: step, end, left: drive.left })
+      }
+    }
+  }
+
+  choices.map(choice => {
+    var drive = stopped[choice.follows]
+    drive.log.add(rules, choice.next)
+    drive
+  })
+}
+
 // Usual rest rules gain nothing from more. Under odd ones, each further try would redo a long
 // drive.
 const max_skipped_breaks = 4
 
-// Returns the usual way to go on with a drive, and then a quicker one, if resting in place of its
-// first breaks adds no rest. That one leaves fewer hours, so which is best depends on what follows.
-pub fn Log.ways_to_drive(self, rules: RestRules, minutes: Size) -> List<Log> {
+// For a drive that's too long to weigh, returns the usual way, and then a quicker one if resting in
+// place of its first breaks adds no rest. That one leaves fewer hours for what follows.
+fn Log.usual_ways_to_drive(self, rules: RestRules, minutes: Size) -> List<Log> {
   claim not result.is_empty()
   claim every way in result { adds_drive(self, way, rules, minutes) }
 
@@ -111,16 +180,20 @@ fn Log.add(edit self, rules: RestRules, step: Step) {
       or is_lawful(self, rules)
   }
 
+  @steps.push(step)
+  @end = @end.after(rules, step)
+}
+
+fn Standing.after(self, rules: RestRules, step: Step) -> Standing {
   hours = if step.activity is :driving {
-    @end.hours.after_driving(step.minutes)
+    @hours.after_driving(step.minutes)
   } else if step.activity.is_work() {
-    @end.hours.after_other_work(step.minutes)
+    @hours.after_other_work(step.minutes)
   } else {
-    @end.hours.after_time_off(rules, step.minutes)
+    @hours.after_time_off(rules, step.minutes)
   }
 
-  @steps.push(step)
-  @end = Standing { time: @end.time + step.minutes, hours }
+  Standing { time: @time + step.minutes, hours }
 }
 
 fn break_is_enough(rules: RestRules, hours: Hours) -> Bool {

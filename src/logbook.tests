@@ -1,10 +1,14 @@
 import ./hours { fresh }
 import ./samples { us_rules }
 
+fn described(log: Log) -> Text {
+  log.steps.map(step => "{step.activity.name} {step.minutes}").join(", ")
+}
+
 fn drive_from(hours: Hours, minutes: Size) -> Text {
   var log = Log(Standing { time: 0, hours })
   log.drive(us_rules, minutes)
-  log.steps.map(step => "{step.activity.name} {step.minutes}").join(", ")
+  described(log)
 }
 
 test "a drive that ends just at a limit needs no time off" {
@@ -18,9 +22,39 @@ test "a minute more needs a break or a rest" {
   expect drive_from(fresh, 661) == "driving 480, short_break 30, driving 180, rest 600, driving 1"
 }
 
-test "a drive has a second way only if resting in place of a break is quicker" {
+fn ways_from(hours: Hours, minutes: Size) -> List<Text> {
+  Log(Standing { time: 0, hours }).ways_to_drive(us_rules, minutes).map(way => described(way))
+}
+
+test "at a limit, each kind of time off that lets the driver go on is tried" {
+  (short_break, rest, restart) = (
+    "driving 10, short_break 30, driving 50",
+    "driving 10, rest 600, driving 50",
+    "driving 10, restart 2040, driving 50",
+  )
+
+  hours = Hours { driving_since_break: 470, driving_in_shift: 470, shift: 470, work_in_cycle: 470 }
+  expect ways_from(hours, 10) == ["driving 10"]
+  expect ways_from(hours, 60) == [short_break, rest, restart]
+  expect ways_from(Hours { ..hours, shift: 800 }, 60) == [rest, restart]
+  expect ways_from(Hours { ..hours, work_in_cycle: 4_190 }, 60) == [restart]
+}
+
+test "a road that's past README.md's limit has just the usual ways" {
+  (rules, longest) = each(
+    (us_rules, 3_840),
+    (RestRules { ..us_rules, max_driving_between_breaks: 60 }, 480),
+    (RestRules { ..us_rules, max_work_in_cycle: 1_000 }, 1_000),
+  )
+
+  log = Log(Standing { time: 0, hours: fresh })
+  expect log.ways_to_drive(rules, longest).size > 2
+  expect log.ways_to_drive(rules, longest + 1) == log.usual_ways_to_drive(rules, longest + 1)
+}
+
+test "a drive has a second usual way only if resting in place of a break is quicker" {
   (minutes, ends) = each((660, "690"), (960, "1590 1560"), (961, "1591"), (1_440, "2700 2640"))
-  ways = Log(Standing { time: 0, hours: fresh }).ways_to_drive(us_rules, minutes)
+  ways = Log(Standing { time: 0, hours: fresh }).usual_ways_to_drive(us_rules, minutes)
   expect ways.map(way => "{way.end.time}").join(" ") == ends
 }
 
@@ -68,8 +102,11 @@ test "under any rules a drive ends, and never takes time off twice in a row" (
   }
 
   var log = Log(Standing { time: 0, hours })
+  weighed = log.ways_to_drive(rules, minutes % longest_weighed_drive(rules))
   log.drive(rules, minutes, skipped_breaks)
-  for i in 1..log.steps.size {
-    expect (log.steps[i].activity is :driving) != (log.steps[i - 1].activity is :driving)
+  for way in weighed + [log] {
+    for i in 1..way.steps.size {
+      expect (way.steps[i].activity is :driving) != (way.steps[i - 1].activity is :driving)
+    }
   }
 }

@@ -43,6 +43,12 @@ test "of the ways to wait, the one that's home first is offered" {
   expect offer.trip.hauls[0].approach.log.steps[0].activity == :waiting
 }
 
+test "a later start is kept, since an earlier one's shift would run out at the next pickup" {
+  offer = plan_from_home(9_000, [terms("a", "b", 10, 9_000), terms("c", "d", 760, 760)])
+  expect offer.trip.hauls[0].carry.log.start.time == 600
+  expect offer.home_at() == 760 + 330 + 30
+}
+
 test "miles and pay are added up over the whole trip" {
   offer = plan_from_home(9_000, [terms("b", "c", 0, 60, 10_000), terms("c", "d", 0, 160, 30_000)])
   expect mileage(offer.trip.hauls, offer.homeward) == Mileage { loaded: 400, empty: 90, total: 490 }

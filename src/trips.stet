@@ -3,6 +3,7 @@ import ./hours { RestRules }
 import ./loads { Load, Terms }
 import ./logbook { Log, Standing, Step, is_lawful, may_drive, minutes_driven }
 import ./roads { Miles, Place, Road, Roads }
+import ./weighing { Choice, weigh }
 
 // Where and when a driver has an empty truck.
 pub data Position { place: Place, standing: Standing }
@@ -143,49 +144,25 @@ pub fn Planner.extend(self, trips: [Trip], load: Load) -> List<Trip> {
 
   claim every trip in trips { @has_every_choice(result, trip, load) }
 
-  var extended = List<Trip>()
-  for trip in trips { extended.append(@extend_one(trip, load)) }
-
-  extended
+  ready = @next_legs(trips, trip => @approaches(trip.end(), load.terms))
+  delivered = @next_legs(ready, approach => @carries(approach.end, load.terms))
+  delivered.map(carry => {
+    approach = ready[carry.follows]
+    trip = trips[approach.follows]
+    Trip { ..trip, hauls: trip.hauls + [Haul { load, approach: approach.next, carry: carry.next }] }
+  })
 }
 
-fn Planner.extend_one(self, trip: Trip, load: Load) -> List<Trip> {
-  claim every longer in result { @adds_haul(trip, longer, load) }
-  claim @has_every_choice(result, trip, load)
-  claim result.is_empty()
-    != (@road(load.terms.origin, load.terms.destination) is not none
-      and @arrives_in_time(trip.end(), load.terms))
-
-  @ways_to_haul(trip.end(), load).map(haul => Trip { ..trip, hauls: trip.hauls + [haul] })
-}
-
-fn Planner.ways_to_haul(self, from: Position, load: Load) -> List<Haul> {
-  claim every haul in result {
-    haul.load == load and @is_haul(haul, from) and @is_choice(haul, from)
-  }
-
-  claim every haul: Haul {
-    if haul.load == load and @is_choice(haul, from) { result.has(haul) }
-  }
-
-  claim result.is_empty()
-    != (@road(load.terms.origin, load.terms.destination) is not none
-      and @arrives_in_time(from, load.terms))
-
-  var hauls = List<Haul>()
-  approaches = @approaches(from, load.terms)
-  for done, approach in approaches {
-    invariant every haul: Haul {
-      if haul.load == load and @is_choice(haul, from) and approaches[..done].has(haul.approach) {
-        hauls.has(haul)
-      }
+// Returns the legs after any of these ways that are worth weighing. They all end in one place.
+fn Planner.next_legs<T>(self, ways: [T], legs_after: fn(T) -> List<Leg>) -> List<Choice<Leg>> {
+  var choices = List<Choice<Leg>>()
+  for follows, way in ways {
+    for leg in take legs_after(way) {
+      weigh(@rules, edit choices, Choice { follows, end: leg.log.end, next: leg })
     }
-
-    carries = @carries(approach.log.end, load.terms)
-    hauls.append(carries.map(carry => Haul { load, approach, carry }))
   }
 
-  hauls
+  choices
 }
 
 // What it means for a schedule to be one that a driver can follow.

@@ -36,9 +36,12 @@ test "a load in the driver's own town needs no road to it, and takes its time at
 }
 
 test "an early driver waits, or makes a rest of the wait if the window allows" {
-  waiting = "driving 60, waiting 590, driving 90, rest 600, driving 10"
-  expect ways(on_shift, terms("b", "c", 650, 659)) == [waiting]
-  expect ways(on_shift, terms("b", "c", 650, 660)) == [waiting, "driving 60, rest 600, driving 100"]
+  waiting = ["rest 600", "restart 2040"].map(
+    off => "driving 60, waiting 590, driving 90, {off}, driving 10"
+  )
+  expect ways(on_shift, terms("b", "c", 650, 659)) == waiting
+  expect ways(on_shift, terms("b", "c", 650, 660))
+    == waiting + ["driving 60, rest 600, driving 100"]
 }
 
 test "a long wait is a rest already, and may become a restart" {
