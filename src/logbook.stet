@@ -46,6 +46,12 @@ pub fn longest_weighed_drive(rules: RestRules) -> Int {
   min(8 * rules.driving_allowed(fresh), rules.max_work_in_cycle)
 }
 
+// Roughly how many choices `ways_to_drive` weighs.
+pub fn choices_to_weigh(rules: RestRules, minutes: Size) -> Int {
+  if minutes > longest_weighed_drive(rules) { return 0 }
+  (minutes / rules.driving_allowed(fresh)).pow(3)
+}
+
 // Returns the ways to go on with a drive. Which is best depends on what follows it.
 pub fn Log.ways_to_drive(self, rules: RestRules, minutes: Size) -> List<Log> {
   claim not result.is_empty()

@@ -2,10 +2,11 @@
 // that it might be home on time, and might pay enough to rank.
 import ./clock { Minute }
 import ./loads { Load, are_distinct }
-import ./logbook { Standing }
+import ./logbook { Standing, choices_to_weigh }
 import ./network { Job, Least, Town, later, least_time, least_to_restart, plus }
 import ./offers { Offer, Wish, keeps_promise, max_loads, minutes_in_day }
 import ./outlook { Outlook, Prices, time_alone }
+import ./roads { Place }
 import ./trips { Planner, Trip }
 
 // Work is counted in glances at a load or a road. This many take a second or less.
@@ -13,6 +14,7 @@ pub const usual_budget = 500_000_000
 const work_per_lead = 50
 const work_per_schedule = 500
 const work_per_step = 4
+const work_per_choice = 20
 
 // If `is_complete` is false, the budget ran out, and there may be better chains than these.
 pub data Found { offers: List<Offer>, is_complete: Bool }
@@ -138,9 +140,7 @@ fn Search.complete(edit self, partial: Partial, more: Size) {
       return
     }
 
-    var trips = @planner.extend(hopeful, @loads[lead.job.pick])
-    @work += work_per_schedule * (hopeful.size + trips.size)
-    @work += work_per_step * trips.sum(trip => trip.step_count())
+    var trips = @extend(hopeful, lead.job.pick)
     trips.retain(trip => @could_rank_after(lead, trip, more - 1))
     if trips.is_empty() { continue }
 
@@ -150,6 +150,22 @@ fn Search.complete(edit self, partial: Partial, more: Size) {
     @complete(Partial { picks, town: lead.job.to, pay_cents: lead.pay_cents, trips }, more - 1)
     @raise_bar()
   }
+}
+
+// Adds a load to these trips, and counts the work.
+fn Search.extend(edit self, trips: [Trip], pick: Size) -> List<Trip> {
+  load = @loads[pick]
+  longer = @planner.extend(trips, load)
+  @work += work_per_schedule * (trips.size + longer.size)
+    + work_per_step * longer.sum(trip => trip.step_count())
+    + trips.size * @work_to_weigh(trips[0].end().place, load.terms.origin)
+    + longer.size * @work_to_weigh(load.terms.origin, load.terms.destination)
+  longer
+}
+
+fn Search.work_to_weigh(self, from: Place, to: Place) -> Int {
+  road = @planner.road(from, to) else panic("the search follows only stated roads")
+  work_per_choice * choices_to_weigh(@planner.rules, road.minutes)
 }
 
 // Returns the loads that are worth trying next, with the most promising first.
@@ -214,6 +230,7 @@ fn Search.with_due_restart(self, standing: Standing, work_ahead: i128) -> Least 
 
 fn Search.rank(edit self, chain: Partial) {
   offer = offers.soonest_home(@planner, chain.trips, @wish.home) else return
+  @work += chain.trips.size * @work_to_weigh(offer.homeward.from, offer.homeward.to)
   if offer.home_at() > @wish.home_by { return }
 
   @best.push(Ranked {

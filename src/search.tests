@@ -244,3 +244,14 @@ test "a schedule with many stops uses more of the budget" {
   hourly_rests = RestRules { ..us_rules, max_driving_in_shift: 60 }
   expect not search_ties(hourly_rests, 10_000, opens: 0, budget: 2_400_000).is_complete
 }
+
+test "so does a road with many choices of time off to weigh" {
+  start = Position { place: "a", standing: Standing { time: 0, hours: fresh } }
+  loads = List.filled_by(50, i => Load { id: "{i}", terms: terms("a", "b", 0, 0) })
+  for (minutes_home, is_complete) in [(3_840, false), (3_841, true)] {
+    roads = roads_of([("a", "b", 60), ("b", "c", minutes_home)])
+    wish = Wish { start, home: "c", home_by: 900_000 }
+    found = best_offers(Planner { roads, rules: us_rules }, wish, loads, 1, budget: 200_000)
+    expect found.is_complete == is_complete
+  }
+}
