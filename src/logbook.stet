@@ -102,7 +102,7 @@ fn ways_to_go_on(rules: RestRules, stopped: [Drive]) -> List<Drive> {
     ] {
       end = drive.log.end.after(rules, step)
       if rules.driving_allowed(end.hours) > 0 {
-        weigh(rules, edit choices, Choice { follows, next: step, end, left: drive.left })
+        weigh(edit choices, Choice { follows, next: step, end, left: drive.left }, margin: 0)
       }
     }
   }

@@ -1,7 +1,9 @@
 // Schedules a driver through loads, on the stated roads and under the rest rules.
 import ./hours { RestRules }
 import ./loads { Load, Terms }
-import ./logbook { Log, Standing, Step, is_lawful, may_drive, minutes_driven }
+import ./logbook {
+  Log, Standing, Step, is_lawful, longest_weighed_drive, may_drive, minutes_driven,
+}
 import ./roads { Miles, Place, Road, Roads }
 import ./weighing { Choice, weigh }
 
@@ -144,8 +146,10 @@ pub fn Planner.extend(self, trips: [Trip], load: Load) -> List<Trip> {
 
   claim every trip in trips { @has_every_choice(result, trip, load) }
 
-  ready = @next_legs(trips, trip => @approaches(trip.end(), load.terms))
-  delivered = @next_legs(ready, approach => @carries(approach.end, load.terms))
+  first = trips.first() else return []
+  margin = @margin(first, load.terms) else return []
+  ready = next_legs(trips, margin, trip => @approaches(trip.end(), load.terms))
+  delivered = next_legs(ready, margin, approach => @carries(approach.end, load.terms))
   delivered.map(carry => {
     approach = ready[carry.follows]
     trip = trips[approach.follows]
@@ -153,12 +157,25 @@ pub fn Planner.extend(self, trips: [Trip], load: Load) -> List<Trip> {
   })
 }
 
+// A way that's up to a rest behind another may yet do better. Such ways pile up with each stop, so
+// they're dropped once a chain has a lot of driving. Returns none if a road isn't stated.
+fn Planner.margin(self, trip: Trip, next: Terms) -> Size? {
+  var driving = 0, place = trip.start.place
+  for terms in trip.hauls.map(haul => haul.load.terms) + [next] {
+    driving += try @road(place, terms.origin)?.minutes
+    driving += try @road(terms.origin, terms.destination)?.minutes
+    place = terms.destination
+  }
+
+  if driving <= longest_weighed_drive(@rules) { @rules.rest_minutes } else { 0 }
+}
+
 // Returns the legs after any of these ways that are worth weighing. They all end in one place.
-fn Planner.next_legs<T>(self, ways: [T], legs_after: fn(T) -> List<Leg>) -> List<Choice<Leg>> {
+fn next_legs<T>(ways: [T], margin: Size, legs_after: fn(T) -> List<Leg>) -> List<Choice<Leg>> {
   var choices = List<Choice<Leg>>()
   for follows, way in ways {
     for leg in take legs_after(way) {
-      weigh(@rules, edit choices, Choice { follows, end: leg.log.end, next: leg })
+      weigh(edit choices, Choice { follows, end: leg.log.end, next: leg }, margin)
     }
   }
 

@@ -53,3 +53,24 @@ test "a driver whose shift hasn't begun may leave later" {
   expect ways(fresh, terms("b", "c", 500, 500))
     == ["driving 60, waiting 440, driving 100", "waiting 440, driving 60, driving 100"]
 }
+
+test "the ways to haul a long chain stay few, even if a restart is little more than a rest" {
+  rules = RestRules {
+    max_driving_between_breaks: 60,
+    break_minutes: 30,
+    max_driving_in_shift: 65,
+    max_shift: 425,
+    rest_minutes: 10_858,
+    max_work_in_cycle: 457,
+    restart_minutes: 10_871,
+  }
+
+  planner = Planner { roads: roads_of([("a", "b", 457), ("b", "a", 450)]), rules }
+  start = Position { place: "b", standing: Standing { time: 0, hours: fresh } }
+  var trips: List<Trip> = [Trip { start }]
+  for id in 0..3 {
+    trips = planner.extend(trips, Load { id: "{id}", terms: terms("a", "b", 0, 9_000_000) })
+  }
+
+  expect 1 <= trips.size <= 300
+}

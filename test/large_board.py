@@ -1,5 +1,5 @@
 #!/usr/bin/env python3
-"""Runs the built server with a large board: searches, drivers who race to claim, and a kill."""
+"""Runs the built server with a large board: searches, racing claims, a kill and long roads."""
 import http.client
 import json
 import math
@@ -129,6 +129,28 @@ def claim_first_free(token, sent, offers):
     return None
 
 
+def haul_long_roads(boss, rules, minutes, name):
+    """Searches, claims and reports on a chain whose seven roads all take about this long."""
+    places = [f"{name}{i}" for i in range(8)]
+    roads = {(a, b): {"from": a, "to": b, "miles": 1000, "minutes": minutes - 7 * i}
+             for i, (a, b) in enumerate(zip(places, places[1:]))}
+    call(boss, "POST", "/roads", {"roads": list(roads.values())})
+    call(boss, "PUT", "/rest-rules", rules)
+    for origin in [1, 3, 5] * 4:
+        call(boss, "POST", "/loads", {
+            "origin": places[origin], "destination": places[origin + 1], "pay_cents": 900_000,
+            "pickup_opens": after(2 * minutes * origin), "pickup_closes": after(300 * 1440),
+            "loading_minutes": 60, "unloading_minutes": 60,
+        })
+
+    driver, sent = hire(boss, name), wish(places[0], places[7], 300)
+    offer = search(driver, sent, roads)[0]
+    assert call(driver, "POST", "/chain", dict(sent, loads=offer["loads"]))["legs"] == offer["legs"]
+    position = {key: sent[key] for key in ("place", "ready_at", "used_minutes")}
+    report = call(driver, "POST", "/chain/delays", dict(position, last_picked_up=None))
+    assert report["chain"]["legs"] == offer["legs"]
+
+
 server = start_server()
 try:
     boss = call(None, "POST", "/login", {"name": "boss", "password": PASSWORD})["token"]
@@ -152,6 +174,11 @@ try:
     on_board = call(boss, "GET", "/loads?status=held")["loads"]
     assert {load["id"]: load["driver"] for load in on_board} == held
     assert call(boss, "GET", "/chains")["chains"] == sorted(chains, key=lambda c: c["driver"])
+
+    hourly = dict(RULES, max_driving_between_breaks=60)
+    haul_long_roads(boss, RULES, 3840, "far")
+    haul_long_roads(boss, hourly, 14_400, "farthest")
+    haul_long_roads(boss, dict(hourly, max_driving_in_shift=67, max_work_in_cycle=630), 480, "odd")
 
     server.terminate()
     assert server.wait(10) == 0
