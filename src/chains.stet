@@ -82,6 +82,15 @@ pub fn Chain.after_report(self, planner: Planner, count: Size, from: Position) -
     keeps_all_in_reach(planner, result.trip, @trip.loads()[count..])
   }
 
+  // No unbeaten way to haul the kept loads is home sooner.
+  claim every way: Trip {
+    if succeeds
+        and planner.is_unbeaten(way, from, result.trip.loads())
+        and planner.drive(way.end(), @home) is some(other) {
+      result.homeward is some(leg) and leg.log.end.time <= other.log.end.time
+    }
+  }
+
   claim if succeeds { result.past == @past + @driven(count, from.place) }
   claim if succeeds { result.picked_up() == @picked_up() + @held()[..count] }
   claim if succeeds and @is_unbroken() {

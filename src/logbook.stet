@@ -66,8 +66,16 @@ pub fn Log.ways_to_drive(self, rules: RestRules, minutes: Size) -> List<Log> {
 
   var arrived = List<Log>(), drives: List<Drive> = [Drive { log: self, left: minutes }]
   while not drives.is_empty() {
+    invariant not (arrived.is_empty() and drives.is_empty())
+    invariant every drive in drives { drive.is_part_of(self, rules, minutes) }
+
     var stopped = List<Drive>()
-    for drive in take drives {
+    for done, drive in take drives {
+      invariant if done > 0 { not (arrived.is_empty() and stopped.is_empty()) }
+      invariant every each_drive in stopped {
+        each_drive.is_part_of(self, rules, minutes) and each_drive.is_stopped(rules)
+      }
+
       further = drive.until_limit(rules)
       if further.left == 0 { arrived.push(further.log) } else { stopped.push(further) }
     }
@@ -93,13 +101,28 @@ fn Drive.until_limit(take self, rules: RestRules) -> Drive {
 
 // Gives these drives each kind of time off that lets them go on, and is worth weighing.
 fn ways_to_go_on(rules: RestRules, stopped: [Drive]) -> List<Drive> {
+  claim result.is_empty() == stopped.is_empty()
+  claim before Log.add(log, _, _) {
+    any drive in stopped { log == drive.log }
+  }
+
+  claim every rested in result {
+    any drive in stopped {
+      rested.left == drive.left and adds_driving(drive.log, rested.log, rules, 0)
+    }
+  }
+
   var choices = List<Choice<Step>>()
   for follows, drive in stopped {
+    invariant every choice in choices { choice.next.activity is not :driving }
+
     for step in [
       Step { activity: :short_break, minutes: rules.break_minutes },
       Step { activity: :rest, minutes: rules.rest_minutes },
       Step { activity: :restart, minutes: rules.restart_minutes },
     ] {
+      invariant every choice in choices { choice.next.activity is not :driving }
+
       end = drive.log.end.after(rules, step)
       if rules.driving_allowed(end.hours) > 0 {
         weigh(edit choices, Choice { follows, next: step, end, left: drive.left }, margin: 0)
@@ -107,11 +130,16 @@ fn ways_to_go_on(rules: RestRules, stopped: [Drive]) -> List<Drive> {
     }
   }
 
-  choices.map(choice => {
-    var drive = stopped[choice.follows]
-    drive.log.add(rules, choice.next)
-    drive
-  })
+  choices.map(choice => stopped[choice.follows].after_time_off(rules, choice.next))
+}
+
+fn Drive.after_time_off(self, rules: RestRules, step: Step) -> Drive {
+  claim result.left == @left
+  claim if step.activity is not :driving { adds_driving(@log, result.log, rules, 0) }
+
+  var log = @log
+  log.add(rules, step)
+  Drive { log, left: @left }
 }
 
 // Usual rest rules gain nothing from more. Under odd ones, each further try would redo a long
@@ -234,13 +262,29 @@ pub spec fn is_lawful(log: Log, rules: RestRules) -> Bool {
 }
 
 spec fn adds_drive(log: Log, longer: Log, rules: RestRules, minutes: Int) -> Bool {
+  adds_driving(log, longer, rules, minutes)
+    and if minutes == 0 or may_drive(rules, log.end.hours, minutes) {
+      longer.end.time == log.end.time + minutes
+    }
+}
+
+spec fn adds_driving(log: Log, longer: Log, rules: RestRules, minutes: Int) -> Bool {
   longer.start == log.start
     and minutes_driven(longer.steps) == minutes_driven(log.steps) + minutes
     and (if log.steps.size > 0 { longer.steps.first() == log.steps.first() })
-    and (if minutes == 0 or may_drive(rules, log.end.hours, minutes) {
-      longer.end.time == log.end.time + minutes
-    })
     and if is_lawful(log, rules) { is_lawful(longer, rules) }
+}
+
+// This is on its way to adding that drive to the log. One that fits the hours is made in one go.
+spec fn Drive.is_part_of(self, log: Log, rules: RestRules, minutes: Int) -> Bool {
+  adds_driving(log, @log, rules, minutes - @left)
+    and if minutes == 0 or may_drive(rules, log.end.hours, minutes) {
+      @log == log and @left == minutes
+    }
+}
+
+spec fn Drive.is_stopped(self, rules: RestRules) -> Bool {
+  @left > 0 and not may_drive(rules, @log.end.hours, 1)
 }
 
 pub spec fn may_drive(rules: RestRules, used: Hours, minutes: Int) -> Bool {

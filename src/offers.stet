@@ -32,10 +32,10 @@ pub fn plan(planner: Planner, wish: Wish, loads: [Load]) -> Offer {
     keeps_promise(planner, wish, result) and result.trip.loads() == loads
   }
 
-  // The loads are refused only if no way to haul them is home in time, and no way is home sooner.
+  // The loads are refused only if no unbeaten way is home in time, and none is home sooner.
   claim if succeeds { planner.is_way(result.trip, wish.start, loads) }
   claim every trip: Trip {
-    if planner.is_way(trip, wish.start, loads)
+    if planner.is_unbeaten(trip, wish.start, loads)
         and planner.drive(trip.end(), wish.home) is some(homeward)
         and homeward.log.end.time <= wish.home_by {
       succeeds and result.home_at() <= homeward.log.end.time
@@ -46,7 +46,7 @@ pub fn plan(planner: Planner, wish: Wish, loads: [Load]) -> Offer {
 
   var trips: List<Trip> = [Trip { start: wish.start }]
   for done, load in loads {
-    invariant planner.are_all_ways(trips, wish.start, loads[..done])
+    invariant planner.are_best_ways(trips, wish.start, loads[..done])
     invariant every trip in trips {
       trip.start == wish.start and planner.is_trip(trip) and trip.loads() == loads[..done]
     }

@@ -6,15 +6,15 @@ import ./trips { Planner, Position, Trip, extend_misses_no_way }
 // kept. Returns the ways to haul those.
 pub fn keep_reachable(planner: Planner, from: Position, loads: [Load]) -> List<Trip> {
   claim not result.is_empty()
-  claim planner.are_all_ways(result, from, in_reach(planner, from, loads))
+  claim planner.are_best_ways(result, from, in_reach(planner, from, loads))
   claim every trip in result {
     trip.start == from and planner.is_trip(trip) and keeps_all_in_reach(planner, trip, loads)
   }
 
   var trips: List<Trip> = [Trip { start: from }]
   for done, load in loads {
-    // No way to haul the kept loads is lost, so a load that follows none of them is out of reach.
-    invariant planner.are_all_ways(trips, from, in_reach(planner, from, loads[..done]))
+    // No unbeaten way to haul the kept loads is lost.
+    invariant planner.are_best_ways(trips, from, in_reach(planner, from, loads[..done]))
     invariant every trip in trips { planner.is_trip(trip) }
     invariant every trip in trips {
       every i in 0..done {
@@ -27,6 +27,7 @@ pub fn keep_reachable(planner: Planner, from: Position, loads: [Load]) -> List<T
     spec kept = in_reach(planner, from, loads[..done])
     proof extend_misses_no_way(planner, trips, from, kept, load, longer)
     prove planner.can_haul(from, kept + [load]) == not longer.is_empty()
+    prove if planner.has_unbeaten_way(from, kept + [load]) { not longer.is_empty() }
     if not longer.is_empty() { trips = longer }
   }
 
@@ -53,13 +54,14 @@ pub spec fn in_reach(planner: Planner, from: Position, loads: [Load]) -> [Load] 
   if planner.can_haul(from, kept + [last]) { kept + [last] } else { kept }
 }
 
-// If driving straight to the load is in time, from where this very trip is after the earlier loads
-// that it kept, then the load comes next in it.
+// The load comes next in the trip, after the earlier ones that it kept, if any unbeaten way hauls
+// them all. So it does if driving straight to it is in time, from where this very trip is then.
 spec fn is_kept_if_in_time(planner: Planner, trip: Trip, earlier: [Load], load: Load) -> Bool {
-  turn = in_reach(planner, trip.start, earlier).size
-  if planner.arrives_in_time(trip.position_after(turn), load.terms)
-      and planner.road(load.terms.origin, load.terms.destination) is not none {
-    trip.hauls.get(turn)?.load == load
+  kept = in_reach(planner, trip.start, earlier)
+  is_in_time = planner.arrives_in_time(trip.position_after(kept.size), load.terms)
+    and planner.road(load.terms.origin, load.terms.destination) is not none
+  if is_in_time or planner.has_unbeaten_way(trip.start, kept + [load]) {
+    trip.hauls.get(kept.size)?.load == load
   }
 }
 
@@ -69,10 +71,5 @@ proof fn all_are_in_reach(planner: Planner, from: Position, loads: [Load]) {
   if loads.size > 0 {
     earlier = loads[..loads.size - 1]
     all_are_in_reach(planner, from, earlier)
-    prove every trip: Trip {
-      if planner.is_way(trip, from, loads) { planner.can_haul(from, earlier) }
-    } by {
-      prove planner.is_way(Trip { start: from, hauls: trip.hauls[..earlier.size] }, from, earlier)
-    }
   }
 }

@@ -5,7 +5,7 @@ import ./logbook {
   Log, Standing, Step, is_lawful, longest_weighed_drive, may_drive, minutes_driven,
 }
 import ./roads { Miles, Place, Road, Roads }
-import ./weighing { Choice, weigh }
+import ./weighing { Choice, beats, is_as_good, weigh }
 
 // Where and when a driver has an empty truck.
 pub data Position { place: Place, standing: Standing }
@@ -144,38 +144,81 @@ pub fn Planner.extend(self, trips: [Trip], load: Load) -> List<Trip> {
     != (@road(load.terms.origin, load.terms.destination) is not none
       and any trip in trips { @arrives_in_time(trip.end(), load.terms) })
 
-  claim every trip in trips { @has_every_choice(result, trip, load) }
+  claim every trip in trips { @has_best_choices(result, trips, trip, load) }
 
-  first = trips.first() else return []
-  margin = @margin(first, load.terms) else return []
-  ready = next_legs(trips, margin, trip => @approaches(trip.end(), load.terms))
-  delivered = next_legs(ready, margin, approach => @carries(approach.end, load.terms))
-  delivered.map(carry => {
+  margin = @margin(trips.first() else return [], load.terms)
+  ready = worth_weighing(trips.map(trip => @approaches(trip.end(), load.terms)), margin)
+  prove ready.is_empty() != any trip in trips { @arrives_in_time(trip.end(), load.terms) }
+
+  delivered = worth_weighing(ready.map(approach => @carries(approach.end, load.terms)), margin)
+  prove delivered.is_empty()
+    == (ready.is_empty() or @road(load.terms.origin, load.terms.destination) is none)
+
+  extended = delivered.map(carry => {
     approach = ready[carry.follows]
     trip = trips[approach.follows]
     Trip { ..trip, hauls: trip.hauls + [Haul { load, approach: approach.next, carry: carry.next }] }
   })
+
+  prove every i, carry in delivered { extended[i].end().standing == carry.end }
+  prove every trip in trips {
+    every haul: Haul {
+      if haul.load == load and @is_choice(haul, trip.end()) {
+        (any rival in trips { @beats_to_pickup(rival, haul) })
+          or any carry in delivered { is_as_good(carry.end, haul.carry.log.end) }
+      }
+    }
+  } by {
+    prove any approach in ready { is_as_good(approach.end, haul.approach.log.end) }
+    prove every approach in ready {
+      if beats(approach.end, haul.approach.log.end) {
+        @beats_to_pickup(trips[approach.follows], haul)
+      }
+    }
+
+    prove every approach in ready {
+      if approach.end == haul.approach.log.end {
+        any carry in delivered { is_as_good(carry.end, haul.carry.log.end) }
+      }
+    }
+  }
+
+  extended
 }
 
 // A way that's up to a rest behind another may yet do better. Such ways pile up with each stop, so
-// they're dropped once a chain has a lot of driving. Returns none if a road isn't stated.
-fn Planner.margin(self, trip: Trip, next: Terms) -> Size? {
+// they're dropped once a chain has a lot of driving. A road that isn't stated has no ways.
+fn Planner.margin(self, trip: Trip, next: Terms) -> Size {
   var driving = 0, place = trip.start.place
   for terms in trip.hauls.map(haul => haul.load.terms) + [next] {
-    driving += try @road(place, terms.origin)?.minutes
-    driving += try @road(terms.origin, terms.destination)?.minutes
+    driving += @road(place, terms.origin)?.minutes else 0
+    driving += @road(terms.origin, terms.destination)?.minutes else 0
     place = terms.destination
   }
 
   if driving <= longest_weighed_drive(@rules) { @rules.rest_minutes } else { 0 }
 }
 
-// Returns the legs after any of these ways that are worth weighing. They all end in one place.
-fn next_legs<T>(ways: [T], margin: Size, legs_after: fn(T) -> List<Leg>) -> List<Choice<Leg>> {
+// `legs_after` has the legs that could follow each of some ways. They all end in one place.
+fn worth_weighing(legs_after: [List<Leg>], margin: Size) -> List<Choice<Leg>> {
+  claim every choice in result {
+    choice.follows < legs_after.size
+      and legs_after[choice.follows].has(choice.next)
+      and choice.end == choice.next.log.end
+  }
+
+  claim every legs in legs_after {
+    every leg in legs {
+      any choice in result { is_as_good(choice.end, leg.log.end) }
+    }
+  }
+
+  claim result.is_empty() == every legs in legs_after { legs.is_empty() }
+
   var choices = List<Choice<Leg>>()
-  for follows, way in ways {
-    for leg in take legs_after(way) {
-      weigh(edit choices, Choice { follows, end: leg.log.end, next: leg }, margin)
+  for follows, legs in legs_after {
+    for leg in legs {
+      weigh(edit choices, Choice { follows, next: leg, end: leg.log.end }, margin)
     }
   }
 
@@ -237,10 +280,55 @@ spec fn Planner.adds_haul(self, trip: Trip, longer: Trip, load: Load) -> Bool {
     and @is_choice(haul, trip.end())
 }
 
-// What it means for loads to be in reach: some choice of how to drive and wait is in time for all.
+// What it means for loads to be in reach: some choice of how to drive and wait is in time for all,
+// among those that are weighed. `are_best_ways` says which those include.
 
 pub spec fn Planner.can_haul(self, from: Position, loads: [Load]) -> Bool {
-  any trip: Trip { @is_way(trip, from, loads) }
+  not @weighed_ways(from, loads).is_empty()
+}
+
+spec fn Planner.weighed_ways(self, from: Position, loads: [Load]) -> [Trip] {
+  claim result.size <= 1 << 48
+
+  last = loads.last() else return [Trip { start: from }]
+  earlier = @weighed_ways(from, loads[..loads.size - 1])
+  if @extend(earlier, last) returns _ { @extend(earlier, last) } else { [] }
+}
+
+pub spec fn Planner.are_best_ways(self, trips: [Trip], from: Position, loads: [Load]) -> Bool {
+  trips == @weighed_ways(from, loads)
+    and (every trip in trips { @is_way(trip, from, loads) })
+    and every way: Trip {
+      if @is_unbeaten(way, from, loads) {
+        any trip in trips { trip.end() == way.end() }
+      }
+    }
+}
+
+// The trip is a way to haul these loads, and no other beats it to any pickup or delivery.
+pub spec fn Planner.is_unbeaten(self, trip: Trip, from: Position, loads: [Load]) -> Bool {
+  @is_way(trip, from, loads) and every i, haul in trip.hauls {
+    every rival: Trip {
+      not (@is_way(rival, from, loads[..i]) and @beats_to_pickup(rival, haul))
+        and not (@is_way(rival, from, loads[..=i])
+          and beats(rival.end().standing, haul.carry.log.end))
+    }
+  }
+}
+
+pub spec fn Planner.has_unbeaten_way(self, from: Position, loads: [Load]) -> Bool {
+  opaque
+
+  any way: Trip { @is_unbeaten(way, from, loads) }
+}
+
+spec fn Planner.beats_to_pickup(self, rival: Trip, haul: Haul) -> Bool {
+  opaque
+
+  @approaches(rival.end(), haul.load.terms) returns _
+    and any leg in @approaches(rival.end(), haul.load.terms) {
+      beats(leg.log.end, haul.approach.log.end)
+    }
 }
 
 // The trip hauls just these loads, each in one of the ways that `approaches` and `carries` have.
@@ -258,15 +346,9 @@ spec fn Planner.covers_every_wait(self, legs: [Leg], direct: Leg, terms: Terms) 
     if time < terms.pickup_opens <= time + wait <= terms.pickup_closes
         and hours.after_time_off(@rules, wait) returns rested {
       any leg in legs {
-        leg.log.end.time <= time + wait and leg.log.end.hours.is_within(rested)
+        is_as_good(leg.log.end, Standing { time: time + wait, hours: rested })
       }
     }
-  }
-}
-
-pub spec fn Planner.are_all_ways(self, trips: [Trip], from: Position, loads: [Load]) -> Bool {
-  (every trip in trips { @is_way(trip, from, loads) }) and every trip: Trip {
-    if @is_way(trip, from, loads) { trips.has(trip) }
   }
 }
 
@@ -279,12 +361,18 @@ spec fn Planner.is_choice(self, haul: Haul, from: Position) -> Bool {
     and @carries(haul.approach.log.end, haul.load.terms).has(haul.carry)
 }
 
-spec fn Planner.has_every_choice(self, extended: [Trip], trip: Trip, load: Load) -> Bool {
+// Each way to haul the load after `trip` is beaten to the pickup, or one of `extended` is as good.
+spec fn Planner.has_best_choices(
+  self,
+  extended: [Trip],
+  rivals: [Trip],
+  trip: Trip,
+  load: Load,
+) -> Bool {
   every haul: Haul {
     if haul.load == load and @is_choice(haul, trip.end()) {
-      any longer in extended {
-        longer.start == trip.start and longer.hauls == trip.hauls + [haul]
-      }
+      (any rival in rivals { @beats_to_pickup(rival, haul) })
+        or any longer in extended { is_as_good(longer.end().standing, haul.carry.log.end) }
     }
   }
 }
@@ -302,17 +390,30 @@ pub proof fn extend_misses_no_way(
   load: Load,
   longer: [Trip],
 ) {
-  require planner.are_all_ways(trips, from, loads)
+  require planner.are_best_ways(trips, from, loads)
   require planner.extend(trips, load) returns _, planner.extend(trips, load) == longer
-  claim planner.are_all_ways(longer, from, loads + [load])
+  claim planner.are_best_ways(longer, from, loads + [load])
 
-  prove every trip: Trip {
-    if planner.is_way(trip, from, loads + [load]) { longer.has(trip) }
+  all = loads + [load]
+  prove all[..loads.size] == loads
+  prove longer == planner.weighed_ways(from, all)
+  prove every trip in longer { planner.is_way(trip, from, all) }
+  prove every way: Trip {
+    if planner.is_unbeaten(way, from, all) {
+      any trip in longer { trip.end() == way.end() }
+    }
   } by {
-    shorter = Trip { start: from, hauls: trip.hauls[..loads.size] }
+    shorter = Trip { start: from, hauls: way.hauls[..loads.size] }
+    haul = way.hauls[loads.size]
     prove planner.is_way(shorter, from, loads)
-    prove trips.has(shorter)
-    prove planner.is_choice(trip.hauls[loads.size], shorter.end())
-    prove trip.hauls == shorter.hauls + [trip.hauls[loads.size]]
+    prove every i in 0..=loads.size { all[..i] == loads[..i] }
+    prove planner.is_unbeaten(shorter, from, loads)
+    prove planner.is_choice(haul, shorter.end())
+    prove haul.carry.to == load.terms.destination
+    prove every rival in trips { not planner.beats_to_pickup(rival, haul) }
+    prove any trip in longer { is_as_good(trip.end().standing, haul.carry.log.end) }
+    prove all[..=loads.size] == all
+    prove every trip in longer { not beats(trip.end().standing, haul.carry.log.end) }
+    prove every trip in longer { trip.end().place == load.terms.destination }
   }
 }

@@ -20,3 +20,16 @@ fn covers(first: Standing, second: Standing, margin: Size) -> Bool {
     and first.hours.is_within(second.hours)
     and (lead > margin or first.hours.shift + lead <= second.hours.shift)
 }
+
+// At the same point, the first is no later than the second, and has used no more of any limit.
+pub spec fn is_as_good(first: Standing, second: Standing) -> Bool {
+  first.time <= second.time
+    and first.hours.driving_since_break <= second.hours.driving_since_break
+    and first.hours.driving_in_shift <= second.hours.driving_in_shift
+    and first.hours.shift <= second.hours.shift
+    and first.hours.work_in_cycle <= second.hours.work_in_cycle
+}
+
+pub spec fn beats(first: Standing, second: Standing) -> Bool {
+  is_as_good(first, second) and first != second
+}
