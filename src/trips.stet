@@ -395,7 +395,6 @@ pub proof fn extend_misses_no_way(
   claim planner.are_best_ways(longer, from, loads + [load])
 
   all = loads + [load]
-  prove all[..loads.size] == loads
   prove longer == planner.weighed_ways(from, all)
   prove every trip in longer { planner.is_way(trip, from, all) }
   prove every way: Trip {
@@ -405,15 +404,9 @@ pub proof fn extend_misses_no_way(
   } by {
     shorter = Trip { start: from, hauls: way.hauls[..loads.size] }
     haul = way.hauls[loads.size]
-    prove planner.is_way(shorter, from, loads)
-    prove every i in 0..=loads.size { all[..i] == loads[..i] }
     prove planner.is_unbeaten(shorter, from, loads)
     prove planner.is_choice(haul, shorter.end())
     prove haul.carry.to == load.terms.destination
-    prove every rival in trips { not planner.beats_to_pickup(rival, haul) }
-    prove any trip in longer { is_as_good(trip.end().standing, haul.carry.log.end) }
-    prove all[..=loads.size] == all
     prove every trip in longer { not beats(trip.end().standing, haul.carry.log.end) }
-    prove every trip in longer { trip.end().place == load.terms.destination }
   }
 }
