@@ -17,23 +17,30 @@ fn Prices.score(self, pay_cents: Int, takes: Least) -> Scores {
 }
 
 // `best[more][town]` is the highest score of any way home from that town with just that many more
-// loads, or none if there's no such way.
-pub type Outlook { pub readonly prices: Prices, best: List<List<Scores?>> }
+// loads, or none if there's no such way. `best_with_job` has one of that town's loads before those.
+pub type Outlook {
+  pub readonly prices: Prices,
+  best: List<List<Scores?>>,
+  best_with_job: List<List<Scores?>>,
+}
 
 pub fn Outlook.new(towns: [Town], prices: Prices) -> Outlook {
   var best: List<List<Scores?>> = [
     towns.map(town => town.way_home.map(takes => prices.score(0, takes))),
   ]
-  for more in 1..max_loads {
+  var best_with_job = List<List<Scores?>>()
+  for more in 0..max_loads {
     with_job = towns.map(town => {
       var highest: Scores? = none
       for job in town.jobs {
-        consider(edit highest, prices.score(job.pay_cents, job.takes), best[more - 1][job.to])
+        consider(edit highest, prices.score(job.pay_cents, job.takes), best[more][job.to])
       }
 
       highest
     })
 
+    best_with_job.push(with_job)
+    if best.size == max_loads { break }
     best.push(towns.map(town => {
       var highest: Scores? = none
       for link in town.links {
@@ -44,7 +51,7 @@ pub fn Outlook.new(towns: [Town], prices: Prices) -> Outlook {
     }))
   }
 
-  Outlook { prices, best }
+  Outlook { prices, best, best_with_job }
 }
 
 fn consider(edit highest: Scores?, first: Scores, rest: Scores?) {
@@ -60,7 +67,21 @@ fn consider(edit highest: Scores?, first: Scores, rest: Scores?) {
 // The highest score of a whole chain that has earned and taken this much by `town`, and has `more`
 // loads to go.
 pub fn Outlook.highest(self, pay_cents: Int, taken: Least, town: Size, more: Size) -> i128? {
-  rest = try @best[more][town]
+  @total(pay_cents, taken, try @best[more][town])
+}
+
+// The same, if a load from `town` comes before those.
+pub fn Outlook.highest_with_job(
+  self,
+  pay_cents: Int,
+  taken: Least,
+  town: Size,
+  more: Size,
+) -> i128? {
+  @total(pay_cents, taken, try @best_with_job[more][town])
+}
+
+fn Outlook.total(self, pay_cents: Int, taken: Least, rest: Scores) -> i128 {
   so_far = @prices.score(pay_cents, taken)
   min(so_far[0] + rest[0], so_far[1] + rest[1])
 }

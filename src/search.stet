@@ -181,8 +181,13 @@ fn Search.leads(edit self, partial: Partial, more: Size) -> List<(i128, Lead)> {
   var found = List<(i128, Lead)>()
   for link in @towns[partial.town].links {
     arrival = plus(now, link.takes)
+    @work += 1
+    at_best =
+      @richest.highest_with_job(partial.pay_cents, @taken(arrival), link.to, more) else continue
+    if at_best < 0 { continue }
+
     jobs = @towns[link.to].jobs[..]
-    @work += 1 + jobs.size
+    @work += jobs.size
     for job in jobs {
       if max(arrival[0], arrival[1]) > job.closes or partial.picks.has(job.pick) { continue }
       lead = Lead { approach: link.takes, job, pay_cents: partial.pay_cents + job.pay_cents }
@@ -195,15 +200,19 @@ fn Search.leads(edit self, partial: Partial, more: Size) -> List<(i128, Lead)> {
   found
 }
 
+fn Search.taken(self, until: Least) -> Least {
+  start = @wish.start.standing.time
+  plus(until, [-start, -start])
+}
+
 // Says how far a chain with this lead could pass the bar. Returns none if it couldn't reach the
 // bar, or be home on time.
 fn Search.promise(self, lead: Lead, delivered: Least, more: Size) -> i128? {
-  start = @wish.start.standing.time
-  taken = plus(delivered, [-start, -start])
+  taken = @taken(delivered)
   score = try @richest.highest(lead.pay_cents, taken, lead.job.to, more)
   if score < 0 { return none }
   minutes = -(try @quickest.highest(0, taken, lead.job.to, more))
-  if start + minutes > @wish.home_by { none } else { score }
+  if @wish.start.standing.time + minutes > @wish.home_by { none } else { score }
 }
 
 // Asks the same of one way to haul the loads before the lead.
