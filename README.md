@@ -76,6 +76,11 @@ done on a road that takes at most eight times the shortest of the four limits, a
 `max_work_in_cycle`. A longer road gets the shortest time off that lets the driver go on, or a longer
 one if that's due on the same road anyway. Such a schedule is lawful, but a quicker one may be missed.
 
+A schedule is *beaten* if another gets to the same point no later, with no more of any limit used, and
+isn't just its equal. A beaten one may be dropped, even if its shift would have ended later. Until a
+chain's driving passes that limit, those that are at most a rest behind at a pickup or a delivery are
+still weighed if their shift ends later.
+
 ## Take care
 
 - **Changing a road or a rest rule doesn't reschedule a held chain.** It keeps its old schedule, and
@@ -97,6 +102,11 @@ the store's word for what its tables do, and say nothing of a call that panics.
 - Each of those counts from the `place`, `ready_at` and `used_minutes` that were sent, allowing for a
   `ready_at` that has passed as NOTES.md says. A load's window is the whole minutes of the posted one,
   and rounding never makes a shift that has begun end later.
+- A chain fits if any of the planner's ways to haul it is home in time, and isn't beaten to a pickup or
+  a delivery. No such way is home sooner than the one that's offered or claimed.
+- On a drive, time off comes only at a limit. That the planner's ways have every length of it that
+  matters is only tested. No length of wait after the quickest drive to a pickup that hasn't opened
+  beats all of those that are tried.
 
 **Claims**
 - A claim holds all of its loads, and changes no other load. A claim, a report or an ending that's
@@ -108,12 +118,11 @@ the store's word for what its tables do, and say nothing of a call that panics.
   and that only these routes have changed.
 
 **Delays and endings**
-- A report goes through the later loads in order, and keeps just those that can be reached after the
-  ones already kept. So if all can still be hauled, all are kept. A load can be reached if its own
-  road is stated, and driving straight to it is in time after any of the planner's ways to haul the
-  earlier ones. On a drive, time off comes only at a limit, and its length is only tested.
-  No length of wait at a pickup that the driver reaches early beats all of those that are tried. Other
-  lawful schedules can be quicker: see the first question in NOTES.md.
+- A report goes through the later loads in order, and keeps just those that the planner can haul after
+  the ones already kept. So if it can still haul them all, all are kept. A load is always kept if any
+  of the planner's ways hauls it and those without being beaten, or if its own road is stated and
+  driving straight to it from the saved schedule is in time. No such unbeaten way to haul the kept
+  loads is home sooner than the saved one.
 - `released` lists just the loads that left the chain without being picked up, and they're open again.
 - Ending a chain releases all the loads after the last that was picked up.
 - Both mark the loads that were picked up, and change no other load or chain. Neither is refused if
@@ -148,9 +157,11 @@ the store's word for what its tables do, and say nothing of a call that panics.
 ## What's only tested
 
 - That the search finds the best chains, or any, and ranks them. It's compared with trying every chain
-  on small boards, and run on one of 10,000 loads and 300 places.
-- Whether a stop is a break, a rest or a restart. Under the US rules above, a road of up to 60 hours is
-  compared with every choice of those. Under other rules, a quicker choice may be missed.
+  on small boards, and run on one of 10,000 loads and 300 places, for fresh and tired drivers.
+- Whether a stop is a break, a rest or a restart. The loads that a report keeps, and the time home, are
+  compared with every choice of time off on drawn chains of three loads. That's done under the rules
+  above with a road of up to 60 hours, and under drawn rules on shorter roads.
+- That a driver who reports that they're on schedule keeps their loads and their time home.
 - That a driver whose shift hasn't begun may leave later.
 - Logging in and out, who may call which route, and how JSON is read and written.
 - Which rows are on which page of a list. That this gives no driver away is tested by playing a scene

@@ -3,7 +3,7 @@ import ./loads { Load, are_distinct }
 import ./trips { Planner, Position, Trip, extend_misses_no_way }
 
 // Goes through the loads in order, and skips each that can't be reached after the ones that were
-// kept. Returns the ways to haul those.
+// kept. Returns the best ways to haul those.
 pub fn keep_reachable(planner: Planner, from: Position, loads: [Load]) -> List<Trip> {
   claim not result.is_empty()
   claim planner.are_best_ways(result, from, in_reach(planner, from, loads))
@@ -55,7 +55,7 @@ pub spec fn in_reach(planner: Planner, from: Position, loads: [Load]) -> [Load] 
 }
 
 // The load comes next in the trip, after the earlier ones that it kept, if any unbeaten way hauls
-// them all. So it does if driving straight to it is in time, from where this very trip is then.
+// them all, or if driving straight to it is in time from where this very trip is after those.
 spec fn is_kept_if_in_time(planner: Planner, trip: Trip, earlier: [Load], load: Load) -> Bool {
   kept = in_reach(planner, trip.start, earlier)
   is_in_time = planner.arrives_in_time(trip.position_after(kept.size), load.terms)

@@ -133,8 +133,8 @@ fn Planner.carries(self, standing: Standing, terms: Terms) -> List<Leg> {
   })
 }
 
-// Returns each way to haul one more load after any of these trips. There are none if the load can't
-// be reached.
+// Takes ways to haul the same loads, and returns the ways to add one more that are worth weighing.
+// There are none if the load can't be reached.
 pub fn Planner.extend(self, trips: [Trip], load: Load) -> List<Trip> {
   claim every longer in result {
     any trip in trips { @adds_haul(trip, longer, load) }
@@ -187,7 +187,8 @@ pub fn Planner.extend(self, trips: [Trip], load: Load) -> List<Trip> {
 }
 
 // A way that's up to a rest behind another may yet do better. Such ways pile up with each stop, so
-// they're dropped once a chain has a lot of driving. A road that isn't stated has no ways.
+// they're dropped once a chain has a lot of driving. This mustn't go by how many ways there are,
+// since a search leaves some out, and has to get the same answer as a claim.
 fn Planner.margin(self, trip: Trip, next: Terms) -> Size {
   var driving = 0, place = trip.start.place
   for terms in trip.hauls.map(haul => haul.load.terms) + [next] {
@@ -295,6 +296,7 @@ spec fn Planner.weighed_ways(self, from: Position, loads: [Load]) -> [Trip] {
   if @extend(earlier, last) returns _ { @extend(earlier, last) } else { [] }
 }
 
+// These are the ways that are weighed, and one of them ends just as any unbeaten way does.
 pub spec fn Planner.are_best_ways(self, trips: [Trip], from: Position, loads: [Load]) -> Bool {
   trips == @weighed_ways(from, loads)
     and (every trip in trips { @is_way(trip, from, loads) })
