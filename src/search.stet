@@ -43,6 +43,11 @@ pub fn best_offers(
   // The search only proposes chains, so no slip in it can lead to an offer that breaks a rule.
   var found = List<Offer>()
   for chain in chains {
+    // Without this, the last claim takes a long search to prove.
+    invariant every offer in found {
+      offers.plan(planner, wish, offer.trip.loads()) returns planned and planned == offer
+    }
+
     offer = offers.plan(planner, wish, chain.picks.map(pick => loads[pick])) catch _ {
       panic("the search proposed a chain that doesn't fit")
     }
