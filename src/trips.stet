@@ -409,6 +409,5 @@ pub proof fn extend_misses_no_way(
     prove planner.is_unbeaten(shorter, from, loads)
     prove planner.is_choice(haul, shorter.end())
     prove haul.carry.to == load.terms.destination
-    prove every trip in longer { not beats(trip.end().standing, haul.carry.log.end) }
   }
 }
