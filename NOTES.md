@@ -1,7 +1,10 @@
 # Notes
 
 ## Open questions
-None.
+- Should a load be refused if its delivery window has already closed when it's posted? `cannot_deliver`
+  counts from the pickup's opening, even a past one. So today it's posted, and never offered.
+- Should a `still_loaded` report with a past `ready_at` be late by the clock? It's read as any report
+  is, so unloading begins no sooner than now, even if the truck got to the dock in time.
 
 ## Rules that must always hold
 1. A chain that I'm offered gets me home by the promised time, on the stated road times.
@@ -16,31 +19,45 @@ None.
    the wrong length of time off.
 9. However my time off is chosen, I never drive past a limit or load outside a window, and an offered
    chain gets me home by my promise.
+10. I'm never scheduled to unload before a delivery window opens. Nor after it closes, unless that load
+    is already on my truck, and then my chain says how late it is.
+11. Every wait at a dock is counted in my hours and in my time home.
 
 ## Other rules
 - Only a road that's stated directly between two places is driven. Roads aren't joined into routes.
 - Times are rounded to whole minutes, whichever way leaves the driver less time. Replies are in UTC.
 - A promise is a time with an offset, and not a date.
 - Pay per day is pay over the time from `ready_at` until home, in days of 24 hours, rounded down to a
-  cent. Ties go to the chain that's home sooner, and then to the loads whose windows close first.
+  cent. Ties go to the chain that's home sooner, and then to the loads whose pickups close first.
 - A `ready_at` that's missing or past means now. The time since then lengthens a shift that has
   begun, and doesn't count as time off.
-- Loading has to begin within the window, and may end after it. A delivery has no window.
+- Loading has to begin within the pickup window, and unloading within the delivery window if the load
+  has one. Either may end after it.
 - The four limits are the company's rules. There are no split rests, and hours never roll off the
   cycle: only a restart clears it.
 - Loading and unloading count toward the shift and the cycle, never as a break, and are allowed past a limit.
-- Waiting is time off, and counts as a break, a rest or a restart if it's long enough.
+- Waiting is time off, and counts as a break, a rest or a restart if it's long enough. Two waits aren't
+  added together, even if the loading or unloading between them takes no time.
 - Time off on a road comes when a limit is reached. It may be a break, a rest or a restart: any that
-  lets the driver go on. A driver who is early may also stretch the wait into a break, a rest or a
-  restart, or leave later if the shift hasn't begun. "Can't be reached" means by none of these choices.
-- A chain fits if some such choices meet every window and the promise. It's offered, ranked and claimed
-  with those that get home soonest. Any schedule that ties may be shown, and a claim gets that same one.
+  lets the driver go on. A driver who is early at either dock may also stretch the wait into a break, a
+  rest or a restart, within the window. One who would be early for a pickup may leave later if the shift
+  hasn't begun. "Can't be reached" means can't be both picked up and delivered by any of these choices.
+- A wait at a delivery is a step of the loaded leg. Loading is never put off just to shorten it.
+- A chain fits if some such choices meet every window of both kinds, and the promise. It's offered,
+  ranked and claimed with those that get home soonest. Any schedule that ties may be shown, and a claim
+  gets that same one.
 - A schedule needn't be weighed if it gets to the same point no sooner than another, and with no more
   of any limit left.
 - An offer reserves nothing. A claim is scheduled afresh, and is refused if it no longer fits.
 - A driver holds one chain at a time. It doesn't expire, so they or a dispatcher have to end it.
 - A delay report goes through the later loads in order, and keeps each if some such choices haul both
   it and those already kept. The chain then shows the soonest way home with the kept loads.
+- A `still_loaded` report also chooses the wait at that dock, along with the time off that follows. A
+  truck that gets there after the window has closed is unloaded on arrival, and keeps its load.
+- Such a report is refused as `not_at_delivery` if it names no load or another place, or if an earlier
+  report named a later load or a later stop. One that only said the truck was empty there is replaced.
+- Each report replaces the last. Without `still_loaded`, we take the driver's word that the truck is
+  empty, even before the delivery window opens.
 - A load that can be reached is never taken from a driver, even if they'll be late home, which shows
   in `minutes_late`, or no road home is stated, which leaves no `home_at`. Giving it up is their choice.
 - Changing a road or a rest rule doesn't reschedule a held chain, since we don't know where the truck
@@ -48,9 +65,10 @@ None.
 - Loads are hauled in order, so naming one as picked up marks all before it.
 - The service learns of a pickup only from a report or the end of a chain. It can't be reported
   before its window opens, or taken back.
-- A load's terms can't be edited: remove it and post it again. One whose window has closed isn't
-  offered, but stays listed until it's removed.
-- A load can only be posted while its window hasn't closed and its own road is stated.
+- A load's terms can't be edited: remove it and post it again. One with a window that has closed
+  isn't offered, but stays listed until it's removed.
+- A load can only be posted while its pickup window hasn't closed and its own road is stated. Its
+  delivery window can't close before the pickup's opening, plus the loading, plus the road's stated time.
 - A dispatcher lets each new driver in.
 - An admin can't be demoted.
 - Logging out ends only that session, and leaves the driver's chain held.
