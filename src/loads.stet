@@ -6,7 +6,10 @@ import ./roads { Place }
 pub type Pay = Int where 1 <= it <= 100_000_000  // in cents
 pub type DockMinutes = Int where 0 <= it <= 1_440
 
-// What a dispatcher asks for. Loading has to begin in the pickup window, which includes both ends.
+pub data Window { opens: Minute, closes: Minute } where opens <= closes
+
+// What a dispatcher asks for. Loading has to begin in the pickup window, and unloading in any
+// delivery window. A window includes both of its ends.
 pub data Terms {
   origin: Place,
   destination: Place,
@@ -15,7 +18,13 @@ pub data Terms {
   loading_minutes: DockMinutes,
   unloading_minutes: DockMinutes,
   pay_cents: Pay,
+  delivery: Window? = none,
 } where pickup_opens <= pickup_closes
+
+// How long after the delivery window's close this is, or 0 if it isn't.
+pub fn Terms.minutes_late(self, time: Minute) -> Size {
+  if @delivery is some(window) { max(time - window.closes, 0) } else { 0 }
+}
 
 pub data Load { id: Text, terms: Terms }
 

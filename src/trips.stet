@@ -5,6 +5,7 @@ import ./logbook {
   Log, Standing, Step, is_lawful, longest_weighed_drive, may_drive, minutes_driven,
 }
 import ./roads { Miles, Place, Road, Roads }
+import ./unloading { ways_to_unload }
 import ./weighing { Choice, beats, is_as_good, weigh }
 
 // Where and when a driver has an empty truck.
@@ -19,7 +20,8 @@ pub fn Leg.end(self) -> Position {
   Position { place: @to, standing: @log.end }
 }
 
-// The empty drive to a load with any wait there, and then the loading, driving and unloading.
+// The empty drive to a load with any wait there, and then the loading, the driving, any wait at the
+// other dock, and the unloading.
 pub data Haul { load: Load, approach: Leg, carry: Leg }
 
 pub data Trip { start: Position, hauls: List<Haul> = [] }
@@ -116,6 +118,7 @@ fn Planner.then_wait(self, take leg: Leg, minutes: Size) -> Leg {
   leg
 }
 
+// Returns the ways to load, drive and unload that are in time for any delivery window.
 fn Planner.carries(self, standing: Standing, terms: Terms) -> List<Leg> {
   claim result.is_empty() == (@road(terms.origin, terms.destination) is none)
   claim every leg in result {
@@ -126,15 +129,14 @@ fn Planner.carries(self, standing: Standing, terms: Terms) -> List<Leg> {
   road = @road(terms.origin, terms.destination) else return []
   var loaded = Log(standing)
   loaded.stop(@rules, :loading, terms.loading_minutes)
-  loaded.ways_to_drive(@rules, road.minutes).map(driven => {
-    var log = driven
-    log.stop(@rules, :unloading, terms.unloading_minutes)
-    Leg { from: terms.origin, to: terms.destination, miles: road.miles, log }
-  })
+  loaded.ways_to_drive(@rules, road.minutes)
+    .filter(driven => terms.minutes_late(driven.end.time) == 0)
+    .flat_map(driven => ways_to_unload(@rules, driven, terms))
+    .map(log => Leg { from: terms.origin, to: terms.destination, miles: road.miles, log })
 }
 
 // Takes ways to haul the same loads, and returns the ways to add one more that are worth weighing.
-// There are none if the load can't be reached.
+// There are none if the load can't be both picked up and delivered in time.
 pub fn Planner.extend(self, trips: [Trip], load: Load) -> List<Trip> {
   claim every longer in result {
     any trip in trips { @adds_haul(trip, longer, load) }

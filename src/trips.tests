@@ -1,4 +1,5 @@
 import ./hours { Hours, fresh }
+import ./loads { Window }
 import ./samples { roads_of, terms, us_rules }
 
 // Describes each way for a driver in a, at minute 0, to haul this load.
@@ -52,6 +53,38 @@ test "a long wait is a rest already, and may become a restart" {
 test "a driver whose shift hasn't begun may leave later" {
   expect ways(fresh, terms("b", "c", 500, 500))
     == ["driving 60, waiting 440, driving 100", "waiting 440, driving 60, driving 100"]
+}
+
+// A load that's ready in a at minute 0, and gets to b at minute 60.
+fn due_in_b(opens: Int, closes: Int) -> Terms {
+  Terms { ..terms("a", "b", 0, 0), unloading_minutes: 20, delivery: Window { opens, closes } }
+}
+
+test "unloading begins by the last minute of a delivery window, and may end after it" {
+  expect ways(fresh, due_in_b(0, 60)) == ["driving 60, unloading 20"]
+  expect ways(fresh, due_in_b(0, 59)) == []
+}
+
+test "a rest on the way can cost a delivery" {
+  tired = Hours { ..fresh, shift: 800 }
+  expect ways(tired, due_in_b(0, 659)) == []
+  expect ways(tired, due_in_b(0, 660)) == ["driving 40, rest 600, driving 20, unloading 20"]
+}
+
+test "a driver who is early for a delivery waits, and may stretch the wait within the window" {
+  (closes, count) = each((61, 1), (89, 1), (90, 2), (659, 2), (660, 3), (2_099, 3), (2_100, 4))
+  time_off = ["waiting 1", "waiting 30", "rest 600", "restart 2040"]
+  expect ways(fresh, due_in_b(61, closes))
+    == time_off[..count].map(off => "driving 60, {off}, unloading 20")
+}
+
+test "a driver who isn't early for a delivery has no wait to stretch" {
+  expect ways(fresh, due_in_b(60, 9_000)) == ["driving 60, unloading 20"]
+}
+
+test "loading isn't put off to shorten a wait at the delivery" {
+  load = Terms { ..due_in_b(500, 500), pickup_closes: 9_000 }
+  expect ways(fresh, load) == ["driving 60, waiting 440, unloading 20"]
 }
 
 test "the ways to haul a long chain stay few, even if a restart is little more than a rest" {
