@@ -2,7 +2,7 @@
 // every choice of time off, on one road and on a whole chain.
 import random
 import ./hours { Hours, RestRules, fresh }
-import ./loads { Terms }
+import ./loads { Terms, Window }
 import ./logbook { Standing }
 import ./offers { Wish }
 import ./roads { Place }
@@ -108,17 +108,24 @@ fn every_drive(rules: RestRules, ways: [Way], minutes: Size) -> List<Way> {
   }
 }
 
+// A driver who gets to a dock before it opens waits, and may stretch the wait.
+fn every_wait(rules: RestRules, arrived: Way, opens: Int) -> List<Way> {
+  early = max(opens - arrived.standing.time, 0)
+  var ready: List<Way> = [arrived.after_time_off(rules, early)]
+  for off in [rules.break_minutes, rules.rest_minutes, rules.restart_minutes] {
+    if 0 < early < off { ready.push(arrived.after_time_off(rules, off)) }
+  }
+
+  ready
+}
+
 // Every way to be ready for a load whose window never closes.
 fn every_approach(rules: RestRules, ways: [Way], minutes: Size, opens: Int) -> List<Way> {
   var ready = List<Way>()
   for way in ways {
     for arrived in every_drive(rules, [way], minutes) {
+      ready.append(every_wait(rules, arrived, opens))
       early = max(opens - arrived.standing.time, 0)
-      ready.push(arrived.after_time_off(rules, early))
-      for off in [rules.break_minutes, rules.rest_minutes, rules.restart_minutes] {
-        if 0 < early < off { ready.push(arrived.after_time_off(rules, off)) }
-      }
-
       if 0 < early < rules.rest_minutes and way.standing.hours.shift == 0 {
         later = Way { ..way.after_time_off(rules, early), is_beaten: arrived.is_beaten }
         ready.append(every_drive(rules, [later], minutes))
@@ -133,7 +140,27 @@ fn every_carry(rules: RestRules, ready: [Way], minutes: Size, load: Terms) -> Li
   loaded = ready
     .filter(way => way.standing.time <= load.pickup_closes)
     .map(way => way.after_dock(load.loading_minutes))
-  every_drive(rules, loaded, minutes).map(way => way.after_dock(load.unloading_minutes))
+  every_drive(rules, loaded, minutes)
+}
+
+// Draws a delivery window that some of these ways to the dock, or their waits, only just meet or
+// miss.
+fn any_window(edit rng: random.Rng, rules: RestRules, arrived: [Way]) -> Window? {
+  if arrived.is_empty() or rng.below(4) == 0 { return none }
+  opens = arrived[rng.below(arrived.size)].standing.time + rng.below(1_400) - 600
+  ready = compared(arrived.flat_map(way => every_wait(rules, way, opens)))
+  Window { opens, closes: max(opens, ready[rng.below(ready.size)].standing.time - rng.below(2)) }
+}
+
+fn every_unloading(rules: RestRules, arrived: [Way], load: Terms) -> List<Way> {
+  ready = if load.delivery is some(window) {
+    compared(arrived.flat_map(way => every_wait(rules, way, window.opens)))
+      .filter(way => way.standing.time <= window.closes)
+  } else {
+    copy arrived
+  }
+
+  ready.map(way => way.after_dock(load.unloading_minutes))
 }
 
 // Draws three loads whose windows some choices of time off only just meet or miss. The road to each
@@ -144,6 +171,7 @@ fn expect_best_time_off(edit rng: random.Rng, rules: RestRules, minutes: [Size])
     places.flat_map(from => List.filled_by(7, i => (from, places[i + 1], Int(minutes[i]))))
   )
   planner = Planner { roads, rules }
+  has_windows = each(false, true)
   hours = if rng.below(4) == 0 { fresh } else { any_hours(edit rng) }
   start = Position { place: "a", standing: Standing { time: 0, hours } }
 
@@ -153,14 +181,16 @@ fn expect_best_time_off(edit rng: random.Rng, rules: RestRules, minutes: [Size])
     opens = arrivals[rng.below(arrivals.size)].standing.time + rng.below(1_400) - 600
     ready = every_approach(rules, ways, minutes[i], opens)
     closes = max(opens, ready[rng.below(ready.size)].standing.time - rng.below(2))
-    load = Terms {
+    var load = Terms {
       ..terms(places[i + 1], places[i + 2], opens, closes),
       loading_minutes: rng.below(120),
       unloading_minutes: rng.below(120),
     }
 
+    arrived = every_carry(rules, ready, minutes[i + 1], load)
+    if has_windows { load.delivery = any_window(edit rng, rules, arrived) }
     held.push(Load { id: "{i}", terms: load })
-    delivered = every_carry(rules, ready, minutes[i + 1], load)
+    delivered = every_unloading(rules, arrived, load)
     if keep_reachable(planner, start, held)[0].ids().has("{i}") {
       expect not delivered.is_empty()
       ways = delivered

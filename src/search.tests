@@ -1,7 +1,7 @@
 import random
 import ./chains { Chain }
 import ./hours { Hours, RestRules, fresh }
-import ./loads { Terms }
+import ./loads { Terms, Window }
 import ./logbook { Standing }
 import ./roads { Place, Roads }
 import ./samples { any_rules, roads_of, terms, us_rules }
@@ -94,6 +94,26 @@ fn sample(seed: u32) -> Sample {
   Sample { roads: roads_of(stated), rules, wish, loads }
 }
 
+// The same board, on which most loads have a delivery window.
+fn sample_with_windows(seed: u32) -> Sample {
+  var rng = random.new(Int(seed) + 1), board = sample(seed)
+  for edit load in board.loads {
+    if rng.below(5) == 0 { continue }
+    minutes = board.roads.get((load.terms.origin, load.terms.destination))?.minutes else 1
+    opens = load.terms.pickup_opens + rng.below([3 * minutes, 12 * minutes, 1_500][rng.below(3)])
+    soonest = load.terms.pickup_opens + load.terms.loading_minutes + minutes
+    closes = max(opens, soonest) + rng.below([2 * minutes, 3_000, 6_000][rng.below(3)])
+    load.terms.delivery = Window { opens, closes }
+  }
+
+  board.wish.home_by += rng.below(4_000)  // for the waits
+  board
+}
+
+fn either_sample(seed: u32) -> Sample {
+  if each(false, true) { sample_with_windows(seed) } else { sample(seed) }
+}
+
 // Plans every list of one, two or three different loads, and sorts them.
 fn plain_search(planner: Planner, wish: Wish, loads: [Load]) -> List<Offer> {
   var orders = List<List<Load>>(), found = List<Offer>()
@@ -116,7 +136,7 @@ fn plain_search(planner: Planner, wish: Wish, loads: [Load]) -> List<Offer> {
 }
 
 test "the search finds just what trying every chain does" (seed: u32) {
-  board = sample(seed)
+  board = either_sample(seed)
   planner = Planner { roads: board.roads, rules: board.rules }
   every_offer = plain_search(planner, board.wish, board.loads)
   for count in [1, 3, 50] {
@@ -149,8 +169,17 @@ fn inspect(board: Sample, offer: Offer) {
       board.roads.get((place, leg.to))?.minutes else panic("no road")
     }
 
+    if load is some(it) and it.delivery is some(window) {
+      unloads_at = now + leg.log.steps.sum(step => step.minutes) - it.unloading_minutes
+      expect window.opens <= unloads_at <= window.closes
+    }
+
     expect leg.miles == road_left
     for step in leg.log.steps {
+      if step.activity is :unloading {
+        expect road_left == 0 and now + step.minutes == leg.log.end.time
+      }
+
       for _ in 0..step.minutes {
         now += 1
         if step.activity is :driving | :loading | :unloading {
@@ -180,13 +209,13 @@ fn inspect(board: Sample, offer: Offer) {
 }
 
 test "an inspector finds no fault in any offer" (seed: u32) {
-  board = sample(seed)
+  board = either_sample(seed)
   planner = Planner { roads: board.roads, rules: board.rules }
   for offer in best_offers(planner, board.wish, board.loads, 10).offers { inspect(board, offer) }
 }
 
 test "a driver who reports that they're on schedule loses no load" (seed: u32) {
-  board = sample(seed)
+  board = either_sample(seed)
   planner = Planner { roads: board.roads, rules: board.rules }
   for offer in best_offers(planner, board.wish, board.loads, 10).offers {
     chain = Chain(board.wish, offer)
@@ -199,7 +228,12 @@ test "a driver who reports that they're on schedule loses no load" (seed: u32) {
 }
 
 test "the samples often have chains of three to compare" {
-  with_three = List.filled_by(100, seed => sample(u32(seed))).count(board => {
+  has_windows = each(false, true)
+  boards = List.filled_by(100, seed => {
+    if has_windows { sample_with_windows(u32(seed)) } else { sample(u32(seed)) }
+  })
+
+  with_three = boards.count(board => {
     planner = Planner { roads: board.roads, rules: board.rules }
     plain_search(planner, board.wish, board.loads).any(offer => offer.trip.hauls.size == 3)
   })
@@ -211,7 +245,7 @@ test "a search that runs out of budget says so, and offers what it has found" (
   seed: u32,
   budget: u16,
 ) {
-  board = sample(seed)
+  board = either_sample(seed)
   planner = Planner { roads: board.roads, rules: board.rules }
   every_offer = plain_search(planner, board.wish, board.loads)
   found = best_offers(planner, board.wish, board.loads, 3, budget)
