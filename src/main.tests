@@ -161,6 +161,17 @@ test "a dispatcher supplies the rest rules, and drivers read them" with scenario
 // Scenes begin just after 09:00 on March 1st. `at("02T08:00")` is the next morning.
 fn at(day_and_time: Str) -> Text { "2027-03-{day_and_time}:00Z" }
 
+fn new_load(origin: Str, destination: Str, opens: Str, closes: Str, pay_cents: Int) -> json.Writer {
+  json.object()
+    .put("origin", origin)
+    .put("destination", destination)
+    .put("pickup_opens", opens)
+    .put("pickup_closes", closes)
+    .put("pay_cents", pay_cents)
+    .put("loading_minutes", 60)
+    .put("unloading_minutes", 60)
+}
+
 fn post_load(
   client: TestClient,
   origin: Str,
@@ -169,15 +180,7 @@ fn post_load(
   closes: Str,
   pay_cents: Int,
 ) -> Reply {
-  load = json.object()
-    .put("origin", origin)
-    .put("destination", destination)
-    .put("pickup_opens", opens)
-    .put("pickup_closes", closes)
-    .put("pay_cents", pay_cents)
-    .put("loading_minutes", 60)
-    .put("unloading_minutes", 60)
-  client.post("/loads", load.finish())
+  client.post("/loads", new_load(origin, destination, opens, closes, pay_cents).finish())
 }
 
 test "a load is posted, listed and removed" with scenarios {
@@ -571,14 +574,16 @@ fn set_up_triangle(p_closes: Str = "03T02:00") -> Triangle {
   }
 }
 
-fn ready_in_a(minutes: [Int; 4]) -> json.Writer {
+fn ready_in(place: Str, ready_at: Str, minutes: [Int; 4]) -> json.Writer {
   hours = json.object()
     .put("driving_since_break", minutes[0])
     .put("driving_in_shift", minutes[1])
     .put("shift", minutes[2])
     .put("work_in_cycle", minutes[3])
-  json.object().put("place", "a").put("ready_at", in_may("01T00:00")).object("used_minutes", hours)
+  json.object().put("place", place).put("ready_at", in_may(ready_at)).object("used_minutes", hours)
 }
+
+fn ready_in_a(minutes: [Int; 4]) -> json.Writer { ready_in("a", "01T00:00", minutes) }
 
 fn back_in_a(minutes: [Int; 4], home_by: Str = "04T00:00") -> json.Writer {
   ready_in_a(minutes).put("home", "a").put("home_by", in_may(home_by))
@@ -660,6 +665,168 @@ test "a rest replaces a break that would only do for the first road" with scenar
     expect reply.text_at("offers.{rank}.legs.0.steps.0.activity") == "rest"
     expect reply.text_at("offers.{rank}.home_at") == in_may("01T23:30")
     expect reply.int_at("offers.{rank}.cents_per_day") == 91_914
+  })
+}
+
+// Load P goes from a to b, and load Q from b to c. Their receivers keep hours, and Ann lives in a.
+type Docks { dee: TestClient, ann: TestClient, p: Text, q: Text }
+
+fn due(take load: json.Writer, opens: Str, closes: Str) -> json.Writer {
+  load.put("delivery_opens", in_may(opens)).put("delivery_closes", in_may(closes))
+}
+
+fn set_up_docks(p_closes: Str = "01T18:00", has_windows: Bool = true) -> Docks {
+  dee = log_in("boss")
+  expect dee.put("/rest-rules", json.encode(us_rules)).status() == 204
+  for (a, b, minutes) in [("a", "b", 300), ("b", "c", 240), ("c", "a", 120)] {
+    expect state_road(dee, a, b, minutes, minutes).status() == 204
+    expect state_road(dee, b, a, minutes, minutes).status() == 204
+  }
+
+  var p = new_load("a", "b", "2020-01-01T00:00:00Z", in_may("01T12:00"), 90_000)
+  var q = new_load("b", "c", "2020-01-01T00:00:00Z", in_may("02T12:00"), 90_000)
+  if has_windows {
+    (p, q) = (due(p, "01T16:00", p_closes), due(q, "02T07:00", "02T10:00"))
+  }
+
+  Docks {
+    ann: hire("ann", :driver),
+    p: dee.post("/loads", p.finish()).text_at("id"),
+    q: dee.post("/loads", q.finish()).text_at("id"),
+    dee,
+  }
+}
+
+fn docks_wish(
+  ready_at: Str = "01T06:00",
+  worked: Int = 0,
+  home_by: Str = "03T00:00",
+) -> json.Writer {
+  ready_in("a", ready_at, [worked; 4]).put("home", "a").put("home_by", in_may(home_by))
+}
+
+// Turns a list of ids into letters, as in "PQ".
+fn Docks.named(self, ids: Str) -> Text {
+  json.decode<List<Text>>(ids).map(id => if id == @p { "P" } else { "Q" }).join("")
+}
+
+// A line for each offer, with its loads, its time home and its pay per day.
+fn Docks.ranking(self, take sent: json.Writer) -> List<Text> {
+  reply = @ann.post("/offers", sent.finish())
+  List.filled_by(reply.int_at("offers.size"), i => {
+    (ids, home_at) = (reply.json_at("offers.{i}.loads"), reply.text_at("offers.{i}.home_at"))
+    "{@named(ids)} {home_at[8..16]} {reply.int_at("offers.{i}.cents_per_day")}"
+  })
+}
+
+fn Docks.claim_p(self, take sent: json.Writer) -> Reply {
+  @ann.post("/chain", sent.put("loads", [@p]).finish())
+}
+
+fn Docks.claim_both(self) -> Reply {
+  @ann.post("/chain", docks_wish().put("loads", [@p, @q]).finish())
+}
+
+fn Docks.statuses(self) -> Text {
+  [@p, @q].map(id => @dee.get("/loads/{id}").text_at("status")).join(" ")
+}
+
+test "offers wait for delivery windows, and count the waits in the time home" with scenarios {
+  with_server(() => {
+    board = set_up_docks()
+    expect board.ranking(docks_wish())
+      == ["PQ 02T11:00 148965", "P 02T08:00 83076", "Q 02T10:00 77142"]
+    expect board.ranking(docks_wish(home_by: "02T09:59")) == ["P 02T08:00 83076"]
+    expect schedule(board.ann.post("/offers", docks_wish().finish()).json_at("offers.0.legs"))[0]
+      == "a>b 300, loading 01T07:00, driving 01T12:00, waiting 01T16:00, unloading 01T17:00"
+  })
+}
+
+test "a load without a delivery window shows none, and is unloaded on arrival" with scenarios {
+  with_server(() => {
+    board = set_up_docks(has_windows: false)
+    expect not board.ann.get("/loads").contains("delivery")
+    expect board.ranking(docks_wish())
+      == ["P 01T18:30 172800", "PQ 02T07:00 172800", "Q 01T19:30 160000"]
+  })
+}
+
+test "a wait at a delivery becomes a rest if the window is still open after it" with scenarios {
+  (p_closes, offer, stop) = each(
+    ("01T22:00", "P 02T04:00 98181", "rest 01T22:00, unloading 01T23:00"),
+    ("01T21:59", "P 02T08:00 83076", "waiting 01T16:00, unloading 01T17:00"),
+  )
+
+  with_server(() => {
+    board = set_up_docks(p_closes)
+    expect board.ranking(docks_wish()).has(offer)
+    expect schedule(board.claim_p(docks_wish()).json_at("legs"))[0]
+      == "a>b 300, loading 01T07:00, driving 01T12:00, {stop}"
+  })
+}
+
+test "a claim that would miss a delivery by a minute is refused" with scenarios {
+  with_server(() => {
+    board = set_up_docks()
+    expect board.claim_p(docks_wish("01T12:00", worked: 181)).text_at("error") == "out_of_reach"
+    expect board.statuses() == "open open"
+
+    chain = board.claim_p(docks_wish("01T12:00", worked: 180))
+    expect chain.status() == 201 and chain.text_at("home_at") == in_may("02T10:00")
+    expect schedule(chain.json_at("legs"))[0].ends_with("driving 01T18:00, unloading 01T19:00")
+  })
+}
+
+test "a report releases a load that could be picked up, but not delivered" with scenarios {
+  (worked, released, kept, home_at) = each((181, "P", "Q", "02T11:00"), (180, "", "PQ", "02T13:00"))
+  with_server(() => {
+    board = set_up_docks()
+    expect board.claim_both().status() == 201
+    nothing: Text? = none
+    sent = ready_in("a", "01T12:00", [worked; 4]).put("last_picked_up", nothing)
+    reply = board.ann.post("/chain/delays", sent.finish())
+    expect board.named(reply.json_at("released")) == released
+    expect board.named(reply.json_at("chain.loads")) == kept
+    expect reply.text_at("chain.home_at") == in_may(home_at)
+  })
+}
+
+test "a delivery window has both ends, isn't empty, and can be met" with scenarios {
+  with_server(() => {
+    dee = set_up_docks().dee
+    load = new_load("a", "b", in_may("01T00:00"), in_may("01T12:00"), 90_000)
+    posted = dee.post("/loads", due(load, "01T05:00", "01T06:00").finish())
+    expect posted.status() == 201 and dee.get("/loads/{posted.text_at("id")}").body == posted.body
+    expect posted.text_at("delivery_opens") == in_may("01T05:00")
+    expect posted.text_at("delivery_closes") == in_may("01T06:00")
+
+    for (opens, closes, status, code) in [
+      ("01T05:00", "01T05:59", 409, "cannot_deliver"),
+      ("01T07:00", "01T06:30", 400, "empty_window"),
+    ] {
+      refusal = dee.post("/loads", due(load, opens, closes).finish())
+      expect refusal.status() == status and refusal.text_at("error") == code
+    }
+
+    for field in ["delivery_opens", "delivery_closes"] {
+      expect dee.post("/loads", load.put(field, in_may("01T07:00")).finish()).status() == 400
+    }
+
+    expect dee.get("/loads").int_at("loads.size") == 3
+  })
+}
+
+test "a delivery window is rounded inward to whole minutes" with scenarios {
+  with_server(() => {
+    dee = set_up_docks().dee
+    load = new_load("a", "b", in_may("01T00:00"), in_may("01T12:00"), 90_000)
+      .put("delivery_opens", "2040-05-01T08:00:01-08:00")
+    posted = dee.post("/loads", load.put("delivery_closes", "2040-05-01T16:01:59Z").finish())
+    expect posted.text_at("delivery_opens") == in_may("01T16:01")
+    expect posted.text_at("delivery_closes") == in_may("01T16:01")
+
+    refusal = dee.post("/loads", load.put("delivery_closes", "2040-05-01T16:00:59Z").finish())
+    expect refusal.text_at("error") == "empty_window"
   })
 }
 
@@ -823,6 +990,11 @@ test "a driver can't tell who picked a load up, or how late they are" with scena
 // one of them can't make a request work, send that route one here.
 fn set_up_customer(name: Str) -> Customer {
   (board, driver) = (set_up_board("{name}-dispatcher"), hire(name, :driver))
+  timed = new_load("reno", "boise", at("01T08:00"), at("02T10:00"), 900)
+    .put("delivery_opens", at("02T18:00"))
+    .put("delivery_closes", at("03T12:00"))
+  expect board.dee.post("/loads", timed.finish()).status() == 201
+
   _ = driver.post("/offers", wish().finish())
   _ = claim_loads(driver, board.round_trip())
   _ = report(driver, none, "reno", at("02T10:01"))

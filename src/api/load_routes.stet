@@ -6,7 +6,7 @@ import server/http { Created, Reply, Request, Response }
 import server/verbs { Verbs }
 import /src/access { Dispatcher, Driver }
 import /src/clock { Minute, SentTime }
-import /src/loads { DockMinutes, Pay, Posting, Stage, Terms }
+import /src/loads { DockMinutes, Pay, Posting, Stage, Terms, Window }
 import /src/roads { Place }
 import /src/state { State, database }
 import ./paging { PageSize }
@@ -23,16 +23,22 @@ data NewLoad is Json {
   destination: Place,
   pickup_opens: SentTime,
   pickup_closes: SentTime,
+  delivery_opens: SentTime?,
+  delivery_closes: SentTime?,
   loading_minutes: DockMinutes = 0,
   unloading_minutes: DockMinutes = 0,
   pay_cents: Pay,
 }
 
-spec fn NewLoad.is_open_at(self, minute: Int) -> Bool {
-  @pickup_opens.moment().micros() <= minute * 60_000_000 <= @pickup_closes.moment().micros()
+spec fn is_between(minute: Int, opens: SentTime, closes: SentTime) -> Bool {
+  opens.moment().micros() <= minute * 60_000_000 <= closes.moment().micros()
 }
 
-// The terms are as they were posted, and their window has just the whole minutes of the posted one.
+spec fn has_no_minute(opens: SentTime, closes: SentTime) -> Bool {
+  every minute: Int { not is_between(minute, opens, closes) }
+}
+
+// The terms are as they were posted, and each window has just the whole minutes of the posted one.
 spec fn NewLoad.is_read_as(self, terms: Terms) -> Bool {
   terms.origin == @origin
     and terms.destination == @destination
@@ -40,14 +46,26 @@ spec fn NewLoad.is_read_as(self, terms: Terms) -> Bool {
     and terms.unloading_minutes == @unloading_minutes
     and terms.pay_cents == @pay_cents
     and every minute: Int {
-      (terms.pickup_opens <= minute <= terms.pickup_closes) == @is_open_at(minute)
+      (terms.pickup_opens <= minute <= terms.pickup_closes)
+        == is_between(minute, @pickup_opens, @pickup_closes)
+    }
+    and match (@delivery_opens, @delivery_closes, terms.delivery) {
+      (none, none, none) => true
+      (some(opens), some(closes), some(window)) => every minute: Int {
+        (window.opens <= minute <= window.closes) == is_between(minute, opens, closes)
+      }
+      else => false
     }
 }
 
 fn NewLoad.terms(self) -> Terms {
   claim if succeeds { @is_read_as(result) }
   claim if fails {
-    every minute: Int { not @is_open_at(minute) }
+    has_no_minute(@pickup_opens, @pickup_closes) or match (@delivery_opens, @delivery_closes) {
+      (none, none) => false
+      (some(opens), some(closes)) => has_no_minute(opens, closes)
+      else => true
+    }
   }
 
   pickup_opens = clock.round_up(@pickup_opens.moment())
@@ -61,7 +79,17 @@ fn NewLoad.terms(self) -> Terms {
     loading_minutes: @loading_minutes,
     unloading_minutes: @unloading_minutes,
     pay_cents: @pay_cents,
+    delivery: @delivery_window(),
   }
+}
+
+fn NewLoad.delivery_window(self) -> Window? {
+  if @delivery_opens is none and @delivery_closes is none { return none }
+  first = error.check_field("delivery_opens", @delivery_opens, "is needed with delivery_closes")
+  last = error.check_field("delivery_closes", @delivery_closes, "is needed with delivery_opens")
+  (opens, closes) = (clock.round_up(first.moment()), clock.round_down(last.moment()))
+  error.check(opens <= closes, "the delivery window is empty", code: "empty_window")
+  Window { opens, closes }
 }
 
 pub data LoadView is Json {
@@ -72,6 +100,8 @@ pub data LoadView is Json {
   destination: Place,
   pickup_opens: time.Timestamp,
   pickup_closes: time.Timestamp,
+  delivery_opens: time.Timestamp?,
+  delivery_closes: time.Timestamp?,
   loading_minutes: Int,
   unloading_minutes: Int,
   pay_cents: Int,
@@ -89,6 +119,8 @@ fn view(id: Str, posting: Posting, shows_driver: Bool) -> LoadView {
     destination: terms.destination,
     pickup_opens: clock.timestamp(terms.pickup_opens),
     pickup_closes: clock.timestamp(terms.pickup_closes),
+    delivery_opens: terms.delivery.map(window => clock.timestamp(window.opens)),
+    delivery_closes: terms.delivery.map(window => clock.timestamp(window.closes)),
     loading_minutes: terms.loading_minutes,
     unloading_minutes: terms.unloading_minutes,
     pay_cents: terms.pay_cents,
@@ -105,6 +137,8 @@ pub spec fn LoadView.shows(self, posting: Posting, shows_driver: Bool) -> Bool {
     destination,
     pickup_opens,
     pickup_closes,
+    delivery_opens,
+    delivery_closes,
     loading_minutes,
     unloading_minutes,
     pay_cents,
@@ -117,9 +151,15 @@ pub spec fn LoadView.shows(self, posting: Posting, shows_driver: Bool) -> Bool {
     and destination == terms.destination
     and clock.shows(pickup_opens, terms.pickup_opens)
     and clock.shows(pickup_closes, terms.pickup_closes)
+    and shows_any(delivery_opens, terms.delivery?.opens)
+    and shows_any(delivery_closes, terms.delivery?.closes)
     and loading_minutes == terms.loading_minutes
     and unloading_minutes == terms.unloading_minutes
     and pay_cents == terms.pay_cents
+}
+
+spec fn shows_any(stamp: time.Timestamp?, minute: Minute?) -> Bool {
+  if minute is some(it) { stamp is some(shown) and clock.shows(shown, it) } else { stamp is none }
 }
 
 fn post(caller: Dispatcher, request: Request, new: NewLoad) -> Response {
@@ -136,7 +176,11 @@ fn post(caller: Dispatcher, request: Request, new: NewLoad) -> Response {
 fn add_load(edit state: State, id: Str, terms: Terms, now: Minute) -> Posting {
   claim succeeds
     == (now <= terms.pickup_closes
-      and (old state.roads).row((terms.origin, terms.destination)) is not none)
+      and (old state.roads).row((terms.origin, terms.destination)) is some(road)
+      and if terms.delivery is some(window) {
+        terms.pickup_opens + terms.loading_minutes + road.minutes <= window.closes
+      })
+
   claim if succeeds {
     state.loads.row(id) == result and result == Posting { terms, status: :open }
   }
@@ -145,8 +189,13 @@ fn add_load(edit state: State, id: Str, terms: Terms, now: Minute) -> Posting {
     fail error.conflict("the pickup window has already closed", code: "window_closed")
   }
 
-  if not state.roads.has((terms.origin, terms.destination)) {
-    fail error.conflict("no road is stated from the origin to the destination", code: "no_road")
+  road = state.roads.get((terms.origin, terms.destination)) else fail error.conflict(
+    "no road is stated from the origin to the destination",
+    code: "no_road",
+  )
+
+  if terms.minutes_late(terms.pickup_opens + terms.loading_minutes + road.minutes) > 0 {
+    fail error.conflict("the delivery window closes too soon to be met", code: "cannot_deliver")
   }
 
   posting = Posting { terms, status: :open }
