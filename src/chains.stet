@@ -79,13 +79,13 @@ pub fn Chain.after_report(self, planner: Planner, count: Size, from: Position) -
   claim if succeeds { result.is_scheduled_from(planner, from) }
   claim if succeeds { result.home == @home and result.home_by == @home_by }
   claim if succeeds {
-    keeps_all_in_reach(planner, result.trip, @trip.loads()[count..])
+    keeps_all_in_reach(planner, [from], result.trip, @trip.loads()[count..])
   }
 
   // No unbeaten way to haul the kept loads is home sooner.
   claim every way: Trip {
     if succeeds
-        and planner.is_unbeaten(way, from, result.trip.loads())
+        and planner.is_unbeaten(way, [from], result.trip.loads())
         and planner.drive(way.end(), @home) is some(other) {
       result.homeward is some(leg) and leg.log.end.time <= other.log.end.time
     }
@@ -100,7 +100,7 @@ pub fn Chain.after_report(self, planner: Planner, count: Size, from: Position) -
   claim succeeds == @may_report_from(count, from.place)
 
   past = @past + @legs_up_to(count, from.place)
-  trips = keep_reachable(planner, from, @trip.loads()[count..])
+  trips = keep_reachable(planner, [from], @trip.loads()[count..])
   if offers.soonest_home(planner, trips, @home) is some(way) {
     return Chain { ..self, past, trip: way.trip, homeward: way.homeward }
   }

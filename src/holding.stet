@@ -242,7 +242,7 @@ spec fn is_rescheduled(
     and chain.home_by == before.home_by
     and chain.past == before.past + before.driven(count, from.place)
     and chain.picked_up() == before.picked_up() + before.held()[..count]
-    and keeps_all_in_reach(planner, chain.trip, before.trip.loads()[count..])
+    and keeps_all_in_reach(planner, [from], chain.trip, before.trip.loads()[count..])
     and released == before.held()[count..].filter(id => not chain.held().has(id))
 }
 

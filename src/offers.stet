@@ -33,26 +33,26 @@ pub fn plan(planner: Planner, wish: Wish, loads: [Load]) -> Offer {
   }
 
   // The loads are refused only if no unbeaten way is home in time, and none is home sooner.
-  claim if succeeds { planner.is_way(result.trip, wish.start, loads) }
+  claim if succeeds { planner.is_way(result.trip, [wish.start], loads) }
   claim every trip: Trip {
-    if planner.is_unbeaten(trip, wish.start, loads)
+    if planner.is_unbeaten(trip, [wish.start], loads)
         and planner.drive(trip.end(), wish.home) is some(homeward)
         and homeward.log.end.time <= wish.home_by {
       succeeds and result.home_at() <= homeward.log.end.time
     }
   }
 
-  claim (fails :out_of_reach) != planner.can_haul(wish.start, loads)
+  claim (fails :out_of_reach) != planner.can_haul([wish.start], loads)
 
   var trips: List<Trip> = [Trip { start: wish.start }]
   for done, load in loads {
-    invariant planner.are_best_ways(trips, wish.start, loads[..done])
+    invariant planner.are_best_ways(trips, [wish.start], loads[..done])
     invariant every trip in trips {
       trip.start == wish.start and planner.is_trip(trip) and trip.loads() == loads[..done]
     }
 
     longer = planner.extend(trips, load)
-    proof extend_misses_no_way(planner, trips, wish.start, loads[..done], load, longer)
+    proof extend_misses_no_way(planner, trips, [wish.start], loads[..done], load, longer)
     trips = longer
   }
 

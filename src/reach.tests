@@ -47,11 +47,26 @@ test "no time off is wasted on the way to a load, with one, or home" (seed: u32)
   for closes in [soonest - 1, soonest] {
     next = Load { id: "bc", terms: terms("b", "c", 0, closes) }
     is_in_reach = closes == soonest
-    expect keep_reachable(planner, start, [next])[0].ids().has("bc") == is_in_reach
-    expect keep_reachable(planner, start, [first, next])[0].ids().has("bc") == is_in_reach
+    expect keep_reachable(planner, [start], [next])[0].ids().has("bc") == is_in_reach
+    expect keep_reachable(planner, [start], [first, next])[0].ids().has("bc") == is_in_reach
   }
 
   expect offers.soonest_home(planner, [Trip { start }], "b")?.home_at() == soonest
+}
+
+test "a load is kept if any of the starts reaches it" {
+  planner = Planner { roads: roads_of([("a", "b", 100), ("b", "c", 1)]), rules: us_rules }
+  tired = Position {
+    place: "a",
+    standing: Standing { time: 0, hours: Hours { ..fresh, shift: 800 } },
+  }
+
+  rested = Position { place: "a", standing: Standing { time: 50, hours: fresh } }
+  for (origin, destination, closes, start) in [("a", "b", 0, tired), ("b", "c", 150, rested)] {
+    load = Load { id: "1", terms: terms(origin, destination, 0, closes) }
+    trips = keep_reachable(planner, [tired, rested], [load])
+    expect not trips.is_empty() and trips.all(trip => trip.ids() == ["1"] and trip.start == start)
+  }
 }
 
 // How one schedule stands at some point of a chain. The planner needn't weigh it once it's beaten,
@@ -191,7 +206,7 @@ fn expect_best_time_off(edit rng: random.Rng, rules: RestRules, minutes: [Size])
     if has_windows { load.delivery = any_window(edit rng, rules, arrived) }
     held.push(Load { id: "{i}", terms: load })
     delivered = every_unloading(rules, arrived, load)
-    if keep_reachable(planner, start, held)[0].ids().has("{i}") {
+    if keep_reachable(planner, [start], held)[0].ids().has("{i}") {
       expect not delivered.is_empty()
       ways = delivered
     } else {
@@ -199,7 +214,7 @@ fn expect_best_time_off(edit rng: random.Rng, rules: RestRules, minutes: [Size])
     }
   }
 
-  shown = offers.soonest_home(planner, keep_reachable(planner, start, held), "h")
+  shown = offers.soonest_home(planner, keep_reachable(planner, [start], held), "h")
     else panic("every place has a road home")
   at_home = every_drive(rules, ways, minutes[6])
   expect at_home.any(way => way.standing.time == shown.home_at())

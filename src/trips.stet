@@ -26,6 +26,8 @@ pub data Haul { load: Load, approach: Leg, carry: Leg }
 
 pub data Trip { start: Position, hauls: List<Haul> = [] }
 
+pub fn trips_from(starts: [Position]) -> List<Trip> { starts.map(start => Trip { start }) }
+
 pub fn Trip.end(self) -> Position {
   claim result == if @hauls.size == 0 { @start } else { @hauls[@hauls.size - 1].carry.end() }
 
@@ -284,46 +286,47 @@ spec fn Planner.adds_haul(self, trip: Trip, longer: Trip, load: Load) -> Bool {
 }
 
 // What it means for loads to be in reach: some choice of how to drive and wait is in time for all,
-// among those that are weighed. `are_best_ways` says which those include.
+// among those that are weighed. `are_best_ways` says which those include. The driver may set out
+// from any of `starts`.
 
-pub spec fn Planner.can_haul(self, from: Position, loads: [Load]) -> Bool {
-  not @weighed_ways(from, loads).is_empty()
+pub spec fn Planner.can_haul(self, starts: [Position], loads: [Load]) -> Bool {
+  not @weighed_ways(starts, loads).is_empty()
 }
 
-spec fn Planner.weighed_ways(self, from: Position, loads: [Load]) -> [Trip] {
+spec fn Planner.weighed_ways(self, starts: [Position], loads: [Load]) -> [Trip] {
   claim result.size <= 1 << 48
 
-  last = loads.last() else return [Trip { start: from }]
-  earlier = @weighed_ways(from, loads[..loads.size - 1])
+  last = loads.last() else return if trips_from(starts) returns _ { trips_from(starts) } else { [] }
+  earlier = @weighed_ways(starts, loads[..loads.size - 1])
   if @extend(earlier, last) returns _ { @extend(earlier, last) } else { [] }
 }
 
 // These are the ways that are weighed, and one of them ends just as any unbeaten way does.
-pub spec fn Planner.are_best_ways(self, trips: [Trip], from: Position, loads: [Load]) -> Bool {
-  trips == @weighed_ways(from, loads)
-    and (every trip in trips { @is_way(trip, from, loads) })
+pub spec fn Planner.are_best_ways(self, trips: [Trip], starts: [Position], loads: [Load]) -> Bool {
+  trips == @weighed_ways(starts, loads)
+    and (every trip in trips { @is_way(trip, starts, loads) })
     and every way: Trip {
-      if @is_unbeaten(way, from, loads) {
+      if @is_unbeaten(way, starts, loads) {
         any trip in trips { trip.end() == way.end() }
       }
     }
 }
 
 // The trip is a way to haul these loads, and no other beats it to any pickup or delivery.
-pub spec fn Planner.is_unbeaten(self, trip: Trip, from: Position, loads: [Load]) -> Bool {
-  @is_way(trip, from, loads) and every i, haul in trip.hauls {
+pub spec fn Planner.is_unbeaten(self, trip: Trip, starts: [Position], loads: [Load]) -> Bool {
+  @is_way(trip, starts, loads) and every i, haul in trip.hauls {
     every rival: Trip {
-      not (@is_way(rival, from, loads[..i]) and @beats_to_pickup(rival, haul))
-        and not (@is_way(rival, from, loads[..=i])
+      not (@is_way(rival, starts, loads[..i]) and @beats_to_pickup(rival, haul))
+        and not (@is_way(rival, starts, loads[..=i])
           and beats(rival.end().standing, haul.carry.log.end))
     }
   }
 }
 
-pub spec fn Planner.has_unbeaten_way(self, from: Position, loads: [Load]) -> Bool {
+pub spec fn Planner.has_unbeaten_way(self, starts: [Position], loads: [Load]) -> Bool {
   opaque
 
-  any way: Trip { @is_unbeaten(way, from, loads) }
+  any way: Trip { @is_unbeaten(way, starts, loads) }
 }
 
 spec fn Planner.beats_to_pickup(self, rival: Trip, haul: Haul) -> Bool {
@@ -336,8 +339,8 @@ spec fn Planner.beats_to_pickup(self, rival: Trip, haul: Haul) -> Bool {
 }
 
 // The trip hauls just these loads, each in one of the ways that `approaches` and `carries` have.
-pub spec fn Planner.is_way(self, trip: Trip, from: Position, loads: [Load]) -> Bool {
-  trip.start == from and trip.hauls.size == loads.size and every i, haul in trip.hauls {
+pub spec fn Planner.is_way(self, trip: Trip, starts: [Position], loads: [Load]) -> Bool {
+  starts.has(trip.start) and trip.hauls.size == loads.size and every i, haul in trip.hauls {
     haul.load == loads[i] and @is_choice(haul, trip.position_after(i))
   }
 }
@@ -389,26 +392,26 @@ pub spec fn Trip.position_after(self, count: Int) -> Position {
 pub proof fn extend_misses_no_way(
   planner: Planner,
   trips: [Trip],
-  from: Position,
+  starts: [Position],
   loads: [Load],
   load: Load,
   longer: [Trip],
 ) {
-  require planner.are_best_ways(trips, from, loads)
+  require planner.are_best_ways(trips, starts, loads)
   require planner.extend(trips, load) returns _, planner.extend(trips, load) == longer
-  claim planner.are_best_ways(longer, from, loads + [load])
+  claim planner.are_best_ways(longer, starts, loads + [load])
 
   all = loads + [load]
-  prove longer == planner.weighed_ways(from, all)
-  prove every trip in longer { planner.is_way(trip, from, all) }
+  prove longer == planner.weighed_ways(starts, all)
+  prove every trip in longer { planner.is_way(trip, starts, all) }
   prove every way: Trip {
-    if planner.is_unbeaten(way, from, all) {
+    if planner.is_unbeaten(way, starts, all) {
       any trip in longer { trip.end() == way.end() }
     }
   } by {
-    shorter = Trip { start: from, hauls: way.hauls[..loads.size] }
+    shorter = Trip { start: way.start, hauls: way.hauls[..loads.size] }
     haul = way.hauls[loads.size]
-    prove planner.is_unbeaten(shorter, from, loads)
+    prove planner.is_unbeaten(shorter, starts, loads)
     prove planner.is_choice(haul, shorter.end())
     prove haul.carry.to == load.terms.destination
   }
