@@ -1,16 +1,18 @@
 // The chain that a driver has claimed, and what a delay does to it.
 import ./clock { Minute }
-import ./loads { Load }
+import ./loads { Load, Terms }
 import ./offers { Mileage, Offer, Wish }
 import ./reach { keep_reachable, keeps_all_in_reach }
 import ./roads { Miles, Place }
 import ./trips { Haul, Leg, Planner, Position, Trip }
+import ./unloading { Delivery, empty_positions }
 
 // A leg that comes before the driver's last report. Its schedule no longer applies.
 pub data PastLeg { from: Place, to: Place, miles: Miles, load: Load? }
 
 pub data Chain {
   past: List<PastLeg> = [],
+  delivery: Delivery? = none,  // This ends the last of those legs, and comes before the trip.
   trip: Trip,
   homeward: Leg?,  // A delay can leave the driver in a place with no stated road home.
   home: Place,
@@ -43,7 +45,7 @@ pub fn Chain.mileage(self) -> Mileage {
   Mileage { loaded, empty, total: loaded + empty }
 }
 
-pub type ReportRefusal = not_last_load | not_yet_open | not_next_stop
+pub type ReportRefusal = not_last_load | not_yet_open | not_next_stop | not_at_delivery
 
 // Returns how many of the held loads the driver has picked up, if `last` is the last of them.
 pub fn Chain.count_picked_up(self, last: Text?, now: Minute) -> Size {
@@ -72,9 +74,22 @@ pub spec fn Chain.has_picked_up(self, count: Int, last: Text?, now: Minute) -> B
     and every haul in @trip.hauls[..count] { haul.load.terms.pickup_opens <= now }
 }
 
+// Whether `last` is no load at all, or one that was picked up before another.
+pub fn Chain.has_gone_past(self, last: Text?) -> Bool {
+  id = last else return true
+  @picked_up().has(id) and last != @picked_up().last()
+}
+
 // Returns the chain of a driver who has picked up `count` more loads, and whose truck will next be
-// empty at `from`. That's where the last of them ends, or else the stop after it.
-pub fn Chain.after_report(self, planner: Planner, count: Size, from: Position) -> Chain {
+// empty at `from`. That's where the last of them ends, or else the stop after it. If it's
+// `still_loaded`, then `from` is its arrival at that load's dock.
+pub fn Chain.after_report(
+  self,
+  planner: Planner,
+  count: Size,
+  from: Position,
+  still_loaded: Bool = false,
+) -> Chain {
   require count <= @trip.hauls.size
   claim if succeeds { result.is_scheduled_from(planner, from) }
   claim if succeeds { result.home == @home and result.home_by == @home_by }
@@ -99,14 +114,35 @@ pub fn Chain.after_report(self, planner: Planner, count: Size, from: Position) -
 
   claim succeeds == @may_report_from(count, from.place)
 
+  on_board = if still_loaded { @load_due_at(count, from.place) } else { none }
+  if still_loaded and on_board is none { fail ReportRefusal.not_at_delivery }
+
   past = @past + @legs_up_to(count, from.place)
-  trips = keep_reachable(planner, [from], @trip.loads()[count..])
-  if offers.soonest_home(planner, trips, @home) is some(way) {
-    return Chain { ..self, past, trip: way.trip, homeward: way.homeward }
+  starts = empty_positions(planner.rules, from, on_board)
+  (trip, homeward) =
+    best_way(planner, keep_reachable(planner, starts, @trip.loads()[count..]), @home)
+  delivery = on_board.map(terms => Delivery(planner.rules, from, terms, trip.start))
+  Chain { ..self, past, delivery, trip, homeward }
+}
+
+// The terms of the last load that's been picked up, if it ends at `place` and no report has gone on
+// from there.
+pub fn Chain.load_due_at(self, count: Size, place: Place) -> Terms? {
+  require count <= @trip.hauls.size
+
+  if count == 0 {
+    return if place == @trip.start.place { @past.last()?.load?.terms } else { none }
   }
 
+  haul = @trip.hauls[count - 1]
+  if place == haul.carry.to { haul.load.terms } else { none }
+}
+
+// The trip that's home soonest, or that ends soonest if no road home is stated.
+fn best_way(planner: Planner, trips: [Trip], home: Place) -> (Trip, Leg?) {
+  if offers.soonest_home(planner, trips, home) is some(way) { return (way.trip, way.homeward) }
   trip = trips.min_by(way => way.end().standing.time) else panic("there's always a trip")
-  Chain { ..self, past, trip, homeward: none }
+  (trip, none)
 }
 
 fn Chain.legs_up_to(self, count: Size, place: Place) -> List<PastLeg> {

@@ -1,5 +1,5 @@
 // The changes that move loads between the board and drivers' chains.
-import ./chains { Chain }
+import ./chains { Chain, ReportRefusal }
 import ./clock { Minute }
 import ./loads { Listing, Load, Postings, Status, are_distinct }
 import ./offers { Offer, Wish, keeps_promise, max_loads }
@@ -156,12 +156,14 @@ pub data NoChain {}
 // A driver's chain after a report, and the loads that went back on the board.
 pub data Reported { chain: Chain, released: List<Text> }
 
-// Records what the driver has picked up, and reschedules their other loads from `from`.
+// Records what the driver has picked up, and reschedules their other loads from `from`. A truck
+// that's `still_loaded` is unloaded there first.
 pub fn report_delay(
   edit state: State,
   driver: Str,
   last_picked_up: Text?,
   from: Position,
+  still_loaded: Bool,
   now: Minute,
 ) -> Reported {
   claim if fails { identical(state, old state) }
@@ -206,8 +208,12 @@ pub fn report_delay(
   }
 
   chain = state.chains.get(driver) else fail NoChain {}
-  count = chain.count_picked_up(last_picked_up, now)
-  later = chain.after_report(state.planner(), count, from)
+  count = chain.count_picked_up(last_picked_up, now) catch reason {
+    is_past_dock = still_loaded and chain.has_gone_past(last_picked_up)
+    fail if is_past_dock { ReportRefusal.not_at_delivery } else { reason }
+  }
+
+  later = chain.after_report(state.planner(), count, from, still_loaded)
 
   held = chain.held()
   released = held[count..].filter(id => not later.held().has(id))

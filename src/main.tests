@@ -791,6 +791,107 @@ test "a report releases a load that could be picked up, but not delivered" with 
   })
 }
 
+fn Docks.report(
+  self,
+  last_picked_up: Text?,
+  place: Str,
+  ready_at: Str,
+  still_loaded: Bool = true,
+) -> Reply {
+  sent = ready_in(place, ready_at, [300, 300, 480, 480]).put("last_picked_up", last_picked_up)
+  @ann.post("/chain/delays", sent.put("still_loaded", still_loaded).finish())
+}
+
+test "a report with the load still on schedules its wait and its unloading" with scenarios {
+  with_server(() => {
+    board = set_up_docks()
+    expect not board.claim_both().contains("delivery_minutes_late")
+    reply = board.report(board.p, "b", "01T14:00")
+    expect schedule(reply.json_at("chain.legs"))[0]
+      == "a>b 300, waiting 01T16:00, unloading 01T17:00"
+    expect reply.text_at("chain.legs.0.steps.0.starts") == in_may("01T14:00")
+    expect reply.text_at("chain.legs.0.load") == board.p and board.statuses() == "picked_up held"
+    expect reply.int_at("chain.delivery_minutes_late") == 0
+    expect reply.text_at("chain.home_at") == in_may("02T11:00")
+    expect reply.json_at("chain.miles") == `{"loaded":540,"empty":120,"total":660}`
+    expect reply.int_at("chain.pay_cents") == 180_000
+  })
+}
+
+test "a truck that's late is unloaded on arrival, and its chain says how late" with scenarios {
+  with_server(() => {
+    board = set_up_docks()
+    _ = board.claim_both()
+    _ = board.report(board.p, "b", "01T14:00")
+    reply = board.report(board.p, "b", "01T18:45")
+    expect schedule(reply.json_at("chain.legs"))[0] == "a>b 300, unloading 01T19:45"
+    expect reply.text_at("chain.legs.0.steps.0.starts") == in_may("01T18:45")
+    expect reply.int_at("chain.delivery_minutes_late") == 45
+    expect board.named(reply.json_at("released")) == "Q" and board.statuses() == "picked_up open"
+    expect reply.text_at("chain.home_at") == in_may("02T10:45")
+    expect reply.json_at("chain.miles") == `{"loaded":300,"empty":300,"total":600}`
+    expect reply.int_at("chain.pay_cents") == 90_000
+
+    expect board.dee.get("/chains").json_at("chains.0") == reply.json_at("chain")
+    kill()
+    start([])
+    expect board.dee.get("/chains").json_at("chains.0") == reply.json_at("chain")
+  })
+}
+
+test "a truck that gets there in the window's last minute isn't late" with scenarios {
+  with_server(() => {
+    board = set_up_docks()
+    _ = board.claim_both()
+    _ = board.report(board.p, "b", "01T14:00")
+    reply = board.report(board.p, "b", "01T18:00")
+    expect reply.int_at("chain.delivery_minutes_late") == 0 and reply.json_at("released") == "[]"
+    expect reply.text_at("chain.home_at") == in_may("02T13:00")
+  })
+}
+
+test "each report replaces the last, whether or not the load has a window" with scenarios {
+  has_windows = each(true, false)
+  with_server(() => {
+    board = set_up_docks(has_windows: has_windows)
+    _ = board.claim_both()
+    empty = board.report(board.p, "b", "01T17:00", still_loaded: false)
+    expect schedule(empty.json_at("chain.legs"))[0] == "a>b 300"
+    expect not empty.contains("delivery_minutes_late")
+
+    loaded = board.report(board.p, "b", "01T17:00")
+    expect schedule(loaded.json_at("chain.legs"))[0] == "a>b 300, unloading 01T18:00"
+    expect loaded.int_at("chain.delivery_minutes_late") == 0
+    expect board.report(board.p, "b", "01T17:00", still_loaded: false).body == empty.body
+  })
+}
+
+fn Docks.expect_not_at_delivery(self, last_picked_up: Text?, place: Str) {
+  before = (@ann.get("/chain").body, @statuses())
+  refusal = @report(last_picked_up, place, "01T14:00")
+  expect refusal.status() == 409 and refusal.text_at("error") == "not_at_delivery"
+  expect (@ann.get("/chain").body, @statuses()) == before
+}
+
+test "a load can only be reported as still on at its own dock, until a report goes on"
+    with scenarios {
+  with_server(() => {
+    board = set_up_docks()
+    _ = board.claim_both()
+    for place in ["a", "b"] { board.expect_not_at_delivery(none, place) }
+    for place in ["a", "c", "nowhere"] { board.expect_not_at_delivery(board.p, place) }
+    expect board.report("other", "b", "01T14:00").text_at("error") == "not_last_load"
+
+    expect board.report(board.q, "c", "02T07:00").status() == 200
+    board.expect_not_at_delivery(none, "c")
+    for place in ["b", "c"] { board.expect_not_at_delivery(board.p, place) }
+    board.expect_not_at_delivery(board.q, "a")
+
+    expect board.report(board.q, "a", "02T11:00", still_loaded: false).status() == 200
+    for place in ["c", "a"] { board.expect_not_at_delivery(board.q, place) }
+  })
+}
+
 test "a delivery window has both ends, isn't empty, and can be met" with scenarios {
   with_server(() => {
     dee = set_up_docks().dee
@@ -997,7 +1098,13 @@ fn set_up_customer(name: Str) -> Customer {
 
   _ = driver.post("/offers", wish().finish())
   _ = claim_loads(driver, board.round_trip())
-  _ = report(driver, none, "reno", at("02T10:01"))
+  nothing: Text? = none
+  delay =
+    json.object().put("last_picked_up", nothing).put("still_loaded", false).put("place", "reno")
+  _ = driver.post(
+    "/chain/delays",
+    delay.put("ready_at", at("02T10:01")).object("used_minutes", used(0, 0)).finish(),
+  )
   _ = driver.post("/chain/end", ending(none))
   _ = claim_loads(driver, [board.to_boise, board.to_ogden])
 

@@ -8,7 +8,7 @@ import ./roads { Miles, Place, Road, Roads }
 import ./unloading { ways_to_unload }
 import ./weighing { Choice, beats, is_as_good, weigh }
 
-// Where and when a driver has an empty truck.
+// Where a driver is, and when, and with what hours used.
 pub data Position { place: Place, standing: Standing }
 
 // One road, with the stops on it and at its ends.

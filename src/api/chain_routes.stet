@@ -94,7 +94,12 @@ fn required(last_picked_up: Text??) -> Text? {
   error.check_field("last_picked_up", last_picked_up, "is needed")
 }
 
-pub data Delay is Json { last_picked_up: Text??, position: format.Flat<SentPosition> }
+pub data Delay is Json {
+  last_picked_up: Text??,
+  still_loaded: Bool = false,
+  position: format.Flat<SentPosition>,
+}
+
 pub data DelayReply is Json { released: List<Text>, chain: ChainView }
 
 fn report_delay(driver: Driver, request: Request, delay: Delay) -> Response {
@@ -104,10 +109,11 @@ fn report_delay(driver: Driver, request: Request, delay: Delay) -> Response {
 }
 
 pub fn answer_delay(edit state: State, driver: Str, delay: Delay, now: Moment) -> DelayReply {
-  claim before holding.report_delay(_, reporter, last, from, minute) {
+  claim before holding.report_delay(_, reporter, last, from, still_loaded, minute) {
     reporter == driver
       and delay.last_picked_up == some(last)
       and delay.position.value.is_read_as(from, now)
+      and still_loaded == delay.still_loaded
       and minute == clock.round_down(now)
   }
 
@@ -122,7 +128,8 @@ pub fn answer_delay(edit state: State, driver: Str, delay: Delay, now: Moment) -
 
   last = required(delay.last_picked_up)
   from = delay.position.value.position(now)
-  reported = holding.report_delay(edit state, driver, last, from, clock.round_down(now)) catch e {
+  (still_loaded, minute) = (delay.still_loaded, clock.round_down(now))
+  reported = holding.report_delay(edit state, driver, last, from, still_loaded, minute) catch e {
     match e {
       NoChain(_) => fail error.not_found()
       ReportRefusal(reason) => fail report_error(reason)
@@ -134,9 +141,10 @@ pub fn answer_delay(edit state: State, driver: Str, delay: Delay, now: Moment) -
 }
 
 table report_error(reason: ReportRefusal) -> error.Error {
-  :not_last_load => error.conflict("that load isn't in the chain, or a later one was picked up", code: "not_last_load")
-  :not_yet_open  => error.conflict("a load's pickup window hasn't opened", code: "not_yet_open")
-  :not_next_stop => error.conflict("the place isn't where the truck is empty, or the next stop", code: "not_next_stop")
+  :not_last_load   => error.conflict("that load isn't in the chain, or a later one was picked up", code: "not_last_load")
+  :not_yet_open    => error.conflict("a load's pickup window hasn't opened", code: "not_yet_open")
+  :not_next_stop   => error.conflict("the place isn't where the truck is empty, or the next stop", code: "not_next_stop")
+  :not_at_delivery => error.conflict("the truck has no load to deliver at that place", code: "not_at_delivery")
 }
 
 pub data Ending is Json { last_picked_up: Text?? }

@@ -31,7 +31,8 @@ fn SentHours.hours(self) -> Hours {
   }
 }
 
-// Where and when the truck will next be empty, and the hours that the driver will have used.
+// Where and when the truck will next be empty, and the hours that the driver will have used. In a
+// `still_loaded` report, it's the truck's arrival at the dock instead.
 pub data SentPosition { place: Place, ready_at: SentTime?, used_minutes: SentHours }
 pub SentPosition is Json
 

@@ -16,16 +16,22 @@ pub data LegView { from: Place, to: Place, miles: Int, load: Text?, steps: List<
 fn leg_view(leg: Leg, take load: Text?) -> LegView {
   claim result.shows(leg) and result.load == old load
 
-  var steps = List<StepView>(), minute = leg.log.start.time
-  for done, step in leg.log.steps {
-    invariant minute == time_after(leg.log, done)
+  LegView { from: leg.from, to: leg.to, miles: leg.miles, load, steps: step_views(leg.log) }
+}
+
+fn step_views(log: Log) -> List<StepView> {
+  claim show_steps(result, log)
+
+  var steps = List<StepView>(), minute = log.start.time
+  for done, step in log.steps {
+    invariant minute == time_after(log, done)
 
     starts = clock.timestamp(minute)
     minute += step.minutes
     steps.push(StepView { activity: step.activity, starts, ends: clock.timestamp(minute) })
   }
 
-  LegView { from: leg.from, to: leg.to, miles: leg.miles, load, steps }
+  steps
 }
 
 // Leaves out the legs in which nothing happens, as when a load starts where the last one ended.
@@ -86,6 +92,7 @@ pub data ChainView {
   home_by: time.Timestamp,
   home_at: time.Timestamp?,  // This and the next are left out if no road home is stated.
   minutes_late: Int?,
+  delivery_minutes_late: Int?,  // This is only there if the last report was `still_loaded`.
   legs: List<LegView>,
 }
 
@@ -95,10 +102,6 @@ pub fn chain_view(driver: Str, chain: Chain) -> ChainView {
   claim result.driver == driver and result.shows(chain)
 
   home_at = chain.homeward?.log.end.time
-  past = chain.past.map(leg => {
-    LegView { from: leg.from, to: leg.to, miles: leg.miles, load: leg.load?.id, steps: [] }
-  })
-
   ChainView {
     driver,
     picked_up: chain.picked_up(),
@@ -109,8 +112,19 @@ pub fn chain_view(driver: Str, chain: Chain) -> ChainView {
     home_by: clock.timestamp(chain.home_by),
     home_at: home_at.map(minute => clock.timestamp(minute)),
     minutes_late: home_at.map(minute => max(minute - chain.home_by, 0)),
-    legs: past + leg_views(chain.trip.hauls, chain.homeward),
+    delivery_minutes_late: chain.delivery?.minutes_late,
+    legs: past_views(chain) + leg_views(chain.trip.hauls, chain.homeward),
   }
+}
+
+// A past leg has no steps, except for those of a delivery that's still to be made.
+fn past_views(chain: Chain) -> List<LegView> {
+  var legs = chain.past.map(leg => {
+    LegView { from: leg.from, to: leg.to, miles: leg.miles, load: leg.load?.id, steps: [] }
+  })
+
+  if chain.delivery is some(delivery) { legs[legs.size - 1].steps = step_views(delivery.log) }
+  legs
 }
 
 // What it means for a reply to show a schedule truly.
@@ -130,8 +144,16 @@ pub spec fn OfferView.shows(self, offer: Offer) -> Bool {
 
 pub spec fn ChainView.shows(self, chain: Chain) -> Bool {
   shows_past = chain.past.size <= @legs.size and every i, leg in chain.past {
-    @legs[i]
-      == LegView { from: leg.from, to: leg.to, miles: leg.miles, load: leg.load?.id, steps: [] }
+    view = @legs[i]
+    view.from == leg.from
+      and view.to == leg.to
+      and view.miles == leg.miles
+      and view.load == leg.load?.id
+      and if i == chain.past.size - 1 and chain.delivery is some(delivery) {
+        show_steps(view.steps, delivery.log)
+      } else {
+        view.steps.is_empty()
+      }
   }
 
   shows_arrival = if chain.homeward?.log.end.time is some(arrival) {
@@ -151,6 +173,7 @@ pub spec fn ChainView.shows(self, chain: Chain) -> Bool {
     and @home == chain.home
     and clock.shows(@home_by, chain.home_by)
     and shows_arrival
+    and @delivery_minutes_late == chain.delivery?.minutes_late
     and shows_past
     and show_schedule(@legs[chain.past.size..], chain.trip.hauls, chain.homeward)
     and adds_up(@miles, @legs)
@@ -194,15 +217,17 @@ spec fn show_legs(views: [LegView], legs: [(Leg, Text?)]) -> Bool {
 spec fn LegView.shows(self, leg: Leg) -> Bool {
   opaque
 
-  @from == leg.from
-    and @to == leg.to
-    and @miles == leg.miles
-    and @steps.size == leg.log.steps.size
-    and every i, step in @steps {
-      step.activity == leg.log.steps[i].activity
-        and clock.shows(step.starts, time_after(leg.log, i))
-        and clock.shows(step.ends, time_after(leg.log, i + 1))
-    }
+  @from == leg.from and @to == leg.to and @miles == leg.miles and show_steps(@steps, leg.log)
+}
+
+spec fn show_steps(views: [StepView], log: Log) -> Bool {
+  opaque
+
+  views.size == log.steps.size and every i, step in views {
+    step.activity == log.steps[i].activity
+      and clock.shows(step.starts, time_after(log, i))
+      and clock.shows(step.ends, time_after(log, i + 1))
+  }
 }
 
 spec fn time_after(log: Log, count: Int) -> Int {
