@@ -1,4 +1,5 @@
 import ./hours { Hours, fresh }
+import ./loads { Window }
 import ./logbook { Standing }
 import ./roads { Roads }
 import ./samples { roads_of, terms, us_rules }
@@ -12,8 +13,8 @@ fn position(place: Place, time: Minute, hours: Hours = fresh) -> Position {
   Position { place, standing: Standing { time, hours } }
 }
 
-fn chain_of(loads: [Load]) -> Chain {
-  wish = Wish { start: position("a", 0), home: "a", home_by: 400 }
+fn chain_of(loads: [Load], home_by: Minute = 400) -> Chain {
+  wish = Wish { start: position("a", 0), home: "a", home_by }
   Chain(wish, offers.plan(Planner { roads: ring(), rules: us_rules }, wish, loads))
 }
 
@@ -101,6 +102,41 @@ test "loads are released even if no road home is then stated" {
 
 test "a report names the place where the truck is empty, or the next stop" {
   expect report(claimed(), 1, position(each("a", "d", "nowhere"), 100)) fails :not_next_stop
+}
+
+// The truck gets to b at minute 100, and may be unloaded there from minute 200.
+fn report_at_dock(chain: Chain, count: Size, hours: Hours) -> Chain {
+  planner = Planner { roads: ring(), rules: us_rules }
+  chain.after_report(planner, count, position("b", 100, hours), still_loaded: true)
+}
+
+fn due_in_b(closes: Minute) -> Load {
+  Load {
+    id: "ab",
+    terms: Terms { ..terms("a", "b", 0, 10), delivery: Window { opens: 200, closes } },
+  }
+}
+
+test "a wait with the load on is stretched if that keeps a later load" {
+  (closes, held, wait) = each((700, 1, "rest 600"), (699, 0, "waiting 100"))
+  chain =
+    chain_of([due_in_b(closes), Load { id: "cd", terms: terms("c", "d", 0, 800) }], home_by: 9_000)
+  later = report_at_dock(chain, 1, Hours { ..fresh, shift: 800 })
+  steps = later.delivery?.log.steps else panic("no delivery is shown")
+  expect later.held().size == held
+  expect steps.map(step => "{step.activity.name} {step.minutes}") == [wait]
+}
+
+test "a truck that has come back to a dock by way of another stop has gone on past it" {
+  roads =
+    roads_of([("a", "b", 100), ("b", "c", 100), ("c", "b", 100), ("c", "a", 100), ("b", "a", 100)])
+  planner = Planner { roads, rules: us_rules }
+  wish = Wish { start: position("a", 0), home: "b", home_by: 9_000 }
+  loads = [due_in_b(9_000), Load { id: "ca", terms: terms("c", "a", 0, 300) }]
+  back = Chain(wish, offers.plan(planner, wish, loads))
+    .after_report(planner, 1, position("c", 301))
+    .after_report(planner, 0, position("b", 401))
+  expect report_at_dock(back, 0, fresh) fails :not_at_delivery
 }
 
 test "a pickup can't be reported before its window opens, or taken back" {

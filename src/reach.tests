@@ -7,6 +7,7 @@ import ./logbook { Standing }
 import ./offers { Wish }
 import ./roads { Place }
 import ./samples { any_rules, roads_of, terms, us_rules }
+import ./unloading { empty_positions }
 
 // Tries a break, a rest and a restart at each limit, and returns the least time that a drive takes.
 fn least_minutes(rules: RestRules, used: Hours, minutes: Size, to_beat: Int = 1_000_000) -> Int {
@@ -178,6 +179,18 @@ fn every_unloading(rules: RestRules, arrived: [Way], load: Terms) -> List<Way> {
   ready.map(way => way.after_dock(load.unloading_minutes))
 }
 
+// Draws a load that's still on the truck at the start, and returns every way to be rid of it.
+fn any_on_board(edit rng: random.Rng, rules: RestRules, start: Way) -> (Terms, List<Way>) {
+  load = Terms {
+    ..terms("h", "a", 0, 0),
+    unloading_minutes: rng.below(120),
+    delivery: any_window(edit rng, rules, [start]),
+  }
+
+  in_time = every_unloading(rules, [start], load)
+  (load, if in_time.is_empty() { [start.after_dock(load.unloading_minutes)] } else { in_time })
+}
+
 // Draws three loads whose windows some choices of time off only just meet or miss. The road to each
 // of the seven stops takes the same time from anywhere.
 fn expect_best_time_off(edit rng: random.Rng, rules: RestRules, minutes: [Size]) {
@@ -191,6 +204,10 @@ fn expect_best_time_off(edit rng: random.Rng, rules: RestRules, minutes: [Size])
   start = Position { place: "a", standing: Standing { time: 0, hours } }
 
   var ways: List<Way> = [Way { standing: start.standing }], held = List<Load>()
+  var on_board: Terms? = none
+  if has_windows and rng.below(2) == 0 { (on_board, ways) = any_on_board(edit rng, rules, ways[0]) }
+  starts = empty_positions(rules, start, on_board)
+
   for i in [0, 2, 4] {
     arrivals = every_drive(rules, ways[..1], minutes[i])
     opens = arrivals[rng.below(arrivals.size)].standing.time + rng.below(1_400) - 600
@@ -206,7 +223,7 @@ fn expect_best_time_off(edit rng: random.Rng, rules: RestRules, minutes: [Size])
     if has_windows { load.delivery = any_window(edit rng, rules, arrived) }
     held.push(Load { id: "{i}", terms: load })
     delivered = every_unloading(rules, arrived, load)
-    if keep_reachable(planner, [start], held)[0].ids().has("{i}") {
+    if keep_reachable(planner, starts, held)[0].ids().has("{i}") {
       expect not delivered.is_empty()
       ways = delivered
     } else {
@@ -214,13 +231,13 @@ fn expect_best_time_off(edit rng: random.Rng, rules: RestRules, minutes: [Size])
     }
   }
 
-  shown = offers.soonest_home(planner, keep_reachable(planner, [start], held), "h")
+  shown = offers.soonest_home(planner, keep_reachable(planner, starts, held), "h")
     else panic("every place has a road home")
   at_home = every_drive(rules, ways, minutes[6])
   expect at_home.any(way => way.standing.time == shown.home_at())
   expect at_home.all(way => way.is_beaten or shown.home_at() <= way.standing.time)
 
-  if not shown.trip.hauls.is_empty() {
+  if on_board is none and not shown.trip.hauls.is_empty() {
     wish = Wish { start, home: "h", home_by: shown.home_at() }
     expect offers.plan(planner, wish, shown.trip.loads()) == shown
   }

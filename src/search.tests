@@ -214,6 +214,14 @@ test "an inspector finds no fault in any offer" (seed: u32) {
   for offer in best_offers(planner, board.wish, board.loads, 10).offers { inspect(board, offer) }
 }
 
+// A report counts the chain's driving afresh, so it may weigh a beaten schedule that the offer
+// dropped. That one can be home sooner, if it spends less of its shift waiting for a delivery.
+fn expect_home_as_offered(board: Sample, reported: Chain, offer: Offer) {
+  home_at = reported.homeward?.log.end.time else panic("the offer had a road home")
+  has_windows = board.loads.any(load => load.terms.delivery is not none)
+  expect if has_windows { home_at <= offer.home_at() } else { home_at == offer.home_at() }
+}
+
 test "a driver who reports that they're on schedule loses no load" (seed: u32) {
   board = either_sample(seed)
   planner = Planner { roads: board.roads, rules: board.rules }
@@ -222,9 +230,47 @@ test "a driver who reports that they're on schedule loses no load" (seed: u32) {
     for done, haul in offer.trip.hauls {
       later = chain.after_report(planner, done + 1, haul.carry.end())
       expect later.held() == chain.held()[done + 1..] and later.mileage() == chain.mileage()
-      expect later.homeward?.log.end.time == offer.home_at()
+      expect_home_as_offered(board, later, offer)
     }
   }
+}
+
+// Where the truck is when the last of a leg's driving ends.
+fn arrival(rules: RestRules, leg: Leg) -> Position {
+  last = leg.log.steps.find_last_where(step => step.activity is :driving) else panic("no driving")
+  var time = leg.log.start.time, hours = leg.log.start.hours
+  for step in leg.log.steps[..=last] {
+    time += step.minutes
+    hours = match step.activity {
+      :driving => hours.after_driving(step.minutes)
+      :loading => hours.after_other_work(step.minutes)
+      else => hours.after_time_off(rules, step.minutes)
+    }
+  }
+
+  Position { place: leg.to, standing: Standing { time, hours } }
+}
+
+fn expect_no_loss_at_docks(board: Sample) {
+  planner = Planner { roads: board.roads, rules: board.rules }
+  for offer in best_offers(planner, board.wish, board.loads, 10).offers {
+    chain = Chain(board.wish, offer)
+    for done, haul in offer.trip.hauls {
+      at_dock = arrival(board.rules, haul.carry)
+      later = chain.after_report(planner, done + 1, at_dock, still_loaded: true)
+      expect later.held() == chain.held()[done + 1..] and later.mileage() == chain.mileage()
+      expect later.pay_cents() == chain.pay_cents() and later.delivery?.minutes_late == 0
+      expect_home_as_offered(board, later, offer)
+    }
+  }
+}
+
+test "nor does one who reports getting to a dock on schedule, with the load still on" (seed: u32) {
+  expect_no_loss_at_docks(either_sample(seed))
+}
+
+test "nor one whose report finds a sooner way home, past README.md's limit on a chain's driving" {
+  expect_no_loss_at_docks(sample_with_windows(3_587_941_520))
 }
 
 test "the samples often have chains of three to compare" {
