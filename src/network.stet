@@ -1,8 +1,8 @@
 // The roads and loads that one search can use, with places numbered and with the least time that
 // each can take.
 import ./clock { Minute }
-import ./hours { RestRules }
-import ./loads { Load }
+import ./hours { RestRules, fresh }
+import ./loads { Load, Terms }
 import ./logbook { Standing }
 import ./offers { Wish }
 import ./roads { Place }
@@ -35,8 +35,36 @@ pub fn least_time(rules: RestRules, standing: Standing) -> Least {
 
 pub data Link { to: Size, takes: Least }
 
-// `pick` is the load's position in the search's list.
+// `pick` is the load's position in the search's list. Loading has to begin by `closes`, and
+// beginning before `opens` would get the load delivered no sooner.
 pub data Job { pick: Size, to: Size, opens: Least, closes: Minute, takes: Least, pay_cents: Int }
+
+// A wait for a delivery window is counted here, as a later start. It can't be part of `takes`,
+// since the search reads that as work, and adds any restart on top of it.
+fn first_loading(rules: RestRules, terms: Terms, takes: Least) -> Least {
+  opens: Least = [terms.pickup_opens, terms.pickup_opens - rules.rest_minutes]
+  window = terms.delivery else return opens
+  unloaded = window.opens + terms.unloading_minutes
+  later(opens, [unloaded - takes[0], unloaded - rules.rest_minutes - takes[1]])
+}
+
+// After this, not even a fresh driver could load and deliver in time.
+fn last_loading(rules: RestRules, terms: Terms, minutes: Int) -> Minute {
+  window = terms.delivery else return terms.pickup_closes
+  on_road = minutes + least_time_off(rules, minutes)
+  min(terms.pickup_closes, window.closes - on_road - terms.loading_minutes)
+}
+
+// A restart counts as a rest too, and a rest as a break.
+fn least_time_off(rules: RestRules, minutes: Int) -> Int {
+  before_last = max(minutes - 1, 0)
+  breaks = before_last / rules.driving_allowed(fresh)
+  rests = before_last / min(rules.max_driving_in_shift, rules.max_shift)
+  restarts = before_last / rules.max_work_in_cycle
+  breaks * rules.break_minutes
+    + rests * (rules.rest_minutes - rules.break_minutes)
+    + restarts * (rules.restart_minutes - rules.rest_minutes)
+}
 
 // `links` lead to the places that have jobs, which may include this one.
 pub data Town { links: List<Link> = [], jobs: List<Job> = [], way_home: Least? = none }
@@ -55,13 +83,17 @@ pub fn towns(planner: Planner, wish: Wish, loads: [Load]) -> List<Town> {
   for pick, load in loads {
     terms = load.terms
     road = planner.road(terms.origin, terms.destination) else continue
+    closes = last_loading(rules, terms, road.minutes)
+    if closes < max(terms.pickup_opens, wish.start.standing.time) { continue }
+
     at_docks = terms.loading_minutes + terms.unloading_minutes
+    takes = plus(least_to_drive(rules, road.minutes), [at_docks, at_docks])
     all[numbers[terms.origin]].jobs.push(Job {
       pick,
       to: numbers[terms.destination],
-      opens: [terms.pickup_opens, terms.pickup_opens - rules.rest_minutes],
-      closes: terms.pickup_closes,
-      takes: plus(least_to_drive(rules, road.minutes), [at_docks, at_docks]),
+      opens: first_loading(rules, terms, takes),
+      closes,
+      takes,
       pay_cents: terms.pay_cents,
     })
   }

@@ -1,5 +1,5 @@
 // The best that the rest of a chain could do, which lets a search skip the chains that can't rank.
-// It leaves out pickup windows and lets a load be hauled twice, so it's never too gloomy.
+// It leaves out windows and lets a load be hauled twice, so it's never too gloomy.
 import ./network { Least, Town }
 import ./offers { max_loads }
 

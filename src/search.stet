@@ -161,10 +161,13 @@ fn Search.complete(edit self, partial: Partial, more: Size) {
 fn Search.extend(edit self, trips: [Trip], pick: Size) -> List<Trip> {
   load = @loads[pick]
   longer = @planner.extend(trips, load)
+
+  // A load's road is weighed even if every way then misses the delivery.
+  carried = if load.terms.delivery is none { longer.size } else { max(longer.size, trips.size) }
   @work += work_per_schedule * (trips.size + longer.size)
     + work_per_step * longer.sum(trip => trip.step_count())
     + trips.size * @work_to_weigh(trips[0].end().place, load.terms.origin)
-    + longer.size * @work_to_weigh(load.terms.origin, load.terms.destination)
+    + carried * @work_to_weigh(load.terms.origin, load.terms.destination)
   longer
 }
 

@@ -335,3 +335,42 @@ test "so does a road with many choices of time off to weigh" {
     expect found.is_complete == is_complete
   }
 }
+
+// Searches 50 loads from a to b that tie, for a driver who is in a at minute 0.
+fn search_due(hours: Hours, minutes: Int, delivery: Window, home_by: Minute, budget: Int) -> Found {
+  start = Position { place: "a", standing: Standing { time: 0, hours } }
+  loads =
+    List.filled_by(50, i => Load { id: "{i}", terms: Terms { ..terms("a", "b", 0, 0), delivery } })
+  planner = Planner { roads: roads_of([("a", "b", minutes)]), rules: us_rules }
+  best_offers(planner, Wish { start, home: "b", home_by }, loads, 1, budget)
+}
+
+test "a delivery that a fresh driver just makes is offered, and one a minute sooner costs no budget" {
+  (minutes, soonest) = each((480, 480), (481, 511), (660, 690), (661, 1_261), (960, 1_560))
+  in_time = search_due(fresh, minutes, Window { opens: 0, closes: soonest }, 9_000, usual_budget)
+  expect in_time.offers.map(offer => offer.home_at()) == [soonest]
+  expect search_due(fresh, minutes, Window { opens: 0, closes: soonest - 1 }, 9_000, budget: 0)
+    == Found { offers: [], is_complete: true }
+}
+
+test "nor does a delivery that opens after the promise" {
+  window = Window { opens: 5_000, closes: 9_000 }
+  expect search_due(fresh, 60, window, 5_000, usual_budget).offers.size == 1
+  expect search_due(fresh, 60, window, 4_999, budget: 0) == Found { offers: [], is_complete: true }
+}
+
+test "a restart that's due may be taken in the wait for a delivery" {
+  roads = roads_of([("a", "b", 60), ("b", "a", 60)])
+  hours = Hours { ..fresh, work_in_cycle: 4_140 }
+  start = Position { place: "a", standing: Standing { time: 0, hours } }
+  due = Terms { ..terms("a", "b", 0, 0), delivery: Window { opens: 2_100, closes: 2_100 } }
+  wish = Wish { start, home: "a", home_by: 2_160 }
+  found = best_offers(Planner { roads, rules: us_rules }, wish, [Load { id: "ab", terms: due }], 1)
+  expect found.offers.map(offer => offer.home_at()) == [2_160]
+}
+
+test "a road that's weighed uses the budget even if its delivery is then missed" {
+  (tired, window) = (Hours { ..fresh, work_in_cycle: 4_000 }, Window { opens: 0, closes: 7_200 })
+  expect search_due(tired, 3_840, window, 900_000, usual_budget).offers == []
+  expect not search_due(tired, 3_840, window, 900_000, budget: 200_000).is_complete
+}

@@ -1,5 +1,5 @@
 #!/usr/bin/env python3
-"""Runs the built server with a large board: searches, racing claims, a kill and long roads."""
+"""Runs the built server with large boards: searches, racing claims, a kill, long roads and windows."""
 import http.client
 import json
 import math
@@ -22,8 +22,8 @@ FRESH = {"driving_since_break": 0, "driving_in_shift": 0, "shift": 0, "work_in_c
 rng = random.Random(1)
 
 
-def start_server():
-    settings = dict(os.environ, ADMIN_NAME="boss", ADMIN_PASSWORD=PASSWORD)
+def start_server(data="data"):
+    settings = dict(os.environ, DATA=data, ADMIN_NAME="boss", ADMIN_PASSWORD=PASSWORD)
     with open("server.log", "a") as log:
         server = subprocess.Popen(
             [os.environ["PROGRAM"]], env=settings, stdout=subprocess.PIPE, stderr=log)
@@ -48,9 +48,21 @@ def after(minutes):
     return (START + timedelta(minutes=minutes)).strftime("%Y-%m-%dT%H:%M:%SZ")
 
 
-def fill_board(boss):
+def office_hours(opens, minutes):
+    """07:00 to 17:00 on the day that a load could be delivered or the next. START is midnight."""
+    arrival = opens + 60 + minutes + minutes // 660 * 600
+    day = math.ceil((arrival - 17 * 60) / 1440) + rng.randrange(2)
+    return day * 1440 + 7 * 60, day * 1440 + 17 * 60
+
+
+def no_time_to_rest(opens, minutes):
+    """A window that may be posted, but that often can't be met."""
+    return opens + 60 + minutes, opens + 60 + minutes + rng.randrange(240)
+
+
+def fill_board(boss, places=PLACES, window=None):
     """States a road between every two places, and posts a week of loads. Returns the roads."""
-    spots = {f"p{i}": (rng.uniform(0, 2500), rng.uniform(0, 1200)) for i in range(PLACES)}
+    spots = {f"p{i}": (rng.uniform(0, 2500), rng.uniform(0, 1200)) for i in range(places)}
     roads = {}
     for a in spots:
         for b in spots:
@@ -72,6 +84,9 @@ def fill_board(boss):
             "loading_minutes": 60, "unloading_minutes": 60,
             "pay_cents": int(road["miles"] * rng.uniform(180, 300)),
         })
+        if window:
+            first, last = window(opens, road["minutes"])
+            loads[-1].update(delivery_opens=after(first), delivery_closes=after(last))
     with ThreadPoolExecutor(16) as pool:
         list(pool.map(lambda load: call(boss, "POST", "/loads", load), loads))
     return roads
@@ -129,7 +144,18 @@ def claim_first_free(token, sent, offers):
     return None
 
 
-def haul_long_roads(boss, rules, minutes, name):
+def search_with_windows(boss, window):
+    """Searches a week of loads over 200 places, all of which have delivery windows."""
+    roads = fill_board(boss, 200, window)
+    for worked in [0, 1500, 3000, 4140]:
+        for offer in search(boss, wish("p2", "p3", 7, worked), roads):
+            for leg in filter(lambda leg: "load" in leg, offer["legs"]):
+                load, step = call(boss, "GET", f"/loads/{leg['load']}"), leg["steps"][-1]
+                assert step["activity"] == "unloading"
+                assert load["delivery_opens"] <= step["starts"] <= load["delivery_closes"]
+
+
+def haul_long_roads(boss, rules, minutes, name, has_windows=False):
     """Searches, claims and reports on a chain whose seven roads all take about this long."""
     places = [f"{name}{i}" for i in range(8)]
     roads = {(a, b): {"from": a, "to": b, "miles": 1000, "minutes": minutes - 7 * i}
@@ -137,9 +163,14 @@ def haul_long_roads(boss, rules, minutes, name):
     call(boss, "POST", "/roads", {"roads": list(roads.values())})
     call(boss, "PUT", "/rest-rules", rules)
     for origin in [1, 3, 5] * 4:
+        # A load can only be reported as on the truck once its pickup has opened.
+        opens = -2 * 1440 if has_windows and origin == 1 else 2 * minutes * origin
+        window = {"delivery_opens": after(2 * minutes * (origin + 1)),
+                  "delivery_closes": after(300 * 1440)}
         call(boss, "POST", "/loads", {
+            **(window if has_windows else {}),
             "origin": places[origin], "destination": places[origin + 1], "pay_cents": 900_000,
-            "pickup_opens": after(2 * minutes * origin), "pickup_closes": after(300 * 1440),
+            "pickup_opens": after(opens), "pickup_closes": after(300 * 1440),
             "loading_minutes": 60, "unloading_minutes": 60,
         })
 
@@ -149,6 +180,10 @@ def haul_long_roads(boss, rules, minutes, name):
     position = {key: sent[key] for key in ("place", "ready_at", "used_minutes")}
     report = call(driver, "POST", "/chain/delays", dict(position, last_picked_up=None))
     assert report["chain"]["legs"] == offer["legs"]
+    if has_windows:
+        at_dock = dict(position, place=places[2], ready_at=after(4 * minutes - 1), still_loaded=True)
+        report = call(driver, "POST", "/chain/delays", dict(at_dock, last_picked_up=offer["loads"][0]))
+        assert report["released"] == [] and report["chain"]["delivery_minutes_late"] == 0
 
 
 server = start_server()
@@ -176,9 +211,17 @@ try:
     assert call(boss, "GET", "/chains")["chains"] == sorted(chains, key=lambda c: c["driver"])
 
     hourly = dict(RULES, max_driving_between_breaks=60)
-    haul_long_roads(boss, RULES, 3840, "far")
-    haul_long_roads(boss, hourly, 14_400, "farthest")
-    haul_long_roads(boss, dict(hourly, max_driving_in_shift=67, max_work_in_cycle=630), 480, "odd")
+    odd = dict(hourly, max_driving_in_shift=67, max_work_in_cycle=630)
+    for rules, minutes, name in [(RULES, 3840, "far"), (hourly, 14_400, "farthest"), (odd, 480, "odd")]:
+        haul_long_roads(boss, rules, minutes, name)
+        haul_long_roads(boss, rules, minutes, f"{name}-timed", has_windows=True)
+
+    for window in [office_hours, no_time_to_rest]:
+        server.terminate()
+        assert server.wait(10) == 0
+        server = start_server(window.__name__)
+        boss = call(None, "POST", "/login", {"name": "boss", "password": PASSWORD})["token"]
+        search_with_windows(boss, window)
 
     server.terminate()
     assert server.wait(10) == 0
