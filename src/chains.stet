@@ -91,28 +91,36 @@ pub fn Chain.after_report(
   still_loaded: Bool = false,
 ) -> Chain {
   require count <= @trip.hauls.size
-  claim if succeeds { result.is_scheduled_from(planner, from) }
+  spec due = @on_board(count, from.place, still_loaded)
+  claim if succeeds { result.is_scheduled_from(planner, from, due) }
   claim if succeeds { result.home == @home and result.home_by == @home_by }
   claim if succeeds {
-    keeps_all_in_reach(planner, [from], result.trip, @trip.loads()[count..])
+    empty_positions(planner.rules, from, due) returns _
+      and keeps_all_in_reach(
+        planner,
+        empty_positions(planner.rules, from, due),
+        result.trip,
+        @trip.loads()[count..],
+      )
   }
 
   // No unbeaten way to haul the kept loads is home sooner.
   claim every way: Trip {
     if succeeds
-        and planner.is_unbeaten(way, [from], result.trip.loads())
+        and planner.is_unbeaten(way, empty_positions(planner.rules, from, due), result.trip.loads())
         and planner.drive(way.end(), @home) is some(other) {
       result.homeward is some(leg) and leg.log.end.time <= other.log.end.time
     }
   }
 
   claim if succeeds { result.past == @past + @driven(count, from.place) }
+  claim if succeeds and still_loaded { result.past.last()?.load?.terms == due }
   claim if succeeds { result.picked_up() == @picked_up() + @held()[..count] }
   claim if succeeds and @is_unbroken() {
     result.is_unbroken() and result.first_place() == @first_place()
   }
 
-  claim succeeds == @may_report_from(count, from.place)
+  claim succeeds == @may_report(count, from.place, still_loaded)
 
   on_board = if still_loaded { @load_due_at(count, from.place) } else { none }
   if still_loaded and on_board is none { fail ReportRefusal.not_at_delivery }
@@ -127,8 +135,9 @@ pub fn Chain.after_report(
 
 // The terms of the last load that's been picked up, if it ends at `place` and no report has gone on
 // from there.
-pub fn Chain.load_due_at(self, count: Size, place: Place) -> Terms? {
+fn Chain.load_due_at(self, count: Size, place: Place) -> Terms? {
   require count <= @trip.hauls.size
+  claim result == @on_board(count, place, true)
 
   if count == 0 {
     return if place == @trip.start.place { @past.last()?.load?.terms } else { none }
@@ -179,10 +188,23 @@ fn past_leg(leg: Leg, take load: Load?) -> PastLeg {
 }
 
 // What's left of the chain starts at `from`, can be driven as it's written, and goes home unless no
-// road there is stated.
-pub spec fn Chain.is_scheduled_from(self, planner: Planner, from: Position) -> Bool {
+// road there is stated. It first delivers any load that's `on_board`.
+pub spec fn Chain.is_scheduled_from(
+  self,
+  planner: Planner,
+  from: Position,
+  on_board: Terms?,
+) -> Bool {
   end = @trip.end()
-  @trip.start == from
+  starts_there = if on_board is some(terms) {
+    @delivery is some(delivery)
+      and delivery.is_from(from.standing, planner.rules, terms)
+      and @trip.start == Position { place: from.place, standing: delivery.log.end }
+  } else {
+    @delivery is none and @trip.start == from
+  }
+
+  starts_there
     and planner.is_trip(@trip)
     and if @homeward is some(leg) {
       planner.is_leg(leg, end, @home)
@@ -196,7 +218,22 @@ spec fn Chain.leg_after(self, count: Int) -> Leg? {
   @trip.hauls.get(count)?.approach else @homeward
 }
 
-pub spec fn Chain.may_report_from(self, count: Int, place: Place) -> Bool {
+// The load that a `still_loaded` report is about. The last leg that's been driven has to be its
+// own.
+pub spec fn Chain.on_board(self, count: Int, place: Place, still_loaded: Bool) -> Terms? {
+  if not still_loaded or place != @trip.position_after(count).place { return none }
+  if count == 0 { @past.last()?.load?.terms } else { @trip.hauls.get(count - 1)?.load.terms }
+}
+
+pub spec fn Chain.may_report(self, count: Int, place: Place, still_loaded: Bool) -> Bool {
+  if still_loaded {
+    @on_board(count, place, true) is not none
+  } else {
+    @may_report_from(count, place)
+  }
+}
+
+spec fn Chain.may_report_from(self, count: Int, place: Place) -> Bool {
   place == @trip.position_after(count).place or @leg_after(count)?.to == place
 }
 

@@ -7,6 +7,7 @@ import ./reach { keeps_all_in_reach }
 import ./search { Found }
 import ./state { State, stays_valid }
 import ./trips { Planner, Position }
+import ./unloading { empty_positions }
 
 // The best chains of the loads that are on the board.
 pub fn find_offers(state: State, wish: Wish, count: Size) -> Found {
@@ -61,6 +62,7 @@ pub fn claim_chain(edit state: State, driver: Str, wish: Wish, ids: [Text]) -> C
     result.homeward is some(homeward)
       and keeps_promise((old state).planner(), wish, Offer { trip: result.trip, homeward })
       and result.past.is_empty()
+      and result.delivery is none
       and result.home == wish.home
       and result.home_by == wish.home_by
   }
@@ -177,6 +179,7 @@ pub fn report_delay(
         (old state).planner(),
         before.count_picked_up(last_picked_up, now),
         from,
+        still_loaded,
       )
   }
 
@@ -203,7 +206,7 @@ pub fn report_delay(
   // However late the driver is, a report that makes sense is accepted.
   claim if (old state.chains).row(driver) is some(before) and old state.rest_rules is not none {
     if before.count_picked_up(last_picked_up, now) returns count {
-      succeeds == before.may_report_from(count, from.place)
+      succeeds == before.may_report(count, from.place, still_loaded)
     }
   }
 
@@ -240,15 +243,24 @@ spec fn is_rescheduled(
   planner: Planner,
   count: Size,
   from: Position,
+  still_loaded: Bool,
 ) -> Bool {
   Reported { chain, released } = reported
+  on_board = before.on_board(count, from.place, still_loaded)
   count <= before.trip.hauls.size
-    and chain.is_scheduled_from(planner, from)
+    and still_loaded == (on_board is not none)
+    and chain.is_scheduled_from(planner, from, on_board)
     and chain.home == before.home
     and chain.home_by == before.home_by
     and chain.past == before.past + before.driven(count, from.place)
     and chain.picked_up() == before.picked_up() + before.held()[..count]
-    and keeps_all_in_reach(planner, [from], chain.trip, before.trip.loads()[count..])
+    and empty_positions(planner.rules, from, on_board) returns _
+    and keeps_all_in_reach(
+      planner,
+      empty_positions(planner.rules, from, on_board),
+      chain.trip,
+      before.trip.loads()[count..],
+    )
     and released == before.held()[count..].filter(id => not chain.held().has(id))
 }
 

@@ -268,7 +268,7 @@ spec fn adds_drive(log: Log, longer: Log, rules: RestRules, minutes: Int) -> Boo
     }
 }
 
-spec fn adds_driving(log: Log, longer: Log, rules: RestRules, minutes: Int) -> Bool {
+pub spec fn adds_driving(log: Log, longer: Log, rules: RestRules, minutes: Int) -> Bool {
   longer.start == log.start
     and minutes_driven(longer.steps) == minutes_driven(log.steps) + minutes
     and (if log.steps.size > 0 { longer.steps.first() == log.steps.first() })

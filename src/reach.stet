@@ -65,7 +65,7 @@ pub spec fn in_reach(planner: Planner, starts: [Position], loads: [Load]) -> [Lo
 }
 
 // The load comes next in the trip, after the earlier ones that it kept, if any unbeaten way hauls
-// them all, or if driving straight to it is in time from where this very trip is after those.
+// them all, or if it's plainly in reach from where this very trip is after those.
 spec fn is_kept_if_in_time(
   planner: Planner,
   starts: [Position],
@@ -74,8 +74,7 @@ spec fn is_kept_if_in_time(
   load: Load,
 ) -> Bool {
   kept = in_reach(planner, starts, earlier)
-  is_in_time = planner.arrives_in_time(trip.position_after(kept.size), load.terms)
-    and planner.road(load.terms.origin, load.terms.destination) is not none
+  is_in_time = planner.is_plainly_in_reach(trip.position_after(kept.size), load.terms)
   if is_in_time or planner.has_unbeaten_way(starts, kept + [load]) {
     trip.hauls.get(kept.size)?.load == load
   }

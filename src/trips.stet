@@ -5,7 +5,7 @@ import ./logbook {
   Log, Standing, Step, is_lawful, longest_weighed_drive, may_drive, minutes_driven,
 }
 import ./roads { Miles, Place, Road, Roads }
-import ./unloading { ways_to_unload }
+import ./unloading { ends_with_unloading, unloads_in_window, ways_to_unload }
 import ./weighing { Choice, beats, is_as_good, weigh }
 
 // Where a driver is, and when, and with what hours used.
@@ -86,6 +86,7 @@ fn Planner.approaches(self, from: Position, terms: Terms) -> List<Leg> {
   claim every leg in result { @is_approach(leg, from, terms) }
   claim result.is_empty() != @arrives_in_time(from, terms)
   claim if @drive(from, terms.origin) is some(way) { @covers_every_wait(result, way, terms) }
+  claim if @drive(from, terms.origin) is some(way) { has_if_on_time(result, way, terms) }
 
   @drives_after(from, terms.origin, time_off: 0)
     .flat_map(direct => @ways_to_wait(from, direct, terms))
@@ -96,6 +97,7 @@ fn Planner.ways_to_wait(self, from: Position, direct: Leg, terms: Terms) -> List
   claim every leg in result { @is_approach(leg, from, terms) }
   claim result.is_empty() == (direct.log.end.time > terms.pickup_closes)
   claim @covers_every_wait(result, direct, terms)
+  claim has_if_on_time(result, direct, terms)
 
   early = terms.pickup_opens - direct.log.end.time
   var legs = @rules.waits_worth_trying(max(early, 0)).map(wait => @then_wait(direct, wait))
@@ -112,6 +114,7 @@ fn Planner.ways_to_wait(self, from: Position, direct: Leg, terms: Terms) -> List
 
 fn Planner.then_wait(self, take leg: Leg, minutes: Size) -> Leg {
   claim result.log.end.time == (old leg).log.end.time + minutes
+  claim if minutes == 0 { result == old leg }
   claim if minutes > 0 {
     result.log.end.hours == (old leg).log.end.hours.after_time_off(@rules, minutes)
   }
@@ -122,10 +125,12 @@ fn Planner.then_wait(self, take leg: Leg, minutes: Size) -> Leg {
 
 // Returns the ways to load, drive and unload that are in time for any delivery window.
 fn Planner.carries(self, standing: Standing, terms: Terms) -> List<Leg> {
-  claim result.is_empty() == (@road(terms.origin, terms.destination) is none)
+  claim if @road(terms.origin, terms.destination) is none { result.is_empty() }
+  claim if @is_sure_to_deliver(standing, terms) { not result.is_empty() }
   claim every leg in result {
     @is_leg(leg, Position { place: terms.origin, standing }, terms.destination)
       and has_dock_time(leg.log.steps, terms)
+      and unloads_in_window(leg.log, terms)
   }
 
   road = @road(terms.origin, terms.destination) else return []
@@ -144,9 +149,14 @@ pub fn Planner.extend(self, trips: [Trip], load: Load) -> List<Trip> {
     any trip in trips { @adds_haul(trip, longer, load) }
   }
 
-  claim result.is_empty()
-    != (@road(load.terms.origin, load.terms.destination) is not none
-      and any trip in trips { @arrives_in_time(trip.end(), load.terms) })
+  claim if not result.is_empty() {
+    @road(load.terms.origin, load.terms.destination) is not none
+      and any trip in trips { @arrives_in_time(trip.end(), load.terms) }
+  }
+
+  claim every trip in trips {
+    if @is_plainly_in_reach(trip.end(), load.terms) { not result.is_empty() }
+  }
 
   claim every trip in trips { @has_best_choices(result, trips, trip, load) }
 
@@ -155,8 +165,13 @@ pub fn Planner.extend(self, trips: [Trip], load: Load) -> List<Trip> {
   prove ready.is_empty() != any trip in trips { @arrives_in_time(trip.end(), load.terms) }
 
   delivered = worth_weighing(ready.map(approach => @carries(approach.end, load.terms)), margin)
-  prove delivered.is_empty()
-    == (ready.is_empty() or @road(load.terms.origin, load.terms.destination) is none)
+  prove if not delivered.is_empty() {
+    not ready.is_empty() and @road(load.terms.origin, load.terms.destination) is not none
+  }
+
+  prove every approach in ready {
+    if @is_sure_to_deliver(approach.end, load.terms) { not delivered.is_empty() }
+  }
 
   extended = delivered.map(carry => {
     approach = ready[carry.follows]
@@ -257,8 +272,29 @@ spec fn Planner.is_approach(self, leg: Leg, from: Position, terms: Terms) -> Boo
 spec fn has_dock_time(steps: [Step], terms: Terms) -> Bool {
   (terms.loading_minutes == 0
       or steps.first() == Step { activity: :loading, minutes: terms.loading_minutes })
-    and (terms.unloading_minutes == 0
-      or steps.last() == Step { activity: :unloading, minutes: terms.unloading_minutes })
+    and ends_with_unloading(steps, terms)
+}
+
+// The load's road is stated. If it has a delivery window, a driver who begins loading like this has
+// the hours to get there without a stop, and before it closes.
+spec fn Planner.is_sure_to_deliver(self, ready: Standing, terms: Terms) -> Bool {
+  @road(terms.origin, terms.destination) is some(road)
+    and if terms.delivery is some(window) {
+      work = terms.loading_minutes + road.minutes
+      ready.time + work <= window.closes
+        and may_drive(@rules, ready.hours, road.minutes)
+        and ready.hours.shift + work <= @rules.max_shift
+        and ready.hours.work_in_cycle + work <= @rules.max_work_in_cycle
+    }
+}
+
+// Driving straight to the load is in time for its pickup, and is then sure to deliver it. For a
+// load with a delivery window, this only covers a driver who needn't wait at the pickup.
+pub spec fn Planner.is_plainly_in_reach(self, from: Position, terms: Terms) -> Bool {
+  @arrives_in_time(from, terms)
+    and @drive(from, terms.origin) is some(leg)
+    and (terms.delivery is none or terms.pickup_opens <= leg.log.end.time)
+    and @is_sure_to_deliver(leg.log.end, terms)
 }
 
 pub spec fn Planner.is_haul(self, haul: Haul, from: Position) -> Bool {
@@ -267,6 +303,7 @@ pub spec fn Planner.is_haul(self, haul: Haul, from: Position) -> Bool {
     and @is_leg(haul.carry, haul.approach.end(), terms.destination)
     and terms.pickup_opens <= haul.carry.log.start.time <= terms.pickup_closes
     and has_dock_time(haul.carry.log.steps, terms)
+    and unloads_in_window(haul.carry.log, terms)
 }
 
 // Each haul begins where and when the one before it ends, and with the hours that it left.
@@ -357,6 +394,10 @@ spec fn Planner.covers_every_wait(self, legs: [Leg], direct: Leg, terms: Terms) 
       }
     }
   }
+}
+
+spec fn has_if_on_time(legs: [Leg], direct: Leg, terms: Terms) -> Bool {
+  if terms.pickup_opens <= direct.log.end.time <= terms.pickup_closes { legs.has(direct) }
 }
 
 spec fn Planner.is_choice(self, haul: Haul, from: Position) -> Bool {

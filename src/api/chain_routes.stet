@@ -126,6 +126,10 @@ pub fn answer_delay(edit state: State, driver: Str, delay: Delay, now: Moment) -
       and result.released == done.released
   }
 
+  claim if succeeds {
+    (result.chain.delivery_minutes_late is not none) == delay.still_loaded
+  }
+
   last = required(delay.last_picked_up)
   from = delay.position.value.position(now)
   (still_loaded, minute) = (delay.still_loaded, clock.round_down(now))

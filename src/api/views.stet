@@ -119,6 +119,10 @@ pub fn chain_view(driver: Str, chain: Chain) -> ChainView {
 
 // A past leg has no steps, except for those of a delivery that's still to be made.
 fn past_views(chain: Chain) -> List<LegView> {
+  claim show_past(result, chain)
+  claim loaded_miles(result) == chain.past.sum(leg => if leg.load is none { 0 } else { leg.miles })
+  claim empty_miles(result) == chain.past.sum(leg => if leg.load is none { leg.miles } else { 0 })
+
   var legs = chain.past.map(leg => {
     LegView { from: leg.from, to: leg.to, miles: leg.miles, load: leg.load?.id, steps: [] }
   })
@@ -143,19 +147,6 @@ pub spec fn OfferView.shows(self, offer: Offer) -> Bool {
 }
 
 pub spec fn ChainView.shows(self, chain: Chain) -> Bool {
-  shows_past = chain.past.size <= @legs.size and every i, leg in chain.past {
-    view = @legs[i]
-    view.from == leg.from
-      and view.to == leg.to
-      and view.miles == leg.miles
-      and view.load == leg.load?.id
-      and if i == chain.past.size - 1 and chain.delivery is some(delivery) {
-        show_steps(view.steps, delivery.log)
-      } else {
-        view.steps.is_empty()
-      }
-  }
-
   shows_arrival = if chain.homeward?.log.end.time is some(arrival) {
     @home_at is some(shown)
       and clock.shows(shown, arrival)
@@ -174,9 +165,25 @@ pub spec fn ChainView.shows(self, chain: Chain) -> Bool {
     and clock.shows(@home_by, chain.home_by)
     and shows_arrival
     and @delivery_minutes_late == chain.delivery?.minutes_late
-    and shows_past
+    and chain.past.size <= @legs.size
+    and show_past(@legs[..chain.past.size], chain)
     and show_schedule(@legs[chain.past.size..], chain.trip.hauls, chain.homeward)
     and adds_up(@miles, @legs)
+}
+
+spec fn show_past(views: [LegView], chain: Chain) -> Bool {
+  views.size == chain.past.size and every i, leg in chain.past {
+    view = views[i]
+    view.from == leg.from
+      and view.to == leg.to
+      and view.miles == leg.miles
+      and view.load == leg.load?.id
+      and if i == chain.past.size - 1 and chain.delivery is some(delivery) {
+        show_steps(view.steps, delivery.log)
+      } else {
+        view.steps.is_empty()
+      }
+  }
 }
 
 // A driver who adds up the legs that they're shown gets the miles that they're shown.
