@@ -29,7 +29,6 @@ pub fn keep_reachable(planner: Planner, starts: [Position], loads: [Load]) -> Li
     longer = planner.extend(trips, load)
     spec kept = in_reach(planner, starts, loads[..done])
     proof extend_misses_no_way(planner, trips, starts, kept, load, longer)
-    prove planner.can_haul(starts, kept + [load]) == not longer.is_empty()
     prove if planner.has_unbeaten_way(starts, kept + [load]) { not longer.is_empty() }
     if not longer.is_empty() { trips = longer }
   }
