@@ -25,6 +25,7 @@ api POST /roads '{"roads": [{"from": "reno", "to": "boise", "miles": 420, "minut
   {"from": "boise", "to": "reno", "miles": 420, "minutes": 400}]}'
 load=$(api POST /loads '{"origin": "reno", "destination": "boise", "pay_cents": 120000,
   "pickup_opens": "2040-05-01T08:00:00Z", "pickup_closes": "2040-05-01T12:00:00Z",
+  "delivery_opens": "2040-05-01T17:00:00Z", "delivery_closes": "2040-05-02T01:00:00Z",
   "loading_minutes": 60, "unloading_minutes": 60}' | field id)
 
 # As a driver.
@@ -58,9 +59,19 @@ Each role may do all that the ones before it may: `applicant`, `driver`, `dispat
 | `POST /chain/end` | driver | Finishes or gives up the chain, and releases the loads after `last_picked_up` |
 | `GET /chains`, `POST /chains/:id/end` | dispatcher | List all chains, and end the one of the driver with that id |
 
+A load may have `delivery_opens` and `delivery_closes`, both or neither. Unloading then has to begin
+in that window, and a driver who is early waits with the load on. A window that closes before the
+pickup's opening, plus the loading, plus the road's stated time, is refused as `cannot_deliver`.
+
 A delay report has the id of the last load that was picked up, or null. Its `place`, `ready_at` and
 `used_minutes` say where and when the truck will next be empty, and with what hours used. That place
 is where that load ends (or where the trip starts), or else the next pickup, or home if none is left.
+
+With `"still_loaded": true`, they say instead when the truck gets to that load's destination, with the
+load still on. The service schedules any wait and the unloading, as the steps of that load's leg. Until
+the next report, the chain shows `delivery_minutes_late`, which is the time from the window's close to
+the start of unloading, or 0. The report is refused as `not_at_delivery` if nothing has been picked up,
+the place isn't that destination, or an earlier report has gone on past it.
 
 A list takes `limit`, and `from`, which is the `next` of the page before. A refusal looks like
 `{"error": "load_taken", "message": "…"}`. A write that repeats an `idempotency-key` header gets the
@@ -69,7 +80,7 @@ first reply.
 ## How time off is chosen
 
 At each limit the planner weighs a break, a rest and a restart, and picks those that serve the whole
-chain, through to home. NOTES.md has the rule.
+chain, through to home. So it does for a wait at either dock. NOTES.md has the rule.
 
 **The limit:** under the rest rules above, that's done on roads of up to 64 hours. Under any rules, it's
 done on a road that takes at most eight times the shortest of the four limits, and at most
@@ -79,7 +90,8 @@ one if that's due on the same road anyway. Such a schedule is lawful, but a quic
 A schedule is *beaten* if another gets to the same point no later, with no more of any limit used, and
 isn't just its equal. A beaten one may be dropped, even if its shift would have ended later. Until a
 chain's driving passes that limit, those that are at most a rest behind at a pickup or a delivery are
-still weighed if their shift ends later.
+still weighed if their shift ends later. A report counts that driving afresh, so one that's on schedule
+may find a sooner way home.
 
 ## Take care
 
@@ -88,6 +100,9 @@ still weighed if their shift ends later.
 - **Naming a load as `last_picked_up` marks all before it as picked up too,** for good. Loads are
   hauled in order.
 - **An admin can't be demoted,** even by the admin who made them one.
+- **`cannot_deliver` leaves out time off.** A load whose window leaves no time for a rest that's needed
+  is posted, and never offered.
+- **A build from before delivery windows can't open data that this one has saved.** Back it up first.
 
 ## What's proved
 
@@ -99,14 +114,18 @@ the store's word for what its tables do, and say nothing of a call that panics.
   different open loads on their posted terms, and ends at home by the time that the driver sent.
 - In those, and in the chain that a delay report saves, each leg has just the stated miles and driving
   time, loading begins within each pickup window, and no driving passes a limit of the rest rules.
+- Unloading begins within each delivery window. The one exception is a load that's reported as still on
+  a truck that's late, which is unloaded on arrival. Every wait is a step, and each step is counted in
+  the driver's hours and in the time home.
 - Each of those counts from the `place`, `ready_at` and `used_minutes` that were sent, allowing for a
-  `ready_at` that has passed as NOTES.md says. A load's window is the whole minutes of the posted one,
+  `ready_at` that has passed as NOTES.md says. Each window is the whole minutes of the posted one,
   and rounding never makes a shift that has begun end later.
 - A chain fits if any of the planner's ways to haul it is home in time, and isn't beaten to a pickup or
   a delivery. No such way is home sooner than the one that's offered or claimed.
 - On a drive, time off comes only at a limit. That the planner's ways have every length of it that
   matters is only tested. No length of wait after the quickest drive to a pickup that hasn't opened
-  beats all of those that are tried.
+  beats all of those that are tried. Nor does any wait for a delivery window beat all of those that are
+  worked out for that arrival. That a haul weighs those for every arrival that's in time is only tested.
 
 **Claims**
 - A claim holds all of its loads, and changes no other load. A claim, a report or an ending that's
@@ -120,14 +139,20 @@ the store's word for what its tables do, and say nothing of a call that panics.
 **Delays and endings**
 - A report goes through the later loads in order, and keeps just those that the planner can haul after
   the ones already kept. So if it can still haul them all, all are kept. A load is always kept if any
-  of the planner's ways hauls it and those without being beaten, or if its own road is stated and
-  driving straight to it from the saved schedule is in time. No such unbeaten way to haul the kept
+  of the planner's ways hauls it and those without being beaten. No such unbeaten way to haul the kept
   loads is home sooner than the saved one.
+- A load is also kept if its own road is stated and driving straight to it from the saved schedule is
+  in time. If it has a delivery window, that's proved only for a driver who then needs no wait to load
+  and no stop on the way, and gets there before it closes.
+- After a `still_loaded` report, the wait and the unloading follow on from the reported arrival, and the
+  rest of the chain from them. Those rules hold across all the waits that are tried at that dock.
+  `delivery_minutes_late` is the time from the window's close to the start of unloading, or 0. After
+  any other report, the chain has neither it nor those steps.
 - `released` lists just the loads that left the chain without being picked up, and they're open again.
 - Ending a chain releases all the loads after the last that was picked up.
 - Both mark the loads that were picked up, and change no other load or chain. Neither is refused if
   the driver has a chain and the last load fits it. A report also needs rest rules, and a place that
-  fits.
+  fits. With `still_loaded`, that's the end of the last loaded leg, and no report has gone on from it.
 
 **Miles and replies**
 - A report adds just the scheduled legs up to the reported place to the chain's past, with their
@@ -157,11 +182,14 @@ the store's word for what its tables do, and say nothing of a call that panics.
 ## What's only tested
 
 - That the search finds the best chains, or any, and ranks them. It's compared with trying every chain
-  on small boards, and run on one of 10,000 loads and 300 places, for fresh and tired drivers.
+  on small boards, with and without delivery windows. It's run for fresh and tired drivers on a board of
+  10,000 loads and 300 places, and on two of 200 places where every load has a delivery window.
 - Whether a stop is a break, a rest or a restart. The loads that a report keeps, and the time home, are
   compared with every choice of time off on drawn chains of three loads. That's done under the rules
-  above with a road of up to 60 hours, and under drawn rules on shorter roads.
-- That a driver who reports that they're on schedule keeps their loads and their time home.
+  above with a road of up to 60 hours, and under drawn rules on shorter roads. It's done with and
+  without delivery windows, and with a load that's still on the truck.
+- That a driver who reports that they're on schedule keeps their loads, and is home no later.
+- Which code a refused load or report is given.
 - That a driver whose shift hasn't begun may leave later.
 - Logging in and out, who may call which route, and how JSON is read and written.
 - Which rows are on which page of a list. That this gives no driver away is tested by playing a scene
