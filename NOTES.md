@@ -1,10 +1,13 @@
 # Notes
 
 ## Open questions
-- Should a load be refused if its delivery window has already closed when it's posted? `cannot_deliver`
-  counts from the pickup's opening, even a past one. So today it's posted, and never offered.
-- Should a `still_loaded` report with a past `ready_at` be late by the clock? It's read as any report
-  is, so unloading begins no sooner than now, even if the truck got to the dock in time.
+- Is it right that a cancellation can release another load? The ticket says that the driver keeps the
+  others, but one may be out of reach: no road to it is stated without the cancelled load, or the roads
+  or rest rules have changed. Rules 2, 3 and 10 come first, so it's released as in a delay report. That
+  can befall a load that's on the truck, if its pickup hasn't been reported.
+- Should a driver be able to report from a cancelled load's pickup? Unless their last report was from
+  there, it's no longer a stop, and gets `not_next_stop`. They report for their new next stop instead,
+  and the miles of the detour aren't counted.
 
 ## Rules that must always hold
 1. A chain that I'm offered gets me home by the promised time, on the stated road times.
@@ -22,6 +25,8 @@
 10. I'm never scheduled to unload before a delivery window opens. Nor after it closes, unless that load
     is already on my truck, and then my chain says how late it is.
 11. Every wait at a dock is counted in my hours and in my time home.
+12. A cancelled load is never again offered, held, or counted in a chain's pay.
+13. A cancellation happens whole or not at all, and changes no other driver's chain.
 
 ## Other rules
 - Only a road that's stated directly between two places is driven. Roads aren't joined into routes.
@@ -61,7 +66,11 @@
 - A load that can be reached is never taken from a driver, even if they'll be late home, which shows
   in `minutes_late`, or no road home is stated, which leaves no `home_at`. Giving it up is their choice.
 - Changing a road or a rest rule doesn't reschedule a held chain, since we don't know where the truck
-  is. The driver's next report does.
+  is. The driver's next report does, and so does cancelling one of its loads.
+- A cancellation keeps or releases the chain's other loads by the rule for a delay report. After a
+  `still_loaded` report, it starts from that arrival with the load on, and chooses the wait afresh.
+- A load can be cancelled until its pickup is reported. A report or an ending that names it afterwards
+  is refused as `not_last_load`.
 - Loads are hauled in order, so naming one as picked up marks all before it.
 - The service learns of a pickup only from a report or the end of a chain. It can't be reported
   before its window opens, or taken back.
@@ -69,6 +78,7 @@
   isn't offered, but stays listed until it's removed.
 - A load can only be posted while its pickup window hasn't closed and its own road is stated. Its
   delivery window can't close before the pickup's opening, plus the loading, plus the road's stated time.
+  One that passes those checks is refused as `window_closed` if its delivery window has closed.
 - A dispatcher lets each new driver in.
 - An admin can't be demoted.
 - Logging out ends only that session, and leaves the driver's chain held.
