@@ -62,6 +62,7 @@ Each role may do all that the ones before it may: `applicant`, `driver`, `dispat
 A load may have `delivery_opens` and `delivery_closes`, both or neither. Unloading then has to begin
 in that window, and a driver who is early waits with the load on. A window that closes before the
 pickup's opening, plus the loading, plus the road's stated time, is refused as `cannot_deliver`.
+Otherwise, one that has already closed is refused as `window_closed`.
 
 A delay report has the id of the last load that was picked up, or null. Its `place`, `ready_at` and
 `used_minutes` say where and when the truck will next be empty, and with what hours used. That place
@@ -99,6 +100,8 @@ may find a sooner way home.
   may show that it's on time, until its driver's next report.
 - **Naming a load as `last_picked_up` marks all before it as picked up too,** for good. Loads are
   hauled in order.
+- **Drivers: a `still_loaded` report with a past `ready_at` means now, and may show as late,** even if
+  you got to the dock in time. So send it before you arrive, or as you do.
 - **An admin can't be demoted,** even by the admin who made them one.
 - **`cannot_deliver` leaves out time off.** A load whose window leaves no time for a rest that's needed
   is posted, and never offered.

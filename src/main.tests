@@ -850,6 +850,26 @@ test "a truck that gets there in the window's last minute isn't late" with scena
   })
 }
 
+test "a past arrival with the load still on means now, and may show as late" with scenarios {
+  with_server(() => {
+    (board, ann) = (set_up_board(), hire("ann", :driver))
+    load = new_load("reno", "boise", at("02T08:00"), at("02T10:00"), 900)
+      .put("delivery_opens", at("02T15:00"))
+      .put("delivery_closes", at("02T16:00"))
+    id = board.dee.post("/loads", load.finish()).text_at("id")
+    expect claim_loads(ann, [id]).status() == 201
+
+    wait(31h + 59m)  // It's now almost 17:00.
+    sent = json.object()
+      .put("last_picked_up", id)
+      .put("still_loaded", true)
+      .put("place", "boise")
+      .put("ready_at", at("02T15:40"))
+      .object("used_minutes", used(400, 460))
+    expect ann.post("/chain/delays", sent.finish()).int_at("chain.delivery_minutes_late") == 60
+  })
+}
+
 test "each report replaces the last, whether or not the load has a window" with scenarios {
   has_windows = each(true, false)
   with_server(() => {
@@ -914,6 +934,32 @@ test "a delivery window has both ends, isn't empty, and can be met" with scenari
     }
 
     expect dee.get("/loads").int_at("loads.size") == 3
+  })
+}
+
+test "a load whose delivery window has closed is refused, after the other checks" with scenarios {
+  with_server(() => {
+    dee = set_up_docks().dee
+    for (destination, closes, answer) in [
+      ("b", "2020-01-02T17:00:00Z", "409 window_closed"),
+      ("b", "2027-03-01T09:00:00Z", "409 window_closed"),
+      ("b", "2027-03-01T09:01:00Z", "201 open"),
+      ("b", "2040-05-01T18:00:00Z", "201 open"),
+      ("nowhere", "2020-01-02T17:00:00Z", "409 no_road"),
+    ] {
+      load = new_load("a", destination, "2020-01-01T00:00:00Z", in_may("01T12:00"), 90_000)
+        .put("delivery_opens", "2020-01-02T07:00:00Z")
+        .put("delivery_closes", closes)
+      reply = dee.post("/loads", load.finish())
+      field = if reply.status() == 201 { "status" } else { "error" }
+      expect "{reply.status()} {reply.text_at(field)}" == answer
+    }
+
+    hopeless = new_load("a", "b", "2020-01-02T12:00:00Z", in_may("01T12:00"), 90_000)
+      .put("delivery_opens", "2020-01-02T07:00:00Z")
+      .put("delivery_closes", "2020-01-02T17:00:00Z")
+    expect dee.post("/loads", hopeless.finish()).text_at("error") == "cannot_deliver"
+    expect dee.get("/loads").int_at("loads.size") == 4
   })
 }
 

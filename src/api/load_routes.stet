@@ -179,6 +179,7 @@ fn add_load(edit state: State, id: Str, terms: Terms, now: Minute) -> Posting {
       and (old state.roads).row((terms.origin, terms.destination)) is some(road)
       and if terms.delivery is some(window) {
         terms.pickup_opens + terms.loading_minutes + road.minutes <= window.closes
+          and now <= window.closes
       })
 
   claim if succeeds {
@@ -196,6 +197,10 @@ fn add_load(edit state: State, id: Str, terms: Terms, now: Minute) -> Posting {
 
   if terms.minutes_late(terms.pickup_opens + terms.loading_minutes + road.minutes) > 0 {
     fail error.conflict("the delivery window closes too soon to be met", code: "cannot_deliver")
+  }
+
+  if terms.minutes_late(now) > 0 {
+    fail error.conflict("the delivery window has already closed", code: "window_closed")
   }
 
   posting = Posting { terms, status: :open }
