@@ -1,4 +1,4 @@
-// The chain that a driver has claimed, and what a delay does to it.
+// The chain that a driver has claimed, and what a delay or a cancellation does to it.
 import ./clock { Minute }
 import ./loads { Load, Terms }
 import ./offers { Mileage, Offer, Wish }
@@ -126,11 +126,38 @@ pub fn Chain.after_report(
   if still_loaded and on_board is none { fail ReportRefusal.not_at_delivery }
 
   past = @past + @legs_up_to(count, from.place)
+  Chain { ..@rescheduled(planner, from, on_board, @trip.loads()[count..]), past }
+}
+
+// Returns the chain without the load `id`, scheduled afresh from the last report or the claim.
+pub fn Chain.after_cancellation(self, planner: Planner, id: Str) -> Chain {
+  others = @trip.loads().filter(load => load.id != id)
+  @rescheduled(planner, @last_position(), @still_on_board(), others)
+}
+
+// The place, time and hours of the last report, or else of the claim.
+pub fn Chain.last_position(self) -> Position {
+  Position { ..@trip.start, standing: @delivery?.log.start else @trip.start.standing }
+}
+
+// The terms of the load that the last report said was still on the truck.
+pub fn Chain.still_on_board(self) -> Terms? {
+  if @delivery is none { none } else { @past.last()?.load?.terms }
+}
+
+// Schedules the delivery of any load that's `on_board`, then those of `loads` that are in reach,
+// and then the way home.
+fn Chain.rescheduled(
+  self,
+  planner: Planner,
+  from: Position,
+  on_board: Terms?,
+  loads: [Load],
+) -> Chain {
   starts = empty_positions(planner.rules, from, on_board)
-  (trip, homeward) =
-    best_way(planner, keep_reachable(planner, starts, @trip.loads()[count..]), @home)
+  (trip, homeward) = best_way(planner, keep_reachable(planner, starts, loads), @home)
   delivery = on_board.map(terms => Delivery(planner.rules, from, terms, trip.start))
-  Chain { ..self, past, delivery, trip, homeward }
+  Chain { ..self, delivery, trip, homeward }
 }
 
 // The terms of the last load that's been picked up, if it ends at `place` and no report has gone on

@@ -150,3 +150,31 @@ test "a pickup can't be reported before its window opens, or taken back" {
   expect later.count_picked_up("ab", 300) fails :not_last_load
   expect later.count_picked_up(none, 300) fails :not_last_load
 }
+
+fn cancel(chain: Chain, id: Str) -> Chain {
+  chain.after_cancellation(Planner { roads: ring(), rules: us_rules }, id)
+}
+
+test "cancelling the middle load joins the other two by the stated road" {
+  chain = cancel(claimed(), "cd")
+  expect chain.held() == ["ab", "da"] and chain.pay_cents() == 200
+  expect chain.mileage() == Mileage { loaded: 200, empty: 50, total: 250 }
+}
+
+test "a load with no road to it but the cancelled one's is released" {
+  chain = cancel(claimed(), "ab")
+  expect chain.held() == [] and chain.homeward?.log.end.time == 0
+}
+
+test "a cancellation that leaves no road home takes no other load" {
+  chain = cancel(cancel(claimed(), "cd"), "da")
+  expect chain.held() == ["ab"] and chain.homeward is none
+}
+
+test "a wait with the load on isn't stretched for a load that's cancelled" {
+  chain =
+    chain_of([due_in_b(700), Load { id: "cd", terms: terms("c", "d", 0, 800) }], home_by: 9_000)
+  rested = report_at_dock(chain, 1, Hours { ..fresh, shift: 800 })
+  expect rested.delivery?.log.end.time == 700
+  expect cancel(rested, "cd").delivery?.log.end.time == 200
+}

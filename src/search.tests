@@ -273,6 +273,44 @@ test "nor one whose report finds a sooner way home, past README.md's limit on a 
   expect_no_loss_at_docks(sample_with_windows(3_587_941_520))
 }
 
+test "a cancellation leaves the chain that claiming the other loads would give" (seed: u32) {
+  var board = either_sample(seed)
+  planner = Planner { roads: board.roads, rules: board.rules }
+  found = best_offers(planner, board.wish, board.loads, 10)
+
+  board.wish.home_by = 1_000_000  // No load is given up just to be home in time.
+  for offer in found.offers {
+    for id in offer.trip.ids() {
+      later = Chain(board.wish, offer).after_cancellation(planner, id)
+      others = offer.trip.loads().filter(load => load.id != id)
+      expect later.trip.loads().all(load => others.has(load))
+      if others.is_empty() { continue }
+
+      afresh = offers.plan(planner, board.wish, others) catch reason {
+        expect (later.trip.loads() == others) == (reason is :no_road_home)
+        continue
+      }
+
+      expect later == Chain(board.wish, afresh)
+      inspect(board, afresh)
+    }
+  }
+}
+
+test "sending the last report again after a cancellation changes nothing" (seed: u32) {
+  (board, still_loaded) = (either_sample(seed), each(false, true))
+  planner = Planner { roads: board.roads, rules: board.rules }
+  for offer in best_offers(planner, board.wish, board.loads, 10).offers {
+    carry = offer.trip.hauls[0].carry
+    from = if still_loaded { arrival(board.rules, carry) } else { carry.end() }
+    reported = Chain(board.wish, offer).after_report(planner, 1, from, still_loaded)
+    for id in reported.held() {
+      later = reported.after_cancellation(planner, id)
+      expect later.after_report(planner, 0, from, still_loaded) == later
+    }
+  }
+}
+
 test "the samples often have chains of three to compare" {
   has_windows = each(false, true)
   boards = List.filled_by(100, seed => {
