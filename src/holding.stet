@@ -155,7 +155,7 @@ pub fn offer_is_accepted(
 
 pub data NoChain {}
 
-// A driver's chain after a report, and the loads that went back on the board.
+// A driver's chain after a report or a cancellation, and the loads that went back on the board.
 pub data Reported { chain: Chain, released: List<Text> }
 
 // Records what the driver has picked up, and reschedules their other loads from `from`. A truck
@@ -262,6 +262,22 @@ spec fn is_rescheduled(
       before.trip.loads()[count..],
     )
     and released == before.held()[count..].filter(id => not chain.held().has(id))
+}
+
+pub type CancelRefusal = no_such_load | not_held
+
+// Removes a held load for good, and reschedules its chain. Returns its driver's id too.
+pub fn cancel_load(edit state: State, id: Str) -> (Text, Reported) {
+  posting = state.loads.get(id) else fail CancelRefusal.no_such_load
+  :held(driver) = posting.status else fail CancelRefusal.not_held
+  chain = state.chains.get(driver) else panic("a held load is in its driver's chain")
+  later = chain.after_cancellation(state.planner(), id)
+
+  released = chain.held().filter(other => other != id and not later.held().has(other))
+  set_status(edit state.loads, released, :open)
+  state.loads.remove(id)
+  state.chains.put(driver, later)
+  (driver, Reported { chain: later, released })
 }
 
 // Closes a chain, whether it's finished or given up. Returns the loads that went back on the board,

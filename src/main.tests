@@ -1078,6 +1078,181 @@ test "only a dispatcher sees every chain, and ends another driver's" with scenar
   })
 }
 
+fn cancel(client: TestClient, id: Str) -> Reply { client.post("/loads/{id}/cancel", "") }
+
+// The loads that a reply releases and keeps, and its chain's pay, miles and time home.
+fn Docks.outcome(self, reply: Reply) -> Text {
+  expect reply.status() == 200
+  (released, kept) = (@named(reply.json_at("released")), @named(reply.json_at("chain.loads")))
+  miles = ["loaded", "empty", "total"].map(kind => reply.json_at("chain.miles.{kind}")).join("/")
+  (pay, home_at) = (reply.int_at("chain.pay_cents"), reply.text_at("chain.home_at"))
+  "released [{released}], kept [{kept}], pay {pay}, miles {miles}, home {home_at[8..16]}"
+}
+
+test "a cancelled load is gone for good, and its driver keeps the other" with scenarios {
+  with_server(() => {
+    (board, bo) = (set_up_docks(), hire("bo", :driver))
+    claimed = board.claim_both()
+    reply = cancel(board.dee, board.q)
+    expect board.outcome(reply)
+      == "released [], kept [P], pay 90000, miles 300/300/600, home 02T08:00"
+    for field in ["driver", "home", "home_by"] {
+      expect reply.json_at("chain.{field}") == claimed.json_at(field)
+    }
+
+    if each(false, true) {
+      kill()
+      start([])
+    }
+
+    expect board.ann.get("/chain").body == reply.json_at("chain")
+    expect board.dee.get("/loads/{board.q}").status() == 404
+    expect cancel(board.dee, board.q).status() == 404
+    expect bo.post("/chain", docks_wish().put("loads", [board.q]).finish()).text_at("error")
+      == "load_missing"
+    expect board.report(board.q, "c", "02T07:00").text_at("error") == "not_last_load"
+    expect board.named(board.ann.post("/chain/end", ending(none)).json_at("released")) == "P"
+    expect board.ranking(docks_wish()) == ["P 02T08:00 83076"]
+  })
+}
+
+test "a driver whose first load is cancelled drives empty to the next" with scenarios {
+  with_server(() => {
+    board = set_up_docks()
+    _ = board.claim_both()
+    expect board.outcome(cancel(board.dee, board.p))
+      == "released [], kept [Q], pay 90000, miles 240/420/660, home 02T10:00"
+  })
+}
+
+test "a chain whose loads are all cancelled stays until it's ended" with scenarios {
+  with_server(() => {
+    board = set_up_docks()
+    _ = board.claim_both()
+    _ = cancel(board.dee, board.q)
+    reply = cancel(board.dee, board.p)
+    expect board.outcome(reply) == "released [], kept [], pay 0, miles 0/0/0, home 01T06:00"
+    expect reply.json_at("chain.legs") == "[]"
+    expect board.ann.get("/chain").body == reply.json_at("chain")
+    expect board.ann.post("/chain/end", ending(none)).json_at("released") == "[]"
+  })
+}
+
+test "a cancellation starts from the time and the hours of the last report" with scenarios {
+  with_server(() => {
+    board = set_up_docks()
+    _ = board.claim_both()
+    nothing: Text? = none
+    sent = ready_in("a", "01T12:00", [180; 4]).put("last_picked_up", nothing)
+    expect board.ann.post("/chain/delays", sent.finish()).status() == 200
+
+    reply = cancel(board.dee, board.q)
+    expect board.outcome(reply)
+      == "released [], kept [P], pay 90000, miles 300/300/600, home 02T10:00"
+    expect schedule(reply.json_at("chain.legs"))[0]
+      == "a>b 300, loading 01T13:00, driving 01T18:00, unloading 01T19:00"
+  })
+}
+
+test "a load that's been picked up can't be cancelled, and stays in the chain" with scenarios {
+  with_server(() => {
+    board = set_up_docks()
+    _ = board.claim_both()
+    sent = ready_in("b", "01T17:00", [0, 300, 660, 420]).put("last_picked_up", board.p)
+    reported = board.ann.post("/chain/delays", sent.finish())
+
+    refusal = cancel(board.dee, board.p)
+    expect refusal.status() == 409 and refusal.text_at("error") == "not_held"
+    expect board.ann.get("/chain").body == reported.json_at("chain")
+
+    reply = cancel(board.dee, board.q)
+    expect board.outcome(reply)
+      == "released [], kept [], pay 90000, miles 300/300/600, home 02T08:00"
+    expect board.named(reply.json_at("chain.picked_up")) == "P"
+    expect board.dee.get("/loads/{board.p}").text_at("status") == "picked_up"
+  })
+}
+
+test "a cancellation that's refused changes nothing" with scenarios {
+  with_server(() => {
+    board = set_up_docks()
+    chain = board.claim_both()
+    third = post_load(board.dee, "c", "a", in_may("01T00:00"), in_may("02T00:00"), 900)
+    held = board.dee.get("/loads?status=held")
+
+    expect cancel(board.ann, board.q).status() == 403
+    expect cancel(board.dee, "unknown").status() == 404
+    refusal = cancel(board.dee, third.text_at("id"))
+    expect refusal.status() == 409 and refusal.text_at("error") == "not_held"
+    expect board.dee.delete("/loads/{board.q}").text_at("error") == "load_held"
+
+    expect board.ann.get("/chain").body == chain.body
+    expect board.dee.get("/loads?status=held").body == held.body
+    expect board.dee.get("/loads").json_at("loads") == "[{third.body}]"
+  })
+}
+
+test "a load that's still on the truck is delivered, and as late, after another is cancelled"
+    with scenarios {
+  (arrival, steps, minutes_late, home_at) = each(
+    ("01T14:00", "waiting 01T16:00, unloading 01T17:00", 0, "02T08:00"),
+    ("01T17:45", "unloading 01T18:45", 45, "02T09:45"),
+  )
+
+  with_server(() => {
+    board = set_up_docks(p_closes: "01T17:00")
+    _ = board.claim_both()
+    _ = board.report(board.p, "b", arrival)
+    reply = cancel(board.dee, board.q)
+    expect board.outcome(reply)
+      == "released [], kept [], pay 90000, miles 300/300/600, home {home_at}"
+    expect schedule(reply.json_at("chain.legs"))[0] == "a>b 300, {steps}"
+    expect reply.text_at("chain.legs.0.steps.0.starts") == in_may(arrival)
+    expect reply.int_at("chain.delivery_minutes_late") == minutes_late
+  })
+}
+
+test "a cancellation uses today's roads, and releases a load that they put out of reach"
+    with scenarios {
+  with_server(() => {
+    board = set_up_docks()
+    _ = board.claim_both()
+    _ = state_road(board.dee, "b", "c", 240, 2_000)
+    expect board.outcome(cancel(board.dee, board.p))
+      == "released [Q], kept [], pay 0, miles 0/0/0, home 01T06:00"
+    expect listed(board.dee, "open") == [board.q] and listed(board.dee, "held") == []
+  })
+}
+
+test "a cancellation uses today's rest rules, and takes no load for being late home"
+    with scenarios {
+  with_server(() => {
+    board = set_up_docks()
+    _ = board.claim_both()
+    _ = board.dee.put("/rest-rules", json.encode(us_rules).replace(":600", ":2000"))
+    reply = cancel(board.dee, board.q)
+    expect board.outcome(reply)
+      == "released [], kept [P], pay 90000, miles 300/300/600, home 03T07:20"
+    expect reply.int_at("chain.minutes_late") == 440
+  })
+}
+
+test "a cancellation starts from a time that has passed, until the next report" with scenarios {
+  with_server(() => {
+    (board, ann) = (set_up_board(), hire("ann", :driver))
+    _ = claim_loads(ann, board.round_trip())
+    wait(48h)
+    reply = cancel(board.dee, board.to_ogden)
+    expect reply.json_at("chain.loads") == json.encode([board.to_boise, board.to_reno])
+    expect reply.text_at("chain.legs.0.steps.0.starts") == at("02T08:00")
+
+    corrected = report(ann, board.to_boise, "boise", at("03T10:00"))
+    expect corrected.json_at("chain.loads") == json.encode([board.to_reno])
+    expect corrected.text_at("chain.legs.1.steps.0.starts") == at("03T10:00")
+    expect corrected.int_at("chain.pay_cents") == 230_000
+  })
+}
+
 // Cy holds nothing at first, so that her claims get as far as the loads.
 fn probe(cy: TestClient, board: Board, rival_id: Str) {
   expect offered(cy, wish()) == [[board.to_reno]]
@@ -1152,7 +1327,10 @@ fn set_up_customer(name: Str) -> Customer {
     delay.put("ready_at", at("02T10:01")).object("used_minutes", used(0, 0)).finish(),
   )
   _ = driver.post("/chain/end", ending(none))
-  _ = claim_loads(driver, [board.to_boise, board.to_ogden])
+  unwanted =
+    post_load(board.dee, "ogden", "reno", at("03T08:00"), at("03T16:00"), 900).text_at("id")
+  _ = claim_loads(driver, [board.to_boise, board.to_ogden, unwanted])
+  expect cancel(board.dee, unwanted).status() == 200
 
   _ = state_road(board.dee, name, "reno", 10, 10)
   _ = board.dee.delete("/roads/{name}/reno")
@@ -1170,7 +1348,7 @@ fn set_up_customer(name: Str) -> Customer {
     staff: [board.dee],
     staff_only: [
       "/chains/*", "/members/*", "POST /loads", "DELETE /loads/*", "POST /roads", "DELETE /roads/*",
-      "PUT /rest-rules",
+      "PUT /rest-rules", "POST /loads/*",
     ],
   }
 }

@@ -7,7 +7,7 @@ import server/verbs { Verbs }
 import /src/access { Dispatcher, Driver }
 import /src/chains { ReportRefusal }
 import /src/clock
-import /src/holding { ClaimRefusal, NoChain }
+import /src/holding { CancelRefusal, ClaimRefusal, NoChain }
 import /src/offers { Refusal, max_loads }
 import /src/state { State, database, stays_valid }
 import ./inputs { SentPosition, SentWish }
@@ -21,6 +21,7 @@ pub fn add_routes(edit router: http.Router<Text>) {
   router.write("POST /chain/end", end_own)
   router.read("GET /chains", list)
   router.write("POST /chains/:id/end", end_for_driver)
+  router.write("POST /loads/:id/cancel", cancel_load)
 }
 
 pub type LoadIds = List<Text> where 1 <= it.size <= max_loads, "must have 1 to 3 loads"
@@ -149,6 +150,30 @@ table report_error(reason: ReportRefusal) -> error.Error {
   :not_yet_open    => error.conflict("a load's pickup window hasn't opened", code: "not_yet_open")
   :not_next_stop   => error.conflict("the place isn't where the truck is empty, or the next stop", code: "not_next_stop")
   :not_at_delivery => error.conflict("the truck has no load to deliver at that place", code: "not_at_delivery")
+}
+
+fn cancel_load(caller: Dispatcher, request: Request, id: Str) -> Response {
+  database.write(request, caller, (state, tx) => {
+    // The router has checked this, but the proof of who changes a chain can't see that.
+    if not access.is_dispatcher(tx) { fail error.forbidden() }
+    http.json_of(200, answer_cancellation(edit state, id))
+  })
+}
+
+fn answer_cancellation(edit state: State, id: Str) -> DelayReply {
+  (driver, left) = holding.cancel_load(edit state, id) catch e {
+    match e {
+      CancelRefusal(reason) => fail cancel_error(reason)
+      error.Error(other) => fail other
+    }
+  }
+
+  DelayReply { released: left.released, chain: chain_view(driver, left.chain) }
+}
+
+table cancel_error(reason: CancelRefusal) -> error.Error {
+  :no_such_load => error.not_found()
+  :not_held     => error.conflict("the load is open, or has been picked up", code: "not_held")
 }
 
 pub data Ending is Json { last_picked_up: Text?? }
