@@ -1253,6 +1253,43 @@ test "a cancellation starts from a time that has passed, until the next report" 
   })
 }
 
+test "a cancellation that races with a pickup is whole or nothing, whatever fails" with scenarios {
+  set_time_limit(2m)
+  with_server(() => {
+    (board, ann, bo) = (set_up_board(), hire("ann", :driver), hire("bo", :driver))
+    _ = claim_loads(ann, [board.to_boise, board.to_ogden])
+    bystander = claim_loads(bo, [board.to_reno])
+    wait(24h)
+    replies = simulate(() => tasks.map_index(2, i => {
+      if i == 0 {
+        cancel(board.dee, board.to_boise)
+      } else {
+        report(ann, board.to_boise, "boise", at("02T17:00"))
+      }
+    }))
+
+    (load, chain) = (board.dee.get("/loads/{board.to_boise}"), ann.get("/chain"))
+    status = if load.status() == 404 { "gone" } else { load.text_at("status") }
+    found = (status, chain.int_at("loads.size"), chain.int_at("pay_cents"))
+    expect found is ("held", 2, 180_000) | ("picked_up", 1, 180_000) | ("gone", 1, 80_000)
+    if replies[0].end is :status(200) { expect status == "gone" }
+    if replies[1].end is :status(200) { expect status == "picked_up" }
+    expect bystander.status() == 201 and bo.get("/chain").body == bystander.body
+  })
+}
+
+test "cancellations that race in one chain don't bring back each other's load" with scenarios {
+  with_server(() => {
+    board = set_up_docks()
+    _ = board.claim_both()
+    ids = [board.p, board.q]
+    replies = simulate(only: [], () => tasks.map_index(2, i => cancel(board.dee, ids[i])))
+    expect replies.all(reply => reply.status() == 200)
+    expect board.ann.get("/chain").int_at("pay_cents") == 0
+    expect listed(board.dee, "open") == [] and listed(board.dee, "held") == []
+  })
+}
+
 // Cy holds nothing at first, so that her claims get as far as the loads.
 fn probe(cy: TestClient, board: Board, rival_id: Str) {
   expect offered(cy, wish()) == [[board.to_reno]]

@@ -156,7 +156,7 @@ def search_with_windows(boss, window):
 
 
 def haul_long_roads(boss, rules, minutes, name, has_windows=False):
-    """Searches, claims and reports on a chain whose seven roads all take about this long."""
+    """Searches, claims, reports and cancels on a chain whose seven roads all take about this long."""
     places = [f"{name}{i}" for i in range(8)]
     roads = {(a, b): {"from": a, "to": b, "miles": 1000, "minutes": minutes - 7 * i}
              for i, (a, b) in enumerate(zip(places, places[1:]))}
@@ -184,6 +184,15 @@ def haul_long_roads(boss, rules, minutes, name, has_windows=False):
         at_dock = dict(position, place=places[2], ready_at=after(4 * minutes - 1), still_loaded=True)
         report = call(driver, "POST", "/chain/delays", dict(at_dock, last_picked_up=offer["loads"][0]))
         assert report["released"] == [] and report["chain"]["delivery_minutes_late"] == 0
+
+    bypass = {"from": places[2], "to": places[5], "miles": 1000, "minutes": minutes}
+    call(boss, "POST", "/roads", {"roads": [bypass]})
+    began = time.monotonic()
+    reply = call(boss, "POST", f"/loads/{offer['loads'][1]}/cancel")
+    print(f"{name}: cancelled in {time.monotonic() - began:.3f} s")
+    chain = reply["chain"]
+    assert reply["released"] == [] and chain["picked_up"] + chain["loads"] == offer["loads"][::2]
+    assert chain["miles"] == {"loaded": 2000, "empty": 3000, "total": 5000}
 
 
 server = start_server()
