@@ -1,6 +1,6 @@
 // The chain that a driver has claimed, and what a delay or a cancellation does to it.
 import ./clock { Minute }
-import ./loads { Load, Terms }
+import ./loads { Load, Terms, are_distinct }
 import ./offers { Mileage, Offer, Wish }
 import ./reach { keep_reachable, keeps_all_in_reach }
 import ./roads { Miles, Place }
@@ -131,6 +131,21 @@ pub fn Chain.after_report(
 
 // Returns the chain without the load `id`, scheduled afresh from the last report or the claim.
 pub fn Chain.after_cancellation(self, planner: Planner, id: Str) -> Chain {
+  spec starts = empty_positions(planner.rules, @last_position(), @still_on_board())
+  claim result.is_left_of(self, planner, id)
+  claim not result.held().has(id)
+
+  // No unbeaten way to haul the kept loads is home sooner.
+  claim every way: Trip {
+    if planner.is_unbeaten(way, starts, result.trip.loads())
+        and planner.drive(way.end(), @home) is some(other) {
+      result.homeward is some(leg) and leg.log.end.time <= other.log.end.time
+    }
+  }
+
+  claim if @is_unbroken() { result.is_unbroken() }
+  claim if are_distinct(@trip.loads()) { are_distinct(result.trip.loads()) }
+
   others = @trip.loads().filter(load => load.id != id)
   @rescheduled(planner, @last_position(), @still_on_board(), others)
 }
@@ -238,6 +253,25 @@ pub spec fn Chain.is_scheduled_from(
     } else {
       end.place != @home and planner.roads.row((end.place, @home)) is none
     }
+}
+
+// What's left of the chain `before` once the load `id` is cancelled. A second cancellation would
+// start from the same report or claim.
+pub spec fn Chain.is_left_of(self, before: Chain, planner: Planner, id: Str) -> Bool {
+  (from, on_board) = (before.last_position(), before.still_on_board())
+  @is_scheduled_from(planner, from, on_board)
+    and @last_position() == from
+    and @still_on_board() == on_board
+    and @past == before.past
+    and @home == before.home
+    and @home_by == before.home_by
+    and empty_positions(planner.rules, from, on_board) returns _
+    and keeps_all_in_reach(
+      planner,
+      empty_positions(planner.rules, from, on_board),
+      @trip,
+      before.trip.loads().filter(load => load.id != id),
+    )
 }
 
 // The empty leg that follows `count` hauls.

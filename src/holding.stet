@@ -63,6 +63,7 @@ pub fn claim_chain(edit state: State, driver: Str, wish: Wish, ids: [Text]) -> C
       and keeps_promise((old state).planner(), wish, Offer { trip: result.trip, homeward })
       and result.past.is_empty()
       and result.delivery is none
+      and result.last_position() == wish.start
       and result.home == wish.home
       and result.home_by == wish.home_by
   }
@@ -250,6 +251,8 @@ spec fn is_rescheduled(
   count <= before.trip.hauls.size
     and still_loaded == (on_board is not none)
     and chain.is_scheduled_from(planner, from, on_board)
+    and chain.last_position() == from
+    and chain.still_on_board() == on_board
     and chain.home == before.home
     and chain.home_by == before.home_by
     and chain.past == before.past + before.driven(count, from.place)
@@ -268,6 +271,49 @@ pub type CancelRefusal = no_such_load | not_held
 
 // Removes a held load for good, and reschedules its chain. Returns its driver's id too.
 pub fn cancel_load(edit state: State, id: Str) -> (Text, Reported) {
+  claim if fails { identical(state, old state) }
+  claim succeeds
+    == (status(old state.loads, id) is some(:held(_)) and old state.rest_rules is not none)
+
+  claim if succeeds {
+    (driver, left) = result
+    is_held_for(old state.loads, id, driver)
+      and (old state.chains).row(driver) is some(before)
+      and state.chains.row(driver) == left.chain
+      and left.chain.is_left_of(before, (old state).planner(), id)
+      and left.released
+        == before.held().filter(other => other != id and not left.chain.held().has(other))
+  }
+
+  // The load is gone, and nobody is still sent to pick it up.
+  claim if succeeds { state.loads.row(id) is none }
+  claim if succeeds and (old state).is_valid() {
+    every driver: Text {
+      if state.chains.row(driver) is some(chain) { not chain.held().has(id) }
+    }
+  }
+
+  // The released loads are open again, and nothing else changes.
+  claim if succeeds {
+    every other: Text {
+      if result.1.released.has(other) {
+        status(state.loads, other) == :open
+          and state.loads.row(other)?.terms == (old state.loads).row(other)?.terms
+      } else {
+        other == id or state.loads.row(other) == (old state.loads).row(other)
+      }
+    }
+  }
+
+  claim if succeeds {
+    every other: Text {
+      other == result.0 or state.chains.row(other) == (old state.chains).row(other)
+    }
+  }
+
+  claim identical(state, State { ..old state, loads: state.loads, chains: state.chains })
+  claim stays_valid(old state, state)
+
   posting = state.loads.get(id) else fail CancelRefusal.no_such_load
   :held(driver) = posting.status else fail CancelRefusal.not_held
   chain = state.chains.get(driver) else panic("a held load is in its driver's chain")
@@ -277,6 +323,20 @@ pub fn cancel_load(edit state: State, id: Str) -> (Text, Reported) {
   set_status(edit state.loads, released, :open)
   state.loads.remove(id)
   state.chains.put(driver, later)
+  prove every haul in later.trip.hauls {
+    (any earlier in chain.trip.hauls { earlier.load == haul.load })
+      and haul.load.id != id
+      and not released.has(haul.load.id)
+  }
+
+  prove every other in chain.held() {
+    other == id or released.has(other) or later.held().has(other)
+  }
+
+  prove if (old state).is_valid() {
+    every other in released { is_held_for(old state.loads, other, driver) }
+  }
+
   (driver, Reported { chain: later, released })
 }
 

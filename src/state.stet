@@ -115,11 +115,13 @@ pub State is saved_state.Stored {
     pickups_stand = loads.all_changes(before.loads, (_, was, now) => pickup_stands(was, now))
     tx.guard_rule("a load is picked up only by its holder, and then stays theirs", pickups_stand)
 
-    // No route can break those two rules, starting from any state that the routes can lead to.
+    // No route can break those two rules or revive a load, starting from any state that the routes
+    // can lead to.
     if not tx.skips_proof {
       proved require if before.is_valid() { after.is_valid() }
       proved require if before.is_valid() { chains_agree and loads_agree }
       proved require if before.is_valid() { pickups_stand }
+      proved require if before.is_valid() { revives_no_load(before, after) }
     }
   }
 }
@@ -135,8 +137,25 @@ fn pickup_stands(was: Posting?, now: Posting?) -> Bool {
 // What a change to the chains has to claim, for the rules above to be proved.
 pub spec fn stays_valid(before: State, after: State) -> Bool {
   if before.is_valid() {
-    after.is_valid() and every id: Text { pickup_stands(before.loads.row(id), after.loads.row(id)) }
+    after.is_valid()
+      and revives_no_load(before, after)
+      and every id: Text { pickup_stands(before.loads.row(id), after.loads.row(id)) }
   }
+}
+
+// A load that's been cancelled or removed never joins a chain, and so never adds to its pay.
+spec fn revives_no_load(before: State, after: State) -> Bool {
+  every driver: Text {
+    every id: Text {
+      if before.loads.row(id) is none and after.is_in_chain(id, driver) {
+        before.is_in_chain(id, driver)
+      }
+    }
+  }
+}
+
+spec fn State.is_in_chain(self, id: Text, driver: Text) -> Bool {
+  @chains.row(driver) is some(chain) and (chain.held().has(id) or chain.picked_up().has(id))
 }
 
 // The board and the chains say the same about who holds each load, and on what terms.

@@ -161,6 +161,17 @@ fn cancel_load(caller: Dispatcher, request: Request, id: Str) -> Response {
 }
 
 fn answer_cancellation(edit state: State, id: Str) -> DelayReply {
+  claim before holding.cancel_load(_, cancelled) { cancelled == id }
+  claim stays_valid(old state, state)
+  claim succeeds == holding.cancel_load returned _
+  claim if succeeds {
+    last holding.cancel_load returned (holder, done)
+      and state.chains.row(holder) == done.chain
+      and result.chain.driver == holder
+      and result.chain.shows(done.chain)
+      and result.released == done.released
+  }
+
   (driver, left) = holding.cancel_load(edit state, id) catch e {
     match e {
       CancelRefusal(reason) => fail cancel_error(reason)
