@@ -3,7 +3,7 @@
 An HTTP load board. Dispatchers post loads, road times and the company's rest rules. A driver asks
 for work, and gets chains of up to three loads, with the rests put in, that end at home by a promised
 time. They're ranked by pay per day. Claiming holds a chain, and a delay report releases the later
-loads that can no longer be reached.
+loads that can no longer be reached. A dispatcher can cancel a held load without ending its chain.
 
 ## Running it
 
@@ -50,6 +50,7 @@ Each role may do all that the ones before it may: `applicant`, `driver`, `dispat
 | `DELETE /roads/:from/:to` | dispatcher | Removes a road |
 | `PUT /rest-rules` | dispatcher | Sets the rest rules. Nothing is offered until they're set |
 | `POST /loads`, `DELETE /loads/:id` | dispatcher | Post a load, and remove one that isn't held |
+| `POST /loads/:id/cancel` | dispatcher | Removes a held load for good, and reschedules its chain. It has no body, and replies as a delay report does |
 | `GET /roads`, `GET /rest-rules`, `GET /loads/:id` | driver | Show those |
 | `GET /loads?status=open` | driver | Lists the loads that are `open`, `held` or `picked_up` |
 | `POST /offers?limit=10` | driver | Returns up to 50 chains, best first. If `is_complete` is false, the search ran out of budget and may have missed better ones |
@@ -74,6 +75,12 @@ the next report, the chain shows `delivery_minutes_late`, which is the time from
 the start of unloading, or 0. The report is refused as `not_at_delivery` if nothing has been picked up,
 the place isn't that destination, or an earlier report has gone on past it.
 
+A cancelled load leaves its driver's chain, along with its pay. The driver keeps their other loads, in
+order, and their home and promise. The chain is rescheduled on the current roads and rest rules, from
+the place, time and hours of the last report, or else of the claim, even if that time has passed. The
+next report corrects it. A chain with no loads left just goes home, and stays until it's ended. A load
+that's open or picked up is refused as `not_held`.
+
 A list takes `limit`, and `from`, which is the `next` of the page before. A refusal looks like
 `{"error": "load_taken", "message": "…"}`. A write that repeats an `idempotency-key` header gets the
 first reply.
@@ -97,7 +104,11 @@ may find a sooner way home.
 ## Take care
 
 - **Changing a road or a rest rule doesn't reschedule a held chain.** It keeps its old schedule, and
-  may show that it's on time, until its driver's next report.
+  may show that it's on time, until its driver's next report, or until one of its loads is cancelled.
+- **Check a cancellation's `released`.** Another load goes back on the board if it can no longer be
+  reached, as when no road to it is stated without the cancelled one. If no road home is stated, the
+  chain has no `home_at`.
+- **A load counts as held until its pickup is reported,** so ask the driver before you cancel it.
 - **Naming a load as `last_picked_up` marks all before it as picked up too,** for good. Loads are
   hauled in order.
 - **Drivers: a `still_loaded` report with a past `ready_at` means now, and may show as late,** even if
@@ -115,8 +126,9 @@ the store's word for what its tables do, and say nothing of a call that panics.
 **Schedules**
 - Every offer, and every chain as it's claimed, starts where the driver is, has one to three
   different open loads on their posted terms, and ends at home by the time that the driver sent.
-- In those, and in the chain that a delay report saves, each leg has just the stated miles and driving
-  time, loading begins within each pickup window, and no driving passes a limit of the rest rules.
+- In those, and in the chain that a delay report or a cancellation saves, each leg has just the stated
+  miles and driving time, loading begins within each pickup window, and no driving passes a limit of the
+  rest rules.
 - Unloading begins within each delivery window. The one exception is a load that's reported as still on
   a truck that's late, which is unloaded on arrival. Every wait is a step, and each step is counted in
   the driver's hours and in the time home.
@@ -157,6 +169,16 @@ the store's word for what its tables do, and say nothing of a call that panics.
   the driver has a chain and the last load fits it. A report also needs rest rules, and a place that
   fits. With `still_loaded`, that's the end of the last loaded leg, and no report has gone on from it.
 
+**Cancellations**
+- Given rest rules, a load can be cancelled just if it's held. A refusal changes nothing.
+- The load is removed, and is no longer among its chain's held loads. `released` lists just the others
+  that left the chain, and they're open again. No other load or chain changes.
+- The chain keeps its past legs, home and promise. It starts from the last report or the claim, with any
+  load that was still on the truck. Which loads it keeps, and how soon it's home, are proved as for a report.
+- No chain is left holding the load, and no route puts a load that's been removed into a chain, where it
+  would count in the pay. This too is for data that only these routes have changed. That a new load never
+  gets a cancelled one's id is the store's word.
+
 **Miles and replies**
 - A report adds just the scheduled legs up to the reported place to the chain's past, with their
   miles. Only a leg that carried a load is loaded. In every saved chain, each leg starts where the one
@@ -192,10 +214,11 @@ the store's word for what its tables do, and say nothing of a call that panics.
   above with a road of up to 60 hours, and under drawn rules on shorter roads. It's done with and
   without delivery windows, and with a load that's still on the truck.
 - That a driver who reports that they're on schedule keeps their loads, and is home no later.
-- Which code a refused load or report is given.
+- That cancelling one load of a newly claimed chain gives the schedule that claiming the others would.
+- Which code a refused load, report or cancellation is given.
 - That a driver whose shift hasn't begun may leave later.
 - Logging in and out, who may call which route, and how JSON is read and written.
 - Which rows are on which page of a list. That this gives no driver away is tested by playing a scene
   with different holders, and comparing all that another driver is sent.
-- That racing claims, or a report that races with an ending, leave whole chains despite crashes and
-  disk faults.
+- That racing claims, or a report that races with an ending or a cancellation, leave whole chains despite
+  crashes and disk faults.
