@@ -123,6 +123,10 @@ may find a sooner way home.
 The proofs run from a request that has been parsed to the record that's sent back as JSON. They take
 the store's word for what its tables do, and say nothing of a call that panics.
 
+Which loads fit, and how soon a driver is home, are proved only among the *schedules that are tried*:
+the planner's own choices of time off, less any that are beaten at a pickup or a delivery. Another lawful
+schedule may do better, such as one that leaves later to shorten a wait at a delivery.
+
 **Schedules**
 - Every offer, and every chain as it's claimed, starts where the driver is, has one to three
   different open loads on their posted terms, and ends at home by the time that the driver sent.
@@ -135,12 +139,12 @@ the store's word for what its tables do, and say nothing of a call that panics.
 - Each of those counts from the `place`, `ready_at` and `used_minutes` that were sent, allowing for a
   `ready_at` that has passed as NOTES.md says. Each window is the whole minutes of the posted one,
   and rounding never makes a shift that has begun end later.
-- A chain fits if any of the planner's ways to haul it is home in time, and isn't beaten to a pickup or
-  a delivery. No such way is home sooner than the one that's offered or claimed.
-- On a drive, time off comes only at a limit. That the planner's ways have every length of it that
-  matters is only tested. No length of wait after the quickest drive to a pickup that hasn't opened
-  beats all of those that are tried. Nor does any wait for a delivery window beat all of those that are
-  worked out for that arrival. That a haul weighs those for every arrival that's in time is only tested.
+- A chain fits if any schedule that's tried is home in time. None of them is home sooner than the one
+  that's offered or claimed.
+- On a drive, time off comes only at a limit. That every useful length of it is tried is only tested.
+- For a driver who is early at a dock, no other length of wait beats those that the planner works out.
+  At a pickup, that's proved after the quickest drive there. At a delivery, it's only tested that the
+  planner goes on to try them all.
 
 **Claims**
 - A claim holds all of its loads, and changes no other load. A claim, a report or an ending that's
@@ -152,37 +156,41 @@ the store's word for what its tables do, and say nothing of a call that panics.
   and that only these routes have changed.
 
 **Delays and endings**
-- A report goes through the later loads in order, and keeps just those that the planner can haul after
-  the ones already kept. So if it can still haul them all, all are kept. A load is always kept if any
-  of the planner's ways hauls it and those without being beaten. No such unbeaten way to haul the kept
-  loads is home sooner than the saved one.
-- A load is also kept if its own road is stated and driving straight to it from the saved schedule is
-  in time. If it has a delivery window, that's proved only for a driver who then needs no wait to load
-  and no stop on the way, and gets there before it closes.
+- A report goes through the later loads in order. It keeps each if a schedule that's tried hauls both it
+  and those already kept. No such schedule for the kept loads is home sooner than the one that's saved,
+  but that may be after the promise.
+- A load is always kept if its own road is stated, and the driver can drive straight to it in time once
+  the new schedule has delivered the loads before it. If it has a delivery window, that's proved only for
+  a driver who then needs no wait to load and no stop on the way, and gets there before it closes.
 - After a `still_loaded` report, the wait and the unloading follow on from the reported arrival, and the
-  rest of the chain from them. Those rules hold across all the waits that are tried at that dock.
+  rest of the chain from them. The two rules above take in every wait that's tried at that dock.
   `delivery_minutes_late` is the time from the window's close to the start of unloading, or 0. After
   any other report, the chain has neither it nor those steps.
 - `released` lists just the loads that left the chain without being picked up, and they're open again.
 - Ending a chain releases all the loads after the last that was picked up.
-- Both mark the loads that were picked up, and change no other load or chain. Neither is refused if
-  the driver has a chain and the last load fits it. A report also needs rest rules, and a place that
-  fits. With `still_loaded`, that's the end of the last loaded leg, and no report has gone on from it.
+- A report or an ending marks the loads that were picked up, and changes no other load or chain.
+- Neither is refused if the driver has a chain, and `last_picked_up` is unchanged or names a held load of
+  theirs. The pickups up to that load must have opened. A report also needs rest rules, and a place that's
+  where the truck is empty or the next stop, and not before the last report's. With `still_loaded`, it has
+  to be that load's destination.
 
 **Cancellations**
-- Given rest rules, a load can be cancelled just if it's held. A refusal changes nothing.
+- Once rest rules are set, any held load can be cancelled, and no other. A refusal changes nothing.
 - The load is removed, and is no longer among its chain's held loads. `released` lists just the others
   that left the chain, and they're open again. No other load or chain changes.
-- The chain keeps its past legs, home and promise. It starts from the last report or the claim, with any
-  load that was still on the truck. Which loads it keeps, and how soon it's home, are proved as for a report.
+- The chain's past legs, `home` and `home_by` don't change. It starts from the last report or the claim,
+  with any load that was still on the truck.
+- The driver should keep their other loads, but that's proved only as for a report: each is kept if a
+  schedule that's tried hauls it. The schedule that they held may not be tried. So a cancellation can
+  release a load or make them late home, even if no road or rule has changed. REVIEWS.md has a case.
 - No chain is left holding the load, and no route puts a load that's been removed into a chain, where it
   would count in the pay. This too is for data that only these routes have changed. That a new load never
   gets a cancelled one's id is the store's word.
 
 **Miles and replies**
 - A report adds just the scheduled legs up to the reported place to the chain's past, with their
-  miles. Only a leg that carried a load is loaded. In every saved chain, each leg starts where the one
-  before it ends.
+  stated miles, even if the truck went another way. Only a leg that carried a load is loaded. In every
+  saved chain, each leg starts where the one before it ends.
 - In an offer or a driver's chain, loaded and empty miles are the sums of the legs that are shown with
   and without a load, and the total is the sum of all of them. The legs, their steps and `home_at` are
   those of the proved schedule, and so is a chain's `minutes_late`.
