@@ -67,3 +67,80 @@ cancellations released a load, with every road stated and nothing changed.
 6. **Is the cost of dropping beaten schedules acceptable, now that there are delivery windows?** Under
    README.md's rest rules, it missed an offer or a sooner way home on about 30 of 10,000 boards, and lost
    a load in 1 of some 12,000 reports.
+
+## 2027-01-08, at 1e12fbb
+
+A second review of the same code found two more bugs, both seen in the built server. Neither loses data
+or breaks a rest rule. The bug and the questions above are still open.
+
+### What was tried
+- The search's ranking, against claiming every chain in turn, on 7,200 boards of six loads, most under
+  drawn rest rules. They had ties, pay of a cent, limits of 1, 3 and 50, and promises that were just met
+  or a minute short. Every list and schedule matched, and none of the 1.1 million claims took 0.1 s.
+- Boards of up to 20,000 loads with short roads, flat pay, repeated loads, appointments, and delivery a
+  day or two after pickup. Up to 40 slow searches at once.
+- Reports from home, removing a load that's on the truck, and demoting a driver who holds a chain.
+- Odd names, giving oneself a role, misspelt and repeated JSON fields, and odd timestamps.
+- Paging through roads, members and loads that tie, and 5,000 roads with the longest names in one post.
+- Data behind a link, which opens, and a second server on the same data, which doesn't start. Nor does
+  one whose journal is altered, emptied or missing. A journal that's cut short after a kill opens without
+  its last changes, and the log says so.
+
+The cases use the first review's setting, except where they give their own roads or loads.
+
+### Bug 1: a search of 10,000 short hauls with delivery windows isn't complete, and takes 2 to 4 seconds
+**Input.** There are 200 places, p0 to p199, with a road each way between every two, and as many miles as
+minutes. Each window is from 07:00 to 17:00, and each dock takes 60 minutes. In Python:
+
+```python
+def minutes(a, b):
+    return 5 * (abs(a % 20 - b % 20) + abs(a // 20 - b // 20))
+
+rng = random.Random(1)
+for i in range(10_000):
+    origin, destination = rng.sample(range(200), 2)
+    pay_cents = 10_000 + minutes(origin, destination) * rng.randrange(180, 300)
+    pickup_day, delivery_day = 1 + i % 7, 2 + i % 7  # of May 2040
+```
+
+A driver at p0, ready on the 1st at 06:00 with no hours used, asks for ten offers that are home at p0 by
+the 8th at 00:00.
+
+**Right answer.** `is_complete` is true, in about a second. The ticket for delivery windows (2270ee1) says,
+"A search of 10,000 loads over 200 places and a week stays complete, and within about a second, when
+every load has a delivery window."
+
+**What it did.** `is_complete` was false, after 2.2 to 3.8 s on an idle server, and also with `limit=1`.
+The same loads without delivery windows give a complete search in 0.03 s.
+- Eight such searches at once took up to 9 s on four cores. Of 40, seven got a 429, and the slowest took 30 s.
+- It isn't only very short roads. With roads four times as long, delivery two days after pickup, and a
+  driver ready at 18:00, the search was also cut short.
+- On these boards, a build with ten times the budget finished and found the same ten offers. Question 7
+  has a board where the best offer is lost.
+
+### Bug 2: a driver whose chain has no `home_at` can't report from home, even once the road is stated
+**Input.** State just a to b, b to c and c to a. Load W is like X, but goes from a to b. The driver claims
+W and X, with a promise of the 3rd at 00:00. A dispatcher cancels X, which leaves no road home, and then
+states b to a, also 120. The driver reports W picked up, and the truck empty at a at 12:00, with 240
+minutes of driving and 360 of shift and work.
+
+**Right answer.** A 200, with W picked up, 240 miles in all, and home at 12:00. README.md says that a
+report's place may be "the next pickup, or home if none is left", and that a report takes up a changed road.
+
+**What it did.** A 409, `not_next_stop`, and W stayed held. The same report gets the right answer if the
+driver first sends one from b, but nothing tells them that.
+
+### For the owner to decide
+7. **Should many copies of one load be able to hide the best offer?** Add a road of 30 minutes each way
+   between a and d, and 700 loads from a to d that pay 60,000, with pickup from 06:00 to 18:00. Post X, Y
+   and one like them from a to b. With a promise of the 3rd at 00:00, the top offer pays 480,000 a day,
+   although those three can be claimed at 540,000. `is_complete` is false, as it already is with 100 copies.
+8. **Should a dispatcher's ending say which chain it means?** It names only the driver. If the driver has
+   just ended that chain and claimed another, it ends the new one, and releases its loads.
+9. **Should `DELETE` remove a load that's reported as still on the truck?** It does, although cancelling
+   a picked-up load is refused. The chain still delivers it and counts its pay, but the driver gets a 404
+   for the load, and so can't look up its delivery window.
+10. **Should a member be able to change a password?** No route changes one or ends another session, and
+    an admin can't be demoted. So whoever learns an admin's password can't be shut out.
+11. **Should look-alike names be refused?** `Boss` is refused as taken, but `boss` with a Cyrillic o can
+    join. A dispatcher has only a name and an id to go by in letting a driver in.
