@@ -1290,6 +1290,108 @@ test "cancellations that race in one chain don't bring back each other's load" w
   })
 }
 
+// Three places, two hours apart, with loads that are named by letters. P, Q and R lead from a round
+// to a and have tight windows. So do W, X and Y, whose pickups have long been open.
+type Circuit { dee: TestClient, ann: TestClient, ids: Map<Text, Text> }
+
+fn set_up_circuit() -> Circuit {
+  dee = log_in("boss")
+  expect dee.put("/rest-rules", json.encode(us_rules)).status() == 204
+  for (a, b) in [("a", "b"), ("b", "c"), ("c", "a")] {
+    expect state_road(dee, a, b, 120, 120).status() == 204
+    expect state_road(dee, b, a, 120, 120).status() == 204
+  }
+
+  q = new_load("b", "c", in_may("01T06:00"), in_may("01T18:00"), 90_000)
+  r = new_load("c", "a", in_may("01T20:00"), in_may("01T22:00"), 90_000)
+  (opens, closes) = ("2021-01-01T00:00:00Z", in_may("04T00:00"))
+  var ids = Map<Text, Text>()
+  for (letter, load) in [
+    ("P", new_load("a", "b", in_may("01T12:00"), in_may("01T14:00"), 90_000).finish()),
+    ("Q", due(q, "01T19:00", "01T20:00").finish()),
+    ("R", due(r, "01T23:00", "02T01:00").finish()),
+    ("W", new_load("a", "b", opens, closes, 90_000).finish()),
+    ("X", new_load("b", "c", opens, closes, 90_000).finish()),
+    ("Y", new_load("c", "a", opens, closes, 90_000).finish()),
+  ] {
+    ids[letter] = dee.post("/loads", load).text_at("id")
+  }
+
+  Circuit { dee, ann: hire("ann", :driver), ids }
+}
+
+fn Circuit.hold(self, letters: [Str], ready_at: Str = "01T06:00", home_by: Str = "03T00:00") {
+  sent = docks_wish(ready_at, home_by: home_by).put("loads", letters.map(letter => @ids[letter]))
+  expect @ann.post("/chain", sent.finish()).status() == 201
+}
+
+fn Circuit.cancel(self, letter: Str) -> Reply { cancel(@dee, @ids[letter]) }
+
+fn Circuit.report(
+  self,
+  last_picked_up: Str?,
+  place: Str,
+  ready_at: Str,
+  minutes: [Int; 4] = [0; 4],
+) -> Reply {
+  id: Text? = last_picked_up.map(letter => @ids[letter])
+  @ann.post("/chain/delays", ready_in(place, ready_at, minutes).put("last_picked_up", id).finish())
+}
+
+// The loads that a reply releases and keeps, and its chain's miles and time home.
+fn Circuit.outcome(self, reply: Reply) -> Text {
+  expect reply.status() == 200
+  (released, kept) = (@named(reply.json_at("released")), @named(reply.json_at("chain.loads")))
+  miles = ["loaded", "empty", "total"].map(kind => reply.json_at("chain.miles.{kind}")).join("/")
+  home_at = reply.text_at("chain.home_at")
+  "released [{released}], kept [{kept}], miles {miles}, home {home_at[8..16]}"
+}
+
+fn Circuit.named(self, ids: Str) -> Text {
+  letters = Map<Text, Text>.of_pairs(@ids.map((letter, id) => (id, letter)))
+  json.decode<List<Text>>(ids).map(id => letters[id]).join("")
+}
+
+test "a cancellation takes no load that the chain's loading times still haul" with scenarios {
+  with_server(() => {
+    board = set_up_circuit()
+    board.hold(["P", "Q", "R"])
+    for reply in [board.cancel("P"), board.report(none, "a", "01T06:00")] {
+      expect board.outcome(reply) == "released [], kept [QR], miles 240/120/360, home 02T00:00"
+      expect reply.int_at("chain.pay_cents") == 180_000
+    }
+  })
+}
+
+test "nor does it get the driver home later than those times do" with scenarios {
+  with_server(() => {
+    board = set_up_circuit()
+    board.hold(["P", "Q"], home_by: "01T23:00")
+    reply = board.cancel("P")
+    expect board.outcome(reply) == "released [], kept [Q], miles 120/240/360, home 01T22:00"
+    expect reply.int_at("chain.minutes_late") == 0
+  })
+}
+
+test "being ready sooner costs no load, though being too late does" with scenarios {
+  with_server(() => {
+    board = set_up_circuit()
+    board.hold(["Q", "R"], ready_at: "01T12:00")
+    expect board.outcome(board.report(none, "a", "01T08:00"))
+      == "released [], kept [QR], miles 240/120/360, home 02T00:00"
+    expect board.outcome(board.report(none, "a", "01T15:01"))
+      == "released [Q], kept [R], miles 120/120/240, home 02T00:00"
+  })
+}
+
+test "a claim still doesn't leave later just to shorten a wait at a delivery" with scenarios {
+  with_server(() => {
+    board = set_up_circuit()
+    sent = docks_wish().put("loads", [board.ids["Q"], board.ids["R"]])
+    expect board.ann.post("/chain", sent.finish()).text_at("error") == "out_of_reach"
+  })
+}
+
 // Cy holds nothing at first, so that her claims get as far as the loads.
 fn probe(cy: TestClient, board: Board, rival_id: Str) {
   expect offered(cy, wish()) == [[board.to_reno]]
