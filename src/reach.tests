@@ -1,12 +1,14 @@
 // The proofs take "in reach" to mean by one of the planner's ways. This compares those ways with
 // every choice of time off, on one road and on a whole chain.
 import random
+import ./chains { Chain }
 import ./hours { Hours, RestRules, fresh }
 import ./loads { Terms, Window }
-import ./logbook { Standing }
+import ./logbook { Log, Standing }
 import ./offers { Wish }
-import ./roads { Place }
+import ./roads { Place, Roads }
 import ./samples { any_rules, roads_of, terms, us_rules }
+import ./trips { Haul }
 import ./unloading { empty_positions }
 
 // Tries a break, a rest and a restart at each limit, and returns the least time that a drive takes.
@@ -191,13 +193,16 @@ fn any_on_board(edit rng: random.Rng, rules: RestRules, start: Way) -> (Terms, L
   (load, if in_time.is_empty() { [start.after_dock(load.unloading_minutes)] } else { in_time })
 }
 
-// Draws three loads whose windows some choices of time off only just meet or miss. The road to each
-// of the seven stops takes the same time from anywhere.
+const places: List<Place> = ["a", "b", "c", "d", "e", "f", "g", "h"]
+
+// The road to each of the seven stops after a takes the same time from anywhere.
+fn roads_to_stops(minutes: [Size]) -> Roads {
+  roads_of(places.flat_map(from => List.filled_by(7, i => (from, places[i + 1], Int(minutes[i])))))
+}
+
+// Draws three loads whose windows some choices of time off only just meet or miss.
 fn expect_best_time_off(edit rng: random.Rng, rules: RestRules, minutes: [Size]) {
-  places: List<Place> = ["a", "b", "c", "d", "e", "f", "g", "h"]
-  roads = roads_of(
-    places.flat_map(from => List.filled_by(7, i => (from, places[i + 1], Int(minutes[i]))))
-  )
+  roads = roads_to_stops(minutes)
   planner = Planner { roads, rules }
   has_windows = each(false, true)
   hours = if rng.below(4) == 0 { fresh } else { any_hours(edit rng) }
@@ -256,4 +261,117 @@ test "nor does any under other rest rules" (seed: u32) {
   longest = min(3 * rules.driving_allowed(fresh), rules.max_work_in_cycle)
   for _ in 0..7 { minutes.push(1 + rng.below(longest)) }
   expect_best_time_off(edit rng, rules, minutes)
+}
+
+// The rest of this file is about keeping to the loading times that a chain shows. Only the time off
+// within one road is left to the planner's usual rule, and nothing else counts as beaten.
+fn best_drives(rules: RestRules, way: Way, minutes: Size) -> List<Way> {
+  every_drive(rules, [Way { standing: way.standing }], minutes).filter(end => not end.is_beaten)
+}
+
+// Drives at once, and waits at the pickup. A driver whose shift hasn't begun also tries leaving at
+// every later minute.
+fn ready_at(rules: RestRules, way: Way, minutes: Size, time: Int) -> List<Way> {
+  spare = time - way.standing.time - minutes
+  latest = if way.standing.hours.shift == 0 { min(spare, rules.rest_minutes) } else { 0 }
+  var at_once = List<Way>(), later = List<Way>()
+  for delay in 0..=latest {
+    edit ready = if delay == 0 { at_once } else { later }
+    for arrived in best_drives(rules, way.after_time_off(rules, delay), minutes) {
+      wait = Size.of(time - arrived.standing.time) else continue
+      ready.push(arrived.after_time_off(rules, wait))
+    }
+  }
+
+  at_once + compared(at_once + later).filter(ready => not ready.is_beaten)
+}
+
+// Returns the soonest time home of any way to load these hauls just when they were to be loaded.
+fn home_by_keeping_times(planner: Planner, from: Position, shown: [Haul]) -> Int? {
+  rules = planner.rules
+  var ways: List<Way> = [Way { standing: from.standing }], place = from.place
+  for haul in shown {
+    load = haul.load.terms
+    (empty, loaded) = (minutes_between(planner, place, load.origin), haul.carry.miles)
+    ready = ways.flat_map(way => ready_at(rules, way, empty, haul.carry.log.start.time))
+    arrived = compared(ready)
+      .flat_map(way => best_drives(rules, way.after_dock(load.loading_minutes), loaded))
+    (ways, place) = (compared(every_unloading(rules, arrived, load)), load.destination)
+  }
+
+  every_drive(rules, ways, minutes_between(planner, place, "h")).map(way => way.standing.time).min()
+}
+
+fn minutes_between(planner: Planner, from: Place, to: Place) -> Size {
+  planner.road(from, to)?.minutes else panic("there's a road to every stop")
+}
+
+// Claims up to three loads. A pickup has often long been open, so that a driver who sets out sooner
+// loads sooner, and then spends their shift waiting for a delivery.
+fn any_chain(edit rng: random.Rng, planner: Planner) -> Chain {
+  hours = if rng.below(4) == 0 { any_hours(edit rng) } else { fresh }
+  start = Position { place: "a", standing: Standing { time: 0, hours } }
+  wish = Wish { start, home: "h", home_by: 1_000_000 }
+  var held = List<Load>()
+  for i in [1, 3, 5] {
+    var load = Terms {
+      ..terms(places[i], places[i + 1], -9_000, 900_000),
+      loading_minutes: rng.below(120),
+      unloading_minutes: rng.below(2) * rng.below(120),
+    }
+
+    trip = offers.plan(planner, wish, held + [Load { id: "{i}", terms: load }]).trip
+    Log { start: loading, end, .. } = trip.hauls[held.size].carry.log
+    wait = rng.below(2) * rng.below(700)
+    if wait > 0 { load.pickup_opens = loading.time + wait }
+    if rng.below(4) > 0 {
+      opens = end.time + wait + rng.below(2) * rng.below(300) - load.unloading_minutes
+      load.delivery = Window { opens, closes: opens + rng.below([60, 900][rng.below(2)]) }
+    }
+
+    held.push(Load { id: "{i}", terms: load })
+    _ = offers.plan(planner, wish, held) catch offers.Refusal(_) { held.truncate(held.size - 1) }
+  }
+
+  Chain(wish, offers.plan(planner, wish, held))
+}
+
+fn expect_no_worse(planner: Planner, later: Chain, from: Position, shown: [Haul]) {
+  home_at = home_by_keeping_times(planner, from, shown) else return
+  expect later.trip.loads() == shown.map(haul => haul.load)
+  expect later.homeward is some(leg) and leg.log.end.time <= home_at
+}
+
+// Takes a drawn chain through cancellations, and reports that are early, on time or late.
+fn expect_times_are_weighed(seed: u32, has_usual_rules: Bool) {
+  var rng = random.new(seed), minutes = List<Size>()
+  rules = if has_usual_rules { us_rules } else { any_rules(edit rng) }
+  longest = min(2 * rules.driving_allowed(fresh), rules.max_work_in_cycle)
+  for _ in 0..7 {
+    minutes.push(1 + rng.below([longest / 5, longest][rng.below(2)]))
+  }
+
+  roads = roads_to_stops(minutes)
+  planner = Planner { roads, rules }
+
+  var chain = any_chain(edit rng, planner)
+  for _ in 0..4 {
+    (shown, start) = (copy chain.trip.hauls, copy chain.trip.start)
+    if shown.is_empty() { return }
+    if rng.below(3) == 0 {
+      id = shown[rng.below(shown.size)].load.id
+      chain = chain.after_cancellation(planner, id)
+      expect_no_worse(planner, chain, start, shown.filter(haul => haul.load.id != id))
+    } else {
+      count = rng.below(4) / 3
+      var from = if count == 0 { start } else { shown[0].carry.end() }
+      from.standing.time += rng.below(2) * (60 - rng.below(700))
+      chain = chain.after_report(planner, count, from)
+      expect_no_worse(planner, chain, from, shown[count..])
+    }
+  }
+}
+
+test "no report or cancellation does worse than keeping to the chain's loading times" (seed: u32) {
+  expect_times_are_weighed(seed, has_usual_rules: each(true, false))
 }
