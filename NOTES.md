@@ -27,6 +27,8 @@
 11. Every wait at a dock is counted in my hours and in my time home.
 12. A cancelled load is never again offered, held, or counted in a chain's pay.
 13. A cancellation happens whole or not at all, and changes no other driver's chain.
+14. If I can still keep to my chain's loading times, no cancellation or report takes another load from
+    me, or gets me home later than keeping to them would.
 
 ## Other rules
 - Only a road that's stated directly between two places is driven. Roads aren't joined into routes.
@@ -47,7 +49,8 @@
   lets the driver go on. A driver who is early at either dock may also stretch the wait into a break, a
   rest or a restart, within the window. One who would be early for a pickup may leave later if the shift
   hasn't begun. "Can't be reached" means can't be both picked up and delivered by any of these choices.
-- A wait at a delivery is a step of the loaded leg. Loading is never put off just to shorten it.
+- A wait at a delivery is a step of the loaded leg. An offer or a claim never puts off loading just to
+  shorten it.
 - A chain fits if some such choices meet every window of both kinds, and the promise. It's offered,
   ranked and claimed with those that get home soonest. Any schedule that ties may be shown, and a claim
   gets that same one.
@@ -57,6 +60,10 @@
 - A driver holds one chain at a time. It doesn't expire, so they or a dispatcher have to end it.
 - A delay report goes through the later loads in order, and keeps each if some such choices haul both
   it and those already kept. The chain then shows the soonest way home with the kept loads.
+- A report also weighs loading each remaining load just when the chain shows, even if that's beaten. The
+  driver waits at each pickup. If the shift hasn't begun, they may instead leave when they were to, just
+  in time, or in time for a break there. If that hauls all the loads, all are kept. It's shown only if
+  the other choices lose a load or are home later. Offers and claims don't have these choices.
 - A `still_loaded` report also chooses the wait at that dock, along with the time off that follows. A
   truck that gets there after the window has closed is unloaded on arrival, and keeps its load.
 - Such a report is refused as `not_at_delivery` if it names no load or another place, or if an earlier
@@ -67,7 +74,7 @@
   in `minutes_late`, or no road home is stated, which leaves no `home_at`. Giving it up is their choice.
 - Changing a road or a rest rule doesn't reschedule a held chain, since we don't know where the truck
   is. The driver's next report does, and so does cancelling one of its loads.
-- A cancellation keeps or releases the chain's other loads by the rule for a delay report. After a
+- A cancellation keeps or releases the chain's other loads by the rules for a delay report. After a
   `still_loaded` report, it starts from that arrival with the load on, and chooses the wait afresh.
 - A load can be cancelled until its pickup is reported. A report or an ending that names it afterwards
   is refused as `not_last_load`.

@@ -2,8 +2,9 @@
 import ./clock { Minute }
 import ./loads { Load, Terms, are_distinct }
 import ./offers { Mileage, Offer, Wish }
-import ./reach { keep_reachable, keeps_all_in_reach }
+import ./reach { keeps_all_it_can, ways_to_go_on }
 import ./roads { Miles, Place }
+import ./timetable { ways_to_keep_times }
 import ./trips { Haul, Leg, Planner, Position, Trip }
 import ./unloading { Delivery, empty_positions }
 
@@ -95,13 +96,7 @@ pub fn Chain.after_report(
   claim if succeeds { result.is_scheduled_from(planner, from, due) }
   claim if succeeds { result.home == @home and result.home_by == @home_by }
   claim if succeeds {
-    empty_positions(planner.rules, from, due) returns _
-      and keeps_all_in_reach(
-        planner,
-        empty_positions(planner.rules, from, due),
-        result.trip,
-        @trip.loads()[count..],
-      )
+    result.goes_on_with(@trip.hauls[count..], planner, from, due)
   }
 
   // No unbeaten way to haul the kept loads is home sooner.
@@ -126,7 +121,7 @@ pub fn Chain.after_report(
   if still_loaded and on_board is none { fail ReportRefusal.not_at_delivery }
 
   past = @past + @legs_up_to(count, from.place)
-  Chain { ..@rescheduled(planner, from, on_board, @trip.loads()[count..]), past }
+  Chain { ..@rescheduled(planner, from, on_board, @trip.hauls[count..]), past }
 }
 
 // Returns the chain without the load `id`, scheduled afresh from the last report or the claim.
@@ -134,6 +129,9 @@ pub fn Chain.after_cancellation(self, planner: Planner, id: Str) -> Chain {
   spec starts = empty_positions(planner.rules, @last_position(), @still_on_board())
   claim result.is_left_of(self, planner, id)
   claim not result.held().has(id)
+  claim every haul in result.trip.hauls {
+    any earlier in @trip.hauls { earlier.load == haul.load }
+  }
 
   // No unbeaten way to haul the kept loads is home sooner.
   claim every way: Trip {
@@ -146,7 +144,7 @@ pub fn Chain.after_cancellation(self, planner: Planner, id: Str) -> Chain {
   claim if @is_unbroken() { result.is_unbroken() }
   claim if are_distinct(@trip.loads()) { are_distinct(result.trip.loads()) }
 
-  others = @trip.loads().filter(load => load.id != id)
+  others = @trip.hauls.filter(haul => haul.load.id != id)
   @rescheduled(planner, @last_position(), @still_on_board(), others)
 }
 
@@ -160,17 +158,17 @@ pub fn Chain.still_on_board(self) -> Terms? {
   if @delivery is none { none } else { @past.last()?.load?.terms }
 }
 
-// Schedules the delivery of any load that's `on_board`, then those of `loads` that are in reach,
+// Schedules the delivery of any load that's `on_board`, then those of `shown` that are in reach,
 // and then the way home.
 fn Chain.rescheduled(
   self,
   planner: Planner,
   from: Position,
   on_board: Terms?,
-  loads: [Load],
+  shown: [Haul],
 ) -> Chain {
   starts = empty_positions(planner.rules, from, on_board)
-  (trip, homeward) = best_way(planner, keep_reachable(planner, starts, loads), @home)
+  (trip, homeward) = best_way(planner, ways_to_go_on(planner, starts, shown), @home)
   delivery = on_board.map(terms => Delivery(planner.rules, from, terms, trip.start))
   Chain { ..self, delivery, trip, homeward }
 }
@@ -265,13 +263,29 @@ pub spec fn Chain.is_left_of(self, before: Chain, planner: Planner, id: Str) -> 
     and @past == before.past
     and @home == before.home
     and @home_by == before.home_by
-    and empty_positions(planner.rules, from, on_board) returns _
-    and keeps_all_in_reach(
+    and @goes_on_with(before.trip.hauls.filter(haul => haul.load.id != id), planner, from, on_board)
+}
+
+// The chain has all that it can of the hauls that were `shown`, and no way to keep to their loading
+// times is home sooner.
+pub spec fn Chain.goes_on_with(
+  self,
+  shown: [Haul],
+  planner: Planner,
+  from: Position,
+  on_board: Terms?,
+) -> Bool {
+  empty_positions(planner.rules, from, on_board) returns _
+    and keeps_all_it_can(planner, empty_positions(planner.rules, from, on_board), @trip, shown)
+    and every way in ways_to_keep_times(
       planner,
       empty_positions(planner.rules, from, on_board),
-      @trip,
-      before.trip.loads().filter(load => load.id != id),
-    )
+      shown,
+    ) {
+      if planner.drive(way.end(), @home) is some(other) {
+        @homeward is some(leg) and leg.log.end.time <= other.log.end.time
+      }
+    }
 }
 
 // The empty leg that follows `count` hauls.

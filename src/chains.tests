@@ -178,3 +178,15 @@ test "a wait with the load on isn't stretched for a load that's cancelled" {
   expect rested.delivery?.log.end.time == 700
   expect cancel(rested, "cd").delivery?.log.end.time == 200
 }
+
+test "a driver may both leave later and take a break at the pickup, to keep to a loading time" {
+  roads = roads_of([("a", "b", 400), ("b", "c", 200), ("c", "a", 60)])
+  planner = Planner { roads, rules: us_rules }
+  wish = Wish { start: position("a", 0), home: "a", home_by: 9_000 }
+  due = Terms { ..terms("b", "c", 830, 830), delivery: Window { opens: 0, closes: 1_030 } }
+  loads = [Load { id: "ab", terms: terms("a", "b", 400, 400) }, Load { id: "bc", terms: due }]
+  chain = Chain(wish, offers.plan(planner, wish, loads)).after_cancellation(planner, "ab")
+  expect chain.held() == ["bc"] and chain.homeward?.log.end.time == 1_090
+  expect chain.trip.hauls[0].approach.log.steps.map(step => "{step.activity.name} {step.minutes}")
+    == ["waiting 400", "driving 400", "waiting 30"]
+}

@@ -3,11 +3,9 @@ import ./chains { Chain, ReportRefusal }
 import ./clock { Minute }
 import ./loads { Listing, Load, Postings, Status, are_distinct }
 import ./offers { Offer, Wish, keeps_promise, max_loads }
-import ./reach { keeps_all_in_reach }
 import ./search { Found }
 import ./state { State, stays_valid }
 import ./trips { Planner, Position }
-import ./unloading { empty_positions }
 
 // The best chains of the loads that are on the board.
 pub fn find_offers(state: State, wish: Wish, count: Size) -> Found {
@@ -257,13 +255,7 @@ spec fn is_rescheduled(
     and chain.home_by == before.home_by
     and chain.past == before.past + before.driven(count, from.place)
     and chain.picked_up() == before.picked_up() + before.held()[..count]
-    and empty_positions(planner.rules, from, on_board) returns _
-    and keeps_all_in_reach(
-      planner,
-      empty_positions(planner.rules, from, on_board),
-      chain.trip,
-      before.trip.loads()[count..],
-    )
+    and chain.goes_on_with(before.trip.hauls[count..], planner, from, on_board)
     and released == before.held()[count..].filter(id => not chain.held().has(id))
 }
 

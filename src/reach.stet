@@ -1,6 +1,52 @@
 // Which of a driver's later loads they keep after a delay.
 import ./loads { Load, are_distinct }
-import ./trips { Planner, Position, Trip, extend_misses_no_way, trips_from }
+import ./timetable { ways_to_keep_times }
+import ./trips {
+  Haul, Planner, Position, Trip, extend_misses_no_way, trips_from, unbeaten_way_begins_with_one,
+}
+
+// Returns the best ways to go on with the hauls that a chain shows. All are kept if the driver can
+// keep to their loading times, and otherwise those that are in reach.
+pub fn ways_to_go_on(planner: Planner, starts: [Position], shown: [Haul]) -> List<Trip> {
+  require not starts.is_empty()
+  claim not result.is_empty()
+  claim every trip in result {
+    starts.has(trip.start)
+      and planner.is_trip(trip)
+      and keeps_all_it_can(planner, starts, trip, shown)
+  }
+
+  claim every trip in ways_to_keep_times(planner, starts, shown) { result.has(trip) }
+  claim every kept in result {
+    every way: Trip {
+      if planner.is_unbeaten(way, starts, kept.loads()) {
+        any trip in result { trip.end() == way.end() }
+      }
+    }
+  }
+
+  own = keep_reachable(planner, starts, shown.map(haul => haul.load))
+  on_time = ways_to_keep_times(planner, starts, shown)
+  if on_time.is_empty() { return own }
+
+  // The planner's own come first, so that they win a tie.
+  own.filter(trip => trip.hauls.size == shown.size) + on_time
+}
+
+pub spec fn keeps_all_it_can(
+  planner: Planner,
+  starts: [Position],
+  trip: Trip,
+  shown: [Haul],
+) -> Bool {
+  loads = shown.map(haul => haul.load)
+  ways_to_keep_times(planner, starts, shown) returns _
+    and if ways_to_keep_times(planner, starts, shown).is_empty() {
+      keeps_all_in_reach(planner, starts, trip, loads)
+    } else {
+      trip.hauls.map(haul => haul.load) == loads
+    }
+}
 
 // Goes through the loads in order, and skips each that can't be reached after the ones that were
 // kept. Returns the best ways to haul those, from any of `starts`, which are all in one place.
@@ -14,10 +60,16 @@ pub fn keep_reachable(planner: Planner, starts: [Position], loads: [Load]) -> Li
       and keeps_all_in_reach(planner, starts, trip, loads)
   }
 
+  claim if planner.has_unbeaten_way(starts, loads) { in_reach(planner, starts, loads) == loads }
+
   var trips = trips_from(starts)
   for done, load in loads {
     // No unbeaten way to haul the kept loads is lost.
     invariant planner.are_best_ways(trips, starts, in_reach(planner, starts, loads[..done]))
+    invariant if planner.has_unbeaten_way(starts, loads[..done]) {
+      in_reach(planner, starts, loads[..done]) == loads[..done]
+    }
+
     invariant every trip in trips { planner.is_trip(trip) }
     invariant every trip in trips {
       every i in 0..done {
@@ -29,6 +81,7 @@ pub fn keep_reachable(planner: Planner, starts: [Position], loads: [Load]) -> Li
     longer = planner.extend(trips, load)
     spec kept = in_reach(planner, starts, loads[..done])
     proof extend_misses_no_way(planner, trips, starts, kept, load, longer)
+    proof unbeaten_way_begins_with_one(planner, starts, loads[..done], load)
     prove if planner.has_unbeaten_way(starts, kept + [load]) { not longer.is_empty() }
     if not longer.is_empty() { trips = longer }
   }
@@ -57,6 +110,7 @@ pub spec fn keeps_all_in_reach(
 pub spec fn in_reach(planner: Planner, starts: [Position], loads: [Load]) -> [Load] {
   claim result.size <= loads.size and every load in result { loads.has(load) }
   claim if are_distinct(loads) { are_distinct(result) }
+  claim if result.size == loads.size { result == loads }
 
   last = loads.last() else return []
   kept = in_reach(planner, starts, loads[..loads.size - 1])

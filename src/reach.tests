@@ -306,10 +306,9 @@ fn minutes_between(planner: Planner, from: Place, to: Place) -> Size {
   planner.road(from, to)?.minutes else panic("there's a road to every stop")
 }
 
-// Claims up to three loads. A pickup has often long been open, so that a driver who sets out sooner
+// Claims three loads. A pickup has often long been open, so that a driver who sets out sooner
 // loads sooner, and then spends their shift waiting for a delivery.
-fn any_chain(edit rng: random.Rng, planner: Planner) -> Chain {
-  hours = if rng.below(4) == 0 { any_hours(edit rng) } else { fresh }
+fn any_chain(edit rng: random.Rng, planner: Planner, hours: Hours) -> Chain {
   start = Position { place: "a", standing: Standing { time: 0, hours } }
   wish = Wish { start, home: "h", home_by: 1_000_000 }
   var held = List<Load>()
@@ -330,7 +329,9 @@ fn any_chain(edit rng: random.Rng, planner: Planner) -> Chain {
     }
 
     held.push(Load { id: "{i}", terms: load })
-    _ = offers.plan(planner, wish, held) catch offers.Refusal(_) { held.truncate(held.size - 1) }
+    _ = offers.plan(planner, wish, held) catch offers.Refusal(_) {
+      held[held.size - 1].terms.delivery = none
+    }
   }
 
   Chain(wish, offers.plan(planner, wish, held))
@@ -354,7 +355,8 @@ fn expect_times_are_weighed(seed: u32, has_usual_rules: Bool) {
   roads = roads_to_stops(minutes)
   planner = Planner { roads, rules }
 
-  var chain = any_chain(edit rng, planner)
+  hours = if rng.below(4) == 0 { any_hours(edit rng) } else { fresh }
+  var chain = any_chain(edit rng, planner, hours)
   for _ in 0..4 {
     (shown, start) = (copy chain.trip.hauls, copy chain.trip.start)
     if shown.is_empty() { return }
@@ -374,4 +376,60 @@ fn expect_times_are_weighed(seed: u32, has_usual_rules: Bool) {
 
 test "no report or cancellation does worse than keeping to the chain's loading times" (seed: u32) {
   expect_times_are_weighed(seed, has_usual_rules: each(true, false))
+}
+
+test "a driver who is ready sooner, and whose shift hasn't begun, loses nothing" (seed: u32) {
+  var rng = random.new(seed), minutes = List<Size>()
+  for _ in 0..7 { minutes.push(1 + rng.below(1_200)) }
+  roads = roads_to_stops(minutes)
+  planner = Planner { roads, rules: us_rules }
+  chain = any_chain(edit rng, planner, Hours { ..fresh, work_in_cycle: rng.below(4_200) })
+
+  var from = copy chain.trip.start
+  from.standing.time -= rng.below(1_400)
+  expect_as_good(chain.after_report(planner, 0, from), chain)
+}
+
+fn expect_as_good(later: Chain, before: Chain) {
+  expect later.held() == before.held()
+  expect later.homeward is some(leg)
+    and before.homeward is some(was)
+    and leg.log.end.time <= was.log.end.time
+}
+
+// Each row has a load's pickup opening, its minutes at each dock, and any delivery opening.
+fn expect_no_loss_if_sooner(minutes: [Size], worked: Size, rows: [(Int, Int, Int, Int?)]) {
+  roads = roads_to_stops(minutes)
+  planner = Planner { roads, rules: us_rules }
+  loads = List.filled_by(rows.size, i => {
+    (opens, loading_minutes, unloading_minutes, due) = rows[i]
+    delivery = due.map(minute => Window { opens: minute, closes: 900_000 })
+    plain = terms(places[2 * i + 1], places[2 * i + 2], opens, 900_000)
+    Load { id: "{i}", terms: Terms { ..plain, loading_minutes, unloading_minutes, delivery } }
+  })
+
+  hours = Hours { ..fresh, work_in_cycle: worked }
+  var start = Position { place: "a", standing: Standing { time: 0, hours } }
+  wish = Wish { start, home: "h", home_by: 900_000 }
+  chain = Chain(wish, offers.plan(planner, wish, loads))
+  start.standing.time = -450
+  expect_as_good(chain.after_report(planner, 0, start), chain)
+}
+
+test "nor one for whom a whole rest at the first pickup would be worse than leaving later" {
+  rows: List<(Int, Int, Int, Int?)> = [
+    (723, 50, 79, 2_003),
+    (2_392, 64, 0, none),
+    (3_946, 43, 0, none),
+  ]
+  expect_no_loss_if_sooner([176, 442, 231, 146, 164, 1_120, 248], worked: 587, rows)
+}
+
+test "nor one with too many ways to keep to the times for all to be weighed" {
+  rows: List<(Int, Int, Int, Int?)> = [
+    (8_189, 89, 0, 18_858),
+    (26_012, 61, 0, 31_257),
+    (39_659, 98, 0, 47_869),
+  ]
+  expect_no_loss_if_sooner([3_591, 3_653, 3_772, 1_464, 3_576, 3_381, 3_519], worked: 2_519, rows)
 }

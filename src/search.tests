@@ -5,7 +5,7 @@ import ./loads { Terms, Window }
 import ./logbook { Standing }
 import ./roads { Place, Roads }
 import ./samples { any_rules, roads_of, terms, us_rules }
-import ./trips { Leg, Position }
+import ./trips { Haul, Leg, Position }
 
 // Names each chain that a fresh driver in a is offered by the positions of its loads.
 fn chains(roads: Roads, home_by: Minute, all_terms: [Terms]) -> List<Text> {
@@ -215,15 +215,21 @@ test "an inspector finds no fault in any offer" (seed: u32) {
 }
 
 // A report counts the chain's driving afresh, so it may weigh a beaten schedule that the offer
-// dropped. That one can be home sooner, if it spends less of its shift waiting for a delivery.
+// dropped. That one can be home sooner, if it spends less of its shift waiting for a delivery. So
+// can a beaten one that keeps to the offer's loading times.
 fn expect_home_as_offered(board: Sample, reported: Chain, offer: Offer) {
   home_at = reported.homeward?.log.end.time else panic("the offer had a road home")
   has_windows = board.loads.any(load => load.terms.delivery is not none)
-  expect if has_windows { home_at <= offer.home_at() } else { home_at == offer.home_at() }
+  times = loading_times(reported.trip.hauls)
+  keeps_times = times == loading_times(offer.trip.hauls.last_items(times.size))
+  expect if has_windows or not times.is_empty() and keeps_times {
+    home_at <= offer.home_at()
+  } else {
+    home_at == offer.home_at()
+  }
 }
 
-test "a driver who reports that they're on schedule loses no load" (seed: u32) {
-  board = either_sample(seed)
+fn expect_no_loss_on_schedule(board: Sample) {
   planner = Planner { roads: board.roads, rules: board.rules }
   for offer in best_offers(planner, board.wish, board.loads, 10).offers {
     chain = Chain(board.wish, offer)
@@ -233,6 +239,14 @@ test "a driver who reports that they're on schedule loses no load" (seed: u32) {
       expect_home_as_offered(board, later, offer)
     }
   }
+}
+
+test "a driver who reports that they're on schedule loses no load" (seed: u32) {
+  expect_no_loss_on_schedule(either_sample(seed))
+}
+
+test "nor does one whose loading times turn out to have a sooner way home" {
+  expect_no_loss_on_schedule(sample(551_335_486))
 }
 
 // Where the truck is when the last of a leg's driving ends.
@@ -273,8 +287,15 @@ test "nor one whose report finds a sooner way home, past README.md's limit on a 
   expect_no_loss_at_docks(sample_with_windows(3_587_941_520))
 }
 
-test "a cancellation leaves the chain that claiming the other loads would give" (seed: u32) {
-  var board = either_sample(seed)
+fn loading_times(hauls: [Haul]) -> List<(Text, Minute)> {
+  hauls.map(haul => (haul.load.id, haul.loading_time()))
+}
+
+fn ends_at(chain: Chain) -> Minute {
+  chain.homeward?.log.end.time else chain.trip.end().standing.time
+}
+
+fn expect_cancellations_as_claims(take board: Sample) {
   planner = Planner { roads: board.roads, rules: board.rules }
   found = best_offers(planner, board.wish, board.loads, 10)
 
@@ -286,18 +307,30 @@ test "a cancellation leaves the chain that claiming the other loads would give" 
       expect later.trip.loads().all(load => others.has(load))
       if others.is_empty() { continue }
 
+      keeps_times = loading_times(later.trip.hauls)
+        == loading_times(offer.trip.hauls.filter(haul => haul.load.id != id))
+      if later.homeward is some(homeward) { inspect(board, Offer { trip: later.trip, homeward }) }
+
       afresh = offers.plan(planner, board.wish, others) catch reason {
-        expect (later.trip.loads() == others) == (reason is :no_road_home)
+        expect (later.trip.loads() == others) == (reason is :no_road_home or keeps_times)
         continue
       }
 
-      expect later == Chain(board.wish, afresh)
-      inspect(board, afresh)
+      expect later == Chain(board.wish, afresh) or keeps_times and ends_at(later) < afresh.home_at()
     }
   }
 }
 
-test "sending the last report again after a cancellation changes nothing" (seed: u32) {
+test "a cancellation leaves what claiming the others would, unless the old times do better" (
+  seed: u32,
+) {
+  expect_cancellations_as_claims(either_sample(seed))
+}
+
+test "as they do on this board" { expect_cancellations_as_claims(sample(1_501)) }
+
+// The chain's new loading times are weighed in their turn, and that may find a sooner way home.
+test "sending the last report again after a cancellation changes nothing else" (seed: u32) {
   (board, still_loaded) = (either_sample(seed), each(false, true))
   planner = Planner { roads: board.roads, rules: board.rules }
   for offer in best_offers(planner, board.wish, board.loads, 10).offers {
@@ -306,7 +339,10 @@ test "sending the last report again after a cancellation changes nothing" (seed:
     reported = Chain(board.wish, offer).after_report(planner, 1, from, still_loaded)
     for id in reported.held() {
       later = reported.after_cancellation(planner, id)
-      expect later.after_report(planner, 0, from, still_loaded) == later
+      again = later.after_report(planner, 0, from, still_loaded)
+      expect loading_times(again.trip.hauls) == loading_times(later.trip.hauls)
+      expect again.past == later.past and again.mileage() == later.mileage()
+      expect again == later or ends_at(again) < ends_at(later)
     }
   }
 }

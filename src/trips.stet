@@ -1,4 +1,5 @@
 // Schedules a driver through loads, on the stated roads and under the rest rules.
+import ./clock { Minute }
 import ./hours { RestRules }
 import ./loads { Load, Terms }
 import ./logbook {
@@ -23,6 +24,8 @@ pub fn Leg.end(self) -> Position {
 // The empty drive to a load with any wait there, and then the loading, the driving, any wait at the
 // other dock, and the unloading.
 pub data Haul { load: Load, approach: Leg, carry: Leg }
+
+pub fn Haul.loading_time(self) -> Minute { @carry.log.start.time }
 
 pub data Trip { start: Position, hauls: List<Haul> = [] }
 
@@ -57,7 +60,7 @@ pub fn Planner.drive(self, from: Position, to: Place) -> Leg? {
   @drives_after(from, to, time_off: 0).min_by(leg => leg.log.end.time)
 }
 
-fn Planner.drives_after(self, from: Position, to: Place, time_off: Size) -> List<Leg> {
+pub fn Planner.drives_after(self, from: Position, to: Place, time_off: Size) -> List<Leg> {
   claim result.is_empty() == (@road(from.place, to) is none)
   claim every leg in result { @is_leg(leg, from, to) }
 
@@ -112,7 +115,7 @@ fn Planner.ways_to_wait(self, from: Position, direct: Leg, terms: Terms) -> List
   legs.filter(leg => terms.pickup_opens <= leg.log.end.time <= terms.pickup_closes)
 }
 
-fn Planner.then_wait(self, take leg: Leg, minutes: Size) -> Leg {
+pub fn Planner.then_wait(self, take leg: Leg, minutes: Size) -> Leg {
   claim result.log.end.time == (old leg).log.end.time + minutes
   claim if minutes == 0 { result == old leg }
   claim if minutes > 0 {
@@ -124,7 +127,7 @@ fn Planner.then_wait(self, take leg: Leg, minutes: Size) -> Leg {
 }
 
 // Returns the ways to load, drive and unload that are in time for any delivery window.
-fn Planner.carries(self, standing: Standing, terms: Terms) -> List<Leg> {
+pub fn Planner.carries(self, standing: Standing, terms: Terms) -> List<Leg> {
   claim if @road(terms.origin, terms.destination) is none { result.is_empty() }
   claim if @is_sure_to_deliver(standing, terms) { not result.is_empty() }
   claim every leg in result {
@@ -220,7 +223,7 @@ fn Planner.margin(self, trip: Trip, next: Terms) -> Size {
 }
 
 // `legs_after` has the legs that could follow each of some ways. They all end in one place.
-fn worth_weighing(legs_after: [List<Leg>], margin: Size) -> List<Choice<Leg>> {
+pub fn worth_weighing(legs_after: [List<Leg>], margin: Size) -> List<Choice<Leg>> {
   claim every choice in result {
     choice.follows < legs_after.size
       and legs_after[choice.follows].has(choice.next)
@@ -455,5 +458,23 @@ pub proof fn extend_misses_no_way(
     prove planner.is_unbeaten(shorter, starts, loads)
     prove planner.is_choice(haul, shorter.end())
     prove haul.carry.to == load.terms.destination
+  }
+}
+
+pub proof fn unbeaten_way_begins_with_one(
+  planner: Planner,
+  starts: [Position],
+  loads: [Load],
+  load: Load,
+) {
+  claim if planner.has_unbeaten_way(starts, loads + [load]) {
+    planner.has_unbeaten_way(starts, loads)
+  }
+
+  prove every way: Trip {
+    if planner.is_unbeaten(way, starts, loads + [load]) { planner.has_unbeaten_way(starts, loads) }
+  } by {
+    shorter = Trip { start: way.start, hauls: way.hauls[..loads.size] }
+    prove planner.is_unbeaten(shorter, starts, loads)
   }
 }
