@@ -1392,6 +1392,32 @@ test "a claim still doesn't leave later just to shorten a wait at a delivery" wi
   })
 }
 
+test "a driver who is turned away at a dock reports from it, and the drive counts once"
+    with scenarios {
+  with_server(() => {
+    board = set_up_circuit()
+    board.hold(["X", "Y"])
+    _ = board.cancel("X")
+    kill()
+    start([])
+    for _ in 0..2 {
+      expect board.outcome(board.report(none, "b", "01T08:00", [120; 4]))
+        == "released [], kept [Y], miles 120/240/360, home 01T14:00"
+    }
+  })
+}
+
+test "so does one with no load left, who still can't report from just anywhere" with scenarios {
+  with_server(() => {
+    board = set_up_circuit()
+    board.hold(["X"])
+    _ = board.cancel("X")
+    expect board.report(none, "c", "01T08:00", [120; 4]).text_at("error") == "not_next_stop"
+    expect board.outcome(board.report(none, "b", "01T08:00", [120; 4]))
+      == "released [], kept [], miles 0/240/240, home 01T10:00"
+  })
+}
+
 // Cy holds nothing at first, so that her claims get as far as the loads.
 fn probe(cy: TestClient, board: Board, rival_id: Str) {
   expect offered(cy, wish()) == [[board.to_reno]]
