@@ -1,3 +1,4 @@
+import random
 import ./hours { Hours, fresh }
 import ./loads { Window }
 import ./logbook { Standing }
@@ -189,4 +190,82 @@ test "a driver may both leave later and take a break at the pickup, to keep to a
   expect chain.held() == ["bc"] and chain.homeward?.log.end.time == 1_090
   expect chain.trip.hauls[0].approach.log.steps.map(step => "{step.activity.name} {step.minutes}")
     == ["waiting 400", "driving 400", "waiting 30"]
+}
+
+const places: List<Place> = ["a", "b", "c", "d", "e"]
+
+// No two roads are the same length.
+fn miles_between(from: Place, to: Place) -> Int {
+  if from == to { 0 } else { 10 * Int(from[0] - 'a') + Int(to[0] - 'a') }
+}
+
+// Each road is left out one time in `odds`, or never if that's 0.
+fn any_roads(edit rng: random.Rng, odds: Size) -> Roads {
+  var stated = List<(Place, Place, Int)>()
+  for from in places {
+    for to in places {
+      if from != to and (odds == 0 or rng.below(odds) > 0) {
+        stated.push((from, to, miles_between(from, to)))
+      }
+    }
+  }
+
+  roads_of(stated)
+}
+
+// What a driver knows, whatever their chain says. They're `turned_away` from the pickups of the
+// loads that have been cancelled since they last reported.
+type Truck { place: Place, loaded: Int = 0, empty: Int = 0, turned_away: List<Place> = [] }
+
+fn Truck.after_hauling(take self, loads: [Load]) -> Truck {
+  for load in loads {
+    @empty += miles_between(@place, load.terms.origin)
+    @loaded += miles_between(load.terms.origin, load.terms.destination)
+    @place = load.terms.destination
+  }
+
+  self
+}
+
+// Whether the truck, once it has hauled `count` of the chain's loads, had reason to go to `place`.
+fn Truck.may_go(self, place: Place, chain: Chain, count: Size, roads: Roads) -> Bool {
+  next_stop = chain.trip.hauls.get(count)?.load.terms.origin else chain.homeward?.to
+  place == @place or next_stop == place or @turned_away.has(place) and roads.has((@place, place))
+}
+
+test "a driver can report from wherever they were sent, and the past is what they drove" (
+  seed: u32,
+) {
+  var rng = random.new(seed), loads = List<Load>()
+  for id in 0..3 {
+    origin = rng.below(5)
+    destination = places[(origin + 1 + rng.below(4)) % 5]
+    loads.push(Load { id: "{id}", terms: terms(places[origin], destination, 0, 9_000) })
+  }
+
+  wish = Wish { start: position("a", 0), home: places[rng.below(5)], home_by: 9_000 }
+  var roads = any_roads(edit rng, odds: 0), truck = Truck { place: "a" }
+  var chain = Chain(wish, offers.plan(Planner { roads, rules: us_rules }, wish, loads))
+  for _ in 0..20 {
+    if rng.below(4) == 0 { roads = any_roads(edit rng, odds: 4) }
+    (planner, held) = (Planner { roads, rules: us_rules }, chain.trip.loads())
+    if rng.below(3) == 0 and rng.choice(held) is some(load) {
+      chain = chain.after_cancellation(planner, load.id)
+      truck.turned_away.push(load.terms.origin)
+      continue
+    }
+
+    (count, place) = (rng.below(2) * rng.below(held.size + 1), places[rng.below(5)])
+    hauled = truck.after_hauling(held[..count])
+    if not hauled.may_go(place, chain, count, roads) {
+      expect chain.after_report(planner, count, position(place, 0)) fails :not_next_stop
+      continue
+    }
+
+    chain = chain.after_report(planner, count, position(place, 0))
+    empty = hauled.empty + miles_between(hauled.place, place)
+    truck = Truck { place, loaded: hauled.loaded, empty }
+    (miles, ahead) = (chain.mileage(), offers.mileage(chain.trip.hauls, chain.homeward))
+    expect miles.loaded == truck.loaded + ahead.loaded and miles.empty == truck.empty + ahead.empty
+  }
 }
