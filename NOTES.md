@@ -5,9 +5,6 @@
   others, but one may be out of reach: no road to it is stated without the cancelled load, or the roads
   or rest rules have changed. Rules 2, 3 and 10 come first, so it's released as in a delay report. That
   can befall a load that's on the truck, if its pickup hasn't been reported.
-- Should a driver be able to report from a cancelled load's pickup? Unless their last report was from
-  there, it's no longer a stop, and gets `not_next_stop`. They report for their new next stop instead,
-  and the miles of the detour aren't counted.
 
 ## Rules that must always hold
 1. A chain that I'm offered gets me home by the promised time, on the stated road times.
@@ -29,6 +26,7 @@
 13. A cancellation happens whole or not at all, and changes no other driver's chain.
 14. If I can still keep to my chain's loading times, no cancellation or report takes another load from
     me, or gets me home later than keeping to them would.
+15. When I report from a cancelled load's pickup, the drive there is in my miles, once.
 
 ## Other rules
 - Only a road that's stated directly between two places is driven. Roads aren't joined into routes.
@@ -76,6 +74,9 @@
   is. The driver's next report does, and so does cancelling one of its loads.
 - A cancellation keeps or releases the chain's other loads by the rules for a delay report. After a
   `still_loaded` report, it starts from that arrival with the load on, and chooses the wait afresh.
+- A cancelled load's pickup can be reported from until the next report is accepted. The drive there is the
+  stated road from where the truck was last empty. If that place is also where the truck is empty, it adds
+  nothing, and if it's the next stop, it adds the scheduled leg.
 - A load can be cancelled until its pickup is reported. A report or an ending that names it afterwards
   is refused as `not_last_load`.
 - Loads are hauled in order, so naming one as picked up marks all before it.

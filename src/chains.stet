@@ -18,6 +18,9 @@ pub data Chain {
   homeward: Leg?,  // A delay can leave the driver in a place with no stated road home.
   home: Place,
   home_by: Minute,
+
+  // Of the loads cancelled since the last report or the claim. The driver may have driven to one.
+  cancelled_pickups: List<Place> = [],
 }
 
 pub fn Chain.new(wish: Wish, take offer: Offer) -> Chain {
@@ -82,8 +85,8 @@ pub fn Chain.has_gone_past(self, last: Text?) -> Bool {
 }
 
 // Returns the chain of a driver who has picked up `count` more loads, and whose truck will next be
-// empty at `from`. That's where the last of them ends, or else the stop after it. If it's
-// `still_loaded`, then `from` is its arrival at that load's dock.
+// empty at `from`. That's where the last of them ends, the stop after it, or a cancelled load's
+// pickup. If it's `still_loaded`, then `from` is its arrival at that load's dock.
 pub fn Chain.after_report(
   self,
   planner: Planner,
@@ -99,6 +102,12 @@ pub fn Chain.after_report(
     result.goes_on_with(@trip.hauls[count..], planner, from, due)
   }
 
+  claim if succeeds {
+    every haul in result.trip.hauls {
+      any i in count..@trip.hauls.size { @trip.hauls[i].load == haul.load }
+    }
+  }
+
   // No unbeaten way to haul the kept loads is home sooner.
   claim every way: Trip {
     if succeeds
@@ -108,20 +117,25 @@ pub fn Chain.after_report(
     }
   }
 
-  claim if succeeds { result.past == @past + @driven(count, from.place) }
+  claim if succeeds { result.past == @past + @driven(planner, count, from.place) }
+  claim if succeeds { result.cancelled_pickups.is_empty() }
   claim if succeeds and still_loaded { result.past.last()?.load?.terms == due }
   claim if succeeds { result.picked_up() == @picked_up() + @held()[..count] }
   claim if succeeds and @is_unbroken() {
     result.is_unbroken() and result.first_place() == @first_place()
   }
 
-  claim succeeds == @may_report(count, from.place, still_loaded)
+  claim succeeds == @may_report(planner, count, from.place, still_loaded)
 
   on_board = if still_loaded { @load_due_at(count, from.place) } else { none }
   if still_loaded and on_board is none { fail ReportRefusal.not_at_delivery }
 
-  past = @past + @legs_up_to(count, from.place)
-  Chain { ..@rescheduled(planner, from, on_board, @trip.hauls[count..]), past }
+  past = @past + @legs_up_to(planner, count, from.place)
+  Chain {
+    ..@rescheduled(planner, from, on_board, @trip.hauls[count..]),
+    past,
+    cancelled_pickups: [],
+  }
 }
 
 // Returns the chain without the load `id`, scheduled afresh from the last report or the claim.
@@ -145,7 +159,18 @@ pub fn Chain.after_cancellation(self, planner: Planner, id: Str) -> Chain {
   claim if are_distinct(@trip.loads()) { are_distinct(result.trip.loads()) }
 
   others = @trip.hauls.filter(haul => haul.load.id != id)
-  @rescheduled(planner, @last_position(), @still_on_board(), others)
+  prove if are_distinct(@trip.loads()) { are_distinct(others.map(haul => haul.load)) }
+  cancelled_pickups = @cancelled_pickups + @pickups_of(id)
+  Chain { ..@rescheduled(planner, @last_position(), @still_on_board(), others), cancelled_pickups }
+}
+
+fn Chain.pickups_of(self, id: Str) -> List<Place> {
+  claim every place: Place {
+    result.has(place)
+      == any haul in @trip.hauls { haul.load.id == id and haul.load.terms.origin == place }
+  }
+
+  @trip.hauls.filter(haul => haul.load.id == id).map(haul => haul.load.terms.origin)
 }
 
 // The place, time and hours of the last report, or else of the claim.
@@ -167,6 +192,13 @@ fn Chain.rescheduled(
   on_board: Terms?,
   shown: [Haul],
 ) -> Chain {
+  claim result.goes_on_with(shown, planner, from, on_board)
+  claim every haul in result.trip.hauls {
+    any earlier in shown { earlier.load == haul.load }
+  }
+
+  claim if are_distinct(shown.map(haul => haul.load)) { are_distinct(result.trip.loads()) }
+
   starts = empty_positions(planner.rules, from, on_board)
   (trip, homeward) = best_way(planner, ways_to_go_on(planner, starts, shown), @home)
   delivery = on_board.map(terms => Delivery(planner.rules, from, terms, trip.start))
@@ -194,10 +226,10 @@ fn best_way(planner: Planner, trips: [Trip], home: Place) -> (Trip, Leg?) {
   (trip, none)
 }
 
-fn Chain.legs_up_to(self, count: Size, place: Place) -> List<PastLeg> {
+fn Chain.legs_up_to(self, planner: Planner, count: Size, place: Place) -> List<PastLeg> {
   require count <= @trip.hauls.size
-  claim succeeds == @may_report_from(count, place)
-  claim if succeeds { result == @driven(count, place) }
+  claim succeeds == @may_report_from(planner, count, place)
+  claim if succeeds { result == @driven(planner, count, place) }
   claim if succeeds { result.filter_map(leg => leg.load?.id) == @held()[..count] }
   claim if succeeds and @is_unbroken() { leads(result, @trip.start.place, place) }
 
@@ -214,13 +246,15 @@ fn Chain.legs_up_to(self, count: Size, place: Place) -> List<PastLeg> {
     legs.push(past_leg(haul.carry, haul.load))
   }
 
-  if place != (legs.last()?.to else @trip.start.place) {
-    next = @trip.hauls.get(count)?.approach else @homeward else fail ReportRefusal.not_next_stop
-    if place != next.to { fail ReportRefusal.not_next_stop }
-    legs.push(past_leg(next, none))
+  empty_at = legs.last()?.to else @trip.start.place
+  if place == empty_at { return legs }
+  if (@trip.hauls.get(count)?.approach else @homeward) is some(next) and next.to == place {
+    return legs + [past_leg(next, none)]
   }
 
-  legs
+  if not @cancelled_pickups.has(place) { fail ReportRefusal.not_next_stop }
+  road = planner.road(empty_at, place) else fail ReportRefusal.not_next_stop
+  legs + [PastLeg { from: empty_at, to: place, miles: road.miles, load: none }]
 }
 
 fn past_leg(leg: Leg, take load: Load?) -> PastLeg {
@@ -263,6 +297,8 @@ pub spec fn Chain.is_left_of(self, before: Chain, planner: Planner, id: Str) -> 
     and @past == before.past
     and @home == before.home
     and @home_by == before.home_by
+    and before.pickups_of(id) returns _
+    and @cancelled_pickups == before.cancelled_pickups + before.pickups_of(id)
     and @goes_on_with(before.trip.hauls.filter(haul => haul.load.id != id), planner, from, on_board)
 }
 
@@ -300,23 +336,42 @@ pub spec fn Chain.on_board(self, count: Int, place: Place, still_loaded: Bool) -
   if count == 0 { @past.last()?.load?.terms } else { @trip.hauls.get(count - 1)?.load.terms }
 }
 
-pub spec fn Chain.may_report(self, count: Int, place: Place, still_loaded: Bool) -> Bool {
+pub spec fn Chain.may_report(
+  self,
+  planner: Planner,
+  count: Int,
+  place: Place,
+  still_loaded: Bool,
+) -> Bool {
   if still_loaded {
     @on_board(count, place, true) is not none
   } else {
-    @may_report_from(count, place)
+    @may_report_from(planner, count, place)
   }
 }
 
-spec fn Chain.may_report_from(self, count: Int, place: Place) -> Bool {
-  place == @trip.position_after(count).place or @leg_after(count)?.to == place
+spec fn Chain.may_report_from(self, planner: Planner, count: Int, place: Place) -> Bool {
+  place == @trip.position_after(count).place or @drive_to(planner, count, place) is not none
 }
 
-// The scheduled legs that take a driver through `count` hauls and on to `place`.
-pub spec fn Chain.driven(self, count: Size, place: Place) -> [PastLeg] {
+// The empty drive that may follow `count` hauls and end at `place`. It's the scheduled one if that
+// goes there, and otherwise the stated road to a cancelled load's pickup.
+spec fn Chain.drive_to(self, planner: Planner, count: Int, place: Place) -> PastLeg? {
+  from = @trip.position_after(count).place
+  if @leg_after(count) is some(next) and next.to == place {
+    PastLeg { from: next.from, to: place, miles: next.miles, load: none }
+  } else if @cancelled_pickups.has(place) and planner.roads.row((from, place)) is some(road) {
+    PastLeg { from, to: place, miles: road.miles, load: none }
+  } else {
+    none
+  }
+}
+
+// The legs that take a driver through `count` hauls and on to `place`.
+pub spec fn Chain.driven(self, planner: Planner, count: Size, place: Place) -> [PastLeg] {
   legs = @trip.hauls.first_items(count).flat_map(haul => hauled(haul))
-  if place != @trip.position_after(count).place and @leg_after(count) is some(next) {
-    legs + [PastLeg { from: next.from, to: next.to, miles: next.miles, load: none }]
+  if place != @trip.position_after(count).place and @drive_to(planner, count, place) is some(last) {
+    legs + [last]
   } else {
     legs
   }

@@ -205,7 +205,7 @@ pub fn report_delay(
   // However late the driver is, a report that makes sense is accepted.
   claim if (old state.chains).row(driver) is some(before) and old state.rest_rules is not none {
     if before.count_picked_up(last_picked_up, now) returns count {
-      succeeds == before.may_report(count, from.place, still_loaded)
+      succeeds == before.may_report((old state).planner(), count, from.place, still_loaded)
     }
   }
 
@@ -253,7 +253,8 @@ spec fn is_rescheduled(
     and chain.still_on_board() == on_board
     and chain.home == before.home
     and chain.home_by == before.home_by
-    and chain.past == before.past + before.driven(count, from.place)
+    and chain.past == before.past + before.driven(planner, count, from.place)
+    and chain.cancelled_pickups.is_empty()
     and chain.picked_up() == before.picked_up() + before.held()[..count]
     and chain.goes_on_with(before.trip.hauls[count..], planner, from, on_board)
     and released == before.held()[count..].filter(id => not chain.held().has(id))
