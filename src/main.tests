@@ -1418,6 +1418,22 @@ test "so does one with no load left, who still can't report from just anywhere" 
   })
 }
 
+test "a driver with no road home reports from home once one is stated" with scenarios {
+  with_server(() => {
+    board = set_up_circuit()
+    for road in ["b/a", "c/b", "a/c"] { expect board.dee.delete("/roads/{road}").status() == 204 }
+    board.hold(["W", "X"])
+    expect not board.cancel("X").contains("home_at")
+
+    hours = [240, 240, 360, 360]
+    expect board.report("W", "a", "01T12:00", hours).text_at("error") == "not_next_stop"
+    _ = state_road(board.dee, "b", "a", 120, 120)
+    reply = board.report("W", "a", "01T12:00", hours)
+    expect board.outcome(reply) == "released [], kept [], miles 120/120/240, home 01T12:00"
+    expect board.named(reply.json_at("chain.picked_up")) == "W"
+  })
+}
+
 // Cy holds nothing at first, so that her claims get as far as the loads.
 fn probe(cy: TestClient, board: Board, rival_id: Str) {
   expect offered(cy, wish()) == [[board.to_reno]]
