@@ -127,6 +127,13 @@ pub fn Chain.after_report(
 
   claim succeeds == @may_report(planner, count, from.place, still_loaded)
 
+  // Whatever the schedule says, a driver can report from a place that they had reason to drive to.
+  claim if not still_loaded
+      and (@cancelled_pickups.has(from.place) or count == @trip.hauls.size and from.place == @home)
+      and planner.roads.row((@trip.position_after(count).place, from.place)) is not none {
+    succeeds
+  }
+
   on_board = if still_loaded { @load_due_at(count, from.place) } else { none }
   if still_loaded and on_board is none { fail ReportRefusal.not_at_delivery }
 

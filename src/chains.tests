@@ -230,7 +230,10 @@ fn Truck.after_hauling(take self, loads: [Load]) -> Truck {
 // Whether the truck, once it has hauled `count` of the chain's loads, had reason to go to `place`.
 fn Truck.may_go(self, place: Place, chain: Chain, count: Size, roads: Roads) -> Bool {
   next_stop = chain.trip.hauls.get(count)?.load.terms.origin else chain.homeward?.to
-  place == @place or next_stop == place or @turned_away.has(place) and roads.has((@place, place))
+  is_going_home = count == chain.trip.hauls.size and place == chain.home
+  place == @place
+    or next_stop == place
+    or (is_going_home or @turned_away.has(place)) and roads.has((@place, place))
 }
 
 test "a driver can report from wherever they were sent, and the past is what they drove" (
