@@ -26,7 +26,7 @@
 13. A cancellation happens whole or not at all, and changes no other driver's chain.
 14. If I can still keep to my chain's loading times, no cancellation or report takes another load from
     me, or gets me home later than keeping to them would.
-15. When I report from a cancelled load's pickup, the drive there is in my miles, once.
+15. When I report from a cancelled load's pickup or from home, the drive there is in my miles, once.
 
 ## Other rules
 - Only a road that's stated directly between two places is driven. Roads aren't joined into routes.

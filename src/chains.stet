@@ -259,7 +259,9 @@ fn Chain.legs_up_to(self, planner: Planner, count: Size, place: Place) -> List<P
     return legs + [past_leg(next, none)]
   }
 
-  if not @cancelled_pickups.has(place) { fail ReportRefusal.not_next_stop }
+  // The schedule has no leg home if no road there was stated at the time.
+  is_going_home = count == @trip.hauls.size and place == @home
+  if not (is_going_home or @cancelled_pickups.has(place)) { fail ReportRefusal.not_next_stop }
   road = planner.road(empty_at, place) else fail ReportRefusal.not_next_stop
   legs + [PastLeg { from: empty_at, to: place, miles: road.miles, load: none }]
 }
@@ -362,12 +364,14 @@ spec fn Chain.may_report_from(self, planner: Planner, count: Int, place: Place) 
 }
 
 // The empty drive that may follow `count` hauls and end at `place`. It's the scheduled one if that
-// goes there, and otherwise the stated road to a cancelled load's pickup.
+// goes there, and otherwise the stated road to a cancelled load's pickup, or home if no load is
+// left.
 spec fn Chain.drive_to(self, planner: Planner, count: Int, place: Place) -> PastLeg? {
   from = @trip.position_after(count).place
+  is_stop = @cancelled_pickups.has(place) or count == @trip.hauls.size and place == @home
   if @leg_after(count) is some(next) and next.to == place {
     PastLeg { from: next.from, to: place, miles: next.miles, load: none }
-  } else if @cancelled_pickups.has(place) and planner.roads.row((from, place)) is some(road) {
+  } else if is_stop and planner.roads.row((from, place)) is some(road) {
     PastLeg { from, to: place, miles: road.miles, load: none }
   } else {
     none
