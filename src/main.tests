@@ -1434,6 +1434,27 @@ test "a driver with no road home reports from home once one is stated" with scen
   })
 }
 
+test "a load that's been picked up can't be removed until its chain has ended" with scenarios {
+  still_loaded = each(true, false)
+  with_server(() => {
+    board = set_up_circuit()
+    board.hold(["W", "X"])
+    (w, path) = (board.ids["W"], "/loads/{board.ids["W"]}")
+    sent = ready_in("b", "01T09:00", [120, 120, 180, 180])
+      .put("last_picked_up", w)
+      .put("still_loaded", still_loaded)
+    expect board.ann.post("/chain/delays", sent.finish()).status() == 200
+
+    refusal = board.dee.delete(path)
+    expect refusal.status() == 409 and refusal.text_at("error") == "load_held"
+    expect board.ann.get(path).text_at("status") == "picked_up"
+
+    expect board.ann.post("/chain/end", ending(w)).status() == 200
+    if each(false, true) { board.hold(["Y"]) }  // The driver's next chain has no say.
+    expect board.dee.delete(path).status() == 204
+  })
+}
+
 // Cy holds nothing at first, so that her claims get as far as the loads.
 fn probe(cy: TestClient, board: Board, rival_id: Str) {
   expect offered(cy, wish()) == [[board.to_reno]]
