@@ -32,6 +32,12 @@ pub fn State.listing(self, id: Str) -> Listing? {
   Listing { terms: posting.terms, stage: posting.status.stage() }
 }
 
+// Whether the load is in its driver's chain. One that's been picked up is, until that chain ends.
+pub fn State.has_in_chain(self, id: Str, posting: Posting) -> Bool {
+  chain = @chains.get(posting.status.driver() else return false) else return false
+  chain.held().has(id) or chain.picked_up().has(id)
+}
+
 // The loads that nobody holds, and whose windows haven't closed before `earliest`.
 pub fn State.open_loads(self, earliest: Minute) -> List<Load> {
   claim are_in_order(result) and are_distinct(result)
@@ -115,13 +121,21 @@ pub State is saved_state.Stored {
     pickups_stand = loads.all_changes(before.loads, (_, was, now) => pickup_stands(was, now))
     tx.guard_rule("a load is picked up only by its holder, and then stays theirs", pickups_stand)
 
-    // No route can break those two rules or revive a load, starting from any state that the routes
-    // can lead to.
+    tx.guard_rule(
+      "a load isn't removed while it's in a chain",
+      loads.all_changes(before.loads, (id, was, now) => {
+        now is not none or not (was is some(posting) and after.has_in_chain(id, posting))
+      }),
+    )
+
+    // No route can break the two rules before that one, revive a load or lose a chain's, starting
+    // from any state that the routes can lead to.
     if not tx.skips_proof {
       proved require if before.is_valid() { after.is_valid() }
       proved require if before.is_valid() { chains_agree and loads_agree }
       proved require if before.is_valid() { pickups_stand }
       proved require if before.is_valid() { revives_no_load(before, after) }
+      proved require if before.is_valid() and before.lists_pickups() { after.lists_pickups() }
     }
   }
 }
@@ -139,6 +153,7 @@ pub spec fn stays_valid(before: State, after: State) -> Bool {
   if before.is_valid() {
     after.is_valid()
       and revives_no_load(before, after)
+      and (if before.lists_pickups() { after.lists_pickups() })
       and every id: Text { pickup_stands(before.loads.row(id), after.loads.row(id)) }
   }
 }
@@ -149,6 +164,18 @@ spec fn revives_no_load(before: State, after: State) -> Bool {
     every id: Text {
       if before.loads.row(id) is none and after.is_in_chain(id, driver) {
         before.is_in_chain(id, driver)
+      }
+    }
+  }
+}
+
+// A chain's picked-up loads are on the board too. This isn't part of `is_valid`, since saved data
+// may have a chain whose picked-up load was removed.
+pub spec fn State.lists_pickups(self) -> Bool {
+  every driver: Text {
+    every id: Text {
+      if @chains.row(driver) is some(chain) and chain.picked_up().has(id) {
+        @loads.row(id)?.status == :picked_up(driver)
       }
     }
   }
@@ -176,7 +203,7 @@ spec fn State.is_valid_chain(self, driver: Text, chain: Chain) -> Bool {
   }
 }
 
-pub proof fn new_state_is_valid() { claim State {}.is_valid() }
+pub proof fn new_state_is_valid() { claim State {}.is_valid() and State {}.lists_pickups() }
 
 pub proof fn no_load_is_held_for_two_drivers(state: State, id: Text, one: Text, other: Text) {
   require state.is_valid()

@@ -95,6 +95,20 @@ test "a load is picked up only by its holder, and then stays theirs" {
   expect not is_allowed(board, "dee", :dispatcher, state => mark(edit state, "2", :open))
 }
 
+fn board_with_pickup() -> State {
+  var state = board_with_chain()
+  at_dock = Position { place: "b", standing: Standing { time: 10, hours: fresh } }
+  _ = holding.report_delay(edit state, "ann", "1", at_dock, still_loaded: true, now: 10)
+  state
+}
+
+test "a load isn't removed while it's in a chain" {
+  var state = board_with_pickup()
+  expect not is_allowed(state, "dee", :dispatcher, board => board.loads.remove("1"))
+  _ = holding.end_chain(edit state, "ann", "1", 10)
+  expect is_allowed(state, "dee", :dispatcher, board => board.loads.remove("1"))
+}
+
 test "open loads come by when their windows close, and then by id" {
   var state = board_with_chain()
   for (id, closes) in [("b", 70), ("a", 70), ("ab", 70), ("z", 59), ("y", 58)] {
