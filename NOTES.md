@@ -27,6 +27,7 @@
 14. If I can still keep to my chain's loading times, no cancellation or report takes another load from
     me, or gets me home later than keeping to them would.
 15. When I report from a cancelled load's pickup or from home, the drive there is in my miles, once.
+16. No load in my chain, picked up or not, can be deleted before that chain ends.
 
 ## Other rules
 - Only a road that's stated directly between two places is driven. Roads aren't joined into routes.

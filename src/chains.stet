@@ -125,6 +125,7 @@ pub fn Chain.after_report(
     result.is_unbroken() and result.first_place() == @first_place()
   }
 
+  claim if succeeds and are_distinct(@trip.loads()) { are_distinct(result.trip.loads()) }
   claim succeeds == @may_report(planner, count, from.place, still_loaded)
 
   // Whatever the schedule says, a driver can report from a place that they had reason to drive to.

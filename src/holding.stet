@@ -216,23 +216,53 @@ pub fn report_delay(
   }
 
   later = chain.after_report(state.planner(), count, from, still_loaded)
+  released = save_report(edit state, driver, chain, count, later)
+  Reported { chain: later, released }
+}
+
+// Puts `later` in place of the driver's `chain`, of which `count` more loads have been picked up.
+// Returns the loads that are released. Its proof doesn't have to look at a schedule.
+fn save_report(
+  edit state: State,
+  driver: Str,
+  chain: Chain,
+  count: Size,
+  later: Chain,
+) -> List<Text> {
+  proved require state.chains.row(driver) == chain and count <= chain.trip.hauls.size
+  proved require later.picked_up() == chain.picked_up() + chain.held()[..count]
+  proved require every haul in later.trip.hauls {
+    any i in count..chain.trip.hauls.size { chain.trip.hauls[i].load == haul.load }
+  }
+
+  proved require if chain.is_unbroken() { later.is_unbroken() }
+  proved require if are_distinct(chain.trip.loads()) { are_distinct(later.trip.loads()) }
+  claim result == chain.held()[count..].filter(id => not later.held().has(id))
+  claim state.chains.row(driver) == later
+  claim moves_just(old state.loads, state.loads, driver, chain.held()[..count], result)
+  claim leaves_the_rest(old state, state, driver)
+  claim stays_valid(old state, state)
 
   held = chain.held()
   released = held[count..].filter(id => not later.held().has(id))
   set_status(edit state.loads, held[..count], :picked_up(driver))
   set_status(edit state.loads, released, :open)
   state.chains.put(driver, later)
-  prove if are_distinct(chain.trip.loads()) { are_distinct(later.trip.loads()) }
-  prove every haul in later.trip.hauls {
-    (any i in count..held.size { chain.trip.hauls[i].load == haul.load })
-      and not released.has(haul.load.id)
-  }
-
+  prove every haul in later.trip.hauls { not released.has(haul.load.id) }
   prove if are_distinct(chain.trip.loads()) {
     every haul in later.trip.hauls { not held[..count].has(haul.load.id) }
   }
 
-  Reported { chain: later, released }
+  prove every id in held {
+    held[..count].has(id) or released.has(id) or later.held().has(id)
+  }
+
+  prove if (old state).is_valid() {
+    (every id in held { is_held_for(old state.loads, id, driver) })
+      and every id in held[..count] { not released.has(id) }
+  }
+
+  released
 }
 
 // What a report makes of the chain `before`, when `count` more of its loads have been picked up.

@@ -1051,18 +1051,6 @@ test "a report that races with the end of its chain strands no load, whatever fa
   })
 }
 
-test "a chain goes on after a dispatcher removes a load that was picked up" with scenarios {
-  with_server(() => {
-    (board, ann) = (set_up_board(), hire("ann", :driver))
-    _ = claim_loads(ann, board.round_trip())
-    wait(24h)
-    _ = report(ann, board.to_boise, "boise", at("02T17:00"))
-    expect board.dee.delete("/loads/{board.to_boise}").status() == 204
-    expect report(ann, board.to_boise, "boise", at("02T17:30")).int_at("chain.pay_cents") == 310_000
-    expect ann.post("/chain/end", ending(board.to_boise)).int_at("released.size") == 2
-  })
-}
-
 test "only a dispatcher sees every chain, and ends another driver's" with scenarios {
   with_server(() => {
     (board, bo) = (set_up_board(), hire("bo", :driver))

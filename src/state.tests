@@ -109,6 +109,19 @@ test "a load isn't removed while it's in a chain" {
   expect is_allowed(state, "dee", :dispatcher, board => board.loads.remove("1"))
 }
 
+test "a saved chain whose picked-up load was removed still goes on, and ends" {
+  var state = board_with_pickup()
+  state.loads.remove("1")
+  empty = Position { place: "b", standing: Standing { time: 20, hours: fresh } }
+  expect is_allowed(state, "ann", :driver, board => {
+    expect holding.report_delay(edit board, "ann", "1", empty, false, 20).chain.pay_cents() == 100
+  })
+
+  expect is_allowed(state, "ann", :driver, board => {
+    expect holding.end_chain(edit board, "ann", "1", 20) == []
+  })
+}
+
 test "open loads come by when their windows close, and then by id" {
   var state = board_with_chain()
   for (id, closes) in [("b", 70), ("a", 70), ("ab", 70), ("z", 59), ("y", 58)] {
