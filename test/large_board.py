@@ -60,6 +60,14 @@ def no_time_to_rest(opens, minutes):
     return opens + 60 + minutes, opens + 60 + minutes + rng.randrange(240)
 
 
+def post_board(boss, rows, loads):
+    for first in range(0, len(rows), 5000):
+        call(boss, "POST", "/roads", {"roads": rows[first:first + 5000]})
+    call(boss, "PUT", "/rest-rules", RULES)
+    with ThreadPoolExecutor(16) as pool:
+        list(pool.map(lambda load: call(boss, "POST", "/loads", load), loads))
+
+
 def fill_board(boss, places=PLACES, window=None):
     """States a road between every two places, and posts a week of loads. Returns the roads."""
     spots = {f"p{i}": (rng.uniform(0, 2500), rng.uniform(0, 1200)) for i in range(places)}
@@ -70,12 +78,7 @@ def fill_board(boss, places=PLACES, window=None):
                 miles = 1 + int(1.2 * math.dist(spots[a], spots[b]))
                 roads[a, b] = {"from": a, "to": b, "miles": miles, "minutes": miles * 60 // 55}
 
-    rows = list(roads.values())
-    for first in range(0, len(rows), 5000):
-        call(boss, "POST", "/roads", {"roads": rows[first:first + 5000]})
-    call(boss, "PUT", "/rest-rules", RULES)
-
-    loads = []
+    rows, loads = list(roads.values()), []
     for road in rng.choices([row for row in rows if 100 < row["miles"] < 1500], k=LOADS):
         opens = rng.randrange(7 * 1440)
         loads.append({
@@ -87,8 +90,7 @@ def fill_board(boss, places=PLACES, window=None):
         if window:
             first, last = window(opens, road["minutes"])
             loads[-1].update(delivery_opens=after(first), delivery_closes=after(last))
-    with ThreadPoolExecutor(16) as pool:
-        list(pool.map(lambda load: call(boss, "POST", "/loads", load), loads))
+    post_board(boss, rows, loads)
     return roads
 
 
@@ -117,9 +119,9 @@ def check_offer(offer, sent, roads):
     assert offer["miles"] == dict(miles, total=miles["loaded"] + miles["empty"])
 
 
-def search(token, sent, roads):
+def search(token, sent, roads, limit=50):
     began = time.monotonic()
-    found = call(token, "POST", "/offers?limit=50", sent)
+    found = call(token, "POST", f"/offers?limit={limit}", sent)
     print(f"{sent['place']} to {sent['home']} by {sent['home_by']}: {len(found['offers'])} offers",
           f"in {time.monotonic() - began:.2f} s, complete: {found['is_complete']}")
     for offer in found["offers"]:
@@ -153,6 +155,36 @@ def search_with_windows(boss, window):
                 load, step = call(boss, "GET", f"/loads/{leg['load']}"), leg["steps"][-1]
                 assert step["activity"] == "unloading"
                 assert load["delivery_opens"] <= step["starts"] <= load["delivery_closes"]
+
+
+def search_short_hauls(boss, scale, days_to_deliver, ready_hour):
+    """Searches a grid of 200 places, whose docks keep office hours. Returns p0's ten offers."""
+    def minutes(a, b):
+        return 5 * scale * (abs(a % 20 - b % 20) + abs(a // 20 - b // 20))
+
+    roads = {(f"p{a}", f"p{b}"): {"from": f"p{a}", "to": f"p{b}",
+                                  "miles": minutes(a, b), "minutes": minutes(a, b)}
+             for a in range(200) for b in range(200) if a != b}
+    draw, loads = random.Random(1), []
+    for i in range(LOADS):
+        origin, destination = draw.sample(range(200), 2)
+        pickup, delivery = i % 7 * 1440, (i % 7 + days_to_deliver) * 1440
+        loads.append({
+            "origin": f"p{origin}", "destination": f"p{destination}",
+            "pay_cents": 10_000 + minutes(origin, destination) * draw.randrange(180, 300),
+            "pickup_opens": after(pickup + 7 * 60), "pickup_closes": after(pickup + 17 * 60),
+            "delivery_opens": after(delivery + 7 * 60), "delivery_closes": after(delivery + 17 * 60),
+            "loading_minutes": 60, "unloading_minutes": 60,
+        })
+    post_board(boss, list(roads.values()), loads)
+
+    found = {}
+    for place in ["p0", "p57", "p110", "p199"]:
+        sent = dict(wish(place, place, 7), ready_at=after(ready_hour * 60))
+        found[place] = search(boss, sent, roads, limit=10)
+        assert search(boss, sent, roads, limit=1) == found[place][:1]
+    search(boss, dict(wish("p110", "p110", 7, worked=3900), ready_at=after(6 * 60)), roads)
+    return found["p0"]
 
 
 def haul_long_roads(boss, rules, minutes, name, has_windows=False):
@@ -195,6 +227,15 @@ def haul_long_roads(boss, rules, minutes, name, has_windows=False):
     assert chain["miles"] == {"loaded": 2000, "empty": 3000, "total": 5000}
 
 
+def start_afresh(data):
+    """Replaces the server with one on an empty store, and returns the admin's token."""
+    global server
+    server.terminate()
+    assert server.wait(10) == 0
+    server = start_server(data)
+    return call(None, "POST", "/login", {"name": "boss", "password": PASSWORD})["token"]
+
+
 server = start_server()
 try:
     boss = call(None, "POST", "/login", {"name": "boss", "password": PASSWORD})["token"]
@@ -226,11 +267,11 @@ try:
         haul_long_roads(boss, rules, minutes, f"{name}-timed", has_windows=True)
 
     for window in [office_hours, no_time_to_rest]:
-        server.terminate()
-        assert server.wait(10) == 0
-        server = start_server(window.__name__)
-        boss = call(None, "POST", "/login", {"name": "boss", "password": PASSWORD})["token"]
-        search_with_windows(boss, window)
+        search_with_windows(start_afresh(window.__name__), window)
+
+    offers = search_short_hauls(start_afresh("next_day"), 1, days_to_deliver=1, ready_hour=6)
+    assert offers[0]["cents_per_day"] >= 44_089 and offers[9]["cents_per_day"] >= 43_369
+    search_short_hauls(start_afresh("two_days"), 4, days_to_deliver=2, ready_hour=18)
 
     server.terminate()
     assert server.wait(10) == 0
