@@ -451,3 +451,60 @@ test "a road that's weighed uses the budget even if its delivery is then missed"
   expect search_due(tired, 3_840, window, 900_000, usual_budget).offers == []
   expect not search_due(tired, 3_840, window, 900_000, budget: 200_000).is_complete
 }
+
+// A week of loads between places in a row, whose docks are open from 07:00 to 17:00. Each load is
+// delivered a day or two after its pickup, so most of a trip is spent waiting.
+fn office_hours(seed: u32, towns: Int, load_count: Size) -> Sample {
+  var rng = random.new(seed), stated = List<(Place, Place, Int)>(), loads = List<Load>()
+  places: List<Place> = List.filled_by(towns, i => "p{i}")
+  apart = [140, 280, 560][rng.below(3)] / towns
+  for i, from in places {
+    for j, to in places {
+      if i != j { stated.push((from, to, apart * (i - j).abs())) }
+    }
+  }
+
+  (days_to_deliver, is_flat_pay) = (1 + rng.below(2), rng.below(3) == 0)
+  for id in 0..load_count {
+    origin = rng.below(towns)
+    destination = (origin + 1 + rng.below(towns - 1)) % towns
+    by_mile = apart * (origin - destination).abs() * (180 + rng.below(120))
+    pay = 10_000 + if is_flat_pay { 0 } else { by_mile }
+    (pickup, due) = (id % 7 * minutes_in_day, (id % 7 + days_to_deliver) * minutes_in_day)
+    load = Terms {
+      ..terms(places[origin], places[destination], pickup + 420, pickup + 1_020, pay),
+      loading_minutes: 60,
+      unloading_minutes: 60,
+      delivery: Window { opens: due + 420, closes: due + 1_020 },
+    }
+
+    loads.push(Load { id: "{id}", terms: load })
+  }
+
+  home = places[rng.below(towns)]
+  start = Position { place: home, standing: Standing { time: rng.below(1_200), hours: fresh } }
+  wish = Wish { start, home, home_by: 7 * minutes_in_day }
+  Sample { roads: roads_of(stated), rules: us_rules, wish, loads }
+}
+
+// A search's work grows at least with the square of the loads if it can't rule pairs of them out.
+test "a tenth of a large board takes a hundredth of the budget, however long the waits" (
+  seed: u32,
+) {
+  board = office_hours(seed, towns: 20, load_count: 1_000)
+  planner = Planner { roads: board.roads, rules: board.rules }
+  expect best_offers(planner, board.wish, board.loads, 10, budget: usual_budget / 100).is_complete
+}
+
+test "on a small one, the search finds just what trying every chain does, however tired the driver" (
+  seed: u32,
+) {
+  var board = office_hours(seed, towns: 3, load_count: 14)
+  board.wish.start.standing.hours.work_in_cycle = 4_200 - Int(seed) % 1_500
+  planner = Planner { roads: board.roads, rules: board.rules }
+  every_offer = plain_search(planner, board.wish, board.loads)
+  for count in [1, 3, 50] {
+    expect best_offers(planner, board.wish, board.loads, count)
+      == Found { offers: every_offer.first_items(count), is_complete: true }
+  }
+}
