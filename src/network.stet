@@ -18,6 +18,9 @@ pub fn plus(a: Least, b: Least) -> Least { [a[0] + b[0], a[1] + b[1]] }
 
 pub fn later(a: Least, b: Least) -> Least { [max(a[0], b[0]), max(a[1], b[1])] }
 
+// The closer of the two bounds.
+pub fn soonest(time: Least) -> Minute { max(time[0], time[1]) }
+
 fn least_to_drive(rules: RestRules, minutes: Int) -> Least {
   [minutes, minutes + minutes * rules.rest_minutes / rules.max_driving_in_shift]
 }

@@ -8,12 +8,15 @@ pub data Prices { per_cent: Int, per_minute: Int }
 
 pub const time_alone = Prices { per_cent: 0, per_minute: 1 }
 
+pub fn Prices.score_of(self, pay_cents: Int, minutes: Int) -> i128 {
+  i128(pay_cents) * @per_cent - i128(minutes) * @per_minute
+}
+
 // A score for each of the two bounds on time.
 type Scores = [i128; 2]
 
 fn Prices.score(self, pay_cents: Int, takes: Least) -> Scores {
-  earned = i128(pay_cents) * @per_cent
-  [earned - i128(takes[0]) * @per_minute, earned - i128(takes[1]) * @per_minute]
+  [@score_of(pay_cents, takes[0]), @score_of(pay_cents, takes[1])]
 }
 
 // `best[more][town]` is the highest score of any way home from that town with just that many more

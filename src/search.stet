@@ -1,9 +1,11 @@
 // Finds the chains that pay the most per day. It schedules a chain only if a bound on its time says
 // that it might be home on time, and might pay enough to rank.
+import ./calendar { Calendar, Slot }
 import ./clock { Minute }
+import ./hours { RestRules }
 import ./loads { Load, are_distinct }
 import ./logbook { Standing, choices_to_weigh }
-import ./network { Job, Least, Town, later, least_time, least_to_restart, plus }
+import ./network { Job, Least, Town, later, least_time, least_to_restart, plus, soonest }
 import ./offers { Offer, Wish, keeps_promise, max_loads, minutes_in_day }
 import ./outlook { Outlook, Prices, time_alone }
 import ./roads { Place }
@@ -76,6 +78,7 @@ fn best_chains(
   budget: Int,
 ) -> (List<Ranked>, Bool) {
   towns = network.towns(planner, wish, loads)
+  slots = calendar.slots(towns, wish)
   unloadings_at_home = loads.filter_map(load => {
     if load.terms.destination == wish.home { load.terms.unloading_minutes } else { none }
   })
@@ -87,10 +90,13 @@ fn best_chains(
     count,
     budget,
     towns,
+    slots,
     quickest: Outlook(towns, time_alone),
     richest: Outlook(towns, prices_at(0)),
+    quickest_in_windows: Calendar(slots, time_alone),
+    richest_in_windows: Calendar(slots, prices_at(0)),
     last_unloading: unloadings_at_home.max() else 0,
-    work_per_outlook: max_loads * towns.sum(town => town.links.size + town.jobs.size),
+    work_per_outlook: max_loads * towns.sum(town => town.links.size + 2 * town.jobs.size),
   }
 
   // Short chains go first. They're few, and they raise the bar for the long ones.
@@ -111,9 +117,12 @@ type Search {
   count: Size,
   budget: Int,
   towns: [Town],
+  slots: [Slot],
   quickest: Outlook,
-  richest: Outlook,     // at a rate that's no more than a chain needs to rank
-  last_unloading: Int,  // the longest that a chain could end with
+  richest: Outlook,  // at a rate that's no more than a chain needs to rank
+  quickest_in_windows: Calendar,
+  richest_in_windows: Calendar,  // at the same rate as `richest`
+  last_unloading: Int,           // the longest that a chain could end with
   work_per_outlook: Int,
   work: Int = 0,
   next_outlook: Int = 0,
@@ -124,6 +133,16 @@ type Search {
 // The first loads of a chain, and each way to haul them.
 type Partial { picks: List<Size>, town: Size, pay_cents: Int, trips: List<Trip> }
   claim has_no_repeat(@picks)
+
+fn Partial.least_time(self, rules: RestRules) -> Least {
+  var now: Least = [Int.max_value(), Int.max_value()]
+  for trip in @trips {
+    least = least_time(rules, trip.end().standing)
+    now = [min(now[0], least[0]), min(now[1], least[1])]
+  }
+
+  now
+}
 
 // A load that might come next, with the empty drive to it, and the chain's pay once it's delivered.
 type Lead { approach: Least, job: Job, pay_cents: Int }
@@ -136,7 +155,9 @@ fn Lead.delivered(self, leaving: Least) -> Least {
 fn Search.complete(edit self, partial: Partial, more: Size) {
   if more == 0 { return @rank(partial) }
 
-  for (_, lead) in @leads(partial, more - 1) {
+  now = partial.least_time(@planner.rules)
+  for (_, lead) in @leads(partial, now, more - 1) {
+    if not @could_rank_in_windows(partial, lead, now, more - 1) { continue }
     hopeful = partial.trips.filter(trip => @could_rank_before(lead, trip, more - 1))
     @work += work_per_lead * partial.trips.size
     if hopeful.is_empty() { continue }
@@ -177,14 +198,8 @@ fn Search.work_to_weigh(self, from: Place, to: Place) -> Int {
 }
 
 // Returns the loads that are worth trying next, with the most promising first.
-fn Search.leads(edit self, partial: Partial, more: Size) -> List<(i128, Lead)> {
+fn Search.leads(edit self, partial: Partial, now: Least, more: Size) -> List<(i128, Lead)> {
   claim every (_, lead) in result { not partial.picks.has(lead.job.pick) }
-
-  var now: Least = [Int.max_value(), Int.max_value()]
-  for trip in partial.trips {
-    least = least_time(@planner.rules, trip.end().standing)
-    now = [min(now[0], least[0]), min(now[1], least[1])]
-  }
 
   var found = List<(i128, Lead)>()
   for link in @towns[partial.town].links {
@@ -197,7 +212,7 @@ fn Search.leads(edit self, partial: Partial, more: Size) -> List<(i128, Lead)> {
     jobs = @towns[link.to].jobs[..]
     @work += jobs.size
     for job in jobs {
-      if max(arrival[0], arrival[1]) > job.closes or partial.picks.has(job.pick) { continue }
+      if soonest(arrival) > job.closes or partial.picks.has(job.pick) { continue }
       lead = Lead { approach: link.takes, job, pay_cents: partial.pay_cents + job.pay_cents }
       if @promise(lead, lead.delivered(now), more) is some(score) { found.push((score, lead)) }
     }
@@ -226,6 +241,7 @@ fn Search.promise(self, lead: Lead, delivered: Least, more: Size) -> i128? {
 // Asks the same of one way to haul the loads before the lead.
 fn Search.could_rank_before(self, lead: Lead, trip: Trip, more: Size) -> Bool {
   to_home = @quickest.least_work(lead.job.to, more) else return false
+  if @restart_misses_delivery(lead, trip.end().standing) { return false }
   leaving = @with_due_restart(trip.end().standing, to_home + lead.approach[0] + lead.job.takes[0])
   @promise(lead, lead.delivered(leaving), more) is not none
 }
@@ -234,6 +250,38 @@ fn Search.could_rank_before(self, lead: Lead, trip: Trip, more: Size) -> Bool {
 fn Search.could_rank_after(self, lead: Lead, trip: Trip, more: Size) -> Bool {
   to_home = @quickest.least_work(lead.job.to, more) else return false
   @promise(lead, @with_due_restart(trip.end().standing, to_home), more) is not none
+}
+
+// Asks the same of the windows of the loads after the lead. `now` mustn't have a restart added,
+// since one that's due may come after those loads.
+fn Search.could_rank_in_windows(
+  self,
+  partial: Partial,
+  lead: Lead,
+  now: Least,
+  more: Size,
+) -> Bool {
+  if more == 0 { return true }
+  delivered = soonest(lead.delivered(now))
+  score = @richest_in_windows.highest(lead.pay_cents, delivered, more) else return false
+  if score < 0 { return false }
+
+  // Where windows set the time home, a great many chains can tie with the last in the list. To
+  // pass it, one has to pay a cent more a day, or be home sooner, or have loads that come first.
+  last = @best.get(@count - 1) else return true
+  minutes = -(@quickest_in_windows.highest(0, delivered, more) else return false)
+  home_at = @wish.start.standing.time + minutes
+  score >= minutes * (last.cents_per_day + 1 - @richest.prices.per_minute)
+    or home_at < last.home_at
+    or home_at == last.home_at and partial.picks + [lead.job.pick] < last.picks
+}
+
+// Whether a restart is due before the lead's dock, and leaves no time to deliver it.
+fn Search.restart_misses_delivery(self, lead: Lead, leaving: Standing) -> Bool {
+  (rules, terms) = (@planner.rules, @loads[lead.job.pick].terms)
+  work = lead.approach[0] + lead.job.takes[0] - terms.unloading_minutes
+  leaving.hours.work_in_cycle + work > rules.max_work_in_cycle
+    and terms.minutes_late(leaving.time + work + rules.restart_minutes) > 0
 }
 
 // The time so far, with a restart added if the work ahead can't fit in the cycle. An unloading that
@@ -260,14 +308,15 @@ fn Search.rank(edit self, chain: Partial) {
   @best.truncate(@count)
 }
 
-// Once the list is full, a chain has to pay as much as the last one. A new outlook visits every
-// road and load, so these are spaced to take at most half of the work.
+// Once the list is full, a chain has to pay as much as the last one. A new outlook and calendar
+// visit every road and load, so these are spaced to take at most a third of the work.
 fn Search.raise_bar(edit self) {
   if @best.size < @count or @work < @next_outlook { return }
   prices = prices_at(@best[@count - 1].cents_per_day)
   if prices == @richest.prices { return }
 
   @richest = Outlook(@towns, prices)
+  @richest_in_windows = Calendar(@slots, prices)
   @work += @work_per_outlook
-  @next_outlook = @work + @work_per_outlook
+  @next_outlook = @work + 2 * @work_per_outlook
 }

@@ -488,12 +488,20 @@ fn office_hours(seed: u32, towns: Int, load_count: Size) -> Sample {
 }
 
 // A search's work grows at least with the square of the loads if it can't rule pairs of them out.
-test "a tenth of a large board takes a hundredth of the budget, however long the waits" (
-  seed: u32,
-) {
-  board = office_hours(seed, towns: 20, load_count: 1_000)
+// Loads that all pay the same leave it more ties to go through, and README.md has that limit.
+fn expect_little_work(board: Sample) {
   planner = Planner { roads: board.roads, rules: board.rules }
-  expect best_offers(planner, board.wish, board.loads, 10, budget: usual_budget / 100).is_complete
+  is_flat_pay = board.loads.all(load => load.terms.pay_cents == board.loads[0].terms.pay_cents)
+  budget = usual_budget / if is_flat_pay { 25 } else { 100 }
+  expect best_offers(planner, board.wish, board.loads, 10, budget).is_complete
+}
+
+test "a tenth of a large board takes a sliver of the budget, however long the waits" (seed: u32) {
+  expect_little_work(office_hours(seed, towns: 20, load_count: 1_000))
+}
+
+test "so does one on which chains of every length pay the same per day" {
+  expect_little_work(office_hours(402_234_279, towns: 20, load_count: 1_000))
 }
 
 test "on a small one, the search finds just what trying every chain does, however tired the driver" (
