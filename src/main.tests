@@ -1443,6 +1443,34 @@ test "a load that's been picked up can't be removed until its chain has ended" w
   })
 }
 
+test "a removal that races with a load's pickup never takes it from the chain" with scenarios {
+  with_server(() => {
+    board = set_up_circuit()
+    board.hold(["W", "X"])
+    path = "/loads/{board.ids["W"]}"
+    replies = simulate(only: [], () => tasks.map_index(2, i => {
+      if i == 0 { board.report("W", "b", "01T10:00") } else { board.dee.delete(path) }
+    }))
+
+    expect replies[0].status() == 200 and replies[1].text_at("error") == "load_held"
+    expect board.ann.get(path).text_at("status") == "picked_up"
+  })
+}
+
+test "a report from a dock that races with its load's cancellation counts the drive once"
+    with scenarios {
+  with_server(() => {
+    board = set_up_circuit()
+    board.hold(["X", "Y"])
+    replies = simulate(only: [], () => tasks.map_index(2, i => {
+      if i == 0 { board.report(none, "b", "01T08:00", [120; 4]) } else { board.cancel("X") }
+    }))
+
+    expect replies.all(reply => reply.status() == 200)
+    expect board.ann.get("/chain").json_at("miles") == `{"loaded":120,"empty":240,"total":360}`
+  })
+}
+
 // Cy holds nothing at first, so that her claims get as far as the loads.
 fn probe(cy: TestClient, board: Board, rival_id: Str) {
   expect offered(cy, wish()) == [[board.to_reno]]
