@@ -1,10 +1,9 @@
 # Notes
 
 ## Open questions
-- Is it right that a cancellation can release another load? The ticket says that the driver keeps the
-  others, but one may be out of reach: no road to it is stated without the cancelled load, or the roads
-  or rest rules have changed. Rules 2, 3 and 10 come first, so it's released as in a delay report. That
-  can befall a load that's on the truck, if its pickup hasn't been reported.
+- Is rule 14 meant to hold for any lawful way to keep to the loading times? It's taken to add just the
+  choices of waiting at a pickup and of leaving later. Time off on a road still comes only at a limit, and
+  README.md has a limit for chains with days of driving, which keeps a report from timing out.
 
 ## Rules that must always hold
 1. A chain that I'm offered gets me home by the promised time, on the stated road times.
@@ -13,7 +12,7 @@
 4. I get the whole chain that I claim or none of it, and no load is held for two drivers.
 5. My loaded and empty miles add up exactly to the trip's total.
 6. When I report a delay, the later loads that I can't reach go back on the board, and I keep the rest.
-   The rule on time off, below, says what "can't reach" means.
+   The rules on time off and on loading times, below, say what "can't reach" means.
 7. Only dispatchers change loads, roads and rest rules, and no other driver sees or changes my chain.
 8. Within README.md's limit, I never lose a load, miss an offer or get home later because I was given
    the wrong length of time off.
@@ -54,7 +53,7 @@
   ranked and claimed with those that get home soonest. Any schedule that ties may be shown, and a claim
   gets that same one.
 - A schedule needn't be weighed if it gets to the same point no sooner than another, and with no more
-  of any limit left.
+  of any limit left, unless it keeps to a held chain's loading times.
 - An offer reserves nothing. A claim is scheduled afresh, and is refused if it no longer fits.
 - A driver holds one chain at a time. It doesn't expire, so they or a dispatcher have to end it.
 - A delay report goes through the later loads in order, and keeps each if some such choices haul both

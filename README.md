@@ -49,7 +49,7 @@ Each role may do all that the ones before it may: `applicant`, `driver`, `dispat
 | `POST /roads` | dispatcher | Adds or replaces up to 5,000 one-way roads |
 | `DELETE /roads/:from/:to` | dispatcher | Removes a road |
 | `PUT /rest-rules` | dispatcher | Sets the rest rules. Nothing is offered until they're set |
-| `POST /loads`, `DELETE /loads/:id` | dispatcher | Post a load, and remove one that isn't held |
+| `POST /loads`, `DELETE /loads/:id` | dispatcher | Post a load, and remove one that isn't in a chain. A picked-up load is refused as `load_held` until its chain has ended |
 | `POST /loads/:id/cancel` | dispatcher | Removes a held load for good, and reschedules its chain. It has no body, and replies as a delay report does |
 | `GET /roads`, `GET /rest-rules`, `GET /loads/:id` | driver | Show those |
 | `GET /loads?status=open` | driver | Lists the loads that are `open`, `held` or `picked_up` |
@@ -68,6 +68,9 @@ Otherwise, one that has already closed is refused as `window_closed`.
 A delay report has the id of the last load that was picked up, or null. Its `place`, `ready_at` and
 `used_minutes` say where and when the truck will next be empty, and with what hours used. That place
 is where that load ends (or where the trip starts), or else the next pickup, or home if none is left.
+It may also be the pickup of a load that's been cancelled since the last report, or else the claim. A
+drive that the chain doesn't show, to such a pickup or home, needs a stated road from where the truck
+was last empty, and becomes a past empty leg. Any other place is refused as `not_next_stop`.
 
 With `"still_loaded": true`, they say instead when the truck gets to that load's destination, with the
 load still on. The service schedules any wait and the unloading, as the steps of that load's leg. Until
@@ -101,22 +104,38 @@ chain's driving passes that limit, those that are at most a rest behind at a pic
 still weighed if their shift ends later. A report counts that driving afresh, so one that's on schedule
 may find a sooner way home.
 
+A report or a cancellation also weighs *keeping to the loading times* that the chain shows, by waiting at
+each pickup, or by leaving later if the shift hasn't begun. If that hauls all the remaining loads, the
+driver keeps them all, and is home no later than it gets them there, even if it's beaten. Offers and
+claims don't have that choice, so even a report that's on schedule, or sent again, may find a sooner way
+home. Time off on each road is chosen as above. A chain with days of driving may have over 1,000 ways to
+keep to its times as far as one dock, and then a beaten one is dropped unless its shift ends later.
+
 ## Take care
 
 - **Changing a road or a rest rule doesn't reschedule a held chain.** It keeps its old schedule, and
   may show that it's on time, until its driver's next report, or until one of its loads is cancelled.
+- **Removing a road gives no warning of the held loads that need it.** The next report or cancellation
+  releases them.
 - **Check a cancellation's `released`.** Another load goes back on the board if it can no longer be
-  reached, as when no road to it is stated without the cancelled one. If no road home is stated, the
-  chain has no `home_at`.
+  reached, as when no road to it is stated without the cancelled one. That's so even for one that's on
+  the truck, if its pickup wasn't reported. If no road home is stated, the chain has no `home_at`.
 - **A load counts as held until its pickup is reported,** so ask the driver before you cancel it.
 - **Naming a load as `last_picked_up` marks all before it as picked up too,** for good. Loads are
   hauled in order.
+- **A report's place can't be taken back,** even if it was a forecast.
 - **Drivers: a `still_loaded` report with a past `ready_at` means now, and may show as late,** even if
   you got to the dock in time. So send it before you arrive, or as you do.
+- **Dropping beaten schedules can miss an offer.**
+- **Many copies of one load can cut a search short,** as can other ties, such as loads that all pay the
+  same. Otherwise, a search of 10,000 loads over 200 places and a week should be complete in about a second.
+- **A dispatcher's ending ends whichever chain the driver then holds,** even one that's just been claimed.
+- **A password can't be changed, and names that look alike can both join.**
 - **An admin can't be demoted,** even by the admin who made them one.
 - **`cannot_deliver` leaves out time off.** A load whose window leaves no time for a rest that's needed
   is posted, and never offered.
-- **A build from before delivery windows can't open data that this one has saved.** Back it up first.
+- **An earlier build can't open data that this one has saved.** Back it up first. Nor did one note the
+  pickups of the loads that it cancelled, so those can't be reported from.
 
 ## What's proved
 
@@ -124,8 +143,10 @@ The proofs run from a request that has been parsed to the record that's sent bac
 the store's word for what its tables do, and say nothing of a call that panics.
 
 Which loads fit, and how soon a driver is home, are proved only among the *schedules that are tried*:
-the planner's own choices of time off, less any that are beaten at a pickup or a delivery. Another lawful
-schedule may do better, such as one that leaves later to shorten a wait at a delivery.
+the planner's own choices of time off, less any that are beaten at a pickup or a delivery. A report or a
+cancellation also tries the ways that are found to keep to all the loading times. Finding those is only
+tested. Another lawful schedule may do better, such as an offer that leaves later to shorten a wait at
+a delivery.
 
 **Schedules**
 - Every offer, and every chain as it's claimed, starts where the driver is, has one to three
@@ -154,16 +175,20 @@ schedule may do better, such as one that leaves later to shorten a wait at a del
 - No route can leave a load held for two drivers, have the board and the chains disagree about who
   holds it, or put a picked-up load back on the board. This is for data that began as an empty store,
   and that only these routes have changed.
+- In such data, no route removes a load that's in a chain, picked up or not. A cancellation takes its
+  load out of the chain as it removes it.
 
 **Delays and endings**
-- A report goes through the later loads in order. It keeps each if a schedule that's tried hauls both it
-  and those already kept. No such schedule for the kept loads is home sooner than the one that's saved,
-  but that may be after the promise.
+- If a way is found to keep to the later loads' loading times, a report keeps them all, and no way that's
+  found is home sooner than the one that's saved.
+- Otherwise it goes through them in order, and keeps each if one of the planner's own schedules hauls both
+  it and those already kept. Either way, no such schedule for the kept loads is home sooner than the one
+  that's saved, but that may be after the promise.
 - A load is always kept if its own road is stated, and the driver can drive straight to it in time once
   the new schedule has delivered the loads before it. If it has a delivery window, that's proved only for
   a driver who then needs no wait to load and no stop on the way, and gets there before it closes.
 - After a `still_loaded` report, the wait and the unloading follow on from the reported arrival, and the
-  rest of the chain from them. The two rules above take in every wait that's tried at that dock.
+  rest of the chain from them. The three rules above take in every wait that's tried at that dock.
   `delivery_minutes_late` is the time from the window's close to the start of unloading, or 0. After
   any other report, the chain has neither it nor those steps.
 - `released` lists just the loads that left the chain without being picked up, and they're open again.
@@ -171,8 +196,9 @@ schedule may do better, such as one that leaves later to shorten a wait at a del
 - A report or an ending marks the loads that were picked up, and changes no other load or chain.
 - Neither is refused if the driver has a chain, and `last_picked_up` is unchanged or names a held load of
   theirs. The pickups up to that load must have opened. A report also needs rest rules, and a place that's
-  where the truck is empty or the next stop, and not before the last report's. With `still_loaded`, it has
-  to be that load's destination.
+  where the truck is empty or the next stop, and not before the last report's. A stated road from where
+  the truck is empty also allows home, once no load is left, and the pickup of a load that's been cancelled
+  since the last report. With `still_loaded`, it has to be that load's destination.
 
 **Cancellations**
 - Once rest rules are set, any held load can be cancelled, and no other. A refusal changes nothing.
@@ -180,16 +206,16 @@ schedule may do better, such as one that leaves later to shorten a wait at a del
   that left the chain, and they're open again. No other load or chain changes.
 - The chain's past legs, `home` and `home_by` don't change. It starts from the last report or the claim,
   with any load that was still on the truck.
-- The driver should keep their other loads, but that's proved only as for a report: each is kept if a
-  schedule that's tried hauls it. The schedule that they held may not be tried. So a cancellation can
-  release a load or make them late home, even if no road or rule has changed. REVIEWS.md has a case.
+- The driver keeps their other loads, and gets home, by the same rules as after a report. That includes
+  the ways that are found to keep to those loads' loading times.
 - No chain is left holding the load, and no route puts a load that's been removed into a chain, where it
   would count in the pay. This too is for data that only these routes have changed. That a new load never
   gets a cancelled one's id is the store's word.
 
 **Miles and replies**
 - A report adds just the scheduled legs up to the reported place to the chain's past, with their
-  stated miles, even if the truck went another way. Only a leg that carried a load is loaded. In every
+  stated miles, even if the truck went another way. To home or a cancelled load's pickup, if no scheduled
+  leg goes there next, it adds the stated road once. Only a leg that carried a load is loaded. In every
   saved chain, each leg starts where the one before it ends.
 - In an offer or a driver's chain, loaded and empty miles are the sums of the legs that are shown with
   and without a load, and the total is the sum of all of them. The legs, their steps and `home_at` are
@@ -208,7 +234,8 @@ schedule may do better, such as one that leaves later to shorten a wait at a del
 
 - The store refuses a change to roads or rest rules, or a load that's posted or removed, by anyone but
   a dispatcher. It also refuses a change to a load's terms, and one to a chain by another driver, and
-  checks the proved rules about who holds a load again.
+  checks the proved rules about who holds a load again. It refuses to remove a load that's in its
+  driver's chain.
 - Each search checks that the store gave it the open loads in order and once each, and that each chain
   that it picked fits when it's scheduled afresh. If not, the request fails.
 
@@ -216,13 +243,18 @@ schedule may do better, such as one that leaves later to shorten a wait at a del
 
 - That the search finds the best chains, or any, and ranks them. It's compared with trying every chain
   on small boards, with and without delivery windows. It's run for fresh and tired drivers on a board of
-  10,000 loads and 300 places, and on two of 200 places where every load has a delivery window.
+  10,000 loads and 300 places, and on four of 200 places where every load has a delivery window. Two of
+  those have short hauls that are delivered a day or two later, and its work is bounded on drawn ones.
 - Whether a stop is a break, a rest or a restart. The loads that a report keeps, and the time home, are
   compared with every choice of time off on drawn chains of three loads. That's done under the rules
   above with a road of up to 60 hours, and under drawn rules on shorter roads. It's done with and
   without delivery windows, and with a load that's still on the truck.
-- That a driver who reports that they're on schedule keeps their loads, and is home no later.
-- That cancelling one load of a newly claimed chain gives the schedule that claiming the others would.
+- That the ways to keep to a chain's loading times are found. Drawn chains go through reports and
+  cancellations, and are compared with a model that tries waiting, and leaving at each later minute.
+- That a driver who reports that they're on schedule keeps their loads, and is home no later. So does one
+  who is ready sooner, and whose shift hasn't begun.
+- That cancelling one load of a newly claimed chain gives the schedule that claiming the others would,
+  unless keeping to the loading times does better.
 - Which code a refused load, report or cancellation is given.
 - That a driver whose shift hasn't begun may leave later.
 - Logging in and out, who may call which route, and how JSON is read and written.

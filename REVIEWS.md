@@ -1,5 +1,8 @@
 # Reviews
 
+The three bugs below have been fixed, and the owner has settled all of the questions. README.md says what
+holds today.
+
 ## 2027-01-08, at 8d177dc
 
 One bug was found. Everything below was seen in the built server.
