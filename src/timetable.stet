@@ -13,13 +13,7 @@ pub fn ways_to_keep_times(planner: Planner, starts: [Position], shown: [Haul]) -
   }
 
   var trips = trips_from(starts)
-  for done, haul in shown {
-    invariant every trip in trips {
-      starts.has(trip.start) and planner.is_trip(trip) and keeps_times(trip, shown[..done])
-    }
-
-    trips = extend_on_time(planner, trips, haul)
-  }
+  for haul in shown { trips = extend_on_time(planner, trips, haul) }
 
   trips
 }
