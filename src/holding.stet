@@ -61,6 +61,7 @@ pub fn claim_chain(edit state: State, driver: Str, wish: Wish, ids: [Text]) -> C
       and keeps_promise((old state).planner(), wish, Offer { trip: result.trip, homeward })
       and result.past.is_empty()
       and result.delivery is none
+      and result.cancelled_pickups.is_empty()
       and result.last_position() == wish.start
       and result.home == wish.home
       and result.home_by == wish.home_by
