@@ -126,6 +126,8 @@ keep to its times as far as one dock, and then a beaten one is dropped unless it
 - **A report's place can't be taken back,** even if it was a forecast.
 - **Drivers: a `still_loaded` report with a past `ready_at` means now, and may show as late,** even if
   you got to the dock in time. So send it before you arrive, or as you do.
+- **Reporting fewer hours can, rarely, get a driver home later,** since time off on a road comes only at a
+  limit.
 - **Dropping beaten schedules can miss an offer.**
 - **Many copies of one load can cut a search short,** as can other ties, such as loads that all pay the
   same. Otherwise, a search of 10,000 loads over 200 places and a week should be complete in about a second.
