@@ -6,36 +6,13 @@ import server/request_search
 import server/scenarios { Reply, TestClient, anonymous, as_user, kill, power_loss, start, wait }
 import server/two_worlds
 import ./samples { us_rules }
+import ./scenes/requests {
+  due, ending, hire, hire_with_id, in_may, log_in, new_load, schedule, set_role, sign_up,
+  state_road,
+}
 
-fn with_server(scene: fn()) {
+pub fn with_server(scene: fn()) {
   scenarios.run(main, settings: ["ADMIN_NAME=boss", "ADMIN_PASSWORD=boss password"], scene)
-}
-
-fn sign_up(name: Str) -> TestClient {
-  as_user(name).with_login(anonymous().post("/join", "name={name}&password={name}+password", :form))
-}
-
-fn log_in(name: Str) -> TestClient {
-  as_user(name)
-    .with_login(anonymous().post("/login", "name={name}&password={name}+password", :form))
-}
-
-// Returns a new member whom the admin has given this role, and their id.
-fn hire_with_id(name: Str, role: Role) -> (TestClient, Text) {
-  joined = anonymous().post("/join", "name={name}&password={name}+password", :form)
-  expect set_role(log_in("boss"), joined.text_at("id"), role) == 204
-  (as_user(name).with_login(joined), joined.text_at("id"))
-}
-
-fn hire(name: Str, role: Role) -> TestClient { hire_with_id(name, role).0 }
-
-fn set_role(client: TestClient, id: Str, role: Role) -> Int {
-  client.put("/members/{id}/role", json.object().put("role", role.name).finish()).status()
-}
-
-fn state_road(client: TestClient, from: Str, to: Str, miles: Int, minutes: Int) -> Reply {
-  road = json.object().put("from", from).put("to", to).put("miles", miles).put("minutes", minutes)
-  client.post("/roads", "\{\"roads\":[{road.finish()}]}")
 }
 
 test "only a dispatcher states a road, and it has to make sense" with scenarios {
@@ -161,17 +138,6 @@ test "a dispatcher supplies the rest rules, and drivers read them" with scenario
 // Scenes begin just after 09:00 on March 1st. `at("02T08:00")` is the next morning.
 fn at(day_and_time: Str) -> Text { "2027-03-{day_and_time}:00Z" }
 
-fn new_load(origin: Str, destination: Str, opens: Str, closes: Str, pay_cents: Int) -> json.Writer {
-  json.object()
-    .put("origin", origin)
-    .put("destination", destination)
-    .put("pickup_opens", opens)
-    .put("pickup_closes", closes)
-    .put("pay_cents", pay_cents)
-    .put("loading_minutes", 60)
-    .put("unloading_minutes", 60)
-}
-
 fn post_load(
   client: TestClient,
   origin: Str,
@@ -273,22 +239,6 @@ fn offered(driver: TestClient, take sent: json.Writer) -> List<List<Text>> {
     reply.int_at("offers.size"),
     i => json.decode<List<Text>>(reply.json_at("offers.{i}.loads")),
   )
-}
-
-// A line for each leg, with the day and time at which each step ends.
-fn schedule(legs: Str) -> List<Text> {
-  var lines = List<Text>()
-  document = json.parse(legs)
-  for leg in document.root().items() {
-    var line = "{leg.at("from").text()}>{leg.at("to").text()} {leg.at("miles").int()}"
-    for step in leg.at("steps").items() {
-      line.add(", {step.at("activity").text()} {step.at("ends").text()[8..16]}")
-    }
-
-    lines.push(line)
-  }
-
-  lines
 }
 
 test "the best offer is the round trip, with its rests" with scenarios {
@@ -554,8 +504,6 @@ test "each of the hours that are sent counts, in a search, a claim and a report"
   })
 }
 
-fn in_may(day_and_time: Str) -> Text { "2040-05-{day_and_time}:00Z" }
-
 // Load P goes from b to c, and load Q from c to a. Ann lives in a, which is an hour from b.
 type Triangle { ann: TestClient, p: Text, q: Text }
 
@@ -670,10 +618,6 @@ test "a rest replaces a break that would only do for the first road" with scenar
 
 // Load P goes from a to b, and load Q from b to c. Their receivers keep hours, and Ann lives in a.
 type Docks { dee: TestClient, ann: TestClient, p: Text, q: Text }
-
-fn due(take load: json.Writer, opens: Str, closes: Str) -> json.Writer {
-  load.put("delivery_opens", in_may(opens)).put("delivery_closes", in_may(closes))
-}
 
 fn set_up_docks(p_closes: Str = "01T18:00", has_windows: Bool = true) -> Docks {
   dee = log_in("boss")
@@ -1003,10 +947,6 @@ test "each load is listed under just its status, in the order that windows close
     expect listed(ann, "open") == [urgent, board.to_ogden]
     expect listed(ann, "held") == [board.to_reno] and listed(ann, "picked_up") == [board.to_boise]
   })
-}
-
-fn ending(last_picked_up: Text?) -> Text {
-  json.object().put("last_picked_up", last_picked_up).finish()
 }
 
 test "ending a chain hands back what wasn't picked up, and frees the driver" with scenarios {
