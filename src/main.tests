@@ -7,136 +7,13 @@ import server/scenarios { Reply, TestClient, anonymous, as_user, kill, power_los
 import server/two_worlds
 import ./samples { us_rules }
 import ./scenes/requests {
-  due, ending, hire, hire_with_id, in_may, log_in, new_load, schedule, set_role, sign_up,
+  due, ending, hire, hire_with_id, in_march, in_may, log_in, new_load, schedule, set_role, sign_up,
   state_road,
 }
 
 pub fn with_server(scene: fn()) {
   scenarios.run(main, settings: ["ADMIN_NAME=boss", "ADMIN_PASSWORD=boss password"], scene)
 }
-
-test "only a dispatcher states a road, and it has to make sense" with scenarios {
-  with_server(() => {
-    boss = log_in("boss")
-    expect state_road(boss, "reno", "boise", 420, 400).status() == 204
-    expect state_road(sign_up("ann"), "reno", "boise", 420, 1).status() == 403
-    expect state_road(anonymous(), "reno", "boise", 420, 1).status() == 401
-
-    expect state_road(boss, "Reno", "boise", 420, 400).status() == 400
-    expect state_road(boss, "reno", "reno", 420, 400).status() == 400
-    expect state_road(boss, "reno", "boise", 420, 0).status() == 400
-    expect state_road(boss, "reno", "boise", -1, 400).status() == 400
-  })
-}
-
-test "a dispatcher lets drivers in and shuts them out" with scenarios {
-  with_server(() => {
-    (dee, dee_id) = hire_with_id("dee", :dispatcher)
-    (ann, ann_id) = hire_with_id("ann", :applicant)
-    expect ann.get("/roads").status() == 403
-
-    expect set_role(dee, ann_id, :driver) == 204
-    expect ann.get("/roads").status() == 200
-    expect state_road(ann, "reno", "boise", 420, 1).status() == 403
-    expect set_role(ann, ann_id, :dispatcher) == 403
-    expect set_role(dee, ann_id, :admin) == 403 and set_role(dee, dee_id, :admin) == 403
-    expect set_role(dee, "nobody", :driver) == 404
-
-    expect set_role(dee, ann_id, :applicant) == 204
-    expect ann.get("/roads").status() == 403
-  })
-}
-
-test "nobody changes the role of an equal or a superior" with scenarios {
-  with_server(() => {
-    (dee, dee_id) = hire_with_id("dee", :dispatcher)
-    (_, eve_id) = hire_with_id("eve", :dispatcher)
-    (al, al_id) = hire_with_id("al", :admin)
-    expect set_role(dee, eve_id, :driver) == 403 and set_role(dee, al_id, :driver) == 403
-    expect set_role(log_in("boss"), al_id, :driver) == 403
-
-    expect set_role(al, dee_id, :driver) == 204
-    expect state_road(dee, "reno", "boise", 420, 400).status() == 403
-  })
-}
-
-test "logging out ends just that session, for good, and the chain stays held" with scenarios {
-  with_server(() => {
-    (board, phone) = (set_up_board(), hire("ann", :driver))
-    tablet = log_in("ann")
-    chain = claim_loads(phone, board.round_trip())
-    expect anonymous().post("/logout", "").status() == 401
-    expect phone.post("/logout", "").status() == 204
-
-    if each(false, true) {
-      power_loss()
-      start([])
-    }
-
-    expect phone.get("/chain").status() == 401
-    expect phone.post("/chain/end", ending(none)).status() == 401
-    expect phone.post("/logout", "").status() == 401
-    expect tablet.get("/chain").body == chain.body
-      and log_in("ann").get("/chain").body == chain.body
-    expect board.statuses() == ["held", "held", "held"]
-  })
-}
-
-test "an applicant can log out too" with scenarios {
-  with_server(() => {
-    ann = sign_up("ann")
-    expect ann.get("/roads").status() == 403
-    expect ann.post("/logout", "").status() == 204
-    expect ann.get("/roads").status() == 401
-  })
-}
-
-test "a dispatcher pages through the members" with scenarios {
-  with_server(() => {
-    (ann, ann_id) = hire_with_id("ann", :driver)
-    boss = log_in("boss")
-    first = boss.get("/members?limit=1")
-    second = boss.get("/members?limit=1&from={first.text_at("next")}")
-    expect first.text_at("members.0.role") == "admin"
-    expect second.json_at("members")
-      == "[\{\"id\":\"{ann_id}\",\"name\":\"ann\",\"role\":\"driver\"}]"
-    expect ann.get("/members").status() == 403
-  })
-}
-
-test "a road is replaced, outlasts a crash, and is removed" with scenarios {
-  with_server(() => {
-    dee = hire("dee", :dispatcher)
-    for minutes in [400, 450] {
-      expect state_road(dee, "reno", "boise", 420, minutes).status() == 204
-    }
-
-    kill()
-    start([])
-    expect dee.get("/roads").json_at("roads")
-      == `[{"from":"reno","to":"boise","miles":420,"minutes":450}]`
-
-    expect dee.delete("/roads/boise/reno").status() == 404
-    expect dee.delete("/roads/reno/boise").status() == 204
-    expect dee.get("/roads").int_at("roads.size") == 0
-  })
-}
-
-test "a dispatcher supplies the rest rules, and drivers read them" with scenarios {
-  with_server(() => {
-    (dee, ann) = (hire("dee", :dispatcher), hire("ann", :driver))
-    rules = json.encode(us_rules)
-    expect ann.get("/rest-rules").status() == 404
-    expect ann.put("/rest-rules", rules).status() == 403
-    expect dee.put("/rest-rules", rules.replace("2040", "599")).status() == 400
-    expect dee.put("/rest-rules", rules.replace("660", "0")).status() == 400
-    expect dee.put("/rest-rules", rules).status() == 204
-    expect ann.get("/rest-rules").body == rules
-  })
-}
-
-// Scenes begin just after 09:00 on March 1st. `at("02T08:00")` is the next morning.
-fn at(day_and_time: Str) -> Text { "2027-03-{day_and_time}:00Z" }
 
 fn post_load(
   client: TestClient,
@@ -147,43 +24,6 @@ fn post_load(
   pay_cents: Int,
 ) -> Reply {
   client.post("/loads", new_load(origin, destination, opens, closes, pay_cents).finish())
-}
-
-test "a load is posted, listed and removed" with scenarios {
-  with_server(() => {
-    (dee, ann) = (hire("dee", :dispatcher), hire("ann", :driver))
-    _ = state_road(dee, "reno", "boise", 420, 400)
-    posted =
-      post_load(dee, "reno", "boise", "2027-03-02T08:00:01-08:00", "2027-03-02T18:00:59Z", 900)
-    expect posted.status() == 201
-    expect posted.text_at("pickup_opens") == at("02T16:01")
-    expect posted.text_at("pickup_closes") == at("02T18:00")
-
-    path = "/loads/{posted.text_at("id")}"
-    expect ann.get(path).body == posted.body
-    expect ann.get("/loads").json_at("loads") == "[{posted.body}]"
-    expect ann.get("/loads?status=held").int_at("loads.size") == 0
-
-    expect ann.delete(path).status() == 403
-    expect dee.delete(path).status() == 204
-    expect ann.get(path).status() == 404 and dee.delete(path).status() == 404
-  })
-}
-
-test "a load that nobody could haul is refused" with scenarios {
-  with_server(() => {
-    dee = hire("dee", :dispatcher)
-    _ = state_road(dee, "reno", "boise", 420, 400)
-    (early, late) = (at("02T08:00"), at("02T10:00"))
-    expect post_load(dee, "boise", "reno", early, late, 900).text_at("error") == "no_road"
-    expect post_load(dee, "reno", "boise", late, early, 900).text_at("error") == "empty_window"
-    expect post_load(dee, "reno", "boise", at("01T07:00"), at("01T08:00"), 900).text_at("error")
-      == "window_closed"
-    expect post_load(dee, "reno", "boise", early, late, 0).status() == 400
-    expect post_load(dee, "reno", "boise", early, "9999-12-31T23:59:59-23:00", 900).status() == 400
-    expect post_load(dee, "reno", "boise", "0000-01-01T00:00:00+23:00", late, 900).status() == 400
-    expect dee.get("/loads").int_at("loads.size") == 0
-  })
 }
 
 // Three loads that lead from Reno to Boise, on to Ogden, and back.
@@ -202,11 +42,12 @@ fn set_up_board(name: Str = "dee") -> Board {
   }
 
   Board {
-    to_boise: post_load(dee, "reno", "boise", at("02T08:00"), at("02T10:00"), 100_000)
+    to_boise: post_load(dee, "reno", "boise", in_march("02T08:00"), in_march("02T10:00"), 100_000)
       .text_at("id"),
-    to_ogden: post_load(dee, "boise", "ogden", at("02T16:00"), at("02T20:00"), 80_000)
+    to_ogden: post_load(dee, "boise", "ogden", in_march("02T16:00"), in_march("02T20:00"), 80_000)
       .text_at("id"),
-    to_reno: post_load(dee, "ogden", "reno", at("03T08:00"), at("03T16:00"), 130_000).text_at("id"),
+    to_reno: post_load(dee, "ogden", "reno", in_march("03T08:00"), in_march("03T16:00"), 130_000)
+      .text_at("id"),
     dee,
   }
 }
@@ -221,8 +62,8 @@ fn used(driving: Int, shift: Int) -> json.Writer {
 
 // A driver who lives in Reno, and is there.
 fn wish(
-  home_by: Str = at("05T00:00"),
-  ready_at: Str = at("02T08:00"),
+  home_by: Str = in_march("05T00:00"),
+  ready_at: Str = in_march("02T08:00"),
   shift: Int = 0,
 ) -> json.Writer {
   json.object()
@@ -254,7 +95,7 @@ test "the best offer is the round trip, with its rests" with scenarios {
       "ogden>reno 550, loading 03T10:50, driving 03T18:00, short_break 03T18:30, driving 03T19:40, unloading 03T20:40",
     ]
 
-    expect reply.text_at("offers.0.home_at") == at("03T20:40")
+    expect reply.text_at("offers.0.home_at") == in_march("03T20:40")
     expect reply.json_at("offers.0.miles") == `{"loaded":1270,"empty":0,"total":1270}`
     expect reply.int_at("offers.0.pay_cents") == 310_000
     expect reply.int_at("offers.0.cents_per_day") == 202_909
@@ -267,8 +108,8 @@ test "only chains that keep the promise are offered" with scenarios {
     round_trip: List<Text> = [board.to_boise, board.to_ogden, board.to_reno]
     expect offered(ann, wish(home_by: "2027-03-03T12:40:00-08:00")).has(round_trip)
     expect not offered(ann, wish(home_by: "2027-03-03T12:39:59-08:00")).has(round_trip)
-    expect offered(ann, wish(home_by: at("03T10:00"))) == [[board.to_boise]]
-    expect offered(ann, wish(home_by: at("01T00:00"))) == []
+    expect offered(ann, wish(home_by: in_march("03T10:00"))) == [[board.to_boise]]
+    expect offered(ann, wish(home_by: in_march("01T00:00"))) == []
   })
 }
 
@@ -276,7 +117,7 @@ test "a trip starts no earlier than now, and a shift runs on meanwhile" with sce
   with_server(() => {
     (board, ann) = (set_up_board(), hire("ann", :driver))
     wait(23h + 59m)  // It's now almost 09:00, an hour after `ready_at`.
-    sent = wish(home_by: at("03T04:00"), shift: 600).finish()
+    sent = wish(home_by: in_march("03T04:00"), shift: 600).finish()
     reply = ann.post("/offers", sent.replace(`"home":"reno"`, `"home":"boise"`))
     expect schedule(reply.json_at("offers.0.legs"))[0]
       == "reno>boise 420, loading 02T10:00, driving 02T12:00, rest 02T22:00, driving 03T02:40, unloading 03T03:40"
@@ -315,7 +156,7 @@ fn Board.statuses(self) -> List<Text> {
   @round_trip().map(id => @dee.get("/loads/{id}").text_at("status"))
 }
 
-fn claim_loads(driver: TestClient, ids: [Text], home_by: Str = at("05T00:00")) -> Reply {
+fn claim_loads(driver: TestClient, ids: [Text], home_by: Str = in_march("05T00:00")) -> Reply {
   driver.post("/chain", wish(home_by).put("loads", copy ids).finish())
 }
 
@@ -348,7 +189,8 @@ test "a claim that's refused holds nothing" with scenarios {
     expect claim_loads(ann, [first, first]).text_at("error") == "load_repeated"
     expect claim_loads(ann, [first, "gone"]).text_at("error") == "load_missing"
     expect claim_loads(ann, [second, first]).text_at("error") == "out_of_reach"
-    expect claim_loads(ann, board.round_trip(), at("03T20:39")).text_at("error") == "home_too_late"
+    expect claim_loads(ann, board.round_trip(), in_march("03T20:39")).text_at("error")
+      == "home_too_late"
     expect board.statuses() == ["open", "open", "open"]
 
     expect claim_loads(bo, [third]).status() == 201
@@ -410,7 +252,7 @@ test "a delay releases the load that's out of reach, and another driver takes it
 
     // The second report is the first sent again.
     for released in [json.encode([board.to_ogden]), "[]"] {
-      reply = report(ann, board.to_boise, "boise", at("02T20:01"), driving: 660)
+      reply = report(ann, board.to_boise, "boise", in_march("02T20:01"), driving: 660)
       expect reply.json_at("released") == released
       expect board.statuses() == ["picked_up", "open", "held"]
     }
@@ -432,8 +274,8 @@ test "a delay releases the load that's out of reach, and another driver takes it
 test "a driver who will be late home is told so, and keeps what they can reach" with scenarios {
   with_server(() => {
     (board, ann) = (set_up_board(), hire("ann", :driver))
-    _ = claim_loads(ann, board.round_trip(), home_by: at("03T20:40"))
-    reply = report(ann, none, "reno", at("02T08:45"))
+    _ = claim_loads(ann, board.round_trip(), home_by: in_march("03T20:40"))
+    reply = report(ann, none, "reno", in_march("02T08:45"))
     expect reply.json_at("released") == "[]" and reply.int_at("chain.minutes_late") == 45
   })
 }
@@ -441,7 +283,7 @@ test "a driver who will be late home is told so, and keeps what they can reach" 
 test "a report that's refused changes nothing" with scenarios {
   with_server(() => {
     (board, ann) = (set_up_board(), hire("ann", :driver))
-    late = at("09T00:00")
+    late = in_march("09T00:00")
     expect report(ann, none, "reno", late).status() == 404
 
     chain = claim_loads(ann, board.round_trip())
@@ -461,7 +303,7 @@ test "a load that's released while another driver claims it ends in at most one 
     _ = claim_loads(ann, [board.to_boise])
     replies = simulate(only: [], () => tasks.map_index(2, i => {
       if i == 0 {
-        report(ann, none, "reno", at("02T10:01"))
+        report(ann, none, "reno", in_march("02T10:01"))
       } else {
         claim_loads(bo, [board.to_boise])
       }
@@ -488,8 +330,8 @@ test "each of the hours that are sent counts, in a search, a claim and a report"
     .put("shift", shift)
     .put("work_in_cycle", cycle)
     .finish()
-  position = "\"place\":\"reno\",\"ready_at\":\"{at("02T08:00")}\",\"used_minutes\":{hours}"
-  sent = "{position},\"home\":\"boise\",\"home_by\":\"{at("04T03:00")}\""
+  position = "\"place\":\"reno\",\"ready_at\":\"{in_march("02T08:00")}\",\"used_minutes\":{hours}"
+  sent = "{position},\"home\":\"boise\",\"home_by\":\"{in_march("04T03:00")}\""
   with_server(() => {
     (board, ann) = (set_up_board(), hire("ann", :driver))
     for id in [board.to_ogden, board.to_reno] { _ = board.dee.delete("/loads/{id}") }
@@ -797,9 +639,9 @@ test "a truck that gets there in the window's last minute isn't late" with scena
 test "a past arrival with the load still on means now, and may show as late" with scenarios {
   with_server(() => {
     (board, ann) = (set_up_board(), hire("ann", :driver))
-    load = new_load("reno", "boise", at("02T08:00"), at("02T10:00"), 900)
-      .put("delivery_opens", at("02T15:00"))
-      .put("delivery_closes", at("02T16:00"))
+    load = new_load("reno", "boise", in_march("02T08:00"), in_march("02T10:00"), 900)
+      .put("delivery_opens", in_march("02T15:00"))
+      .put("delivery_closes", in_march("02T16:00"))
     id = board.dee.post("/loads", load.finish()).text_at("id")
     expect claim_loads(ann, [id]).status() == 201
 
@@ -808,7 +650,7 @@ test "a past arrival with the load still on means now, and may show as late" wit
       .put("last_picked_up", id)
       .put("still_loaded", true)
       .put("place", "boise")
-      .put("ready_at", at("02T15:40"))
+      .put("ready_at", in_march("02T15:40"))
       .object("used_minutes", used(400, 460))
     expect ann.post("/chain/delays", sent.finish()).int_at("chain.delivery_minutes_late") == 60
   })
@@ -856,71 +698,6 @@ test "a load can only be reported as still on at its own dock, until a report go
   })
 }
 
-test "a delivery window has both ends, isn't empty, and can be met" with scenarios {
-  with_server(() => {
-    dee = set_up_docks().dee
-    load = new_load("a", "b", in_may("01T00:00"), in_may("01T12:00"), 90_000)
-    posted = dee.post("/loads", due(load, "01T05:00", "01T06:00").finish())
-    expect posted.status() == 201 and dee.get("/loads/{posted.text_at("id")}").body == posted.body
-    expect posted.text_at("delivery_opens") == in_may("01T05:00")
-    expect posted.text_at("delivery_closes") == in_may("01T06:00")
-
-    for (opens, closes, status, code) in [
-      ("01T05:00", "01T05:59", 409, "cannot_deliver"),
-      ("01T07:00", "01T06:30", 400, "empty_window"),
-    ] {
-      refusal = dee.post("/loads", due(load, opens, closes).finish())
-      expect refusal.status() == status and refusal.text_at("error") == code
-    }
-
-    for field in ["delivery_opens", "delivery_closes"] {
-      expect dee.post("/loads", load.put(field, in_may("01T07:00")).finish()).status() == 400
-    }
-
-    expect dee.get("/loads").int_at("loads.size") == 3
-  })
-}
-
-test "a load whose delivery window has closed is refused, after the other checks" with scenarios {
-  with_server(() => {
-    dee = set_up_docks().dee
-    for (destination, closes, answer) in [
-      ("b", "2020-01-02T17:00:00Z", "409 window_closed"),
-      ("b", "2027-03-01T09:00:00Z", "409 window_closed"),
-      ("b", "2027-03-01T09:01:00Z", "201 open"),
-      ("b", "2040-05-01T18:00:00Z", "201 open"),
-      ("nowhere", "2020-01-02T17:00:00Z", "409 no_road"),
-    ] {
-      load = new_load("a", destination, "2020-01-01T00:00:00Z", in_may("01T12:00"), 90_000)
-        .put("delivery_opens", "2020-01-02T07:00:00Z")
-        .put("delivery_closes", closes)
-      reply = dee.post("/loads", load.finish())
-      field = if reply.status() == 201 { "status" } else { "error" }
-      expect "{reply.status()} {reply.text_at(field)}" == answer
-    }
-
-    hopeless = new_load("a", "b", "2020-01-02T12:00:00Z", in_may("01T12:00"), 90_000)
-      .put("delivery_opens", "2020-01-02T07:00:00Z")
-      .put("delivery_closes", "2020-01-02T17:00:00Z")
-    expect dee.post("/loads", hopeless.finish()).text_at("error") == "cannot_deliver"
-    expect dee.get("/loads").int_at("loads.size") == 4
-  })
-}
-
-test "a delivery window is rounded inward to whole minutes" with scenarios {
-  with_server(() => {
-    dee = set_up_docks().dee
-    load = new_load("a", "b", in_may("01T00:00"), in_may("01T12:00"), 90_000)
-      .put("delivery_opens", "2040-05-01T08:00:01-08:00")
-    posted = dee.post("/loads", load.put("delivery_closes", "2040-05-01T16:01:59Z").finish())
-    expect posted.text_at("delivery_opens") == in_may("01T16:01")
-    expect posted.text_at("delivery_closes") == in_may("01T16:01")
-
-    refusal = dee.post("/loads", load.put("delivery_closes", "2040-05-01T16:00:59Z").finish())
-    expect refusal.text_at("error") == "empty_window"
-  })
-}
-
 // Follows the pages of a list of loads, one load at a time.
 fn listed(client: TestClient, status: Str) -> List<Text> {
   var ids = List<Text>(), from = ""
@@ -930,23 +707,6 @@ fn listed(client: TestClient, status: Str) -> List<Text> {
     if page.json_at("next") == "null" { return ids }
     from = page.text_at("next")
   }
-}
-
-test "each load is listed under just its status, in the order that windows close" with scenarios {
-  with_server(() => {
-    (board, ann) = (set_up_board(), hire("ann", :driver))
-    urgent =
-      post_load(board.dee, "reno", "boise", at("02T06:00"), at("02T07:00"), 900).text_at("id")
-    expect listed(ann, "open") == [urgent, board.to_boise, board.to_ogden, board.to_reno]
-
-    _ = claim_loads(ann, board.round_trip())
-    expect listed(ann, "open") == [urgent] and listed(ann, "held") == board.round_trip()
-
-    wait(24h)
-    _ = report(ann, board.to_boise, "boise", at("02T20:01"), driving: 660)
-    expect listed(ann, "open") == [urgent, board.to_ogden]
-    expect listed(ann, "held") == [board.to_reno] and listed(ann, "picked_up") == [board.to_boise]
-  })
 }
 
 test "ending a chain hands back what wasn't picked up, and frees the driver" with scenarios {
@@ -977,7 +737,7 @@ test "a report that races with the end of its chain strands no load, whatever fa
     wait(24h)
     replies = simulate(() => tasks.map_index(2, i => {
       if i == 0 {
-        report(ann, board.to_boise, "boise", at("02T20:01"), driving: 660)
+        report(ann, board.to_boise, "boise", in_march("02T20:01"), driving: 660)
       } else {
         board.dee.post("/chains/{ann_id}/end", ending(none))
       }
@@ -1172,11 +932,11 @@ test "a cancellation starts from a time that has passed, until the next report" 
     wait(48h)
     reply = cancel(board.dee, board.to_ogden)
     expect reply.json_at("chain.loads") == json.encode([board.to_boise, board.to_reno])
-    expect reply.text_at("chain.legs.0.steps.0.starts") == at("02T08:00")
+    expect reply.text_at("chain.legs.0.steps.0.starts") == in_march("02T08:00")
 
-    corrected = report(ann, board.to_boise, "boise", at("03T10:00"))
+    corrected = report(ann, board.to_boise, "boise", in_march("03T10:00"))
     expect corrected.json_at("chain.loads") == json.encode([board.to_reno])
-    expect corrected.text_at("chain.legs.1.steps.0.starts") == at("03T10:00")
+    expect corrected.text_at("chain.legs.1.steps.0.starts") == in_march("03T10:00")
     expect corrected.int_at("chain.pay_cents") == 230_000
   })
 }
@@ -1192,7 +952,7 @@ test "a cancellation that races with a pickup is whole or nothing, whatever fail
       if i == 0 {
         cancel(board.dee, board.to_boise)
       } else {
-        report(ann, board.to_boise, "boise", at("02T17:00"))
+        report(ann, board.to_boise, "boise", in_march("02T17:00"))
       }
     }))
 
@@ -1362,41 +1122,6 @@ test "a driver with no road home reports from home once one is stated" with scen
   })
 }
 
-test "a load that's been picked up can't be removed until its chain has ended" with scenarios {
-  still_loaded = each(true, false)
-  with_server(() => {
-    board = set_up_circuit()
-    board.hold(["W", "X"])
-    (w, path) = (board.ids["W"], "/loads/{board.ids["W"]}")
-    sent = ready_in("b", "01T09:00", [120, 120, 180, 180])
-      .put("last_picked_up", w)
-      .put("still_loaded", still_loaded)
-    expect board.ann.post("/chain/delays", sent.finish()).status() == 200
-
-    refusal = board.dee.delete(path)
-    expect refusal.status() == 409 and refusal.text_at("error") == "load_held"
-    expect board.ann.get(path).text_at("status") == "picked_up"
-
-    expect board.ann.post("/chain/end", ending(w)).status() == 200
-    if each(false, true) { board.hold(["Y"]) }  // The driver's next chain has no say.
-    expect board.dee.delete(path).status() == 204
-  })
-}
-
-test "a removal that races with a load's pickup never takes it from the chain" with scenarios {
-  with_server(() => {
-    board = set_up_circuit()
-    board.hold(["W", "X"])
-    path = "/loads/{board.ids["W"]}"
-    replies = simulate(only: [], () => tasks.map_index(2, i => {
-      if i == 0 { board.report("W", "b", "01T10:00") } else { board.dee.delete(path) }
-    }))
-
-    expect replies[0].status() == 200 and replies[1].text_at("error") == "load_held"
-    expect board.ann.get(path).text_at("status") == "picked_up"
-  })
-}
-
 test "a report from a dock that races with its load's cancellation counts the drive once"
     with scenarios {
   with_server(() => {
@@ -1417,7 +1142,8 @@ fn probe(cy: TestClient, board: Board, rival_id: Str) {
   expect claim_loads(cy, [board.to_boise]).text_at("error") == "load_taken"
   expect claim_loads(cy, [board.to_ogden, board.to_reno]).text_at("error") == "load_taken"
   expect claim_loads(cy, [board.to_reno]).status() == 201
-  expect report(cy, board.to_boise, "boise", at("02T17:00")).text_at("error") == "not_last_load"
+  expect report(cy, board.to_boise, "boise", in_march("02T17:00")).text_at("error")
+    == "not_last_load"
   expect cy.post("/chain/end", ending(board.to_ogden)).text_at("error") == "not_last_load"
   expect cy.post("/chains/{rival_id}/end", ending(none)).status() == 403
 }
@@ -1433,7 +1159,7 @@ test "a driver can't tell who holds a load, or which loads are in one chain" wit
       () => claim_loads(ann, [board.to_boise, board.to_ogden]),
       () => {
         _ = claim_loads(bo, [board.to_boise])
-        claim_loads(ann, [board.to_ogden], home_by: at("09T00:00"))
+        claim_loads(ann, [board.to_ogden], home_by: in_march("09T00:00"))
       },
     )
 
@@ -1453,11 +1179,11 @@ test "a driver can't tell who picked a load up, or how late they are" with scena
       outsiders: [cy, anonymous()],
       () => {
         _ = claim_loads(ann, [board.to_boise, board.to_ogden])
-        report(ann, board.to_boise, "boise", at("02T17:00"))
+        report(ann, board.to_boise, "boise", in_march("02T17:00"))
       },
       () => {
         _ = claim_loads(bo, [board.to_boise, board.to_ogden])
-        report(bo, board.to_boise, "boise", at("02T20:00"), driving: 660)
+        report(bo, board.to_boise, "boise", in_march("02T20:00"), driving: 660)
       },
     )
 
@@ -1470,9 +1196,9 @@ test "a driver can't tell who picked a load up, or how late they are" with scena
 // one of them can't make a request work, send that route one here.
 fn set_up_customer(name: Str) -> Customer {
   (board, driver) = (set_up_board("{name}-dispatcher"), hire(name, :driver))
-  timed = new_load("reno", "boise", at("01T08:00"), at("02T10:00"), 900)
-    .put("delivery_opens", at("02T18:00"))
-    .put("delivery_closes", at("03T12:00"))
+  timed = new_load("reno", "boise", in_march("01T08:00"), in_march("02T10:00"), 900)
+    .put("delivery_opens", in_march("02T18:00"))
+    .put("delivery_closes", in_march("03T12:00"))
   expect board.dee.post("/loads", timed.finish()).status() == 201
 
   _ = driver.post("/offers", wish().finish())
@@ -1482,11 +1208,11 @@ fn set_up_customer(name: Str) -> Customer {
     json.object().put("last_picked_up", nothing).put("still_loaded", false).put("place", "reno")
   _ = driver.post(
     "/chain/delays",
-    delay.put("ready_at", at("02T10:01")).object("used_minutes", used(0, 0)).finish(),
+    delay.put("ready_at", in_march("02T10:01")).object("used_minutes", used(0, 0)).finish(),
   )
   _ = driver.post("/chain/end", ending(none))
-  unwanted =
-    post_load(board.dee, "ogden", "reno", at("03T08:00"), at("03T16:00"), 900).text_at("id")
+  unwanted = post_load(board.dee, "ogden", "reno", in_march("03T08:00"), in_march("03T16:00"), 900)
+    .text_at("id")
   _ = claim_loads(driver, [board.to_boise, board.to_ogden, unwanted])
   expect cancel(board.dee, unwanted).status() == 200
 

@@ -4,7 +4,7 @@ import json
 import server/scenarios { Reply, TestClient }
 import /src/samples { us_rules }
 import ./requests {
-  Used, Wish, due, ending, hire, hire_with_id, in_may, new_load, position, state_road,
+  Used, Wish, due, ending, hire, hire_with_id, in_march, in_may, new_load, position, state_road,
 }
 
 // Dee is the dispatcher and Ann is the driver. They send each request, unless it's `by` someone
@@ -30,8 +30,43 @@ fn Board.new(roads: [(Str, Str, Int, Int)], take wish: Wish, driver: Str = "ann"
   Board { dee, ann, ann_id, wish, ids_by_letter: Map.of_pairs([("?", "unknown")]) }
 }
 
+// Loads P, Q and R lead from Ann's home in Reno to Boise, on to Ogden, and back. The first opens on
+// the scene's second day, so use this board where time has to pass. The others are set in May 2040.
+pub fn set_up_round_trip(driver: Str = "ann") -> Board {
+  (ready_at, home_by) = (in_march("02T08:00"), in_march("05T00:00"))
+  var board = Board(
+    [("reno", "boise", 420, 400), ("boise", "ogden", 300, 280), ("ogden", "reno", 550, 500)],
+    Wish { place: "reno", ready_at, home: "reno", home_by },
+    driver,
+  )
+
+  for (letter, from, to, opens, closes, pay_cents) in [
+    ("P", "reno", "boise", "02T08:00", "02T10:00", 100_000),
+    ("Q", "boise", "ogden", "02T16:00", "02T20:00", 80_000),
+    ("R", "ogden", "reno", "03T08:00", "03T16:00", 130_000),
+  ] {
+    board.add_load(letter, new_load(from, to, in_march(opens), in_march(closes), pay_cents))
+  }
+
+  board
+}
+
 fn at_home_in_a(ready_at: Str, home_by: Str) -> Wish {
   Wish { place: "a", ready_at: in_may(ready_at), home: "a", home_by: in_may(home_by) }
+}
+
+// Load P goes from a to b, and load Q from b to c. Their receivers keep hours.
+pub fn set_up_docks(p_closes: Str = "01T18:00", has_windows: Bool = true) -> Board {
+  var board = Board(
+    [("a", "b", 300, 300), ("b", "c", 240, 240), ("c", "a", 120, 120)],
+    at_home_in_a("01T06:00", home_by: "03T00:00"),
+  )
+
+  p = new_load("a", "b", "2020-01-01T00:00:00Z", in_may("01T12:00"), 90_000)
+  q = new_load("b", "c", "2020-01-01T00:00:00Z", in_may("02T12:00"), 90_000)
+  board.add_load("P", if has_windows { due(p, "01T16:00", p_closes) } else { p })
+  board.add_load("Q", if has_windows { due(q, "02T07:00", "02T10:00") } else { q })
+  board
 }
 
 // Three places, two hours apart, with just the loads that are `posted`. P, Q and R lead from a

@@ -25,6 +25,9 @@ pub fn set_role(client: TestClient, id: Str, role: Role) -> Int {
   client.put("/members/{id}/role", json.object().put("role", role.name).finish()).status()
 }
 
+// Scenes begin just after 09:00 on 1 March 2027, so `in_march("02T08:00")` is the next morning.
+pub fn in_march(day_and_time: Str) -> Text { "2027-03-{day_and_time}:00Z" }
+
 // No scene's clock gets as far as May 2040, so `in_may("02T08:00")` is always still to come.
 pub fn in_may(day_and_time: Str) -> Text { "2040-05-{day_and_time}:00Z" }
 
