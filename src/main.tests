@@ -82,74 +82,6 @@ fn offered(driver: TestClient, take sent: json.Writer) -> List<List<Text>> {
   )
 }
 
-test "the best offer is the round trip, with its rests" with scenarios {
-  with_server(() => {
-    (board, ann) = (set_up_board(), hire("ann", :driver))
-    reply = ann.post("/offers?limit=1", wish().finish())
-    expect reply.int_at("offers.size") == 1 and reply.json_at("is_complete") == "true"
-    expect reply.json_at("offers.0.loads")
-      == json.encode([board.to_boise, board.to_ogden, board.to_reno])
-    expect schedule(reply.json_at("offers.0.legs")) == [
-      "reno>boise 420, loading 02T09:00, driving 02T15:40, unloading 02T16:40",
-      "boise>ogden 300, loading 02T17:40, driving 02T19:00, short_break 02T19:30, driving 02T22:00, rest 03T08:00, driving 03T08:50, unloading 03T09:50",
-      "ogden>reno 550, loading 03T10:50, driving 03T18:00, short_break 03T18:30, driving 03T19:40, unloading 03T20:40",
-    ]
-
-    expect reply.text_at("offers.0.home_at") == in_march("03T20:40")
-    expect reply.json_at("offers.0.miles") == `{"loaded":1270,"empty":0,"total":1270}`
-    expect reply.int_at("offers.0.pay_cents") == 310_000
-    expect reply.int_at("offers.0.cents_per_day") == 202_909
-  })
-}
-
-test "only chains that keep the promise are offered" with scenarios {
-  with_server(() => {
-    (board, ann) = (set_up_board(), hire("ann", :driver))
-    round_trip: List<Text> = [board.to_boise, board.to_ogden, board.to_reno]
-    expect offered(ann, wish(home_by: "2027-03-03T12:40:00-08:00")).has(round_trip)
-    expect not offered(ann, wish(home_by: "2027-03-03T12:39:59-08:00")).has(round_trip)
-    expect offered(ann, wish(home_by: in_march("03T10:00"))) == [[board.to_boise]]
-    expect offered(ann, wish(home_by: in_march("01T00:00"))) == []
-  })
-}
-
-test "a trip starts no earlier than now, and a shift runs on meanwhile" with scenarios {
-  with_server(() => {
-    (board, ann) = (set_up_board(), hire("ann", :driver))
-    wait(23h + 59m)  // It's now almost 09:00, an hour after `ready_at`.
-    sent = wish(home_by: in_march("03T04:00"), shift: 600).finish()
-    reply = ann.post("/offers", sent.replace(`"home":"reno"`, `"home":"boise"`))
-    expect schedule(reply.json_at("offers.0.legs"))[0]
-      == "reno>boise 420, loading 02T10:00, driving 02T12:00, rest 02T22:00, driving 03T02:40, unloading 03T03:40"
-
-    wait(61m)
-    expect offered(ann, wish()).all(chain => not chain.has(board.to_boise))
-  })
-}
-
-test "the seconds before a trip's first minute count toward the shift" with scenarios {
-  with_server(() => {
-    (board, ann) = (set_up_board(), hire("ann", :driver))
-
-    // This shift ends at 09:10:01.
-    sent = wish(ready_at: "2027-03-02T08:00:01Z", shift: 770).put("loads", [board.to_boise])
-    expect schedule(ann.post("/chain", sent.finish()).json_at("legs"))[0]
-      .starts_with("reno>boise 420, loading 02T09:01, driving 02T09:10, rest")
-  })
-}
-
-test "a search needs rest rules, and the driver's hours" with scenarios {
-  with_server(() => {
-    ann = hire("ann", :driver)
-    sent = wish().finish()
-    expect ann.post("/offers", sent).text_at("error") == "no_rest_rules"
-    expect ann.post("/offers", sent.replace(`"shift":0,`, "")).status() == 400
-    expect ann.post("/offers", sent.replace(`"driving_in_shift":0`, `"driving_in_shift":1`))
-        .status()
-      == 400
-  })
-}
-
 fn Board.round_trip(self) -> List<Text> { [@to_boise, @to_ogden, @to_reno] }
 
 fn Board.statuses(self) -> List<Text> {
@@ -158,76 +90,6 @@ fn Board.statuses(self) -> List<Text> {
 
 fn claim_loads(driver: TestClient, ids: [Text], home_by: Str = in_march("05T00:00")) -> Reply {
   driver.post("/chain", wish(home_by).put("loads", copy ids).finish())
-}
-
-test "a claimed chain is the one that was offered, and its loads leave the board" with scenarios {
-  with_server(() => {
-    (board, bo) = (set_up_board(), hire("bo", :driver))
-    (ann, ann_id) = hire_with_id("ann", :driver)
-    offer = ann.post("/offers", wish().finish())
-    claimed = claim_loads(ann, board.round_trip())
-    expect claimed.status() == 201
-    for field in ["loads", "legs", "miles", "pay_cents", "home_at"] {
-      expect claimed.json_at(field) == offer.json_at("offers.0.{field}")
-    }
-
-    expect ann.get("/chain").body == claimed.body and bo.get("/chain").status() == 404
-    expect board.statuses() == ["held", "held", "held"] and offered(bo, wish()) == []
-    expect board.dee.get("/loads/{board.to_reno}").text_at("driver") == ann_id
-    expect not bo.get("/loads/{board.to_reno}").contains(ann_id)
-    expect not bo.get("/loads?status=held").contains(ann_id)
-    expect board.dee.delete("/loads/{board.to_reno}").text_at("error") == "load_held"
-  })
-}
-
-test "a claim that's refused holds nothing" with scenarios {
-  with_server(() => {
-    (board, ann, bo) = (set_up_board(), hire("ann", :driver), hire("bo", :driver))
-    (first, second, third) = (board.to_boise, board.to_ogden, board.to_reno)
-    expect claim_loads(ann, []).status() == 400
-    expect claim_loads(ann, [first, second, third, "fourth"]).status() == 400
-    expect claim_loads(ann, [first, first]).text_at("error") == "load_repeated"
-    expect claim_loads(ann, [first, "gone"]).text_at("error") == "load_missing"
-    expect claim_loads(ann, [second, first]).text_at("error") == "out_of_reach"
-    expect claim_loads(ann, board.round_trip(), in_march("03T20:39")).text_at("error")
-      == "home_too_late"
-    expect board.statuses() == ["open", "open", "open"]
-
-    expect claim_loads(bo, [third]).status() == 201
-    expect claim_loads(bo, [first]).text_at("error") == "has_chain"
-    expect claim_loads(ann, board.round_trip()).text_at("error") == "load_taken"
-    expect board.statuses() == ["open", "open", "held"] and ann.get("/chain").status() == 404
-  })
-}
-
-test "a claim is checked against the roads as they are now" with scenarios {
-  with_server(() => {
-    (board, ann) = (set_up_board(), hire("ann", :driver))
-    expect offered(ann, wish()).has(board.round_trip())
-    _ = state_road(board.dee, "reno", "boise", 420, 700)
-    expect claim_loads(ann, board.round_trip()).text_at("error") == "out_of_reach"
-    _ = board.dee.delete("/roads/boise/reno")
-    expect claim_loads(ann, [board.to_boise]).text_at("error") == "no_road_home"
-  })
-}
-
-// `simulate` runs this in many orders, with a crash, a power loss or a disk fault at each write.
-test "of drivers who race for a load one gets a whole chain, whatever fails" with scenarios {
-  set_time_limit(2m)
-  with_server(() => {
-    board = set_up_board()
-    drivers = [hire("ann", :driver), hire("bo", :driver)]
-    wanted: List<List<Text>> = [[board.to_boise, board.to_ogden], [board.to_ogden, board.to_reno]]
-    replies = simulate(() => tasks.map_index(2, i => claim_loads(drivers[i], wanted[i])))
-
-    // A driver who got no reply tries again. That changes nothing for one who was answered.
-    _ = tasks.map_index(2, i => claim_loads(drivers[i], wanted[i]))
-    winner = if drivers[0].get("/chain").status() == 200 { 0 } else { 1 }
-    expect drivers[winner].get("/chain").json_at("loads") == json.encode(wanted[winner])
-    expect drivers[1 - winner].get("/chain").status() == 404
-    expect replies[1 - winner].end is not :status(201)
-    expect board.statuses().join(" ") == ["held held open", "open held held"][winner]
-  })
 }
 
 fn report(
@@ -315,55 +177,6 @@ test "a load that's released while another driver claims it ends in at most one 
   })
 }
 
-test "each of the hours that are sent counts, in a search, a claim and a report" with scenarios {
-  // Each driver has ten minutes of driving left once the truck is loaded.
-  (since_break, in_shift, shift, cycle, stop) = each(
-    (470, 470, 470, 470, "rest 02T19:10"),
-    (0, 650, 650, 650, "rest 02T19:10"),
-    (0, 0, 770, 0, "rest 02T19:10"),
-    (0, 0, 0, 4_130, "restart 03T19:10"),
-  )
-
-  hours = json.object()
-    .put("driving_since_break", since_break)
-    .put("driving_in_shift", in_shift)
-    .put("shift", shift)
-    .put("work_in_cycle", cycle)
-    .finish()
-  position = "\"place\":\"reno\",\"ready_at\":\"{in_march("02T08:00")}\",\"used_minutes\":{hours}"
-  sent = "{position},\"home\":\"boise\",\"home_by\":\"{in_march("04T03:00")}\""
-  with_server(() => {
-    (board, ann) = (set_up_board(), hire("ann", :driver))
-    for id in [board.to_ogden, board.to_reno] { _ = board.dee.delete("/loads/{id}") }
-    for legs in [
-      ann.post("/offers", "\{{sent}}").json_at("offers.0.legs"),
-      ann.post("/chain", "\{{sent},\"loads\":[\"{board.to_boise}\"]}").json_at("legs"),
-      ann.post("/chain/delays", "\{{position},\"last_picked_up\":null}").json_at("chain.legs"),
-    ] {
-      expect schedule(legs)[0]
-        .starts_with("reno>boise 420, loading 02T09:00, driving 02T09:10, {stop},")
-    }
-  })
-}
-
-// Load P goes from b to c, and load Q from c to a. Ann lives in a, which is an hour from b.
-type Triangle { ann: TestClient, p: Text, q: Text }
-
-fn set_up_triangle(p_closes: Str = "03T02:00") -> Triangle {
-  dee = log_in("boss")
-  expect dee.put("/rest-rules", json.encode(us_rules)).status() == 204
-  for (a, b, minutes) in [("a", "b", 60), ("b", "c", 300), ("c", "a", 300)] {
-    expect state_road(dee, a, b, minutes, minutes).status() == 204
-    expect state_road(dee, b, a, minutes, minutes).status() == 204
-  }
-
-  Triangle {
-    ann: hire("ann", :driver),
-    p: post_load(dee, "b", "c", in_may("01T00:00"), in_may(p_closes), 90_000).text_at("id"),
-    q: post_load(dee, "c", "a", in_may("01T00:00"), in_may("02T21:00"), 90_000).text_at("id"),
-  }
-}
-
 fn ready_in(place: Str, ready_at: Str, minutes: [Int; 4]) -> json.Writer {
   hours = json.object()
     .put("driving_since_break", minutes[0])
@@ -371,91 +184,6 @@ fn ready_in(place: Str, ready_at: Str, minutes: [Int; 4]) -> json.Writer {
     .put("shift", minutes[2])
     .put("work_in_cycle", minutes[3])
   json.object().put("place", place).put("ready_at", in_may(ready_at)).object("used_minutes", hours)
-}
-
-fn ready_in_a(minutes: [Int; 4]) -> json.Writer { ready_in("a", "01T00:00", minutes) }
-
-fn back_in_a(minutes: [Int; 4], home_by: Str = "04T00:00") -> json.Writer {
-  ready_in_a(minutes).put("home", "a").put("home_by", in_may(home_by))
-}
-
-fn Triangle.claim_both(self, take sent: json.Writer) -> Reply {
-  @ann.post("/chain", sent.put("loads", [@p, @q]).finish())
-}
-
-// Ann claims both loads while she's fresh, and then reports that her shift is over.
-fn Triangle.report_tired(self, work_in_cycle: Int) -> Reply {
-  expect @claim_both(back_in_a([0, 0, 0, 0])).status() == 201
-  nothing: Text? = none
-  sent = ready_in_a([0, 600, 840, work_in_cycle]).put("last_picked_up", nothing)
-  @ann.post("/chain/delays", sent.finish())
-}
-
-test "a report keeps a load that restarting at once reaches" with scenarios {
-  work_in_cycle = each(4_140, 4_141)
-  with_server(() => {
-    reply = set_up_triangle().report_tired(work_in_cycle)
-    expect reply.json_at("released") == "[]"
-    expect reply.text_at("chain.legs.0.steps.0.activity") == "restart"
-    expect reply.text_at("chain.home_at") == in_may("03T11:00")
-  })
-}
-
-test "a report keeps an earlier load, even if its time off costs a later one" with scenarios {
-  (p_closes, keeps_p, home_at) =
-    each(("01T11:00", true, "03T09:30"), ("01T10:59", false, "02T22:30"))
-  with_server(() => {
-    board = set_up_triangle(p_closes)
-    reply = board.report_tired(4_140)
-    expect reply.json_at("released") == json.encode([if keeps_p { board.q } else { board.p }])
-    expect reply.text_at("chain.legs.0.steps.0.activity")
-      == if keeps_p { "rest" } else { "restart" }
-    expect reply.text_at("chain.home_at") == in_may(home_at)
-  })
-}
-
-test "each chain is offered and ranked with the time off that's home soonest" with scenarios {
-  with_server(() => {
-    Triangle { ann, p, q } = set_up_triangle()
-    reply = ann.post("/offers", back_in_a([0, 600, 840, 4_140]).finish())
-    expect reply.int_at("offers.size") == 4
-    for i, (ids, home_at, cents_per_day) in [
-      (json.encode([p, q]), "03T11:00", 73_220),
-      (json.encode([q, p]), "03T22:00", 61_714),
-      (json.encode([q]), "02T22:30", 46_451),
-      (json.encode([p]), "02T23:30", 45_473),
-    ] {
-      expect reply.json_at("offers.{i}.loads") == ids
-      expect reply.text_at("offers.{i}.home_at") == in_may(home_at)
-      expect reply.int_at("offers.{i}.cents_per_day") == cents_per_day
-    }
-  })
-}
-
-test "a chain can be claimed just if some time off keeps the promise" with scenarios {
-  with_server(() => {
-    board = set_up_triangle()
-    refusal = board.claim_both(back_in_a([0, 600, 840, 4_140], "03T10:59"))
-    expect refusal.text_at("error") == "home_too_late"
-    for id in [board.p, board.q] {
-      expect board.ann.get("/loads/{id}").text_at("status") == "open"
-    }
-
-    chain = board.claim_both(back_in_a([0, 600, 840, 4_140], "03T11:00"))
-    expect chain.status() == 201 and chain.text_at("home_at") == in_may("03T11:00")
-  })
-}
-
-test "a rest replaces a break that would only do for the first road" with scenarios {
-  with_server(() => {
-    Triangle { ann, p, .. } = set_up_triangle()
-    reply = ann.post("/offers", back_in_a([480, 600, 700, 700]).finish())
-    chains = List.filled_by(reply.int_at("offers.size"), i => reply.json_at("offers.{i}.loads"))
-    rank = chains.find(json.encode([p])) else panic("P isn't offered alone")
-    expect reply.text_at("offers.{rank}.legs.0.steps.0.activity") == "rest"
-    expect reply.text_at("offers.{rank}.home_at") == in_may("01T23:30")
-    expect reply.int_at("offers.{rank}.cents_per_day") == 91_914
-  })
 }
 
 // Load P goes from a to b, and load Q from b to c. Their receivers keep hours, and Ann lives in a.
@@ -505,62 +233,12 @@ fn Docks.ranking(self, take sent: json.Writer) -> List<Text> {
   })
 }
 
-fn Docks.claim_p(self, take sent: json.Writer) -> Reply {
-  @ann.post("/chain", sent.put("loads", [@p]).finish())
-}
-
 fn Docks.claim_both(self) -> Reply {
   @ann.post("/chain", docks_wish().put("loads", [@p, @q]).finish())
 }
 
 fn Docks.statuses(self) -> Text {
   [@p, @q].map(id => @dee.get("/loads/{id}").text_at("status")).join(" ")
-}
-
-test "offers wait for delivery windows, and count the waits in the time home" with scenarios {
-  with_server(() => {
-    board = set_up_docks()
-    expect board.ranking(docks_wish())
-      == ["PQ 02T11:00 148965", "P 02T08:00 83076", "Q 02T10:00 77142"]
-    expect board.ranking(docks_wish(home_by: "02T09:59")) == ["P 02T08:00 83076"]
-    expect schedule(board.ann.post("/offers", docks_wish().finish()).json_at("offers.0.legs"))[0]
-      == "a>b 300, loading 01T07:00, driving 01T12:00, waiting 01T16:00, unloading 01T17:00"
-  })
-}
-
-test "a load without a delivery window shows none, and is unloaded on arrival" with scenarios {
-  with_server(() => {
-    board = set_up_docks(has_windows: false)
-    expect not board.ann.get("/loads").contains("delivery")
-    expect board.ranking(docks_wish())
-      == ["P 01T18:30 172800", "PQ 02T07:00 172800", "Q 01T19:30 160000"]
-  })
-}
-
-test "a wait at a delivery becomes a rest if the window is still open after it" with scenarios {
-  (p_closes, offer, stop) = each(
-    ("01T22:00", "P 02T04:00 98181", "rest 01T22:00, unloading 01T23:00"),
-    ("01T21:59", "P 02T08:00 83076", "waiting 01T16:00, unloading 01T17:00"),
-  )
-
-  with_server(() => {
-    board = set_up_docks(p_closes)
-    expect board.ranking(docks_wish()).has(offer)
-    expect schedule(board.claim_p(docks_wish()).json_at("legs"))[0]
-      == "a>b 300, loading 01T07:00, driving 01T12:00, {stop}"
-  })
-}
-
-test "a claim that would miss a delivery by a minute is refused" with scenarios {
-  with_server(() => {
-    board = set_up_docks()
-    expect board.claim_p(docks_wish("01T12:00", worked: 181)).text_at("error") == "out_of_reach"
-    expect board.statuses() == "open open"
-
-    chain = board.claim_p(docks_wish("01T12:00", worked: 180))
-    expect chain.status() == 201 and chain.text_at("home_at") == in_may("02T10:00")
-    expect schedule(chain.json_at("legs"))[0].ends_with("driving 01T18:00, unloading 01T19:00")
-  })
 }
 
 test "a report releases a load that could be picked up, but not delivered" with scenarios {
@@ -1069,14 +747,6 @@ test "being ready sooner costs no load, though being too late does" with scenari
       == "released [], kept [QR], miles 240/120/360, home 02T00:00"
     expect board.outcome(board.report(none, "a", "01T15:01"))
       == "released [Q], kept [R], miles 120/120/240, home 02T00:00"
-  })
-}
-
-test "a claim still doesn't leave later just to shorten a wait at a delivery" with scenarios {
-  with_server(() => {
-    board = set_up_circuit()
-    sent = docks_wish().put("loads", [board.ids["Q"], board.ids["R"]])
-    expect board.ann.post("/chain", sent.finish()).text_at("error") == "out_of_reach"
   })
 }
 

@@ -55,6 +55,19 @@ fn at_home_in_a(ready_at: Str, home_by: Str) -> Wish {
   Wish { place: "a", ready_at: in_may(ready_at), home: "a", home_by: in_may(home_by) }
 }
 
+// Load P goes from b to c, and load Q from c to a. Ann is an hour from b, so the time off that she
+// takes in that hour decides which loads she reaches.
+pub fn set_up_triangle(p_closes: Str = "03T02:00") -> Board {
+  var board = Board(
+    [("a", "b", 60, 60), ("b", "c", 300, 300), ("c", "a", 300, 300)],
+    at_home_in_a("01T00:00", home_by: "04T00:00"),
+  )
+
+  board.add_load("P", new_load("b", "c", in_may("01T00:00"), in_may(p_closes), 90_000))
+  board.add_load("Q", new_load("c", "a", in_may("01T00:00"), in_may("02T21:00"), 90_000))
+  board
+}
+
 // Load P goes from a to b, and load Q from b to c. Their receivers keep hours.
 pub fn set_up_docks(p_closes: Str = "01T18:00", has_windows: Bool = true) -> Board {
   var board = Board(
