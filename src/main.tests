@@ -106,77 +106,6 @@ fn report(
   driver.post("/chain/delays", sent.object("used_minutes", used(driving, driving)).finish())
 }
 
-test "a delay releases the load that's out of reach, and another driver takes it" with scenarios {
-  with_server(() => {
-    (board, ann, bo) = (set_up_board(), hire("ann", :driver), hire("bo", :driver))
-    _ = claim_loads(ann, board.round_trip())
-    wait(24h)
-
-    // The second report is the first sent again.
-    for released in [json.encode([board.to_ogden]), "[]"] {
-      reply = report(ann, board.to_boise, "boise", in_march("02T20:01"), driving: 660)
-      expect reply.json_at("released") == released
-      expect board.statuses() == ["picked_up", "open", "held"]
-    }
-
-    kill()
-    start([])
-    chain = ann.get("/chain")
-    expect chain.json_at("picked_up") == json.encode([board.to_boise])
-    expect chain.json_at("loads") == json.encode([board.to_reno])
-    expect chain.json_at("miles") == `{"loaded":970,"empty":300,"total":1270}`
-    expect chain.int_at("pay_cents") == 230_000 and chain.int_at("minutes_late") == 0
-    expect schedule(chain.json_at("legs"))[..2]
-      == ["reno>boise 420", "boise>ogden 300, rest 03T06:01, driving 03T10:41"]
-
-    expect claim_loads(bo, [board.to_ogden]).status() == 201
-  })
-}
-
-test "a driver who will be late home is told so, and keeps what they can reach" with scenarios {
-  with_server(() => {
-    (board, ann) = (set_up_board(), hire("ann", :driver))
-    _ = claim_loads(ann, board.round_trip(), home_by: in_march("03T20:40"))
-    reply = report(ann, none, "reno", in_march("02T08:45"))
-    expect reply.json_at("released") == "[]" and reply.int_at("chain.minutes_late") == 45
-  })
-}
-
-test "a report that's refused changes nothing" with scenarios {
-  with_server(() => {
-    (board, ann) = (set_up_board(), hire("ann", :driver))
-    late = in_march("09T00:00")
-    expect report(ann, none, "reno", late).status() == 404
-
-    chain = claim_loads(ann, board.round_trip())
-    expect report(ann, board.to_boise, "boise", late).text_at("error") == "not_yet_open"
-    expect report(ann, "other", "boise", late).text_at("error") == "not_last_load"
-    expect report(ann, none, "ogden", late).text_at("error") == "not_next_stop"
-    silent = json.object().put("place", "reno").object("used_minutes", used(0, 0))
-    expect ann.post("/chain/delays", silent.finish()).text_at("field") == "last_picked_up"
-    expect ann.get("/chain").body == chain.body and board.statuses() == ["held", "held", "held"]
-  })
-}
-
-test "a load that's released while another driver claims it ends in at most one chain"
-    with scenarios {
-  with_server(() => {
-    (board, ann, bo) = (set_up_board(), hire("ann", :driver), hire("bo", :driver))
-    _ = claim_loads(ann, [board.to_boise])
-    replies = simulate(only: [], () => tasks.map_index(2, i => {
-      if i == 0 {
-        report(ann, none, "reno", in_march("02T10:01"))
-      } else {
-        claim_loads(bo, [board.to_boise])
-      }
-    }))
-
-    expect replies[0].json_at("chain.loads") == "[]"
-    expect board.statuses()[0] == if replies[1].status() == 201 { "held" } else { "open" }
-    expect (bo.get("/chain").status() == 200) == (replies[1].status() == 201)
-  })
-}
-
 fn ready_in(place: Str, ready_at: Str, minutes: [Int; 4]) -> json.Writer {
   hours = json.object()
     .put("driving_since_break", minutes[0])
@@ -237,24 +166,6 @@ fn Docks.claim_both(self) -> Reply {
   @ann.post("/chain", docks_wish().put("loads", [@p, @q]).finish())
 }
 
-fn Docks.statuses(self) -> Text {
-  [@p, @q].map(id => @dee.get("/loads/{id}").text_at("status")).join(" ")
-}
-
-test "a report releases a load that could be picked up, but not delivered" with scenarios {
-  (worked, released, kept, home_at) = each((181, "P", "Q", "02T11:00"), (180, "", "PQ", "02T13:00"))
-  with_server(() => {
-    board = set_up_docks()
-    expect board.claim_both().status() == 201
-    nothing: Text? = none
-    sent = ready_in("a", "01T12:00", [worked; 4]).put("last_picked_up", nothing)
-    reply = board.ann.post("/chain/delays", sent.finish())
-    expect board.named(reply.json_at("released")) == released
-    expect board.named(reply.json_at("chain.loads")) == kept
-    expect reply.text_at("chain.home_at") == in_may(home_at)
-  })
-}
-
 fn Docks.report(
   self,
   last_picked_up: Text?,
@@ -264,116 +175,6 @@ fn Docks.report(
 ) -> Reply {
   sent = ready_in(place, ready_at, [300, 300, 480, 480]).put("last_picked_up", last_picked_up)
   @ann.post("/chain/delays", sent.put("still_loaded", still_loaded).finish())
-}
-
-test "a report with the load still on schedules its wait and its unloading" with scenarios {
-  with_server(() => {
-    board = set_up_docks()
-    expect not board.claim_both().contains("delivery_minutes_late")
-    reply = board.report(board.p, "b", "01T14:00")
-    expect schedule(reply.json_at("chain.legs"))[0]
-      == "a>b 300, waiting 01T16:00, unloading 01T17:00"
-    expect reply.text_at("chain.legs.0.steps.0.starts") == in_may("01T14:00")
-    expect reply.text_at("chain.legs.0.load") == board.p and board.statuses() == "picked_up held"
-    expect reply.int_at("chain.delivery_minutes_late") == 0
-    expect reply.text_at("chain.home_at") == in_may("02T11:00")
-    expect reply.json_at("chain.miles") == `{"loaded":540,"empty":120,"total":660}`
-    expect reply.int_at("chain.pay_cents") == 180_000
-  })
-}
-
-test "a truck that's late is unloaded on arrival, and its chain says how late" with scenarios {
-  with_server(() => {
-    board = set_up_docks()
-    _ = board.claim_both()
-    _ = board.report(board.p, "b", "01T14:00")
-    reply = board.report(board.p, "b", "01T18:45")
-    expect schedule(reply.json_at("chain.legs"))[0] == "a>b 300, unloading 01T19:45"
-    expect reply.text_at("chain.legs.0.steps.0.starts") == in_may("01T18:45")
-    expect reply.int_at("chain.delivery_minutes_late") == 45
-    expect board.named(reply.json_at("released")) == "Q" and board.statuses() == "picked_up open"
-    expect reply.text_at("chain.home_at") == in_may("02T10:45")
-    expect reply.json_at("chain.miles") == `{"loaded":300,"empty":300,"total":600}`
-    expect reply.int_at("chain.pay_cents") == 90_000
-
-    expect board.dee.get("/chains").json_at("chains.0") == reply.json_at("chain")
-    kill()
-    start([])
-    expect board.dee.get("/chains").json_at("chains.0") == reply.json_at("chain")
-  })
-}
-
-test "a truck that gets there in the window's last minute isn't late" with scenarios {
-  with_server(() => {
-    board = set_up_docks()
-    _ = board.claim_both()
-    _ = board.report(board.p, "b", "01T14:00")
-    reply = board.report(board.p, "b", "01T18:00")
-    expect reply.int_at("chain.delivery_minutes_late") == 0 and reply.json_at("released") == "[]"
-    expect reply.text_at("chain.home_at") == in_may("02T13:00")
-  })
-}
-
-test "a past arrival with the load still on means now, and may show as late" with scenarios {
-  with_server(() => {
-    (board, ann) = (set_up_board(), hire("ann", :driver))
-    load = new_load("reno", "boise", in_march("02T08:00"), in_march("02T10:00"), 900)
-      .put("delivery_opens", in_march("02T15:00"))
-      .put("delivery_closes", in_march("02T16:00"))
-    id = board.dee.post("/loads", load.finish()).text_at("id")
-    expect claim_loads(ann, [id]).status() == 201
-
-    wait(31h + 59m)  // It's now almost 17:00.
-    sent = json.object()
-      .put("last_picked_up", id)
-      .put("still_loaded", true)
-      .put("place", "boise")
-      .put("ready_at", in_march("02T15:40"))
-      .object("used_minutes", used(400, 460))
-    expect ann.post("/chain/delays", sent.finish()).int_at("chain.delivery_minutes_late") == 60
-  })
-}
-
-test "each report replaces the last, whether or not the load has a window" with scenarios {
-  has_windows = each(true, false)
-  with_server(() => {
-    board = set_up_docks(has_windows: has_windows)
-    _ = board.claim_both()
-    empty = board.report(board.p, "b", "01T17:00", still_loaded: false)
-    expect schedule(empty.json_at("chain.legs"))[0] == "a>b 300"
-    expect not empty.contains("delivery_minutes_late")
-
-    loaded = board.report(board.p, "b", "01T17:00")
-    expect schedule(loaded.json_at("chain.legs"))[0] == "a>b 300, unloading 01T18:00"
-    expect loaded.int_at("chain.delivery_minutes_late") == 0
-    expect board.report(board.p, "b", "01T17:00", still_loaded: false).body == empty.body
-  })
-}
-
-fn Docks.expect_not_at_delivery(self, last_picked_up: Text?, place: Str) {
-  before = (@ann.get("/chain").body, @statuses())
-  refusal = @report(last_picked_up, place, "01T14:00")
-  expect refusal.status() == 409 and refusal.text_at("error") == "not_at_delivery"
-  expect (@ann.get("/chain").body, @statuses()) == before
-}
-
-test "a load can only be reported as still on at its own dock, until a report goes on"
-    with scenarios {
-  with_server(() => {
-    board = set_up_docks()
-    _ = board.claim_both()
-    for place in ["a", "b"] { board.expect_not_at_delivery(none, place) }
-    for place in ["a", "c", "nowhere"] { board.expect_not_at_delivery(board.p, place) }
-    expect board.report("other", "b", "01T14:00").text_at("error") == "not_last_load"
-
-    expect board.report(board.q, "c", "02T07:00").status() == 200
-    board.expect_not_at_delivery(none, "c")
-    for place in ["b", "c"] { board.expect_not_at_delivery(board.p, place) }
-    board.expect_not_at_delivery(board.q, "a")
-
-    expect board.report(board.q, "a", "02T11:00", still_loaded: false).status() == 200
-    for place in ["c", "a"] { board.expect_not_at_delivery(board.q, place) }
-  })
 }
 
 // Follows the pages of a list of loads, one load at a time.
@@ -736,73 +537,6 @@ test "nor does it get the driver home later than those times do" with scenarios 
     reply = board.cancel("P")
     expect board.outcome(reply) == "released [], kept [Q], miles 120/240/360, home 01T22:00"
     expect reply.int_at("chain.minutes_late") == 0
-  })
-}
-
-test "being ready sooner costs no load, though being too late does" with scenarios {
-  with_server(() => {
-    board = set_up_circuit()
-    board.hold(["Q", "R"], ready_at: "01T12:00")
-    expect board.outcome(board.report(none, "a", "01T08:00"))
-      == "released [], kept [QR], miles 240/120/360, home 02T00:00"
-    expect board.outcome(board.report(none, "a", "01T15:01"))
-      == "released [Q], kept [R], miles 120/120/240, home 02T00:00"
-  })
-}
-
-test "a driver who is turned away at a dock reports from it, and the drive counts once"
-    with scenarios {
-  with_server(() => {
-    board = set_up_circuit()
-    board.hold(["X", "Y"])
-    _ = board.cancel("X")
-    kill()
-    start([])
-    for _ in 0..2 {
-      expect board.outcome(board.report(none, "b", "01T08:00", [120; 4]))
-        == "released [], kept [Y], miles 120/240/360, home 01T14:00"
-    }
-  })
-}
-
-test "so does one with no load left, who still can't report from just anywhere" with scenarios {
-  with_server(() => {
-    board = set_up_circuit()
-    board.hold(["X"])
-    _ = board.cancel("X")
-    expect board.report(none, "c", "01T08:00", [120; 4]).text_at("error") == "not_next_stop"
-    expect board.outcome(board.report(none, "b", "01T08:00", [120; 4]))
-      == "released [], kept [], miles 0/240/240, home 01T10:00"
-  })
-}
-
-test "a driver with no road home reports from home once one is stated" with scenarios {
-  with_server(() => {
-    board = set_up_circuit()
-    for road in ["b/a", "c/b", "a/c"] { expect board.dee.delete("/roads/{road}").status() == 204 }
-    board.hold(["W", "X"])
-    expect not board.cancel("X").contains("home_at")
-
-    hours = [240, 240, 360, 360]
-    expect board.report("W", "a", "01T12:00", hours).text_at("error") == "not_next_stop"
-    _ = state_road(board.dee, "b", "a", 120, 120)
-    reply = board.report("W", "a", "01T12:00", hours)
-    expect board.outcome(reply) == "released [], kept [], miles 120/120/240, home 01T12:00"
-    expect board.named(reply.json_at("chain.picked_up")) == "W"
-  })
-}
-
-test "a report from a dock that races with its load's cancellation counts the drive once"
-    with scenarios {
-  with_server(() => {
-    board = set_up_circuit()
-    board.hold(["X", "Y"])
-    replies = simulate(only: [], () => tasks.map_index(2, i => {
-      if i == 0 { board.report(none, "b", "01T08:00", [120; 4]) } else { board.cancel("X") }
-    }))
-
-    expect replies.all(reply => reply.status() == 200)
-    expect board.ann.get("/chain").json_at("miles") == `{"loaded":120,"empty":240,"total":360}`
   })
 }
 

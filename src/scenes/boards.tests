@@ -114,7 +114,7 @@ pub fn Board.add_load(edit self, letter: Str, take load: json.Writer) {
   @ids_by_letter[letter] = reply.text_at("id")
 }
 
-fn Board.id(self, letter: Str) -> Text { @ids_by_letter[letter] }
+pub fn Board.id(self, letter: Str) -> Text { @ids_by_letter[letter] }
 
 pub fn Board.path(self, letter: Str) -> Text { "/loads/{@id(letter)}" }
 

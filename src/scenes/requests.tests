@@ -61,13 +61,14 @@ pub fn due(take load: json.Writer, opens: Str, closes: Str) -> json.Writer {
 // cycle.
 pub type Used = [Int; 4]
 
-pub fn position(place: Str, ready_at: Str, used: Used) -> json.Writer {
+pub fn position(place: Str, ready_at: Str?, used: Used) -> json.Writer {
   hours = json.object()
     .put("driving_since_break", used[0])
     .put("driving_in_shift", used[1])
     .put("shift", used[2])
     .put("work_in_cycle", used[3])
-  json.object().put("place", place).put("ready_at", ready_at).object("used_minutes", hours)
+  sent = json.object().put("place", place).object("used_minutes", hours)
+  if ready_at is some(time) { sent.put("ready_at", time) } else { sent }
 }
 
 // What a driver sends in a search or a claim.
