@@ -4,7 +4,7 @@ import json
 import server/scenarios { Reply, TestClient }
 import /src/samples { us_rules }
 import ./requests {
-  Used, Wish, due, ending, hire, hire_with_id, in_march, in_may, new_load, position, state_road,
+  Used, Wish, due, hire, hire_with_id, in_march, in_may, new_load, position, state_road,
 }
 
 // Dee is the dispatcher and Ann is the driver. They send each request, unless it's `by` someone
@@ -151,11 +151,15 @@ pub fn Board.cancel(self, letter: Str, by: TestClient? = none) -> Reply {
 
 // Ends the sender's own chain.
 pub fn Board.end(self, last_picked_up: Str?, by: TestClient? = none) -> Reply {
-  (by else @ann).post("/chain/end", ending(last_picked_up.map(letter => @id(letter))))
+  (by else @ann).post("/chain/end", @ending(last_picked_up))
 }
 
 pub fn Board.end_for_ann(self, last_picked_up: Str?, by: TestClient? = none) -> Reply {
-  (by else @dee).post("/chains/{@ann_id}/end", ending(last_picked_up.map(letter => @id(letter))))
+  (by else @dee).post("/chains/{@ann_id}/end", @ending(last_picked_up))
+}
+
+fn Board.ending(self, last_picked_up: Str?) -> Text {
+  json.object().put("last_picked_up", last_picked_up.map(letter => @id(letter))).finish()
 }
 
 // Replies

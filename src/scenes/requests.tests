@@ -78,10 +78,6 @@ pub fn Wish.json(self) -> json.Writer {
   position(@place, @ready_at, @used).put("home", @home).put("home_by", @home_by)
 }
 
-pub fn ending(last_picked_up: Text?) -> Text {
-  json.object().put("last_picked_up", last_picked_up).finish()
-}
-
 // A line for each leg, with the day and time at which each step ends.
 pub fn schedule(legs: Str) -> List<Text> {
   var lines = List<Text>()
