@@ -1,17 +1,12 @@
 import random
 import ./hours { Hours, fresh }
 import ./loads { Window }
-import ./logbook { Standing }
 import ./roads { Roads }
-import ./samples { roads_of, terms, us_rules }
+import ./samples { described, position, roads_of, terms, us_rules }
 
 // A ring of four places, with a short cut from b to c's neighbor d. Only d leads home to a.
 fn ring() -> Roads {
   roads_of([("a", "b", 100), ("b", "c", 100), ("c", "d", 100), ("d", "a", 100), ("b", "d", 50)])
-}
-
-fn position(place: Place, time: Minute, hours: Hours = fresh) -> Position {
-  Position { place, standing: Standing { time, hours } }
 }
 
 fn chain_of(loads: [Load], home_by: Minute = 400) -> Chain {
@@ -125,7 +120,7 @@ test "a wait with the load on is stretched if that keeps a later load" {
   later = report_at_dock(chain, 1, Hours { ..fresh, shift: 800 })
   steps = later.delivery?.log.steps else panic("no delivery is shown")
   expect later.held().size == held
-  expect steps.map(step => "{step.activity.name} {step.minutes}") == [wait]
+  expect described(steps) == wait
 }
 
 test "a truck that has come back to a dock by way of another stop has gone on past it" {
@@ -188,8 +183,7 @@ test "a driver may both leave later and take a break at the pickup, to keep to a
   loads = [Load { id: "ab", terms: terms("a", "b", 400, 400) }, Load { id: "bc", terms: due }]
   chain = Chain(wish, offers.plan(planner, wish, loads)).after_cancellation(planner, "ab")
   expect chain.held() == ["bc"] and chain.homeward?.log.end.time == 1_090
-  expect chain.trip.hauls[0].approach.log.steps.map(step => "{step.activity.name} {step.minutes}")
-    == ["waiting 400", "driving 400", "waiting 30"]
+  expect described(chain.trip.hauls[0].approach.log.steps) == "waiting 400, driving 400, waiting 30"
 }
 
 const places: List<Place> = ["a", "b", "c", "d", "e"]

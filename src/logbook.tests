@@ -1,14 +1,10 @@
 import ./hours { fresh }
-import ./samples { us_rules }
-
-fn described(log: Log) -> Text {
-  log.steps.map(step => "{step.activity.name} {step.minutes}").join(", ")
-}
+import ./samples { described, us_rules }
 
 fn drive_from(hours: Hours, minutes: Size) -> Text {
   var log = Log(Standing { time: 0, hours })
   log.drive(us_rules, minutes)
-  described(log)
+  described(log.steps)
 }
 
 test "a drive that ends just at a limit needs no time off" {
@@ -23,7 +19,7 @@ test "a minute more needs a break or a rest" {
 }
 
 fn ways_from(hours: Hours, minutes: Size) -> List<Text> {
-  Log(Standing { time: 0, hours }).ways_to_drive(us_rules, minutes).map(way => described(way))
+  Log(Standing { time: 0, hours }).ways_to_drive(us_rules, minutes).map(way => described(way.steps))
 }
 
 test "at a limit, each kind of time off that lets the driver go on is tried" {

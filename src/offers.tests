@@ -1,7 +1,5 @@
-import ./hours { fresh }
 import ./loads { Terms }
-import ./logbook { Standing }
-import ./samples { roads_of, terms, us_rules }
+import ./samples { position, roads_of, terms, us_rules }
 
 // Plans for a fresh driver who lives in a, and is there at minute 0. No road leaves e.
 fn plan_from_home(home_by: Minute, all_terms: [Terms]) -> Offer {
@@ -13,7 +11,7 @@ fn plan_from_home(home_by: Minute, all_terms: [Terms]) -> Offer {
     ("d", "a", 30),
     ("a", "e", 10),
   ])
-  start = Position { place: "a", standing: Standing { time: 0, hours: fresh } }
+  start = position("a", 0)
   loads = all_terms.map(each_terms => Load { id: each_terms.origin, terms: each_terms })
   plan(Planner { roads, rules: us_rules }, Wish { start, home: "a", home_by }, loads)
 }

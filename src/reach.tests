@@ -7,7 +7,7 @@ import ./loads { Terms, Window }
 import ./logbook { Log, Standing }
 import ./offers { Wish }
 import ./roads { Place, Roads }
-import ./samples { any_rules, roads_of, terms, us_rules }
+import ./samples { any_hours, any_rules, position, roads_of, terms, us_rules }
 import ./trips { Haul }
 import ./unloading { empty_positions }
 
@@ -27,17 +27,6 @@ fn least_minutes(rules: RestRules, used: Hours, minutes: Size, to_beat: Int = 1_
   least
 }
 
-fn any_hours(edit rng: random.Rng) -> Hours {
-  driving_since_break = rng.below(500)
-  driving_in_shift = driving_since_break + rng.below(2) * rng.below(200)
-  Hours {
-    driving_since_break,
-    driving_in_shift,
-    shift: driving_in_shift + rng.below(400),
-    work_in_cycle: driving_in_shift + rng.below(4_200),
-  }
-}
-
 test "no time off is wasted on the way to a load, with one, or home" (seed: u32) {
   var rng = random.new(seed)
   (used, minutes) = (any_hours(edit rng), 1 + rng.below([600, 3_600][rng.below(2)]))
@@ -45,7 +34,7 @@ test "no time off is wasted on the way to a load, with one, or home" (seed: u32)
 
   roads = roads_of([("a", "b", minutes), ("b", "c", 1)])
   planner = Planner { roads, rules: us_rules }
-  start = Position { place: "a", standing: Standing { time: 0, hours: used } }
+  start = position("a", 0, used)
   first = Load { id: "ab", terms: terms("a", "b", 0, 0) }
   for closes in [soonest - 1, soonest] {
     next = Load { id: "bc", terms: terms("b", "c", 0, closes) }
@@ -59,12 +48,8 @@ test "no time off is wasted on the way to a load, with one, or home" (seed: u32)
 
 test "a load is kept if any of the starts reaches it" {
   planner = Planner { roads: roads_of([("a", "b", 100), ("b", "c", 1)]), rules: us_rules }
-  tired = Position {
-    place: "a",
-    standing: Standing { time: 0, hours: Hours { ..fresh, shift: 800 } },
-  }
-
-  rested = Position { place: "a", standing: Standing { time: 50, hours: fresh } }
+  tired = position("a", 0, Hours { ..fresh, shift: 800 })
+  rested = position("a", 50)
   for (origin, destination, closes, start) in [("a", "b", 0, tired), ("b", "c", 150, rested)] {
     load = Load { id: "1", terms: terms(origin, destination, 0, closes) }
     trips = keep_reachable(planner, [tired, rested], [load])
@@ -206,7 +191,7 @@ fn expect_best_time_off(edit rng: random.Rng, rules: RestRules, minutes: [Size])
   planner = Planner { roads, rules }
   has_windows = each(false, true)
   hours = if rng.below(4) == 0 { fresh } else { any_hours(edit rng) }
-  start = Position { place: "a", standing: Standing { time: 0, hours } }
+  start = position("a", 0, hours)
 
   var ways: List<Way> = [Way { standing: start.standing }], held = List<Load>()
   var on_board: Terms? = none
@@ -309,7 +294,7 @@ fn minutes_between(planner: Planner, from: Place, to: Place) -> Size {
 // Claims three loads. A pickup has often long been open, so that a driver who sets out sooner
 // loads sooner, and then spends their shift waiting for a delivery.
 fn any_chain(edit rng: random.Rng, planner: Planner, hours: Hours) -> Chain {
-  start = Position { place: "a", standing: Standing { time: 0, hours } }
+  start = position("a", 0, hours)
   wish = Wish { start, home: "h", home_by: 1_000_000 }
   var held = List<Load>()
   for i in [1, 3, 5] {
@@ -409,7 +394,7 @@ fn expect_no_loss_if_sooner(minutes: [Size], worked: Size, rows: [(Int, Int, Int
   })
 
   hours = Hours { ..fresh, work_in_cycle: worked }
-  var start = Position { place: "a", standing: Standing { time: 0, hours } }
+  var start = position("a", 0, hours)
   wish = Wish { start, home: "h", home_by: 900_000 }
   chain = Chain(wish, offers.plan(planner, wish, loads))
   start.standing.time = -450

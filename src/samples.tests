@@ -1,9 +1,12 @@
 // Values that several test files use.
 import random
 import server/store
-import ./hours { RestRules }
+import ./clock { Minute }
+import ./hours { Hours, RestRules, fresh }
 import ./loads { Pay, Terms }
+import ./logbook { Standing, Step }
 import ./roads { Place, Road, Roads }
+import ./trips { Position }
 
 // A break of 30 minutes after 8 hours, 11 hours of driving in a shift of 14, and 70 in a cycle.
 pub const us_rules = RestRules {
@@ -27,6 +30,21 @@ pub fn any_rules(edit rng: random.Rng) -> RestRules {
     max_work_in_cycle: 60 + rng.below(4_000),
     restart_minutes: rest + rng.below(1_500),
   }
+}
+
+pub fn any_hours(edit rng: random.Rng) -> Hours {
+  driving_since_break = rng.below(500)
+  driving_in_shift = driving_since_break + rng.below(2) * rng.below(200)
+  Hours {
+    driving_since_break,
+    driving_in_shift,
+    shift: driving_in_shift + rng.below(400),
+    work_in_cycle: driving_in_shift + rng.below(4_200),
+  }
+}
+
+pub fn position(place: Place, time: Minute, hours: Hours = fresh) -> Position {
+  Position { place, standing: Standing { time, hours } }
 }
 
 // A load that takes no time at the dock.
@@ -53,4 +71,9 @@ pub fn roads_of(stated: [(Place, Place, Int)]) -> Roads {
   var roads: Roads = store.Table()
   for (from, to, minutes) in stated { roads.put((from, to), Road { miles: minutes, minutes }) }
   roads
+}
+
+// As in "driving 480, short_break 30".
+pub fn described(steps: [Step]) -> Text {
+  steps.map(step => "{step.activity.name} {step.minutes}").join(", ")
 }

@@ -2,14 +2,13 @@ import random
 import ./chains { Chain }
 import ./hours { Hours, RestRules, fresh }
 import ./loads { Terms, Window }
-import ./logbook { Standing }
 import ./roads { Place, Roads }
-import ./samples { any_rules, roads_of, terms, us_rules }
+import ./samples { any_rules, position, roads_of, terms, us_rules }
 import ./trips { Haul, Leg, Position }
 
 // Names each chain that a fresh driver in a is offered by the positions of its loads.
 fn chains(roads: Roads, home_by: Minute, all_terms: [Terms]) -> List<Text> {
-  start = Position { place: "a", standing: Standing { time: 0, hours: fresh } }
+  start = position("a", 0)
   loads = List.filled_by(all_terms.size, i => Load { id: "{i}", terms: all_terms[i] })
   best_offers(
     Planner { roads, rules: us_rules },
@@ -50,7 +49,7 @@ test "a chain has at most three loads, and none twice" {
 
 test "a chain whose last unloading passes the cycle's limit is offered with no restart" {
   hours = Hours { ..fresh, work_in_cycle: 4_100 }
-  start = Position { place: "a", standing: Standing { time: 0, hours } }
+  start = position("a", 0, hours)
   load = Load { id: "ab", terms: Terms { ..terms("a", "b", 0, 0), unloading_minutes: 60 } }
   planner = Planner { roads: there_and_back(), rules: us_rules }
   found = best_offers(planner, Wish { start, home: "b", home_by: 160 }, [load], 1)
@@ -89,7 +88,7 @@ fn sample(seed: u32) -> Sample {
     work_in_cycle: driven + rng.below(2_000),
   }
 
-  start = Position { place: places[rng.below(4)], standing: Standing { time: 0, hours } }
+  start = position(places[rng.below(4)], 0, hours)
   wish = Wish { start, home: places[rng.below(4)], home_by: rng.below(30 * scale) }
   Sample { roads: roads_of(stated), rules, wish, loads }
 }
@@ -262,7 +261,7 @@ fn arrival(rules: RestRules, leg: Leg) -> Position {
     }
   }
 
-  Position { place: leg.to, standing: Standing { time, hours } }
+  position(leg.to, time, hours)
 }
 
 fn expect_no_loss_at_docks(board: Sample) {
@@ -377,7 +376,7 @@ test "a search that runs out of budget says so, and offers what it has found" (
 }
 
 test "loads that all tie can't be told apart by a bound, so the budget ends the search" {
-  start = Position { place: "a", standing: Standing { time: 0, hours: fresh } }
+  start = position("a", 0)
   loads = List.filled_by(100, i => Load { id: "{i}", terms: terms("a", "b", 0, 9_000) })
   planner = Planner { roads: there_and_back(), rules: us_rules }
   found =
@@ -387,7 +386,7 @@ test "loads that all tie can't be told apart by a bound, so the budget ends the 
 
 // Ten loads that tie, so that each of their 820 chains is scheduled.
 fn search_ties(rules: RestRules, minutes: Int, opens: Minute, budget: Int) -> Found {
-  start = Position { place: "a", standing: Standing { time: 0, hours: fresh } }
+  start = position("a", 0)
   loads = List.filled_by(10, i => Load { id: "{i}", terms: terms("a", "b", opens, 900_000) })
   planner = Planner { roads: roads_of([("a", "b", minutes), ("b", "a", minutes)]), rules }
   best_offers(planner, Wish { start, home: "a", home_by: 900_000 }, loads, 1, budget)
@@ -403,7 +402,7 @@ test "a schedule with many stops uses more of the budget" {
 }
 
 test "so does a road with many choices of time off to weigh" {
-  start = Position { place: "a", standing: Standing { time: 0, hours: fresh } }
+  start = position("a", 0)
   loads = List.filled_by(50, i => Load { id: "{i}", terms: terms("a", "b", 0, 0) })
   for (minutes_home, is_complete) in [(3_840, false), (3_841, true)] {
     roads = roads_of([("a", "b", 60), ("b", "c", minutes_home)])
@@ -415,7 +414,7 @@ test "so does a road with many choices of time off to weigh" {
 
 // Searches 50 loads from a to b that tie, for a driver who is in a at minute 0.
 fn search_due(hours: Hours, minutes: Int, delivery: Window, home_by: Minute, budget: Int) -> Found {
-  start = Position { place: "a", standing: Standing { time: 0, hours } }
+  start = position("a", 0, hours)
   loads =
     List.filled_by(50, i => Load { id: "{i}", terms: Terms { ..terms("a", "b", 0, 0), delivery } })
   planner = Planner { roads: roads_of([("a", "b", minutes)]), rules: us_rules }
@@ -439,7 +438,7 @@ test "nor does a delivery that opens after the promise" {
 test "a restart that's due may be taken in the wait for a delivery" {
   roads = roads_of([("a", "b", 60), ("b", "a", 60)])
   hours = Hours { ..fresh, work_in_cycle: 4_140 }
-  start = Position { place: "a", standing: Standing { time: 0, hours } }
+  start = position("a", 0, hours)
   due = Terms { ..terms("a", "b", 0, 0), delivery: Window { opens: 2_100, closes: 2_100 } }
   wish = Wish { start, home: "a", home_by: 2_160 }
   found = best_offers(Planner { roads, rules: us_rules }, wish, [Load { id: "ab", terms: due }], 1)
@@ -482,7 +481,7 @@ fn office_hours(seed: u32, towns: Int, load_count: Size) -> Sample {
   }
 
   home = places[rng.below(towns)]
-  start = Position { place: home, standing: Standing { time: rng.below(1_200), hours: fresh } }
+  start = position(home, rng.below(1_200))
   wish = Wish { start, home, home_by: 7 * minutes_in_day }
   Sample { roads: roads_of(stated), rules: us_rules, wish, loads }
 }

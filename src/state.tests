@@ -2,13 +2,10 @@
 // would notice if a rule were weakened.
 import ./access { Role }
 import ./holding
-import ./hours { fresh }
 import ./loads { Posting }
-import ./logbook { Standing }
 import ./offers { Wish }
 import ./roads { Road }
-import ./samples { roads_of, terms, us_rules }
-import ./trips { Position }
+import ./samples { position, roads_of, terms, us_rules }
 
 fn is_allowed(before: State, member: Str, role: Role, make_edit: fn(edit State)) -> Bool {
   var after = copy before, tx = saved_state.fake_tx(member, Moment.epoch(), role.rank)
@@ -51,7 +48,7 @@ fn board_with_chain() -> State {
     state.loads.put(id, Posting { terms: terms("a", "b", 0, 60), status: :open })
   }
 
-  start = Position { place: "a", standing: Standing { time: 0, hours: fresh } }
+  start = position("a", 0)
   _ = holding.claim_chain(edit state, "ann", Wish { start, home: "b", home_by: 60 }, ["1"])
   state
 }
@@ -97,7 +94,7 @@ test "a load is picked up only by its holder, and then stays theirs" {
 
 fn board_with_pickup() -> State {
   var state = board_with_chain()
-  at_dock = Position { place: "b", standing: Standing { time: 10, hours: fresh } }
+  at_dock = position("b", 10)
   _ = holding.report_delay(edit state, "ann", "1", at_dock, still_loaded: true, now: 10)
   state
 }
@@ -112,7 +109,7 @@ test "a load isn't removed while it's in a chain" {
 test "a saved chain whose picked-up load was removed still goes on, and ends" {
   var state = board_with_pickup()
   state.loads.remove("1")
-  empty = Position { place: "b", standing: Standing { time: 20, hours: fresh } }
+  empty = position("b", 20)
   expect is_allowed(state, "ann", :driver, board => {
     expect holding.report_delay(edit board, "ann", "1", empty, false, 20).chain.pay_cents() == 100
   })

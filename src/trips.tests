@@ -1,15 +1,14 @@
 import ./hours { Hours, fresh }
 import ./loads { Window }
-import ./samples { roads_of, terms, us_rules }
+import ./samples { described, position, roads_of, terms, us_rules }
 
 // Describes each way for a driver in a, at minute 0, to haul this load.
 fn ways(hours: Hours, load_terms: Terms) -> List<Text> {
   roads = roads_of([("a", "b", 60), ("b", "c", 100)])
-  start = Position { place: "a", standing: Standing { time: 0, hours } }
+  start = position("a", 0, hours)
   planner = Planner { roads, rules: us_rules }
   planner.extend([Trip { start }], Load { id: "1", terms: load_terms }).map(trip => {
-    steps = trip.hauls[0].approach.log.steps + trip.hauls[0].carry.log.steps
-    steps.map(step => "{step.activity.name} {step.minutes}").join(", ")
+    described(trip.hauls[0].approach.log.steps + trip.hauls[0].carry.log.steps)
   })
 }
 
@@ -99,7 +98,7 @@ test "the ways to haul a long chain stay few, even if a restart is little more t
   }
 
   planner = Planner { roads: roads_of([("a", "b", 457), ("b", "a", 450)]), rules }
-  start = Position { place: "b", standing: Standing { time: 0, hours: fresh } }
+  start = position("b", 0)
   var trips: List<Trip> = [Trip { start }]
   for id in 0..3 {
     trips = planner.extend(trips, Load { id: "{id}", terms: terms("a", "b", 0, 9_000_000) })
