@@ -21,7 +21,7 @@ test "the empty drive home counts toward the promise, to the minute" {
   expect plan_from_home(359, [terms("b", "c", 0, 60)]) fails :home_too_late
 }
 
-test "so does a break on the way" {
+test "a break on the way counts toward the promise" {
   chain = [terms("b", "c", 0, 60), terms("c", "d", 0, 160)]
   expect plan_from_home(520, chain).home_at() == 490 + 30
   expect plan_from_home(519, chain) fails :home_too_late

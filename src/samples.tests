@@ -77,3 +77,10 @@ pub fn roads_of(stated: [(Place, Place, Int)]) -> Roads {
 pub fn described(steps: [Step]) -> Text {
   steps.map(step => "{step.activity.name} {step.minutes}").join(", ")
 }
+
+pub const stops: List<Place> = ["a", "b", "c", "d", "e", "f", "g", "h"]
+
+// The road to each of the seven stops after a takes the same time from anywhere.
+pub fn roads_to_stops(minutes: [Size]) -> Roads {
+  roads_of(stops.flat_map(from => List.filled_by(7, i => (from, stops[i + 1], Int(minutes[i])))))
+}
