@@ -19,16 +19,36 @@ RULES = {
     "max_work_in_cycle": 4200, "restart_minutes": 2040,
 }
 FRESH = {"driving_since_break": 0, "driving_in_shift": 0, "shift": 0, "work_in_cycle": 0}
-rng = random.Random(1)
 
 
-def start_server(data="data"):
-    settings = dict(os.environ, DATA=data, ADMIN_NAME="boss", ADMIN_PASSWORD=PASSWORD)
-    with open("server.log", "a") as log:
-        server = subprocess.Popen(
-            [os.environ["PROGRAM"]], env=settings, stdout=subprocess.PIPE, stderr=log)
-    assert server.stdout.readline(), "the server didn't start"
-    return server
+class Server:
+    """The built program, on its own store. It runs for as long as a `with` block does."""
+
+    def __init__(self, data):
+        self.data = data
+
+    def __enter__(self):
+        self.start()
+        return self
+
+    def __exit__(self, failure, *_):
+        try:
+            if not failure:
+                self.process.terminate()
+                assert self.process.wait(10) == 0
+        finally:
+            self.kill()
+
+    def start(self):
+        settings = dict(os.environ, DATA=self.data, ADMIN_NAME="boss", ADMIN_PASSWORD=PASSWORD)
+        with open("server.log", "a") as log:
+            self.process = subprocess.Popen(
+                [os.environ["PROGRAM"]], env=settings, stdout=subprocess.PIPE, stderr=log)
+        assert self.process.stdout.readline(), "the server didn't start"
+
+    def kill(self):
+        self.process.kill()
+        self.process.wait()
 
 
 def call(token, method, path, body=None, allowed=(200, 201, 204)):
@@ -44,18 +64,22 @@ def call(token, method, path, body=None, allowed=(200, 201, 204)):
     return json.loads(text) if text else None
 
 
+def log_in_as_admin():
+    return call(None, "POST", "/login", {"name": "boss", "password": PASSWORD})["token"]
+
+
 def after(minutes):
     return (START + timedelta(minutes=minutes)).strftime("%Y-%m-%dT%H:%M:%SZ")
 
 
-def office_hours(opens, minutes):
+def office_hours(rng, opens, minutes):
     """07:00 to 17:00 on the day that a load could be delivered or the next. START is midnight."""
     arrival = opens + 60 + minutes + minutes // 660 * 600
     day = math.ceil((arrival - 17 * 60) / 1440) + rng.randrange(2)
     return day * 1440 + 7 * 60, day * 1440 + 17 * 60
 
 
-def no_time_to_rest(opens, minutes):
+def no_time_to_rest(rng, opens, minutes):
     """A window that may be posted, but that often can't be met."""
     return opens + 60 + minutes, opens + 60 + minutes + rng.randrange(240)
 
@@ -68,7 +92,7 @@ def post_board(boss, rows, loads):
         list(pool.map(lambda load: call(boss, "POST", "/loads", load), loads))
 
 
-def fill_board(boss, places=PLACES, window=None):
+def fill_board(boss, rng, places=PLACES, window=None):
     """States a road between every two places, and posts a week of loads. Returns the roads."""
     spots = {f"p{i}": (rng.uniform(0, 2500), rng.uniform(0, 1200)) for i in range(places)}
     roads = {}
@@ -88,7 +112,7 @@ def fill_board(boss, places=PLACES, window=None):
             "pay_cents": int(road["miles"] * rng.uniform(180, 300)),
         })
         if window:
-            first, last = window(opens, road["minutes"])
+            first, last = window(rng, opens, road["minutes"])
             loads[-1].update(delivery_opens=after(first), delivery_closes=after(last))
     post_board(boss, rows, loads)
     return roads
@@ -146,9 +170,36 @@ def claim_first_free(token, sent, offers):
     return None
 
 
-def search_with_windows(boss, window):
+def search_for_fresh_and_tired_drivers(driver, roads):
+    for place, home, days in [("p0", "p0", 2), ("p1", "p1", 5), ("p2", "p3", 7), ("p4", "p5", 300)]:
+        search(driver, wish(place, home, days), roads)
+    for worked in [1500, 2000, 3000, 4140]:
+        search(driver, wish("p2", "p3", 7, worked), roads)
+
+
+def race_for_offers(drivers, roads):
+    """Has the drivers claim from the same offers at once. Returns the chains that they get."""
+    sent = wish("p6", "p6", 7)
+    offers = search(drivers[0], sent, roads)
+    with ThreadPoolExecutor(DRIVERS) as pool:
+        chains = list(filter(None, pool.map(lambda d: claim_first_free(d, sent, offers), drivers)))
+    claimed = [load for chain in chains for load in chain["loads"]]
+    assert chains and len(set(claimed)) == len(claimed)
+    return chains
+
+
+def keep_chains_through_a_kill(server, boss, chains):
+    server.kill()
+    server.start()
+    held = {load: chain["driver"] for chain in chains for load in chain["loads"]}
+    on_board = call(boss, "GET", "/loads?status=held")["loads"]
+    assert {load["id"]: load["driver"] for load in on_board} == held
+    assert call(boss, "GET", "/chains")["chains"] == sorted(chains, key=lambda c: c["driver"])
+
+
+def search_with_windows(boss, rng, window):
     """Searches a week of loads over 200 places, all of which have delivery windows."""
-    roads = fill_board(boss, 200, window)
+    roads = fill_board(boss, rng, 200, window)
     for worked in [0, 1500, 3000, 4140]:
         for offer in search(boss, wish("p2", "p3", 7, worked), roads):
             for leg in filter(lambda leg: "load" in leg, offer["legs"]):
@@ -227,53 +278,36 @@ def haul_long_roads(boss, rules, minutes, name, has_windows=False):
     assert chain["miles"] == {"loaded": 2000, "empty": 3000, "total": 5000}
 
 
-def start_afresh(data):
-    """Replaces the server with one on an empty store, and returns the admin's token."""
-    global server
-    server.terminate()
-    assert server.wait(10) == 0
-    server = start_server(data)
-    return call(None, "POST", "/login", {"name": "boss", "password": PASSWORD})["token"]
-
-
-server = start_server()
-try:
-    boss = call(None, "POST", "/login", {"name": "boss", "password": PASSWORD})["token"]
-    roads = fill_board(boss)
-    drivers = [hire(boss, f"driver{i}") for i in range(DRIVERS)]
-    for place, home, days in [("p0", "p0", 2), ("p1", "p1", 5), ("p2", "p3", 7), ("p4", "p5", 300)]:
-        search(drivers[0], wish(place, home, days), roads)
-    for worked in [1500, 2000, 3000, 4140]:
-        search(drivers[0], wish("p2", "p3", 7, worked), roads)
-
-    sent = wish("p6", "p6", 7)
-    offers = search(drivers[0], sent, roads)
-    with ThreadPoolExecutor(DRIVERS) as pool:
-        chains = list(filter(None, pool.map(lambda d: claim_first_free(d, sent, offers), drivers)))
-    held = {load: chain["driver"] for chain in chains for load in chain["loads"]}
-    assert chains and len(held) == sum(len(chain["loads"]) for chain in chains)
-
-    server.kill()
-    server.wait()
-    server = start_server()
-    on_board = call(boss, "GET", "/loads?status=held")["loads"]
-    assert {load["id"]: load["driver"] for load in on_board} == held
-    assert call(boss, "GET", "/chains")["chains"] == sorted(chains, key=lambda c: c["driver"])
-
+def haul_long_roads_under_each_rule(boss):
     hourly = dict(RULES, max_driving_between_breaks=60)
     odd = dict(hourly, max_driving_in_shift=67, max_work_in_cycle=630)
     for rules, minutes, name in [(RULES, 3840, "far"), (hourly, 14_400, "farthest"), (odd, 480, "odd")]:
         haul_long_roads(boss, rules, minutes, name)
         haul_long_roads(boss, rules, minutes, f"{name}-timed", has_windows=True)
 
+
+def main():
+    rng = random.Random(1)
+    with Server("large") as server:
+        boss = log_in_as_admin()
+        roads = fill_board(boss, rng)
+        drivers = [hire(boss, f"driver{i}") for i in range(DRIVERS)]
+        search_for_fresh_and_tired_drivers(drivers[0], roads)
+        chains = race_for_offers(drivers, roads)
+        keep_chains_through_a_kill(server, boss, chains)
+        haul_long_roads_under_each_rule(boss)
+
     for window in [office_hours, no_time_to_rest]:
-        search_with_windows(start_afresh(window.__name__), window)
+        with Server(window.__name__):
+            search_with_windows(log_in_as_admin(), rng, window)
 
-    offers = search_short_hauls(start_afresh("next_day"), 1, days_to_deliver=1, ready_hour=6)
-    assert offers[0]["cents_per_day"] >= 44_089 and offers[9]["cents_per_day"] >= 43_369
-    search_short_hauls(start_afresh("two_days"), 4, days_to_deliver=2, ready_hour=18)
+    with Server("next_day"):
+        offers = search_short_hauls(log_in_as_admin(), 1, days_to_deliver=1, ready_hour=6)
+        assert offers[0]["cents_per_day"] >= 44_089 and offers[9]["cents_per_day"] >= 43_369
 
-    server.terminate()
-    assert server.wait(10) == 0
-finally:
-    server.kill()
+    with Server("two_days"):
+        search_short_hauls(log_in_as_admin(), 4, days_to_deliver=2, ready_hour=18)
+
+
+if __name__ == "__main__":
+    main()
