@@ -2,7 +2,7 @@
 import error
 import server/saved_state { Tx }
 import server/store
-import ./access { Role }
+import ./access
 import ./chains { Chain }
 import ./clock { Minute }
 import ./hours { RestRules }
@@ -32,10 +32,11 @@ pub fn State.listing(self, id: Str) -> Listing? {
   Listing { terms: posting.terms, stage: posting.status.stage() }
 }
 
-// Whether the load is in its driver's chain. One that's been picked up is, until that chain ends.
-pub fn State.has_in_chain(self, id: Str, posting: Posting) -> Bool {
-  chain = @chains.get(posting.status.driver() else return false) else return false
-  chain.held().has(id) or chain.picked_up().has(id)
+// A load can't be removed while it's in its driver's chain. One that's been picked up stays in that
+// chain until it ends.
+pub fn State.may_remove(self, id: Str, posting: Posting) -> Bool {
+  chain = @chains.get(posting.status.driver() else return true) else return true
+  not chain.held().has(id) and not chain.picked_up().has(id)
 }
 
 // The loads that nobody holds, and whose windows haven't closed before `earliest`.
@@ -124,18 +125,19 @@ pub State is saved_state.Stored {
     tx.guard_rule(
       "a load isn't removed while it's in a chain",
       loads.all_changes(before.loads, (id, was, now) => {
-        now is not none or not (was is some(posting) and after.has_in_chain(id, posting))
+        if now is none and was is some(posting) { after.may_remove(id, posting) } else { true }
       }),
     )
 
-    // No route can break the two rules before that one, revive a load or lose a chain's, starting
-    // from any state that the routes can lead to.
+    // Every route is proved to keep these, starting from any state that the routes can lead to.
     if not tx.skips_proof {
       proved require if before.is_valid() { after.is_valid() }
       proved require if before.is_valid() { chains_agree and loads_agree }
       proved require if before.is_valid() { pickups_stand }
       proved require if before.is_valid() { revives_no_load(before, after) }
-      proved require if before.is_valid() and before.lists_pickups() { after.lists_pickups() }
+      proved require if before.is_valid() and before.has_every_picked_up_load() {
+        after.has_every_picked_up_load()
+      }
     }
   }
 }
@@ -153,7 +155,7 @@ pub spec fn stays_valid(before: State, after: State) -> Bool {
   if before.is_valid() {
     after.is_valid()
       and revives_no_load(before, after)
-      and (if before.lists_pickups() { after.lists_pickups() })
+      and (if before.has_every_picked_up_load() { after.has_every_picked_up_load() })
       and every id: Text { pickup_stands(before.loads.row(id), after.loads.row(id)) }
   }
 }
@@ -162,16 +164,16 @@ pub spec fn stays_valid(before: State, after: State) -> Bool {
 spec fn revives_no_load(before: State, after: State) -> Bool {
   every driver: Text {
     every id: Text {
-      if before.loads.row(id) is none and after.is_in_chain(id, driver) {
-        before.is_in_chain(id, driver)
+      if before.loads.row(id) is none and after.chain_has(driver, id) {
+        before.chain_has(driver, id)
       }
     }
   }
 }
 
-// A chain's picked-up loads are on the board too. This isn't part of `is_valid`, since saved data
-// may have a chain whose picked-up load was removed.
-pub spec fn State.lists_pickups(self) -> Bool {
+// No load that a chain has picked up has been removed from the board. This isn't part of
+// `is_valid`, since an earlier build could remove one, and its saved data still opens.
+pub spec fn State.has_every_picked_up_load(self) -> Bool {
   every driver: Text {
     every id: Text {
       if @chains.row(driver) is some(chain) and chain.picked_up().has(id) {
@@ -181,7 +183,7 @@ pub spec fn State.lists_pickups(self) -> Bool {
   }
 }
 
-spec fn State.is_in_chain(self, id: Text, driver: Text) -> Bool {
+spec fn State.chain_has(self, driver: Text, id: Text) -> Bool {
   @chains.row(driver) is some(chain) and (chain.held().has(id) or chain.picked_up().has(id))
 }
 
@@ -203,7 +205,9 @@ spec fn State.is_valid_chain(self, driver: Text, chain: Chain) -> Bool {
   }
 }
 
-pub proof fn new_state_is_valid() { claim State {}.is_valid() and State {}.lists_pickups() }
+pub proof fn new_state_is_valid() {
+  claim State {}.is_valid() and State {}.has_every_picked_up_load()
+}
 
 pub proof fn no_load_is_held_for_two_drivers(state: State, id: Text, one: Text, other: Text) {
   require state.is_valid()

@@ -239,7 +239,7 @@ pub fn answer_show(state: State, id: Str, shows_driver: Bool) -> LoadView {
 
 fn remove(caller: Dispatcher, request: Request, id: Str) -> Response {
   database.write(request, caller, (state, _) => {
-    if state.has_in_chain(id, error.found(state.loads.get(id))) {
+    if not state.may_remove(id, error.found(state.loads.get(id))) {
       fail error.conflict("a driver holds this load", code: "load_held")
     }
 
