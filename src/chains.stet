@@ -2,10 +2,11 @@
 import ./clock { Minute }
 import ./loads { Load, Terms, are_distinct }
 import ./offers { Mileage, Offer, Wish }
+import ./planning { Planner }
 import ./reach { keeps_all_it_can, ways_to_go_on }
 import ./roads { Miles, Place }
 import ./timetable { ways_to_keep_times }
-import ./trips { Haul, Leg, Planner, Position, Trip }
+import ./trips { Haul, Leg, Position, Trip }
 import ./unloading { Delivery, empty_positions }
 
 // A leg that comes before the driver's last report. Its schedule no longer applies.

@@ -3,9 +3,10 @@ import ./chains { Chain, ReportRefusal }
 import ./clock { Minute }
 import ./loads { Listing, Load, Postings, Status, are_distinct }
 import ./offers { Offer, Wish, keeps_promise, max_loads }
+import ./planning { Planner }
 import ./search { Found }
 import ./state { State, stays_valid }
-import ./trips { Planner, Position }
+import ./trips { Position }
 
 // The best chains of the loads that are on the board.
 pub fn find_offers(state: State, wish: Wish, count: Size) -> Found {

@@ -5,8 +5,8 @@ import ./hours { RestRules, fresh }
 import ./loads { Load, Terms }
 import ./logbook { Standing }
 import ./offers { Wish }
+import ./planning { Planner }
 import ./roads { Place }
-import ./trips { Planner }
 
 // Two lower bounds on a time, since neither is close for every trip. The first leaves out rests,
 // which suits a short trip. The second charges each minute of driving its share of a rest, and is

@@ -1,8 +1,9 @@
 // Turns a few loads into an offer that ends at home on time, and says what an offer is worth.
 import ./clock { Minute }
 import ./loads { Load }
+import ./planning { Planner, extend_misses_no_way }
 import ./roads { Place }
-import ./trips { Haul, Leg, Planner, Position, Trip, extend_misses_no_way }
+import ./trips { Haul, Leg, Position, Trip }
 
 pub const max_loads = 3
 pub const minutes_in_day = 1_440

@@ -1,9 +1,8 @@
 // Which of a driver's later loads they keep after a delay.
 import ./loads { Load, are_distinct }
+import ./planning { Planner, extend_misses_no_way, unbeaten_way_begins_with_one }
 import ./timetable { ways_to_keep_times }
-import ./trips {
-  Haul, Planner, Position, Trip, extend_misses_no_way, trips_from, unbeaten_way_begins_with_one,
-}
+import ./trips { Haul, Position, Trip, trips_from }
 
 // Returns the best ways to go on with the hauls that a chain shows. All are kept if the driver can
 // keep to their loading times, and otherwise those that are in reach.

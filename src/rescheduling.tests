@@ -3,10 +3,11 @@ import ./chains { Chain }
 import ./clock { Minute }
 import ./hours { RestRules }
 import ./offers { Offer }
+import ./planning { Planner }
 import ./sample_boards { Sample, either_sample, inspect, sample, sample_with_windows }
 import ./samples { position }
 import ./search { best_offers }
-import ./trips { Haul, Leg, Planner, Position }
+import ./trips { Haul, Leg, Position }
 
 // A report counts the chain's driving afresh, so it may weigh a beaten schedule that the offer
 // dropped. That one can be home sooner, if it spends less of its shift waiting for a delivery. So

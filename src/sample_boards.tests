@@ -3,9 +3,10 @@ import random
 import ./hours { Hours, RestRules }
 import ./loads { Load, Terms, Window }
 import ./offers { Offer, Wish, minutes_in_day }
+import ./planning { Planner }
 import ./roads { Place, Roads }
 import ./samples { any_rules, position, roads_of, terms, us_rules }
-import ./trips { Leg, Planner }
+import ./trips { Leg }
 
 pub data Sample { roads: Roads, rules: RestRules, wish: Wish, loads: List<Load> }
 

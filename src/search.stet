@@ -8,8 +8,9 @@ import ./logbook { Standing, choices_to_weigh }
 import ./network { Job, Least, Town, later, least_time, least_to_restart, plus, soonest }
 import ./offers { Offer, Wish, keeps_promise, max_loads, minutes_in_day }
 import ./outlook { Outlook, Prices, time_alone }
+import ./planning { Planner }
 import ./roads { Place }
-import ./trips { Planner, Trip }
+import ./trips { Trip }
 
 // Work is counted in glances at a load or a road. This many take a second or less.
 pub const usual_budget = 500_000_000

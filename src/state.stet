@@ -7,8 +7,8 @@ import ./chains { Chain }
 import ./clock { Minute }
 import ./hours { RestRules }
 import ./loads { Listing, Load, Posting, Postings, Stage, are_distinct, are_in_order }
+import ./planning { Planner }
 import ./roads { Roads }
-import ./trips { Planner }
 
 pub type State {
   pub roads: Roads = store.Table(),

@@ -3,7 +3,8 @@
 // for a delivery.
 import ./clock { Minute }
 import ./logbook { Log, Standing }
-import ./trips { Haul, Leg, Planner, Position, Trip, trips_from, worth_weighing }
+import ./planning { Planner, worth_weighing }
+import ./trips { Haul, Leg, Position, Trip, trips_from }
 import ./weighing { Choice }
 
 // Returns the ways to haul all of `shown` from any of `starts`, with each loading at its old time.
