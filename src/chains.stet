@@ -3,7 +3,7 @@ import ./clock { Minute }
 import ./loads { Load, Terms, are_distinct }
 import ./offers { Mileage, Offer, Wish }
 import ./planning { Planner }
-import ./reach { keeps_all_it_can, ways_to_go_on }
+import ./reach { keeps_all_it_can, ways_to_reschedule }
 import ./roads { Miles, Place }
 import ./timetable { ways_to_keep_times }
 import ./trips { Haul, Leg, Position, Trip }
@@ -209,7 +209,7 @@ fn Chain.rescheduled(
   claim if are_distinct(shown.map(haul => haul.load)) { are_distinct(result.trip.loads()) }
 
   starts = empty_positions(planner.rules, from, on_board)
-  (trip, homeward) = best_way(planner, ways_to_go_on(planner, starts, shown), @home)
+  (trip, homeward) = best_way(planner, ways_to_reschedule(planner, starts, shown), @home)
   delivery = on_board.map(terms => Delivery(planner.rules, from, terms, trip.start))
   Chain { ..self, delivery, trip, homeward }
 }

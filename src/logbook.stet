@@ -41,7 +41,7 @@ pub fn Log.wait(edit self, rules: RestRules, minutes: Size) {
 }
 
 // The longest road on which every choice of time off is weighed. Their number grows steeply with
-// the stops and the restarts that a road needs.
+// the stops and the restarts that a road needs. Any longer road is called overlong.
 pub fn longest_weighed_drive(rules: RestRules) -> Int {
   min(8 * rules.driving_allowed(fresh), rules.max_work_in_cycle)
 }
@@ -62,7 +62,7 @@ pub fn Log.ways_to_drive(self, rules: RestRules, minutes: Size) -> List<Log> {
     step.activity is :driving or not may_drive(rules, log.end.hours, 1)
   }
 
-  if minutes > longest_weighed_drive(rules) { return @usual_ways_to_drive(rules, minutes) }
+  if minutes > longest_weighed_drive(rules) { return @ways_on_overlong_road(rules, minutes) }
 
   var arrived = List<Log>(), drives: List<Drive> = [Drive { log: self, left: minutes }]
   while not drives.is_empty() {
@@ -80,7 +80,7 @@ pub fn Log.ways_to_drive(self, rules: RestRules, minutes: Size) -> List<Log> {
       if further.left == 0 { arrived.push(further.log) } else { stopped.push(further) }
     }
 
-    drives = ways_to_go_on(rules, stopped)
+    drives = ways_to_take_time_off(rules, stopped)
   }
 
   arrived
@@ -100,7 +100,7 @@ fn Drive.until_limit(take self, rules: RestRules) -> Drive {
 }
 
 // Gives these drives each kind of time off that lets them go on, and is worth weighing.
-fn ways_to_go_on(rules: RestRules, stopped: [Drive]) -> List<Drive> {
+fn ways_to_take_time_off(rules: RestRules, stopped: [Drive]) -> List<Drive> {
   claim result.is_empty() == stopped.is_empty()
   claim before Log.add(log, _, _) {
     any drive in stopped { log == drive.log }
@@ -146,16 +146,16 @@ fn Drive.after_time_off(self, rules: RestRules, step: Step) -> Drive {
 // drive.
 const max_skipped_breaks = 4
 
-// For a drive that's too long to weigh, returns the usual way, and then a quicker one if resting in
+// Returns the usual way to drive an overlong road, and then a quicker one if resting in
 // place of its first breaks adds no rest. That one leaves fewer hours for what follows.
-fn Log.usual_ways_to_drive(self, rules: RestRules, minutes: Size) -> List<Log> {
+fn Log.ways_on_overlong_road(self, rules: RestRules, minutes: Size) -> List<Log> {
   claim not result.is_empty()
   claim every way in result { adds_drive(self, way, rules, minutes) }
 
-  var ways: List<Log> = [@after_drive(rules, minutes, skipped_breaks: 0)]
+  var ways: List<Log> = [@after_overlong_road(rules, minutes, skipped_breaks: 0)]
   breaks = ways[0].steps.count(step => step.activity is :short_break)
   for skipped_breaks in 1..=min(breaks, max_skipped_breaks) {
-    quicker = @after_drive(rules, minutes, skipped_breaks)
+    quicker = @after_overlong_road(rules, minutes, skipped_breaks)
     if ways.any(way => way.end.time <= quicker.end.time) { break }
     ways.truncate(1)
     ways.push(quicker)
@@ -164,17 +164,17 @@ fn Log.usual_ways_to_drive(self, rules: RestRules, minutes: Size) -> List<Log> {
   ways
 }
 
-fn Log.after_drive(self, rules: RestRules, minutes: Size, skipped_breaks: Size) -> Log {
+fn Log.after_overlong_road(self, rules: RestRules, minutes: Size, skipped_breaks: Size) -> Log {
   claim adds_drive(self, result, rules, minutes)
 
   var log = self
-  log.drive(rules, minutes, skipped_breaks)
+  log.drive_overlong_road(rules, minutes, skipped_breaks)
   log
 }
 
 // Drives as far as the rules allow, takes the time off that they then call for, and so on. The
 // driver takes longer time off in place of the first `skipped_breaks` breaks.
-fn Log.drive(edit self, rules: RestRules, minutes: Size, skipped_breaks: Size = 0) {
+fn Log.drive_overlong_road(edit self, rules: RestRules, minutes: Size, skipped_breaks: Size = 0) {
   claim if is_lawful(old self, rules) { is_lawful(self, rules) }
   claim @start == old @start
   claim if (old @steps).size > 0 { @steps.first() == (old @steps).first() }

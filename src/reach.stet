@@ -6,7 +6,7 @@ import ./trips { Haul, Position, Trip, trips_from }
 
 // Returns the best ways to go on with the hauls that a chain shows. All are kept if the driver can
 // keep to their loading times, and otherwise those that are in reach.
-pub fn ways_to_go_on(planner: Planner, starts: [Position], shown: [Haul]) -> List<Trip> {
+pub fn ways_to_reschedule(planner: Planner, starts: [Position], shown: [Haul]) -> List<Trip> {
   require not starts.is_empty()
   claim not result.is_empty()
   claim every trip in result {

@@ -55,15 +55,15 @@ fn approaches_on_time(planner: Planner, from: Position, shown: Haul) -> List<Leg
   }
 
   time = shown.loading_time()
-  delays(planner, from, shown)
-    .flat_map(delay => planner.drives_after(from, shown.load.terms.origin, time_off: delay))
+  waits_before_leaving(planner, from, shown)
+    .flat_map(wait => planner.drives_after(from, shown.load.terms.origin, time_off: wait))
     .filter(leg => leg.log.end.time <= time)
     .map(leg => planner.then_wait(leg, time - leg.log.end.time))
 }
 
 // A driver whose shift hasn't begun may leave when they were to, or just in time to load, or in
 // time for a break first.
-fn delays(planner: Planner, from: Position, shown: Haul) -> List<Size> {
+fn waits_before_leaving(planner: Planner, from: Position, shown: Haul) -> List<Size> {
   origin = shown.load.terms.origin
   if from.standing.hours.shift > 0 or from.place == origin { return [0] }
 
@@ -73,7 +73,7 @@ fn delays(planner: Planner, from: Position, shown: Haul) -> List<Size> {
     tried += [early, early - planner.rules.break_minutes]
   }
 
-  Set.of(tried).keys().filter_map(delay => Size.of(delay))
+  Set.of(tried).keys().filter_map(wait => Size.of(wait))
 }
 
 fn first_work(log: Log) -> Minute {
