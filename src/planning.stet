@@ -6,10 +6,10 @@ import ./loads { Load, Terms }
 import ./logbook {
   Log, Standing, Step, is_lawful, longest_weighed_drive, may_drive, minutes_driven,
 }
-import ./roads { Miles, Place, Road, Roads }
+import ./roads { Place, Road, Roads }
 import ./trips { Haul, Leg, Position, Trip, trips_from }
 import ./unloading { ends_with_unloading, unloads_in_window, ways_to_unload }
-import ./weighing { Choice, beats, is_as_good, weigh }
+import ./weighing { Dropping, beats, is_as_good, worth_weighing }
 
 pub data Planner { roads: read Roads, rules: RestRules }
 
@@ -115,7 +115,9 @@ pub fn Planner.carries(self, standing: Standing, terms: Terms) -> List<Leg> {
 // There are none if the load can't be both picked up and delivered in time.
 pub fn Planner.extend(self, trips: [Trip], load: Load) -> List<Trip> {
   claim every longer in result {
-    any trip in trips { @adds_haul(trip, longer, load) }
+    longer.hauls.last() is some(haul) and any trip in trips {
+      @adds_haul(trip, longer, load) and @is_choice(haul, trip.end())
+    }
   }
 
   claim if not result.is_empty() {
@@ -130,14 +132,68 @@ pub fn Planner.extend(self, trips: [Trip], load: Load) -> List<Trip> {
   claim every trip in trips { @has_best_choices(result, trips, trip, load) }
 
   margin = @margin(trips.first() else return [], load.terms)
-  ready = worth_weighing(trips.map(trip => @approaches(trip.end(), load.terms)), margin)
-  prove ready.is_empty() != any trip in trips { @arrives_in_time(trip.end(), load.terms) }
-
-  delivered = worth_weighing(ready.map(approach => @carries(approach.end, load.terms)), margin)
-  prove if not delivered.is_empty() {
-    not ready.is_empty() and @road(load.terms.origin, load.terms.destination) is not none
+  approaches = trips.map(trip => @approaches(trip.end(), load.terms))
+  extended = @add_haul(trips, approaches, load, dropping: :covered(margin))
+  prove every i, trip in trips {
+    every haul: Haul {
+      if haul.load == load and @is_choice(haul, trip.end()) {
+        (any rival in trips { @beats_to_pickup(rival, haul) })
+          or any longer in extended { is_as_good(longer.end().standing, haul.carry.log.end) }
+      }
+    }
+  } by {
+    prove approaches[i].has(haul.approach)
+    prove every j, legs in approaches {
+      every leg in legs {
+        if beats(leg.log.end, haul.approach.log.end) { @beats_to_pickup(trips[j], haul) }
+      }
+    }
   }
 
+  extended
+}
+
+// Adds a load to these trips. `approaches` has each trip's ways to be ready to load it.
+pub fn Planner.add_haul(
+  self,
+  trips: [Trip],
+  approaches: [List<Leg>],
+  load: Load,
+  dropping: Dropping,
+) -> List<Trip> {
+  proved require approaches.size == trips.size
+  proved require every i, legs in approaches {
+    every leg in legs { @is_approach(leg, trips[i].end(), load.terms) }
+  }
+
+  claim every longer in result {
+    longer.hauls.last() is some(haul)
+      and @carries(haul.approach.log.end, load.terms).has(haul.carry)
+      and any i, trip in trips {
+        @adds_haul(trip, longer, load) and approaches[i].has(haul.approach)
+      }
+  }
+
+  claim every legs in approaches {
+    every leg in legs {
+      if @is_sure_to_deliver(leg.log.end, load.terms) { not result.is_empty() }
+    }
+  }
+
+  // Only a way that's beaten to the pickup, or that another is as good as, is dropped.
+  claim every legs in approaches {
+    every leg in legs {
+      (any rivals in approaches {
+        any rival in rivals { beats(rival.log.end, leg.log.end) }
+      })
+        or every carry in @carries(leg.log.end, load.terms) {
+          any longer in result { is_as_good(longer.end().standing, carry.log.end) }
+        }
+    }
+  }
+
+  ready = worth_weighing(approaches, dropping)
+  delivered = worth_weighing(ready.map(approach => @carries(approach.end, load.terms)), dropping)
   prove every approach in ready {
     if @is_sure_to_deliver(approach.end, load.terms) { not delivered.is_empty() }
   }
@@ -149,28 +205,6 @@ pub fn Planner.extend(self, trips: [Trip], load: Load) -> List<Trip> {
   })
 
   prove every i, carry in delivered { extended[i].end().standing == carry.end }
-  prove every trip in trips {
-    every haul: Haul {
-      if haul.load == load and @is_choice(haul, trip.end()) {
-        (any rival in trips { @beats_to_pickup(rival, haul) })
-          or any carry in delivered { is_as_good(carry.end, haul.carry.log.end) }
-      }
-    }
-  } by {
-    prove any approach in ready { is_as_good(approach.end, haul.approach.log.end) }
-    prove every approach in ready {
-      if beats(approach.end, haul.approach.log.end) {
-        @beats_to_pickup(trips[approach.follows], haul)
-      }
-    }
-
-    prove every approach in ready {
-      if approach.end == haul.approach.log.end {
-        any carry in delivered { is_as_good(carry.end, haul.carry.log.end) }
-      }
-    }
-  }
-
   extended
 }
 
@@ -186,32 +220,6 @@ fn Planner.margin(self, trip: Trip, next: Terms) -> Size {
   }
 
   if driving <= longest_weighed_drive(@rules) { @rules.rest_minutes } else { 0 }
-}
-
-// `legs_after` has the legs that could follow each of some ways. They all end in one place.
-pub fn worth_weighing(legs_after: [List<Leg>], margin: Size) -> List<Choice<Leg>> {
-  claim every choice in result {
-    choice.follows < legs_after.size
-      and legs_after[choice.follows].has(choice.next)
-      and choice.end == choice.next.log.end
-  }
-
-  claim every legs in legs_after {
-    every leg in legs {
-      any choice in result { is_as_good(choice.end, leg.log.end) }
-    }
-  }
-
-  claim result.is_empty() == every legs in legs_after { legs.is_empty() }
-
-  var choices = List<Choice<Leg>>()
-  for follows, legs in legs_after {
-    for leg in legs {
-      weigh(edit choices, Choice { follows, next: leg, end: leg.log.end }, margin)
-    }
-  }
-
-  choices
 }
 
 // What it means for a schedule to be one that a driver can follow.
@@ -234,7 +242,7 @@ pub spec fn Planner.is_leg(self, leg: Leg, from: Position, to: Place) -> Bool {
     and is_lawful(leg.log, @rules)
 }
 
-spec fn Planner.is_approach(self, leg: Leg, from: Position, terms: Terms) -> Bool {
+pub spec fn Planner.is_approach(self, leg: Leg, from: Position, terms: Terms) -> Bool {
   @is_leg(leg, from, terms.origin) and terms.pickup_opens <= leg.log.end.time <= terms.pickup_closes
 }
 
@@ -282,13 +290,12 @@ pub spec fn Planner.is_trip(self, trip: Trip) -> Bool {
   }
 }
 
-spec fn Planner.adds_haul(self, trip: Trip, longer: Trip, load: Load) -> Bool {
+pub spec fn Planner.adds_haul(self, trip: Trip, longer: Trip, load: Load) -> Bool {
   longer.start == trip.start
     and longer.hauls.last() is some(haul)
     and longer.hauls == trip.hauls + [haul]
     and haul.load == load
     and @is_haul(haul, trip.end())
-    and @is_choice(haul, trip.end())
 }
 
 // However long an early driver might wait after `direct`, one of these legs is ready to load no

@@ -2,10 +2,9 @@
 // beside the planner's own, which load as soon as they can, and so may use up a shift in waiting
 // for a delivery.
 import ./clock { Minute }
-import ./logbook { Log, Standing }
-import ./planning { Planner, worth_weighing }
+import ./logbook { Log }
+import ./planning { Planner }
 import ./trips { Haul, Leg, Position, Trip, trips_from }
-import ./weighing { Choice }
 
 // Returns the ways to haul all of `shown` from any of `starts`, with each loading at its old time.
 pub fn ways_to_keep_times(planner: Planner, starts: [Position], shown: [Haul]) -> List<Trip> {
@@ -27,25 +26,15 @@ pub spec fn keeps_times(trip: Trip, shown: [Haul]) -> Bool {
 
 fn extend_on_time(planner: Planner, trips: [Trip], shown: Haul) -> List<Trip> {
   claim every longer in result {
-    any trip in trips {
-      longer.start == trip.start
-        and longer.hauls.last() is some(haul)
-        and longer.hauls == trip.hauls + [haul]
-        and haul.load == shown.load
-        and haul.loading_time() == shown.loading_time()
-        and planner.is_haul(haul, trip.end())
-    }
+    longer.hauls.last()?.loading_time() == shown.loading_time()
+      and any trip in trips { planner.adds_haul(trip, longer, shown.load) }
   }
 
-  (load, time) = (shown.load, shown.loading_time())
-  if not (load.terms.pickup_opens <= time <= load.terms.pickup_closes) { return [] }
+  terms = shown.load.terms
+  if not (terms.pickup_opens <= shown.loading_time() <= terms.pickup_closes) { return [] }
 
-  ready = different(trips.map(trip => approaches_on_time(planner, trip.end(), shown)))
-  different(ready.map(approach => planner.carries(approach.end, load.terms))).map(carry => {
-    approach = ready[carry.follows]
-    trip = trips[approach.follows]
-    Trip { ..trip, hauls: trip.hauls + [Haul { load, approach: approach.next, carry: carry.next }] }
-  })
+  approaches = trips.map(trip => approaches_on_time(planner, trip.end(), shown))
+  planner.add_haul(trips, approaches, shown.load, dropping: :repeats)
 }
 
 // Returns the ways to be ready to load just when `shown` does.
@@ -79,31 +68,4 @@ fn waits_before_leaving(planner: Planner, from: Position, shown: Haul) -> List<S
 fn first_work(log: Log) -> Minute {
   first = log.steps.find_where(step => step.activity.is_work()) else return log.end.time
   log.start.time + log.steps[..first].sum(step => step.minutes)
-}
-
-// Only a chain with days of driving has more ways than this to one dock. Going on with them all
-// could take longer than a change to the store may.
-const max_ways = 1_000
-
-// Leaves out just the legs that end as another does. Even one with more hours used may do better,
-// since its time off falls elsewhere. If too many are left, it drops those too, unless their shift
-// ends later.
-fn different(legs_after: [List<Leg>]) -> List<Choice<Leg>> {
-  claim every choice in result {
-    choice.follows < legs_after.size
-      and legs_after[choice.follows].has(choice.next)
-      and choice.end == choice.next.log.end
-  }
-
-  var choices = List<Choice<Leg>>(), ends = Set<Standing>()
-  for follows, legs in legs_after {
-    for leg in legs {
-      if ends.has(leg.log.end) { continue }
-      if ends.size == max_ways { return worth_weighing(legs_after, margin: Size.largest()) }
-      ends.add(leg.log.end)
-      choices.push(Choice { follows, next: leg, end: leg.log.end })
-    }
-  }
-
-  choices
 }

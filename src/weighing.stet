@@ -1,9 +1,70 @@
 // Which schedules are worth going on with. Without this, each stop would multiply their number.
 import ./logbook { Standing }
+import ./trips { Leg }
 
 // One way to go on from the schedule at position `follows` in some list. After `next`, the driver
 // stands at `end`, with `left` minutes of the road still to drive.
 pub data Choice<T> { follows: Size, next: T, end: Standing, left: Size = 0 }
+
+// Which of the ways to one dock are dropped.
+pub type Dropping =
+  // Those that another covers, with this margin.
+  | covered(Size)
+  // Just those that end as another does. Even one with more hours used may do better, since its
+  // time off falls elsewhere. If more than `max_ways` are left, they're thinned out.
+  | repeats
+
+// Only a chain with days of driving has more ways than this to one dock. Going on with them all
+// could take longer than a change to the store may.
+const max_ways = 1_000
+
+// A margin that every lead is within.
+const any_lead = Size.largest()
+
+// `legs_after` has the legs that could follow each of some ways. They all end in one place.
+pub fn worth_weighing(legs_after: [List<Leg>], dropping: Dropping) -> List<Choice<Leg>> {
+  claim every choice in result {
+    choice.follows < legs_after.size
+      and legs_after[choice.follows].has(choice.next)
+      and choice.end == choice.next.log.end
+  }
+
+  claim every legs in legs_after {
+    every leg in legs {
+      any choice in result { is_as_good(choice.end, leg.log.end) }
+    }
+  }
+
+  claim result.is_empty() == every legs in legs_after { legs.is_empty() }
+
+  var choices = List<Choice<Leg>>(), ends = Set<Standing>()
+  for follows, legs in legs_after {
+    for leg in legs {
+      end = leg.log.end
+      match dropping {
+        :covered(margin) => weigh(edit choices, Choice { follows, next: leg, end }, margin)
+        :repeats => if not ends.has(end) {
+          ends.add(end)
+          choices.push(Choice { follows, next: leg, end })
+        }
+      }
+    }
+  }
+
+  if dropping is :repeats and choices.size > max_ways { thinned(choices) } else { choices }
+}
+
+// Drops each choice that's beaten, unless its shift ends later, however far behind it is.
+fn thinned(take choices: List<Choice<Leg>>) -> List<Choice<Leg>> {
+  claim every choice in old choices {
+    any other in result { is_as_good(other.end, choice.end) }
+  }
+
+  var kept = List<Choice<Leg>>()
+  for choice in take choices { weigh(edit kept, choice, margin: any_lead) }
+
+  kept
+}
 
 // Adds a choice unless one of these covers it, and drops those that it covers.
 pub fn weigh<T>(edit choices: List<Choice<T>>, take new: Choice<T>, margin: Size) {
