@@ -50,7 +50,11 @@ pub fn Chain.mileage(self) -> Mileage {
   Mileage { loaded, empty, total: loaded + empty }
 }
 
-pub type ReportRefusal = not_last_load | not_yet_open | not_next_stop | not_at_delivery
+// Why a report or an ending can't name a load as the last that was picked up.
+pub type PickupRefusal = not_last_load | not_yet_open
+
+// Why a report can't be from the place that it names.
+pub type PlaceRefusal = not_next_stop | not_at_delivery
 
 // Returns how many of the held loads the driver has picked up, if `last` is the last of them.
 pub fn Chain.count_picked_up(self, last: Text?, now: Minute) -> Size {
@@ -60,9 +64,9 @@ pub fn Chain.count_picked_up(self, last: Text?, now: Minute) -> Size {
   }
 
   if last == @picked_up().last() { return 0 }
-  at = @trip.hauls.find_where(haul => last == haul.load.id) else fail ReportRefusal.not_last_load
+  at = @trip.hauls.find_where(haul => last == haul.load.id) else fail PickupRefusal.not_last_load
   if @trip.hauls[..=at].any(haul => haul.load.terms.pickup_opens > now) {
-    fail ReportRefusal.not_yet_open
+    fail PickupRefusal.not_yet_open
   }
 
   at + 1
@@ -137,7 +141,7 @@ pub fn Chain.after_report(
   }
 
   on_board = if still_loaded { @load_due_at(count, from.place) } else { none }
-  if still_loaded and on_board is none { fail ReportRefusal.not_at_delivery }
+  if still_loaded and on_board is none { fail PlaceRefusal.not_at_delivery }
 
   past = @past + @legs_up_to(planner, count, from.place)
   Chain {
@@ -263,8 +267,8 @@ fn Chain.legs_up_to(self, planner: Planner, count: Size, place: Place) -> List<P
 
   // The schedule has no leg home if no road there was stated at the time.
   is_going_home = count == @trip.hauls.size and place == @home
-  if not (is_going_home or @cancelled_pickups.has(place)) { fail ReportRefusal.not_next_stop }
-  road = planner.road(empty_at, place) else fail ReportRefusal.not_next_stop
+  if not (is_going_home or @cancelled_pickups.has(place)) { fail PlaceRefusal.not_next_stop }
+  road = planner.road(empty_at, place) else fail PlaceRefusal.not_next_stop
   legs + [PastLeg { from: empty_at, to: place, miles: road.miles, load: none }]
 }
 

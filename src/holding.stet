@@ -1,5 +1,5 @@
 // The changes that move loads between the board and drivers' chains.
-import ./chains { Chain, ReportRefusal }
+import ./chains { Chain, PlaceRefusal }
 import ./clock { Minute }
 import ./loads { Listing, Load, Postings, Status, are_distinct }
 import ./offers { Offer, Wish, keeps_promise, max_loads }
@@ -157,7 +157,7 @@ pub fn offer_is_accepted(
 pub data NoChain {}
 
 // A driver's chain after a report or a cancellation, and the loads that went back on the board.
-pub data Reported { chain: Chain, released: List<Text> }
+pub data Rescheduled { chain: Chain, released: List<Text> }
 
 // Records what the driver has picked up, and reschedules their other loads from `from`. A truck
 // that's `still_loaded` is unloaded there first.
@@ -168,7 +168,7 @@ pub fn report_delay(
   from: Position,
   still_loaded: Bool,
   now: Minute,
-) -> Reported {
+) -> Rescheduled {
   claim if fails { identical(state, old state) }
 
   claim if succeeds {
@@ -214,12 +214,13 @@ pub fn report_delay(
   chain = state.chains.get(driver) else fail NoChain {}
   count = chain.count_picked_up(last_picked_up, now) catch reason {
     is_past_dock = still_loaded and chain.has_gone_past(last_picked_up)
-    fail if is_past_dock { ReportRefusal.not_at_delivery } else { reason }
+    if is_past_dock { fail PlaceRefusal.not_at_delivery }
+    fail reason
   }
 
   later = chain.after_report(state.planner(), count, from, still_loaded)
   released = save_report(edit state, driver, chain, count, later)
-  Reported { chain: later, released }
+  Rescheduled { chain: later, released }
 }
 
 // Puts `later` in place of the driver's `chain`, of which `count` more loads have been picked up.
@@ -269,14 +270,14 @@ fn save_report(
 
 // What a report makes of the chain `before`, when `count` more of its loads have been picked up.
 spec fn is_rescheduled(
-  reported: Reported,
+  reported: Rescheduled,
   before: Chain,
   planner: Planner,
   count: Size,
   from: Position,
   still_loaded: Bool,
 ) -> Bool {
-  Reported { chain, released } = reported
+  Rescheduled { chain, released } = reported
   on_board = before.on_board(count, from.place, still_loaded)
   count <= before.trip.hauls.size
     and still_loaded == (on_board is not none)
@@ -295,7 +296,7 @@ spec fn is_rescheduled(
 pub type CancelRefusal = no_such_load | not_held
 
 // Removes a held load for good, and reschedules its chain. Returns its driver's id too.
-pub fn cancel_load(edit state: State, id: Str) -> (Text, Reported) {
+pub fn cancel_load(edit state: State, id: Str) -> (Text, Rescheduled) {
   claim if fails { identical(state, old state) }
   claim succeeds
     == (status(old state.loads, id) is some(:held(_)) and old state.rest_rules is not none)
@@ -362,7 +363,7 @@ pub fn cancel_load(edit state: State, id: Str) -> (Text, Reported) {
     every other in released { is_held_for(old state.loads, other, driver) }
   }
 
-  (driver, Reported { chain: later, released })
+  (driver, Rescheduled { chain: later, released })
 }
 
 // Closes a chain, whether it's finished or given up. Returns the loads that went back on the board,

@@ -5,7 +5,7 @@ import json { Json }
 import server/http { Created, Reply, Request, Response }
 import server/verbs { Verbs }
 import /src/access { Dispatcher, Driver }
-import /src/chains { ReportRefusal }
+import /src/chains { PickupRefusal, PlaceRefusal }
 import /src/clock
 import /src/holding { CancelRefusal, ClaimRefusal, NoChain }
 import /src/offers { Refusal, max_loads }
@@ -101,7 +101,8 @@ pub data Delay is Json {
   position: format.Flat<SentPosition>,
 }
 
-pub data DelayReply is Json { released: List<Text>, chain: ChainView }
+// The reply to a delay report or a cancellation.
+pub data RescheduledReply is Json { released: List<Text>, chain: ChainView }
 
 fn report_delay(driver: Driver, request: Request, delay: Delay) -> Response {
   database.write(request, driver.caller, (state, tx) => {
@@ -109,7 +110,7 @@ fn report_delay(driver: Driver, request: Request, delay: Delay) -> Response {
   })
 }
 
-pub fn answer_delay(edit state: State, driver: Str, delay: Delay, now: Moment) -> DelayReply {
+pub fn answer_delay(edit state: State, driver: Str, delay: Delay, now: Moment) -> RescheduledReply {
   claim before holding.report_delay(_, reporter, last, from, still_loaded, minute) {
     reporter == driver
       and delay.last_picked_up == some(last)
@@ -137,17 +138,21 @@ pub fn answer_delay(edit state: State, driver: Str, delay: Delay, now: Moment) -
   reported = holding.report_delay(edit state, driver, last, from, still_loaded, minute) catch e {
     match e {
       NoChain(_) => fail error.not_found()
-      ReportRefusal(reason) => fail report_error(reason)
+      PickupRefusal(reason) => fail pickup_error(reason)
+      PlaceRefusal(reason) => fail place_error(reason)
       error.Error(other) => fail other
     }
   }
 
-  DelayReply { released: reported.released, chain: chain_view(driver, reported.chain) }
+  RescheduledReply { released: reported.released, chain: chain_view(driver, reported.chain) }
 }
 
-table report_error(reason: ReportRefusal) -> error.Error {
-  :not_last_load   => error.conflict("that load isn't in the chain, or a later one was picked up", code: "not_last_load")
-  :not_yet_open    => error.conflict("a load's pickup window hasn't opened", code: "not_yet_open")
+table pickup_error(reason: PickupRefusal) -> error.Error {
+  :not_last_load => error.conflict("that load isn't in the chain, or a later one was picked up", code: "not_last_load")
+  :not_yet_open  => error.conflict("a load's pickup window hasn't opened", code: "not_yet_open")
+}
+
+table place_error(reason: PlaceRefusal) -> error.Error {
   :not_next_stop   => error.conflict("the place isn't where the truck is empty, or the next stop", code: "not_next_stop")
   :not_at_delivery => error.conflict("the truck has no load to deliver at that place", code: "not_at_delivery")
 }
@@ -160,7 +165,7 @@ fn cancel_load(caller: Dispatcher, request: Request, id: Str) -> Response {
   })
 }
 
-fn answer_cancellation(edit state: State, id: Str) -> DelayReply {
+fn answer_cancellation(edit state: State, id: Str) -> RescheduledReply {
   claim before holding.cancel_load(_, cancelled) { cancelled == id }
   claim stays_valid(old state, state)
   claim succeeds == holding.cancel_load returned _
@@ -179,7 +184,7 @@ fn answer_cancellation(edit state: State, id: Str) -> DelayReply {
     }
   }
 
-  DelayReply { released: left.released, chain: chain_view(driver, left.chain) }
+  RescheduledReply { released: left.released, chain: chain_view(driver, left.chain) }
 }
 
 table cancel_error(reason: CancelRefusal) -> error.Error {
@@ -220,7 +225,7 @@ pub fn answer_ending(edit state: State, driver: Str, ending: Ending, now: Moment
   released = holding.end_chain(edit state, driver, last, clock.round_down(now)) catch e {
     match e {
       NoChain(_) => fail error.not_found()
-      ReportRefusal(reason) => fail report_error(reason)
+      PickupRefusal(reason) => fail pickup_error(reason)
     }
   }
 
