@@ -1,4 +1,7 @@
 // The chain that a driver has claimed, and what a delay or a cancellation does to it.
+//
+// A load that's reported as `still_loaded` is called the cargo. Its `Delivery` is the schedule for
+// unloading it.
 import ./clock { Minute }
 import ./loads { Load, Terms, are_distinct }
 import ./offers { Mileage, Offer, Wish }
@@ -83,28 +86,56 @@ pub spec fn Chain.has_picked_up(self, count: Int, last: Text?, now: Minute) -> B
     and every haul in @trip.hauls[..count] { haul.load.terms.pickup_opens <= now }
 }
 
-// Whether `last` is no load at all, or one that was picked up before another.
-pub fn Chain.has_gone_past(self, last: Text?) -> Bool {
+// Returns the cargo that a `still_loaded` report from `place` names as `last`.
+pub fn Chain.reported_cargo(self, last: Text?, place: Place, now: Minute) -> Terms {
+  claim if @count_picked_up(last, now) returns count {
+    if @cargo_at(count, place) is some(cargo) { succeeds and result == cargo } else { fails }
+  }
+
+  if not @has_gone_past(last)
+      and @load_ending_at(@count_picked_up(last, now), place) is some(cargo) {
+    return cargo
+  }
+
+  fail PlaceRefusal.not_at_delivery
+}
+
+// Whether `last` is no load at all, or one that's no longer held and was picked up before another.
+fn Chain.has_gone_past(self, last: Text?) -> Bool {
   id = last else return true
-  @picked_up().has(id) and last != @picked_up().last()
+  @picked_up().has(id) and last != @picked_up().last() and not @held().has(id)
+}
+
+// The terms of the last load that's been picked up, if it ends at `place` and no report has gone on
+// from there.
+fn Chain.load_ending_at(self, count: Size, place: Place) -> Terms? {
+  require count <= @trip.hauls.size
+  claim result == @cargo_at(count, place)
+
+  if count == 0 {
+    return if place == @trip.start.place { @past.last()?.load?.terms } else { none }
+  }
+
+  haul = @trip.hauls[count - 1]
+  if place == haul.carry.to { haul.load.terms } else { none }
 }
 
 // Returns the chain of a driver who has picked up `count` more loads, and whose truck will next be
 // empty at `from`. That's where the last of them ends, the stop after it, or a cancelled load's
-// pickup. If it's `still_loaded`, then `from` is its arrival at that load's dock.
+// pickup. If the truck has `cargo`, then `from` is its arrival at that load's dock.
 pub fn Chain.after_report(
   self,
   planner: Planner,
   count: Size,
   from: Position,
-  still_loaded: Bool = false,
+  cargo: Terms? = none,
 ) -> Chain {
   require count <= @trip.hauls.size
-  spec due = @on_board(count, from.place, still_loaded)
-  claim if succeeds { result.is_scheduled_from(planner, from, due) }
+  require cargo is none or cargo == @load_ending_at(count, from.place)
+  claim if succeeds { result.is_scheduled_from(planner, from, cargo) }
   claim if succeeds { result.home == @home and result.home_by == @home_by }
   claim if succeeds {
-    result.goes_on_with(@trip.hauls[count..], planner, from, due)
+    result.goes_on_with(@trip.hauls[count..], planner, from, cargo)
   }
 
   claim if succeeds {
@@ -116,7 +147,11 @@ pub fn Chain.after_report(
   // No unbeaten way to haul the kept loads is home sooner.
   claim every way: Trip {
     if succeeds
-        and planner.is_unbeaten(way, empty_positions(planner.rules, from, due), result.trip.loads())
+        and planner.is_unbeaten(
+          way,
+          empty_positions(planner.rules, from, cargo),
+          result.trip.loads(),
+        )
         and planner.drive(way.end(), @home) is some(other) {
       result.homeward is some(leg) and leg.log.end.time <= other.log.end.time
     }
@@ -124,36 +159,28 @@ pub fn Chain.after_report(
 
   claim if succeeds { result.past == @past + @driven(planner, count, from.place) }
   claim if succeeds { result.cancelled_pickups.is_empty() }
-  claim if succeeds and still_loaded { result.past.last()?.load?.terms == due }
+  claim if succeeds and cargo is not none { result.past.last()?.load?.terms == cargo }
   claim if succeeds { result.picked_up() == @picked_up() + @held()[..count] }
   claim if succeeds and @is_unbroken() {
     result.is_unbroken() and result.first_place() == @first_place()
   }
 
   claim if succeeds and are_distinct(@trip.loads()) { are_distinct(result.trip.loads()) }
-  claim succeeds == @may_report(planner, count, from.place, still_loaded)
+  claim succeeds == @may_report_from(planner, count, from.place)
 
   // Whatever the schedule says, a driver can report from a place that they had reason to drive to.
-  claim if not still_loaded
-      and (@cancelled_pickups.has(from.place) or count == @trip.hauls.size and from.place == @home)
+  claim if (@cancelled_pickups.has(from.place) or count == @trip.hauls.size and from.place == @home)
       and planner.roads.row((@trip.position_after(count).place, from.place)) is not none {
     succeeds
   }
 
-  on_board = if still_loaded { @load_due_at(count, from.place) } else { none }
-  if still_loaded and on_board is none { fail PlaceRefusal.not_at_delivery }
-
   past = @past + @legs_up_to(planner, count, from.place)
-  Chain {
-    ..@rescheduled(planner, from, on_board, @trip.hauls[count..]),
-    past,
-    cancelled_pickups: [],
-  }
+  Chain { ..@rescheduled(planner, from, cargo, @trip.hauls[count..]), past, cancelled_pickups: [] }
 }
 
 // Returns the chain without the load `id`, scheduled afresh from the last report or the claim.
 pub fn Chain.after_cancellation(self, planner: Planner, id: Str) -> Chain {
-  spec starts = empty_positions(planner.rules, @last_position(), @still_on_board())
+  spec starts = empty_positions(planner.rules, @last_position(), @cargo())
   claim result.is_left_of(self, planner, id)
   claim not result.held().has(id)
   claim every haul in result.trip.hauls {
@@ -174,7 +201,7 @@ pub fn Chain.after_cancellation(self, planner: Planner, id: Str) -> Chain {
   others = @trip.hauls.filter(haul => haul.load.id != id)
   prove if are_distinct(@trip.loads()) { are_distinct(others.map(haul => haul.load)) }
   cancelled_pickups = @cancelled_pickups + @pickups_of(id)
-  Chain { ..@rescheduled(planner, @last_position(), @still_on_board(), others), cancelled_pickups }
+  Chain { ..@rescheduled(planner, @last_position(), @cargo(), others), cancelled_pickups }
 }
 
 fn Chain.pickups_of(self, id: Str) -> List<Place> {
@@ -192,44 +219,30 @@ pub fn Chain.last_position(self) -> Position {
 }
 
 // The terms of the load that the last report said was still on the truck.
-pub fn Chain.still_on_board(self) -> Terms? {
+pub fn Chain.cargo(self) -> Terms? {
   if @delivery is none { none } else { @past.last()?.load?.terms }
 }
 
-// Schedules the delivery of any load that's `on_board`, then those of `shown` that are in reach,
+// Schedules the delivery of any `cargo`, then those of `shown` that are in reach,
 // and then the way home.
 fn Chain.rescheduled(
   self,
   planner: Planner,
   from: Position,
-  on_board: Terms?,
+  cargo: Terms?,
   shown: [Haul],
 ) -> Chain {
-  claim result.goes_on_with(shown, planner, from, on_board)
+  claim result.goes_on_with(shown, planner, from, cargo)
   claim every haul in result.trip.hauls {
     any earlier in shown { earlier.load == haul.load }
   }
 
   claim if are_distinct(shown.map(haul => haul.load)) { are_distinct(result.trip.loads()) }
 
-  starts = empty_positions(planner.rules, from, on_board)
+  starts = empty_positions(planner.rules, from, cargo)
   (trip, homeward) = best_way(planner, ways_to_reschedule(planner, starts, shown), @home)
-  delivery = on_board.map(terms => Delivery(planner.rules, from, terms, trip.start))
+  delivery = cargo.map(terms => Delivery(planner.rules, from, terms, trip.start))
   Chain { ..self, delivery, trip, homeward }
-}
-
-// The terms of the last load that's been picked up, if it ends at `place` and no report has gone on
-// from there.
-fn Chain.load_due_at(self, count: Size, place: Place) -> Terms? {
-  require count <= @trip.hauls.size
-  claim result == @on_board(count, place, true)
-
-  if count == 0 {
-    return if place == @trip.start.place { @past.last()?.load?.terms } else { none }
-  }
-
-  haul = @trip.hauls[count - 1]
-  if place == haul.carry.to { haul.load.terms } else { none }
 }
 
 // The trip that's home soonest, or that ends soonest if no road home is stated.
@@ -277,15 +290,10 @@ fn past_leg(leg: Leg, take load: Load?) -> PastLeg {
 }
 
 // What's left of the chain starts at `from`, can be driven as it's written, and goes home unless no
-// road there is stated. It first delivers any load that's `on_board`.
-pub spec fn Chain.is_scheduled_from(
-  self,
-  planner: Planner,
-  from: Position,
-  on_board: Terms?,
-) -> Bool {
+// road there is stated. It first delivers any `cargo`.
+pub spec fn Chain.is_scheduled_from(self, planner: Planner, from: Position, cargo: Terms?) -> Bool {
   end = @trip.end()
-  starts_there = if on_board is some(terms) {
+  starts_there = if cargo is some(terms) {
     @delivery is some(delivery)
       and delivery.is_from(from.standing, planner.rules, terms)
       and @trip.start == Position { place: from.place, standing: delivery.log.end }
@@ -305,16 +313,16 @@ pub spec fn Chain.is_scheduled_from(
 // What's left of the chain `before` once the load `id` is cancelled. A second cancellation would
 // start from the same report or claim.
 pub spec fn Chain.is_left_of(self, before: Chain, planner: Planner, id: Str) -> Bool {
-  (from, on_board) = (before.last_position(), before.still_on_board())
-  @is_scheduled_from(planner, from, on_board)
+  (from, cargo) = (before.last_position(), before.cargo())
+  @is_scheduled_from(planner, from, cargo)
     and @last_position() == from
-    and @still_on_board() == on_board
+    and @cargo() == cargo
     and @past == before.past
     and @home == before.home
     and @home_by == before.home_by
     and before.pickups_of(id) returns _
     and @cancelled_pickups == before.cancelled_pickups + before.pickups_of(id)
-    and @goes_on_with(before.trip.hauls.filter(haul => haul.load.id != id), planner, from, on_board)
+    and @goes_on_with(before.trip.hauls.filter(haul => haul.load.id != id), planner, from, cargo)
 }
 
 // The chain has all that it can of the hauls that were `shown`, and no way to keep to their loading
@@ -324,13 +332,13 @@ pub spec fn Chain.goes_on_with(
   shown: [Haul],
   planner: Planner,
   from: Position,
-  on_board: Terms?,
+  cargo: Terms?,
 ) -> Bool {
-  empty_positions(planner.rules, from, on_board) returns _
-    and keeps_all_it_can(planner, empty_positions(planner.rules, from, on_board), @trip, shown)
+  empty_positions(planner.rules, from, cargo) returns _
+    and keeps_all_it_can(planner, empty_positions(planner.rules, from, cargo), @trip, shown)
     and every way in ways_to_keep_times(
       planner,
-      empty_positions(planner.rules, from, on_board),
+      empty_positions(planner.rules, from, cargo),
       shown,
     ) {
       if planner.drive(way.end(), @home) is some(other) {
@@ -344,10 +352,10 @@ spec fn Chain.leg_after(self, count: Int) -> Leg? {
   @trip.hauls.get(count)?.approach else @homeward
 }
 
-// The load that a `still_loaded` report is about. The last leg that's been driven has to be its
-// own.
-pub spec fn Chain.on_board(self, count: Int, place: Place, still_loaded: Bool) -> Terms? {
-  if not still_loaded or place != @trip.position_after(count).place { return none }
+// The cargo that a truck may have at `place`, once `count` more loads have been picked up. The last
+// leg that's been driven has to be that load's own.
+pub spec fn Chain.cargo_at(self, count: Int, place: Place) -> Terms? {
+  if place != @trip.position_after(count).place { return none }
   if count == 0 { @past.last()?.load?.terms } else { @trip.hauls.get(count - 1)?.load.terms }
 }
 
@@ -359,7 +367,7 @@ pub spec fn Chain.may_report(
   still_loaded: Bool,
 ) -> Bool {
   if still_loaded {
-    @on_board(count, place, true) is not none
+    @cargo_at(count, place) is not none
   } else {
     @may_report_from(planner, count, place)
   }

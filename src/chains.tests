@@ -101,9 +101,10 @@ test "a report names the place where the truck is empty, or the next stop" {
 }
 
 // The truck gets to b at minute 100, and may be unloaded there from minute 200.
-fn report_at_dock(chain: Chain, count: Size, hours: Hours) -> Chain {
+fn report_at_dock(chain: Chain, hours: Hours) -> Chain {
   planner = Planner { roads: ring(), rules: us_rules }
-  chain.after_report(planner, count, position("b", 100, hours), still_loaded: true)
+  cargo = chain.reported_cargo("ab", "b", now: 100)
+  chain.after_report(planner, chain.count_picked_up("ab", 100), position("b", 100, hours), cargo)
 }
 
 fn due_in_b(closes: Minute) -> Load {
@@ -117,7 +118,7 @@ test "a wait with the load on is stretched if that keeps a later load" {
   (closes, held, wait) = each((700, 1, "rest 600"), (699, 0, "waiting 100"))
   chain =
     chain_of([due_in_b(closes), Load { id: "cd", terms: terms("c", "d", 0, 800) }], home_by: 9_000)
-  later = report_at_dock(chain, 1, Hours { ..fresh, shift: 800 })
+  later = report_at_dock(chain, Hours { ..fresh, shift: 800 })
   steps = later.delivery?.log.steps else panic("no delivery is shown")
   expect later.held().size == held
   expect described(steps) == wait
@@ -132,7 +133,7 @@ test "a truck that has come back to a dock by way of another stop has gone on pa
   back = Chain(wish, offers.plan(planner, wish, loads))
     .after_report(planner, 1, position("c", 301))
     .after_report(planner, 0, position("b", 401))
-  expect report_at_dock(back, 0, fresh) fails :not_at_delivery
+  expect report_at_dock(back, fresh) fails :not_at_delivery
 }
 
 test "a pickup can't be reported before its window opens, or taken back" {
@@ -170,7 +171,7 @@ test "a cancellation that leaves no road home takes no other load" {
 test "a wait with the load on isn't stretched for a load that's cancelled" {
   chain =
     chain_of([due_in_b(700), Load { id: "cd", terms: terms("c", "d", 0, 800) }], home_by: 9_000)
-  rested = report_at_dock(chain, 1, Hours { ..fresh, shift: 800 })
+  rested = report_at_dock(chain, Hours { ..fresh, shift: 800 })
   expect rested.delivery?.log.end.time == 700
   expect cancel(rested, "cd").delivery?.log.end.time == 200
 }

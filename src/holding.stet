@@ -1,5 +1,5 @@
 // The changes that move loads between the board and drivers' chains.
-import ./chains { Chain, PlaceRefusal }
+import ./chains { Chain }
 import ./clock { Minute }
 import ./loads { Listing, Load, Postings, Status, are_distinct }
 import ./offers { Offer, Wish, keeps_promise, max_loads }
@@ -212,13 +212,9 @@ pub fn report_delay(
   }
 
   chain = state.chains.get(driver) else fail NoChain {}
-  count = chain.count_picked_up(last_picked_up, now) catch reason {
-    is_past_dock = still_loaded and chain.has_gone_past(last_picked_up)
-    if is_past_dock { fail PlaceRefusal.not_at_delivery }
-    fail reason
-  }
-
-  later = chain.after_report(state.planner(), count, from, still_loaded)
+  cargo = if still_loaded { chain.reported_cargo(last_picked_up, from.place, now) } else { none }
+  count = chain.count_picked_up(last_picked_up, now)
+  later = chain.after_report(state.planner(), count, from, cargo)
   released = save_report(edit state, driver, chain, count, later)
   Rescheduled { chain: later, released }
 }
@@ -278,18 +274,18 @@ spec fn is_rescheduled(
   still_loaded: Bool,
 ) -> Bool {
   Rescheduled { chain, released } = reported
-  on_board = before.on_board(count, from.place, still_loaded)
+  cargo = if still_loaded { before.cargo_at(count, from.place) } else { none }
   count <= before.trip.hauls.size
-    and still_loaded == (on_board is not none)
-    and chain.is_scheduled_from(planner, from, on_board)
+    and still_loaded == (cargo is not none)
+    and chain.is_scheduled_from(planner, from, cargo)
     and chain.last_position() == from
-    and chain.still_on_board() == on_board
+    and chain.cargo() == cargo
     and chain.home == before.home
     and chain.home_by == before.home_by
     and chain.past == before.past + before.driven(planner, count, from.place)
     and chain.cancelled_pickups.is_empty()
     and chain.picked_up() == before.picked_up() + before.held()[..count]
-    and chain.goes_on_with(before.trip.hauls[count..], planner, from, on_board)
+    and chain.goes_on_with(before.trip.hauls[count..], planner, from, cargo)
     and released == before.held()[count..].filter(id => not chain.held().has(id))
 }
 

@@ -66,7 +66,8 @@ fn expect_no_loss_at_docks(board: Sample) {
     chain = Chain(board.wish, offer)
     for done, haul in offer.trip.hauls {
       at_dock = arrival(board.rules, haul.carry)
-      later = chain.after_report(planner, done + 1, at_dock, still_loaded: true)
+      cargo = chain.reported_cargo(haul.load.id, at_dock.place, now: at_dock.standing.time)
+      later = chain.after_report(planner, done + 1, at_dock, cargo)
       expect later.held() == chain.held()[done + 1..] and later.mileage() == chain.mileage()
       expect later.pay_cents() == chain.pay_cents() and later.delivery?.minutes_late == 0
       expect_home_as_offered(board, later, offer)
@@ -134,12 +135,13 @@ test "sending the last report again after a cancellation changes nothing else" (
   (board, still_loaded) = (either_sample(seed), each(false, true))
   planner = board.planner()
   for offer in best_offers(planner, board.wish, board.loads, 10).offers {
-    carry = offer.trip.hauls[0].carry
+    Haul { load, carry, .. } = offer.trip.hauls[0]
+    cargo = if still_loaded { load.terms } else { none }
     from = if still_loaded { arrival(board.rules, carry) } else { carry.end() }
-    reported = Chain(board.wish, offer).after_report(planner, 1, from, still_loaded)
+    reported = Chain(board.wish, offer).after_report(planner, 1, from, cargo)
     for id in reported.held() {
       later = reported.after_cancellation(planner, id).without_detours()
-      again = later.after_report(planner, 0, from, still_loaded)
+      again = later.after_report(planner, 0, from, cargo)
       expect loading_times(again.trip.hauls) == loading_times(later.trip.hauls)
       expect again.past == later.past and again.mileage() == later.mileage()
       expect again == later or ends_at(again) < ends_at(later)

@@ -38,11 +38,11 @@ fn unloaded(rules: RestRules, arrived: Log, wait: Size, terms: Terms) -> Log {
 // The wait and the unloading of a load that was reported as still on the truck.
 pub data Delivery { log: Log, minutes_late: Size }
 
-// Returns where and when a truck that's at `from` could be empty. `on_board` has the terms of any
+// Returns where and when a truck that's at `from` could be empty. `cargo` has the terms of any
 // load that it has to deliver there first.
-pub fn empty_positions(rules: RestRules, from: Position, on_board: Terms?) -> List<Position> {
+pub fn empty_positions(rules: RestRules, from: Position, cargo: Terms?) -> List<Position> {
   claim not result.is_empty() and every position in result { position.place == from.place }
-  claim if on_board is some(load) {
+  claim if cargo is some(load) {
     every log in ways_to_unload(rules, Log(from.standing), load) {
       any position in result { position.standing == log.end }
     }
@@ -50,7 +50,7 @@ pub fn empty_positions(rules: RestRules, from: Position, on_board: Terms?) -> Li
     result == [from]
   }
 
-  terms = on_board else return [from]
+  terms = cargo else return [from]
   ways_to_unload(rules, Log(from.standing), terms)
     .map(log => Position { place: from.place, standing: log.end })
 }
