@@ -144,19 +144,6 @@ pub fn Chain.after_report(
     }
   }
 
-  // No unbeaten way to haul the kept loads is home sooner.
-  claim every way: Trip {
-    if succeeds
-        and planner.is_unbeaten(
-          way,
-          empty_positions(planner.rules, from, cargo),
-          result.trip.loads(),
-        )
-        and planner.drive(way.end(), @home) is some(other) {
-      result.homeward is some(leg) and leg.log.end.time <= other.log.end.time
-    }
-  }
-
   claim if succeeds { result.past == @past + @driven(planner, count, from.place) }
   claim if succeeds { result.cancelled_pickups.is_empty() }
   claim if succeeds and cargo is not none { result.past.last()?.load?.terms == cargo }
@@ -180,19 +167,10 @@ pub fn Chain.after_report(
 
 // Returns the chain without the load `id`, scheduled afresh from the last report or the claim.
 pub fn Chain.after_cancellation(self, planner: Planner, id: Str) -> Chain {
-  spec starts = empty_positions(planner.rules, @last_position(), @cargo())
   claim result.is_left_of(self, planner, id)
   claim not result.held().has(id)
   claim every haul in result.trip.hauls {
     any earlier in @trip.hauls { earlier.load == haul.load }
-  }
-
-  // No unbeaten way to haul the kept loads is home sooner.
-  claim every way: Trip {
-    if planner.is_unbeaten(way, starts, result.trip.loads())
-        and planner.drive(way.end(), @home) is some(other) {
-      result.homeward is some(leg) and leg.log.end.time <= other.log.end.time
-    }
   }
 
   claim if @is_unbroken() { result.is_unbroken() }
@@ -252,12 +230,24 @@ fn best_way(planner: Planner, trips: [Trip], home: Place) -> (Trip, Leg?) {
   (trip, none)
 }
 
+// The legs that a report from `place` adds to the past: `count` hauls, and any empty drive after
+// them.
 fn Chain.legs_up_to(self, planner: Planner, count: Size, place: Place) -> List<PastLeg> {
   require count <= @trip.hauls.size
   claim succeeds == @may_report_from(planner, count, place)
   claim if succeeds { result == @driven(planner, count, place) }
   claim if succeeds { result.filter_map(leg => leg.load?.id) == @held()[..count] }
   claim if succeeds and @is_unbroken() { leads(result, @trip.start.place, place) }
+
+  legs = @hauled_legs(count)
+  empty_at = legs.last()?.to else @trip.start.place
+  if place == empty_at { return legs }
+  last = @empty_leg(planner, count, empty_at, place) else fail PlaceRefusal.not_next_stop
+  legs + [last]
+}
+
+fn Chain.hauled_legs(self, count: Size) -> List<PastLeg> {
+  require count <= @trip.hauls.size
 
   var legs = List<PastLeg>()
   for done, haul in @trip.hauls[..count] {
@@ -272,17 +262,19 @@ fn Chain.legs_up_to(self, planner: Planner, count: Size, place: Place) -> List<P
     legs.push(past_leg(haul.carry, haul.load))
   }
 
-  empty_at = legs.last()?.to else @trip.start.place
-  if place == empty_at { return legs }
-  if (@trip.hauls.get(count)?.approach else @homeward) is some(next) and next.to == place {
-    return legs + [past_leg(next, none)]
-  }
+  legs
+}
 
-  // The schedule has no leg home if no road there was stated at the time.
+// The drive that follows `count` hauls, which end at `from`, if the driver had reason to go to
+// `place`. The schedule has none to a cancelled load's pickup, or home if no road was stated then.
+fn Chain.empty_leg(self, planner: Planner, count: Size, from: Place, place: Place) -> PastLeg? {
+  scheduled = @trip.hauls.get(count)?.approach else @homeward
+  if scheduled is some(leg) and leg.to == place { return past_leg(leg, none) }
+
   is_going_home = count == @trip.hauls.size and place == @home
-  if not (is_going_home or @cancelled_pickups.has(place)) { fail PlaceRefusal.not_next_stop }
-  road = planner.road(empty_at, place) else fail PlaceRefusal.not_next_stop
-  legs + [PastLeg { from: empty_at, to: place, miles: road.miles, load: none }]
+  if not (is_going_home or @cancelled_pickups.has(place)) { return none }
+  road = try planner.road(from, place)
+  PastLeg { from, to: place, miles: road.miles, load: none }
 }
 
 fn past_leg(leg: Leg, take load: Load?) -> PastLeg {
@@ -325,8 +317,7 @@ pub spec fn Chain.is_left_of(self, before: Chain, planner: Planner, id: Str) -> 
     and @goes_on_with(before.trip.hauls.filter(haul => haul.load.id != id), planner, from, cargo)
 }
 
-// The chain has all that it can of the hauls that were `shown`, and no way to keep to their loading
-// times is home sooner.
+// The chain is the best that can be made of `shown`, by any way to deliver the cargo first.
 pub spec fn Chain.goes_on_with(
   self,
   shown: [Haul],
@@ -335,16 +326,26 @@ pub spec fn Chain.goes_on_with(
   cargo: Terms?,
 ) -> Bool {
   empty_positions(planner.rules, from, cargo) returns _
-    and keeps_all_it_can(planner, empty_positions(planner.rules, from, cargo), @trip, shown)
-    and every way in ways_to_keep_times(
-      planner,
-      empty_positions(planner.rules, from, cargo),
-      shown,
-    ) {
-      if planner.drive(way.end(), @home) is some(other) {
-        @homeward is some(leg) and leg.log.end.time <= other.log.end.time
+    and @is_best_from(planner, empty_positions(planner.rules, from, cargo), shown)
+}
+
+// The chain has all that it can of the hauls that were `shown`. No way to keep to their loading
+// times is home sooner, and nor is any unbeaten way to haul those that it has.
+spec fn Chain.is_best_from(self, planner: Planner, starts: [Position], shown: [Haul]) -> Bool {
+  keeps_all_it_can(planner, starts, @trip, shown)
+    and (every way in ways_to_keep_times(planner, starts, shown) { @is_home_as_soon(planner, way) })
+    and every way: Trip {
+      if planner.is_unbeaten(way, starts, @trip.hauls.map(haul => haul.load)) {
+        @is_home_as_soon(planner, way)
       }
     }
+}
+
+// If there's a road home after that other way, the chain is home no later than by it.
+spec fn Chain.is_home_as_soon(self, planner: Planner, way: Trip) -> Bool {
+  if planner.drive(way.end(), @home) is some(other) {
+    @homeward is some(leg) and leg.log.end.time <= other.log.end.time
+  }
 }
 
 // The empty leg that follows `count` hauls.
