@@ -184,18 +184,6 @@ pub fn report_delay(
       )
   }
 
-  // Each load that was held is now picked up, still in the chain or listed as released.
-  claim if succeeds and (old state.chains).row(driver) is some(before) {
-    every id in before.held() {
-      result.chain.picked_up().has(id) or result.chain.held().has(id) or result.released.has(id)
-    }
-  }
-
-  // Only the driver's own later loads are released, and none that's still in their chain.
-  claim if succeeds and (old state.chains).row(driver) is some(before) {
-    every id in result.released { before.held().has(id) and not result.chain.held().has(id) }
-  }
-
   claim if succeeds and (old state.chains).row(driver) is some(before) {
     picked_up = before.held()[..before.count_picked_up(last_picked_up, now)]
     moves_just(old state.loads, state.loads, driver, picked_up, result.released)
@@ -215,13 +203,13 @@ pub fn report_delay(
   cargo = if still_loaded { chain.reported_cargo(last_picked_up, from.place, now) } else { none }
   count = chain.count_picked_up(last_picked_up, now)
   later = chain.after_report(state.planner(), count, from, cargo)
-  released = save_report(edit state, driver, chain, count, later)
+  released = replace_chain(edit state, driver, chain, count, later)
   Rescheduled { chain: later, released }
 }
 
 // Puts `later` in place of the driver's `chain`, of which `count` more loads have been picked up.
 // Returns the loads that are released. Its proof doesn't have to look at a schedule.
-fn save_report(
+fn replace_chain(
   edit state: State,
   driver: Str,
   chain: Chain,
@@ -241,6 +229,13 @@ fn save_report(
   claim moves_just(old state.loads, state.loads, driver, chain.held()[..count], result)
   claim leaves_the_rest(old state, state, driver)
   claim stays_valid(old state, state)
+
+  // No held load is lost track of, and only one that has left this chain is released.
+  claim every id in chain.held() {
+    later.picked_up().has(id) or later.held().has(id) or result.has(id)
+  }
+
+  claim every id in result { chain.held().has(id) and not later.held().has(id) }
 
   held = chain.held()
   released = held[count..].filter(id => not later.held().has(id))
@@ -341,25 +336,19 @@ pub fn cancel_load(edit state: State, id: Str) -> (Text, Rescheduled) {
   chain = state.chains.get(driver) else panic("a held load is in its driver's chain")
   later = chain.after_cancellation(state.planner(), id)
 
-  released = chain.held().filter(other => other != id and not later.held().has(other))
-  set_status(edit state.loads, released, :open)
+  // The load is released along with any others that leave the chain, and is then removed.
+  dropped = replace_chain(edit state, driver, chain, 0, later)
   state.loads.remove(id)
-  state.chains.put(driver, later)
-  prove every haul in later.trip.hauls {
-    (any earlier in chain.trip.hauls { earlier.load == haul.load })
-      and haul.load.id != id
-      and not released.has(haul.load.id)
-  }
-
-  prove every other in chain.held() {
-    other == id or released.has(other) or later.held().has(other)
-  }
-
-  prove if (old state).is_valid() {
-    every other in released { is_held_for(old state.loads, other, driver) }
-  }
-
+  released = dropped.filter(other => other != id)
+  proof two_filters_make_one(chain.held(), later.held(), id)
   (driver, Rescheduled { chain: later, released })
+}
+
+proof fn two_filters_make_one(held: [Text], kept: [Text], id: Str) {
+  claim held.filter(other => not kept.has(other)).filter(other => other != id)
+    == held.filter(other => other != id and not kept.has(other))
+
+  if held.size > 0 { two_filters_make_one(held[..held.size - 1], kept, id) }
 }
 
 // Closes a chain, whether it's finished or given up. Returns the loads that went back on the board,
