@@ -2,7 +2,7 @@
 // out, so it's far too bright where most of a trip is spent waiting for them. This leaves out the
 // roads between loads instead, and takes each load to be delivered as soon as it ever could be.
 import ./clock { Minute }
-import ./network { Town, plus, soonest }
+import ./network { Town }
 import ./offers { Wish, max_loads }
 import ./outlook { Prices }
 
@@ -15,16 +15,16 @@ pub fn slots(towns: [Town], wish: Wish) -> List<Slot> {
   var all = List<Slot>()
   for town in towns {
     for job in town.jobs {
-      delivered = plus(job.opens, job.takes)
+      delivered = job.opens.plus(job.takes)
       var minutes_away: Int? = none
       if towns[job.to].way_home is some(takes) {
-        home_at = soonest(plus(delivered, takes))
+        home_at = delivered.plus(takes).soonest()
         if home_at <= wish.home_by { minutes_away = home_at - wish.start.standing.time }
       }
 
       all.push(Slot {
         closes: job.closes,
-        delivered: soonest(delivered),
+        delivered: delivered.soonest(),
         pay_cents: job.pay_cents,
         minutes_away,
       })

@@ -2,39 +2,11 @@
 // each can take.
 import ./clock { Minute }
 import ./hours { RestRules, fresh }
+import ./least { Least }
 import ./loads { Load, Terms }
-import ./logbook { Standing }
 import ./offers { Wish }
 import ./planning { Planner }
 import ./roads { Place }
-
-// Two lower bounds on a time, since neither is close for every trip. The first leaves out rests,
-// which suits a short trip. The second charges each minute of driving its share of a rest, and is
-// a whole rest behind the clock at the start of a shift, because the last shift needs none after
-// it.
-pub type Least = [Int; 2]
-
-pub fn plus(a: Least, b: Least) -> Least { [a[0] + b[0], a[1] + b[1]] }
-
-pub fn later(a: Least, b: Least) -> Least { [max(a[0], b[0]), max(a[1], b[1])] }
-
-// The closer of the two bounds.
-pub fn soonest(time: Least) -> Minute { max(time[0], time[1]) }
-
-fn least_to_drive(rules: RestRules, minutes: Int) -> Least {
-  [minutes, minutes + minutes * rules.rest_minutes / rules.max_driving_in_shift]
-}
-
-// A restart takes the place of a rest, which the second bound has charged for already.
-pub fn least_to_restart(rules: RestRules) -> Least {
-  [rules.restart_minutes, rules.restart_minutes - rules.rest_minutes]
-}
-
-pub fn least_time(rules: RestRules, standing: Standing) -> Least {
-  driven = min(standing.hours.driving_in_shift, rules.max_driving_in_shift)
-  rest_earned = driven * rules.rest_minutes / rules.max_driving_in_shift
-  [standing.time, standing.time + rest_earned - rules.rest_minutes]
-}
 
 pub data Link { to: Size, takes: Least }
 
@@ -45,10 +17,10 @@ pub data Job { pick: Size, to: Size, opens: Least, closes: Minute, takes: Least,
 // A wait for a delivery window is counted here, as a later start. It can't be part of `takes`,
 // since the search reads that as work, and adds any restart on top of it.
 fn first_loading(rules: RestRules, terms: Terms, takes: Least) -> Least {
-  opens: Least = [terms.pickup_opens, terms.pickup_opens - rules.rest_minutes]
+  opens = Least.no_sooner_than(rules, terms.pickup_opens)
   window = terms.delivery else return opens
-  unloaded = window.opens + terms.unloading_minutes
-  later(opens, [unloaded - takes[0], unloaded - rules.rest_minutes - takes[1]])
+  unloaded = Least.no_sooner_than(rules, window.opens + terms.unloading_minutes)
+  opens.later(unloaded.minus(takes))
 }
 
 // After this, not even a fresh driver could load and deliver in time.
@@ -90,7 +62,7 @@ pub fn towns(planner: Planner, wish: Wish, loads: [Load]) -> List<Town> {
     if closes < max(terms.pickup_opens, wish.start.standing.time) { continue }
 
     at_docks = terms.loading_minutes + terms.unloading_minutes
-    takes = plus(least_to_drive(rules, road.minutes), [at_docks, at_docks])
+    takes = Least.to_drive(rules, road.minutes).plus(Least.both(at_docks))
     all[numbers[terms.origin]].jobs.push(Job {
       pick,
       to: numbers[terms.destination],
@@ -102,16 +74,16 @@ pub fn towns(planner: Planner, wish: Wish, loads: [Load]) -> List<Town> {
   }
 
   for place, from in numbers {
-    var links: List<Link> = [Link { to: from, takes: [0, 0] }]
+    var links: List<Link> = [Link { to: from, takes: Least.both(0) }]
     for row in planner.roads.all().under(place) {
       to = numbers.get(row.key().1) else continue
-      links.push(Link { to, takes: least_to_drive(rules, row.value().minutes) })
+      links.push(Link { to, takes: Least.to_drive(rules, row.value().minutes) })
     }
 
     links.retain(link => not all[link.to].jobs.is_empty())
     all[from].links = links
     all[from].way_home =
-      planner.road(place, wish.home).map(road => least_to_drive(rules, road.minutes))
+      planner.road(place, wish.home).map(road => Least.to_drive(rules, road.minutes))
   }
 
   all

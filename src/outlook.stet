@@ -1,6 +1,7 @@
 // The best that the rest of a chain could do, which lets a search skip the chains that can't rank.
 // It leaves out windows and lets a load be hauled twice, so it's never too gloomy.
-import ./network { Least, Town }
+import ./least { Least }
+import ./network { Town }
 import ./offers { max_loads }
 
 // Scores a stretch of a trip as its pay times `per_cent`, less its minutes times `per_minute`.
@@ -13,10 +14,20 @@ pub fn Prices.score_of(self, pay_cents: Int, minutes: Int) -> i128 {
 }
 
 // A score for each of the two bounds on time.
-type Scores = [i128; 2]
+type Scores { without_rests: i128, with_rests: i128 }
+
+fn Scores.plus(self, other: Scores) -> Scores {
+  Scores {
+    without_rests: @without_rests + other.without_rests,
+    with_rests: @with_rests + other.with_rests,
+  }
+}
 
 fn Prices.score(self, pay_cents: Int, takes: Least) -> Scores {
-  [@score_of(pay_cents, takes[0]), @score_of(pay_cents, takes[1])]
+  Scores {
+    without_rests: @score_of(pay_cents, takes.without_rests),
+    with_rests: @score_of(pay_cents, takes.with_rests),
+  }
 }
 
 // `best[more][town]` is the highest score of any way home from that town with just that many more
@@ -58,10 +69,12 @@ pub fn Outlook.new(towns: [Town], prices: Prices) -> Outlook {
 }
 
 fn consider(edit highest: Scores?, first: Scores, rest: Scores?) {
-  after = rest else return
-  total = [first[0] + after[0], first[1] + after[1]]
+  total = first.plus(rest else return)
   highest = if highest is some(other) {
-    [max(other[0], total[0]), max(other[1], total[1])]
+    Scores {
+      without_rests: max(other.without_rests, total.without_rests),
+      with_rests: max(other.with_rests, total.with_rests),
+    }
   } else {
     total
   }
@@ -85,13 +98,13 @@ pub fn Outlook.highest_with_job(
 }
 
 fn Outlook.total(self, pay_cents: Int, taken: Least, rest: Scores) -> i128 {
-  so_far = @prices.score(pay_cents, taken)
-  min(so_far[0] + rest[0], so_far[1] + rest[1])
+  whole = @prices.score(pay_cents, taken).plus(rest)
+  min(whole.without_rests, whole.with_rests)
 }
 
 // The fewest minutes of driving and dock time from `town` to home, with `more` loads on the way.
 pub fn Outlook.least_work(self, town: Size, more: Size) -> i128? {
   require @prices == time_alone
 
-  @best[more][town].map(scores => -scores[0])
+  @best[more][town].map(scores => -scores.without_rests)
 }

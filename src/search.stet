@@ -3,9 +3,10 @@
 import ./calendar { Calendar, Slot }
 import ./clock { Minute }
 import ./hours { RestRules }
+import ./least { Least }
 import ./loads { Load, are_distinct }
 import ./logbook { Standing, choices_to_weigh }
-import ./network { Job, Least, Town, later, least_time, least_to_restart, plus, soonest }
+import ./network { Job, Town }
 import ./offers { Offer, Wish, keeps_promise, max_loads, minutes_in_day }
 import ./outlook { Outlook, Prices, time_alone }
 import ./planning { Planner }
@@ -136,11 +137,8 @@ type Partial { picks: List<Size>, town: Size, pay_cents: Int, trips: List<Trip> 
   claim has_no_repeat(@picks)
 
 fn Partial.least_time(self, rules: RestRules) -> Least {
-  var now: Least = [Int.max_value(), Int.max_value()]
-  for trip in @trips {
-    least = least_time(rules, trip.end().standing)
-    now = [min(now[0], least[0]), min(now[1], least[1])]
-  }
+  var now = Least.both(Int.max_value())
+  for trip in @trips { now = now.sooner(Least.at(rules, trip.end().standing)) }
 
   now
 }
@@ -149,8 +147,12 @@ fn Partial.least_time(self, rules: RestRules) -> Least {
 type Lead { approach: Least, job: Job, pay_cents: Int }
 
 fn Lead.delivered(self, leaving: Least) -> Least {
-  plus(later(plus(leaving, @approach), @job.opens), @job.takes)
+  leaving.plus(@approach).later(@job.opens).plus(@job.takes)
 }
+
+// The driving to the load and with it, and the time at its docks. Neither a link nor a job has a
+// wait in it, so they're all work but for their rests.
+fn Lead.work_minutes(self) -> Int { @approach.without_rests + @job.takes.without_rests }
 
 // Ranks the chains that add just `more` loads to this one.
 fn Search.complete(edit self, partial: Partial, more: Size) {
@@ -204,7 +206,7 @@ fn Search.leads(edit self, partial: Partial, now: Least, more: Size) -> List<(i1
 
   var found = List<(i128, Lead)>()
   for link in @towns[partial.town].links {
-    arrival = plus(now, link.takes)
+    arrival = now.plus(link.takes)
     @work += 1
     at_best =
       @richest.highest_with_job(partial.pay_cents, @taken(arrival), link.to, more) else continue
@@ -213,7 +215,7 @@ fn Search.leads(edit self, partial: Partial, now: Least, more: Size) -> List<(i1
     jobs = @towns[link.to].jobs[..]
     @work += jobs.size
     for job in jobs {
-      if soonest(arrival) > job.closes or partial.picks.has(job.pick) { continue }
+      if arrival.soonest() > job.closes or partial.picks.has(job.pick) { continue }
       lead = Lead { approach: link.takes, job, pay_cents: partial.pay_cents + job.pay_cents }
       if @promise(lead, lead.delivered(now), more) is some(score) { found.push((score, lead)) }
     }
@@ -224,10 +226,7 @@ fn Search.leads(edit self, partial: Partial, now: Least, more: Size) -> List<(i1
   found
 }
 
-fn Search.taken(self, until: Least) -> Least {
-  start = @wish.start.standing.time
-  plus(until, [-start, -start])
-}
+fn Search.taken(self, until: Least) -> Least { until.minus(Least.both(@wish.start.standing.time)) }
 
 // Says how far a chain with this lead could pass the bar. Returns none if it couldn't reach the
 // bar, or be home on time.
@@ -243,7 +242,7 @@ fn Search.promise(self, lead: Lead, delivered: Least, more: Size) -> i128? {
 fn Search.could_rank_before(self, lead: Lead, trip: Trip, more: Size) -> Bool {
   to_home = @quickest.least_work(lead.job.to, more) else return false
   if @restart_misses_delivery(lead, trip.end().standing) { return false }
-  leaving = @with_due_restart(trip.end().standing, to_home + lead.approach[0] + lead.job.takes[0])
+  leaving = @with_due_restart(trip.end().standing, to_home + lead.work_minutes())
   @promise(lead, lead.delivered(leaving), more) is not none
 }
 
@@ -263,7 +262,7 @@ fn Search.could_rank_in_windows(
   more: Size,
 ) -> Bool {
   if more == 0 { return true }
-  delivered = soonest(lead.delivered(now))
+  delivered = lead.delivered(now).soonest()
   score = @richest_in_windows.highest(lead.pay_cents, delivered, more) else return false
   if score < 0 { return false }
 
@@ -280,7 +279,7 @@ fn Search.could_rank_in_windows(
 // Whether a restart is due before the lead's dock, and leaves no time to deliver it.
 fn Search.restart_misses_delivery(self, lead: Lead, leaving: Standing) -> Bool {
   (rules, terms) = (@planner.rules, @loads[lead.job.pick].terms)
-  work = lead.approach[0] + lead.job.takes[0] - terms.unloading_minutes
+  work = lead.work_minutes() - terms.unloading_minutes
   leaving.hours.work_in_cycle + work > rules.max_work_in_cycle
     and terms.minutes_late(leaving.time + work + rules.restart_minutes) > 0
 }
@@ -289,9 +288,9 @@ fn Search.restart_misses_delivery(self, lead: Lead, leaving: Standing) -> Bool {
 // ends the chain may pass the limit, since no driving follows it.
 fn Search.with_due_restart(self, standing: Standing, work_ahead: i128) -> Least {
   rules = @planner.rules
-  now = least_time(rules, standing)
+  now = Least.at(rules, standing)
   fits = standing.hours.work_in_cycle + work_ahead - @last_unloading <= rules.max_work_in_cycle
-  if fits { now } else { plus(now, least_to_restart(rules)) }
+  if fits { now } else { now.plus(Least.to_restart(rules)) }
 }
 
 fn Search.rank(edit self, chain: Partial) {
