@@ -2,23 +2,16 @@
 // that it might be home on time, and might pay enough to rank.
 import ./calendar { Calendar, Slot }
 import ./clock { Minute }
+import ./effort { Budget, usual_budget }
 import ./hours { RestRules }
 import ./least { Least }
 import ./loads { Load, are_distinct }
-import ./logbook { Standing, choices_to_weigh }
+import ./logbook { Standing }
 import ./network { Job, Town }
 import ./offers { Offer, Wish, keeps_promise, max_loads, minutes_in_day }
 import ./outlook { Outlook, Prices, time_alone }
 import ./planning { Planner }
-import ./roads { Place }
 import ./trips { Trip }
-
-// Work is counted in glances at a load or a road. This many take a second or less.
-pub const usual_budget = 500_000_000
-const work_per_lead = 50
-const work_per_schedule = 500
-const work_per_step = 4
-const work_per_choice = 20
 
 // If `is_complete` is false, the budget ran out, and there may be better chains than these.
 pub data Found { offers: List<Offer>, is_complete: Bool }
@@ -90,7 +83,7 @@ fn best_chains(
     wish,
     loads,
     count,
-    budget,
+    budget: Budget(budget, towns),
     towns,
     slots,
     quickest: Outlook(towns, time_alone),
@@ -98,7 +91,6 @@ fn best_chains(
     quickest_in_windows: Calendar(slots, time_alone),
     richest_in_windows: Calendar(slots, prices_at(0)),
     last_unloading: unloadings_at_home.max() else 0,
-    work_per_outlook: max_loads * towns.sum(town => town.links.size + 2 * town.jobs.size),
   }
 
   // Short chains go first. They're few, and they raise the bar for the long ones.
@@ -117,7 +109,7 @@ type Search {
   wish: read Wish,
   loads: [Load],
   count: Size,
-  budget: Int,
+  budget: Budget,
   towns: [Town],
   slots: [Slot],
   quickest: Outlook,
@@ -125,9 +117,6 @@ type Search {
   quickest_in_windows: Calendar,
   richest_in_windows: Calendar,  // at the same rate as `richest`
   last_unloading: Int,           // the longest that a chain could end with
-  work_per_outlook: Int,
-  work: Int = 0,
-  next_outlook: Int = 0,
   is_cut_short: Bool = false,
   best: List<Ranked> = [],
 }
@@ -162,14 +151,16 @@ fn Search.complete(edit self, partial: Partial, more: Size) {
   for (_, lead) in @leads(partial, now, more - 1) {
     if not @could_rank_in_windows(partial, lead, now, more - 1) { continue }
     hopeful = partial.trips.filter(trip => @could_rank_before(lead, trip, more - 1))
-    @work += work_per_lead * partial.trips.size
+    @budget.charge_leads(partial.trips.size)
     if hopeful.is_empty() { continue }
-    if @work > @budget {
+    if @budget.is_spent() {
       @is_cut_short = true
       return
     }
 
-    var trips = @extend(hopeful, lead.job.pick)
+    load = @loads[lead.job.pick]
+    var trips = @planner.extend(hopeful, load)
+    @budget.charge_haul(@planner, hopeful, load.terms, trips)
     trips.retain(trip => @could_rank_after(lead, trip, more - 1))
     if trips.is_empty() { continue }
 
@@ -181,25 +172,6 @@ fn Search.complete(edit self, partial: Partial, more: Size) {
   }
 }
 
-// Adds a load to these trips, and counts the work.
-fn Search.extend(edit self, trips: [Trip], pick: Size) -> List<Trip> {
-  load = @loads[pick]
-  longer = @planner.extend(trips, load)
-
-  // A load's road is weighed even if every way then misses the delivery.
-  carried = if load.terms.delivery is none { longer.size } else { max(longer.size, trips.size) }
-  @work += work_per_schedule * (trips.size + longer.size)
-    + work_per_step * longer.sum(trip => trip.step_count())
-    + trips.size * @work_to_weigh(trips[0].end().place, load.terms.origin)
-    + carried * @work_to_weigh(load.terms.origin, load.terms.destination)
-  longer
-}
-
-fn Search.work_to_weigh(self, from: Place, to: Place) -> Int {
-  road = @planner.road(from, to) else panic("the search follows only stated roads")
-  work_per_choice * choices_to_weigh(@planner.rules, road.minutes)
-}
-
 // Returns the loads that are worth trying next, with the most promising first.
 fn Search.leads(edit self, partial: Partial, now: Least, more: Size) -> List<(i128, Lead)> {
   claim every (_, lead) in result { not partial.picks.has(lead.job.pick) }
@@ -207,13 +179,13 @@ fn Search.leads(edit self, partial: Partial, now: Least, more: Size) -> List<(i1
   var found = List<(i128, Lead)>()
   for link in @towns[partial.town].links {
     arrival = now.plus(link.takes)
-    @work += 1
+    @budget.charge_glances(1)
     at_best =
       @richest.highest_with_job(partial.pay_cents, @taken(arrival), link.to, more) else continue
     if at_best < 0 { continue }
 
     jobs = @towns[link.to].jobs[..]
-    @work += jobs.size
+    @budget.charge_glances(jobs.size)
     for job in jobs {
       if arrival.soonest() > job.closes or partial.picks.has(job.pick) { continue }
       lead = Lead { approach: link.takes, job, pay_cents: partial.pay_cents + job.pay_cents }
@@ -221,7 +193,7 @@ fn Search.leads(edit self, partial: Partial, now: Least, more: Size) -> List<(i1
     }
   }
 
-  @work += work_per_lead * found.size
+  @budget.charge_leads(found.size)
   found.sort_by(((score, _)) => -score)
   found
 }
@@ -295,7 +267,7 @@ fn Search.with_due_restart(self, standing: Standing, work_ahead: i128) -> Least 
 
 fn Search.rank(edit self, chain: Partial) {
   offer = offers.soonest_home(@planner, chain.trips, @wish.home) else return
-  @work += chain.trips.size * @work_to_weigh(offer.homeward.from, offer.homeward.to)
+  @budget.charge_drives(@planner, offer.homeward.from, offer.homeward.to, chain.trips.size)
   if offer.home_at() > @wish.home_by { return }
 
   @best.push(Ranked {
@@ -308,15 +280,13 @@ fn Search.rank(edit self, chain: Partial) {
   @best.truncate(@count)
 }
 
-// Once the list is full, a chain has to pay as much as the last one. A new outlook and calendar
-// visit every road and load, so these are spaced to take at most a third of the work.
+// Once the list is full, a chain has to pay as much as the last one.
 fn Search.raise_bar(edit self) {
-  if @best.size < @count or @work < @next_outlook { return }
+  if @best.size < @count or not @budget.may_reprice() { return }
   prices = prices_at(@best[@count - 1].cents_per_day)
   if prices == @richest.prices { return }
 
   @richest = Outlook(@towns, prices)
   @richest_in_windows = Calendar(@slots, prices)
-  @work += @work_per_outlook
-  @next_outlook = @work + 2 * @work_per_outlook
+  @budget.charge_repricing()
 }
