@@ -14,8 +14,19 @@ pub data Link { to: Size, takes: Least }
 // beginning before `opens` would get the load delivered no sooner.
 pub data Job { pick: Size, to: Size, opens: Least, closes: Minute, takes: Least, pay_cents: Int }
 
+// A load that might come next, with the empty drive to it, and the chain's pay once it's delivered.
+pub data Lead { approach: Least, job: Job, pay_cents: Int }
+
+pub fn Lead.delivered(self, leaving: Least) -> Least {
+  leaving.plus(@approach).later(@job.opens).plus(@job.takes)
+}
+
+// The driving to the load and with it, and the time at its docks. Neither a link nor a job has a
+// wait in it, so they're all work but for their rests.
+pub fn Lead.work_minutes(self) -> Int { @approach.without_rests + @job.takes.without_rests }
+
 // A wait for a delivery window is counted here, as a later start. It can't be part of `takes`,
-// since the search reads that as work, and adds any restart on top of it.
+// since `Lead.work_minutes` reads that as work, and any restart is added on top of it.
 fn first_loading(rules: RestRules, terms: Terms, takes: Least) -> Least {
   opens = Least.no_sooner_than(rules, terms.pickup_opens)
   window = terms.delivery else return opens
