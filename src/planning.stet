@@ -133,6 +133,7 @@ pub fn Planner.extend(self, trips: [Trip], load: Load) -> List<Trip> {
 
   margin = @margin(trips.first() else return [], load.terms)
   approaches = trips.map(trip => @approaches(trip.end(), load.terms))
+  spec tried = approaches
   extended = @add_haul(trips, approaches, load, dropping: :covered(margin))
   prove every i, trip in trips {
     every haul: Haul {
@@ -142,8 +143,8 @@ pub fn Planner.extend(self, trips: [Trip], load: Load) -> List<Trip> {
       }
     }
   } by {
-    prove approaches[i].has(haul.approach)
-    prove every j, legs in approaches {
+    prove tried[i].has(haul.approach)
+    prove every j, legs in tried {
       every leg in legs {
         if beats(leg.log.end, haul.approach.log.end) { @beats_to_pickup(trips[j], haul) }
       }
@@ -157,7 +158,7 @@ pub fn Planner.extend(self, trips: [Trip], load: Load) -> List<Trip> {
 pub fn Planner.add_haul(
   self,
   trips: [Trip],
-  approaches: [List<Leg>],
+  take approaches: List<List<Leg>>,
   load: Load,
   dropping: Dropping,
 ) -> List<Trip> {
@@ -170,20 +171,20 @@ pub fn Planner.add_haul(
     longer.hauls.last() is some(haul)
       and @carries(haul.approach.log.end, load.terms).has(haul.carry)
       and any i, trip in trips {
-        @adds_haul(trip, longer, load) and approaches[i].has(haul.approach)
+        @adds_haul(trip, longer, load) and (old approaches)[i].has(haul.approach)
       }
   }
 
-  claim every legs in approaches {
+  claim every legs in old approaches {
     every leg in legs {
       if @is_sure_to_deliver(leg.log.end, load.terms) { not result.is_empty() }
     }
   }
 
   // Only a way that's beaten to the pickup, or that another is as good as, is dropped.
-  claim every legs in approaches {
+  claim every legs in old approaches {
     every leg in legs {
-      (any rivals in approaches {
+      (any rivals in old approaches {
         any rival in rivals { beats(rival.log.end, leg.log.end) }
       })
         or every carry in @carries(leg.log.end, load.terms) {

@@ -22,24 +22,24 @@ const max_ways = 1_000
 const any_lead = Size.largest()
 
 // `legs_after` has the legs that could follow each of some ways. They all end in one place.
-pub fn worth_weighing(legs_after: [List<Leg>], dropping: Dropping) -> List<Choice<Leg>> {
+pub fn worth_weighing(take legs_after: List<List<Leg>>, dropping: Dropping) -> List<Choice<Leg>> {
   claim every choice in result {
-    choice.follows < legs_after.size
-      and legs_after[choice.follows].has(choice.next)
+    choice.follows < (old legs_after).size
+      and (old legs_after)[choice.follows].has(choice.next)
       and choice.end == choice.next.log.end
   }
 
-  claim every legs in legs_after {
+  claim every legs in old legs_after {
     every leg in legs {
       any choice in result { is_as_good(choice.end, leg.log.end) }
     }
   }
 
-  claim result.is_empty() == every legs in legs_after { legs.is_empty() }
+  claim result.is_empty() == every legs in old legs_after { legs.is_empty() }
 
   var choices = List<Choice<Leg>>(), ends = Set<Standing>()
-  for follows, legs in legs_after {
-    for leg in legs {
+  for follows, legs in take legs_after {
+    for leg in take legs {
       end = leg.log.end
       match dropping {
         :covered(margin) => weigh(edit choices, Choice { follows, next: leg, end }, margin)
