@@ -47,18 +47,14 @@ These are in a driver's words, and hold however the driver's time off is chosen.
 - Times are rounded to whole minutes, whichever way leaves the driver less time. Replies are in UTC.
 
 **Offers and chains**
-- Only a road that's stated directly between two places is driven. Roads aren't joined into routes.
-- A promise is a time with an offset, and not a date.
 - Pay per day is pay over the time from `ready_at` until home, in days of 24 hours, rounded down to a
   cent. Ties go to the chain that's home sooner, and then to the loads whose pickups close first.
 - A wait at a delivery is a step of the loaded leg.
-- An offer reserves nothing. A claim is scheduled afresh, and is refused if it no longer fits.
-- A driver holds one chain at a time. It doesn't expire, so they or a dispatcher have to end it. Logging
-  out leaves it held.
+- Logging out ends only that session, and leaves the driver's chain held.
 
 **Reports and cancellations**
 - The service learns of a pickup only from a report or the end of a chain. It can't be reported
-  before its window opens.
+  before its window opens, or taken back.
 - Each report replaces the last, so a `still_loaded` one may follow one that said the truck was empty at
   that dock. Without `still_loaded`, we take the driver's word that the truck is empty, even before the
   delivery window opens.
@@ -72,6 +68,7 @@ These are in a driver's words, and hold however the driver's time off is chosen.
 **The board**
 - A load's terms can't be edited: remove it and post it again. One with a window that has closed
   isn't offered, but stays listed until it's removed.
+- Dispatchers see which driver has a load, and nobody below them does.
 - A load can only be posted while its pickup window hasn't closed and its own road is stated.
 - A place is 1 to 64 of a-z, 0-9 and -. A road is at most 10,000 miles and ten days, a dock takes at
   most a day, and a load pays at most $1,000,000. A rest rule is at most ten days, and a limit is at

@@ -1,40 +1,125 @@
 # Loads That Lead Home
 
-An HTTP load board. Dispatchers post loads, road times and the company's rest rules. A driver asks
-for work, and gets chains of up to three loads, with the rests put in, that end at home by a promised
-time. They're ranked by pay per day. Claiming holds a chain, and a delay report releases the later
-loads that can no longer be reached. A dispatcher can cancel a held load without ending its chain.
+This is an HTTP load board for a trucking company whose drivers don't want a good load to strand them far
+from home. Dispatchers post loads, road times and the company's rest rules. A driver says where they are
+and when they have to be home, and is offered chains of up to three loads that get them there in time,
+with the rests put in. The chains are ranked by pay per day.
+
+Claiming a chain holds all of its loads for that driver. If they then report a delay, the loads that they
+can no longer reach go back on the board. A dispatcher can cancel one load without ending its chain.
+
+It's proved that an offered chain obeys the rest rules and is home by the promised time on the stated
+roads, that a chain is claimed whole or not at all, and that its miles add up. It's only tested that the
+search finds the best chains. The last three sections say exactly what's covered.
 
 ## Running it
+
+Build the server, and start it with a name and a password for its first admin.
 
     stet build
     ADMIN_NAME=boss ADMIN_PASSWORD='a long password' tmp/main
 
 It listens on 127.0.0.1:8080 and keeps its data in data/. `HOST`, `PORT` and `DATA` change those.
 
-```sh
-api() { curl -s -H "Authorization: Bearer $token" -X "$1" "127.0.0.1:8080$2" ${3:+--json "$3"}; }
-field() { python3 -c "import json, sys; print(json.load(sys.stdin)['$1'])"; }
-token=$(curl -s 127.0.0.1:8080/login --json '{"name": "boss", "password": "a long password"}' | field token)
+## A first chain
 
-# As a dispatcher. Every length of time is in minutes.
-api PUT /rest-rules '{"max_driving_between_breaks": 480, "break_minutes": 30,
+Run these steps in order in a second terminal, against a server that has no data yet. They need bash,
+curl and jq. Each step that prints something is followed by what it prints.
+
+**1. People join, and are let in.** Anyone may join, but can't use the board until they're given a role.
+The admin makes Dee a dispatcher, and Dee lets Ann in as a driver.
+
+```sh
+api() { curl -s -H "Authorization: Bearer $1" -X "$2" "127.0.0.1:8080$3" --json "$4"; }
+sign() { curl -s "127.0.0.1:8080$1" --json "{\"name\": \"$2\", \"password\": \"a long password\"}"; }
+
+boss=$(sign /login boss | jq -r .token)
+read -r dee dee_id <<< "$(sign /join dee | jq -r '"\(.token) \(.id)"')"
+api "$boss" PUT "/members/$dee_id/role" '{"role": "dispatcher"}'
+read -r ann ann_id <<< "$(sign /join ann | jq -r '"\(.token) \(.id)"')"
+api "$dee" PUT "/members/$ann_id/role" '{"role": "driver"}'
+```
+
+**2. Dee fills the board** with the rest rules, four one-way roads and three loads. Every length of time
+is in minutes. These rules call for a break after 8 hours of driving, a rest after 11 hours of driving
+or a shift of 14, and a restart after a cycle of 70 hours of work.
+
+```sh
+api "$dee" PUT /rest-rules '{"max_driving_between_breaks": 480, "break_minutes": 30,
   "max_driving_in_shift": 660, "max_shift": 840, "rest_minutes": 600,
   "max_work_in_cycle": 4200, "restart_minutes": 2040}'
-api POST /roads '{"roads": [{"from": "reno", "to": "boise", "miles": 420, "minutes": 400},
-  {"from": "boise", "to": "reno", "miles": 420, "minutes": 400}]}'
-load=$(api POST /loads '{"origin": "reno", "destination": "boise", "pay_cents": 120000,
-  "pickup_opens": "2040-05-01T08:00:00Z", "pickup_closes": "2040-05-01T12:00:00Z",
-  "delivery_opens": "2040-05-01T17:00:00Z", "delivery_closes": "2040-05-02T01:00:00Z",
-  "loading_minutes": 60, "unloading_minutes": 60}' | field id)
+api "$dee" POST /roads '{"roads": [
+  {"from": "reno", "to": "boise", "miles": 420, "minutes": 400},
+  {"from": "boise", "to": "ogden", "miles": 300, "minutes": 280},
+  {"from": "ogden", "to": "elko", "miles": 260, "minutes": 240},
+  {"from": "elko", "to": "reno", "miles": 290, "minutes": 260}]}'
 
-# As a driver.
+post_load() {
+  api "$dee" POST /loads "{\"origin\": \"$1\", \"destination\": \"$2\", \"pay_cents\": $3,
+    \"pickup_opens\": \"$4\", \"pickup_closes\": \"$5\",
+    \"loading_minutes\": 60, \"unloading_minutes\": 60}" | jq -r .id
+}
+first=$(post_load reno boise 100000 2040-05-01T08:00:00Z 2040-05-01T12:00:00Z)
+second=$(post_load boise ogden 80000 2040-05-01T16:00:00Z 2040-05-01T18:00:00Z)
+third=$(post_load ogden elko 70000 2040-05-02T08:00:00Z 2040-05-02T16:00:00Z)
+```
+
+**3. Ann asks for work.** She's at home in Reno with none of her hours used, and wants to be back by six
+the next evening. She gets the three best offers, and the first has all three loads.
+
+```sh
 hours='"used_minutes": {"driving_since_break": 0, "driving_in_shift": 0, "shift": 0, "work_in_cycle": 0}'
-wish='"place": "reno", "ready_at": "2040-05-01T08:00:00Z", "home": "reno", "home_by": "2040-05-02T23:59:00-07:00"'
-api POST /offers "{$wish, $hours}"
-api POST /chain "{$wish, $hours, \"loads\": [\"$load\"]}"
-api POST /chain/delays "{\"last_picked_up\": null, \"place\": \"reno\", \"ready_at\": \"2040-05-01T13:00:00Z\", $hours}"
-api POST /chain/end '{"last_picked_up": null}'
+wish='"place": "reno", "ready_at": "2040-05-01T08:00:00Z", "home": "reno", "home_by": "2040-05-02T18:00:00-07:00"'
+offers=$(api "$ann" POST '/offers?limit=3' "{$wish, $hours}")
+jq -c '.offers[] | {loads: (.loads | length), pay_cents, cents_per_day, home_at}' <<< "$offers"
+```
+```text
+{"loads":3,"pay_cents":250000,"cents_per_day":163636,"home_at":"2040-05-02T20:40:00Z"}
+{"loads":2,"pay_cents":170000,"cents_per_day":117129,"home_at":"2040-05-02T18:50:00Z"}
+{"loads":2,"pay_cents":150000,"cents_per_day":101408,"home_at":"2040-05-02T19:30:00Z"}
+```
+
+**4. She claims the best one,** by sending the same request with that offer's loads. The reply is her
+chain, with a leg for each road and the steps of each leg. Its times are in UTC. She rests overnight on
+the way to Ogden, and drives home empty from Elko.
+
+```sh
+chain=$(api "$ann" POST /chain "{$wish, $hours, \"loads\": $(jq '.offers[0].loads' <<< "$offers")}")
+jq -c '{pay_cents, miles, home_at, minutes_late}' <<< "$chain"
+jq -r '.legs[] | "\(.from) to \(.to): " + ([.steps[] | "\(.starts[11:16]) \(.activity)"] | join(", "))' <<< "$chain"
+```
+```text
+{"pay_cents":250000,"miles":{"loaded":980,"empty":290,"total":1270},"home_at":"2040-05-02T20:40:00Z","minutes_late":0}
+reno to boise: 08:00 loading, 09:00 driving, 15:40 unloading
+boise to ogden: 16:40 loading, 17:40 driving, 19:00 short_break, 19:30 driving, 22:00 rest, 08:00 driving, 08:50 unloading
+ogden to elko: 09:50 loading, 10:50 driving, 14:50 unloading
+elko to reno: 15:50 driving, 19:00 short_break, 19:30 driving
+```
+
+**5. She reports that she'll start two hours late.** She can't get to Boise before its pickup closes, so
+that load is open again. She keeps the other two, and will still be home in time.
+
+```sh
+api "$ann" POST /chain/delays \
+  "{\"last_picked_up\": null, \"place\": \"reno\", \"ready_at\": \"2040-05-01T10:00:00Z\", $hours}" |
+  jq -c '{released: (.released | length)} + (.chain | {pay_cents, home_at, minutes_late})'
+for load in "$first" "$second" "$third"; do api "$ann" GET "/loads/$load" | jq -r .status; done
+```
+```text
+{"released":1,"pay_cents":170000,"home_at":"2040-05-02T20:40:00Z","minutes_late":0}
+held
+open
+held
+```
+
+**6. She ends the chain,** which frees her to claim another. After a real trip she would name the last
+load that she picked up. Here she names none, so both of her loads go back on the board.
+
+```sh
+api "$ann" POST /chain/end '{"last_picked_up": null}' | jq -c '{released: (.released | length)}'
+```
+```text
+{"released":2}
 ```
 
 ## Routes
@@ -60,10 +145,49 @@ Each role may do all that the ones before it may: `applicant`, `driver`, `dispat
 | `POST /chain/end` | driver | Finishes or gives up the chain, and releases the loads after `last_picked_up` |
 | `GET /chains`, `POST /chains/:id/end` | dispatcher | List all chains, and end the one of the driver with that id |
 
+A list takes `limit`, and `from`, which is the `next` of the page before. A refusal looks like
+`{"error": "load_taken", "message": "…"}`. A write that repeats an `idempotency-key` header gets the
+first reply.
+
+## For dispatchers
+
+State a road in each direction between every two places that a truck may drive between. Only a road
+that's stated directly is driven, since roads aren't joined into routes.
+
 A load may have `delivery_opens` and `delivery_closes`, both or neither. Unloading then has to begin
 in that window, and a driver who is early waits with the load on. A window that closes before the
 pickup's opening, plus the loading, plus the road's stated time, is refused as `cannot_deliver`.
 Otherwise, one that has already closed is refused as `window_closed`.
+
+A cancelled load leaves its driver's chain, along with its pay. The driver keeps their other loads, in
+order, and their home and promise. The chain is rescheduled on the current roads and rest rules, from
+the place, time and hours of the last report, or else of the claim, even if that time has passed. The
+next report corrects it. A chain with no loads left just goes home, and stays until it's ended. A load
+that's open or picked up is refused as `not_held`.
+
+Take care over these:
+
+- **Changing a road or a rest rule doesn't reschedule a held chain.** It keeps its old schedule, and
+  may show that it's on time, until its driver's next report, or until one of its loads is cancelled.
+- **Removing a road gives no warning of the held loads that need it.** The next report or cancellation
+  releases them.
+- **Check a cancellation's `released`.** Another load goes back on the board if it can no longer be
+  reached, as when no road to it is stated without the cancelled one. That's so even for one that's on
+  the truck, if its pickup wasn't reported. If no road home is stated, the chain has no `home_at`.
+- **A load counts as held until its pickup is reported,** so ask the driver before you cancel it.
+- **`cannot_deliver` leaves out time off.** A load whose window leaves no time for a rest that's needed
+  is posted, and never offered.
+- **A dispatcher's ending ends whichever chain the driver then holds,** even one that's just been claimed.
+
+## For drivers
+
+A search or a claim has the `place` and the time, `ready_at`, at which the truck will be empty. Its
+`used_minutes` say how much of each of the four limits the driver will have used by then. It also has
+their `home` and the promise, `home_by`, which is a time with an offset and not a date.
+
+An offer reserves nothing. A claim is scheduled afresh, and is refused if a load has been taken or the
+chain no longer fits. A driver holds one chain at a time. It doesn't expire, so they or a dispatcher have
+to end it.
 
 A delay report has the id of the last load that was picked up, or null. Its `place`, `ready_at` and
 `used_minutes` say where and when the truck will next be empty, and with what hours used. That place
@@ -78,20 +202,27 @@ the next report, the chain shows `delivery_minutes_late`, which is the time from
 the start of unloading, or 0. The report is refused as `not_at_delivery` if nothing has been picked up,
 the place isn't that destination, or an earlier report has gone on past it.
 
-A cancelled load leaves its driver's chain, along with its pay. The driver keeps their other loads, in
-order, and their home and promise. The chain is rescheduled on the current roads and rest rules, from
-the place, time and hours of the last report, or else of the claim, even if that time has passed. The
-next report corrects it. A chain with no loads left just goes home, and stays until it's ended. A load
-that's open or picked up is refused as `not_held`.
+Take care over these:
 
-A list takes `limit`, and `from`, which is the `next` of the page before. A refusal looks like
-`{"error": "load_taken", "message": "…"}`. A write that repeats an `idempotency-key` header gets the
-first reply.
+- **Naming a load as `last_picked_up` marks all before it as picked up too,** for good. Loads are
+  hauled in order.
+- **A report's place can't be taken back,** even if it was a forecast.
+- **A `still_loaded` report with a past `ready_at` means now, and may show as late,** even if
+  you got to the dock in time. So send it before you arrive, or as you do.
+- **Reporting fewer hours can, rarely, get a driver home later,** since time off on a road comes only at a
+  limit.
 
-## How time off is chosen
+## For admins
+
+- **A password can't be changed, and names that look alike can both join.**
+- **An admin can't be demoted,** even by the admin who made them one.
+- **An earlier build can't open data that this one has saved.** Back it up first. Nor did one note the
+  pickups of the loads that it cancelled, so those can't be reported from.
+
+## How time off is chosen, and the limits of a search
 
 At each limit the planner weighs a break, a rest and a restart, and picks those that serve the whole
-chain, through to home. So it does for a wait at either dock. NOTES.md has the rule.
+chain, through to home. So it does for a wait at either dock. NOTES.md lists the choices.
 
 **The limit:** under the rest rules above, that's done on roads of up to 64 hours. Under any rules, it's
 done on a road that takes at most eight times the shortest of the four limits, and at most
@@ -111,33 +242,9 @@ claims don't have that choice, so even a report that's on schedule, or sent agai
 home. Time off on each road is chosen as above. A chain with days of driving may have over 1,000 ways to
 keep to its times as far as one dock, and then a beaten one is dropped unless its shift ends later.
 
-## Take care
-
-- **Changing a road or a rest rule doesn't reschedule a held chain.** It keeps its old schedule, and
-  may show that it's on time, until its driver's next report, or until one of its loads is cancelled.
-- **Removing a road gives no warning of the held loads that need it.** The next report or cancellation
-  releases them.
-- **Check a cancellation's `released`.** Another load goes back on the board if it can no longer be
-  reached, as when no road to it is stated without the cancelled one. That's so even for one that's on
-  the truck, if its pickup wasn't reported. If no road home is stated, the chain has no `home_at`.
-- **A load counts as held until its pickup is reported,** so ask the driver before you cancel it.
-- **Naming a load as `last_picked_up` marks all before it as picked up too,** for good. Loads are
-  hauled in order.
-- **A report's place can't be taken back,** even if it was a forecast.
-- **Drivers: a `still_loaded` report with a past `ready_at` means now, and may show as late,** even if
-  you got to the dock in time. So send it before you arrive, or as you do.
-- **Reporting fewer hours can, rarely, get a driver home later,** since time off on a road comes only at a
-  limit.
 - **Dropping beaten schedules can miss an offer.**
 - **Many copies of one load can cut a search short,** as can other ties, such as loads that all pay the
   same. Otherwise, a search of 10,000 loads over 200 places and a week should be complete in about a second.
-- **A dispatcher's ending ends whichever chain the driver then holds,** even one that's just been claimed.
-- **A password can't be changed, and names that look alike can both join.**
-- **An admin can't be demoted,** even by the admin who made them one.
-- **`cannot_deliver` leaves out time off.** A load whose window leaves no time for a rest that's needed
-  is posted, and never offered.
-- **An earlier build can't open data that this one has saved.** Back it up first. Nor did one note the
-  pickups of the loads that it cancelled, so those can't be reported from.
 
 ## What's proved
 
@@ -243,24 +350,27 @@ a delivery.
 
 ## What's only tested
 
-- That the search finds the best chains, or any, and ranks them. It's compared with trying every chain
-  on small boards, with and without delivery windows. It's run for fresh and tired drivers on a board of
-  10,000 loads and 300 places, and on four of 200 places where every load has a delivery window. Two of
-  those have short hauls that are delivered a day or two later, and its work is bounded on drawn ones.
-- Whether a stop is a break, a rest or a restart. The loads that a report keeps, and the time home, are
-  compared with every choice of time off on drawn chains of three loads. That's done under the rules
-  above with a road of up to 60 hours, and under drawn rules on shorter roads. It's done with and
-  without delivery windows, and with a load that's still on the truck.
-- That the ways to keep to a chain's loading times are found. Drawn chains go through reports and
+- The search finds the best chains, and ranks them. It isn't proved to find any. It's compared with trying
+  every chain on small boards, with and without delivery windows. It's run for fresh and tired drivers on
+  a board of 10,000 loads and 300 places, and on four of 200 places where every load has a delivery
+  window. Two of those have short hauls that are delivered a day or two later, and its effort is bounded
+  on random boards like them.
+- The planner picks the right length of time off. The loads that a report keeps, and the time home, are
+  compared with every choice of a break, a rest or a restart on random chains of three loads. That's done
+  under the rules above with a road of up to 60 hours, and under random rules on shorter roads. It's done
+  with and without delivery windows, and with a load that's still on the truck.
+- The ways to keep to a chain's loading times are found. Random chains go through reports and
   cancellations, and are compared with a model that tries waiting, and leaving at each later minute.
-- That a driver who reports that they're on schedule keeps their loads, and is home no later. So does one
+- A driver who reports that they're on schedule keeps their loads, and is home no later. So does one
   who is ready sooner, and whose shift hasn't begun.
-- That cancelling one load of a newly claimed chain gives the schedule that claiming the others would,
+- Cancelling one load of a newly claimed chain gives the schedule that claiming the others would,
   unless keeping to the loading times does better.
-- Which code a refused load, report or cancellation is given.
-- That a driver whose shift hasn't begun may leave later.
-- Logging in and out, who may call which route, and how JSON is read and written.
-- Which rows are on which page of a list. That this gives no driver away is tested by playing a scene
+- A driver whose shift hasn't begun may leave later.
+- A refused load, report or cancellation is given the right code.
+- Members can log in and out, each route admits just its roles, and JSON is read and written correctly.
+- Each page of a list has the right rows. That the pages give no driver away is tested by playing a scene
   with different holders, and comparing all that another driver is sent.
-- That racing claims, or a report that races with an ending or a cancellation, leave whole chains despite
+- Racing claims, or a report that races with an ending or a cancellation, leave whole chains despite
   crashes and disk faults.
+
+`stet prove` runs the proofs, and `stet test --scripts` runs the tests.
