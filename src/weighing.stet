@@ -18,17 +18,12 @@ pub type Dropping =
 // could take longer than a change to the store may.
 const max_ways = 1_000
 
-// A margin that every lead is within.
+// Every lead is within this margin, so it drops a beaten way only if its shift ends no later.
 const any_lead = Size.largest()
 
 // `legs_after` has the legs that could follow each of some ways. They all end in one place.
 pub fn worth_weighing(take legs_after: List<List<Leg>>, dropping: Dropping) -> List<Choice<Leg>> {
-  claim every choice in result {
-    choice.follows < (old legs_after).size
-      and (old legs_after)[choice.follows].has(choice.next)
-      and choice.end == choice.next.log.end
-  }
-
+  claim every choice in result { is_one_of(choice, old legs_after) }
   claim every legs in old legs_after {
     every leg in legs {
       any choice in result { is_as_good(choice.end, leg.log.end) }
@@ -37,31 +32,59 @@ pub fn worth_weighing(take legs_after: List<List<Leg>>, dropping: Dropping) -> L
 
   claim result.is_empty() == every legs in old legs_after { legs.is_empty() }
 
-  var choices = List<Choice<Leg>>(), ends = Set<Standing>()
+  choices = choices_of(legs_after)
+  match dropping {
+    :covered(margin) => without_covered(choices, margin)
+    :repeats => {
+      distinct = without_repeats(choices)
+      if distinct.size <= max_ways { distinct } else { without_covered(distinct, any_lead) }
+    }
+  }
+}
+
+fn choices_of(take legs_after: List<List<Leg>>) -> List<Choice<Leg>> {
+  claim every choice in result { is_one_of(choice, old legs_after) }
+  claim every legs in old legs_after { has_ends_of(result, legs) }
+
+  var choices = List<Choice<Leg>>()
   for follows, legs in take legs_after {
-    for leg in take legs {
-      end = leg.log.end
-      match dropping {
-        :covered(margin) => weigh(edit choices, Choice { follows, next: leg, end }, margin)
-        :repeats => if not ends.has(end) {
-          ends.add(end)
-          choices.push(Choice { follows, next: leg, end })
-        }
-      }
+    invariant every choice in choices { is_one_of(choice, old legs_after) }
+    invariant every earlier in (old legs_after)[..follows] { has_ends_of(choices, earlier) }
+
+    for done, leg in take legs {
+      invariant every choice in choices { is_one_of(choice, old legs_after) }
+      invariant every earlier in (old legs_after)[..follows] { has_ends_of(choices, earlier) }
+      invariant has_ends_of(choices, (old legs_after)[follows][..done])
+
+      choices.push(Choice { follows, end: leg.log.end, next: leg })
     }
   }
 
-  if dropping is :repeats and choices.size > max_ways { thinned(choices) } else { choices }
+  choices
 }
 
-// Drops each choice that's beaten, unless its shift ends later, however far behind it is.
-fn thinned(take choices: List<Choice<Leg>>) -> List<Choice<Leg>> {
-  claim every choice in old choices {
-    any other in result { is_as_good(other.end, choice.end) }
-  }
+fn without_covered(take choices: List<Choice<Leg>>, margin: Size) -> List<Choice<Leg>> {
+  claim has_the_best(result, old choices)
 
   var kept = List<Choice<Leg>>()
-  for choice in take choices { weigh(edit kept, choice, margin: any_lead) }
+  for choice in take choices { weigh(edit kept, choice, margin) }
+
+  kept
+}
+
+fn without_repeats(take choices: List<Choice<Leg>>) -> List<Choice<Leg>> {
+  claim has_the_best(result, old choices)
+
+  var kept = List<Choice<Leg>>(), ends = Set<Standing>()
+  for choice in take choices {
+    invariant every end in ends {
+      any other in kept { other.end == end }
+    }
+
+    if ends.has(choice.end) { continue }
+    ends.add(choice.end)
+    kept.push(choice)
+  }
 
   kept
 }
@@ -93,4 +116,23 @@ pub spec fn is_as_good(first: Standing, second: Standing) -> Bool {
 
 pub spec fn beats(first: Standing, second: Standing) -> Bool {
   is_as_good(first, second) and first != second
+}
+
+// These are some of the choices, and for each that's left out, one of them is as good.
+spec fn has_the_best(kept: [Choice<Leg>], choices: [Choice<Leg>]) -> Bool {
+  (every choice in kept { choices.has(choice) }) and every choice in choices {
+    any other in kept { is_as_good(other.end, choice.end) }
+  }
+}
+
+spec fn is_one_of(choice: Choice<Leg>, legs_after: [List<Leg>]) -> Bool {
+  choice.follows < legs_after.size
+    and legs_after[choice.follows].has(choice.next)
+    and choice.end == choice.next.log.end
+}
+
+spec fn has_ends_of(choices: [Choice<Leg>], legs: [Leg]) -> Bool {
+  every leg in legs {
+    any choice in choices { choice.end == leg.log.end }
+  }
 }
