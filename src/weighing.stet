@@ -48,12 +48,10 @@ fn choices_of(take legs_after: List<List<Leg>>) -> List<Choice<Leg>> {
 
   var choices = List<Choice<Leg>>()
   for follows, legs in take legs_after {
-    invariant every choice in choices { is_one_of(choice, old legs_after) }
     invariant every earlier in (old legs_after)[..follows] { has_ends_of(choices, earlier) }
 
     for done, leg in take legs {
       invariant every choice in choices { is_one_of(choice, old legs_after) }
-      invariant every earlier in (old legs_after)[..follows] { has_ends_of(choices, earlier) }
       invariant has_ends_of(choices, (old legs_after)[follows][..done])
 
       choices.push(Choice { follows, end: leg.log.end, next: leg })
