@@ -201,8 +201,8 @@ pub fn Chain.cargo(self) -> Terms? {
   if @delivery is none { none } else { @past.last()?.load?.terms }
 }
 
-// Schedules the delivery of any `cargo`, then those of `shown` that are in reach,
-// and then the way home.
+// Schedules the delivery of any `cargo`, then those of `shown` that are in reach, and then the way
+// home.
 fn Chain.rescheduled(
   self,
   planner: Planner,
@@ -230,8 +230,7 @@ fn best_way(planner: Planner, trips: [Trip], home: Place) -> (Trip, Leg?) {
   (trip, none)
 }
 
-// The legs that a report from `place` adds to the past: `count` hauls, and any empty drive after
-// them.
+// The legs that a report adds to the past: `count` hauls, and any empty drive on to `place`.
 fn Chain.legs_up_to(self, planner: Planner, count: Size, place: Place) -> List<PastLeg> {
   require count <= @trip.hauls.size
   claim succeeds == @may_report_from(planner, count, place)

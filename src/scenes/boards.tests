@@ -1,5 +1,4 @@
-// The boards that scenes are played on, and the one way to search, claim, report and cancel on
-// them.
+// The boards that scenes are played on, and the one way to search, claim, report and cancel.
 import json
 import server/scenarios { Reply, TestClient }
 import /src/samples { us_rules }

@@ -1,5 +1,4 @@
-// Each scene is played in two worlds that differ in a secret, and Cy has to be sent the same in
-// both.
+// Each scene is played in two worlds that differ in a secret. Cy has to be sent the same in both.
 import server/scenarios { TestClient, anonymous, wait }
 import server/two_worlds
 import /src/main { with_server }

@@ -57,8 +57,7 @@ pub fn due(take load: json.Writer, opens: Str, closes: Str) -> json.Writer {
   load.put("delivery_opens", in_may(opens)).put("delivery_closes", in_may(closes))
 }
 
-// The driving since a break, the driving in the shift, the shift's length and the work in the
-// cycle.
+// The minutes of driving since a break, of driving in the shift, of the shift, and of work.
 pub type Used = [Int; 4]
 
 pub fn position(place: Str, ready_at: Str?, used: Used) -> json.Writer {
