@@ -133,7 +133,6 @@ pub fn Planner.extend(self, trips: [Trip], load: Load) -> List<Trip> {
 
   margin = @margin(trips.first() else return [], load.terms)
   approaches = trips.map(trip => @approaches(trip.end(), load.terms))
-  spec tried = approaches
   extended = @add_haul(trips, approaches, load, dropping: :covered(margin))
   prove every i, trip in trips {
     every haul: Haul {
@@ -143,8 +142,8 @@ pub fn Planner.extend(self, trips: [Trip], load: Load) -> List<Trip> {
       }
     }
   } by {
-    prove tried[i].has(haul.approach)
-    prove every j, legs in tried {
+    prove approaches[i].has(haul.approach)
+    prove every j, legs in approaches {
       every leg in legs {
         if beats(leg.log.end, haul.approach.log.end) { @beats_to_pickup(trips[j], haul) }
       }
@@ -158,7 +157,7 @@ pub fn Planner.extend(self, trips: [Trip], load: Load) -> List<Trip> {
 pub fn Planner.add_haul(
   self,
   trips: [Trip],
-  take approaches: List<List<Leg>>,
+  approaches: [List<Leg>],
   load: Load,
   dropping: Dropping,
 ) -> List<Trip> {
@@ -171,20 +170,20 @@ pub fn Planner.add_haul(
     longer.hauls.last() is some(haul)
       and @carries(haul.approach.log.end, load.terms).has(haul.carry)
       and any i, trip in trips {
-        @adds_haul(trip, longer, load) and (old approaches)[i].has(haul.approach)
+        @adds_haul(trip, longer, load) and approaches[i].has(haul.approach)
       }
   }
 
-  claim every legs in old approaches {
+  claim every legs in approaches {
     every leg in legs {
       if @is_sure_to_deliver(leg.log.end, load.terms) { not result.is_empty() }
     }
   }
 
   // Only a way that's beaten to the pickup, or that another is as good as, is dropped.
-  claim every legs in old approaches {
+  claim every legs in approaches {
     every leg in legs {
-      (any rivals in old approaches {
+      (any rivals in approaches {
         any rival in rivals { beats(rival.log.end, leg.log.end) }
       })
         or every carry in @carries(leg.log.end, load.terms) {
@@ -194,7 +193,8 @@ pub fn Planner.add_haul(
   }
 
   ready = worth_weighing(approaches, dropping)
-  delivered = worth_weighing(ready.map(approach => @carries(approach.end, load.terms)), dropping)
+  carries = ready.map(approach => @carries(approach.end, load.terms))
+  delivered = worth_weighing(carries, dropping)
   prove every approach in ready {
     if @is_sure_to_deliver(approach.end, load.terms) { not delivered.is_empty() }
   }
@@ -202,7 +202,13 @@ pub fn Planner.add_haul(
   extended = delivered.map(carry => {
     approach = ready[carry.follows]
     trip = trips[approach.follows]
-    Trip { ..trip, hauls: trip.hauls + [Haul { load, approach: approach.next, carry: carry.next }] }
+    haul = Haul {
+      load,
+      approach: approaches[approach.follows][approach.next],
+      carry: carries[carry.follows][carry.next],
+    }
+
+    Trip { ..trip, hauls: trip.hauls + [haul] }
   })
 
   prove every i, carry in delivered { extended[i].end().standing == carry.end }

@@ -21,16 +21,17 @@ const max_ways = 1_000
 // Every lead is within this margin, so it drops a beaten way only if its shift ends no later.
 const any_lead = Size.largest()
 
-// `legs_after` has the legs that could follow each of some ways. They all end in one place.
-pub fn worth_weighing(take legs_after: List<List<Leg>>, dropping: Dropping) -> List<Choice<Leg>> {
-  claim every choice in result { is_one_of(choice, old legs_after) }
-  claim every legs in old legs_after {
+// `legs_after` has the legs that could follow each of some ways. They all end in one place. A
+// leg is slow to copy, so each choice stands for `legs_after[follows][next]`.
+pub fn worth_weighing(legs_after: [List<Leg>], dropping: Dropping) -> List<Choice<Size>> {
+  claim every choice in result { is_one_of(choice, legs_after) }
+  claim every legs in legs_after {
     every leg in legs {
       any choice in result { is_as_good(choice.end, leg.log.end) }
     }
   }
 
-  claim result.is_empty() == every legs in old legs_after { legs.is_empty() }
+  claim result.is_empty() == every legs in legs_after { legs.is_empty() }
 
   choices = choices_of(legs_after)
   match dropping {
@@ -42,39 +43,39 @@ pub fn worth_weighing(take legs_after: List<List<Leg>>, dropping: Dropping) -> L
   }
 }
 
-fn choices_of(take legs_after: List<List<Leg>>) -> List<Choice<Leg>> {
-  claim every choice in result { is_one_of(choice, old legs_after) }
-  claim every legs in old legs_after { has_ends_of(result, legs) }
+fn choices_of(legs_after: [List<Leg>]) -> List<Choice<Size>> {
+  claim every choice in result { is_one_of(choice, legs_after) }
+  claim every legs in legs_after { has_ends_of(result, legs) }
 
-  var choices = List<Choice<Leg>>()
-  for follows, legs in take legs_after {
-    invariant every earlier in (old legs_after)[..follows] { has_ends_of(choices, earlier) }
+  var choices = List<Choice<Size>>()
+  for follows, legs in legs_after {
+    invariant every earlier in legs_after[..follows] { has_ends_of(choices, earlier) }
 
-    for done, leg in take legs {
-      invariant every choice in choices { is_one_of(choice, old legs_after) }
-      invariant has_ends_of(choices, (old legs_after)[follows][..done])
+    for next, leg in legs {
+      invariant every choice in choices { is_one_of(choice, legs_after) }
+      invariant has_ends_of(choices, legs[..next])
 
-      choices.push(Choice { follows, end: leg.log.end, next: leg })
+      choices.push(Choice { follows, next, end: leg.log.end })
     }
   }
 
   choices
 }
 
-fn without_covered(take choices: List<Choice<Leg>>, margin: Size) -> List<Choice<Leg>> {
-  claim has_the_best(result, old choices)
+fn without_covered(choices: [Choice<Size>], margin: Size) -> List<Choice<Size>> {
+  claim has_the_best(result, choices)
 
-  var kept = List<Choice<Leg>>()
-  for choice in take choices { weigh(edit kept, choice, margin) }
+  var kept = List<Choice<Size>>()
+  for choice in choices { weigh(edit kept, choice, margin) }
 
   kept
 }
 
-fn without_repeats(take choices: List<Choice<Leg>>) -> List<Choice<Leg>> {
-  claim has_the_best(result, old choices)
+fn without_repeats(choices: [Choice<Size>]) -> List<Choice<Size>> {
+  claim has_the_best(result, choices)
 
-  var kept = List<Choice<Leg>>(), ends = Set<Standing>()
-  for choice in take choices {
+  var kept = List<Choice<Size>>(), ends = Set<Standing>()
+  for choice in choices {
     invariant every end in ends {
       any other in kept { other.end == end }
     }
@@ -117,19 +118,19 @@ pub spec fn beats(first: Standing, second: Standing) -> Bool {
 }
 
 // These are some of the choices, and for each that's left out, one of them is as good.
-spec fn has_the_best(kept: [Choice<Leg>], choices: [Choice<Leg>]) -> Bool {
+spec fn has_the_best(kept: [Choice<Size>], choices: [Choice<Size>]) -> Bool {
   (every choice in kept { choices.has(choice) }) and every choice in choices {
     any other in kept { is_as_good(other.end, choice.end) }
   }
 }
 
-spec fn is_one_of(choice: Choice<Leg>, legs_after: [List<Leg>]) -> Bool {
+spec fn is_one_of(choice: Choice<Size>, legs_after: [List<Leg>]) -> Bool {
   choice.follows < legs_after.size
-    and legs_after[choice.follows].has(choice.next)
-    and choice.end == choice.next.log.end
+    and choice.next < legs_after[choice.follows].size
+    and choice.end == legs_after[choice.follows][choice.next].log.end
 }
 
-spec fn has_ends_of(choices: [Choice<Leg>], legs: [Leg]) -> Bool {
+spec fn has_ends_of(choices: [Choice<Size>], legs: [Leg]) -> Bool {
   every leg in legs {
     any choice in choices { choice.end == leg.log.end }
   }
