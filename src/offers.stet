@@ -75,10 +75,13 @@ pub fn soonest_home(planner: Planner, trips: [Trip], home: Place) -> Offer? {
     }
   }
 
-  trips
-    .filter_map(trip => Offer { trip, homeward: try planner.drive(trip.end(), home) })
-    .min_by(offer => offer.home_at())
+  ways = trips.filter_map(trip => WayHome { trip, homeward: try planner.drive(trip.end(), home) })
+  best = try ways.min_by(way => way.homeward.log.end.time)
+  Offer { trip: best.trip, homeward: best.homeward }
 }
+
+// Unlike an offer, this only borrows its trip, which is slow to copy.
+type WayHome { trip: read Trip, homeward: Leg }
 
 pub fn pay_cents(hauls: [Haul]) -> Int { hauls.sum(haul => haul.load.terms.pay_cents) }
 
