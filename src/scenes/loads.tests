@@ -176,7 +176,7 @@ test "a load that's been picked up can't be removed until its chain has ended" {
 
 test "a removal that races with a load's pickup never takes it from the chain" {
   with_server(() => {
-    board = set_up_circuit()
+    board = set_up_circuit("WX")
     expect board.claim_loads("WX").status() == 201
     path = board.path("W")
     replies = simulate(only: [], () => tasks.map_index(2, i => {

@@ -151,7 +151,7 @@ test "a report from a cancelled load's pickup needs a road there, and counts tod
 
 test "a report from a dock that races with its load's cancellation counts the drive once" {
   with_server(() => {
-    board = set_up_circuit()
+    board = set_up_circuit("XY")
     expect board.claim_loads("XY").status() == 201
     replies = simulate(only: [], () => tasks.map_index(2, i => {
       if i == 0 { board.report(none, "b", in_may("01T08:00"), [120; 4]) } else { board.cancel("X") }
