@@ -212,6 +212,14 @@ pub fn Planner.add_haul(
   })
 
   prove every i, carry in delivered { extended[i].end().standing == carry.end }
+
+  // Without this step, the last claim takes a long search to prove.
+  prove every approach in ready {
+    every carry in @carries(approach.end, load.terms) {
+      any longer in extended { is_as_good(longer.end().standing, carry.log.end) }
+    }
+  }
+
   extended
 }
 
